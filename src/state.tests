@@ -1,0 +1,40 @@
+// These tests break each rule in `State.rules` on purpose. The routes never do, so nothing else
+// would notice if a rule were weakened or removed.
+
+// Ann has one folder.
+fn sample_state() -> State {
+  var state = State {}
+  add_folder(edit state, "ann", "work")
+  state
+}
+
+fn add_folder(edit state: State, owner: Str, id: Str) {
+  state.folders.put((owner, id), Folder { name: "Project" })
+}
+
+// Returns whether the rules let `user_id` make this edit to the sample state.
+fn is_allowed(user_id: Str, make_edit: fn(edit State)) -> Bool {
+  before = sample_state()
+  var after = copy before, tx = saved_state.fake_tx(user_id, Moment.epoch())
+  make_edit(edit after)
+  saved_state.run_rules(before, after, edit tx)
+  tx.broken_rule is none
+}
+
+test "only its owner adds or removes a folder" {
+  expect is_allowed("ann", state => state.folders.remove(("ann", "work")))
+  expect not is_allowed("bo", state => state.folders.remove(("ann", "work")))
+  expect not is_allowed("bo", state => add_folder(edit state, "ann", "more"))
+}
+
+test "an owner has at most 20 folders" {
+  expect is_allowed("ann", state => for i in 1..20 { add_folder(edit state, "ann", "{i}") })
+  expect not is_allowed("ann", state => for i in 1..21 { add_folder(edit state, "ann", "{i}") })
+}
+
+test "a removed member's folders are deleted, and nobody else's are" {
+  var state = sample_state(), tx = saved_state.fake_tx("ann", Moment.epoch())
+  add_folder(edit state, "bo", "home")
+  state.remove_member(edit tx, "ann")
+  expect state.folders.all().keys() == [("bo", "home")]
+}
