@@ -1,0 +1,65 @@
+// What a folder holds: the size and the checksum of the file at each path.
+import json { Json }
+import ./paths { FilePath, Layout }
+
+pub const max_file_bytes = 4 << 30
+pub const max_files = 50_000
+pub const max_total_path_bytes = 8_000_000
+
+pub type FileSize = Int where 0 <= it <= max_file_bytes
+
+pub type Checksum = Text
+  where it.size == 64 and it.bytes.all(byte => byte is '0'..='9' | 'a'..='f'),
+    "must be a SHA-256 hash in lower-case hex"
+
+pub data Content { size: FileSize, sha256: Checksum }
+
+pub type Listing = Map<Text, Content>
+
+// One file, as it's sent and received.
+pub data Entry is Json { path: FilePath, size: FileSize, sha256: Checksum }
+
+// The entry at this position has an earlier one's path, or one of the two is a folder of the other.
+pub data Clash { index: Int }
+
+// The listing is in the order of its paths, so that a plan doesn't depend on the entries' order.
+pub fn from_entries(entries: [Entry]) -> Listing {
+  var layout = Layout([])
+  for index, entry in entries {
+    if not layout.is_free(entry.path) { fail Clash { index } }
+    layout.add(entry.path)
+  }
+
+  in_order = entries.sorted_by(entry => entry.path[..])
+  Map.of(in_order, entry => (Text(entry.path), Content { size: entry.size, sha256: entry.sha256 }))
+}
+
+pub fn is_within_limits(listing: Listing) -> Bool {
+  listing.size <= max_files and listing.keys().sum(path => path.size) <= max_total_path_bytes
+}
+
+// A path whose file is added, replaced or removed.
+pub data Change { path: Text, before: Content?, after: Content? }
+
+// Returns the changes that turn one listing into the other, with the removals first.
+pub fn changes(from: Listing, to: Listing) -> List<Change> {
+  var found = List<Change>()
+  for path, content in from {
+    if not to.has(path) { found.push(Change { path, before: content, after: none }) }
+  }
+
+  for path, content in to {
+    before = from.get(path)
+    if before != content { found.push(Change { path, before, after: content }) }
+  }
+
+  found
+}
+
+// Puts this content at the path, or with none, leaves no file there.
+pub fn set(edit listing: Listing, path: Str, content: Content?) {
+  match content {
+    some(present) => listing[path] = present
+    none => _ = listing.swap_remove(path)
+  }
+}
