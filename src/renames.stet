@@ -1,0 +1,72 @@
+// Recognizes renames. A listing doesn't record them, so a rename is content that has left one path
+// and arrived at another.
+import ./listings { Change, Content, Listing }
+import ./paths
+
+pub data Rename { from: Text, to: Text, content: Content }
+
+// Pairs up as many paths as possible, and prefers files that kept their name, as in a folder that
+// was moved. A wrong guess between identical files still gives the right listing.
+pub fn likely(changes: [Change]) -> List<Rename> {
+  var leaving = Listing(), arriving = Listing()
+  for change in changes {
+    if change.after is some(content) { arriving[change.path] = content }
+
+    // An empty file that gets its first bytes hasn't gone anywhere.
+    if change.before is some(content) and (change.after is none or content.size > 0) {
+      leaving[change.path] = content
+    }
+  }
+
+  same_name = take_pairs(edit leaving, edit arriving, path => paths.split_name(path).1)
+  same_name + take_pairs(edit leaving, edit arriving, _ => "")
+}
+
+// Removes and returns pairs of files that have the same content and the same `group_of` their path.
+fn take_pairs(
+  edit leaving: Listing,
+  edit arriving: Listing,
+  group_of: fn(Str) -> Text,
+) -> List<Rename> {
+  var sources = Map<(Content, Text), Deque<Text>>()
+  for path, content in leaving {
+    sources.get_or_insert((content, group_of(path)), Deque()).push_back(path)
+  }
+
+  var pairs = List<Rename>()
+  for to, content in arriving {
+    edit candidates = sources.get((content, group_of(to))) else continue
+    from = candidates.pop_front() else continue
+    pairs.push(Rename { from, to, content })
+  }
+
+  for pair in pairs {
+    _ = leaving.swap_remove(pair.from)
+    _ = arriving.swap_remove(pair.to)
+  }
+
+  pairs
+}
+
+// Returns just the renames that leave no doubt: one file is gone, one is new, and no other gone or
+// new file has their content. Any two empty files look alike, so those never count.
+pub fn certain(changes: [Change]) -> List<Rename> {
+  var gone = Map<Content, List<Text>>(), new = Map<Content, List<Text>>()
+  for change in changes {
+    match (change.before, change.after) {
+      (some(content), none) => gone.get_or_insert(content, []).push(change.path)
+      (none, some(content)) => new.get_or_insert(content, []).push(change.path)
+      else => {}
+    }
+  }
+
+  var found = List<Rename>()
+  for content, sources in gone {
+    targets = new.get(content) else continue
+    if content.size > 0 and sources is [from] and targets is [to] {
+      found.push(Rename { from, to, content })
+    }
+  }
+
+  found
+}
