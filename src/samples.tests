@@ -2,6 +2,7 @@
 import codec
 import sha256
 import ./listings { Content, Listing }
+import ./steps { Step }
 
 pub fn content_of(text: Str) -> Content {
   Content { size: text.size, sha256: codec.hex(sha256.sha256(text)) }
@@ -56,4 +57,45 @@ pub fn create(edit listing: Listing, path: Str, content: Content) {
 // Removes a file, and fails the test unless it had this content.
 pub fn remove(edit listing: Listing, path: Str, content: Content) {
   expect listing.swap_remove(path) == content
+}
+
+// Carries out a step on a device's files. It fails the test if a file system couldn't, or if a file
+// isn't the version that the step names.
+pub fn carry_out(edit disk: Listing, step: Step) {
+  match step {
+    :conflict_copy(move) | :rename(move) => {
+      content = disk[move.from]
+      expect content.sha256 == move.sha256
+      create(edit disk, move.to, content)
+      remove(edit disk, move.from, content)
+    }
+    :delete(deletion) => expect disk.swap_remove(deletion.path)?.sha256 == deletion.sha256
+    :download(download) => {
+      expect disk.swap_remove(download.path)?.sha256 == download.replaces
+      create(edit disk, download.path, Content { size: download.size, sha256: download.sha256 })
+    }
+    :upload(upload) => if upload.needs_bytes {
+      expect upload.from is some(from) and disk[from].sha256 == upload.sha256
+    }
+    :delete_stored(_) | :rename_stored(_) | :commit | :finish => {}
+  }
+}
+
+pub fn describe(steps: [Step]) -> Text {
+  lines = steps.map(step => match step {
+    :delete_stored(deletion) => "delete_stored {deletion.path}"
+    :rename_stored(move) => "rename_stored {move.from} > {move.to}"
+    :upload(upload) => {
+      source = if upload.from is some(from) and from != upload.to { "{from} > " } else { "" }
+      "upload {source}{upload.to}{if upload.needs_bytes { "" } else { " without bytes" }}"
+    }
+    :commit => "commit"
+    :conflict_copy(move) => "conflict_copy {move.from} > {move.to}"
+    :delete(deletion) => "delete {deletion.path}"
+    :rename(move) => "rename {move.from} > {move.to}"
+    :download(download) => "download {download.path}"
+    :finish => "finish"
+  })
+
+  lines.join(", ")
 }

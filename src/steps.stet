@@ -1,0 +1,71 @@
+// The steps of a plan, as a device receives them. README.md says how to carry out each.
+import json { Json }
+import ./edits { Edits }
+import ./listings { Checksum, Content, Listing }
+import ./renames
+
+pub type Step =
+  | delete_stored(Delete)
+  | rename_stored(Move)
+  | upload(Upload)
+  | commit
+  | conflict_copy(Move)
+  | delete(Delete)
+  | rename(Move)
+  | download(Download)
+  | finish
+
+pub Step is Json { tag = :member("action") }
+
+// A step names the version that it deletes, moves or replaces, so that a device can tell if a file
+// has changed since it was listed.
+pub data Delete { path: Text, sha256: Checksum }
+pub data Move { from: Text, to: Text, sha256: Checksum }
+pub data Download { path: Text, size: Int, sha256: Checksum, replaces: Checksum? }
+
+// `from` is where the device has this content now, and `to` is where it will be stored. The device
+// always has it if the server needs its bytes.
+pub data Upload { from: Text?, to: Text, size: Int, sha256: Checksum, needs_bytes: Bool }
+
+// The steps that edit the stored files. `on_server` is the content that needn't be sent.
+pub fn for_server(changes: Edits, local: Listing, take on_server: Set<Content>) -> List<Step> {
+  var steps = List<Step>(), known = on_server, holders = Map<Content, Text>()
+  for path, content in local { holders[content] = path }
+  for deletion in changes.deletions { steps.push(:delete_stored(deletion_of(deletion))) }
+  for move in changes.renames { steps.push(:rename_stored(move_of(move))) }
+  for edits.Write { path, content, .. } in changes.writes {
+    from = if local.get(path) == content { some(path) } else { holders.get(content) }
+    needs_bytes = known.add(content)
+    steps.push(
+      :upload(Upload { from, to: path, size: content.size, sha256: content.sha256, needs_bytes }),
+    )
+  }
+
+  steps
+}
+
+// The steps that edit the device's files.
+pub fn for_device(copies: [renames.Rename], changes: Edits) -> List<Step> {
+  var steps = List<Step>()
+  for move in copies { steps.push(:conflict_copy(move_of(move))) }
+  for deletion in changes.deletions { steps.push(:delete(deletion_of(deletion))) }
+  for move in changes.renames { steps.push(:rename(move_of(move))) }
+  for edits.Write { path, content, replaces } in changes.writes {
+    steps.push(:download(Download {
+      path,
+      size: content.size,
+      sha256: content.sha256,
+      replaces: replaces?.sha256,
+    }))
+  }
+
+  steps
+}
+
+fn deletion_of(deletion: edits.Deletion) -> Delete {
+  Delete { path: deletion.path, sha256: deletion.content.sha256 }
+}
+
+fn move_of(rename: renames.Rename) -> Move {
+  Move { from: rename.from, to: rename.to, sha256: rename.content.sha256 }
+}
