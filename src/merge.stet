@@ -18,6 +18,12 @@ pub fn both_ways(agreed: Listing, local: Listing, stored: Listing, device: Devic
   combine(survivors(base, ours, theirs), own_work(base, ours, theirs), namer)
 }
 
+// For a read-only device, which gets every stored file. Its own work stays with it.
+pub fn one_way(agreed: Listing, local: Listing, stored: Listing, device: DeviceName) -> Merged {
+  namer = Namer(device, [Layout(local.keys()), Layout(stored.keys())])
+  combine(stored, own_work(agreed, local, stored), namer)
+}
+
 // Where one side renamed a file and the other edited it, moves the edit to the new name. The rest
 // of the merge then sees just an edit there.
 fn follow_renames(edit base: Listing, renamer: Listing, edit editor: Listing) {
@@ -40,7 +46,7 @@ fn survivors(agreed: Listing, local: Listing, stored: Listing) -> Listing {
 }
 
 // The files that the device has added or edited, apart from those that are stored already.
-fn own_work(agreed: Listing, local: Listing, stored: Listing) -> Listing {
+pub fn own_work(agreed: Listing, local: Listing, stored: Listing) -> Listing {
   var found = copy local
   found.retain((path, content) => agreed.get(path) != content and stored.get(path) != content)
   found

@@ -9,8 +9,11 @@ import ./merge { Merged }
 import ./renames { Rename }
 import ./steps { Step }
 
+pub type Access = read_write | read_only
+
 pub data Situation {
   device: DeviceName,
+  access: Access,
   agreed: Listing,
   local: Listing,
   stored: Listing,
@@ -31,7 +34,14 @@ pub data Plan {
 pub data TooManyFiles {}
 
 pub fn plan(situation: Situation) -> Plan {
-  Situation { device, agreed, local, stored, uploaded } = situation
+  match situation.access {
+    :read_write => plan_both_ways(situation)
+    :read_only => plan_one_way(situation)
+  }
+}
+
+fn plan_both_ways(situation: Situation) -> Plan {
+  Situation { device, agreed, local, stored, uploaded, .. } = situation
   merged = merge.both_ways(agreed, local, stored, device)
   if not listings.is_within_limits(merged.files) { fail TooManyFiles {} }
 
@@ -42,6 +52,23 @@ pub fn plan(situation: Situation) -> Plan {
     stored_changes: listings.changes(stored, merged.files),
     agreed_at_commit: local,
     agreed_at_finish: merged.files,
+  }
+}
+
+// The device's own work is never agreed, or the next plan would take the server to have deleted it.
+fn plan_one_way(situation: Situation) -> Plan {
+  Situation { device, agreed, local, stored, .. } = situation
+  merged = merge.one_way(agreed, local, stored, device)
+  if not listings.is_within_limits(merged.files) { fail TooManyFiles {} }
+
+  work = merge.own_work(agreed, local, stored)
+  var received = copy local
+  received.retain((path, _) => not work.has(path))
+  Plan {
+    steps: ended_by(:finish, receiving(local, merged)),
+    stored_changes: [],
+    agreed_at_commit: received,
+    agreed_at_finish: stored,
   }
 }
 

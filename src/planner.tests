@@ -3,6 +3,7 @@ import ./samples { Spot, Version, carry_out, content_of, describe, listing_of, s
 fn situation(agreed: Str, local: Str, stored: Str) -> Situation {
   Situation {
     device: "pc",
+    access: :read_write,
     agreed: listing_of(agreed),
     local: listing_of(local),
     stored: listing_of(stored),
@@ -51,17 +52,53 @@ test "a plan is refused if the device couldn't list its result" {
   expect plan(Situation { ..situation("", "more=2", ""), stored }) fails TooManyFiles {}
 }
 
+fn planned_read_only(agreed: Str, local: Str, stored: Str) -> Text {
+  describe(plan(Situation { ..situation(agreed, local, stored), access: :read_only }).steps)
+}
+
+test "a read-only device receives changes" {
+  expect planned_read_only("a=1, b=2, c=3", "a=1, b=2, c=3", "a=4, d=3")
+    == "delete b, rename c > d, download a, finish"
+}
+
+test "a read-only device gets back what it deleted, and keeps what it added" {
+  expect planned_read_only("a=1", "b=2", "a=1") == "download a, finish"
+  expect planned_read_only("a=1", "a=1, b=2", "a=1") == ""
+}
+
+test "an edit on a read-only device is moved aside, and outlives a deletion" {
+  expect planned_read_only("a=1", "a=2", each("a=1", "a=3"))
+    == "conflict_copy a > a (conflict from pc), download a, finish"
+  expect planned_read_only("d/a=1, d/b=3", "d/a=2, d/b=3", "") == "delete d/b, finish"
+}
+
 type Files = List<(Spot, Version)>
 
-test "a plan leaves both sides the same, with nothing more to do" (
+test "after a plan, the device has the stored files, and nothing more to do" (
+  access: Access,
   base: Files,
   ours: Files,
   theirs: Files,
 ) {
-  var local = small_listing(ours), stored = small_listing(theirs)
-  first = plan(Situation { device: "pc", agreed: small_listing(base), local, stored })
-  for step in first.steps { carry_out(edit local, step) }
-  for change in first.stored_changes { listings.set(edit stored, change.path, change.after) }
-  expect local == stored and local == first.agreed_at_finish
-  expect plan(Situation { device: "pc", agreed: first.agreed_at_finish, local, stored }).steps == []
+  var now = Situation {
+    device: "pc",
+    access,
+    agreed: small_listing(base),
+    local: small_listing(ours),
+    stored: small_listing(theirs),
+  }
+
+  first = plan(now)
+  for step in first.steps { carry_out(edit now.local, step) }
+  for change in first.stored_changes { listings.set(edit now.stored, change.path, change.after) }
+  now.agreed = first.agreed_at_finish
+
+  expect now.agreed == now.stored and plan(now).steps == []
+  match access {
+    :read_write => expect now.local == now.stored
+    :read_only => {
+      expect now.stored == small_listing(theirs)
+      expect now.stored.all((path, content) => now.local.get(path) == content)
+    }
+  }
 }
