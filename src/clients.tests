@@ -1,6 +1,6 @@
 // The people and devices that call the server in a scene.
 import json
-import server/scenarios { TestClient, anonymous, as_user }
+import server/scenarios { Reply, TestClient, anonymous, as_user }
 
 pub fn sign_up(name: Str) -> TestClient {
   as_user(name).with_login(anonymous().post("/join", "name={name}&password={name}+password", :form))
@@ -15,4 +15,8 @@ pub fn log_in(name: Str) -> TestClient {
 pub fn add_folder(owner: TestClient) -> Text {
   reply = owner.post("/folders", json.object().put("name", "{owner.name}'s project").finish())
   "/folders/{reply.text_at("id")}"
+}
+
+pub fn try_to_enroll(owner: TestClient, folder: Str, name: Str, access: Str) -> Reply {
+  owner.post("{folder}/devices", json.object().put("name", name).put("access", access).finish())
 }

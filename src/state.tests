@@ -1,15 +1,21 @@
 // These tests break each rule in `State.rules` on purpose. The routes never do, so nothing else
 // would notice if a rule were weakened or removed.
 
-// Ann has one folder.
+// Ann has one folder, with a laptop that can write to it and a read-only kiosk.
 fn sample_state() -> State {
   var state = State {}
   add_folder(edit state, "ann", "work")
+  state.devices.put("laptop", device_of("ann", :read_write))
+  state.devices.put("kiosk", device_of("ann", :read_only))
   state
 }
 
 fn add_folder(edit state: State, owner: Str, id: Str) {
   state.folders.put((owner, id), Folder { name: "Project" })
+}
+
+fn device_of(owner: Str, access: Access) -> Device {
+  Device { owner, folder: "work", name: "pc", access }
 }
 
 // Returns whether the rules let `user_id` make this edit to the sample state.
@@ -32,9 +38,19 @@ test "an owner has at most 20 folders" {
   expect not is_allowed("ann", state => for i in 1..21 { add_folder(edit state, "ann", "{i}") })
 }
 
-test "a removed member's folders are deleted, and nobody else's are" {
+test "only a folder's owner enrolls or removes a device, and none is edited" {
+  expect is_allowed("ann", state => state.devices.put("new", device_of("ann", :read_write)))
+  expect is_allowed("ann", state => state.devices.remove("kiosk"))
+  stranger = device_of(each("ann", "bo"), :read_only)
+  expect not is_allowed("bo", state => state.devices.put("new", stranger))
+  expect not is_allowed("bo", state => state.devices.remove("kiosk"))
+  promoted = device_of("ann", :read_write)
+  expect not is_allowed(each("ann", "key:kiosk"), state => state.devices.put("kiosk", promoted))
+}
+
+test "a removed member's folders and devices are deleted, and nobody else's are" {
   var state = sample_state(), tx = saved_state.fake_tx("ann", Moment.epoch())
   add_folder(edit state, "bo", "home")
   state.remove_member(edit tx, "ann")
-  expect state.folders.all().keys() == [("bo", "home")]
+  expect state.folders.all().keys() == [("bo", "home")] and state.devices.size() == 0
 }

@@ -36,9 +36,13 @@ pub fn for_server(changes: Edits, local: Listing, take on_server: Set<Content>) 
   for edits.Write { path, content, .. } in changes.writes {
     from = if local.get(path) == content { some(path) } else { holders.get(content) }
     needs_bytes = known.add(content)
-    steps.push(
-      :upload(Upload { from, to: path, size: content.size, sha256: content.sha256, needs_bytes }),
-    )
+    steps.push(:upload(Upload {
+      from,
+      to: path,
+      size: content.size,
+      sha256: content.sha256,
+      needs_bytes,
+    }))
   }
 
   steps
