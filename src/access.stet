@@ -1,6 +1,8 @@
 // Who may do what. Handlers find folders and devices only through these functions.
 import error
-import ./state { State }
+import ./conflict_names { DeviceName }
+import ./planner { Access }
+import ./state { Device, State, device_id }
 
 // A folder that belongs to the caller. Only this module can make one.
 pub check OwnFolder { pub id: Text }
@@ -9,4 +11,19 @@ pub check OwnFolder { pub id: Text }
 pub fn own_folder(state: State, user_id: Str, id: Str) -> OwnFolder {
   _ = error.found(state.folders.get((user_id, id)))
   OwnFolder { id }
+}
+
+// The device that's calling.
+pub check Enrolled {
+  pub id: Text,
+  pub owner: Text,
+  pub folder: Text,
+  pub name: DeviceName,
+  pub access: Access,
+}
+
+pub fn device(state: State, user_id: Str) -> Enrolled {
+  id = device_id(user_id) else fail error.new(401)
+  Device { owner, folder, name, access } = state.devices.get(id) else fail error.new(401)
+  Enrolled { id, owner, folder, name, access }
 }

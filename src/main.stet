@@ -11,12 +11,17 @@ import server/saved_state
 import ./accounts
 import ./devices
 import ./folders
+import ./plans
 import ./state { database }
 
 fn add_routes(edit router: http.Router<Text>) {
   accounts.add_routes(edit router)
   folders.add_routes(edit router)
   devices.add_routes(edit router)
+
+  // Only a device's key works on these routes, and it works on no others.
+  router.with(http.Options { caller_kinds: ["team_key"] }, group => plans.add_routes(edit group))
+
   router.health("/healthz", () => true)
 }
 

@@ -1,8 +1,11 @@
 // These tests run the real server on a simulated network, disk and clock.
+import json
 import server/access_test { Customer }
 import server/request_search
-import server/scenarios { anonymous, day, kill, start, wait }
+import server/scenarios { Reply, anonymous, day, kill, start, wait }
 import ./clients { add_folder, log_in, sign_up, try_to_enroll }
+import ./fake_devices { FakeDevice, enroll }
+import ./samples
 
 fn with_server(scenario: fn()) { scenarios.run(main, scenario) }
 
@@ -85,10 +88,71 @@ test "an old session needs the password to delete the account" with scenarios {
   })
 }
 
+// Runs a scene with two devices that can write to Ann's folder.
+fn with_devices(scenario: fn(edit FakeDevice, edit FakeDevice)) {
+  with_server(() => {
+    ann = sign_up("ann")
+    folder = add_folder(ann)
+    var laptop = enroll(ann, folder, "laptop"), desktop = enroll(ann, folder, "desktop")
+    scenario(edit laptop, edit desktop)
+  })
+}
+
+test "a device submits its listing, and gets steps" with scenarios {
+  with_devices((laptop, desktop) => {
+    laptop.set_files("a.txt=one")
+    upload = json.object()
+      .put("action", "upload")
+      .put("from", "a.txt")
+      .put("to", "a.txt")
+      .put("size", 3)
+      .put("sha256", "7692c3ad3540bb803c020b3aee66cd8887123234ea0c6e7143c0add73ff431ed")
+      .put("needs_bytes", true)
+    expect laptop.submit().json_at("steps") == "[{upload.finish()},{`{"action":"commit"}`}]"
+    expect desktop.plan().steps == []
+  })
+}
+
+fn entry(path: Str, size: Int = 1, sha256: Str = samples.content_of("1").sha256) -> Text {
+  json.object().put("path", path).put("size", size).put("sha256", sha256).finish()
+}
+
+fn submit_entries(device: FakeDevice, entries: [Text]) -> Reply {
+  device.client.post("/plans", `{"files":[` + entries.join(",") + "]}")
+}
+
+test "a listing that no folder could have is refused" with scenarios {
+  with_devices((laptop, _) => {
+    for bad in [entry("../a"), entry("a", -1), entry("a", (4 << 30) + 1), entry("a", 1, "abc")] {
+      expect submit_entries(laptop, [bad]).status() == 400
+    }
+
+    expect submit_entries(laptop, [entry("a"), entry("a/b")]).text_at("error") == "paths_clash"
+    expect laptop.client.post("/plans", each("\{}", `{"files":null}`)).status() == 400
+  })
+}
+
+test "only an enrolled device gets a plan" with scenarios {
+  with_server(() => {
+    ann = sign_up("ann")
+    folder = add_folder(ann)
+    laptop = enroll(ann, folder, "laptop")
+    expect ann.post("/plans", `{"files":[]}`).status() == 401
+    expect laptop.submit().status() == 201
+    expect ann.delete("{folder}/devices/{laptop.id}").status() == 204
+    expect laptop.submit().status() == 401
+  })
+}
+
 fn set_up_customer(name: Str) -> Customer {
   (owner, spare) = (sign_up(name), log_in(name))
-  _ = try_to_enroll(owner, add_folder(owner), "{name} laptop", "read_write")
-  Customer { people: [owner], leavers: [(spare, spare.new_request("POST", "/logout", ""))] }
+  var laptop = enroll(owner, add_folder(owner), "{name} laptop")
+  laptop.set_files("{name}.txt=by {name}")
+  _ = laptop.plan()
+  Customer {
+    people: [owner, laptop.client],
+    leavers: [(spare, spare.new_request("POST", "/logout", ""))],
+  }
 }
 
 test "each route keeps owners apart" with scenarios {

@@ -1,8 +1,10 @@
 // The stored data, and the rules that every change to it has to pass.
 import server/api_keys
+import server/attachments
 import server/saved_state { Tx }
 import server/store
 import ./conflict_names { DeviceName }
+import ./listings { Change, Content, Listing }
 import ./planner { Access }
 
 const max_folders = 20
@@ -17,19 +19,71 @@ pub DeviceIndexes is store.Indexes<Text, Device> {
   fn add_keys(edit self, _id: Text, device: Device) { @folder.add(device.folder) }
 }
 
+pub data StoredFile { bytes: attachments.File }
+
+// The library measured these as the bytes arrived, so they don't rest on a device's word.
+pub fn content_of(bytes: attachments.File) -> Content {
+  Content { size: bytes.blob.size, sha256: bytes.sha256 }
+}
+
+pub type Stage = planned | committed
+
+// The two `agreed_at` lists are changes to the device's agreed listing. Each list is emptied once
+// it has been applied.
+pub data SavedPlan {
+  id: Text,
+  stage: Stage,
+  folder_version: Int,
+  stored_changes: List<Change>,
+  agreed_at_commit: List<Change>,
+  agreed_at_finish: List<Change>,
+}
+
 pub type State {
   // By owner and folder id.
   pub folders: store.Table<(Text, Text), Folder> = store.Table(),
 
   // A device's id is that of its API key, and the key's team is the folder.
   pub devices: store.Table<Text, Device, store.InMemory, DeviceIndexes> = store.Table(),
+
+  // By folder id and path.
+  pub files: store.Table<(Text, Text), StoredFile> = store.Table(),
+
+  // How many commits each folder has had.
+  pub versions: store.Table<Text, Int> = store.Table(),
+
+  // Each device's last agreed listing, by device id and path.
+  pub agreed: store.Table<(Text, Text), Content> = store.Table(),
+
+  // Each device's latest plan.
+  pub plans: store.Table<Text, SavedPlan> = store.Table(),
 }
 
 pub State is store.Tables
 
 pub const database = saved_state.Database<State>.new()
 
-pub fn State.remove_device(edit self, id: Str) { @devices.remove(id) }
+// The library names a key's caller "key:" and the key's id.
+pub fn device_id(user_id: Str) -> Str? { user_id.strip_prefix("key:") }
+
+pub fn State.version_of(self, folder: Str) -> Int { @versions.get(folder) else 0 }
+
+pub fn State.stored_listing(self, folder: Str) -> Listing {
+  var listing = Listing()
+  for row in @files.all().under(folder) { listing[row.key().1] = content_of(row.value().bytes) }
+  listing
+}
+
+pub fn State.agreed_listing(self, device: Str) -> Listing {
+  var listing = Listing()
+  for row in @agreed.all().under(device) { listing[row.key().1] = row.value() }
+  listing
+}
+
+pub fn State.remove_device(edit self, id: Str) {
+  @devices.remove(id)
+  @plans.remove(id)
+}
 
 // Removes one of the folders of the user that the change is for, and its devices.
 pub fn State.remove_folder(edit self, edit tx: Tx, id: Str) {
@@ -43,12 +97,18 @@ pub fn State.remove_member(edit self, edit tx: Tx, _member_id: Str) {
   for (_, id) in @folders.all().under(tx.user_id).keys() { @remove_folder(edit tx, id) }
 }
 
+// Anyone may clear away the records of a device that has been removed.
+fn State.may_edit_record(self, user_id: Str, device: Str, is_removal: Bool) -> Bool {
+  if @devices.has(device) { device_id(user_id) == device } else { is_removal }
+}
+
 pub State is saved_state.Stored {
   keeps_members = true
+  keeps_files = true
 
   fn rules(before: State, after: State, edit tx: Tx) {
     // A new table won't compile until it's listed here.
-    State { folders, devices } = after
+    State { folders, devices, files: _, versions: _, agreed, plans } = after
 
     own_folders = folders.all_changes(before.folders, ((owner, _), _, _) => owner == tx.user_id)
     tx.guard_rule("only its owner adds or removes a folder", own_folders)
@@ -70,5 +130,14 @@ pub State is saved_state.Stored {
     )
 
     tx.guard_rule("only a folder's owner enrolls or removes a device, and none is edited", by_owner)
+
+    own_records = agreed.all_changes(before.agreed, ((id, _), _, row) => {
+      after.may_edit_record(tx.user_id, id, is_removal: row is none)
+    })
+      and plans.all_changes(before.plans, (id, _, row) => {
+        after.may_edit_record(tx.user_id, id, is_removal: row is none)
+      })
+
+    tx.guard_rule("only a device changes the records of its syncs", own_records)
   }
 }

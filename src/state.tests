@@ -1,5 +1,6 @@
 // These tests break each rule in `State.rules` on purpose. The routes never do, so nothing else
 // would notice if a rule were weakened or removed.
+import ./samples
 
 // Ann has one folder, with a laptop that can write to it and a read-only kiosk.
 fn sample_state() -> State {
@@ -46,6 +47,26 @@ test "only a folder's owner enrolls or removes a device, and none is edited" {
   expect not is_allowed("bo", state => state.devices.remove("kiosk"))
   promoted = device_of("ann", :read_write)
   expect not is_allowed(each("ann", "key:kiosk"), state => state.devices.put("kiosk", promoted))
+}
+
+test "only a device changes the records of its syncs" {
+  content = samples.content_of("1")
+  expect is_allowed("key:kiosk", state => state.agreed.put(("kiosk", "a"), content))
+  other = each("key:laptop", "ann", "kiosk", "")
+  expect not is_allowed(other, state => state.agreed.put(("kiosk", "a"), content))
+  expect not is_allowed("key:gone", state => state.agreed.put(("gone", "a"), content))
+
+  plan = SavedPlan {
+    id: "p",
+    stage: :planned,
+    folder_version: 0,
+    stored_changes: [],
+    agreed_at_commit: [],
+    agreed_at_finish: [],
+  }
+
+  expect is_allowed("key:kiosk", state => state.plans.put("kiosk", plan))
+  expect not is_allowed(other, state => state.plans.put("kiosk", plan))
 }
 
 test "a removed member's folders and devices are deleted, and nobody else's are" {

@@ -1,0 +1,32 @@
+// A device for scenes, whose disk is in memory.
+import json { Json }
+import server/scenarios { Reply, TestClient, as_user }
+import ./clients
+import ./listings { Entry, Listing }
+import ./samples
+import ./steps { Step }
+
+pub data Plan is Json { id: Text, steps: List<Step> }
+
+pub fn Plan.summary(self) -> Text { samples.describe(@steps) }
+
+pub data FakeDevice { client: TestClient, id: Text, disk: Listing = Map() }
+
+pub fn enroll(owner: TestClient, folder: Str, name: Str, access: Str = "read_write") -> FakeDevice {
+  reply = clients.try_to_enroll(owner, folder, name, access)
+  FakeDevice { client: as_user(name).with_login(reply, token_at: "key"), id: reply.text_at("id") }
+}
+
+// Replaces all of its files, as its user might while it's offline.
+pub fn FakeDevice.set_files(edit self, files: Str) { @disk = samples.listing_of(files) }
+
+pub fn FakeDevice.submit(self) -> Reply {
+  entries = @disk.map((path, content) => Entry { path, size: content.size, sha256: content.sha256 })
+  @client.post("/plans", json.object().put("files", entries).finish())
+}
+
+pub fn FakeDevice.plan(self) -> Plan {
+  reply = @submit()
+  expect reply.status() == 201
+  json.try_decode<Plan>(reply.body) else panic("the plan is malformed")
+}

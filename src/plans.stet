@@ -1,0 +1,50 @@
+// A device's routes for getting a plan and reporting on it.
+import error
+import json { Json }
+import server/http { Created, Reply, Request, Response, SignedIn }
+import server/rules
+import server/verbs { Verbs }
+import ./access
+import ./listings { Entry, Listing }
+import ./state { database }
+import ./steps { Step }
+import ./sync
+
+// This has room for the largest listing, even if its paths are all written as \u escapes.
+const whole_listing = http.Options { max_body: 32 << 20, cpu: 10s, memory: 1 << 30 }
+
+pub fn add_routes(edit router: http.Router<Text>) {
+  router.with(whole_listing, group => group.write("POST /plans", submit))
+}
+
+// `files` has no default, since an empty listing says that everything was deleted.
+data Submission is Json { files: List<Entry> }
+data PlanView is Json { id: Text, steps: List<Step> }
+
+fn submit(caller: SignedIn<Text>, request: Request, submission: Submission) -> Response {
+  draft = database.read(request, state => {
+    sync.draft(state, access.device(state, caller.id), listing_in(submission))
+  })
+
+  // Submitting again is always safe, and a stored response could be a plan that has been replaced.
+  database.write(request, rules.caller(caller).ignore_idempotency_key(), (state, tx) => {
+    id = tx.new_id()
+    sync.save(edit state, access.device(state, tx.user_id), draft, id)
+    Created(PlanView { id, steps: draft.steps }).respond()
+  })
+}
+
+fn listing_in(submission: Submission) -> Listing {
+  listing = listings.from_entries(submission.files) catch clash {
+    fail error.bad_request(
+      "files[{clash.index}] repeats a path, or makes one both a file and a folder.",
+      code: "paths_clash",
+    )
+  }
+
+  if not listings.is_within_limits(listing) {
+    fail error.new(413, "The listing has too many files.", code: "too_many_files")
+  }
+
+  listing
+}
