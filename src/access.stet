@@ -27,3 +27,15 @@ pub fn device(state: State, user_id: Str) -> Enrolled {
   Device { owner, folder, name, access } = state.devices.get(id) else fail error.new(401)
   Enrolled { id, owner, folder, name, access }
 }
+
+// A calling device that may change its folder.
+pub check Writer { pub device: Enrolled }
+
+pub fn writer(state: State, user_id: Str) -> Writer {
+  caller = device(state, user_id)
+  if caller.access is :read_only {
+    fail error.new(403, "This device is read-only.", code: "read_only")
+  }
+
+  Writer { device: caller }
+}

@@ -10,7 +10,12 @@ pub data Plan is Json { id: Text, steps: List<Step> }
 
 pub fn Plan.summary(self) -> Text { samples.describe(@steps) }
 
-pub data FakeDevice { client: TestClient, id: Text, disk: Listing = Map() }
+pub data FakeDevice {
+  client: TestClient,
+  id: Text,
+  disk: Listing = Map(),
+  texts: Map<Text, Text> = Map(),  // Each file's text, by its checksum.
+}
 
 pub fn enroll(owner: TestClient, folder: Str, name: Str, access: Str = "read_write") -> FakeDevice {
   reply = clients.try_to_enroll(owner, folder, name, access)
@@ -18,7 +23,21 @@ pub fn enroll(owner: TestClient, folder: Str, name: Str, access: Str = "read_wri
 }
 
 // Replaces all of its files, as its user might while it's offline.
-pub fn FakeDevice.set_files(edit self, files: Str) { @disk = samples.listing_of(files) }
+pub fn FakeDevice.set_files(edit self, files: Str) {
+  @disk.clear()
+  for path, text in samples.texts_of(files) { @write(path, text) }
+}
+
+pub fn FakeDevice.write(edit self, path: Str, text: Str) {
+  content = samples.content_of(text)
+  @disk[path] = content
+  @texts[content.sha256] = text
+}
+
+// Sends `body`, and says that it's the content `text`.
+pub fn FakeDevice.upload(self, text: Str, body: Str) -> Reply {
+  @client.call_with_bytes("PUT", "/content/{samples.content_of(text).sha256}", body)
+}
 
 pub fn FakeDevice.submit(self) -> Reply {
   entries = @disk.map((path, content) => Entry { path, size: content.size, sha256: content.sha256 })

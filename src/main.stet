@@ -3,6 +3,7 @@
 import cores
 import settings
 import system
+import server/attachments
 import server/auth
 import server/config
 import server/http
@@ -13,6 +14,11 @@ import ./devices
 import ./folders
 import ./plans
 import ./state { database }
+import ./transfers
+
+const store_options = saved_state.Options {
+  files: attachments.Options { max_bytes_per_owner: 50 << 30, max_files_per_owner: 2_000_000 },
+}
 
 fn add_routes(edit router: http.Router<Text>) {
   accounts.add_routes(edit router)
@@ -20,7 +26,10 @@ fn add_routes(edit router: http.Router<Text>) {
   devices.add_routes(edit router)
 
   // Only a device's key works on these routes, and it works on no others.
-  router.with(http.Options { caller_kinds: ["team_key"] }, group => plans.add_routes(edit group))
+  router.with(http.Options { caller_kinds: ["team_key"] }, group => {
+    plans.add_routes(edit group)
+    transfers.add_routes(edit group)
+  })
 
   router.health("/healthz", () => true)
 }
@@ -42,7 +51,7 @@ fn main() {
 
   // Check the settings first, since opening the data may upgrade it, and that can't be undone.
   http_config.validate(host)
-  with saved_state.Store = database.open() {
+  with saved_state.Store = database.open(store_options) {
     // Up to four cores serve requests. They share what's provided above, and each has its own
     // copy of anything that's created inside this call.
     cores.each(config.core_count(port), _ => {

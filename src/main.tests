@@ -144,11 +144,38 @@ test "only an enrolled device gets a plan" with scenarios {
   })
 }
 
+test "an upload has to be in the plan, and be what was listed" with scenarios {
+  with_devices((laptop, desktop) => {
+    laptop.set_files("a=one, empty=")
+    expect laptop.upload("one", "one").text_at("error") == "not_wanted"
+    _ = laptop.plan()
+    expect desktop.upload("one", "one").text_at("error") == "not_wanted"
+    for wrong in ["two", "on"] { expect laptop.upload("one", wrong).status() == 422 }
+    expect laptop.upload("one", "one more").status() == 413
+    for text in ["one", "one", ""] { expect laptop.upload(text, text).status() == 204 }
+  })
+}
+
+test "uploaded bytes are kept for the next plan, as long as it needs them" with scenarios {
+  with_devices((laptop, _) => {
+    laptop.set_files("a=one, b=two")
+    _ = laptop.plan()
+    expect laptop.upload("one", "one").status() == 204
+    expect laptop.plan().summary() == "upload a without bytes, upload b, commit"
+
+    laptop.set_files("b=two")
+    _ = laptop.plan()
+    laptop.set_files("a=one")
+    expect laptop.plan().summary() == "upload a, commit"
+  })
+}
+
 fn set_up_customer(name: Str) -> Customer {
   (owner, spare) = (sign_up(name), log_in(name))
   var laptop = enroll(owner, add_folder(owner), "{name} laptop")
   laptop.set_files("{name}.txt=by {name}")
   _ = laptop.plan()
+  _ = laptop.upload("by {name}", "by {name}")
   Customer {
     people: [owner, laptop.client],
     leavers: [(spare, spare.new_request("POST", "/logout", ""))],

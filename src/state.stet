@@ -26,6 +26,9 @@ pub fn content_of(bytes: attachments.File) -> Content {
   Content { size: bytes.blob.size, sha256: bytes.sha256 }
 }
 
+// Content that a plan is to upload. It has its bytes once they've arrived.
+pub data Upload { content: Content, bytes: attachments.File? }
+
 pub type Stage = planned | committed
 
 // The two `agreed_at` lists are changes to the device's agreed listing. Each list is emptied once
@@ -57,6 +60,9 @@ pub type State {
 
   // Each device's latest plan.
   pub plans: store.Table<Text, SavedPlan> = store.Table(),
+
+  // The uploads of each plan that isn't committed, by device id and checksum.
+  pub uploads: store.Table<(Text, Text), Upload> = store.Table(),
 }
 
 pub State is store.Tables
@@ -108,7 +114,7 @@ pub State is saved_state.Stored {
 
   fn rules(before: State, after: State, edit tx: Tx) {
     // A new table won't compile until it's listed here.
-    State { folders, devices, files: _, versions: _, agreed, plans } = after
+    State { folders, devices, files: _, versions: _, agreed, plans, uploads } = after
 
     own_folders = folders.all_changes(before.folders, ((owner, _), _, _) => owner == tx.user_id)
     tx.guard_rule("only its owner adds or removes a folder", own_folders)
@@ -137,7 +143,18 @@ pub State is saved_state.Stored {
       and plans.all_changes(before.plans, (id, _, row) => {
         after.may_edit_record(tx.user_id, id, is_removal: row is none)
       })
+      and uploads.all_changes(before.uploads, ((id, _), _, row) => {
+        after.may_edit_record(tx.user_id, id, is_removal: row is none)
+      })
 
     tx.guard_rule("only a device changes the records of its syncs", own_records)
+
+    true_bytes = uploads.all_changes(before.uploads, ((_, sha256), _, row) => {
+      upload = row else return true
+      bytes = upload.bytes else return true
+      bytes.sha256 == sha256 and content_of(bytes) == upload.content
+    })
+
+    tx.guard_rule("an upload's bytes are the ones that were listed", true_bytes)
   }
 }

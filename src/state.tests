@@ -69,6 +69,17 @@ test "only a device changes the records of its syncs" {
   expect not is_allowed(other, state => state.plans.put("kiosk", plan))
 }
 
+test "an upload's bytes are the ones that were listed" {
+  content = samples.content_of("1")
+  key = ("laptop", Text(content.sha256))
+  right = Upload { content, bytes: attachments.fake_file("1") }
+  wrong = Upload { content, bytes: attachments.fake_file("2") }
+  expect is_allowed("key:laptop", state => state.uploads.put(key, right))
+  expect not is_allowed("key:laptop", state => state.uploads.put(key, wrong))
+  expect not is_allowed("key:laptop", state => state.uploads.put(("laptop", "other"), right))
+  expect not is_allowed("key:kiosk", state => state.uploads.put(key, right))
+}
+
 test "a removed member's folders and devices are deleted, and nobody else's are" {
   var state = sample_state(), tx = saved_state.fake_tx("ann", Moment.epoch())
   add_folder(edit state, "bo", "home")

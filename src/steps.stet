@@ -1,7 +1,7 @@
 // The steps of a plan, as a device receives them. README.md says how to carry out each.
 import json { Json }
 import ./edits { Edits }
-import ./listings { Checksum, Content, Listing }
+import ./listings { Checksum, Content, FileSize, Listing }
 import ./renames
 
 pub type Step =
@@ -21,11 +21,11 @@ pub Step is Json { tag = :member("action") }
 // has changed since it was listed.
 pub data Delete { path: Text, sha256: Checksum }
 pub data Move { from: Text, to: Text, sha256: Checksum }
-pub data Download { path: Text, size: Int, sha256: Checksum, replaces: Checksum? }
+pub data Download { path: Text, size: FileSize, sha256: Checksum, replaces: Checksum? }
 
 // `from` is where the device has this content now, and `to` is where it will be stored. The device
 // always has it if the server needs its bytes.
-pub data Upload { from: Text?, to: Text, size: Int, sha256: Checksum, needs_bytes: Bool }
+pub data Upload { from: Text?, to: Text, size: FileSize, sha256: Checksum, needs_bytes: Bool }
 
 // The steps that edit the stored files. `on_server` is the content that needn't be sent.
 pub fn for_server(changes: Edits, local: Listing, take on_server: Set<Content>) -> List<Step> {

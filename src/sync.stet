@@ -1,9 +1,10 @@
 // The stages of a sync, as reads and edits of the stored data.
 import error
-import ./access { Enrolled }
-import ./listings { Change, Listing }
+import server/attachments
+import ./access { Enrolled, Writer }
+import ./listings { Change, Content, Listing }
 import ./planner { Situation }
-import ./state { SavedPlan, Stage, State }
+import ./state { SavedPlan, Stage, State, Upload, content_of }
 import ./steps { Step }
 
 // A plan that hasn't been saved. Planning takes too long to do inside a change.
@@ -16,12 +17,16 @@ pub data Draft {
 
 pub fn draft(state: State, device: Enrolled, local: Listing) -> Draft {
   agreed = state.agreed_listing(device.id)
+  uploads = state.uploads.all().under(device.id).values()
   situation = Situation {
     device: device.name,
     access: device.access,
     agreed,
     local,
     stored: state.stored_listing(device.folder),
+    uploaded: Set.of(
+      uploads.filter(upload => upload.bytes is not none).map(upload => upload.content)
+    ),
   }
 
   plan = planner.plan(situation) catch planner.TooManyFiles(_) {
@@ -55,6 +60,42 @@ pub fn save(edit state: State, device: Enrolled, drafted: Draft, id: Str) {
 
   agree(edit state, device, drafted.agreed_now)
   state.plans.put(device.id, SavedPlan { ..drafted.plan, id })
+  expect_uploads(edit state, device, drafted.steps)
+}
+
+// Bytes that arrived for the previous plan are kept if this one needs them too.
+fn expect_uploads(edit state: State, device: Enrolled, steps: [Step]) {
+  var wanted = Map<Text, Content>()
+  for step in steps {
+    if step is :upload(upload) {
+      wanted[upload.sha256] = Content { size: upload.size, sha256: upload.sha256 }
+    }
+  }
+
+  for (key, upload) in state.uploads.all().under(device.id).to_list() {
+    if wanted.get(key.1) != upload.content { state.uploads.remove(key) }
+  }
+
+  for sha256, content in wanted {
+    if not state.uploads.has((device.id, sha256)) {
+      state.uploads.insert((device.id, sha256), Upload { content, bytes: none })
+    }
+  }
+}
+
+// Fails unless the device's plan is to upload this content.
+pub fn wanted_size(state: State, writer: Writer, sha256: Str) -> Int {
+  upload = state.uploads.get((writer.device.id, sha256))
+    else fail error.new(404, "This device's plan has no such upload.", code: "not_wanted")
+  upload.content.size
+}
+
+pub fn keep_upload(edit state: State, writer: Writer, sha256: Str, bytes: attachments.File) {
+  if bytes.blob.size != wanted_size(state, writer, sha256) or bytes.sha256 != sha256 {
+    fail error.new(422, "These aren't the bytes that were listed.", code: "wrong_content")
+  }
+
+  state.uploads.put((writer.device.id, sha256), Upload { content: content_of(bytes), bytes })
 }
 
 fn progress(state: State, device: Enrolled) -> (Text, Stage)? {

@@ -1,0 +1,35 @@
+// A device's routes for the bytes of files, which are named by their checksums.
+import server/attachments
+import server/http { Request, SignedIn }
+import server/rules
+import server/verbs { Verbs }
+import ./access
+import ./listings { Checksum, max_file_bytes }
+import ./state { database }
+import ./sync
+
+pub fn add_routes(edit router: http.Router<Text>) {
+  router.with(http.Options { max_body: max_file_bytes, stream_body: true }, group => {
+    group.write_stream("PUT /content/:sha256", upload)
+  })
+}
+
+fn upload(caller: SignedIn<Text>, edit out: http.Stream, request: Request, sha256: Checksum) {
+  size = database.read(request, state => {
+    sync.wanted_size(state, access.writer(state, caller.id), sha256)
+  })
+
+  attachments.receive(
+    request,
+    rules.caller(caller).ignore_idempotency_key(),
+    database.upload_folder(),
+    size,
+    edit out,
+    database,
+    (state, _) => access.writer(state, caller.id).device.owner,
+    (state, tx, bytes) => {
+      sync.keep_upload(edit state, access.writer(state, tx.user_id), sha256, bytes)
+      http.empty(204)
+    },
+  )
+}
