@@ -49,3 +49,27 @@ pub fn FakeDevice.plan(self) -> Plan {
   expect reply.status() == 201
   json.try_decode<Plan>(reply.body) else panic("the plan is malformed")
 }
+
+pub fn FakeDevice.commit(self, plan: Plan) -> Reply { @client.post("/plans/{plan.id}/commit", "") }
+
+// Returns false if the server doesn't accept the step.
+pub fn FakeDevice.carry_out(edit self, plan: Plan, step: Step) -> Bool {
+  match step {
+    :upload(upload) if upload.needs_bytes => {
+      text = @texts[upload.sha256]
+      if @upload(text, text).end is not :status(204) { return false }
+    }
+    :commit => if @commit(plan).end is not :status(204) { return false }
+    else => {}
+  }
+
+  samples.carry_out(edit @disk, step)
+  true
+}
+
+// Gets a plan and carries out all of it. Returns its summary.
+pub fn FakeDevice.sync(edit self) -> Text {
+  plan = @plan()
+  for step in plan.steps { expect @carry_out(plan, step) }
+  plan.summary()
+}

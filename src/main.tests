@@ -1,5 +1,6 @@
 // These tests run the real server on a simulated network, disk and clock.
 import json
+import tasks
 import server/access_test { Customer }
 import server/request_search
 import server/scenarios { Reply, anonymous, day, kill, start, wait }
@@ -170,12 +171,77 @@ test "uploaded bytes are kept for the next plan, as long as it needs them" with 
   })
 }
 
+test "nothing is stored until the commit, which needs all of the bytes" with scenarios {
+  with_devices((laptop, desktop) => {
+    laptop.set_files("a=one, b=two")
+    plan = laptop.plan()
+    expect laptop.upload("one", "one").status() == 204
+    expect laptop.commit(plan).text_at("error") == "upload_missing"
+    expect desktop.plan().steps == []
+
+    expect laptop.upload("two", "two").status() == 204
+    expect desktop.commit(plan).status() == 404
+    for _ in 0..2 { expect laptop.commit(plan).status() == 204 }
+    expect desktop.plan().summary() == "download a, download b, finish"
+    expect laptop.plan().steps == []
+  })
+}
+
+test "stored bytes needn't be sent again for a rename, a swap or a copy" with scenarios {
+  with_devices((laptop, _) => {
+    laptop.set_files("a=1, b=2, c=3")
+    _ = laptop.sync()
+    laptop.set_files("a=2, b=1, d=3, e=3")
+    expect laptop.sync()
+      == "rename_stored c > d, upload a without bytes, upload b without bytes, "
+        + "upload e without bytes, commit"
+    expect laptop.sync() == ""
+  })
+}
+
+test "a stored checksum with another size isn't taken for the stored file" with scenarios {
+  with_devices((laptop, desktop) => {
+    laptop.set_files("a=1")
+    _ = laptop.sync()
+    id = submit_entries(desktop, [entry("b", size: 2)]).text_at("id")
+    expect desktop.client.post("/plans/{id}/commit", "").text_at("error") == "upload_missing"
+  })
+}
+
+test "a plan that has been replaced can't be committed" with scenarios {
+  with_devices((laptop, _) => {
+    laptop.set_files("a=1")
+    _ = laptop.sync()
+    laptop.set_files("")
+    deleting = laptop.plan()
+    laptop.set_files("a=1")
+    expect laptop.plan().steps == []
+    expect laptop.commit(deleting).status() == 404
+  })
+}
+
+test "of two devices that commit at once, one is told to plan again" with scenarios {
+  with_devices((laptop, desktop) => {
+    laptop.set_files("a=1")
+    desktop.set_files("a=2")
+    racers = [(copy laptop, laptop.plan()), (copy desktop, desktop.plan())]
+    expect laptop.upload("1", "1").status() == 204 and desktop.upload("2", "2").status() == 204
+    replies = simulate(only: [], () => tasks.map_index(2, i => racers[i].0.commit(racers[i].1)))
+    expect replies.map(reply => reply.status()).sorted() == [204, 409]
+
+    loser = if replies[0].status() == 409 { laptop } else { desktop }
+    conflict = "a (conflict from {loser.client.name})"
+    expect loser.plan().summary()
+      == "upload a > {conflict} without bytes, commit, "
+        + "conflict_copy a > {conflict}, download a, finish"
+  })
+}
+
 fn set_up_customer(name: Str) -> Customer {
   (owner, spare) = (sign_up(name), log_in(name))
   var laptop = enroll(owner, add_folder(owner), "{name} laptop")
   laptop.set_files("{name}.txt=by {name}")
-  _ = laptop.plan()
-  _ = laptop.upload("by {name}", "by {name}")
+  _ = laptop.sync()
   Customer {
     people: [owner, laptop.client],
     leavers: [(spare, spare.new_request("POST", "/logout", ""))],

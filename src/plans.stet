@@ -12,9 +12,11 @@ import ./sync
 
 // This has room for the largest listing, even if its paths are all written as \u escapes.
 const whole_listing = http.Options { max_body: 32 << 20, cpu: 10s, memory: 1 << 30 }
+const whole_plan = http.Options { cpu: 10s }
 
 pub fn add_routes(edit router: http.Router<Text>) {
   router.with(whole_listing, group => group.write("POST /plans", submit))
+  router.with(whole_plan, group => group.write("POST /plans/:id/commit", commit))
 }
 
 // `files` has no default, since an empty listing says that everything was deleted.
@@ -47,4 +49,11 @@ fn listing_in(submission: Submission) -> Listing {
   }
 
   listing
+}
+
+fn commit(caller: SignedIn<Text>, request: Request, id: Str) -> Response {
+  database.write(request, caller, (state, tx) => {
+    sync.commit(edit state, access.writer(state, tx.user_id), id)
+    http.empty(204)
+  })
 }

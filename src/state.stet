@@ -20,6 +20,13 @@ pub DeviceIndexes is store.Indexes<Text, Device> {
 }
 
 pub data StoredFile { bytes: attachments.File }
+pub data FileIndexes { checksum: store.Index<(Text, Text)> }
+
+pub FileIndexes is store.Indexes<(Text, Text), StoredFile> {
+  fn add_keys(edit self, key: (Text, Text), file: StoredFile) {
+    @checksum.add((key.0, file.bytes.sha256))
+  }
+}
 
 // The library measured these as the bytes arrived, so they don't rest on a device's word.
 pub fn content_of(bytes: attachments.File) -> Content {
@@ -50,7 +57,7 @@ pub type State {
   pub devices: store.Table<Text, Device, store.InMemory, DeviceIndexes> = store.Table(),
 
   // By folder id and path.
-  pub files: store.Table<(Text, Text), StoredFile> = store.Table(),
+  pub files: store.Table<(Text, Text), StoredFile, store.InMemory, FileIndexes> = store.Table(),
 
   // How many commits each folder has had.
   pub versions: store.Table<Text, Int> = store.Table(),
@@ -80,6 +87,12 @@ pub fn State.stored_listing(self, folder: Str) -> Listing {
   listing
 }
 
+// The bytes of any of the folder's files that has this checksum.
+pub fn State.stored_bytes(self, folder: Str, sha256: Str) -> attachments.File? {
+  holders = @files.all_with_key(it => it.checksum, (folder, sha256)).limit(1).values()
+  holders.first()?.bytes
+}
+
 pub fn State.agreed_listing(self, device: Str) -> Listing {
   var listing = Listing()
   for row in @agreed.all().under(device) { listing[row.key().1] = row.value() }
@@ -103,6 +116,13 @@ pub fn State.remove_member(edit self, edit tx: Tx, _member_id: Str) {
   for (_, id) in @folders.all().under(tx.user_id).keys() { @remove_folder(edit tx, id) }
 }
 
+fn State.is_writer(self, user_id: Str, folder: Str) -> Bool {
+  device_id(user_id) is some(id)
+    and @devices.get(id) is some(device)
+    and device.folder == folder
+    and device.access is :read_write
+}
+
 // Anyone may clear away the records of a device that has been removed.
 fn State.may_edit_record(self, user_id: Str, device: Str, is_removal: Bool) -> Bool {
   if @devices.has(device) { device_id(user_id) == device } else { is_removal }
@@ -114,7 +134,7 @@ pub State is saved_state.Stored {
 
   fn rules(before: State, after: State, edit tx: Tx) {
     // A new table won't compile until it's listed here.
-    State { folders, devices, files: _, versions: _, agreed, plans, uploads } = after
+    State { folders, devices, files, versions, agreed, plans, uploads } = after
 
     own_folders = folders.all_changes(before.folders, ((owner, _), _, _) => owner == tx.user_id)
     tx.guard_rule("only its owner adds or removes a folder", own_folders)
@@ -136,6 +156,22 @@ pub State is saved_state.Stored {
     )
 
     tx.guard_rule("only a folder's owner enrolls or removes a device, and none is edited", by_owner)
+
+    by_writer = files.all_changes(before.files, ((folder, _), _, _) => {
+      before.is_writer(tx.user_id, folder)
+    })
+
+    tx.guard_rule("only a folder's read-write devices change its files", by_writer)
+
+    // A plan relies on this to tell that the files are still the ones that it saw.
+    is_counted = files.all_changes(before.files, ((folder, _), _, _) => {
+      after.version_of(folder) > before.version_of(folder)
+    })
+      and versions.all_changes(before.versions, (folder, _, _) => {
+        after.version_of(folder) > before.version_of(folder)
+      })
+
+    tx.guard_rule("a folder's version goes up when its files change, and never down", is_counted)
 
     own_records = agreed.all_changes(before.agreed, ((id, _), _, row) => {
       after.may_edit_record(tx.user_id, id, is_removal: row is none)

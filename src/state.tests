@@ -2,10 +2,12 @@
 // would notice if a rule were weakened or removed.
 import ./samples
 
-// Ann has one folder, with a laptop that can write to it and a read-only kiosk.
+// Ann has a folder with one file, a laptop that can write to it and a read-only kiosk.
 fn sample_state() -> State {
   var state = State {}
   add_folder(edit state, "ann", "work")
+  state.files.put(("work", "readme"), StoredFile { bytes: attachments.fake_file("hello") })
+  state.versions.put("work", 1)
   state.devices.put("laptop", device_of("ann", :read_write))
   state.devices.put("kiosk", device_of("ann", :read_only))
   state
@@ -47,6 +49,28 @@ test "only a folder's owner enrolls or removes a device, and none is edited" {
   expect not is_allowed("bo", state => state.devices.remove("kiosk"))
   promoted = device_of("ann", :read_write)
   expect not is_allowed(each("ann", "key:kiosk"), state => state.devices.put("kiosk", promoted))
+}
+
+fn store_file(edit state: State, folder: Str) {
+  state.files.put((folder, "a"), StoredFile { bytes: attachments.fake_file("1") })
+  state.versions.put(folder, state.version_of(folder) + 1)
+}
+
+test "only a folder's read-write devices change its files" {
+  expect is_allowed("key:laptop", state => store_file(edit state, "work"))
+  expect not is_allowed("key:laptop", state => store_file(edit state, "elsewhere"))
+
+  other = each("key:kiosk", "key:gone", "laptop", "ann", "")
+  expect not is_allowed(other, state => store_file(edit state, "work"))
+  expect not is_allowed(other, state => {
+    state.files.remove(("work", "readme"))
+    state.versions.put("work", 2)
+  })
+}
+
+test "a folder's version goes up when its files change, and never down" {
+  expect not is_allowed("key:laptop", state => state.files.remove(("work", "readme")))
+  expect not is_allowed("key:laptop", state => state.versions.put("work", 0))
 }
 
 test "only a device changes the records of its syncs" {

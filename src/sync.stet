@@ -4,7 +4,7 @@ import server/attachments
 import ./access { Enrolled, Writer }
 import ./listings { Change, Content, Listing }
 import ./planner { Situation }
-import ./state { SavedPlan, Stage, State, Upload, content_of }
+import ./state { SavedPlan, Stage, State, StoredFile, Upload, content_of }
 import ./steps { Step }
 
 // A plan that hasn't been saved. Planning takes too long to do inside a change.
@@ -96,6 +96,45 @@ pub fn keep_upload(edit state: State, writer: Writer, sha256: Str, bytes: attach
   }
 
   state.uploads.put((writer.device.id, sha256), Upload { content: content_of(bytes), bytes })
+}
+
+// Makes all of the plan's changes to the stored files. Committing again does nothing.
+pub fn commit(edit state: State, writer: Writer, id: Str) {
+  device = writer.device
+  plan = latest_plan(state, device, id)
+  if plan.stage is not :planned { return }
+  if state.version_of(device.folder) != plan.folder_version {
+    fail error.conflict("The folder has changed. Submit the listing again.", code: "stale")
+  }
+
+  // Find all of the bytes first, since some may only be in a file that's about to be removed.
+  rows = plan.stored_changes.map(
+    change => change.after.map(content => bytes_for(state, device, content))
+  )
+  for index, change in plan.stored_changes {
+    match rows[index] {
+      some(bytes) => state.files.put((device.folder, change.path), StoredFile { bytes })
+      none => state.files.remove((device.folder, change.path))
+    }
+  }
+
+  state.versions.put(device.folder, plan.folder_version + 1)
+  _ = state.uploads.remove_range(:under(device.id))
+  agree(edit state, device, plan.agreed_at_commit)
+  committed = SavedPlan { ..plan, stage: :committed, stored_changes: [], agreed_at_commit: [] }
+  state.plans.put(device.id, committed)
+}
+
+fn bytes_for(state: State, device: Enrolled, content: Content) -> attachments.File {
+  found = state.stored_bytes(device.folder, content.sha256)
+    else state.uploads.get((device.id, content.sha256))?.bytes
+  if found is some(bytes) and content_of(bytes) == content { return bytes }
+  fail error.conflict("Some of the plan's bytes haven't been uploaded.", code: "upload_missing")
+}
+
+fn latest_plan(state: State, device: Enrolled, id: Str) -> SavedPlan {
+  if state.plans.get(device.id) is some(plan) and plan.id == id { return plan }
+  fail error.new(404, "That isn't this device's latest plan.", code: "not_found")
 }
 
 fn progress(state: State, device: Enrolled) -> (Text, Stage)? {
