@@ -52,6 +52,10 @@ pub fn FakeDevice.plan(self) -> Plan {
 
 pub fn FakeDevice.commit(self, plan: Plan) -> Reply { @client.post("/plans/{plan.id}/commit", "") }
 
+pub fn FakeDevice.finish(self, plan: Plan) -> Reply { @client.post("/plans/{plan.id}/finish", "") }
+
+pub fn FakeDevice.has_just(self, files: Str) -> Bool { @disk == samples.listing_of(files) }
+
 // Returns false if the server doesn't accept the step.
 pub fn FakeDevice.carry_out(edit self, plan: Plan, step: Step) -> Bool {
   match step {
@@ -60,6 +64,13 @@ pub fn FakeDevice.carry_out(edit self, plan: Plan, step: Step) -> Bool {
       if @upload(text, text).end is not :status(204) { return false }
     }
     :commit => if @commit(plan).end is not :status(204) { return false }
+    :download(download) => {
+      reply = @client.get("/content/{download.sha256}")
+      if reply.end is not :status(200) { return false }
+      expect samples.content_of(reply.body).sha256 == download.sha256
+      @texts[download.sha256] = reply.body
+    }
+    :finish => if @finish(plan).end is not :status(204) { return false }
     else => {}
   }
 

@@ -237,6 +237,106 @@ test "of two devices that commit at once, one is told to plan again" with scenar
   })
 }
 
+// Gives both devices these files.
+fn share(edit first: FakeDevice, edit second: FakeDevice, files: Str) {
+  first.set_files(files)
+  _ = first.sync()
+  _ = second.sync()
+  expect second.has_just(files)
+}
+
+// Syncs the devices in this order, and then expects them both to have just these files.
+fn expect_after_syncs(edit first: FakeDevice, edit second: FakeDevice, files: Str) {
+  _ = first.sync()
+  _ = second.sync()
+  _ = first.sync()
+  expect first.has_just(files) and second.has_just(files)
+  expect first.sync() == "" and second.sync() == ""
+}
+
+test "files reach the other device, and an edit comes back" with scenarios {
+  with_devices((laptop, desktop) => {
+    share(edit laptop, edit desktop, "a=one, docs/b=two, empty=")
+    kill()
+    start([])
+    desktop.set_files("a=three, papers/b=two")
+    _ = desktop.sync()
+    expect laptop.sync() == "delete empty, rename docs/b > papers/b, download a, finish"
+    expect_after_syncs(edit laptop, edit desktop, "a=three, papers/b=two")
+  })
+}
+
+test "two offline edits of one file both reach both devices" with scenarios {
+  with_devices((laptop, desktop) => {
+    share(edit laptop, edit desktop, "a.txt=1")
+    laptop.set_files("a.txt=2")
+    desktop.set_files("a.txt=3")
+    expect_after_syncs(edit laptop, edit desktop, "a.txt=2, a (conflict from desktop).txt=3")
+  })
+}
+
+test "an edit outlives the deletion of its folder, whichever syncs first" with scenarios {
+  with_devices((laptop, desktop) => {
+    share(edit laptop, edit desktop, "d/a=1, d/b=2")
+    (edited, deleted) = each(("d/a=3, d/b=2", ""), ("", "d/a=3, d/b=2"))
+    laptop.set_files(edited)
+    desktop.set_files(deleted)
+    expect_after_syncs(edit laptop, edit desktop, "d/a=3")
+  })
+}
+
+test "a plan is finished only after its commit" with scenarios {
+  with_devices((laptop, desktop) => {
+    share(edit laptop, edit desktop, "a=1")
+    laptop.set_files("a=1, b=2")
+    _ = laptop.sync()
+    desktop.set_files("")
+    plan = desktop.plan()
+    expect desktop.finish(plan).text_at("error") == "not_committed"
+    for step in plan.steps { expect desktop.carry_out(plan, step) }
+    expect desktop.finish(plan).status() == 204
+    expect_after_syncs(edit laptop, edit desktop, "b=2")
+  })
+}
+
+test "a read-only device receives changes, and makes none" with scenarios {
+  with_server(() => {
+    ann = sign_up("ann")
+    folder = add_folder(ann)
+    var laptop = enroll(ann, folder, "laptop"), kiosk = enroll(ann, folder, "kiosk", "read_only")
+    share(edit laptop, edit kiosk, "a=1, b=2")
+    kiosk.set_files("a=3, c=4")
+    plan = kiosk.plan()
+    expect kiosk.upload("3", "3").status() == 403 and kiosk.commit(plan).status() == 403
+    _ = kiosk.sync()
+    expect kiosk.sync() == "" and laptop.sync() == ""
+
+    laptop.set_files("a=5")
+    _ = laptop.sync()
+    _ = kiosk.sync()
+    expect kiosk.has_just("a=5, a (conflict from kiosk)=3, c=4")
+  })
+}
+
+test "content can only be had from a folder that has it now" with scenarios {
+  with_server(() => {
+    ann = sign_up("ann")
+    var laptop = enroll(ann, add_folder(ann), "laptop")
+    var elsewhere = enroll(ann, add_folder(ann), "desktop")
+    address = "/content/{samples.content_of("secret").sha256}"
+    laptop.set_files("a=secret")
+    _ = laptop.sync()
+    expect laptop.client.get(address).body == "secret"
+    expect elsewhere.client.get(address).status() == 404
+    elsewhere.set_files("a=secret")
+    expect elsewhere.plan().summary() == "upload a, commit"
+
+    laptop.set_files("")
+    _ = laptop.sync()
+    expect laptop.client.get(address).status() == 404
+  })
+}
+
 fn set_up_customer(name: Str) -> Customer {
   (owner, spare) = (sign_up(name), log_in(name))
   var laptop = enroll(owner, add_folder(owner), "{name} laptop")

@@ -16,7 +16,10 @@ const whole_plan = http.Options { cpu: 10s }
 
 pub fn add_routes(edit router: http.Router<Text>) {
   router.with(whole_listing, group => group.write("POST /plans", submit))
-  router.with(whole_plan, group => group.write("POST /plans/:id/commit", commit))
+  router.with(whole_plan, group => {
+    group.write("POST /plans/:id/commit", commit)
+    group.write("POST /plans/:id/finish", finish)
+  })
 }
 
 // `files` has no default, since an empty listing says that everything was deleted.
@@ -54,6 +57,13 @@ fn listing_in(submission: Submission) -> Listing {
 fn commit(caller: SignedIn<Text>, request: Request, id: Str) -> Response {
   database.write(request, caller, (state, tx) => {
     sync.commit(edit state, access.writer(state, tx.user_id), id)
+    http.empty(204)
+  })
+}
+
+fn finish(caller: SignedIn<Text>, request: Request, id: Str) -> Response {
+  database.write(request, caller, (state, tx) => {
+    sync.finish(edit state, access.device(state, tx.user_id), id)
     http.empty(204)
   })
 }

@@ -36,7 +36,7 @@ pub fn content_of(bytes: attachments.File) -> Content {
 // Content that a plan is to upload. It has its bytes once they've arrived.
 pub data Upload { content: Content, bytes: attachments.File? }
 
-pub type Stage = planned | committed
+pub type Stage = planned | committed | finished
 
 // The two `agreed_at` lists are changes to the device's agreed listing. Each list is emptied once
 // it has been applied.

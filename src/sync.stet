@@ -125,6 +125,17 @@ pub fn commit(edit state: State, writer: Writer, id: Str) {
   state.plans.put(device.id, committed)
 }
 
+// Records that the device has carried out every step. Finishing again does nothing.
+pub fn finish(edit state: State, device: Enrolled, id: Str) {
+  plan = latest_plan(state, device, id)
+  if plan.stage is :planned {
+    fail error.conflict("Commit the plan first.", code: "not_committed")
+  }
+
+  agree(edit state, device, plan.agreed_at_finish)
+  state.plans.put(device.id, SavedPlan { ..plan, stage: :finished, agreed_at_finish: [] })
+}
+
 fn bytes_for(state: State, device: Enrolled, content: Content) -> attachments.File {
   found = state.stored_bytes(device.folder, content.sha256)
     else state.uploads.get((device.id, content.sha256))?.bytes

@@ -1,4 +1,5 @@
 // A device's routes for the bytes of files, which are named by their checksums.
+import error
 import server/attachments
 import server/http { Request, SignedIn }
 import server/rules
@@ -12,6 +13,8 @@ pub fn add_routes(edit router: http.Router<Text>) {
   router.with(http.Options { max_body: max_file_bytes, stream_body: true }, group => {
     group.write_stream("PUT /content/:sha256", upload)
   })
+
+  router.stream("GET /content/:sha256", download)
 }
 
 fn upload(caller: SignedIn<Text>, edit out: http.Stream, request: Request, sha256: Checksum) {
@@ -32,4 +35,14 @@ fn upload(caller: SignedIn<Text>, edit out: http.Stream, request: Request, sha25
       http.empty(204)
     },
   )
+}
+
+// Content is gone once no stored file has it, so a 404 means that the device's plan is out of date.
+fn download(caller: SignedIn<Text>, edit out: http.Stream, request: Request, sha256: Checksum) {
+  bytes = database.read(request, state => {
+    error.found(state.stored_bytes(access.device(state, caller.id).folder, sha256))
+  })
+
+  folder = database.upload_folder()
+  attachments.send(request, folder, bytes, "application/octet-stream", sha256, edit out)
 }
