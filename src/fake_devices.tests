@@ -47,7 +47,11 @@ pub fn FakeDevice.submit(self) -> Reply {
 pub fn FakeDevice.plan(self) -> Plan {
   reply = @submit()
   expect reply.status() == 201
-  json.try_decode<Plan>(reply.body) else panic("the plan is malformed")
+  plan_in(reply)
+}
+
+fn plan_in(reply: Reply) -> Plan {
+  json.try_decode<Plan>(reply.body) else panic("a malformed plan")
 }
 
 pub fn FakeDevice.commit(self, plan: Plan) -> Reply { @client.post("/plans/{plan.id}/commit", "") }
@@ -83,4 +87,14 @@ pub fn FakeDevice.sync(edit self) -> Text {
   plan = @plan()
   for step in plan.steps { expect @carry_out(plan, step) }
   plan.summary()
+}
+
+// Syncs until a request fails.
+pub fn FakeDevice.try_to_sync(edit self) {
+  reply = @submit()
+  if reply.end is not :status(201) { return }
+  plan = plan_in(reply)
+  for step in plan.steps {
+    if not @carry_out(plan, step) { return }
+  }
 }

@@ -337,6 +337,54 @@ test "content can only be had from a folder that has it now" with scenarios {
   })
 }
 
+test "a sync that's cut off after any step goes on from there" with scenarios {
+  with_devices((laptop, desktop) => {
+    share(edit laptop, edit desktop, "a=1, b=2, c=3")
+    laptop.set_files("a=4, d=2")
+    _ = laptop.sync()
+    desktop.set_files("a=5, b=2, c=3")
+    plan = desktop.plan()
+    expect plan.steps.size == 7
+    for step in plan.steps[..each(0..7)] { expect desktop.carry_out(plan, step) }
+    expect_after_syncs(edit desktop, edit laptop, "a=4, a (conflict from desktop)=5, d=2")
+  })
+}
+
+test "a download isn't taken for an edit, even if its plan was never finished" with scenarios {
+  with_devices((laptop, desktop) => {
+    share(edit laptop, edit desktop, "a=1")
+    laptop.set_files("a=2")
+    _ = laptop.sync()
+    plan = desktop.plan()
+    expect desktop.carry_out(plan, plan.steps[0])
+    laptop.set_files("a=3")
+    expect_after_syncs(edit laptop, edit desktop, "a=3")
+  })
+}
+
+// This runs many times, with a crash, a power loss, a full disk or a failed sync at each write.
+test "whatever fails during a sync, the next one makes a single conflict copy" with scenarios {
+  with_devices((laptop, desktop) => {
+    share(edit laptop, edit desktop, "a=1, b=2")
+    laptop.set_files("a=3, b=2")
+    _ = laptop.sync()
+    desktop.set_files("a=4, c=5")
+    simulate(() => desktop.try_to_sync())
+    expect_after_syncs(edit desktop, edit laptop, "a=3, a (conflict from desktop)=4, c=5")
+  })
+}
+
+test "two listings from one device at once leave it with one working plan" with scenarios {
+  with_devices((laptop, desktop) => {
+    share(edit laptop, edit desktop, "a=1")
+    laptop.set_files("a=2")
+    twin = copy laptop
+    statuses = simulate(only: [], () => tasks.map_index(2, _ => twin.submit().status()))
+    expect statuses.sorted() is [201, 201] | [201, 409]
+    expect_after_syncs(edit laptop, edit desktop, "a=2")
+  })
+}
+
 fn set_up_customer(name: Str) -> Customer {
   (owner, spare) = (sign_up(name), log_in(name))
   var laptop = enroll(owner, add_folder(owner), "{name} laptop")

@@ -2,6 +2,7 @@
 import error
 import server/attachments
 import ./access { Enrolled, Writer }
+import ./agreement
 import ./listings { Change, Content, Listing }
 import ./planner { Situation }
 import ./state { SavedPlan, Stage, State, StoredFile, Upload, content_of }
@@ -16,14 +17,15 @@ pub data Draft {
 }
 
 pub fn draft(state: State, device: Enrolled, local: Listing) -> Draft {
-  agreed = state.agreed_listing(device.id)
+  (recorded, stored) = (state.agreed_listing(device.id), state.stored_listing(device.folder))
+  agreed = agreement.catch_up(recorded, unfinished_changes(state, device), local, stored)
   uploads = state.uploads.all().under(device.id).values()
   situation = Situation {
     device: device.name,
     access: device.access,
     agreed,
     local,
-    stored: state.stored_listing(device.folder),
+    stored,
     uploaded: Set.of(
       uploads.filter(upload => upload.bytes is not none).map(upload => upload.content)
     ),
@@ -46,9 +48,14 @@ pub fn draft(state: State, device: Enrolled, local: Listing) -> Draft {
       agreed_at_commit: listings.changes(agreed_now, plan.agreed_at_commit),
       agreed_at_finish: listings.changes(plan.agreed_at_commit, plan.agreed_at_finish),
     },
-    agreed_now: listings.changes(agreed, agreed_now),
+    agreed_now: listings.changes(recorded, agreed_now),
     follows: progress(state, device),
   }
+}
+
+fn unfinished_changes(state: State, device: Enrolled) -> List<Change> {
+  plan = state.plans.get(device.id) else return []
+  if plan.stage is :committed { plan.agreed_at_finish } else { [] }
 }
 
 // Makes this the device's plan, in place of any earlier one.

@@ -1,0 +1,24 @@
+import ./samples { listing_of }
+
+// The device had `recorded`, and was given a plan that would leave it with `target`.
+fn caught_up(recorded: Str, target: Str, local: Str, stored: Str) -> Listing {
+  unfinished = listings.changes(listing_of(recorded), listing_of(target))
+  catch_up(listing_of(recorded), unfinished, listing_of(local), listing_of(stored))
+}
+
+test "steps that were carried out are agreed, and the others aren't" {
+  expect caught_up("a=1, b=1", "a=2, b=2", "a=2, b=1", "a=3, b=3") == listing_of("a=2, b=1")
+}
+
+test "an edit made since the plan isn't agreed" {
+  expect caught_up("a=1", "a=2", "a=4", "a=2") == listing_of("a=1")
+}
+
+test "a file that was moved aside hasn't been deleted" {
+  expect caught_up("a=1", "a=2, b=1", "b=1", "a=1, b=1") == listing_of("b=1")
+}
+
+test "what's the same on both sides is agreed" {
+  expect caught_up("a=1, b=1, c=1", "a=1, b=1, c=1", "a=2, d=1", "a=2, c=1, d=1")
+    == listing_of("a=2, c=1, d=1")
+}
