@@ -6,6 +6,7 @@ import server/request_search
 import server/scenarios { Reply, anonymous, day, kill, start, wait }
 import ./clients { add_folder, log_in, sign_up, try_to_enroll }
 import ./fake_devices { FakeDevice, enroll }
+import ./histories { Action, Who }
 import ./samples
 
 fn with_server(scenario: fn()) { scenarios.run(main, scenario) }
@@ -382,6 +383,19 @@ test "two listings from one device at once leave it with one working plan" with 
     statuses = simulate(only: [], () => tasks.map_index(2, _ => twin.submit().status()))
     expect statuses.sorted() is [201, 201] | [201, 409]
     expect_after_syncs(edit laptop, edit desktop, "a=2")
+  })
+}
+
+test "no history of edits and syncs loses anyone's work" (history: List<(Who, Action)>)
+    with scenarios {
+  with_server(() => {
+    ann = sign_up("ann")
+    folder = add_folder(ann)
+    devices = Who.all.map(who => {
+      enroll(ann, folder, who.name, if who is :kiosk { "read_only" } else { "read_write" })
+    })
+
+    histories.play(devices, history)
   })
 }
 
