@@ -9,23 +9,17 @@ pub check OwnFolder { pub id: Text }
 
 // Someone else's folder gets 404, as if it didn't exist.
 pub fn own_folder(state: State, user_id: Str, id: Str) -> OwnFolder {
-  _ = error.found(state.folders.get((user_id, id)))
+  if not state.is_owner(user_id, id) { fail error.new(404) }
   OwnFolder { id }
 }
 
 // The device that's calling.
-pub check Enrolled {
-  pub id: Text,
-  pub owner: Text,
-  pub folder: Text,
-  pub name: DeviceName,
-  pub access: Access,
-}
+pub check Enrolled { pub id: Text, pub folder: Text, pub name: DeviceName, pub access: Access }
 
 pub fn device(state: State, user_id: Str) -> Enrolled {
   id = device_id(user_id) else fail error.new(401)
-  Device { owner, folder, name, access } = state.devices.get(id) else fail error.new(401)
-  Enrolled { id, owner, folder, name, access }
+  Device { folder, name, access } = state.devices.get(id) else fail error.new(401)
+  Enrolled { id, folder, name, access }
 }
 
 // A calling device that may change its folder.

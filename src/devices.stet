@@ -41,7 +41,7 @@ fn enroll(caller: SignedIn<Text>, request: Request, id: Str, new: NewDevice) -> 
     password_grace: 600s,
     (state, tx, key) => {
       folder = access.own_folder(state, tx.user_id, id)
-      device = Device { owner: tx.user_id, folder: folder.id, name: new.name, access: new.access }
+      device = Device { folder: folder.id, name: new.name, access: new.access }
       state.devices.insert(key.id, device)
       Created(view(key.id, device)).respond()
     },

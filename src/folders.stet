@@ -12,7 +12,7 @@ data FolderView is Json { id: Text, name: Text }
 fn create(caller: SignedIn<Text>, request: Request, new: NewFolder) -> Response {
   database.write(request, caller, (state, tx) => {
     id = tx.new_id()
-    state.folders.insert((tx.user_id, id), Folder { name: new.name })
+    state.folders.insert(id, Folder { owner: tx.user_id, name: new.name })
     Created(FolderView { id, name: new.name }).respond()
   })
 }

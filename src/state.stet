@@ -10,9 +10,16 @@ import ./planner { Access }
 const max_folders = 20
 
 pub type FolderName = Text where 1 <= it.char_count() <= 100
-pub data Folder { name: FolderName }
 
-pub data Device { owner: Text, folder: Text, name: DeviceName, access: Access }
+// `version` counts the commits.
+pub data Folder { owner: Text, name: FolderName, version: Int = 0 }
+pub data FolderIndexes { owner: store.Index<Text> }
+
+pub FolderIndexes is store.Indexes<Text, Folder> {
+  fn add_keys(edit self, _id: Text, folder: Folder) { @owner.add(folder.owner) }
+}
+
+pub data Device { folder: Text, name: DeviceName, access: Access }
 pub data DeviceIndexes { folder: store.Index<Text> }
 
 pub DeviceIndexes is store.Indexes<Text, Device> {
@@ -50,17 +57,13 @@ pub data SavedPlan {
 }
 
 pub type State {
-  // By owner and folder id.
-  pub folders: store.Table<(Text, Text), Folder> = store.Table(),
+  pub folders: store.Table<Text, Folder, store.InMemory, FolderIndexes> = store.Table(),
 
   // A device's id is that of its API key, and the key's team is the folder.
   pub devices: store.Table<Text, Device, store.InMemory, DeviceIndexes> = store.Table(),
 
   // By folder id and path.
   pub files: store.Table<(Text, Text), StoredFile, store.InMemory, FileIndexes> = store.Table(),
-
-  // How many commits each folder has had.
-  pub versions: store.Table<Text, Int> = store.Table(),
 
   // Each device's last agreed listing, by device id and path.
   pub agreed: store.Table<(Text, Text), Content> = store.Table(),
@@ -79,7 +82,9 @@ pub const database = saved_state.Database<State>.new()
 // The library names a key's caller "key:" and the key's id.
 pub fn device_id(user_id: Str) -> Str? { user_id.strip_prefix("key:") }
 
-pub fn State.version_of(self, folder: Str) -> Int { @versions.get(folder) else 0 }
+pub fn State.folder(self, id: Str) -> Folder {
+  @folders.get(id) else panic("a device outlived its folder")
+}
 
 pub fn State.stored_listing(self, folder: Str) -> Listing {
   var listing = Listing()
@@ -104,16 +109,19 @@ pub fn State.remove_device(edit self, id: Str) {
   @plans.remove(id)
 }
 
-// Removes one of the folders of the user that the change is for, and its devices.
 pub fn State.remove_folder(edit self, edit tx: Tx, id: Str) {
-  @folders.remove((tx.user_id, id))
+  @folders.remove(id)
   api_keys.revoke_team_keys(edit tx, id)
   for device in @devices.all_with_key(it => it.folder, id).keys() { @remove_device(device) }
 }
 
 // Deletes a removed member's data. The library calls it as that member.
 pub fn State.remove_member(edit self, edit tx: Tx, _member_id: Str) {
-  for (_, id) in @folders.all().under(tx.user_id).keys() { @remove_folder(edit tx, id) }
+  for id in @folders.all_with_key(it => it.owner, tx.user_id).keys() { @remove_folder(edit tx, id) }
+}
+
+pub fn State.is_owner(self, user_id: Str, folder: Str) -> Bool {
+  @folders.get(folder)?.owner == user_id
 }
 
 fn State.is_writer(self, user_id: Str, folder: Str) -> Bool {
@@ -134,23 +142,31 @@ pub State is saved_state.Stored {
 
   fn rules(before: State, after: State, edit tx: Tx) {
     // A new table won't compile until it's listed here.
-    State { folders, devices, files, versions, agreed, plans, uploads } = after
+    State { folders, devices, files, agreed, plans, uploads } = after
 
-    own_folders = folders.all_changes(before.folders, ((owner, _), _, _) => owner == tx.user_id)
-    tx.guard_rule("only its owner adds or removes a folder", own_folders)
+    own_folders = folders.all_changes(
+      before.folders,
+      (_, old_folder, new_folder) => match (old_folder, new_folder) {
+        (some(folder), none) | (none, some(folder)) => folder.owner == tx.user_id
+        else => old_folder?.owner == new_folder?.owner
+      },
+    )
+
+    tx.guard_rule(
+      "only its owner adds or removes a folder, and it never changes hands",
+      own_folders,
+    )
 
     tx.guard_rule(
       "an owner's folders are within the quota",
-      folders.count_under(tx.user_id) <= max_folders,
+      folders.count_by(it => it.owner, tx.user_id) <= max_folders,
       message: "You have too many folders.",
     )
 
     by_owner = devices.all_changes(
       before.devices,
       (_, old_device, new_device) => match (old_device, new_device) {
-        (none, some(added)) =>
-          added.owner == tx.user_id and folders.has((added.owner, added.folder))
-        (some(removed), none) => removed.owner == tx.user_id
+        (some(device), none) | (none, some(device)) => before.is_owner(tx.user_id, device.folder)
         else => old_device == new_device
       },
     )
@@ -164,11 +180,14 @@ pub State is saved_state.Stored {
     tx.guard_rule("only a folder's read-write devices change its files", by_writer)
 
     // A plan relies on this to tell that the files are still the ones that it saw.
-    is_counted = files.all_changes(before.files, ((folder, _), _, _) => {
-      after.version_of(folder) > before.version_of(folder)
+    is_counted = files.all_changes(before.files, ((id, _), _, _) => {
+      folder = folders.get(id) else return true
+      before.folders.get(id) is some(earlier) and folder.version > earlier.version
     })
-      and versions.all_changes(before.versions, (folder, _, _) => {
-        after.version_of(folder) > before.version_of(folder)
+      and folders.all_changes(before.folders, (_, old_folder, new_folder) => {
+        not (old_folder is some(earlier)
+          and new_folder is some(folder)
+          and folder.version < earlier.version)
       })
 
     tx.guard_rule("a folder's version goes up when its files change, and never down", is_counted)

@@ -7,19 +7,16 @@ fn sample_state() -> State {
   var state = State {}
   add_folder(edit state, "ann", "work")
   state.files.put(("work", "readme"), StoredFile { bytes: attachments.fake_file("hello") })
-  state.versions.put("work", 1)
-  state.devices.put("laptop", device_of("ann", :read_write))
-  state.devices.put("kiosk", device_of("ann", :read_only))
+  state.devices.put("laptop", device_of(:read_write))
+  state.devices.put("kiosk", device_of(:read_only))
   state
 }
 
 fn add_folder(edit state: State, owner: Str, id: Str) {
-  state.folders.put((owner, id), Folder { name: "Project" })
+  state.folders.put(id, Folder { owner, name: "Project", version: 1 })
 }
 
-fn device_of(owner: Str, access: Access) -> Device {
-  Device { owner, folder: "work", name: "pc", access }
-}
+fn device_of(access: Access) -> Device { Device { folder: "work", name: "pc", access } }
 
 // Returns whether the rules let `user_id` make this edit to the sample state.
 fn is_allowed(user_id: Str, make_edit: fn(edit State)) -> Bool {
@@ -30,10 +27,11 @@ fn is_allowed(user_id: Str, make_edit: fn(edit State)) -> Bool {
   tx.broken_rule is none
 }
 
-test "only its owner adds or removes a folder" {
-  expect is_allowed("ann", state => state.folders.remove(("ann", "work")))
-  expect not is_allowed("bo", state => state.folders.remove(("ann", "work")))
+test "only its owner adds or removes a folder, and it never changes hands" {
+  expect is_allowed("ann", state => state.folders.remove("work"))
+  expect not is_allowed("bo", state => state.folders.remove("work"))
   expect not is_allowed("bo", state => add_folder(edit state, "ann", "more"))
+  expect not is_allowed(each("ann", "bo"), state => add_folder(edit state, "bo", "work"))
 }
 
 test "an owner has at most 20 folders" {
@@ -42,18 +40,22 @@ test "an owner has at most 20 folders" {
 }
 
 test "only a folder's owner enrolls or removes a device, and none is edited" {
-  expect is_allowed("ann", state => state.devices.put("new", device_of("ann", :read_write)))
+  expect is_allowed("ann", state => state.devices.put("new", device_of(:read_write)))
   expect is_allowed("ann", state => state.devices.remove("kiosk"))
-  stranger = device_of(each("ann", "bo"), :read_only)
+  stranger = device_of(:read_only)
   expect not is_allowed("bo", state => state.devices.put("new", stranger))
   expect not is_allowed("bo", state => state.devices.remove("kiosk"))
-  promoted = device_of("ann", :read_write)
+  promoted = device_of(:read_write)
   expect not is_allowed(each("ann", "key:kiosk"), state => state.devices.put("kiosk", promoted))
+}
+
+fn set_version(edit state: State, id: Str, version: Int) {
+  _ = state.folders.update(id, folder => { folder.version = version })
 }
 
 fn store_file(edit state: State, folder: Str) {
   state.files.put((folder, "a"), StoredFile { bytes: attachments.fake_file("1") })
-  state.versions.put(folder, state.version_of(folder) + 1)
+  set_version(edit state, folder, 2)
 }
 
 test "only a folder's read-write devices change its files" {
@@ -64,13 +66,13 @@ test "only a folder's read-write devices change its files" {
   expect not is_allowed(other, state => store_file(edit state, "work"))
   expect not is_allowed(other, state => {
     state.files.remove(("work", "readme"))
-    state.versions.put("work", 2)
+    set_version(edit state, "work", 2)
   })
 }
 
 test "a folder's version goes up when its files change, and never down" {
   expect not is_allowed("key:laptop", state => state.files.remove(("work", "readme")))
-  expect not is_allowed("key:laptop", state => state.versions.put("work", 0))
+  expect not is_allowed("key:laptop", state => set_version(edit state, "work", 0))
 }
 
 test "only a device changes the records of its syncs" {
@@ -108,5 +110,5 @@ test "a removed member's folders and devices are deleted, and nobody else's are"
   var state = sample_state(), tx = saved_state.fake_tx("ann", Moment.epoch())
   add_folder(edit state, "bo", "home")
   state.remove_member(edit tx, "ann")
-  expect state.folders.all().keys() == [("bo", "home")] and state.devices.size() == 0
+  expect state.folders.all().keys() == ["home"] and state.devices.size() == 0
 }

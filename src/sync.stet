@@ -5,7 +5,7 @@ import ./access { Enrolled, Writer }
 import ./agreement
 import ./listings { Change, Content, Listing }
 import ./planner { Situation }
-import ./state { SavedPlan, Stage, State, StoredFile, Upload, content_of }
+import ./state { Folder, SavedPlan, Stage, State, StoredFile, Upload, content_of }
 import ./steps { Step }
 
 // A plan that hasn't been saved. Planning takes too long to do inside a change.
@@ -43,7 +43,7 @@ pub fn draft(state: State, device: Enrolled, local: Listing) -> Draft {
     plan: SavedPlan {
       id: "",
       stage: if needs_commit { :planned } else { :committed },
-      folder_version: state.version_of(device.folder),
+      folder_version: state.folder(device.folder).version,
       stored_changes: plan.stored_changes,
       agreed_at_commit: listings.changes(agreed_now, plan.agreed_at_commit),
       agreed_at_finish: listings.changes(plan.agreed_at_commit, plan.agreed_at_finish),
@@ -110,7 +110,8 @@ pub fn commit(edit state: State, writer: Writer, id: Str) {
   device = writer.device
   plan = latest_plan(state, device, id)
   if plan.stage is not :planned { return }
-  if state.version_of(device.folder) != plan.folder_version {
+  folder = state.folder(device.folder)
+  if folder.version != plan.folder_version {
     fail error.conflict("The folder has changed. Submit the listing again.", code: "stale")
   }
 
@@ -125,7 +126,7 @@ pub fn commit(edit state: State, writer: Writer, id: Str) {
     }
   }
 
-  state.versions.put(device.folder, plan.folder_version + 1)
+  state.folders.put(device.folder, Folder { ..folder, version: folder.version + 1 })
   _ = state.uploads.remove_range(:under(device.id))
   agree(edit state, device, plan.agreed_at_commit)
   committed = SavedPlan { ..plan, stage: :committed, stored_changes: [], agreed_at_commit: [] }

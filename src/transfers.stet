@@ -29,7 +29,7 @@ fn upload(caller: SignedIn<Text>, edit out: http.Stream, request: Request, sha25
     size,
     edit out,
     database,
-    (state, _) => access.writer(state, caller.id).device.owner,
+    (state, _) => state.folder(access.writer(state, caller.id).device.folder).owner,
     (state, tx, bytes) => {
       sync.keep_upload(edit state, access.writer(state, tx.user_id), sha256, bytes)
       http.empty(204)
