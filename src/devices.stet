@@ -63,7 +63,7 @@ fn remove(caller: SignedIn<Text>, request: Request, id: Str, device: Str) -> Res
     folder = access.own_folder(state, tx.user_id, id)
     if state.devices.get(device)?.folder != folder.id { fail error.new(404) }
     api_keys.revoke(edit tx, :team(folder.id), device)
-    state.remove_device(device)
+    state.remove_device(tx, device)
     http.empty(204)
   })
 }

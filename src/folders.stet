@@ -2,17 +2,56 @@
 import json { Json }
 import server/http { Created, Reply, Request, Response, SignedIn }
 import server/verbs { Verbs }
-import ./state { database, Folder, FolderName }
+import ./access
+import ./listings { Entry }
+import ./state { content_of, database, Folder, FolderName }
 
-pub fn add_routes(edit router: http.Router<Text>) { router.write("POST /folders", create) }
+pub fn add_routes(edit router: http.Router<Text>) {
+  router.write("POST /folders", create)
+  router.read("GET /folders", list)
+  router.read("GET /folders/:id/files", list_files)
+  router.write("DELETE /folders/:id", remove)
+}
 
 data NewFolder is Json { name: FolderName }
 data FolderView is Json { id: Text, name: Text }
+data FolderList is Json { folders: List<FolderView> }
 
 fn create(caller: SignedIn<Text>, request: Request, new: NewFolder) -> Response {
   database.write(request, caller, (state, tx) => {
     id = tx.new_id()
     state.folders.insert(id, Folder { owner: tx.user_id, name: new.name })
     Created(FolderView { id, name: new.name }).respond()
+  })
+}
+
+fn list(caller: SignedIn<Text>, request: Request) -> FolderList {
+  database.read(request, state => {
+    rows = state.folders.all_with_key(it => it.owner, caller.id).to_list()
+    FolderList { folders: rows.map(((id, folder)) => FolderView { id, name: folder.name }) }
+  })
+}
+
+type PageSize = Int where 1 <= it <= 1000
+data Page is http.Query { from: Text = "", limit: PageSize = 1000 }
+data FileList { files: List<Entry>, next: Text? }
+FileList is Json { writes_null = true }
+
+fn list_files(caller: SignedIn<Text>, request: Request, id: Str, wanted: Page) -> FileList {
+  database.read(request, state => {
+    rows = state.files.all().under(access.own_folder(state, caller.id, id).id)
+    page = rows.page(wanted.from, wanted.limit, ((_, path), file) => {
+      content = content_of(file.bytes)
+      Entry { path, size: content.size, sha256: content.sha256 }
+    })
+
+    FileList { files: page.items, next: page.next }
+  })
+}
+
+fn remove(caller: SignedIn<Text>, request: Request, id: Str) -> Response {
+  database.write(request, caller, (state, tx) => {
+    state.remove_folder(edit tx, access.own_folder(state, tx.user_id, id).id)
+    http.empty(204)
   })
 }

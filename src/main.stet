@@ -7,13 +7,14 @@ import server/attachments
 import server/auth
 import server/config
 import server/http
+import server/jobs
 import server/members
 import server/saved_state
 import ./accounts
 import ./devices
 import ./folders
 import ./plans
-import ./state { database }
+import ./state { database, State }
 import ./transfers
 
 const store_options = saved_state.Options {
@@ -31,6 +32,9 @@ fn add_routes(edit router: http.Router<Text>) {
     transfers.add_routes(edit group)
   })
 
+  router.background(
+    () => jobs.when_due(database, state => state.leftovers.times(it => it.due), State.sweep)
+  )
   router.health("/healthz", () => true)
 }
 

@@ -4,6 +4,7 @@ import tasks
 import server/access_test { Customer }
 import server/request_search
 import server/scenarios { Reply, anonymous, day, kill, start, wait }
+import server/two_worlds
 import ./clients { add_folder, log_in, sign_up, try_to_enroll }
 import ./fake_devices { FakeDevice, enroll }
 import ./histories { Action, Who }
@@ -399,14 +400,57 @@ test "no history of edits and syncs loses anyone's work" (history: List<(Who, Ac
   })
 }
 
+test "an owner lists their folders, and a folder's files a page at a time" with scenarios {
+  with_server(() => {
+    ann = sign_up("ann")
+    folder = add_folder(ann)
+    var laptop = enroll(ann, folder, "laptop")
+    laptop.set_files("c=1, a=1, b/d=1")
+    _ = laptop.sync()
+    expect folder == "/folders/{ann.get("/folders").text_at("folders.0.id")}"
+    first = ann.get("{folder}/files?limit=2")
+    expect first.json_at("files") == "[{entry("a")},{entry("b/d")}]"
+    rest = ann.get("{folder}/files?from={first.text_at("next")}")
+    expect rest.json_at("files") == "[{entry("c")}]" and rest.json_at("next") == "null"
+  })
+}
+
+test "removing a folder, or its owner, shuts out its devices" with scenarios {
+  with_server(() => {
+    ann = sign_up("ann")
+    folder = add_folder(ann)
+    var laptop = enroll(ann, folder, "laptop")
+    laptop.set_files("a=1")
+    _ = laptop.sync()
+    expect ann.delete(each(folder, "/me")).status() == 204
+    wait(1m)
+    expect laptop.submit().status() == 401
+  })
+}
+
 fn set_up_customer(name: Str) -> Customer {
   (owner, spare) = (sign_up(name), log_in(name))
-  var laptop = enroll(owner, add_folder(owner), "{name} laptop")
+  folder = add_folder(owner)
+  var laptop = enroll(owner, folder, "{name} laptop")
+  var kiosk = enroll(owner, folder, "{name} kiosk", "read_only")
+  var stolen = enroll(owner, folder, "{name} phone")
   laptop.set_files("{name}.txt=by {name}")
   _ = laptop.sync()
+  _ = kiosk.sync()
+  _ = stolen.plan()
+
+  // This plan is left open, so that its upload can be sent again.
+  var desktop = enroll(owner, folder, "{name} desktop")
+  desktop.set_files("draft=draft by {name}")
+  _ = desktop.plan()
+  _ = desktop.upload("draft by {name}", "draft by {name}")
   Customer {
-    people: [owner, laptop.client],
-    leavers: [(spare, spare.new_request("POST", "/logout", ""))],
+    people: [owner, laptop.client, desktop.client, kiosk.client],
+    refused: [(kiosk.client, "PUT /content/*")],
+    leavers: [
+      (spare, spare.new_request("POST", "/logout", "")),
+      (stolen.client, owner.new_request("DELETE", "{folder}/devices/{stolen.id}", "")),
+    ],
   }
 }
 
@@ -417,4 +461,17 @@ test "each route keeps owners apart" with scenarios {
 
 test "no sequence of requests breaks a rule" (seed: request_search.Seed) with scenarios {
   request_search.run(with_server, seed, set_up_customer)
+}
+
+test "nobody else can tell that Ann has a file" with scenarios {
+  two_worlds.run(with_server, worlds => {
+    (ann, bo) = (sign_up("ann"), set_up_customer("bo"))
+    var laptop = enroll(ann, add_folder(ann), "laptop")
+    laptop.set_files("secret=by bo")
+    plan = laptop.plan()
+    _ = worlds.secretly(owner: laptop.client, outsiders: bo.people + [anonymous()], () => {
+      _ = laptop.upload("by bo", "by bo")
+      laptop.commit(plan)
+    })
+  })
 }

@@ -8,6 +8,7 @@ import ./listings { Change, Content, Listing }
 import ./planner { Access }
 
 const max_folders = 20
+const rows_per_sweep = 2000
 
 pub type FolderName = Text where 1 <= it.char_count() <= 100
 
@@ -56,6 +57,15 @@ pub data SavedPlan {
   agreed_at_finish: List<Change>,
 }
 
+// A folder or a device that has been removed, and may still have rows. There can be too many of
+// those for one change, so they're swept away afterward.
+pub data Leftovers { due: Moment }
+pub data LeftoverIndexes { due: store.Due }
+
+pub LeftoverIndexes is store.Indexes<Text, Leftovers> {
+  fn add_keys(edit self, _id: Text, leftovers: Leftovers) { @due.add(leftovers.due) }
+}
+
 pub type State {
   pub folders: store.Table<Text, Folder, store.InMemory, FolderIndexes> = store.Table(),
 
@@ -73,6 +83,9 @@ pub type State {
 
   // The uploads of each plan that isn't committed, by device id and checksum.
   pub uploads: store.Table<(Text, Text), Upload> = store.Table(),
+
+  // By the id of the folder or the device.
+  pub leftovers: store.Table<Text, Leftovers, store.InMemory, LeftoverIndexes> = store.Table(),
 }
 
 pub State is store.Tables
@@ -104,15 +117,32 @@ pub fn State.agreed_listing(self, device: Str) -> Listing {
   listing
 }
 
-pub fn State.remove_device(edit self, id: Str) {
+pub fn State.remove_device(edit self, tx: Tx, id: Str) {
   @devices.remove(id)
   @plans.remove(id)
+  @leftovers.put(id, Leftovers { due: tx.now })
 }
 
 pub fn State.remove_folder(edit self, edit tx: Tx, id: Str) {
   @folders.remove(id)
+  @leftovers.put(id, Leftovers { due: tx.now })
   api_keys.revoke_team_keys(edit tx, id)
-  for device in @devices.all_with_key(it => it.folder, id).keys() { @remove_device(device) }
+  for device in @devices.all_with_key(it => it.folder, id).keys() { @remove_device(tx, device) }
+}
+
+// Removes some of the rows that a folder or a device left behind. A file's bytes go with its last
+// row.
+pub fn State.sweep(edit self, edit tx: Tx, id: Str) {
+  if @folders.has(id) or @devices.has(id) { panic("only what has been removed has leftovers") }
+
+  removed = @files.remove_range(:under(id), rows_per_sweep).size
+    + @agreed.remove_range(:under(id), rows_per_sweep).size
+    + @uploads.remove_range(:under(id), rows_per_sweep).size
+  if removed == 0 {
+    @leftovers.remove(id)
+  } else {
+    @leftovers.put(id, Leftovers { due: tx.now + 1ms })
+  }
 }
 
 // Deletes a removed member's data. The library calls it as that member.
@@ -142,7 +172,7 @@ pub State is saved_state.Stored {
 
   fn rules(before: State, after: State, edit tx: Tx) {
     // A new table won't compile until it's listed here.
-    State { folders, devices, files, agreed, plans, uploads } = after
+    State { folders, devices, files, agreed, plans, uploads, leftovers: _ } = after
 
     own_folders = folders.all_changes(
       before.folders,
@@ -173,8 +203,9 @@ pub State is saved_state.Stored {
 
     tx.guard_rule("only a folder's owner enrolls or removes a device, and none is edited", by_owner)
 
-    by_writer = files.all_changes(before.files, ((folder, _), _, _) => {
-      before.is_writer(tx.user_id, folder)
+    // Once the owner has removed a folder, anyone may clear away its files.
+    by_writer = files.all_changes(before.files, ((folder, _), _, file) => {
+      if folders.has(folder) { before.is_writer(tx.user_id, folder) } else { file is none }
     })
 
     tx.guard_rule("only a folder's read-write devices change its files", by_writer)

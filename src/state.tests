@@ -112,3 +112,24 @@ test "a removed member's folders and devices are deleted, and nobody else's are"
   state.remove_member(edit tx, "ann")
   expect state.folders.all().keys() == ["home"] and state.devices.size() == 0
 }
+
+test "a removed folder's rows are swept away in batches, and no others are" {
+  var state = sample_state(), tx = saved_state.fake_tx("ann", Moment.epoch())
+  (content, bytes) = (samples.content_of("1"), attachments.fake_file("1"))
+  add_folder(edit state, "ann", "home")
+  store_file(edit state, "home")
+  for i in 0..=rows_per_sweep {
+    state.files.put(("work", "{i}"), StoredFile { bytes })
+    state.agreed.put(("kiosk", "{i}"), content)
+    state.uploads.put(("laptop", "{i}"), Upload { content, bytes: none })
+  }
+
+  state.remove_folder(edit tx, "work")
+  for _ in 0..3 {
+    expect state.leftovers.size() == 3
+    for id in state.leftovers.all().keys() { state.sweep(edit tx, id) }
+  }
+
+  expect state.leftovers.size() == 0 and state.agreed.size() == 0 and state.uploads.size() == 0
+  expect state.files.all().keys() == [("home", "a")]
+}
