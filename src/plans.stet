@@ -11,8 +11,10 @@ import ./steps { Step }
 import ./sync
 
 // This has room for the largest listing, even if its paths are all written as \u escapes.
-const whole_listing = http.Options { max_body: 32 << 20, cpu: 10s, memory: 1 << 30 }
-const whole_plan = http.Options { cpu: 10s }
+const whole_listing = http.Options { max_body: 32 << 20, cpu: 30s, memory: 1 << 30 }
+
+// A commit that replaces every file of the largest folder takes about 4 s.
+const whole_plan = http.Options { cpu: 30s }
 
 pub fn add_routes(edit router: http.Router<Text>) {
   router.with(whole_listing, group => group.write("POST /plans", submit))
