@@ -34,6 +34,8 @@ pub data Plan {
 pub data TooManyFiles {}
 
 pub fn plan(situation: Situation) -> Plan {
+  claim if succeeds and situation.access is :read_only { result.stored_changes.is_empty() }
+
   match situation.access {
     :read_write => plan_both_ways(situation)
     :read_only => plan_one_way(situation)

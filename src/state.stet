@@ -208,7 +208,8 @@ pub State is saved_state.Stored {
       if folders.has(folder) { before.is_writer(tx.user_id, folder) } else { file is none }
     })
 
-    tx.guard_rule("only a folder's read-write devices change its files", by_writer)
+    kept_by_writer = tx.keeps_rule("only a folder's read-write devices change its files", by_writer)
+    proved require kept_by_writer
 
     // A plan relies on this to tell that the files are still the ones that it saw.
     is_counted = files.all_changes(before.files, ((id, _), _, _) => {
