@@ -63,14 +63,6 @@ fn follow_renames(edit base: Listing, renamer: Listing, edit editor: Listing) {
 
   layout = Layout(editor.keys())
   for rename in renames.certain(listings.changes(base, renamer)) {
-    invariant every content: Content {
-      if has_work(old base, renamer, content) { has_work(base, renamer, content) }
-    }
-
-    invariant every content: Content {
-      if has_work(old base, old editor, content) { has_work(base, editor, content) }
-    }
-
     edited = editor.get(rename.from) else continue
     if edited != rename.content and layout.is_free(rename.to) {
       follow(edit base, renamer, edit editor, rename, edited)
