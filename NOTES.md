@@ -13,3 +13,31 @@
 5. A sync that's cut off, repeated or overtaken by another device's loses none of my work.
 6. The bytes that I download are the bytes that the checksum names.
 7. Nobody but me and the devices that I've enrolled can see or change my folder.
+
+## Other rules
+Conflicts
+- The stored version keeps its path, so the device that syncs second gets the copy, as in `report (conflict from laptop).txt`. If that's taken, it's `report (conflict from laptop 2).txt`.
+- Where one side has a file and the other a folder, it's again the device's that moves. A folder's files stay together, in `docs (conflict from laptop)/`.
+- A copy's name is shortened if it would be too long, and the copy goes to the top of the folder if its path would be.
+- When a folder is deleted, files in it that another device edited or added stay. The rest go.
+- The same change on both sides isn't a conflict.
+- A device that downloaded a file, was cut off before `finish`, and then edited it gets a conflict copy. If that edit restored the very bytes that it had before, it can't be told from a missed download, and the file is downloaded again.
+
+Renames
+- A rename is recognized by content, so a file that's renamed and edited on one device is a deletion and a new file.
+- An edit on one device follows a rename on another, unless the file was empty, identical files leave the rename in doubt, or the new path is in use. Then both files stay.
+- A rename wins over a deletion, and two different renames of a file keep both names.
+- Files that swap names are downloaded again, but never uploaded again.
+
+Devices
+- A read-only device gets back any stored file that it deletes, edits or renames.
+- A device belongs to one folder, and has one plan, which its next listing replaces.
+- Any other device's commit makes a plan stale, even if they touch different files. A plan that has been committed, or has no commit, can still be finished.
+- A device's key works until the device, its folder or its owner is removed.
+- Replaced and deleted versions aren't kept.
+
+Limits
+- A path is up to 1,024 bytes of UTF-8, with `/` between names of up to 255 bytes. A name isn't `.` or `..`, and has no backslash and no character below a space.
+- A device's name is such a name, of up to 64 bytes, without any of `:*?"<>|`. A folder's name has up to 100 characters.
+- A listing has up to 50,000 files and 8 MB of paths, in a body of up to 32 MiB. A file has up to 4 GiB.
+- An owner has up to 20 folders and 50 GiB, which counts uploads that aren't committed yet. A folder has up to 20 devices.
