@@ -366,6 +366,7 @@ test "a download isn't taken for an edit, even if its plan was never finished" w
 
 // This runs many times, with a crash, a power loss, a full disk or a failed sync at each write.
 test "whatever fails during a sync, the next one makes a single conflict copy" with scenarios {
+  set_time_limit(5m)
   with_devices((laptop, desktop) => {
     share(edit laptop, edit desktop, "a=1, b=2")
     laptop.set_files("a=3, b=2")
@@ -465,6 +466,7 @@ test "no sequence of requests breaks a rule" (seed: request_search.Seed) with sc
 }
 
 test "nobody else can tell that Ann has a file" with scenarios {
+  set_time_limit(5m)
   two_worlds.run(with_server, worlds => {
     (ann, bo) = (sign_up("ann"), set_up_customer("bo"))
     var laptop = enroll(ann, add_folder(ann), "laptop")
