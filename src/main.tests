@@ -364,17 +364,31 @@ test "a download isn't taken for an edit, even if its plan was never finished" w
   })
 }
 
-// This runs many times, with a crash, a power loss, a full disk or a failed sync at each write.
-test "whatever fails during a sync, the next one makes a single conflict copy" with scenarios {
-  set_time_limit(5m)
+// The desktop is about to sync a conflict, a deletion and a new file, in the way that's passed in.
+fn expect_recovery(troubled_sync: fn(edit FakeDevice)) {
   with_devices((laptop, desktop) => {
     share(edit laptop, edit desktop, "a=1, b=2")
     laptop.set_files("a=3, b=2")
     _ = laptop.sync()
     desktop.set_files("a=4, c=5")
-    simulate(() => desktop.try_to_sync())
+    troubled_sync(edit desktop)
     expect_after_syncs(edit desktop, edit laptop, "a=3, a (conflict from desktop)=4, c=5")
   })
+}
+
+// This runs many times, with a crash, a power loss, a full disk or a failed sync at each write.
+test "whatever fails during a sync, the next one makes a single conflict copy" with scenarios {
+  set_time_limit(5m)
+  expect_recovery(desktop => simulate(() => desktop.try_to_sync()))
+}
+
+test "a listing gets its plan even if a failed finish is still being saved" with scenarios {
+  expect_recovery(
+    desktop => simulate(
+      replay: "task_panic(Disk.sync_yielding, 13), task_panic(Disk.sync_yielding, 14), task_panic(Disk.sync_yielding, 15)",
+      () => desktop.try_to_sync(),
+    )
+  )
 }
 
 test "two listings from one device at once leave it with one working plan" with scenarios {
@@ -383,7 +397,7 @@ test "two listings from one device at once leave it with one working plan" with 
     laptop.set_files("a=2")
     twin = copy laptop
     statuses = simulate(only: [], () => tasks.map_index(2, _ => twin.submit().status()))
-    expect statuses.sorted() is [201, 201] | [201, 409]
+    expect statuses == [201, 201]
     expect_after_syncs(edit laptop, edit desktop, "a=2")
   })
 }

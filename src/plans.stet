@@ -2,13 +2,14 @@
 import error
 import json { Json }
 import server/http { Created, Reply, Request, Response, SignedIn }
-import server/rules
 import server/verbs { Verbs }
 import ./access
 import ./listings { Entry, Listing }
 import ./state { database }
 import ./steps { Step }
 import ./sync
+
+const max_drafts = 3
 
 // This has room for the largest listing, even if its paths are all written as \u escapes.
 const whole_listing = http.Options { max_body: 32 << 20, cpu: 30s, memory: 1 << 30 }
@@ -28,17 +29,23 @@ pub fn add_routes(edit router: http.Router<Text>) {
 data Submission is Json { files: List<Entry> }
 data PlanView is Json { id: Text, steps: List<Step> }
 
-fn submit(caller: SignedIn<Text>, request: Request, submission: Submission) -> Response {
-  draft = database.read(request, state => {
-    sync.draft(state, access.device(state, caller.id), listing_in(submission))
-  })
+// An idempotency key is ignored here. Submitting again is always safe, and a stored response could
+// be a plan that has since been replaced.
+fn submit(caller: SignedIn<Text>, request: Request, submission: Submission) -> Created<PlanView> {
+  // An earlier request that the device gave up on may still be saved while this one is planning.
+  for _ in 0..max_drafts {
+    draft = database.read(request, state => {
+      sync.draft(state, access.device(state, caller.id), listing_in(submission))
+    })
 
-  // Submitting again is always safe, and a stored response could be a plan that has been replaced.
-  database.write(request, rules.caller(caller).ignore_idempotency_key(), (state, tx) => {
-    id = tx.new_id()
-    sync.save(edit state, access.device(state, tx.user_id), draft, id)
-    Created(PlanView { id, steps: draft.steps }).respond()
-  })
+    saved = database.change(caller, (state, tx) => {
+      sync.save(edit state, access.device(state, tx.user_id), draft, tx.new_id())
+    })
+
+    if saved is some(id) { return Created(PlanView { id, steps: draft.steps }) }
+  }
+
+  fail error.conflict("This device is syncing already. Submit its listing again.", code: "stale")
 }
 
 fn listing_in(submission: Submission) -> Listing {

@@ -58,16 +58,15 @@ fn unfinished_changes(state: State, device: Enrolled) -> List<Change> {
   if plan.stage is :committed { plan.agreed_at_finish } else { [] }
 }
 
-// Makes this the device's plan, in place of any earlier one.
-pub fn save(edit state: State, device: Enrolled, drafted: Draft, id: Str) {
-  // The draft has changes to the agreed listing, which only fit the one that it read.
-  if progress(state, device) != drafted.follows {
-    fail error.conflict("This device is syncing already. Submit its listing again.", code: "stale")
-  }
+// Makes this the device's plan, in place of any earlier one, and returns its id. Returns none if
+// the earlier one has moved on, since the draft's changes only fit the agreed listing that it read.
+pub fn save(edit state: State, device: Enrolled, drafted: Draft, id: Str) -> Text? {
+  if progress(state, device) != drafted.follows { return none }
 
   agree(edit state, device, drafted.agreed_now)
   state.plans.put(device.id, SavedPlan { ..drafted.plan, id })
   expect_uploads(edit state, device, drafted.steps)
+  id
 }
 
 // Bytes that arrived for the previous plan are kept if this one needs them too.
