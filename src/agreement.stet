@@ -1,5 +1,6 @@
 // Works out a device's last agreed listing when its previous sync may have been cut off.
 import ./listings { Change, Listing }
+import ./renames
 
 // `unfinished` is what the device was to receive after its last commit, if it didn't say that it
 // had. Without this, a file that it did download would look like an edit of its own.
@@ -10,11 +11,17 @@ pub fn catch_up(
   stored: Listing,
 ) -> Listing {
   var agreed = copy recorded
-  for change in unfinished {
-    // A file may be missing because the device stopped between moving it and filling its place,
-    // and that mustn't be taken for a deletion.
-    found = local.get(change.path)
-    if found == change.after or found is none { listings.set(edit agreed, change.path, found) }
+  unmoved = yet_to_move(unfinished, local, stored)
+  for Change { path, before, after } in unfinished {
+    found = local.get(path)
+    if found == before or found == after {
+      listings.set(edit agreed, path, found)
+    } else if not unmoved.has(path) {
+      // There's no telling which of the two versions was edited, and a file may be missing because
+      // the device stopped between moving it and filling its place. With nothing agreed, neither
+      // can cost us a stored file.
+      listings.set(edit agreed, path, none)
+    }
   }
 
   // Wherever the two sides are the same, they agree, however that came about.
@@ -24,4 +31,11 @@ pub fn catch_up(
   }
 
   agreed
+}
+
+// The files that the device was to rename, and hasn't. An edit to one still follows its rename.
+fn yet_to_move(unfinished: [Change], local: Listing, stored: Listing) -> Set<Text> {
+  var moves = renames.certain(unfinished)
+  moves.retain(move => not local.has(move.to) and not stored.has(move.from))
+  Set.of(moves.map(move => move.from))
 }

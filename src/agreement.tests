@@ -10,8 +10,17 @@ test "steps that were carried out are agreed, and the others aren't" {
   expect caught_up("a=1, b=1", "a=2, b=2", "a=2, b=1", "a=3, b=3") == listing_of("a=2, b=1")
 }
 
-test "an edit made since the plan isn't agreed" {
-  expect caught_up("a=1", "a=2", "a=4", "a=2") == listing_of("a=1")
+test "an edit made since the plan isn't agreed, and nor is either version that it may replace" {
+  expect caught_up("a=1", each("a=2", ""), "a=4", each("a=1", "a=2", "b=1")) == listing_of("")
+}
+
+test "a file that was edited before its rename was carried out is still agreed" {
+  expect caught_up("a=1", "b=1", "a=4", each("b=1", "c=1")) == listing_of("a=1")
+}
+
+test "a new file isn't taken for an edit of the one that was renamed out of its place" {
+  expect caught_up("a=1", "b=1", "a=4, b=1", "b=2, c=1") == listing_of("b=1")
+  expect caught_up("a=1", "b=1", "a=4", "a=1") == listing_of("")
 }
 
 test "a file that was moved aside hasn't been deleted" {

@@ -364,6 +364,33 @@ test "a download isn't taken for an edit, even if its plan was never finished" w
   })
 }
 
+test "a return to earlier content isn't lost to an edit made after a cut-off sync" with scenarios {
+  with_devices((laptop, desktop) => {
+    share(edit laptop, edit desktop, "a=1")
+    laptop.set_files(each("a=2", "", "b=1"))
+    _ = laptop.sync()
+    plan = desktop.plan()
+    expect desktop.carry_out(plan, plan.steps[0])
+    desktop.write("a", "3")
+    laptop.set_files("a=1")
+    expect_after_syncs(edit laptop, edit desktop, "a=1, a (conflict from desktop)=3")
+  })
+}
+
+test "after a cut-off sync, an old version under a new name isn't taken for a rename"
+    with scenarios {
+  with_devices((laptop, desktop) => {
+    share(edit laptop, edit desktop, "a=1")
+    laptop.set_files("a=2")
+    _ = laptop.sync()
+    plan = desktop.plan()
+    expect desktop.carry_out(plan, plan.steps[0])
+    desktop.write("a", "3")
+    laptop.set_files("old=1")
+    expect_after_syncs(edit laptop, edit desktop, "a=3, old=1")
+  })
+}
+
 // The desktop is about to sync a conflict, a deletion and a new file, in the way that's passed in.
 fn expect_recovery(troubled_sync: fn(edit FakeDevice)) {
   with_devices((laptop, desktop) => {
