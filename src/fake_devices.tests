@@ -60,24 +60,28 @@ pub fn FakeDevice.finish(self, plan: Plan) -> Reply { @client.post("/plans/{plan
 
 pub fn FakeDevice.has_just(self, files: Str) -> Bool { @disk == samples.listing_of(files) }
 
-// Returns false if the server doesn't accept the step.
-pub fn FakeDevice.carry_out(edit self, plan: Plan, step: Step) -> Bool {
+// Makes the step's request, if it has one. Returns false if the server doesn't accept it.
+pub fn FakeDevice.send(edit self, plan: Plan, step: Step) -> Bool {
   match step {
     :upload(upload) if upload.needs_bytes => {
       text = @texts[upload.sha256]
-      if @upload(text, text).end is not :status(204) { return false }
+      @upload(text, text).end is :status(204)
     }
-    :commit => if @commit(plan).end is not :status(204) { return false }
+    :commit => @commit(plan).end is :status(204)
     :download(download) => {
       reply = @client.get("/content/{download.sha256}")
       if reply.end is not :status(200) { return false }
       expect samples.content_of(reply.body).sha256 == download.sha256
       @texts[download.sha256] = reply.body
+      true
     }
-    :finish => if @finish(plan).end is not :status(204) { return false }
-    else => {}
+    :finish => @finish(plan).end is :status(204)
+    else => true
   }
+}
 
+pub fn FakeDevice.carry_out(edit self, plan: Plan, step: Step) -> Bool {
+  if not @send(plan, step) { return false }
   samples.carry_out(edit @disk, step)
   true
 }

@@ -1,8 +1,7 @@
 // Plays a generated history on three devices, whose users edit at any time and whose syncs overlap
 // or are abandoned. It knows nothing of how a merge works: every text is written once, and has to
 // be there at the end unless a user removed it.
-import ./fake_devices { FakeDevice, Plan }
-import ./listings { Checksum, Listing }
+import ./listings { Checksum, Content, Listing }
 import ./samples { Spot, clashes, path_at }
 import ./steps { Step }
 
@@ -17,56 +16,74 @@ pub type Action =
   | get_plan
   | take_steps(Few)
 
+// The service as the three devices see it. Only the kiosk is read-only.
+pub trait Server {
+  // Makes a text ready for any device to upload.
+  add_text(edit self, text: Str)
+
+  plan(edit self, who: Who, disk: Listing) -> List<Step>
+
+  // Makes the request for a step of the device's latest plan.
+  accepts(edit self, who: Who, step: Step) -> Bool
+}
+
 type Player {
-  device: FakeDevice,
-  plan: Plan? = none,
-  steps_done: Int = 0,
+  who: Who,
+  disk: Listing = Map(),
+  steps_left: List<Step> = [],
   written: List<Checksum> = [],
   removed: Set<Checksum> = Set(),
 }
 
-fn Player.act(edit self, action: Action, new_text: Str) {
+fn Player.act(edit self, edit server: any Server, action: Action, new_text: Str) {
   match action {
     :write(spot) => {
-      @delete_around(path_at(spot))
-      @device.write(path_at(spot), new_text)
+      @write(edit server, path_at(spot), new_text)
       @written.push(samples.content_of(new_text).sha256)
     }
     :delete(spot) => @delete_around(path_at(spot))
-    :rename(from, to) => {
-      content = @device.disk.swap_remove(path_at(from)) else return
-      @delete_around(path_at(to))
-      @device.disk[path_at(to)] = content
-    }
+    :rename(from, to) => @put(path_at(to), @disk.swap_remove(path_at(from)) else return)
     :sync => {
-      @plan = none
-      _ = @device.sync()
+      @get_plan(edit server)
+      while not @steps_left.is_empty() { expect @take_step(edit server) }
     }
-    :get_plan => {
-      @plan = @device.plan()
-      @steps_done = 0
-    }
-    :take_steps(count) => for _ in 0..count { @take_step() }
+    :get_plan => @get_plan(edit server)
+    :take_steps(count) => for _ in 0..count { _ = @take_step(edit server) }
   }
+}
+
+fn Player.write(edit self, edit server: any Server, path: Str, text: Str) {
+  server.add_text(text)
+  @put(path, samples.content_of(text))
+}
+
+fn Player.put(edit self, path: Str, content: Content) {
+  @delete_around(path)
+  @disk[path] = content
 }
 
 fn Player.delete_around(edit self, path: Str) {
-  for other, content in copy @device.disk {
+  for other, content in copy @disk {
     if clashes(path, other) {
       @removed.add(content.sha256)
-      _ = @device.disk.swap_remove(other)
+      _ = @disk.swap_remove(other)
     }
   }
 }
 
-fn Player.take_step(edit self) {
-  plan = @plan else return
-  step = plan.steps.get(@steps_done) else return
-  if still_fits(@device.disk, step) and @device.carry_out(plan, step) {
-    @steps_done += 1
-  } else {
-    @plan = none
+fn Player.get_plan(edit self, edit server: any Server) { @steps_left = server.plan(@who, @disk) }
+
+// Returns false, and gives up on the plan, if its next step can't be taken.
+fn Player.take_step(edit self, edit server: any Server) -> Bool {
+  if @steps_left.is_empty() { return false }
+  step = @steps_left.remove(0)
+  if not (still_fits(@disk, step) and server.accepts(@who, step)) {
+    @steps_left.clear()
+    return false
   }
+
+  samples.carry_out(edit @disk, step)
+  true
 }
 
 // The check that README.md asks a device to make before each step.
@@ -87,25 +104,24 @@ fn still_fits(disk: Listing, step: Step) -> Bool {
 fn is_free(disk: Listing, path: Str) -> Bool { not disk.any((other, _) => clashes(path, other)) }
 
 fn Player.holds(self, sha256: Checksum) -> Bool {
-  @device.disk.any((_, content) => content.sha256 == sha256)
+  @disk.any((_, content) => content.sha256 == sha256)
 }
 
-// The devices are in the order of `Who`, and the kiosk is read-only.
-pub fn play(devices: [FakeDevice], history: [(Who, Action)]) {
-  var players = Who.all.map(who => Player { device: devices[Int(who)] })
-  for spot in [1, 3, 4] { players[0].act(:write(spot), "first {spot}") }
-  for edit player in players { player.act(:sync, "") }
-  for turn, (who, action) in history { players[Int(who)].act(action, "text {turn}") }
+pub fn play(edit server: any Server, history: [(Who, Action)]) {
+  var players = Who.all.map(who => Player { who })
+  for spot in [1, 3, 4] { players[0].act(edit server, :write(spot), "first {spot}") }
+  for edit player in players { player.act(edit server, :sync, "") }
+  for turn, (who, action) in history { players[Int(who)].act(edit server, action, "text {turn}") }
 
   // One round stores everything, and a second hands it out.
   for _ in 0..2 {
-    for edit player in players { player.act(:sync, "") }
+    for edit player in players { player.act(edit server, :sync, "") }
   }
 
   [laptop, desktop, kiosk] = players else panic("there are three devices")
-  expect players.all(player => player.device.plan().steps.is_empty())
-  expect laptop.device.disk == desktop.device.disk
-  expect laptop.device.disk.all((path, content) => kiosk.device.disk.get(path) == content)
+  for player in players { expect server.plan(player.who, player.disk).is_empty() }
+  expect laptop.disk == desktop.disk
+  expect laptop.disk.all((path, content) => kiosk.disk.get(path) == content)
 
   removed = laptop.removed.union(desktop.removed)
   for sha256 in laptop.written + desktop.written {

@@ -6,9 +6,11 @@ import server/request_search
 import server/scenarios { Reply, anonymous, day, kill, start, wait }
 import server/two_worlds
 import ./clients { add_folder, log_in, sign_up, try_to_enroll }
-import ./fake_devices { FakeDevice, enroll }
-import ./histories { Action, Who }
+import ./fake_devices { FakeDevice, Plan, enroll }
+import ./histories { Action, Server, Who }
+import ./listings { Listing }
 import ./samples
+import ./steps { Step }
 
 fn with_server(scenario: fn()) { scenarios.run(main, scenario) }
 
@@ -429,6 +431,23 @@ test "two listings from one device at once leave it with one working plan" with 
   })
 }
 
+// The devices are in the order of `Who`.
+type OverHttp { devices: List<FakeDevice>, plans: Map<Who, Plan> = Map() }
+
+OverHttp is Server {
+  fn add_text(edit self, text: Str) {
+    for edit device in @devices { device.texts[samples.content_of(text).sha256] = text }
+  }
+
+  fn plan(edit self, who: Who, disk: Listing) -> List<Step> {
+    @devices[Int(who)].disk = disk
+    @plans[who] = @devices[Int(who)].plan()
+    @plans[who].steps
+  }
+
+  fn accepts(edit self, who: Who, step: Step) -> Bool { @devices[Int(who)].send(@plans[who], step) }
+}
+
 test "no history of edits and syncs loses anyone's work" (history: List<(Who, Action)>)
     with scenarios {
   with_server(() => {
@@ -438,7 +457,8 @@ test "no history of edits and syncs loses anyone's work" (history: List<(Who, Ac
       enroll(ann, folder, who.name, if who is :kiosk { "read_only" } else { "read_write" })
     })
 
-    histories.play(devices, history)
+    var server = OverHttp { devices }
+    histories.play(edit server, history)
   })
 }
 
