@@ -1,17 +1,21 @@
 // Plays a generated history on three devices, whose users edit at any time and whose syncs overlap
-// or are abandoned. It knows nothing of how a merge works: every text is written once, and has to
-// be there at the end unless a user removed it.
+// or are abandoned. It knows nothing of how a merge works. Each new text has to be there at the end
+// unless a user removed it, and since content also repeats, a ledger judges every plan.
+import ./ledgers { Ledger }
 import ./listings { Checksum, Content, Listing }
-import ./samples { Spot, clashes, path_at }
+import ./samples { Spot, Version, clashes, path_at, text_of }
 import ./steps { Step }
 
 pub type Who = laptop | desktop | kiosk
 pub type Few = Int where 1 <= it <= 4
 
 pub type Action =
-  | write(Spot)
-  | delete(Spot)  // a file, or a folder with all that's in it
-  | rename(Spot, Spot)
+  | write(Spot)                  // a text that has never been written
+  | write_common(Spot, Version)  // one of a few texts, which may be empty
+  | duplicate(Spot, Spot)
+  | restore(Spot)       // what this device last had there, before an edit or a step took it away
+  | delete(Spot)        // a file, or a folder with all that's in it
+  | rename(Spot, Spot)  // likewise
   | sync
   | get_plan
   | take_steps(Few)
@@ -21,6 +25,7 @@ pub trait Server {
   // Makes a text ready for any device to upload.
   add_text(edit self, text: Str)
 
+  stored(self) -> Listing
   plan(edit self, who: Who, disk: Listing) -> List<Step>
 
   // Makes the request for a step of the device's latest plan.
@@ -29,7 +34,9 @@ pub trait Server {
 
 type Player {
   who: Who,
+  ledger: Ledger,
   disk: Listing = Map(),
+  trash: Listing = Map(),
   steps_left: List<Step> = [],
   written: List<Checksum> = [],
   removed: Set<Checksum> = Set(),
@@ -41,8 +48,11 @@ fn Player.act(edit self, edit server: any Server, action: Action, new_text: Str)
       @write(edit server, path_at(spot), new_text)
       @written.push(samples.content_of(new_text).sha256)
     }
+    :write_common(spot, version) => @write(edit server, path_at(spot), text_of(version))
+    :duplicate(from, to) => @put(path_at(to), @disk.get(path_at(from)) else return)
+    :restore(spot) => @put(path_at(spot), @trash.get(path_at(spot)) else return)
     :delete(spot) => @delete_around(path_at(spot))
-    :rename(from, to) => @put(path_at(to), @disk.swap_remove(path_at(from)) else return)
+    :rename(from, to) => @rename(path_at(from), path_at(to))
     :sync => {
       @get_plan(edit server)
       while not @steps_left.is_empty() { expect @take_step(edit server) }
@@ -57,6 +67,18 @@ fn Player.write(edit self, edit server: any Server, path: Str, text: Str) {
   @put(path, samples.content_of(text))
 }
 
+fn Player.rename(edit self, from: Str, to: Str) {
+  var moving = copy @disk
+  moving.retain((path, _) => path == from or path.starts_with("{from}/"))
+  if moving.is_empty() { return }
+  @disk.retain((path, _) => not moving.has(path))
+  @delete_around(to)
+  for path, content in moving {
+    @trash[path] = content
+    @disk["{to}{path[from.size..]}"] = content
+  }
+}
+
 fn Player.put(edit self, path: Str, content: Content) {
   @delete_around(path)
   @disk[path] = content
@@ -66,12 +88,16 @@ fn Player.delete_around(edit self, path: Str) {
   for other, content in copy @disk {
     if clashes(path, other) {
       @removed.add(content.sha256)
+      @trash[other] = content
       _ = @disk.swap_remove(other)
     }
   }
 }
 
-fn Player.get_plan(edit self, edit server: any Server) { @steps_left = server.plan(@who, @disk) }
+fn Player.get_plan(edit self, edit server: any Server) {
+  @steps_left = server.plan(@who, @disk)
+  @ledger.judge_plan(@disk, server.stored(), @steps_left)
+}
 
 // Returns false, and gives up on the plan, if its next step can't be taken.
 fn Player.take_step(edit self, edit server: any Server) -> Bool {
@@ -82,7 +108,13 @@ fn Player.take_step(edit self, edit server: any Server) -> Bool {
     return false
   }
 
+  earlier = copy @disk
   samples.carry_out(edit @disk, step)
+  for path, content in earlier {
+    if @disk.get(path) != content { @trash[path] = content }
+  }
+
+  if step is :commit { @ledger.note_commit(server.stored()) } else { @ledger.note_step(step) }
   true
 }
 
@@ -108,7 +140,7 @@ fn Player.holds(self, sha256: Checksum) -> Bool {
 }
 
 pub fn play(edit server: any Server, history: [(Who, Action)]) {
-  var players = Who.all.map(who => Player { who })
+  var players = Who.all.map(who => Player { who, ledger: Ledger(is_read_only: who is :kiosk) })
   for spot in [1, 3, 4] { players[0].act(edit server, :write(spot), "first {spot}") }
   for edit player in players { player.act(edit server, :sync, "") }
   for turn, (who, action) in history { players[Int(who)].act(edit server, action, "text {turn}") }

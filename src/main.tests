@@ -3,12 +3,12 @@ import json
 import tasks
 import server/access_test { Customer }
 import server/request_search
-import server/scenarios { Reply, anonymous, day, kill, start, wait }
+import server/scenarios { Reply, TestClient, anonymous, day, kill, start, wait }
 import server/two_worlds
 import ./clients { add_folder, log_in, sign_up, try_to_enroll }
 import ./fake_devices { FakeDevice, Plan, enroll }
 import ./histories { Action, Server, Who }
-import ./listings { Listing }
+import ./listings { Content, Entry, Listing }
 import ./samples
 import ./steps { Step }
 
@@ -432,11 +432,22 @@ test "two listings from one device at once leave it with one working plan" with 
 }
 
 // The devices are in the order of `Who`.
-type OverHttp { devices: List<FakeDevice>, plans: Map<Who, Plan> = Map() }
+type OverHttp {
+  owner: TestClient,
+  folder: Text,
+  devices: List<FakeDevice>,
+  plans: Map<Who, Plan> = Map(),
+}
 
 OverHttp is Server {
   fn add_text(edit self, text: Str) {
     for edit device in @devices { device.texts[samples.content_of(text).sha256] = text }
+  }
+
+  fn stored(self) -> Listing {
+    files = @owner.get("{@folder}/files").json_at("files")
+    entries = json.try_decode<List<Entry>>(files) else panic("a malformed list of files")
+    Map.of(entries, file => (Text(file.path), Content { size: file.size, sha256: file.sha256 }))
   }
 
   fn plan(edit self, who: Who, disk: Listing) -> List<Step> {
@@ -457,7 +468,7 @@ test "no history of edits and syncs loses anyone's work" (history: List<(Who, Ac
       enroll(ann, folder, who.name, if who is :kiosk { "read_only" } else { "read_write" })
     })
 
-    var server = OverHttp { devices }
+    var server = OverHttp { owner: ann, folder, devices }
     histories.play(edit server, history)
   })
 }

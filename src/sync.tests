@@ -1,7 +1,8 @@
 // Plays histories straight on the data. With no server to start, it can play thousands.
+import random
 import ./access
 import ./histories { Action, Server, Who }
-import ./samples
+import ./samples { Spot }
 import ./state { Device }
 
 type InMemory { state: State, texts: Map<Text, Text> = Map(), plans_made: Int = 0 }
@@ -24,6 +25,8 @@ fn InMemory.new() -> InMemory {
 
 InMemory is Server {
   fn add_text(edit self, text: Str) { @texts[samples.content_of(text).sha256] = text }
+
+  fn stored(self) -> Listing { @state.stored_listing("work") }
 
   fn plan(edit self, who: Who, disk: Listing) -> List<Step> {
     @plans_made += 1
@@ -68,3 +71,67 @@ fn play(history: [(Who, Action)]) {
 }
 
 test "no generated history loses anyone's work" (history: List<(Who, Action)>) { play(history) }
+
+fn random_edit(edit rng: random.Rng, spots: [Spot]) -> Action {
+  (spot, other) = (spots[rng.below(spots.size)], spots[rng.below(spots.size)])
+  edits: List<Action> = [
+    :write(spot),
+    :write_common(spot, 2 + rng.below(2)),
+    :duplicate(spot, other),
+    :restore(spot),
+    :delete(spot),
+    :rename(spot, other),
+  ]
+
+  edits[rng.below(edits.size)]
+}
+
+// A generated history seldom has several edits of one file around a cut-off sync. These keep to
+// three paths, and cut off about half of their syncs.
+fn crowded_history(edit rng: random.Rng) -> List<(Who, Action)> {
+  var spots = List<Spot>(), history = List<(Who, Action)>()
+  for _ in 0..3 { spots.push(rng.below(6)) }
+  for _ in 0..12 {
+    who = Who.all[rng.below(3)]
+    for _ in 0..rng.below(3) { history.push((who, random_edit(edit rng, spots))) }
+    if rng.below(2) == 0 {
+      history.push((who, :sync))
+    } else {
+      history.push((who, :get_plan))
+      for _ in 0..rng.below(6) { history.push((who, :take_steps(1))) }
+    }
+  }
+
+  history
+}
+
+test "no work is lost when repeated content and renamed folders meet cut-off syncs" (seed: Int) {
+  set_time_limit(2m)
+  var rng = random.new(seed)
+  for _ in 0..20 { play(crowded_history(edit rng)) }
+}
+
+// Each touches a/a, which all of the devices begin with, or the folder around it.
+const edits_of_one_file: List<Action> = [
+  :write(3),
+  :write_common(3, 3),
+  :duplicate(3, 2),
+  :duplicate(4, 3),
+  :restore(3),
+  :delete(0),
+  :rename(3, 2),
+  :rename(0, 2),
+  :rename(2, 0),
+]
+
+test "any three edits of a file survive a sync that's cut off between them" {
+  set_time_limit(2m)
+  (who, steps_taken) = (each(Who.desktop, :kiosk), each(0..4))
+  for first in edits_of_one_file {
+    var start: List<(Who, Action)> = [(:laptop, first), (:laptop, :sync), (who, :get_plan)]
+    start.grow_by(steps_taken, (who, :take_steps(1)))
+    for second in edits_of_one_file {
+      for third in edits_of_one_file { play(start + [(who, second), (Who.laptop, third)]) }
+    }
+  }
+}
