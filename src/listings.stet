@@ -41,14 +41,52 @@ pub fn is_within_limits(listing: Listing) -> Bool {
 // A path whose file is added, replaced or removed.
 pub data Change { path: Text, before: Content?, after: Content? }
 
+pub spec fn touches(found: [Change], path: Str) -> Bool {
+  any change in found { change.path == path }
+}
+
+pub spec fn has_no_repeats(found: [Change]) -> Bool {
+  every j in 0..found.size {
+    every i in 0..j { found[i].path != found[j].path }
+  }
+}
+
+pub spec fn is_change(change: Change, from: Listing, to: Listing) -> Bool {
+  change.before == from.get(change.path)
+    and change.after == to.get(change.path)
+    and change.before != change.after
+}
+
+// Whether these are the differences between two listings: all of them, and nothing else.
+pub spec fn are_changes(found: [Change], from: Listing, to: Listing) -> Bool {
+  (every change in found { is_change(change, from, to) })
+    and every path: Text { touches(found, path) or from.get(path) == to.get(path) }
+}
+
 // Returns the changes that turn one listing into the other, with the removals first.
 pub fn changes(from: Listing, to: Listing) -> List<Change> {
+  claim are_changes(result, from, to)
+  claim has_no_repeats(result)
+
   var found = List<Change>()
   for path, content in from {
+    invariant has_no_repeats(found)
+    invariant every change in found {
+      is_change(change, from, to) and not to.has(change.path) and not _rest.has(change.path)
+    }
+
+    invariant every other, _ in from { _rest.has(other) or to.has(other) or touches(found, other) }
+
     if not to.has(path) { found.push(Change { path, before: content, after: none }) }
   }
 
   for path, content in to {
+    invariant has_no_repeats(found)
+    invariant every change in found { is_change(change, from, to) and not _rest.has(change.path) }
+    invariant every other: Text {
+      _rest.has(other) or from.get(other) == to.get(other) or touches(found, other)
+    }
+
     before = from.get(path)
     if before != content { found.push(Change { path, before, after: content }) }
   }
@@ -58,6 +96,10 @@ pub fn changes(from: Listing, to: Listing) -> List<Change> {
 
 // Puts this content at the path, or with none, leaves no file there.
 pub fn set(edit listing: Listing, path: Str, content: Content?) {
+  claim every other: Text {
+    listing.get(other) == if other == path { content } else { (old listing).get(other) }
+  }
+
   match content {
     some(present) => listing[path] = present
     none => _ = listing.swap_remove(path)

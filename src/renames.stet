@@ -51,8 +51,21 @@ fn take_pairs(
 // Returns just the renames that leave no doubt: one file is gone, one is new, and no other gone or
 // new file has their content. Any two empty files look alike, so those never count.
 pub fn certain(changes: [Change]) -> List<Rename> {
+  claim every move in result {
+    changes.has(Change { path: move.from, before: move.content, after: none })
+      and changes.has(Change { path: move.to, before: none, after: move.content })
+  }
+
   var gone = Map<Content, List<Text>>(), new = Map<Content, List<Text>>()
   for change in changes {
+    invariant every content, sources in gone {
+      every path in sources { changes.has(Change { path, before: content, after: none }) }
+    }
+
+    invariant every content, targets in new {
+      every path in targets { changes.has(Change { path, before: none, after: content }) }
+    }
+
     match (change.before, change.after) {
       (some(content), none) => gone.get_or_insert(content, []).push(change.path)
       (none, some(content)) => new.get_or_insert(content, []).push(change.path)
