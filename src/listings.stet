@@ -16,16 +16,52 @@ pub data Content { size: FileSize, sha256: Checksum }
 
 pub type Listing = Map<Text, Content>
 
+// Whether a disk can have all of these files at once.
+pub spec fn can_exist(listing: Listing) -> Bool {
+  every a: Text {
+    every b: Text {
+      if listing.has(a) and listing.has(b) and paths.clash(a, b) { a == b }
+    }
+  }
+}
+
 // One file, as it's sent and received.
 pub data Entry is Json { path: FilePath, size: FileSize, sha256: Checksum }
 
 // The entry at this position has an earlier one's path, or one of the two is a folder of the other.
 pub data Clash { index: Int }
 
+pub spec fn are_apart(entries: [Entry]) -> Bool {
+  every j in 0..entries.size {
+    every i in 0..j { not paths.clash(entries[i].path, entries[j].path) }
+  }
+}
+
 // The listing is in the order of its paths, so that a plan doesn't depend on the entries' order.
 pub fn from_entries(entries: [Entry]) -> Listing {
+  claim succeeds == are_apart(entries)
+  claim if succeeds { can_exist(result) }
+
+  // A file that was left out here would be deleted.
+  claim if succeeds {
+    every entry in entries {
+      result.get(entry.path) == Content { size: entry.size, sha256: entry.sha256 }
+    }
+  }
+
+  claim if succeeds {
+    every path, _ in result {
+      any entry in entries { entry.path == path }
+    }
+  }
+
   var layout = Layout([])
   for index, entry in entries {
+    invariant are_apart(entries[..index]) and layout.can_exist()
+    invariant every path: Text {
+      layout.paths.has(path) == any earlier in entries[..index] { earlier.path == path }
+    }
+
     if not layout.is_free(entry.path) { fail Clash { index } }
     layout.add(entry.path)
   }
