@@ -1,8 +1,14 @@
 // Merges a device's files with the stored ones. `agreed` is the listing that both last had, `local`
 // is the device's, and `stored` is the server's.
+part proofs/merge
+
 import ./conflict_names { DeviceName, Namer }
-import ./listings { Content, Listing }
-import ./paths { Layout }
+import ./listings { Content, Listing, can_exist }
+import ./merge_rules {
+  adds_nothing, has_followed, is_merge, is_one_way_merge, is_own_work, is_set_aside, loses_nothing,
+  must_stay,
+}
+import ./paths { Layout, clash }
 import ./renames { Rename }
 
 pub data Merged {
@@ -24,6 +30,17 @@ spec fn has_work(agreed: Listing, side: Listing, content: Content) -> Bool {
   any path, other in side { other == content and is_work(agreed, path, content) }
 }
 
+// Whether the device can make all of the conflict copies, in any order.
+pub spec fn copies_fit(copies: Map<Text, Text>, local: Listing) -> Bool {
+  every from: Text {
+    if copies.get(from) is some(to) {
+      (every other: Text { not (local.has(other) and clash(to, other)) }) and every other: Text {
+        if copies.get(other) is some(other_to) and clash(to, other_to) { other == from }
+      }
+    }
+  }
+}
+
 pub fn both_ways(agreed: Listing, local: Listing, stored: Listing, device: DeviceName) -> Merged {
   // Neither side's work is lost, whatever the other side edited, renamed or deleted.
   claim every content: Content {
@@ -32,11 +49,34 @@ pub fn both_ways(agreed: Listing, local: Listing, stored: Listing, device: Devic
     }
   }
 
+  claim if can_exist(local) and can_exist(stored) {
+    is_merge(result.files, agreed, local, stored)
+      and can_exist(result.files)
+      and copies_fit(result.copies, local)
+  }
+
   var base = copy agreed, ours = copy local, theirs = copy stored
   follow_renames(edit base, ours, edit theirs)
+  spec midway = base
   follow_renames(edit base, theirs, edit ours)
-  namer = Namer(device, [Layout(local.keys()), Layout(stored.keys())])
-  combine(survivors(base, ours, theirs), own_work(base, ours, theirs), namer)
+  (kept, work) = (survivors(base, ours, theirs), own_work(base, ours, theirs))
+  spec staying = kept
+  merged = combine(kept, work, local, stored, device)
+  prove every content: Content {
+    if has_work(base, ours, content) or has_work(base, theirs, content) {
+      holds(merged.files, content)
+    }
+  } by {
+    work_is_combined(base, ours, theirs, staying, work, merged, content)
+  }
+
+  prove if can_exist(local) and can_exist(stored) {
+    is_merge(merged.files, agreed, local, stored)
+  } by {
+    stages_merge(agreed, local, stored, midway, base, ours, theirs, staying, work, merged)
+  }
+
+  merged
 }
 
 // For a read-only device, which gets every stored file. Its own work stays with it.
@@ -46,8 +86,13 @@ pub fn one_way(agreed: Listing, local: Listing, stored: Listing, device: DeviceN
     if agreed.get(path) != content { holds(result.files, content) }
   }
 
-  namer = Namer(device, [Layout(local.keys()), Layout(stored.keys())])
-  combine(stored, own_work(agreed, local, stored), namer)
+  claim if can_exist(local) and can_exist(stored) {
+    is_one_way_merge(result.files, agreed, local, stored)
+      and can_exist(result.files)
+      and copies_fit(result.copies, local)
+  }
+
+  combine(stored, own_work(agreed, local, stored), local, stored, device)
 }
 
 // Where one side renamed a file and the other edited it, moves the edit to the new name. The rest
@@ -61,8 +106,21 @@ fn follow_renames(edit base: Listing, renamer: Listing, edit editor: Listing) {
     if has_work(old base, old editor, content) { has_work(base, editor, content) }
   }
 
+  claim only_follows(old base, renamer, old editor, base, editor)
+  claim if can_exist(renamer) and can_exist(old editor) { can_exist(editor) }
+
   layout = Layout(editor.keys())
   for rename in renames.certain(listings.changes(base, renamer)) {
+    invariant only_follows(old base, renamer, old editor, base, editor)
+    invariant if can_exist(renamer) and can_exist(old editor) { can_exist(editor) }
+    invariant every content: Content {
+      if has_work(old base, renamer, content) { has_work(base, renamer, content) }
+    }
+
+    invariant every content: Content {
+      if has_work(old base, old editor, content) { has_work(base, editor, content) }
+    }
+
     edited = editor.get(rename.from) else continue
     if edited != rename.content and layout.is_free(rename.to) {
       follow(edit base, renamer, edit editor, rename, edited)
@@ -88,6 +146,28 @@ fn follow(
     if has_work(old base, old editor, content) { has_work(base, editor, content) }
   }
 
+  claim every path: Text {
+    base.get(path)
+      == if path == rename.from {
+        none
+      } else if path == rename.to {
+        some(rename.content)
+      } else {
+        (old base).get(path)
+      }
+  }
+
+  claim every path: Text {
+    editor.get(path)
+      == if path == rename.from {
+        none
+      } else if path == rename.to {
+        some(edited)
+      } else {
+        (old editor).get(path)
+      }
+  }
+
   _ = base.swap_remove(rename.from)
   _ = editor.swap_remove(rename.from)
   base[rename.to] = rename.content
@@ -96,6 +176,8 @@ fn follow(
 
 // The stored files that stay. One goes only if the device replaced or deleted that very version.
 fn survivors(agreed: Listing, local: Listing, stored: Listing) -> Listing {
+  claim are_survivors(result, agreed, local, stored)
+
   var found = copy stored
   found.retain((path, content) => agreed.get(path) != content or local.get(path) == content)
   found
@@ -103,6 +185,8 @@ fn survivors(agreed: Listing, local: Listing, stored: Listing) -> Listing {
 
 // The files that the device has added or edited, apart from those that are stored already.
 pub fn own_work(agreed: Listing, local: Listing, stored: Listing) -> Listing {
+  claim is_all_work(result, agreed, local, stored)
+
   var found = copy local
   found.retain((path, content) => agreed.get(path) != content and stored.get(path) != content)
   found
@@ -110,20 +194,51 @@ pub fn own_work(agreed: Listing, local: Listing, stored: Listing) -> Listing {
 
 // Adds the device's work to the stored files that stay. Those keep their paths, since other devices
 // already know them there, so it's the device's file that moves when two clash.
-fn combine(take kept: Listing, work: Listing, take namer: Namer) -> Merged {
-  claim every path, content in old kept { result.files.get(path) == content }
-  claim every _, content in work { holds(result.files, content) }
+fn combine(
+  take kept: Listing,
+  work: Listing,
+  local: Listing,
+  stored: Listing,
+  device: DeviceName,
+) -> Merged {
+  claim is_combined(result, old kept, work)
+  claim if can_exist(old kept) { can_exist(result.files) }
+  claim if can_exist(old kept) and can_exist(local) { copies_fit(result.copies, local) }
 
-  layout = Layout(kept.keys())
-  var files = kept, copies = Map<Text, Text>(), names = namer
+  (layout, on_device) = (Layout(kept.keys()), Layout(local.keys()))
+  prove if can_exist(local) { on_device.can_exist() }
+  var names = Namer(device, [on_device, Layout(stored.keys())])
+  var files = kept, in_use = copy layout, copies = Map<Text, Text>()
   for path, content in work {
+    invariant every other: Text { in_use.paths.has(other) == files.has(other) }
+    invariant every other: Text {
+      if (old kept).has(other) { files.get(other) == (old kept).get(other) }
+    }
+
+    invariant every other: Text {
+      if work.has(other) and not _rest.has(other) {
+        is_placed(files, copies, old kept, work, other)
+      } else {
+        not copies.has(other)
+      }
+    }
+
+    invariant if can_exist(old kept) { can_exist(files) }
+    invariant every other: Text {
+      if files.has(other) { has_a_source(files, copies, old kept, work, other) }
+    }
+
+    invariant are_copies(copies, files, on_device)
+
     var target = copy path
     if layout.obstacle(path) is some(obstacle) {
       target = names.path_for(path, obstacle)
+      if not on_device.is_free(target) { panic("a conflict copy's path is in use on the device") }
       copies[path] = target
     }
 
-    if files.has(target) { panic("a merge chose a path that's in use") }
+    if not in_use.is_free(target) { panic("a merge chose a path that's in use") }
+    in_use.add(target)
     files[target] = content
   }
 

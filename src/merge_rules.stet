@@ -1,0 +1,122 @@
+// What a merge has to do with each file, in the words of SPEC.md and NOTES.md. Only claims use
+// these, and they share no code with the merge.
+import ./listings { Listing }
+import ./paths { clash }
+
+// Whether `files` is a right outcome for a read-write device.
+pub spec fn is_merge(files: Listing, agreed: Listing, local: Listing, stored: Listing) -> Bool {
+  opaque
+  every path: Text {
+    loses_nothing(files, agreed, local, stored, path)
+      and adds_nothing(files, agreed, local, stored, path)
+  }
+}
+
+// A file has to stay unless it's unchanged on this side, and the other deleted or replaced it.
+pub spec fn must_stay(agreed: Listing, side: Listing, other: Listing, path: Str) -> Bool {
+  side.has(path) and (side.get(path) != agreed.get(path) or side.get(path) == other.get(path))
+}
+
+pub spec fn loses_nothing(
+  files: Listing,
+  agreed: Listing,
+  local: Listing,
+  stored: Listing,
+  path: Str,
+) -> Bool {
+  (if must_stay(agreed, stored, local, path) { is_kept(files, agreed, stored, local, path) })
+    and if must_stay(agreed, local, stored, path) {
+      is_kept(files, agreed, local, stored, path)
+        or any to: Text { is_set_aside(files, agreed, local, stored, path, to) }
+    }
+}
+
+// So a deleted or replaced version doesn't come back.
+pub spec fn adds_nothing(
+  files: Listing,
+  agreed: Listing,
+  local: Listing,
+  stored: Listing,
+  path: Str,
+) -> Bool {
+  not files.has(path)
+    or (must_stay(agreed, stored, local, path) and files.get(path) == stored.get(path))
+    or (must_stay(agreed, local, stored, path) and files.get(path) == local.get(path))
+    or any from: Text {
+      has_followed(files, agreed, local, stored, from, path)
+        or has_followed(files, agreed, stored, local, from, path)
+        or is_set_aside(files, agreed, local, stored, from, path)
+    }
+}
+
+// Whether this side's file is at the same path, or one side renamed it and the other edited it.
+pub spec fn is_kept(
+  files: Listing,
+  agreed: Listing,
+  side: Listing,
+  other: Listing,
+  path: Str,
+) -> Bool {
+  files.get(path) == side.get(path)
+    or (any to: Text { has_followed(files, agreed, other, side, path, to) })
+    or any from: Text { has_followed(files, agreed, side, other, from, path) }
+}
+
+// Whether `renamer` moved a file that `editor` edited in place, and the edit is now at the new
+// path.
+pub spec fn has_followed(
+  files: Listing,
+  agreed: Listing,
+  renamer: Listing,
+  editor: Listing,
+  from: Str,
+  to: Str,
+) -> Bool {
+  is_renamed = agreed.has(from)
+    and not agreed.has(to)
+    and renamer.get(to) == agreed.get(from)
+    and not renamer.has(from)
+  is_edited = editor.has(from) and editor.get(from) != agreed.get(from) and not editor.has(to)
+  is_renamed and is_edited and files.get(to) == editor.get(from)
+}
+
+// Whether the device's work met a stored file that stays, and is now at a path that's new to it.
+pub spec fn is_set_aside(
+  files: Listing,
+  agreed: Listing,
+  local: Listing,
+  stored: Listing,
+  from: Str,
+  to: Str,
+) -> Bool {
+  is_own_work(agreed, local, stored, from)
+    and (any other: Text {
+      clash(from, other) and stored.has(other) and files.get(other) == stored.get(other)
+    })
+    and not local.has(to)
+    and files.get(to) == local.get(from)
+}
+
+pub spec fn is_own_work(agreed: Listing, local: Listing, stored: Listing, path: Str) -> Bool {
+  local.has(path) and local.get(path) != agreed.get(path) and local.get(path) != stored.get(path)
+}
+
+// For a read-only device: the stored files, its own work, and nothing else.
+pub spec fn is_one_way_merge(
+  files: Listing,
+  agreed: Listing,
+  local: Listing,
+  stored: Listing,
+) -> Bool {
+  opaque
+  every path: Text {
+    is_in_place = is_own_work(agreed, local, stored, path) and files.get(path) == local.get(path)
+    (if stored.has(path) { files.get(path) == stored.get(path) })
+      and (if is_own_work(agreed, local, stored, path) {
+        is_in_place or any to: Text { is_set_aside(files, agreed, local, stored, path, to) }
+      })
+      and if files.has(path) and not stored.has(path) {
+        is_in_place or any from: Text { is_set_aside(files, agreed, local, stored, from, path) }
+      }
+  }
+}
