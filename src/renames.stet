@@ -5,11 +5,33 @@ import ./paths
 
 pub data Rename { from: Text, to: Text, content: Content }
 
+pub spec fn have_own_sources(moves: [Rename]) -> Bool {
+  every j in 0..moves.size {
+    every i in 0..j { moves[i].from != moves[j].from }
+  }
+}
+
+pub spec fn leaves(changes: [Change], path: Str, content: Content) -> Bool {
+  any change in changes { change.path == path and change.before == content }
+}
+
+pub spec fn arrives(changes: [Change], path: Str, content: Content) -> Bool {
+  any change in changes { change.path == path and change.after == content }
+}
+
 // Pairs up as many paths as possible, and prefers files that kept their name, as in a folder that
 // was moved. A wrong guess between identical files still gives the right listing.
 pub fn likely(changes: [Change]) -> List<Rename> {
+  claim have_own_sources(result)
+  claim every move in result {
+    leaves(changes, move.from, move.content) and arrives(changes, move.to, move.content)
+  }
+
   var leaving = Listing(), arriving = Listing()
   for change in changes {
+    invariant every path, content in leaving { leaves(changes, path, content) }
+    invariant every path, content in arriving { arrives(changes, path, content) }
+
     if change.after is some(content) { arriving[change.path] = content }
 
     // An empty file that gets its first bytes hasn't gone anywhere.
@@ -22,19 +44,60 @@ pub fn likely(changes: [Change]) -> List<Rename> {
   same_name + take_pairs(edit leaving, edit arriving, _ => "")
 }
 
+// The paths that are waiting for a partner, by their content and group.
+type Queues = Map<(Content, Text), Deque<Text>>
+
+spec fn are_queued_once(queues: Queues) -> Bool {
+  every group, queue in queues {
+    every other_group, other_queue in queues {
+      every i, path in queue.items() {
+        every j, other in other_queue.items() {
+          if path == other { group == other_group and i == j }
+        }
+      }
+    }
+  }
+}
+
 // Removes and returns pairs of files that have the same content and the same `group_of` their path.
 fn take_pairs(
   edit leaving: Listing,
   edit arriving: Listing,
   group_of: fn(Str) -> Text,
 ) -> List<Rename> {
-  var sources = Map<(Content, Text), Deque<Text>>()
+  claim have_own_sources(result)
+  claim every pair in result {
+    (old leaving).get(pair.from) == pair.content
+      and (old arriving).get(pair.to) == pair.content
+      and not leaving.has(pair.from)
+  }
+
+  claim every path, content in leaving { (old leaving).get(path) == content }
+  claim every path, content in arriving { (old arriving).get(path) == content }
+
+  var sources = Queues()
   for path, content in leaving {
+    invariant are_queued_once(sources)
+    invariant every group, queue in sources {
+      every queued in queue { leaving.get(queued) == group.0 and not _rest.has(queued) }
+    }
+
     sources.get_or_insert((content, group_of(path)), Deque()).push_back(path)
   }
 
   var pairs = List<Rename>()
   for to, content in arriving {
+    invariant are_queued_once(sources) and have_own_sources(pairs)
+    invariant every group, queue in sources {
+      every queued in queue {
+        leaving.get(queued) == group.0 and every pair in pairs { pair.from != queued }
+      }
+    }
+
+    invariant every pair in pairs {
+      leaving.get(pair.from) == pair.content and arriving.get(pair.to) == pair.content
+    }
+
     edit candidates = sources.get((content, group_of(to))) else continue
     from = candidates.pop_front() else continue
     pairs.push(Rename { from, to, content })
