@@ -2,11 +2,16 @@
 //
 // A plan has two halves. First the server takes the device's changes, all at once, at the commit.
 // Then the device takes the server's, a step at a time, and says when it has finished.
+part proofs/planner
+
 import ./conflict_names { DeviceName }
-import ./edits
-import ./listings { Change, Content, Listing }
+import ./edits { Deletion, Edits, Write }
+import ./listings { Change, Content, Listing, are_changes, can_exist }
 import ./merge { Merged }
+import ./merge_rules { is_merge, is_one_way_merge }
+import ./paths { clash }
 import ./renames { Rename }
+import ./step_rules { edits_disk, edits_server, file_after, fits, lead_to }
 import ./steps { Step }
 
 pub type Access = read_write | read_only
@@ -33,8 +38,31 @@ pub data Plan {
 // The device would end up with more files than it can list.
 pub data TooManyFiles {}
 
+pub spec fn Situation.can_exist(self) -> Bool { can_exist(@local) and can_exist(@stored) }
+
+// Whether `files` is a right merge, the device has it after the steps, and the commit stores it.
+pub spec fn Situation.ends_with(
+  self,
+  all: [Step],
+  stored_changes: [Change],
+  files: Listing,
+) -> Bool {
+  can_exist(files) and lead_to(@local, all, files) and match @access {
+    :read_write =>
+      is_merge(files, @agreed, @local, @stored) and are_changes(stored_changes, @stored, files)
+    :read_only => is_one_way_merge(files, @agreed, @local, @stored) and stored_changes.is_empty()
+  }
+}
+
+pub spec fn Situation.is_solved_by(self, all: [Step], stored_changes: [Change]) -> Bool {
+  if @can_exist() {
+    any files: Listing { @ends_with(all, stored_changes, files) }
+  }
+}
+
 pub fn plan(situation: Situation) -> Plan {
   claim if succeeds and situation.access is :read_only { result.stored_changes.is_empty() }
+  claim if succeeds { situation.is_solved_by(result.steps, result.stored_changes) }
 
   match situation.access {
     :read_write => plan_both_ways(situation)
@@ -43,6 +71,11 @@ pub fn plan(situation: Situation) -> Plan {
 }
 
 fn plan_both_ways(situation: Situation) -> Plan {
+  proved require situation.access is :read_write
+  claim if succeeds and situation.can_exist() {
+    situation.ends_with(result.steps, result.stored_changes, result.agreed_at_finish)
+  }
+
   Situation { device, agreed, local, stored, uploaded, .. } = situation
   merged = merge.both_ways(agreed, local, stored, device)
   if not listings.is_within_limits(merged.files) { fail TooManyFiles {} }
@@ -50,7 +83,7 @@ fn plan_both_ways(situation: Situation) -> Plan {
   on_server = uploaded.union(Set.of(stored.values()))
   sending = steps.for_server(edits.between(stored, merged.files), local, on_server)
   Plan {
-    steps: ended_by(:commit, sending) + ended_by(:finish, receiving(local, merged)),
+    steps: all_steps(sending, local, merged),
     stored_changes: listings.changes(stored, merged.files),
     agreed_at_commit: local,
     agreed_at_finish: merged.files,
@@ -59,6 +92,9 @@ fn plan_both_ways(situation: Situation) -> Plan {
 
 // The device's own work is never agreed, or the next plan would take the server to have deleted it.
 fn plan_one_way(situation: Situation) -> Plan {
+  proved require situation.access is :read_only
+  claim if succeeds { situation.is_solved_by(result.steps, result.stored_changes) }
+
   Situation { device, agreed, local, stored, .. } = situation
   merged = merge.one_way(agreed, local, stored, device)
   if not listings.is_within_limits(merged.files) { fail TooManyFiles {} }
@@ -67,23 +103,60 @@ fn plan_one_way(situation: Situation) -> Plan {
   var received = copy local
   received.retain((path, _) => not work.has(path))
   Plan {
-    steps: ended_by(:finish, receiving(local, merged)),
+    steps: all_steps([], local, merged),
     stored_changes: [],
     agreed_at_commit: received,
     agreed_at_finish: stored,
   }
 }
 
+fn all_steps(take sending: List<Step>, local: Listing, merged: Merged) -> List<Step> {
+  proved require every step in sending { edits_server(step) }
+  claim if can_receive(local, merged) { lead_to(local, result, merged.files) }
+
+  (first, second) = (ended_by(:commit, sending), receiving(local, merged))
+  spec at = first.size
+  spec half = second
+  all = first + ended_by(:finish, second)
+  proof padded_leads(local, all, at, half, merged.files)
+  all
+}
+
+spec fn can_receive(local: Listing, merged: Merged) -> Bool {
+  can_exist(local) and can_exist(merged.files) and merge.copies_fit(merged.copies, local)
+}
+
 // Conflict copies come first, so that the device's own work is safe before anything is replaced.
 fn receiving(local: Listing, merged: Merged) -> List<Step> {
+  claim every step in result { edits_disk(step) }
+  claim if can_receive(local, merged) { lead_to(local, result, merged.files) }
+
   copies = merged.copies.map((from, to) => Rename { from, to, content: local[from] })
-  var after_copies = copy local
-  for moved in copies {
-    listings.set(edit after_copies, moved.from, none)
-    after_copies[moved.to] = moved.content
+  prove if can_receive(local, merged) { can_copy(local, copies) }
+  moved = after_copies(local, copies)
+  changes = edits.between(moved, merged.files)
+  half = steps.for_device(copies, changes)
+  prove if can_receive(local, merged) { lead_to(local, half, merged.files) } by {
+    take_all(local, half, copies, moved, changes, merged.files)
   }
 
-  steps.for_device(copies, edits.between(after_copies, merged.files))
+  half
+}
+
+fn after_copies(local: Listing, copies: [Rename]) -> Listing {
+  claim if can_copy(local, copies) { is_after_copies(result, local, copies) }
+  claim if can_copy(local, copies) { edits.renames_fit([], copies, local, result) }
+  claim if can_copy(local, copies) and can_exist(local) { can_exist(result) }
+
+  var files = copy local
+  for done, moved in copies {
+    invariant if can_copy(local, copies) { is_after_copies(files, local, copies[..done]) }
+
+    listings.set(edit files, moved.from, none)
+    files[moved.to] = moved.content
+  }
+
+  files
 }
 
 fn ended_by(last: Step, take half: List<Step>) -> List<Step> {

@@ -3,6 +3,7 @@ import json { Json }
 import ./edits { Edits }
 import ./listings { Checksum, Content, FileSize, Listing }
 import ./renames
+import ./step_rules { edits_disk, edits_server }
 
 pub type Step =
   | delete_stored(Delete)
@@ -29,6 +30,9 @@ pub data Upload { from: Text?, to: Text, size: FileSize, sha256: Checksum, needs
 
 // The steps that edit the stored files. `on_server` is the content that needn't be sent.
 pub fn for_server(changes: Edits, local: Listing, take on_server: Set<Content>) -> List<Step> {
+  claim every step in result { edits_server(step) }
+  claim result.size == changes.deletions.size + changes.renames.size + changes.writes.size
+
   var steps = List<Step>(), known = on_server, holders = Map<Content, Text>()
   for path, content in local { holders[content] = path }
   for deletion in changes.deletions { steps.push(:delete_stored(deletion_of(deletion))) }
@@ -50,6 +54,9 @@ pub fn for_server(changes: Edits, local: Listing, take on_server: Set<Content>) 
 
 // The steps that edit the device's files.
 pub fn for_device(copies: [renames.Rename], changes: Edits) -> List<Step> {
+  claim are_for_device(result, copies, changes)
+  claim every step in result { edits_disk(step) }
+
   var steps = List<Step>()
   for move in copies { steps.push(:conflict_copy(move_of(move))) }
   for deletion in changes.deletions { steps.push(:delete(deletion_of(deletion))) }
@@ -72,4 +79,41 @@ fn deletion_of(deletion: edits.Deletion) -> Delete {
 
 fn move_of(rename: renames.Rename) -> Move {
   Move { from: rename.from, to: rename.to, sha256: rename.content.sha256 }
+}
+
+// Whether these are a step for each copy and each edit, in order, and no others.
+pub spec fn are_for_device(steps: [Step], copies: [renames.Rename], changes: Edits) -> Bool {
+  first_rename = copies.size + changes.deletions.size
+  first_download = first_rename + changes.renames.size
+  has_moves(steps, 0, copies)
+    and has_deletions(steps, copies.size, changes.deletions)
+    and has_moves(steps, first_rename, changes.renames)
+    and has_downloads(steps, first_download, changes.writes)
+    and steps.size == first_download + changes.writes.size
+}
+
+pub spec fn has_deletions(steps: [Step], at: Int, deletions: [edits.Deletion]) -> Bool {
+  every i, deletion in deletions {
+    steps.get(at + i) is some(:delete(step))
+      and step.path == deletion.path
+      and step.sha256 == deletion.content.sha256
+  }
+}
+
+pub spec fn has_moves(steps: [Step], at: Int, moves: [renames.Rename]) -> Bool {
+  every i, move in moves {
+    steps.get(at + i) is some(:conflict_copy(step) | :rename(step))
+      and step.from == move.from
+      and step.to == move.to
+      and step.sha256 == move.content.sha256
+  }
+}
+
+pub spec fn has_downloads(steps: [Step], at: Int, writes: [edits.Write]) -> Bool {
+  every i, write in writes {
+    steps.get(at + i) is some(:download(step))
+      and step.path == write.path
+      and Content { size: step.size, sha256: step.sha256 } == write.content
+      and step.replaces == write.replaces?.sha256
+  }
 }

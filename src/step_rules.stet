@@ -1,0 +1,59 @@
+// What a device does with a plan's steps, as README.md describes it. Only claims use these.
+import ./listings { Content, Listing }
+import ./paths { clash }
+import ./steps { Step }
+
+// Whether a device that has `disk` can take every step in order, and then has just `files`.
+pub spec fn lead_to(disk: Listing, steps: [Step], files: Listing) -> Bool {
+  opaque
+  (every at in 0..steps.size { fits(disk, steps, at) })
+    and every path: Text { file_after(disk, steps, steps.size, path) == files.get(path) }
+}
+
+// What the device has at this path once it has taken the first `count` steps.
+pub spec fn file_after(disk: Listing, steps: [Step], count: Int, path: Str) -> Content? {
+  decreases count
+
+  if not (1 <= count <= steps.size) { return disk.get(path) }
+  match steps[count - 1] {
+    :conflict_copy(move) | :rename(move) if path == move.to =>
+      file_after(disk, steps, count - 1, move.from)
+    :conflict_copy(move) | :rename(move) if path == move.from => none
+    :delete(deletion) if path == deletion.path => none
+    :download(download) if path == download.path => Content {
+      size: download.size,
+      sha256: download.sha256,
+    }
+    else => file_after(disk, steps, count - 1, path)
+  }
+}
+
+// The check that a device makes before a step.
+pub spec fn fits(disk: Listing, steps: [Step], at: Int) -> Bool {
+  step = steps.get(at) else return false
+  match step {
+    :conflict_copy(move) | :rename(move) => file_after(disk, steps, at, move.from)?.sha256
+        == move.sha256
+      and is_free(disk, steps, at, move.to)
+    :delete(deletion) => file_after(disk, steps, at, deletion.path)?.sha256 == deletion.sha256
+    :download(download) => match download.replaces {
+      some(sha256) => file_after(disk, steps, at, download.path)?.sha256 == sha256
+      none => is_free(disk, steps, at, download.path)
+    }
+    :delete_stored(_) | :rename_stored(_) | :upload(_) | :commit | :finish => true
+  }
+}
+
+pub spec fn is_free(disk: Listing, steps: [Step], count: Int, path: Str) -> Bool {
+  every other: Text {
+    if clash(path, other) { file_after(disk, steps, count, other) is none }
+  }
+}
+
+pub spec fn edits_disk(step: Step) -> Bool {
+  step is :conflict_copy(_) | :delete(_) | :rename(_) | :download(_)
+}
+
+pub spec fn edits_server(step: Step) -> Bool {
+  step is :delete_stored(_) | :rename_stored(_) | :upload(_)
+}
