@@ -12,6 +12,8 @@ pub data Write { path: Text, content: Content, replaces: Content? }
 // free by then, and so is a write's unless it replaces a file.
 pub data Edits { deletions: List<Deletion>, renames: List<Rename>, writes: List<Write> }
 
+pub spec fn Edits.count(self) -> Int { @deletions.size + @renames.size + @writes.size }
+
 pub spec fn deletes(deletions: [Deletion], path: Str) -> Bool {
   any deletion in deletions { deletion.path == path }
 }
@@ -80,6 +82,7 @@ pub fn between(from: Listing, to: Listing) -> Edits {
 
   claim writes_fit(result, from, to)
   claim leave_nothing_out(result, from, to)
+  claim (result.count() == 0) == (from == to)
 
   changes = listings.changes(from, to)
   wanted = renames.likely(changes)

@@ -70,7 +70,22 @@ pub fn from_entries(entries: [Entry]) -> Listing {
   Map.of(in_order, entry => (Text(entry.path), Content { size: entry.size, sha256: entry.sha256 }))
 }
 
+pub spec fn fits_limits(listing: Listing) -> Bool {
+  opaque
+  listing.size <= max_files
+    and listing.entry_list().sum(entry => entry.key.size) <= max_total_path_bytes
+}
+
+pub proof fn limits_ignore_order(a: Listing, b: Listing) {
+  about fits_limits(a), fits_limits(b)
+  claim if a == b { fits_limits(a) == fits_limits(b) }
+
+  if a == b { permutation_of_equal_maps(a, b) }
+}
+
 pub fn is_within_limits(listing: Listing) -> Bool {
+  claim result == fits_limits(listing)
+
   listing.size <= max_files and listing.keys().sum(path => path.size) <= max_total_path_bytes
 }
 
@@ -99,10 +114,16 @@ pub spec fn are_changes(found: [Change], from: Listing, to: Listing) -> Bool {
     and every path: Text { touches(found, path) or from.get(path) == to.get(path) }
 }
 
+pub proof fn changes_have_one_end(found: [Change], from: Listing, to: Listing, other: Listing) {
+  require are_changes(found, from, to), are_changes(found, from, other)
+  claim to == other
+}
+
 // Returns the changes that turn one listing into the other, with the removals first.
 pub fn changes(from: Listing, to: Listing) -> List<Change> {
   claim are_changes(result, from, to)
   claim has_no_repeats(result)
+  claim result.is_empty() == (from == to)
 
   var found = List<Change>()
   for path, content in from {

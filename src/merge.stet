@@ -5,8 +5,8 @@ part proofs/merge
 import ./conflict_names { DeviceName, Namer }
 import ./listings { Content, Listing, can_exist }
 import ./merge_rules {
-  adds_nothing, has_followed, is_merge, is_one_way_merge, is_own_work, is_set_aside, loses_nothing,
-  must_stay,
+  adds_nothing, has_all_and_own_work, has_followed, is_merge, is_one_way_merge, is_own_work,
+  is_set_aside, loses_nothing, must_stay,
 }
 import ./paths { Layout, clash }
 import ./renames { Rename }
@@ -55,6 +55,8 @@ pub fn both_ways(agreed: Listing, local: Listing, stored: Listing, device: Devic
       and copies_fit(result.copies, local)
   }
 
+  claim if local == stored { result.files == local and result.copies.is_empty() }
+
   var base = copy agreed, ours = copy local, theirs = copy stored
   follow_renames(edit base, ours, edit theirs)
   spec midway = base
@@ -92,6 +94,10 @@ pub fn one_way(agreed: Listing, local: Listing, stored: Listing, device: DeviceN
       and copies_fit(result.copies, local)
   }
 
+  claim if can_exist(local) and has_all_and_own_work(agreed, local, stored) {
+    result.files == local and result.copies.is_empty()
+  }
+
   combine(stored, own_work(agreed, local, stored), local, stored, device)
 }
 
@@ -109,8 +115,16 @@ fn follow_renames(edit base: Listing, renamer: Listing, edit editor: Listing) {
   claim only_follows(old base, renamer, old editor, base, editor)
   claim if can_exist(renamer) and can_exist(old editor) { can_exist(editor) }
 
+  claim if renamer == old editor { editor == renamer }
+
   layout = Layout(editor.keys())
+  prove if can_exist(editor) { layout.can_exist() }
   for rename in renames.certain(listings.changes(base, renamer)) {
+    invariant if renamer == old editor { identical(editor, old editor) }
+    invariant every path: Text {
+      if editor.has(path) { layout.paths.has(path) or renamer.has(path) }
+    }
+
     invariant only_follows(old base, renamer, old editor, base, editor)
     invariant if can_exist(renamer) and can_exist(old editor) { can_exist(editor) }
     invariant every content: Content {
@@ -123,6 +137,12 @@ fn follow_renames(edit base: Listing, renamer: Listing, edit editor: Listing) {
 
     edited = editor.get(rename.from) else continue
     if edited != rename.content and layout.is_free(rename.to) {
+      prove if can_exist(renamer) and can_exist(old editor) {
+        every path: Text {
+          if editor.has(path) and clash(rename.to, path) { path == rename.to }
+        }
+      }
+
       follow(edit base, renamer, edit editor, rename, edited)
     }
   }
@@ -177,6 +197,7 @@ fn follow(
 // The stored files that stay. One goes only if the device replaced or deleted that very version.
 fn survivors(agreed: Listing, local: Listing, stored: Listing) -> Listing {
   claim are_survivors(result, agreed, local, stored)
+  claim if local == stored { result == stored }
 
   var found = copy stored
   found.retain((path, content) => agreed.get(path) != content or local.get(path) == content)
@@ -186,6 +207,7 @@ fn survivors(agreed: Listing, local: Listing, stored: Listing) -> Listing {
 // The files that the device has added or edited, apart from those that are stored already.
 pub fn own_work(agreed: Listing, local: Listing, stored: Listing) -> Listing {
   claim is_all_work(result, agreed, local, stored)
+  claim if local == stored { result.is_empty() }
 
   var found = copy local
   found.retain((path, content) => agreed.get(path) != content and stored.get(path) != content)
@@ -202,6 +224,8 @@ fn combine(
   device: DeviceName,
 ) -> Merged {
   claim is_combined(result, old kept, work)
+  claim every from, _ in result.copies { work.has(from) }
+  claim if work.is_empty() { result.files == old kept and result.copies.is_empty() }
   claim if can_exist(old kept) { can_exist(result.files) }
   claim if can_exist(old kept) and can_exist(local) { copies_fit(result.copies, local) }
 

@@ -120,3 +120,11 @@ pub spec fn is_one_way_merge(
       }
   }
 }
+
+// Whether a device has every stored file, and none of its others is an agreed version.
+pub spec fn has_all_and_own_work(agreed: Listing, local: Listing, stored: Listing) -> Bool {
+  every path: Text {
+    local.get(path) == stored.get(path)
+      or (not stored.has(path) and local.get(path) != agreed.get(path))
+  }
+}

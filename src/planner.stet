@@ -4,14 +4,15 @@
 // Then the device takes the server's, a step at a time, and says when it has finished.
 part proofs/planner
 
+import ./agreement
 import ./conflict_names { DeviceName }
 import ./edits { Deletion, Edits, Write }
 import ./listings { Change, Content, Listing, are_changes, can_exist }
 import ./merge { Merged }
-import ./merge_rules { is_merge, is_one_way_merge }
+import ./merge_rules { has_all_and_own_work, is_merge, is_own_work, is_one_way_merge }
 import ./paths { clash }
 import ./renames { Rename }
-import ./step_rules { edits_disk, edits_server, file_after, fits, lead_to }
+import ./step_rules { are_in_order, edits_disk, edits_server, file_after, fits, lead_to }
 import ./steps { Step }
 
 pub type Access = read_write | read_only
@@ -47,11 +48,14 @@ pub spec fn Situation.ends_with(
   stored_changes: [Change],
   files: Listing,
 ) -> Bool {
-  can_exist(files) and lead_to(@local, all, files) and match @access {
-    :read_write =>
-      is_merge(files, @agreed, @local, @stored) and are_changes(stored_changes, @stored, files)
-    :read_only => is_one_way_merge(files, @agreed, @local, @stored) and stored_changes.is_empty()
-  }
+  can_exist(files)
+    and listings.fits_limits(files)
+    and lead_to(@local, all, files)
+    and match @access {
+      :read_write =>
+        is_merge(files, @agreed, @local, @stored) and are_changes(stored_changes, @stored, files)
+      :read_only => is_one_way_merge(files, @agreed, @local, @stored) and stored_changes.is_empty()
+    }
 }
 
 pub spec fn Situation.is_solved_by(self, all: [Step], stored_changes: [Change]) -> Bool {
@@ -60,9 +64,37 @@ pub spec fn Situation.is_solved_by(self, all: [Step], stored_changes: [Change]) 
   }
 }
 
+// Whether a listing that the server accepts has the stored files. A read-only device may have more.
+pub spec fn Situation.is_up_to_date(self) -> Bool {
+  can_exist(@local) and listings.fits_limits(@local) and match @access {
+    :read_write => @local == @stored
+    :read_only => has_all_and_own_work(@agreed, @local, @stored)
+  }
+}
+
 pub fn plan(situation: Situation) -> Plan {
   claim if succeeds and situation.access is :read_only { result.stored_changes.is_empty() }
   claim if succeeds { situation.is_solved_by(result.steps, result.stored_changes) }
+  claim if succeeds { are_in_order(result.steps) }
+  claim if succeeds {
+    result.steps.has(:commit) == not result.stored_changes.is_empty()
+  }
+
+  claim if situation.is_up_to_date() { succeeds and result.steps.is_empty() }
+
+  // What's agreed at the commit is what the device listed, less any work that stays with it. At the
+  // finish, it's the stored files.
+  claim if succeeds {
+    every path: Text {
+      stays = situation.access is :read_only
+        and is_own_work(situation.agreed, situation.local, situation.stored, path)
+      result.agreed_at_commit.get(path) == if stays { none } else { situation.local.get(path) }
+    }
+  }
+
+  claim if succeeds {
+    are_changes(result.stored_changes, situation.stored, result.agreed_at_finish)
+  }
 
   match situation.access {
     :read_write => plan_both_ways(situation)
@@ -70,11 +102,44 @@ pub fn plan(situation: Situation) -> Plan {
   }
 }
 
+// Whether `next` is what carrying out the plan leaves, with nothing else changed.
+pub spec fn follows(next: Situation, first: Situation, done: Plan) -> Bool {
+  next.access == first.access
+    and lead_to(first.local, done.steps, next.local)
+    and are_changes(done.stored_changes, first.stored, next.stored)
+}
+
+// Once a plan is carried out, submitting the resulting listing succeeds, and yields no steps. This
+// is only here to be proved.
+pub fn next_plan_is_empty(first: Situation, local: Listing, stored: Listing) -> ProofOnly<Bool>
+    fails nothing {
+  claim result
+
+  done = plan(first) catch _ { return proof_only(true) }
+  agreed = agreement.catch_up(done.agreed_at_finish, [], local, stored)
+  next = Situation { device: first.device, access: first.access, agreed, local, stored }
+  spec is_carried_out = first.can_exist() and follows(next, first, done)
+  prove if is_carried_out { next.is_up_to_date() } by {
+    listings.changes_have_one_end(done.stored_changes, first.stored, stored, done.agreed_at_finish)
+    ends_up_to_date(first, done, next)
+  }
+
+  is_empty = (plan(next).steps.is_empty()) catch _ { false }
+  proof_only(if is_carried_out { is_empty })
+}
+
 fn plan_both_ways(situation: Situation) -> Plan {
   proved require situation.access is :read_write
   claim if succeeds and situation.can_exist() {
     situation.ends_with(result.steps, result.stored_changes, result.agreed_at_finish)
   }
+
+  claim if succeeds { are_in_order(result.steps) }
+  claim if succeeds {
+    result.steps.has(:commit) == not result.stored_changes.is_empty()
+  }
+
+  claim if situation.is_up_to_date() { succeeds and result.steps.is_empty() }
 
   Situation { device, agreed, local, stored, uploaded, .. } = situation
   merged = merge.both_ways(agreed, local, stored, device)
@@ -94,6 +159,12 @@ fn plan_both_ways(situation: Situation) -> Plan {
 fn plan_one_way(situation: Situation) -> Plan {
   proved require situation.access is :read_only
   claim if succeeds { situation.is_solved_by(result.steps, result.stored_changes) }
+  claim if succeeds { are_in_order(result.steps) }
+  claim if succeeds {
+    result.steps.has(:commit) == not result.stored_changes.is_empty()
+  }
+
+  claim if situation.is_up_to_date() { succeeds and result.steps.is_empty() }
 
   Situation { device, agreed, local, stored, .. } = situation
   merged = merge.one_way(agreed, local, stored, device)
@@ -113,6 +184,11 @@ fn plan_one_way(situation: Situation) -> Plan {
 fn all_steps(take sending: List<Step>, local: Listing, merged: Merged) -> List<Step> {
   proved require every step in sending { edits_server(step) }
   claim if can_receive(local, merged) { lead_to(local, result, merged.files) }
+  claim are_in_order(result)
+  claim result.has(:commit) == not (old sending).is_empty()
+  claim if (old sending).is_empty() and merged.copies.is_empty() and merged.files == local {
+    result.is_empty()
+  }
 
   (first, second) = (ended_by(:commit, sending), receiving(local, merged))
   spec at = first.size
@@ -130,6 +206,7 @@ spec fn can_receive(local: Listing, merged: Merged) -> Bool {
 fn receiving(local: Listing, merged: Merged) -> List<Step> {
   claim every step in result { edits_disk(step) }
   claim if can_receive(local, merged) { lead_to(local, result, merged.files) }
+  claim if merged.copies.is_empty() and merged.files == local { result.is_empty() }
 
   copies = merged.copies.map((from, to) => Rename { from, to, content: local[from] })
   prove if can_receive(local, merged) { can_copy(local, copies) }
@@ -147,6 +224,7 @@ fn after_copies(local: Listing, copies: [Rename]) -> Listing {
   claim if can_copy(local, copies) { is_after_copies(result, local, copies) }
   claim if can_copy(local, copies) { edits.renames_fit([], copies, local, result) }
   claim if can_copy(local, copies) and can_exist(local) { can_exist(result) }
+  claim if copies.is_empty() { result == local }
 
   var files = copy local
   for done, moved in copies {

@@ -57,3 +57,22 @@ pub spec fn edits_disk(step: Step) -> Bool {
 pub spec fn edits_server(step: Step) -> Bool {
   step is :delete_stored(_) | :rename_stored(_) | :upload(_)
 }
+
+// Whether the device's files are only touched after the commit, which follows all that it stores,
+// and `finish` follows every one of those edits.
+pub spec fn are_in_order(steps: [Step]) -> Bool {
+  (every j, step in steps {
+    every earlier in steps[..j] { phase(earlier) <= phase(step) }
+  })
+    and steps.has(:commit) == (any step in steps { edits_server(step) })
+    and steps.has(:finish) == any step in steps { edits_disk(step) }
+}
+
+pub spec fn phase(step: Step) -> Int {
+  match step {
+    :delete_stored(_) | :rename_stored(_) | :upload(_) => 1
+    :commit => 2
+    :conflict_copy(_) | :delete(_) | :rename(_) | :download(_) => 3
+    :finish => 4
+  }
+}

@@ -31,7 +31,7 @@ pub data Upload { from: Text?, to: Text, size: FileSize, sha256: Checksum, needs
 // The steps that edit the stored files. `on_server` is the content that needn't be sent.
 pub fn for_server(changes: Edits, local: Listing, take on_server: Set<Content>) -> List<Step> {
   claim every step in result { edits_server(step) }
-  claim result.size == changes.deletions.size + changes.renames.size + changes.writes.size
+  claim result.size == changes.count()
 
   var steps = List<Step>(), known = on_server, holders = Map<Content, Text>()
   for path, content in local { holders[content] = path }
