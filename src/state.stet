@@ -41,6 +41,13 @@ pub fn content_of(bytes: attachments.File) -> Content {
   Content { size: bytes.blob.size, sha256: bytes.sha256 }
 }
 
+pub spec fn is_content(bytes: attachments.File?, content: Content?) -> Bool {
+  match (bytes, content) {
+    (some(file), some(listed)) => file.blob.size == listed.size and file.sha256 == listed.sha256
+    else => bytes is none and content is none
+  }
+}
+
 // Content that a plan is to upload. It has its bytes once they've arrived.
 pub data Upload { content: Content, bytes: attachments.File? }
 
@@ -99,21 +106,62 @@ pub fn State.folder(self, id: Str) -> Folder {
   @folders.get(id) else panic("a device outlived its folder")
 }
 
+pub spec fn State.bytes_at(self, folder: Str, path: Str) -> attachments.File? {
+  @files.row((folder, path))?.bytes
+}
+
+// Whether the folder has just these files.
+pub spec fn State.stores(self, folder: Str, listing: Listing) -> Bool {
+  every path: Text { is_content(@bytes_at(folder, path), listing.get(path)) }
+}
+
+// Whether this is the device's recorded listing.
+pub spec fn State.records(self, device: Str, listing: Listing) -> Bool {
+  every path: Text { @agreed.row((device, path)) == listing.get(path) }
+}
+
 pub fn State.stored_listing(self, folder: Str) -> Listing {
+  claim @stores(folder, result)
+
   var listing = Listing()
-  for row in @files.all().under(folder) { listing[row.key().1] = content_of(row.value().bytes) }
+  for row in @files.all().under(folder) {
+    invariant every path: Text {
+      _rest.rows_left().has((folder, path))
+        or is_content(@bytes_at(folder, path), listing.get(path))
+    }
+
+    listing[row.key().1] = content_of(row.value().bytes)
+  }
+
   listing
 }
 
 // The bytes of any of the folder's files that has this checksum.
 pub fn State.stored_bytes(self, folder: Str, sha256: Str) -> attachments.File? {
+  claim if result is some(bytes) {
+    bytes.sha256 == sha256 and any path: Text { identical(@bytes_at(folder, path), result) }
+  }
+
+  claim every path: Text {
+    if @bytes_at(folder, path)?.sha256 == sha256 { result is not none }
+  }
+
   holders = @files.all_with_key(it => it.checksum, (folder, sha256)).limit(1).values()
   holders.first()?.bytes
 }
 
 pub fn State.agreed_listing(self, device: Str) -> Listing {
+  claim @records(device, result)
+
   var listing = Listing()
-  for row in @agreed.all().under(device) { listing[row.key().1] = row.value() }
+  for row in @agreed.all().under(device) {
+    invariant every path: Text {
+      _rest.rows_left().has((device, path)) or @agreed.row((device, path)) == listing.get(path)
+    }
+
+    listing[row.key().1] = row.value()
+  }
+
   listing
 }
 

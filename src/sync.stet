@@ -3,9 +3,9 @@ import error
 import server/attachments
 import ./access { Enrolled, Writer }
 import ./agreement
-import ./listings { Change, Content, Listing }
+import ./listings { Change, Content, Listing, are_changes, touches }
 import ./planner { Situation }
-import ./state { Folder, SavedPlan, Stage, State, StoredFile, Upload, content_of }
+import ./state { Folder, SavedPlan, Stage, State, StoredFile, Upload, content_of, is_content }
 import ./steps { Step }
 
 // A plan that hasn't been saved. Planning takes too long to do inside a change.
@@ -58,9 +58,41 @@ fn unfinished_changes(state: State, device: Enrolled) -> List<Change> {
   if plan.stage is :committed { plan.agreed_at_finish } else { [] }
 }
 
+// Whether these changes were made to the device's recorded listing, and no others.
+pub spec fn has_agreed(before: State, after: State, device: Str, changes: [Change]) -> Bool {
+  every path: Text {
+    row = after.agreed.row((device, path))
+    if touches(changes, path) {
+      any change in changes { change.path == path and change.after == row }
+    } else {
+      row == before.agreed.row((device, path))
+    }
+  }
+}
+
+// The same for a folder's files.
+pub spec fn has_stored(before: State, after: State, folder: Str, changes: [Change]) -> Bool {
+  every path: Text {
+    bytes = after.bytes_at(folder, path)
+    if touches(changes, path) {
+      any change in changes { change.path == path and is_content(bytes, change.after) }
+    } else {
+      identical(bytes, before.bytes_at(folder, path))
+    }
+  }
+}
+
 // Makes this the device's plan, in place of any earlier one, and returns its id. Returns none if
 // the earlier one has moved on, since the draft's changes only fit the agreed listing that it read.
 pub fn save(edit state: State, device: Enrolled, drafted: Draft, id: Str) -> Text? {
+  claim (result is not none) == (progress(old state, device) == drafted.follows)
+  claim if result is none {
+    identical(state, old state)
+  } else {
+    has_agreed(old state, state, device.id, drafted.agreed_now)
+      and state.plans.row(device.id) == SavedPlan { ..drafted.plan, id }
+  }
+
   if progress(state, device) != drafted.follows { return none }
 
   agree(edit state, device, drafted.agreed_now)
@@ -106,6 +138,19 @@ pub fn keep_upload(edit state: State, writer: Writer, sha256: Str, bytes: attach
 
 // Makes all of the plan's changes to the stored files. Committing again does nothing.
 pub fn commit(edit state: State, writer: Writer, id: Str) {
+  claim if succeeds { (old state).plans.row(writer.device.id)?.id == id }
+  claim if succeeds and (old state).plans.row(writer.device.id) is some(saved) {
+    if saved.stage is :planned {
+      (old state).folders.row(writer.device.folder)?.version == saved.folder_version
+        and has_stored(old state, state, writer.device.folder, saved.stored_changes)
+        and has_agreed(old state, state, writer.device.id, saved.agreed_at_commit)
+        and state.plans.row(writer.device.id)
+          == SavedPlan { ..saved, stage: :committed, stored_changes: [], agreed_at_commit: [] }
+    } else {
+      identical(state, old state)
+    }
+  }
+
   device = writer.device
   plan = latest_plan(state, device, id)
   if plan.stage is not :planned { return }
@@ -114,17 +159,7 @@ pub fn commit(edit state: State, writer: Writer, id: Str) {
     fail error.conflict("The folder has changed. Submit the listing again.", code: "stale")
   }
 
-  // Find all of the bytes first, since some may only be in a file that's about to be removed.
-  rows = plan.stored_changes.map(
-    change => change.after.map(content => bytes_for(state, device, content))
-  )
-  for index, change in plan.stored_changes {
-    match rows[index] {
-      some(bytes) => state.files.put((device.folder, change.path), StoredFile { bytes })
-      none => state.files.remove((device.folder, change.path))
-    }
-  }
-
+  store_changes(edit state, device, plan.stored_changes)
   state.folders.put(device.folder, Folder { ..folder, version: folder.version + 1 })
   _ = state.uploads.remove_range(:under(device.id))
   agree(edit state, device, plan.agreed_at_commit)
@@ -134,6 +169,16 @@ pub fn commit(edit state: State, writer: Writer, id: Str) {
 
 // Records that the device has carried out every step. Finishing again does nothing.
 pub fn finish(edit state: State, device: Enrolled, id: Str) {
+  claim succeeds
+    == ((old state).plans.row(device.id) is some(saved)
+      and saved.id == id
+      and saved.stage is not :planned)
+  claim if succeeds and (old state).plans.row(device.id) is some(saved) {
+    has_agreed(old state, state, device.id, saved.agreed_at_finish)
+      and state.plans.row(device.id)
+        == SavedPlan { ..saved, stage: :finished, agreed_at_finish: [] }
+  }
+
   plan = latest_plan(state, device, id)
   if plan.stage is :planned {
     fail error.conflict("Commit the plan first.", code: "not_committed")
@@ -143,7 +188,25 @@ pub fn finish(edit state: State, device: Enrolled, id: Str) {
   state.plans.put(device.id, SavedPlan { ..plan, stage: :finished, agreed_at_finish: [] })
 }
 
+fn store_changes(edit state: State, device: Enrolled, changes: [Change]) {
+  claim if succeeds { has_stored(old state, state, device.folder, changes) }
+
+  // Find all of the bytes first, since some may only be in a file that's about to be removed.
+  rows = changes.map(change => change.after.map(content => bytes_for(state, device, content)))
+  prove every index, change in changes { is_content(rows[index], change.after) }
+  for index, change in changes {
+    invariant has_stored(old state, state, device.folder, changes[..index])
+
+    match rows[index] {
+      some(bytes) => state.files.put((device.folder, change.path), StoredFile { bytes })
+      none => state.files.remove((device.folder, change.path))
+    }
+  }
+}
+
 fn bytes_for(state: State, device: Enrolled, content: Content) -> attachments.File {
+  claim if succeeds { is_content(result, content) }
+
   found = state.stored_bytes(device.folder, content.sha256)
     else state.uploads.get((device.id, content.sha256))?.bytes
   if found is some(bytes) and content_of(bytes) == content { return bytes }
@@ -160,7 +223,11 @@ fn progress(state: State, device: Enrolled) -> (Text, Stage)? {
 }
 
 fn agree(edit state: State, device: Enrolled, changes: [Change]) {
-  for change in changes {
+  claim has_agreed(old state, state, device.id, changes)
+
+  for done, change in changes {
+    invariant has_agreed(old state, state, device.id, changes[..done])
+
     match change.after {
       some(content) => state.agreed.put((device.id, change.path), content)
       none => state.agreed.remove((device.id, change.path))
