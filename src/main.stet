@@ -16,6 +16,7 @@ import ./folders
 import ./plans
 import ./state { database, State }
 import ./transfers
+import ./whole_sync
 
 const store_options = saved_state.Options {
   files: attachments.Options { max_bytes_per_owner: 50 << 30, max_files_per_owner: 2_000_000 },

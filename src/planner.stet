@@ -4,7 +4,6 @@
 // Then the device takes the server's, a step at a time, and says when it has finished.
 part proofs/planner
 
-import ./agreement
 import ./conflict_names { DeviceName }
 import ./edits { Deletion, Edits, Write }
 import ./listings { Change, Content, Listing, are_changes, can_exist }
@@ -100,32 +99,6 @@ pub fn plan(situation: Situation) -> Plan {
     :read_write => plan_both_ways(situation)
     :read_only => plan_one_way(situation)
   }
-}
-
-// Whether `next` is what carrying out the plan leaves, with nothing else changed.
-pub spec fn follows(next: Situation, first: Situation, done: Plan) -> Bool {
-  next.access == first.access
-    and lead_to(first.local, done.steps, next.local)
-    and are_changes(done.stored_changes, first.stored, next.stored)
-}
-
-// Once a plan is carried out, submitting the resulting listing succeeds, and yields no steps. This
-// is only here to be proved.
-pub fn next_plan_is_empty(first: Situation, local: Listing, stored: Listing) -> ProofOnly<Bool>
-    fails nothing {
-  claim result
-
-  done = plan(first) catch _ { return proof_only(true) }
-  agreed = agreement.catch_up(done.agreed_at_finish, [], local, stored)
-  next = Situation { device: first.device, access: first.access, agreed, local, stored }
-  spec is_carried_out = first.can_exist() and follows(next, first, done)
-  prove if is_carried_out { next.is_up_to_date() } by {
-    listings.changes_have_one_end(done.stored_changes, first.stored, stored, done.agreed_at_finish)
-    ends_up_to_date(first, done, next)
-  }
-
-  is_empty = (plan(next).steps.is_empty()) catch _ { false }
-  proof_only(if is_carried_out { is_empty })
 }
 
 fn plan_both_ways(situation: Situation) -> Plan {

@@ -4,7 +4,7 @@ import server/attachments
 import ./access { Enrolled, Writer }
 import ./agreement
 import ./listings { Change, Content, Listing, are_changes, touches }
-import ./planner { Situation }
+import ./planner { Plan, Situation }
 import ./state { Folder, SavedPlan, Stage, State, StoredFile, Upload, content_of, is_content }
 import ./steps { Step }
 
@@ -16,28 +16,42 @@ pub data Draft {
   follows: (Text, Stage)?,  // The device's previous plan, and how far it had got.
 }
 
+// Whether the draft has the plan's steps and changes, and takes the recorded listing through each
+// of the plan's agreed ones.
+pub spec fn is_draft_of(drafted: Draft, plan: Plan, recorded: Listing, agreed: Listing) -> Bool {
+  needs_commit = plan.steps.has(:commit)
+  once_saved = if needs_commit { agreed } else { plan.agreed_at_commit }
+  drafted.steps == plan.steps
+    and drafted.plan.stored_changes == plan.stored_changes
+    and drafted.plan.stage == (if needs_commit { Stage.planned } else { :committed })
+    and are_changes(drafted.agreed_now, recorded, once_saved)
+    and are_changes(drafted.plan.agreed_at_commit, once_saved, plan.agreed_at_commit)
+    and are_changes(drafted.plan.agreed_at_finish, plan.agreed_at_commit, plan.agreed_at_finish)
+}
+
 pub fn draft(state: State, device: Enrolled, local: Listing) -> Draft {
-  (recorded, stored) = (state.agreed_listing(device.id), state.stored_listing(device.folder))
-  agreed = agreement.catch_up(recorded, unfinished_changes(state, device), local, stored)
-  uploads = state.uploads.all().under(device.id).values()
-  situation = Situation {
-    device: device.name,
-    access: device.access,
-    agreed,
-    local,
-    stored,
-    uploaded: Set.of(
-      uploads.filter(upload => upload.bytes is not none).map(upload => upload.content)
-    ),
+  spec on_record = state.agreed_listing(device.id)
+  spec now = situation_of(state, device, on_record, local)
+  claim if now.is_up_to_date() { succeeds and result.steps.is_empty() }
+  claim succeeds == (planner.plan(now) succeeds)
+  claim if succeeds {
+    is_draft_of(result, planner.plan(now), on_record, now.agreed)
   }
 
+  claim if succeeds {
+    state.folders.row(device.folder)?.version == result.plan.folder_version
+      and result.follows == progress(state, device)
+  }
+
+  recorded = state.agreed_listing(device.id)
+  situation = situation_of(state, device, recorded, local)
   plan = planner.plan(situation) catch planner.TooManyFiles(_) {
     fail error.conflict("The merged folder would have too many files.", code: "too_many_files")
   }
 
   // A plan with nothing to commit is committed as it's saved.
   needs_commit = not plan.stored_changes.is_empty()
-  agreed_now = if needs_commit { agreed } else { plan.agreed_at_commit }
+  agreed_now = if needs_commit { situation.agreed } else { plan.agreed_at_commit }
   Draft {
     steps: plan.steps,
     plan: SavedPlan {
@@ -53,7 +67,53 @@ pub fn draft(state: State, device: Enrolled, local: Listing) -> Draft {
   }
 }
 
+pub spec fn was_cut_off_with(state: State, device: Str, path: Str, content: Content) -> Bool {
+  state.plans.row(device) is some(saved)
+    and saved.stage is :committed
+    and agreement.is_in_plan(saved.agreed_at_finish, path, content)
+}
+
+pub fn situation_of(
+  state: State,
+  device: Enrolled,
+  recorded: Listing,
+  local: Listing,
+) -> Situation {
+  claim result.access == device.access and identical(result.local, local)
+  claim state.stores(device.folder, result.stored)
+  claim identical(
+    result.agreed,
+    agreement.catch_up(recorded, unfinished_changes(state, device), local, result.stored),
+  )
+
+  // Nothing counts as agreed unless it's on record, is stored, or is in a plan that was cut off.
+  claim every path, content in result.agreed {
+    recorded.get(path) == content
+      or result.stored.get(path) == content
+      or was_cut_off_with(state, device.id, path, content)
+  }
+
+  stored = state.stored_listing(device.folder)
+  uploads = state.uploads.all().under(device.id).values()
+  Situation {
+    device: device.name,
+    access: device.access,
+    agreed: agreement.catch_up(recorded, unfinished_changes(state, device), local, stored),
+    local,
+    stored,
+    uploaded: Set.of(
+      uploads.filter(upload => upload.bytes is not none).map(upload => upload.content)
+    ),
+  }
+}
+
 fn unfinished_changes(state: State, device: Enrolled) -> List<Change> {
+  // A device only edits its files between the commit and the finish.
+  claim match state.plans.row(device.id) {
+    some(saved) if saved.stage is :committed => result == saved.agreed_at_finish
+    else => result.is_empty()
+  }
+
   plan = state.plans.get(device.id) else return []
   if plan.stage is :committed { plan.agreed_at_finish } else { [] }
 }

@@ -157,18 +157,9 @@ proof fn padded_leads(disk: Listing, all: [Step], at: Int, half: [Step], files: 
   }
 }
 
-proof fn ends_up_to_date(first: Situation, done: Plan, next: Situation) {
-  require first.can_exist(),
-    first.is_solved_by(done.steps, done.stored_changes),
-    follows(next, first, done)
-  require every path: Text { next.stored.has(path) or not next.agreed.has(path) }
-  claim next.is_up_to_date()
+pub proof fn idle_steps_change_nothing(disk: Listing, all: [Step], files: Listing) {
+  require lead_to(disk, all, files), every step in all { not edits_disk(step) }
+  claim files == disk
 
-  prove every files: Listing {
-    if first.ends_with(done.steps, done.stored_changes, files) { next.is_up_to_date() }
-  } by {
-    prove files == next.local
-    listings.limits_ignore_order(files, next.local)
-    prove next.stored == if first.access is :read_write { files } else { first.stored }
-  }
+  pad(disk, all, 0, [], all.size)
 }

@@ -1,0 +1,69 @@
+// Joins the claims about each stage of a sync.
+part of whole_sync
+
+proof fn records_follow(
+  before: State,
+  after: State,
+  device: Str,
+  changes: [Change],
+  from: Listing,
+  to: Listing,
+) {
+  require before.records(device, from), are_changes(changes, from, to)
+  require sync.has_agreed(before, after, device, changes)
+  claim after.records(device, to)
+}
+
+proof fn files_follow(
+  before: State,
+  after: State,
+  folder: Str,
+  changes: [Change],
+  from: Listing,
+  to: Listing,
+) {
+  require before.stores(folder, from), are_changes(changes, from, to)
+  require sync.has_stored(before, after, folder, changes)
+  claim after.stores(folder, to)
+}
+
+// Steps have only one outcome, so it's the one that the plan promised.
+proof fn disk_is_the_merge(first: Situation, plan: Plan, disk: Listing) {
+  require first.can_exist(), first.is_solved_by(plan.steps, plan.stored_changes)
+  require lead_to(first.local, plan.steps, disk)
+  claim first.ends_with(plan.steps, plan.stored_changes, disk)
+
+  prove every files: Listing {
+    if first.ends_with(plan.steps, plan.stored_changes, files) {
+      first.ends_with(plan.steps, plan.stored_changes, disk)
+    }
+  } by {
+    prove every path: Text { files.get(path) == disk.get(path) }
+    listings.limits_ignore_order(files, disk)
+    merges_ignore_order(files, disk, first.agreed, first.local, first.stored)
+  }
+}
+
+proof fn merges_ignore_order(
+  files: Listing,
+  same: Listing,
+  agreed: Listing,
+  local: Listing,
+  stored: Listing,
+) {
+  require every path: Text { files.get(path) == same.get(path) }
+  claim if is_merge(files, agreed, local, stored) { is_merge(same, agreed, local, stored) }
+  claim if is_one_way_merge(files, agreed, local, stored) {
+    is_one_way_merge(same, agreed, local, stored)
+  }
+}
+
+proof fn ends_up_to_date(first: Situation, plan: Plan, next: Situation) {
+  require first.ends_with(plan.steps, plan.stored_changes, next.local), next.access == first.access
+  require next.stored == if first.access is :read_write { next.local } else { first.stored }
+  require if first.access is :read_only {
+    every path: Text { next.stored.has(path) or not next.agreed.has(path) }
+  }
+
+  claim next.is_up_to_date()
+}

@@ -1,0 +1,91 @@
+// SPEC.md's promises, proved of the functions that the routes call. Nothing runs this.
+part proofs/whole_sync
+
+import server/store
+import ./access
+import ./listings { Content, Listing, are_changes, can_exist, Change }
+import ./merge_rules { is_merge, is_one_way_merge }
+import ./planner { Plan, Situation }
+import ./state { State, Upload }
+import ./step_rules { lead_to }
+import ./sync
+
+// A device lists `local`, uploads whatever it likes, takes its steps and is left with `disk`.
+// Unless it's refused, that's a right merge, it's what is stored, and the next plan is empty.
+pub fn keeps_its_promises(
+  edit state: State,
+  user_id: Str,
+  local: Listing,
+  id: Str,
+  take uploads: store.Table<(Text, Text), Upload>,
+  disk: Listing,
+) -> ProofOnly<Bool> fails nothing {
+  claim result
+
+  device = access.device(state, user_id) catch _ { return proof_only(true) }
+  recorded = state.agreed_listing(device.id)
+  first = sync.situation_of(state, device, recorded, local)
+  drafted = sync.draft(state, device, local) catch _ { return proof_only(true) }
+  plan = planner.plan(first) catch _ { return proof_only(false) }
+
+  spec at_start = state
+  if sync.save(edit state, device, drafted, id) is none { return proof_only(false) }
+  spec once_saved = if plan.steps.has(:commit) { first.agreed } else { plan.agreed_at_commit }
+  proof records_follow(at_start, state, device.id, drafted.agreed_now, recorded, once_saved)
+  if drafted.steps.has(:commit) {
+    state.uploads = uploads
+    spec before_commit = state
+    prove device.access is :read_write
+    writer = access.writer(state, user_id) catch _ { return proof_only(false) }
+    sync.commit(edit state, writer, id) catch _ { return proof_only(true) }
+    proof records_follow(
+      before_commit, state, device.id, drafted.plan.agreed_at_commit, once_saved,
+      plan.agreed_at_commit,
+    )
+    proof files_follow(
+      before_commit, state, device.folder, plan.stored_changes, first.stored, plan.agreed_at_finish,
+    )
+  }
+
+  prove state.records(device.id, plan.agreed_at_commit)
+  prove state.stores(device.folder, plan.agreed_at_finish)
+  if drafted.steps.has(:finish) {
+    spec before_finish = state
+    prove state.plans.row(device.id) is some(saved) and saved.id == id and saved.stage is :committed
+    sync.finish(edit state, device, id) catch _ { return proof_only(false) }
+    proof records_follow(
+      before_finish, state, device.id, drafted.plan.agreed_at_finish, plan.agreed_at_commit,
+      plan.agreed_at_finish,
+    )
+  }
+
+  next = sync.situation_of(state, device, state.agreed_listing(device.id), disk)
+  prove next.stored == plan.agreed_at_finish
+  spec is_carried_out = first.can_exist() and lead_to(local, drafted.steps, disk)
+  spec is_right = first.ends_with(drafted.steps, drafted.plan.stored_changes, disk)
+    and next.stored == if device.access is :read_write { disk } else { first.stored }
+  prove if is_carried_out { is_right and next.is_up_to_date() } by {
+    disk_is_the_merge(first, plan, disk)
+    if not plan.steps.has(:finish) { planner.idle_steps_change_nothing(local, plan.steps, disk) }
+    prove is_right
+    prove if first.access is :read_only {
+      every path: Text {
+        next.stored.has(path) or state.agreed.row((device.id, path)) is none
+      }
+    }
+
+    prove if first.access is :read_only {
+      every path: Text {
+        every content: Content {
+          next.stored.has(path) or not sync.was_cut_off_with(state, device.id, path, content)
+        }
+      }
+    }
+
+    ends_up_to_date(first, plan, next)
+  }
+
+  is_empty = (sync.draft(state, device, disk).steps.is_empty()) catch _ { false }
+  prove if is_carried_out { is_empty }
+  proof_only(if is_carried_out { is_right and is_empty })
+}
