@@ -230,10 +230,11 @@ pub State is saved_state.Stored {
       },
     )
 
-    tx.guard_rule(
+    kept_own_folders = tx.keeps_rule(
       "only its owner adds or removes a folder, and it never changes hands",
       own_folders,
     )
+    proved require kept_own_folders
 
     tx.guard_rule(
       "an owner's folders are within the quota",
@@ -249,7 +250,11 @@ pub State is saved_state.Stored {
       },
     )
 
-    tx.guard_rule("only a folder's owner enrolls or removes a device, and none is edited", by_owner)
+    kept_by_owner = tx.keeps_rule(
+      "only a folder's owner enrolls or removes a device, and none is edited",
+      by_owner,
+    )
+    proved require kept_by_owner
 
     // Once the owner has removed a folder, anyone may clear away its files.
     by_writer = files.all_changes(before.files, ((folder, _), _, file) => {
@@ -270,7 +275,9 @@ pub State is saved_state.Stored {
           and folder.version < earlier.version)
       })
 
-    tx.guard_rule("a folder's version goes up when its files change, and never down", is_counted)
+    kept_counted =
+      tx.keeps_rule("a folder's version goes up when its files change, and never down", is_counted)
+    proved require kept_counted
 
     own_records = agreed.all_changes(before.agreed, ((id, _), _, row) => {
       after.may_edit_record(tx.user_id, id, is_removal: row is none)
@@ -282,7 +289,8 @@ pub State is saved_state.Stored {
         after.may_edit_record(tx.user_id, id, is_removal: row is none)
       })
 
-    tx.guard_rule("only a device changes the records of its syncs", own_records)
+    kept_own_records = tx.keeps_rule("only a device changes the records of its syncs", own_records)
+    proved require kept_own_records
 
     true_bytes = uploads.all_changes(before.uploads, ((_, sha256), _, row) => {
       upload = row else return true
@@ -290,6 +298,7 @@ pub State is saved_state.Stored {
       bytes.sha256 == sha256 and content_of(bytes) == upload.content
     })
 
-    tx.guard_rule("an upload's bytes are the ones that were listed", true_bytes)
+    kept_true_bytes = tx.keeps_rule("an upload's bytes are the ones that were listed", true_bytes)
+    proved require kept_true_bytes
   }
 }

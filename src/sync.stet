@@ -153,6 +153,14 @@ pub fn save(edit state: State, device: Enrolled, drafted: Draft, id: Str) -> Tex
       and state.plans.row(device.id) == SavedPlan { ..drafted.plan, id }
   }
 
+  // The rest is for the proofs of State.rules.
+  claim result is none or state.plans.differs_only_at((old state).plans, device.id)
+  claim every key: (Text, Text) {
+    key.0 == device.id or identical(state.agreed.row(key), (old state).agreed.row(key))
+  }
+
+  claim only_expects(old state, state, device.id)
+
   if progress(state, device) != drafted.follows { return none }
 
   agree(edit state, device, drafted.agreed_now)
@@ -161,8 +169,18 @@ pub fn save(edit state: State, device: Enrolled, drafted: Draft, id: Str) -> Tex
   id
 }
 
+// Whether only this device's uploads changed, and none of them gained bytes.
+pub spec fn only_expects(before: State, after: State, device: Str) -> Bool {
+  every key: (Text, Text) {
+    row = after.uploads.row(key)
+    identical(row, before.uploads.row(key)) or (key.0 == device and row?.bytes is none)
+  }
+}
+
 // Bytes that arrived for the previous plan are kept if this one needs them too.
 fn expect_uploads(edit state: State, device: Enrolled, steps: [Step]) {
+  claim only_expects(old state, state, device.id)
+
   var wanted = Map<Text, Content>()
   for step in steps {
     if step is :upload(upload) {
@@ -196,19 +214,60 @@ pub fn keep_upload(edit state: State, writer: Writer, sha256: Str, bytes: attach
   state.uploads.put((writer.device.id, sha256), Upload { content: content_of(bytes), bytes })
 }
 
+// Whether this is the device's latest plan and, unless it's committed already, no other commit has
+// overtaken it and all of its bytes are here.
+pub spec fn can_commit(state: State, device: Enrolled, id: Str) -> Bool {
+  saved = state.plans.row(device.id) else return false
+  is_fresh = state.folders.row(device.folder)?.version == saved.folder_version
+  saved.id == id
+    and (saved.stage is not :planned
+      or (is_fresh and has_all_bytes(state, device, saved.stored_changes)))
+}
+
+pub spec fn has_all_bytes(state: State, device: Enrolled, changes: [Change]) -> Bool {
+  every change in changes {
+    if change.after is some(content) {
+      is_content(find_bytes(state, device, content.sha256), content)
+    }
+  }
+}
+
+// Whether the folder's version went up, the device's uploads are gone, and nobody else's rows
+// changed.
+pub spec fn only_commits(before: State, after: State, device: Enrolled) -> Bool {
+  before.folders.row(device.folder) is some(earlier)
+    and after.folders.row(device.folder) is some(folder)
+    and folder.owner == earlier.owner
+    and folder.version > earlier.version
+    and after.folders.differs_only_at(before.folders, device.folder)
+    and after.plans.differs_only_at(before.plans, device.id)
+    and every key: (Text, Text) {
+      (key.0 == device.folder or identical(after.files.row(key), before.files.row(key)))
+        and (key.0 == device.id or identical(after.agreed.row(key), before.agreed.row(key)))
+        and identical(
+          after.uploads.row(key),
+          if key.0 == device.id { none } else { before.uploads.row(key) },
+        )
+    }
+}
+
 // Makes all of the plan's changes to the stored files. Committing again does nothing.
 pub fn commit(edit state: State, writer: Writer, id: Str) {
-  claim if succeeds { (old state).plans.row(writer.device.id)?.id == id }
+  claim succeeds == can_commit(old state, writer.device, id)
   claim if succeeds and (old state).plans.row(writer.device.id) is some(saved) {
     if saved.stage is :planned {
-      (old state).folders.row(writer.device.folder)?.version == saved.folder_version
-        and has_stored(old state, state, writer.device.folder, saved.stored_changes)
+      has_stored(old state, state, writer.device.folder, saved.stored_changes)
         and has_agreed(old state, state, writer.device.id, saved.agreed_at_commit)
         and state.plans.row(writer.device.id)
           == SavedPlan { ..saved, stage: :committed, stored_changes: [], agreed_at_commit: [] }
     } else {
       identical(state, old state)
     }
+  }
+
+  // The rest is for the proofs of State.rules.
+  claim if succeeds {
+    identical(state, old state) or only_commits(old state, state, writer.device)
   }
 
   device = writer.device
@@ -249,12 +308,20 @@ pub fn finish(edit state: State, device: Enrolled, id: Str) {
 }
 
 fn store_changes(edit state: State, device: Enrolled, changes: [Change]) {
+  claim succeeds == has_all_bytes(old state, device, changes)
   claim if succeeds { has_stored(old state, state, device.folder, changes) }
+  claim every key: (Text, Text) {
+    key.0 == device.folder or identical(state.files.row(key), (old state).files.row(key))
+  }
 
   // Find all of the bytes first, since some may only be in a file that's about to be removed.
   rows = changes.map(change => change.after.map(content => bytes_for(state, device, content)))
   prove every index, change in changes { is_content(rows[index], change.after) }
   for index, change in changes {
+    invariant every key: (Text, Text) {
+      key.0 == device.folder or identical(state.files.row(key), (old state).files.row(key))
+    }
+
     invariant has_stored(old state, state, device.folder, changes[..index])
 
     match rows[index] {
@@ -267,10 +334,18 @@ fn store_changes(edit state: State, device: Enrolled, changes: [Change]) {
 fn bytes_for(state: State, device: Enrolled, content: Content) -> attachments.File {
   claim if succeeds { is_content(result, content) }
 
-  found = state.stored_bytes(device.folder, content.sha256)
-    else state.uploads.get((device.id, content.sha256))?.bytes
+  found = find_bytes(state, device, content.sha256)
   if found is some(bytes) and content_of(bytes) == content { return bytes }
   fail error.conflict("Some of the plan's bytes haven't been uploaded.", code: "upload_missing")
+}
+
+fn find_bytes(state: State, device: Enrolled, sha256: Str) -> attachments.File? {
+  // Knowing a checksum isn't enough to get another folder's bytes, or another device's upload.
+  claim identical(result, state.uploads.row((device.id, sha256))?.bytes)
+    or (result is not none
+      and any path: Text { identical(result, state.bytes_at(device.folder, path)) })
+
+  state.stored_bytes(device.folder, sha256) else state.uploads.get((device.id, sha256))?.bytes
 }
 
 fn latest_plan(state: State, device: Enrolled, id: Str) -> SavedPlan {
@@ -284,8 +359,15 @@ fn progress(state: State, device: Enrolled) -> (Text, Stage)? {
 
 fn agree(edit state: State, device: Enrolled, changes: [Change]) {
   claim has_agreed(old state, state, device.id, changes)
+  claim every key: (Text, Text) {
+    key.0 == device.id or identical(state.agreed.row(key), (old state).agreed.row(key))
+  }
 
   for done, change in changes {
+    invariant every key: (Text, Text) {
+      key.0 == device.id or identical(state.agreed.row(key), (old state).agreed.row(key))
+    }
+
     invariant has_agreed(old state, state, device.id, changes[..done])
 
     match change.after {
