@@ -14,6 +14,7 @@ import ./accounts
 import ./devices
 import ./folders
 import ./plans
+import ./privacy
 import ./state { database, State }
 import ./transfers
 import ./whole_sync

@@ -550,3 +550,40 @@ test "nobody else can tell that Ann has a file" with scenarios {
     })
   })
 }
+
+test "guessing a checksum doesn't show whether Ann has uploaded or stored it" with scenarios {
+  set_time_limit(5m)
+  is_committed = each(false, true)
+  two_worlds.run(with_server, worlds => {
+    (ann, bo) = (sign_up("ann"), sign_up("bo"))
+    var laptop = enroll(ann, add_folder(ann), "laptop"), prober = enroll(bo, add_folder(bo), "pc")
+
+    // A server's first upload is slower, whatever it holds, and that would show in later ids'
+    // times.
+    prober.set_files("own=1")
+    _ = prober.sync()
+
+    laptop.set_files("a=secret")
+    plan = laptop.plan()
+    _ = worlds.secretly(owner: laptop.client, outsiders: [bo, prober.client], () => {
+      uploaded = laptop.upload("secret", "secret")
+      if is_committed { laptop.commit(plan) } else { uploaded }
+    })
+
+    _ = laptop.submit()
+    prober.set_files("guess=secret")
+    _ = prober.client.get("/content/{samples.content_of("secret").sha256}")
+    _ = prober.commit(prober.plan())
+    _ = prober.upload("secret", "secret")
+  })
+}
+
+test "nobody else can tell that Ann has a folder" with scenarios {
+  set_time_limit(5m)
+  two_worlds.run(with_server, worlds => {
+    (ann, bo) = (sign_up("ann"), set_up_customer("bo"))
+    _ = worlds.secretly(owner: ann, outsiders: bo.people + [anonymous()], () => {
+      ann.post("/folders", `{"name":"Secret"}`)
+    })
+  })
+}

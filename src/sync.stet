@@ -214,6 +214,14 @@ pub fn keep_upload(edit state: State, writer: Writer, sha256: Str, bytes: attach
   state.uploads.put((writer.device.id, sha256), Upload { content: content_of(bytes), bytes })
 }
 
+// Content is gone once no stored file has it, so a 404 means that the device's plan is out of date.
+pub fn bytes_to_send(state: State, device: Enrolled, sha256: Str) -> attachments.File {
+  claim succeeds == any path: Text { state.bytes_at(device.folder, path)?.sha256 == sha256 }
+  claim if succeeds { result.sha256 == sha256 }
+
+  error.found(state.stored_bytes(device.folder, sha256))
+}
+
 // Whether this is the device's latest plan and, unless it's committed already, no other commit has
 // overtaken it and all of its bytes are here.
 pub spec fn can_commit(state: State, device: Enrolled, id: Str) -> Bool {

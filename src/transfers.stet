@@ -1,5 +1,4 @@
 // A device's routes for the bytes of files, which are named by their checksums.
-import error
 import server/attachments
 import server/http { Request, SignedIn }
 import server/rules
@@ -37,10 +36,9 @@ fn upload(caller: SignedIn<Text>, edit out: http.Stream, request: Request, sha25
   )
 }
 
-// Content is gone once no stored file has it, so a 404 means that the device's plan is out of date.
 fn download(caller: SignedIn<Text>, edit out: http.Stream, request: Request, sha256: Checksum) {
   bytes = database.read(request, state => {
-    error.found(state.stored_bytes(access.device(state, caller.id).folder, sha256))
+    sync.bytes_to_send(state, access.device(state, caller.id), sha256)
   })
 
   folder = database.upload_folder()
