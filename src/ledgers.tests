@@ -31,6 +31,11 @@ pub fn Ledger.judge_plan(edit self, disk: Listing, stored: Listing, steps: [Step
   (@listed, @outcome) = (disk, disk)
   for step in steps { samples.carry_out(edit @outcome, step) }
 
+  // A device may show its user what the commit is going to do, so the steps have to say just that.
+  var announced = copy stored
+  for step in steps { samples.carry_out_stored(edit announced, step) }
+  expect announced == if @is_read_only { stored } else { @outcome }
+
   expect @lost(disk, stored) == [] and @lost(stored, disk) == []
   if not @was_cut_off { expect @revived(stored) == [] }
   if not steps.has(:commit) { @note_commit(stored) }

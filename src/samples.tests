@@ -81,6 +81,16 @@ pub fn carry_out(edit disk: Listing, step: Step) {
   }
 }
 
+// Makes the change to the stored files that a step announces.
+pub fn carry_out_stored(edit stored: Listing, step: Step) {
+  match step {
+    :delete_stored(deletion) => carry_out(edit stored, :delete(deletion))
+    :rename_stored(move) => carry_out(edit stored, :rename(move))
+    :upload(upload) => stored[upload.to] = Content { size: upload.size, sha256: upload.sha256 }
+    :commit | :conflict_copy(_) | :delete(_) | :rename(_) | :download(_) | :finish => {}
+  }
+}
+
 pub fn describe(steps: [Step]) -> Text {
   lines = steps.map(step => match step {
     :delete_stored(deletion) => "delete_stored {deletion.path}"
