@@ -127,7 +127,6 @@ pub fn changes(from: Listing, to: Listing) -> List<Change> {
 
   var found = List<Change>()
   for path, content in from {
-    invariant has_no_repeats(found)
     invariant every change in found {
       is_change(change, from, to) and not to.has(change.path) and not _rest.has(change.path)
     }
@@ -138,7 +137,6 @@ pub fn changes(from: Listing, to: Listing) -> List<Change> {
   }
 
   for path, content in to {
-    invariant has_no_repeats(found)
     invariant every change in found { is_change(change, from, to) and not _rest.has(change.path) }
     invariant every other: Text {
       _rest.has(other) or from.get(other) == to.get(other) or touches(found, other)

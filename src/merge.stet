@@ -98,7 +98,14 @@ pub fn one_way(agreed: Listing, local: Listing, stored: Listing, device: DeviceN
     result.files == local and result.copies.is_empty()
   }
 
-  combine(stored, own_work(agreed, local, stored), local, stored, device)
+  merged = combine(stored, own_work(agreed, local, stored), local, stored, device)
+
+  // No stored file can be in the way of the device's own work if they're on one disk already.
+  prove if can_exist(local) and has_all_and_own_work(agreed, local, stored) {
+    every path: Text { not merged.copies.has(path) }
+  }
+
+  merged
 }
 
 // Where one side renamed a file and the other edited it, moves the edit to the new name. The rest

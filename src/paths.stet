@@ -75,6 +75,8 @@ pub fn Layout.obstacle(self, path: Str) -> Text? {
   }
 
   key = "{path}/"
+
+  // A key that sorts between two others starts with whatever they both start with.
   proof prefixes_sort_together()
   if key_before(@keys, key) is some(previous) and key.starts_with(previous) {
     return previous.trim_suffix("/")
@@ -132,11 +134,7 @@ pub fn Layout.new(paths: [Text]) -> Layout {
   claim every path: Text { result.paths.has(path) == paths.has(path) }
 
   var layout = Layout {}
-  for done, path in paths {
-    invariant every other: Text { layout.paths.has(other) == paths[..done].has(other) }
-
-    layout.add(path)
-  }
+  for path in paths { layout.add(path) }
 
   layout
 }

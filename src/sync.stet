@@ -326,12 +326,6 @@ fn store_changes(edit state: State, device: Enrolled, changes: [Change]) {
   rows = changes.map(change => change.after.map(content => bytes_for(state, device, content)))
   prove every index, change in changes { is_content(rows[index], change.after) }
   for index, change in changes {
-    invariant every key: (Text, Text) {
-      key.0 == device.folder or identical(state.files.row(key), (old state).files.row(key))
-    }
-
-    invariant has_stored(old state, state, device.folder, changes[..index])
-
     match rows[index] {
       some(bytes) => state.files.put((device.folder, change.path), StoredFile { bytes })
       none => state.files.remove((device.folder, change.path))
@@ -371,13 +365,7 @@ fn agree(edit state: State, device: Enrolled, changes: [Change]) {
     key.0 == device.id or identical(state.agreed.row(key), (old state).agreed.row(key))
   }
 
-  for done, change in changes {
-    invariant every key: (Text, Text) {
-      key.0 == device.id or identical(state.agreed.row(key), (old state).agreed.row(key))
-    }
-
-    invariant has_agreed(old state, state, device.id, changes[..done])
-
+  for change in changes {
     match change.after {
       some(content) => state.agreed.put((device.id, change.path), content)
       none => state.agreed.remove((device.id, change.path))

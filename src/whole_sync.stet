@@ -60,7 +60,6 @@ pub fn keeps_its_promises(
   }
 
   next = sync.situation_of(state, device, state.agreed_listing(device.id), disk)
-  prove next.stored == plan.agreed_at_finish
   spec is_carried_out = first.can_exist() and lead_to(local, drafted.steps, disk)
   spec is_right = first.ends_with(drafted.steps, drafted.plan.stored_changes, disk)
     and next.stored == if device.access is :read_write { disk } else { first.stored }
@@ -86,6 +85,5 @@ pub fn keeps_its_promises(
   }
 
   is_empty = (sync.draft(state, device, disk).steps.is_empty()) catch _ { false }
-  prove if is_carried_out { is_empty }
   proof_only(if is_carried_out { is_right and is_empty })
 }

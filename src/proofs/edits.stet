@@ -61,8 +61,5 @@ proof fn ordered_renames_fit(
         deletes(deletions, other)
       }
     }
-  } by {
-    prove to.has(move.to) and not vacates(moves, other)
-    prove not to.has(other) or other == move.to
   }
 }

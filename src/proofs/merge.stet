@@ -161,15 +161,7 @@ proof fn stages_merge(
     }
   }
 
-  prove every path: Text { loses_nothing(files, agreed, local, stored, path) } by {
-    prove follows_at(agreed, local, stored, midway, theirs, path)
-    prove follows_at(midway, theirs, local, base, ours, path)
-  }
-
-  prove every path: Text { adds_nothing(files, agreed, local, stored, path) } by {
-    prove follows_at(agreed, local, stored, midway, theirs, path)
-    prove follows_at(midway, theirs, local, base, ours, path)
-  }
+  prove every path: Text { loses_nothing(files, agreed, local, stored, path) }
 }
 
 proof fn work_is_combined(
@@ -185,9 +177,5 @@ proof fn work_is_combined(
   require is_combined(merged, kept, work)
   claim if has_work(base, ours, content) or has_work(base, theirs, content) {
     holds(merged.files, content)
-  }
-
-  prove every path: Text {
-    if kept.get(path) == content or work.get(path) == content { holds(merged.files, content) }
   }
 }

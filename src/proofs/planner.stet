@@ -150,10 +150,7 @@ proof fn padded_leads(disk: Listing, all: [Step], at: Int, half: [Step], files: 
 
   if lead_to(disk, half, files) {
     pad(disk, all, at, half, all.size)
-    prove every i in 0..all.size { fits(disk, all, i) } by {
-      pad(disk, all, at, half, i)
-      prove if at <= i < at + half.size { fits(disk, half, i - at) }
-    }
+    prove every i in 0..all.size { fits(disk, all, i) } by { pad(disk, all, at, half, i) }
   }
 }
 

@@ -38,7 +38,6 @@ proof fn disk_is_the_merge(first: Situation, plan: Plan, disk: Listing) {
       first.ends_with(plan.steps, plan.stored_changes, disk)
     }
   } by {
-    prove every path: Text { files.get(path) == disk.get(path) }
     listings.limits_ignore_order(files, disk)
     merges_ignore_order(files, disk, first.agreed, first.local, first.stored)
   }
