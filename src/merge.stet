@@ -173,27 +173,8 @@ fn follow(
     if has_work(old base, old editor, content) { has_work(base, editor, content) }
   }
 
-  claim every path: Text {
-    base.get(path)
-      == if path == rename.from {
-        none
-      } else if path == rename.to {
-        some(rename.content)
-      } else {
-        (old base).get(path)
-      }
-  }
-
-  claim every path: Text {
-    editor.get(path)
-      == if path == rename.from {
-        none
-      } else if path == rename.to {
-        some(edited)
-      } else {
-        (old editor).get(path)
-      }
-  }
+  claim has_moved(old base, base, rename, rename.content)
+  claim has_moved(old editor, editor, rename, edited)
 
   _ = base.swap_remove(rename.from)
   _ = editor.swap_remove(rename.from)

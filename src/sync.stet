@@ -1,4 +1,6 @@
 // The stages of a sync, as reads and edits of the stored data.
+part sync_rules
+
 import error
 import server/attachments
 import ./access { Enrolled, Writer }
@@ -14,19 +16,6 @@ pub data Draft {
   plan: SavedPlan,
   agreed_now: List<Change>,
   follows: (Text, Stage)?,  // The device's previous plan, and how far it had got.
-}
-
-// Whether the draft has the plan's steps and changes, and takes the recorded listing through each
-// of the plan's agreed ones.
-pub spec fn is_draft_of(drafted: Draft, plan: Plan, recorded: Listing, agreed: Listing) -> Bool {
-  needs_commit = plan.steps.has(:commit)
-  once_saved = if needs_commit { agreed } else { plan.agreed_at_commit }
-  drafted.steps == plan.steps
-    and drafted.plan.stored_changes == plan.stored_changes
-    and drafted.plan.stage == (if needs_commit { Stage.planned } else { :committed })
-    and are_changes(drafted.agreed_now, recorded, once_saved)
-    and are_changes(drafted.plan.agreed_at_commit, once_saved, plan.agreed_at_commit)
-    and are_changes(drafted.plan.agreed_at_finish, plan.agreed_at_commit, plan.agreed_at_finish)
 }
 
 pub fn draft(state: State, device: Enrolled, local: Listing) -> Draft {
@@ -65,12 +54,6 @@ pub fn draft(state: State, device: Enrolled, local: Listing) -> Draft {
     agreed_now: listings.changes(recorded, agreed_now),
     follows: progress(state, device),
   }
-}
-
-pub spec fn was_cut_off_with(state: State, device: Str, path: Str, content: Content) -> Bool {
-  state.plans.row(device) is some(saved)
-    and saved.stage is :committed
-    and agreement.is_in_plan(saved.agreed_at_finish, path, content)
 }
 
 pub fn situation_of(
@@ -118,30 +101,6 @@ fn unfinished_changes(state: State, device: Enrolled) -> List<Change> {
   if plan.stage is :committed { plan.agreed_at_finish } else { [] }
 }
 
-// Whether these changes were made to the device's recorded listing, and no others.
-pub spec fn has_agreed(before: State, after: State, device: Str, changes: [Change]) -> Bool {
-  every path: Text {
-    row = after.agreed.row((device, path))
-    if touches(changes, path) {
-      any change in changes { change.path == path and change.after == row }
-    } else {
-      row == before.agreed.row((device, path))
-    }
-  }
-}
-
-// The same for a folder's files.
-pub spec fn has_stored(before: State, after: State, folder: Str, changes: [Change]) -> Bool {
-  every path: Text {
-    bytes = after.bytes_at(folder, path)
-    if touches(changes, path) {
-      any change in changes { change.path == path and is_content(bytes, change.after) }
-    } else {
-      identical(bytes, before.bytes_at(folder, path))
-    }
-  }
-}
-
 // Makes this the device's plan, in place of any earlier one, and returns its id. Returns none if
 // the earlier one has moved on, since the draft's changes only fit the agreed listing that it read.
 pub fn save(edit state: State, device: Enrolled, drafted: Draft, id: Str) -> Text? {
@@ -167,14 +126,6 @@ pub fn save(edit state: State, device: Enrolled, drafted: Draft, id: Str) -> Tex
   state.plans.put(device.id, SavedPlan { ..drafted.plan, id })
   expect_uploads(edit state, device, drafted.steps)
   id
-}
-
-// Whether only this device's uploads changed, and none of them gained bytes.
-pub spec fn only_expects(before: State, after: State, device: Str) -> Bool {
-  every key: (Text, Text) {
-    row = after.uploads.row(key)
-    identical(row, before.uploads.row(key)) or (key.0 == device and row?.bytes is none)
-  }
 }
 
 // Bytes that arrived for the previous plan are kept if this one needs them too.
@@ -220,43 +171,6 @@ pub fn bytes_to_send(state: State, device: Enrolled, sha256: Str) -> attachments
   claim if succeeds { result.sha256 == sha256 }
 
   error.found(state.stored_bytes(device.folder, sha256))
-}
-
-// Whether this is the device's latest plan and, unless it's committed already, no other commit has
-// overtaken it and all of its bytes are here.
-pub spec fn can_commit(state: State, device: Enrolled, id: Str) -> Bool {
-  saved = state.plans.row(device.id) else return false
-  is_fresh = state.folders.row(device.folder)?.version == saved.folder_version
-  saved.id == id
-    and (saved.stage is not :planned
-      or (is_fresh and has_all_bytes(state, device, saved.stored_changes)))
-}
-
-pub spec fn has_all_bytes(state: State, device: Enrolled, changes: [Change]) -> Bool {
-  every change in changes {
-    if change.after is some(content) {
-      is_content(find_bytes(state, device, content.sha256), content)
-    }
-  }
-}
-
-// Whether the folder's version went up, the device's uploads are gone, and nobody else's rows
-// changed.
-pub spec fn only_commits(before: State, after: State, device: Enrolled) -> Bool {
-  before.folders.row(device.folder) is some(earlier)
-    and after.folders.row(device.folder) is some(folder)
-    and folder.owner == earlier.owner
-    and folder.version > earlier.version
-    and after.folders.differs_only_at(before.folders, device.folder)
-    and after.plans.differs_only_at(before.plans, device.id)
-    and every key: (Text, Text) {
-      (key.0 == device.folder or identical(after.files.row(key), before.files.row(key)))
-        and (key.0 == device.id or identical(after.agreed.row(key), before.agreed.row(key)))
-        and identical(
-          after.uploads.row(key),
-          if key.0 == device.id { none } else { before.uploads.row(key) },
-        )
-    }
 }
 
 // Makes all of the plan's changes to the stored files. Committing again does nothing.

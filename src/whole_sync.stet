@@ -3,7 +3,7 @@ part proofs/whole_sync
 
 import server/store
 import ./access
-import ./listings { Content, Listing, are_changes, can_exist, Change }
+import ./listings { Change, Content, Listing, are_changes }
 import ./merge_rules { is_merge, is_one_way_merge }
 import ./planner { Plan, Situation }
 import ./state { State, Upload }

@@ -1,6 +1,12 @@
 // What each stage of a merge does, and why the stages together keep merge_rules.
 part of merge
 
+spec fn has_moved(before: Listing, after: Listing, rename: Rename, content: Content) -> Bool {
+  not after.has(rename.from) and after.get(rename.to) == content and every path: Text {
+    path == rename.from or path == rename.to or after.get(path) == before.get(path)
+  }
+}
+
 // Each path is as it was, or is one end of a rename that an edit has followed.
 spec fn only_follows(
   base: Listing,
