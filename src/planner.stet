@@ -63,6 +63,15 @@ pub spec fn Situation.is_solved_by(self, all: [Step], stored_changes: [Change]) 
   }
 }
 
+pub spec fn Situation.merges_over_limits(self) -> Bool {
+  any files: Listing {
+    not listings.fits_limits(files) and match @access {
+      :read_write => is_merge(files, @agreed, @local, @stored)
+      :read_only => is_one_way_merge(files, @agreed, @local, @stored)
+    }
+  }
+}
+
 // Whether a listing that the server accepts has the stored files. A read-only device may have more.
 pub spec fn Situation.is_up_to_date(self) -> Bool {
   can_exist(@local) and listings.fits_limits(@local) and match @access {
@@ -79,6 +88,7 @@ pub fn plan(situation: Situation) -> Plan {
     result.steps.has(:commit) == not result.stored_changes.is_empty()
   }
 
+  claim if fails and situation.can_exist() { situation.merges_over_limits() }
   claim if situation.is_up_to_date() { succeeds and result.steps.is_empty() }
 
   // What's agreed at the commit is what the device listed, less any work that stays with it. At the
@@ -112,6 +122,7 @@ fn plan_both_ways(situation: Situation) -> Plan {
     result.steps.has(:commit) == not result.stored_changes.is_empty()
   }
 
+  claim if fails and situation.can_exist() { situation.merges_over_limits() }
   claim if situation.is_up_to_date() { succeeds and result.steps.is_empty() }
 
   Situation { device, agreed, local, stored, uploaded, .. } = situation
@@ -137,6 +148,7 @@ fn plan_one_way(situation: Situation) -> Plan {
     result.steps.has(:commit) == not result.stored_changes.is_empty()
   }
 
+  claim if fails and situation.can_exist() { situation.merges_over_limits() }
   claim if situation.is_up_to_date() { succeeds and result.steps.is_empty() }
 
   Situation { device, agreed, local, stored, .. } = situation

@@ -270,6 +270,11 @@ fn latest_plan(state: State, device: Enrolled, id: Str) -> SavedPlan {
 }
 
 fn progress(state: State, device: Enrolled) -> (Text, Stage)? {
+  claim match state.plans.row(device.id) {
+    some(saved) => result is some((id, stage)) and id == saved.id and stage == saved.stage
+    none => result is none
+  }
+
   state.plans.read(device.id, plan => (copy plan.id, plan.stage))
 }
 

@@ -65,6 +65,16 @@ fn send(edit state: State, who: Who, step: Step, texts: Map<Text, Text>) -> Bool
   true
 }
 
+test "a draft isn't saved if the device's earlier plan was committed meanwhile" {
+  var server = InMemory()
+  server.add_text("1")
+  steps = server.plan(:laptop, samples.listing_of("a=1"))
+  laptop = access.device(server.state, "key:laptop")
+  drafted = draft(server.state, laptop, Listing())
+  for step in steps { expect server.accepts(:laptop, step) }
+  expect save(edit server.state, laptop, drafted, "late") is none
+}
+
 fn play(history: [(Who, Action)]) {
   var server = InMemory()
   histories.play(edit server, history)
