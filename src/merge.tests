@@ -85,3 +85,37 @@ test "if only one side has changed, the merge is that side" (base: Files, change
   expect both_ways(agreed, newer, agreed, "pc") == Merged { files: newer, copies: Map() }
   expect both_ways(agreed, agreed, newer, "pc") == Merged { files: newer, copies: Map() }
 }
+
+// These are, or are inside, the names that each other's copies would get. The last has no room
+// left.
+const awkward_paths: List<Text> = [
+  "a",
+  "a/a",
+  "a/a/b",
+  "a (conflict from pc)",
+  "a (conflict from pc)/a",
+  "a/a (conflict from pc)",
+  "a/".repeat(511) + "a",
+]
+
+fn awkward_listing(chosen: Int, text: Str) -> Listing? {
+  var listing = Listing()
+  for bit, path in awkward_paths {
+    if ((chosen >> bit) & 1) == 0 { continue }
+    if listing.any((other, _) => samples.clashes(path, other)) { return none }
+    listing[path] = samples.content_of("{text} {bit}")
+  }
+
+  listing
+}
+
+// The proofs leave out a merge that panics, and don't say that a copy's path can be listed.
+test "every conflict gets a free and valid path, however awkward the names are" {
+  choices = List.filled_by(1 << awkward_paths.size, chosen => chosen)
+  for local in choices.filter_map(chosen => awkward_listing(chosen, "ours")) {
+    for stored in choices.filter_map(chosen => awkward_listing(chosen, "theirs")) {
+      files = both_ways(Listing(), local, stored, "pc").files
+      expect files.size == local.size + stored.size and files.all((path, _) => paths.is_path(path))
+    }
+  }
+}
