@@ -1,6 +1,7 @@
 # Notes
 
 ## Open questions about the spec
+- **Should a device report each step as it takes it?** Here it only reports `finish`. If it's cut off before that, and its user puts back the very bytes that a step replaced, deleted or moved, that can't be told from a missed step, and the step is planned again. Likewise, a file that's just what the plan was to leave there counts as received, even if the user wrote it. These are the exceptions to rule 5.
 - **What becomes of an edit made on a read-only device?** The spec says that such a device can't make changes, and also that both versions survive. Here its work stays on that device and goes nowhere else. If it's in the way of a stored file, it's moved to a conflict copy.
 - **Do `Readme` and `README` name one file?** Here they're two, since paths are compared byte for byte. A device whose disk can't hold both can't carry out a plan that has both, until one is renamed elsewhere.
 - **Are empty folders synced?** A listing has sizes and checksums, so here it has only files. A folder exists as long as a file is in it.
@@ -21,7 +22,7 @@ Conflicts
 - A copy's name is shortened if it would be too long, and the copy goes to the top of the folder if its path would be.
 - When a folder is deleted, files in it that another device edited or added stay. The rest go.
 - The same change on both sides isn't a conflict.
-- A device that downloaded a file, was cut off before `finish`, and then edited it gets a conflict copy. If that edit restored the very bytes that it had before, it can't be told from a missed download, and the file is downloaded again.
+- A device that downloaded a file, was cut off before `finish`, and then edited it gets a conflict copy. So does one that writes any path which its cut-off plan was to change, if a file is stored there, even one that has gone back to the version that the device had.
 
 Renames
 - A rename is recognized by content, so a file that's renamed and edited on one device is a deletion and a new file.

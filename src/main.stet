@@ -14,10 +14,10 @@ import ./accounts
 import ./devices
 import ./folders
 import ./plans
-import ./privacy
+import ./privacy  // so that it's proved
 import ./state { database, State }
 import ./transfers
-import ./whole_sync
+import ./whole_sync  // so that it's proved
 
 const store_options = saved_state.Options {
   files: attachments.Options { max_bytes_per_owner: 50 << 30, max_files_per_owner: 2_000_000 },
