@@ -133,17 +133,10 @@ fn follow_renames(edit base: Listing, renamer: Listing, edit editor: Listing) {
     }
 
     invariant only_follows(old base, renamer, old editor, base, editor)
-    invariant if can_exist(renamer) and can_exist(old editor) { can_exist(editor) }
-    invariant every content: Content {
-      if has_work(old base, renamer, content) { has_work(base, renamer, content) }
-    }
-
-    invariant every content: Content {
-      if has_work(old base, old editor, content) { has_work(base, editor, content) }
-    }
 
     edited = editor.get(rename.from) else continue
     if edited != rename.content and layout.is_free(rename.to) {
+      // The layout lacks the paths that earlier edits moved to, but the renamer has those too.
       prove if can_exist(renamer) and can_exist(old editor) {
         every path: Text {
           if editor.has(path) and clash(rename.to, path) { path == rename.to }

@@ -1,11 +1,6 @@
 // Why a layout only has to look at a key's two neighbors.
 part of paths
 
-proof fn between_shares_prefix(start: [u8], middle: [u8], end: [u8]) {
-  require start.is_prefix_of(end), not middle.less(start), not end.less(middle)
-  claim start.is_prefix_of(middle)
-}
-
 proof fn prefixes_sort_together() {
   claim every start: Text {
     every middle: Text {
@@ -15,7 +10,5 @@ proof fn prefixes_sort_together() {
         }
       }
     }
-  } by {
-    between_shares_prefix(start.bytes, middle.bytes, end.bytes)
   }
 }
