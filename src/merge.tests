@@ -55,6 +55,15 @@ test "an edit stays where it is if the rename is in doubt" {
   expect_either_way("a=", "b=", "a=2", "a=2, b=")
 }
 
+test "an edit doesn't replace a renamed backup whose old name has been used again" {
+  expect_either_way(
+    "draft=1, backup=1",
+    "backup.old=1, backup=5",
+    "draft=2, backup=1",
+    "draft=2, backup.old=1, backup=5",
+  )
+}
+
 test "an edit doesn't follow a rename onto another file" {
   expect merged("a=1", "b=1", "a=2, b=3") == listing_of("a=2, b=3, b (conflict from pc)=1")
 }
