@@ -77,7 +77,19 @@ pub spec fn has_followed(
     and renamer.get(to) == agreed.get(from)
     and not renamer.has(from)
   is_edited = editor.has(from) and editor.get(from) != agreed.get(from) and not editor.has(to)
-  is_renamed and is_edited and files.get(to) == editor.get(from)
+  is_renamed
+    and is_beyond_doubt(agreed, renamer, from, to)
+    and is_edited
+    and files.get(to) == editor.get(from)
+}
+
+// An edit that follows a rename replaces the file at `to`, so that mustn't be some other file. It
+// could be if it's empty, or if any other path lost or gained its content.
+pub spec fn is_beyond_doubt(agreed: Listing, renamer: Listing, from: Str, to: Str) -> Bool {
+  content = agreed.get(from) else return false
+  content.size > 0 and every path: Text {
+    path == from or path == to or (agreed.get(path) == content) == (renamer.get(path) == content)
+  }
 }
 
 // Whether the device's work met a stored file that stays, and is now at a path that's new to it.
