@@ -26,7 +26,7 @@ Conflicts
 
 Renames
 - A rename is recognized by content, so a file that's renamed and edited on one device is a deletion and a new file.
-- An edit on one device follows a rename on another, unless the file was empty, identical files leave the rename in doubt, or the new path is in use. Then both files stay.
+- An edit on one device follows a rename on another, unless the file was empty, the new path is in use, or the rename is in doubt because a third path lost or gained the same content. Then both files stay. An identical file that hasn't changed raises no doubt.
 - A rename wins over a deletion, and two different renames of a file keep both names.
 - Files that swap names are downloaded again, but never uploaded again.
 

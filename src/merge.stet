@@ -5,8 +5,8 @@ part proofs/merge
 import ./conflict_names { DeviceName, Namer }
 import ./listings { Content, Listing, can_exist }
 import ./merge_rules {
-  adds_nothing, has_all_and_own_work, has_followed, is_merge, is_one_way_merge, is_own_work,
-  is_set_aside, loses_nothing, must_stay,
+  adds_nothing, has_all_and_own_work, has_followed, is_beyond_doubt, is_merge, is_one_way_merge,
+  is_own_work, is_set_aside, loses_nothing, must_stay,
 }
 import ./paths { Layout, clash }
 import ./renames { Rename }
@@ -126,7 +126,9 @@ fn follow_renames(edit base: Listing, renamer: Listing, edit editor: Listing) {
 
   layout = Layout(editor.keys())
   prove if can_exist(editor) { layout.can_exist() }
-  for rename in renames.certain(listings.changes(base, renamer)) {
+  certain = renames.certain(listings.changes(base, renamer))
+  prove every rename in certain { is_beyond_doubt(base, renamer, rename.from, rename.to) }
+  for rename in certain {
     invariant if renamer == old editor { identical(editor, old editor) }
     invariant every path: Text {
       if editor.has(path) { layout.paths.has(path) or renamer.has(path) }

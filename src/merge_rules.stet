@@ -86,6 +86,7 @@ pub spec fn has_followed(
 // An edit that follows a rename replaces the file at `to`, so that mustn't be some other file. It
 // could be if it's empty, or if any other path lost or gained its content.
 pub spec fn is_beyond_doubt(agreed: Listing, renamer: Listing, from: Str, to: Str) -> Bool {
+  opaque
   content = agreed.get(from) else return false
   content.size > 0 and every path: Text {
     path == from or path == to or (agreed.get(path) == content) == (renamer.get(path) == content)

@@ -111,38 +111,53 @@ fn take_pairs(
   pairs
 }
 
-// Returns just the renames that leave no doubt: one file is gone, one is new, and no other gone or
-// new file has their content. Any two empty files look alike, so those never count.
+// Returns just the renames that leave no doubt: one file is gone, one is new, and no other path has
+// lost or gained their content. Any two empty files look alike, so those never count.
 pub fn certain(changes: [Change]) -> List<Rename> {
   claim every move in result {
     changes.has(Change { path: move.from, before: move.content, after: none })
       and changes.has(Change { path: move.to, before: none, after: move.content })
   }
 
-  var gone = Map<Content, List<Text>>(), new = Map<Content, List<Text>>()
-  for change in changes {
-    invariant every content, sources in gone {
-      every path in sources { changes.has(Change { path, before: content, after: none }) }
-    }
-
-    invariant every content, targets in new {
-      every path in targets { changes.has(Change { path, before: none, after: content }) }
-    }
-
-    match (change.before, change.after) {
-      (some(content), none) => gone.get_or_insert(content, []).push(change.path)
-      (none, some(content)) => new.get_or_insert(content, []).push(change.path)
-      else => {}
+  claim every move in result {
+    move.content.size > 0 and every change in changes {
+      (if change.before == move.content { change.path == move.from })
+        and if change.after == move.content { change.path == move.to }
     }
   }
 
+  lost = sole_positions(changes.map(change => change.before))
+  gained = sole_positions(changes.map(change => change.after))
   var found = List<Rename>()
-  for content, sources in gone {
-    targets = new.get(content) else continue
-    if content.size > 0 and sources is [from] and targets is [to] {
-      found.push(Rename { from, to, content })
+  for content, at in lost {
+    (source, target) = (changes[at], changes[gained.get(content) else continue])
+    if content.size > 0 and source.after is none and target.before is none {
+      found.push(Rename { from: source.path, to: target.path, content })
     }
   }
 
   found
+}
+
+// The position of each content that's here just once.
+fn sole_positions(contents: [Content?]) -> Map<Content, Int> {
+  claim every content, at in result {
+    contents.get(at) == some(some(content)) and every i, other in contents {
+      if other == content { i == at }
+    }
+  }
+
+  var positions = Map<Content, Int>(), repeated = Set<Content>()
+  for done, found in contents {
+    invariant every content, at in positions { contents.get(at) == some(some(content)) }
+    invariant every i, other in contents[..done] {
+      if other is some(content) { positions.get(content) == i or repeated.has(content) }
+    }
+
+    content = found else continue
+    if positions.has(content) { _ = repeated.add(content) } else { positions[content] = done }
+  }
+
+  positions.retain((content, _) => not repeated.has(content))
+  positions
 }

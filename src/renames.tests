@@ -29,6 +29,12 @@ test "a file whose old name is used again has likely been renamed" {
   expect certain(rotated).is_empty()
 }
 
+test "a rename isn't certain if a file that stays lost or gained its content" {
+  expect certain(between("a=1, b=1", "b=2, c=1")).is_empty()
+  expect certain(between("a=1, b=2", "b=1, c=1")).is_empty()
+  expect shown(certain(between("a=1, b=1", "b=1, c=1"))) == "a>c"
+}
+
 test "an empty file is weak evidence" {
   expect shown(likely(between("a=", "b="))) == "a>b"
   expect certain(between("a=", "b=")).is_empty()
