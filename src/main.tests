@@ -501,6 +501,20 @@ test "removing a folder, or its owner, shuts out its devices" with scenarios {
   })
 }
 
+test "a device can't download once its owner has been told that their account is gone"
+    with scenarios {
+  with_server(() => {
+    ann = sign_up("ann")
+    var laptop = enroll(ann, add_folder(ann), "laptop")
+    laptop.set_files("a=1")
+    _ = laptop.sync()
+    simulate(only: [], () => {
+      expect ann.delete("/me").status() == 204
+      expect laptop.client.get("/content/{samples.content_of("1").sha256}").status() == 401
+    })
+  })
+}
+
 fn set_up_customer(name: Str) -> Customer {
   (owner, spare) = (sign_up(name), log_in(name))
   folder = add_folder(owner)
