@@ -488,16 +488,31 @@ test "an owner lists their folders, and a folder's files a page at a time" with 
   })
 }
 
-test "removing a folder, or its owner, shuts out its devices" with scenarios {
+test "removing a device, its folder or its owner shuts it out of every route at once"
+    with scenarios {
   with_server(() => {
     ann = sign_up("ann")
     folder = add_folder(ann)
     var laptop = enroll(ann, folder, "laptop")
     laptop.set_files("a=1")
     _ = laptop.sync()
-    expect ann.delete(each(folder, "/me")).status() == 204
-    wait(1m)
-    expect laptop.submit().status() == 401
+    laptop.set_files("a=1, b=2")
+    plan = laptop.plan()
+    expect laptop.upload("2", "2").status() == 204
+
+    (removed, route) = (each("{folder}/devices/{laptop.id}", folder, "/me"), each(0..5))
+    simulate(only: [], () => {
+      expect ann.delete(removed).status() == 204
+      reply = match route {
+        0 => laptop.submit()
+        1 => laptop.upload("2", "2")
+        2 => laptop.commit(plan)
+        3 => laptop.client.get("/content/{samples.content_of("1").sha256}")
+        else => laptop.finish(plan)
+      }
+
+      expect reply.status() == 401
+    })
   })
 }
 
