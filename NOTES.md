@@ -34,7 +34,7 @@ Devices
 - A read-only device gets back any stored file that it deletes, edits or renames.
 - A device belongs to one folder, and has one plan, which its next listing replaces.
 - Any other device's commit makes a plan stale, even if they touch different files. A plan that has been committed, or has no commit, can still be finished.
-- A device's key works until the device, its folder or its owner is removed.
+- A device's key works until the device, its folder or its owner is removed. A download that has begun may go on for up to 30 seconds more.
 - Replaced and deleted versions aren't kept.
 
 Limits

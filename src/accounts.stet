@@ -15,6 +15,7 @@ pub fn add_routes(edit router: http.Router<Text>) {
     group.write("DELETE /me", leave)
   })
 
+  // This covers a member who's removed in any other way than by `leave`.
   members.on_removed(edit router, database, State.remove_member)
 }
 
@@ -34,5 +35,13 @@ fn log_out(caller: SignedIn<Text>, request: Request) -> Response {
 // Ten minutes after logging in, a member has to send their password to do this.
 fn leave(caller: SignedIn<Text>, request: Request) -> Response {
   password = account.password_if_sent(request)
-  members.delete_account(request, caller, password, database, password_grace: 600s)
+  members.confirm_caller(request, caller, password, database, grace: 600s)
+
+  // A device's key outlives its owner's account, so the folders have to go in the same change.
+  database.change(caller, (state, tx) => {
+    state.remove_member(edit tx, caller.id)
+    members.remove_account(edit tx, caller.id, members.as_self(), database)
+  })
+
+  http.empty(204)
 }

@@ -193,7 +193,7 @@ pub fn State.sweep(edit self, edit tx: Tx, id: Str) {
   }
 }
 
-// Deletes a removed member's data. The library calls it as that member.
+// Deletes a removed member's data. The change has to be made as that member.
 pub fn State.remove_member(edit self, edit tx: Tx, _member_id: Str) {
   for id in @folders.all_with_key(it => it.owner, tx.user_id).keys() { @remove_folder(edit tx, id) }
 }
