@@ -1,82 +1,15 @@
 // Tries the built server on real sockets and files, with the largest listing that it allows.
-import codec
 import exec
-import json { Json }
-import settings
-import sha256
+import json
 import unix
 import web
-
-data Login is Json { name: Text, password: Text }
-data Joined is Json { token: Text }
-data Named is Json { name: Text, access: Text? = none }
-data Created is Json { id: Text, key: Text = "" }
-data Entry is Json { path: Text, size: Int, sha256: Text }
-data Submission is Json { files: List<Entry> }
-data Step is Json { action: Text, sha256: Text = "", needs_bytes: Bool = false }
-data Plan is Json { id: Text, steps: List<Step> }
-
-const max_files = 50_000
-const path_bytes = 160  // All of the paths together are then at the limit too.
-const big_file_bytes = 64 << 20
-
-// Starts the server, and waits until it says that it's ready.
-fn start() -> exec.Child {
-  program = settings.program("PROGRAM") else panic("PROGRAM isn't set")
-  options = exec.Start { output: :pipe, error: :inherit, overrides: exec.any_environment() }
-  :started(server) = exec.start(program, options) else panic("the server didn't start")
-  if Exec.stream(server, :output)?.next() is none { panic("the server didn't start") }
-  server
-}
-
-fn checksum(bytes: [u8]) -> Text { codec.hex(sha256.sha256(bytes)) }
-
-// The first file has the first text, and the others share the rest.
-fn largest_listing(folder: Str, texts: [Text]) -> List<Entry> {
-  checksums = texts.map(text => checksum(text))
-  List.filled_by(max_files, i => {
-    which = if i == 0 { 0 } else { 1 + i % (texts.size - 1) }
-    path = "{folder}/{i.zero_pad(path_bytes - folder.size - 1)}"
-    Entry { path, size: texts[which].size, sha256: checksums[which] }
-  })
-}
-
-// Does the part of a sync that involves the server, and checks how many steps have this action.
-fn sync(device: web.Client, files: [Entry], texts: [Text], action: Str, count: Int) {
-  body = json.encode(Submission { files })
-  request = web.Request { method: "POST", body: :json(body), max_body: 64 << 20 }
-  plan = json.decode<Plan>(device.request("/plans", request).body)
-  found = plan.steps.count(step => step.action == action)
-  if found != count { panic("expected {count} of {action}, and got {found}") }
-
-  by_checksum = Map.of(texts, text => (checksum(text), copy text))
-  var downloaded = Set<Text>()
-  for step in plan.steps {
-    if step.needs_bytes {
-      put = web.Request { method: "PUT", body: :bytes("text/plain", by_checksum[step.sha256]) }
-      _ = device.request("/content/{step.sha256}", put)
-    } else if step.action == "download" and downloaded.add(step.sha256) {
-      reply = device.request("/content/{step.sha256}", web.Request { max_body: big_file_bytes })
-      if checksum(reply.body) != step.sha256 { panic("a download has the wrong bytes") }
-    } else if step.action is "commit" | "finish" {
-      _ = device.post("/plans/{plan.id}/{step.action}", :empty)
-    }
-  }
+import ./built_server {
+  Entry, Submission, big_file_bytes, largest_listing, max_files, start, sync, two_devices,
 }
 
 fn main() {
-  url = settings.url("URL") else panic("URL isn't set")
-  var owner = web.Client { site: web.site(url), timeout: 60s }, server = start()
-  login = Login { name: "ann", password: "a long password" }
-  owner.auth =
-    web.bearer_from_secret(owner.post_json<Joined>("/join", json.encode(login)).token, url)
-  folder = owner.post_json<Created>("/folders", json.encode(Named { name: "Project" })).id
-  devices = ["laptop", "desktop"].map(name => {
-    new = json.encode(Named { name, access: "read_write" })
-    key = owner.post_json<Created>("/folders/{folder}/devices", new).key
-    web.Client { ..owner, auth: web.bearer_from_secret(key, url) }
-  })
-
+  var server = start()
+  devices = two_devices()
   texts = ["x".repeat(big_file_bytes)] + List.filled_by(100, i => "text {i}")
   (original, moved) = (largest_listing("old", texts), largest_listing("new", texts))
   sync(devices[0], original, texts, "upload", max_files)

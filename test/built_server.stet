@@ -1,0 +1,86 @@
+// Calls the built server on real sockets and files, for the scripts in test/ and slow/.
+import codec
+import exec
+import json { Json }
+import settings
+import sha256
+import tasks
+import web
+
+data Login is Json { name: Text, password: Text }
+data Joined is Json { token: Text }
+data Named is Json { name: Text, access: Text? = none }
+data Created is Json { id: Text, key: Text = "" }
+pub data Entry is Json { path: Text, size: Int, sha256: Text }
+pub data Submission is Json { files: List<Entry> }
+pub data Step is Json { action: Text, sha256: Text = "", needs_bytes: Bool = false }
+pub data Plan is Json { id: Text, steps: List<Step> }
+
+pub const max_files = 50_000
+const path_bytes = 160  // All of the paths together are then at the limit too.
+pub const big_file_bytes = 64 << 20
+
+// Starts the server, and waits until it says that it's ready.
+pub fn start() -> exec.Child {
+  program = settings.program("PROGRAM") else panic("PROGRAM isn't set")
+  options = exec.Start { output: :pipe, error: :inherit, overrides: exec.any_environment() }
+  :started(server) = exec.start(program, options) else panic("the server didn't start")
+  if Exec.stream(server, :output)?.next() is none { panic("the server didn't start") }
+  server
+}
+
+// Signs up, and enrolls a laptop and a desktop in a new folder.
+pub fn two_devices() -> List<web.Client> {
+  url = settings.url("URL") else panic("URL isn't set")
+  var owner = web.Client { site: web.site(url), timeout: 60s }
+  login = Login { name: "ann", password: "a long password" }
+  owner.auth =
+    web.bearer_from_secret(owner.post_json<Joined>("/join", json.encode(login)).token, url)
+  folder = owner.post_json<Created>("/folders", json.encode(Named { name: "Project" })).id
+  ["laptop", "desktop"].map(name => {
+    new = json.encode(Named { name, access: "read_write" })
+    key = owner.post_json<Created>("/folders/{folder}/devices", new).key
+    web.Client { ..owner, auth: web.bearer_from_secret(key, url) }
+  })
+}
+
+fn checksum(bytes: [u8]) -> Text { codec.hex(sha256.sha256(bytes)) }
+
+// The first file has the first text, and the others share the rest.
+pub fn largest_listing(folder: Str, texts: [Text]) -> List<Entry> {
+  checksums = texts.map(text => checksum(text))
+  List.filled_by(max_files, i => {
+    which = if i == 0 { 0 } else { 1 + i % (texts.size - 1) }
+    path = "{folder}/{i.zero_pad(path_bytes - folder.size - 1)}"
+    Entry { path, size: texts[which].size, sha256: checksums[which] }
+  })
+}
+
+pub fn submit(device: web.Client, files: [Entry]) -> Plan {
+  body = json.encode(Submission { files })
+  request = web.Request { method: "POST", body: :json(body), max_body: 64 << 20 }
+  json.decode<Plan>(device.request("/plans", request).body)
+}
+
+// Does the part of a sync that involves the server, and checks how many steps have this action.
+pub fn sync(device: web.Client, files: [Entry], texts: [Text], action: Str, count: Int) {
+  plan = submit(device, files)
+  found = plan.steps.count(step => step.action == action)
+  if found != count { panic("expected {count} of {action}, and got {found}") }
+
+  by_checksum = Map.of(texts, text => (checksum(text), copy text))
+  _ = tasks.map(plan.steps.filter(step => step.needs_bytes), max_tasks: 32, step => {
+    put = web.Request { method: "PUT", body: :bytes("text/plain", by_checksum[step.sha256]) }
+    _ = device.request("/content/{step.sha256}", put)
+  })
+
+  var downloaded = Set<Text>()
+  for step in plan.steps {
+    if step.action == "download" and downloaded.add(step.sha256) {
+      reply = device.request("/content/{step.sha256}", web.Request { max_body: big_file_bytes })
+      if checksum(reply.body) != step.sha256 { panic("a download has the wrong bytes") }
+    } else if step.action is "commit" | "finish" {
+      _ = device.post("/plans/{plan.id}/{step.action}", :empty)
+    }
+  }
+}
