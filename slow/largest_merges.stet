@@ -1,20 +1,70 @@
-// Has two devices change every file of the largest folder between syncs. README.md says how to run
-// it.
+// Has two devices change every file of the largest folder between syncs, in each pair of ways. No
+// folder that's within the limits may be refused. README.md says how to run this.
 import exec
-import ../test/built_server { largest_listing, max_files, start, sync, two_devices }
+import web
+import ../test/built_server { largest_listing, max_files, start, submit, sync, two_devices }
+
+type Act = keep | rename | edit_all
+
+// How often the folder has been renamed, and its files edited.
+data Folder { renames: Int = 0, edits: Int = 0 }
+
+fn Folder.after(self, act: Act) -> Folder {
+  match act {
+    :keep => self
+    :rename => Folder { ..self, renames: @renames + 1 }
+    :edit_all => Folder { ..self, edits: @edits + 1 }
+  }
+}
 
 // Every file has its own text, so that an edit can follow its rename.
-fn texts_of(version: Int) -> List<Text> { List.filled_by(max_files, i => "{version}.{i}") }
+fn Folder.texts(self) -> List<Text> { List.filled_by(max_files, i => "{@edits}.{i}") }
+
+fn Folder.sync(self, device: web.Client, action: Str, count: Int) {
+  texts = @texts()
+  sync(device, largest_listing("v{@renames}", texts), texts, action, count)
+}
+
+// Syncs a device that has done this to `base`, and checks what its plan stores.
+fn sync_act(device: web.Client, base: Folder, act: Act) {
+  // The most is written when a plan replaces one that wanted other uploads.
+  if act is :edit_all {
+    _ = submit(device, largest_listing("v{base.renames}", Folder { edits: -1 }.texts()))
+  }
+
+  (action, count) = match act {
+    :keep => ("commit", 0)
+    :rename => ("rename_stored", max_files)
+    :edit_all => ("upload", max_files)
+  }
+
+  base.after(act).sync(device, action, count)
+}
 
 fn main() {
-  var server = start()
+  var server = start(), base = Folder {}
   [laptop, desktop] = two_devices() else panic("there are two devices")
-  (first, edited) = (texts_of(0), texts_of(1))
-  sync(laptop, largest_listing("old", first), first, "upload", max_files)
-  sync(desktop, largest_listing("old", first), first, "finish", 0)
+  base.sync(laptop, "upload", max_files)
+  base.sync(desktop, "finish", 0)
 
-  sync(laptop, largest_listing("old", edited), edited, "upload", max_files)
-  sync(desktop, largest_listing("new", first), first, "rename_stored", max_files)
-  sync(desktop, largest_listing("new", edited), edited, "finish", 0)
+  for first in Act.all {
+    for second in Act.all {
+      Console.print("{first.name}, then {second.name}")
+      sync_act(laptop, base, first)
+      base = if second == first {
+        base.after(first)
+      } else {
+        sync_act(desktop, base, second)
+        base.after(first).after(second)
+      }
+
+      // Both devices now have the merged files, and so has the server.
+      for device in [laptop, desktop] {
+        left = submit(device, largest_listing("v{base.renames}", base.texts())).steps
+        if not left.is_empty() { panic("the merge is wrong") }
+      }
+    }
+  }
+
   _ = exec.stop(server, :term, 10s)
 }
