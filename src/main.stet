@@ -21,6 +21,9 @@ import ./whole_sync  // so that it's proved
 
 const store_options = saved_state.Options {
   files: attachments.Options { max_bytes_per_owner: 50 << 30, max_files_per_owner: 2_000_000 },
+
+  // The limits on a listing bound every change, and the largest plans need more than the default.
+  max_change_bytes: system.no_limit,
 }
 
 fn add_routes(edit router: http.Router<Text>) {

@@ -11,10 +11,10 @@ import ./sync
 
 const max_drafts = 3
 
-// This has room for the largest listing, even if its paths are all written as \u escapes.
+// This has room for the largest listing, even if all that isn't ASCII is written as \u escapes.
 const whole_listing = http.Options { max_body: 32 << 20, cpu: 30s, memory: 1 << 30 }
 
-// A commit that replaces every file of the largest folder takes about 4 s.
+// A commit that replaces every file of the largest folder takes about 6 s.
 const whole_plan = http.Options { cpu: 30s }
 
 pub fn add_routes(edit router: http.Router<Text>) {
