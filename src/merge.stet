@@ -41,6 +41,13 @@ pub spec fn copies_fit(copies: Map<Text, Text>, local: Listing) -> Bool {
   }
 }
 
+// Whether every file at a path that neither side had is a conflict copy. A file has one at most.
+spec fn adds_only_copies(merged: Merged, local: Listing, stored: Listing) -> Bool {
+  every path, _ in merged.files {
+    local.has(path) or stored.has(path) or any from: Text { merged.copies.get(from) == path }
+  }
+}
+
 pub fn both_ways(agreed: Listing, local: Listing, stored: Listing, device: DeviceName) -> Merged {
   // Neither side's work is lost, whatever the other side edited, renamed or deleted.
   claim every content: Content {
@@ -55,6 +62,7 @@ pub fn both_ways(agreed: Listing, local: Listing, stored: Listing, device: Devic
       and copies_fit(result.copies, local)
   }
 
+  claim adds_only_copies(result, local, stored)
   claim if local == stored { result.files == local and result.copies.is_empty() }
 
   var base = copy agreed, ours = copy local, theirs = copy stored
@@ -83,6 +91,7 @@ pub fn both_ways(agreed: Listing, local: Listing, stored: Listing, device: Devic
 
 // For a read-only device, which gets every stored file. Its own work stays with it.
 pub fn one_way(agreed: Listing, local: Listing, stored: Listing, device: DeviceName) -> Merged {
+  claim adds_only_copies(result, local, stored)
   claim every path, content in stored { result.files.get(path) == content }
   claim every path, content in local {
     if agreed.get(path) != content { holds(result.files, content) }

@@ -81,6 +81,14 @@ pub spec fn Situation.is_up_to_date(self) -> Bool {
 }
 
 pub fn plan(situation: Situation) -> Plan {
+  // `merges_over_limits` isn't enough, since a conflict copy could be given a name of any length.
+  claim succeeds == listings.fits_limits(match situation.access {
+    :read_write =>
+      merge.both_ways(situation.agreed, situation.local, situation.stored, situation.device).files
+    :read_only =>
+      merge.one_way(situation.agreed, situation.local, situation.stored, situation.device).files
+  })
+
   claim if succeeds and situation.access is :read_only { result.stored_changes.is_empty() }
   claim if succeeds { situation.is_solved_by(result.steps, result.stored_changes) }
   claim if succeeds { are_in_order(result.steps) }

@@ -261,6 +261,12 @@ fn find_bytes(state: State, device: Enrolled, sha256: Str) -> attachments.File? 
     or (result is not none
       and any path: Text { identical(result, state.bytes_at(device.folder, path)) })
 
+  // `can_commit` goes by this function too, so it mustn't miss bytes that are here.
+  claim if state.uploads.row((device.id, sha256))?.bytes is not none { result is not none }
+  claim every path: Text {
+    if state.bytes_at(device.folder, path)?.sha256 == sha256 { result?.sha256 == sha256 }
+  }
+
   state.stored_bytes(device.folder, sha256) else state.uploads.get((device.id, sha256))?.bytes
 }
 
