@@ -1,9 +1,13 @@
 # Notes
 
 ## Open questions about the spec
+- **Who may sign up, and how much of the server's memory may they use?** Here anyone may, and every device's listing is kept in memory. One account, within its limits and having uploaded a few bytes, can fill 2 GB in about a minute. Once memory is full, everyone's syncs get 507, though removals still work. The alternatives are sign-up by invitation, together with a cap on files times devices for each owner, or keeping listings on disk.
 - **Should a device report each step as it takes it?** Here it only reports `finish`. If it's cut off before that, and its user puts back the very bytes that a step replaced, deleted or moved, that can't be told from a missed step, and the step is planned again. Likewise, a file that's just what the plan was to leave there counts as received, even if the user wrote it. These are the exceptions to rule 5.
 - **What becomes of an edit made on a read-only device?** The spec says that such a device can't make changes, and also that both versions survive. Here its work stays on that device and goes nowhere else. If it's in the way of a stored file, it's moved to a conflict copy.
-- **Do `Readme` and `README` name one file?** Here they're two, since paths are compared byte for byte. A device whose disk can't hold both can't carry out a plan that has both, until one is renamed elsewhere.
+- **Do `Readme` and `README` name one file?** Here they're two, since paths are compared byte for byte. A device whose disk can't hold both can't carry out a plan that has both, until one is renamed elsewhere. It also has to allow for a step that renames one to the other, whose new path won't look free.
+- **Should the server refuse names that are unsafe on Windows?** Here it accepts `C:/a`, which would lead a careless Windows device out of its folder, so README.md has devices check. Refusing would also stop the whole sync of any other device that has a file such as `Q: ideas.txt`.
+- **May a sync go over a limit on its way to a result that's within it?** Here it may not. An owner who's near 50 GiB can't delete a large file and add a small one in the same sync, and that device receives nothing until it syncs the deletion alone. A device that's cut off amid renames can be left with over 8 MB of paths, and then its listing is refused until it takes the rest of those steps. The alternative is some slack above each limit.
+- **How long may one owner's commit hold up the others?** Here it's one change, so that it's all or nothing. At 50,000 files, everyone's writes wait for up to about 6 seconds, and nothing limits how often. The alternatives are a rate limit, or a smaller largest folder.
 - **Are empty folders synced?** A listing has sizes and checksums, so here it has only files. A folder exists as long as a file is in it.
 
 ## Rules that must always hold

@@ -6,7 +6,8 @@ import sorted { SortedMap }
 pub const max_path_bytes = 1024
 pub const max_name_bytes = 255
 
-// A path has one spelling, and can't lead out of the folder of a device that's told to write it.
+// A path has one spelling, and on Unix it can't lead out of the folder of a device that's told to
+// write it. On Windows, one such as `C:/a` can, so README.md has devices check for those.
 pub type FilePath = Text
   where is_path(it), "must be a relative path of up to 1024 bytes, with / between valid names"
 
