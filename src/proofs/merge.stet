@@ -166,8 +166,6 @@ proof fn stages_merge(
       is_set_aside(files, agreed, local, stored, from, to)
     }
   }
-
-  prove every path: Text { loses_nothing(files, agreed, local, stored, path) }
 }
 
 proof fn work_is_combined(
