@@ -14,6 +14,42 @@ import ./steps { Step }
 
 fn with_server(scenario: fn()) { scenarios.run(main, scenario) }
 
+fn with_settings(settings: [Str], scenario: fn()) {
+  scenarios.run(main, settings: settings, scenario)
+}
+
+const join_code = "correct-horse-battery"
+
+fn try_to_join(name: Str, code: Str? = none) -> Reply {
+  var body = json.object().put("name", name).put("password", "{name} password")
+  if code is some(sent) { body = body.put("code", sent) }
+  anonymous().post("/join", body.finish())
+}
+
+fn is_forbidden(reply: Reply, code: Str) -> Bool {
+  reply.status() == 403 and reply.text_at("error") == code
+}
+
+test "joining needs the code, whether or not the name is taken" with scenarios {
+  with_settings(["JOIN_CODE={join_code}"], () => {
+    expect is_forbidden(try_to_join("ann"), "join_code")
+    expect try_to_join("ann", join_code).status() == 200
+    expect is_forbidden(try_to_join("ann", "wrong-horse-battery"), "join_code")
+    expect try_to_join("ann", join_code).status() == 409
+    expect log_in("ann").get("/folders").status() == 200
+  })
+}
+
+test "with no code, nobody can join a server that has HOSTS, but its members log in"
+    with scenarios {
+  with_server(() => {
+    _ = sign_up("ann")
+    start(["HOSTS=127.0.0.1"])
+    expect is_forbidden(try_to_join("bob"), "join_code")
+    expect log_in("ann").get("/folders").status() == 200
+  })
+}
+
 test "a folder is made once for each idempotency key, even across a crash" with scenarios {
   with_server(() => {
     ann = sign_up("ann").with_header("idempotency-key", "k")
