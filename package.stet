@@ -7,3 +7,7 @@ limits src/main.stet
   // `including` lets an operator link a subfolder to another disk, which they name in MORE_DATA.
   may edit ($DATA or data) including $MORE_DATA
   nobody may use saved_state.Tx.skip_proof
+  // Accounts are only made by `sign_up_by_name`, which main.stet has a claim about.
+  nobody may use members.sign_up, members.sign_up_and_log_in, members.sign_up_with_identity
+  nobody may use members.sign_up_as_guest, members.add_account
+  nobody may use members.add_admin_from_env, members.add_admin_from_env_with

@@ -13,6 +13,7 @@ import server/saved_state
 import ./accounts
 import ./devices
 import ./folders
+import ./joining
 import ./plans
 import ./privacy  // so that it's proved
 import ./state { database, State }
@@ -24,6 +25,12 @@ const store_options = saved_state.Options {
 
   // The limits on a listing bound every change, and the largest plans need more than the default.
   max_change_bytes: system.no_limit,
+}
+
+// An account is only made for a request that the policy has admitted. package.stet rules out the
+// library's other ways to make one.
+claim before members.sign_up_by_name(_, _) inside accounts.join {
+  joining.Policy.admits returned true
 }
 
 fn add_routes(edit router: http.Router<Text>) {

@@ -3,7 +3,9 @@ import json
 import tasks
 import server/access_test { Customer }
 import server/request_search
-import server/scenarios { Reply, TestClient, anonymous, day, kill, start, wait }
+import server/scenarios {
+  Checkpoint, Reply, TestClient, anonymous, count_files_containing, day, kill, start, wait,
+}
 import server/two_worlds
 import ./clients { add_folder, log_in, sign_up, try_to_enroll }
 import ./fake_devices { FakeDevice, Plan, enroll }
@@ -47,6 +49,42 @@ test "with no code, nobody can join a server that has HOSTS, but its members log
     start(["HOSTS=127.0.0.1"])
     expect is_forbidden(try_to_join("bob"), "join_code")
     expect log_in("ann").get("/folders").status() == 200
+  })
+}
+
+test "without a code, sign-up is open just on a loopback address with no HOSTS" with scenarios {
+  (host, is_loopback) =
+    each(("127.0.0.1", true), ("localhost", true), ("0.0.0.0", false), ("::", false))
+  has_hosts = each(false, true)
+  with_settings(["HOST={host}", if has_hosts { "HOSTS=127.0.0.1" } else { "UNUSED=" }], () => {
+    reply = try_to_join("ann", each<Str?>(none, "", join_code))
+    if is_loopback and not has_hosts {
+      expect reply.status() == 200
+    } else {
+      expect is_forbidden(reply, "join_code")
+    }
+  })
+}
+
+test "nothing but the very code makes an account, and no reply, log or file shows it"
+    with scenarios {
+  with_settings(["JOIN_CODE={join_code}", "HOST={each("127.0.0.1", "0.0.0.0")}"], () => {
+    near = ["", "{join_code} ", "{join_code}\u{0}", join_code[1..], join_code.upper_ascii()]
+    for code in near.map(text => json.quote(text)) + ["null", "7", "[{json.quote(join_code)}]"] {
+      refused =
+        anonymous().post("/join", `{"name":"ann","password":"ann password","code":` + code + "}")
+      expect is_forbidden(refused, "join_code") and not refused.contains(join_code)
+    }
+
+    for body in ["", "\{", "[]"] {
+      expect is_forbidden(anonymous().post("/join", body), "join_code")
+    }
+
+    expect anonymous().post("/login", "name=ann&password=ann+password", :form).status() == 401
+
+    joined = anonymous().post("/join", "name=ann&password=ann+password&code={join_code}", :form)
+    expect joined.status() == 200 and not joined.contains(join_code)
+    expect not Checkpoint {}.was_logged(join_code) and count_files_containing(join_code) == 0
   })
 }
 
