@@ -18,6 +18,7 @@
 5. A sync that's cut off, repeated or overtaken by another device's loses none of my work.
 6. The bytes that I download are the bytes that the checksum names.
 7. Nobody but me and the devices that I've enrolled can see or change my folder.
+8. Where sign-up isn't open, nobody gets an account without the code. The code is never in a reply or the log.
 
 ## Other rules
 Conflicts
@@ -40,6 +41,10 @@ Devices
 - Any other device's commit makes a plan stale, even if they touch different files. A plan that has been committed, or has no commit, can still be finished.
 - A device's key works until the device, its folder or its owner is removed. A download that has begun may go on for up to 30 seconds more.
 - Replaced and deleted versions aren't kept.
+
+Signing up
+- `HOST=localhost` counts as a loopback address.
+- Where sign-up is open, a `code` is ignored. Where it isn't, a body that can't be read gets `join_code` too.
 
 Limits
 - A path is up to 1,024 bytes of UTF-8, with `/` between names of up to 255 bytes. A name isn't `.` or `..`, and has no backslash and no character below a space.

@@ -1,8 +1,11 @@
 // Signing up, logging in and leaving.
+import error
+import settings
 import server/account
 import server/http { Anyone, NoLimit, Request, Response, SignedIn }
 import server/members
 import server/verbs { Verbs }
+import ./joining
 import ./state { database, State }
 
 pub fn add_routes(edit router: http.Router<Text>) {
@@ -21,6 +24,13 @@ pub fn add_routes(edit router: http.Router<Text>) {
 
 // server/members limits the rate of these two itself.
 fn join(_: Anyone<NoLimit>, request: Request) -> Response {
+  // This comes first, or a stranger could learn which names are taken. A code that can't be read is
+  // as good as none.
+  code = account.text_if_sent(request, "code") catch _ { none }
+  if not settings.Given<joining.Policy>.get().admits(code) {
+    fail error.new(403, "Signing up needs this server's join code.", code: "join_code")
+  }
+
   members.sign_up_by_name(request, database)
 }
 

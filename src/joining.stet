@@ -10,15 +10,15 @@ pub type Policy = open | closed | by_code(hash: [u8; 32])
 
 // `host` is the address that the server listens on.
 pub fn policy_from_settings(host: Str) -> Policy {
-  if not settings.has("JOIN_CODE") {
+  code = settings.secret("JOIN_CODE") else {
     return if is_loopback(host) and not settings.has("HOSTS") { :open } else { :closed }
   }
 
-  if settings.secret("JOIN_CODE") is some(code) and code.expose().char_count() >= min_code_chars {
-    return :by_code(sha256.sha256(code.expose()))
+  if code.expose().char_count() < min_code_chars {
+    fail settings.invalid("JOIN_CODE", "must have at least {min_code_chars} characters")
   }
 
-  fail settings.invalid("JOIN_CODE", "must have at least {min_code_chars} characters")
+  :by_code(sha256.sha256(code.expose()))
 }
 
 fn is_loopback(host: Str) -> Bool {

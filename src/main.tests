@@ -4,7 +4,8 @@ import tasks
 import server/access_test { Customer }
 import server/request_search
 import server/scenarios {
-  Checkpoint, Reply, TestClient, anonymous, count_files_containing, day, kill, start, wait,
+  Checkpoint, Reply, TestClient, anonymous, count_files_containing, day, kill, run_command, start,
+  wait,
 }
 import server/two_worlds
 import ./clients { add_folder, log_in, sign_up, try_to_enroll }
@@ -56,14 +57,17 @@ test "without a code, sign-up is open just on a loopback address with no HOSTS" 
   (host, is_loopback) =
     each(("127.0.0.1", true), ("localhost", true), ("0.0.0.0", false), ("::", false))
   has_hosts = each(false, true)
-  with_settings(["HOST={host}", if has_hosts { "HOSTS=127.0.0.1" } else { "UNUSED=" }], () => {
-    reply = try_to_join("ann", each<Str?>(none, "", join_code))
-    if is_loopback and not has_hosts {
-      expect reply.status() == 200
-    } else {
-      expect is_forbidden(reply, "join_code")
-    }
-  })
+  with_settings(
+    ["HOST={host}", if has_hosts { "HOSTS=127.0.0.1" } else { "HOSTS=" }, "JOIN_CODE="],
+    () => {
+      reply = try_to_join("ann", each<Str?>(none, "", join_code))
+      if is_loopback and not has_hosts {
+        expect reply.status() == 200
+      } else {
+        expect is_forbidden(reply, "join_code")
+      }
+    },
+  )
 }
 
 test "nothing but the very code makes an account, and no reply, log or file shows it"
@@ -86,6 +90,25 @@ test "nothing but the very code makes an account, and no reply, log or file show
     expect joined.status() == 200 and not joined.contains(join_code)
     expect not Checkpoint {}.was_logged(join_code) and count_files_containing(join_code) == 0
   })
+}
+
+// Expects the server to name this setting, and to stop before it has touched its data.
+fn expect_no_start(name: Str, value: Str) {
+  scenarios.run(main, autostart: false, () => {
+    ended = run_command("PORT=8090 DATA=data {name}='{value}'")
+    expect ended.exit_code == 2 and ended.stderr.contains(name)
+    expect count_files_containing("") == 0
+    if name == "JOIN_CODE" { expect not ended.stderr.contains(value) }
+  })
+}
+
+test "the server doesn't start with a code of under 16 characters" with scenarios {
+  expect_no_start("JOIN_CODE", each("short", "x".repeat(15), "é".repeat(15)))
+}
+
+test "a code of 16 characters is enough" with scenarios {
+  code = each("x", "é").repeat(16)
+  with_settings(["JOIN_CODE={code}"], () => { expect try_to_join("ann", code).status() == 200 })
 }
 
 test "a folder is made once for each idempotency key, even across a crash" with scenarios {
