@@ -2,7 +2,7 @@
 // folder that's within the limits may be refused. README.md says how to run this.
 import exec
 import web
-import ../test/built_server { largest_listing, max_files, start, submit, sync, two_devices }
+import ../test/built_server { largest_listing, max_files, start, submit, sync, enroll_devices }
 
 type Act = keep | rename | edit_all
 
@@ -43,7 +43,7 @@ fn sync_act(device: web.Client, base: Folder, act: Act) {
 
 fn main() {
   var server = start(), base = Folder {}
-  [laptop, desktop] = two_devices() else panic("there are two devices")
+  [laptop, desktop] = enroll_devices("ann", 2) else panic("there are two devices")
   base.sync(laptop, "upload", max_files)
   base.sync(desktop, "finish", 0)
 

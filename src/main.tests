@@ -528,6 +528,79 @@ test "two listings from one device at once leave it with one working plan" with 
   })
 }
 
+// Empty files, which take up paths and no bytes.
+fn named(names: Str) -> Text { names.words().map(name => "{name}=").join(", ") }
+
+// Expects the device's listing to be refused, with the total that the shares have now.
+fn expect_too_many_paths(device: FakeDevice, total: Int) {
+  refused = device.submit()
+  expect is_forbidden(refused, "too_many_paths")
+  expect refused.text_at("message").contains("total {total} ")
+  expect refused.text_at("message").contains("limit is 10.")
+}
+
+test "a device is refused if its owner's shares are used up, until one is freed" with scenarios {
+  with_settings(["OWNER_PATHS=10"], () => {
+    (ann, bo) = (sign_up("ann"), sign_up("bo"))
+    folder = add_folder(ann)
+    var laptop = enroll(ann, folder, "laptop"), desktop = enroll(ann, folder, "desktop")
+    share(edit laptop, edit desktop, named("a b c d"))
+    third = enroll(ann, folder, "tablet", each("read_write", "read_only"))
+    expect_too_many_paths(third, total: 8)
+    kill()
+    start([])
+    expect_too_many_paths(third, total: 8)
+
+    var other = enroll(bo, add_folder(bo), "pc")
+    other.set_files(named("a b c d e f g h i j"))
+    _ = other.sync()
+
+    expect ann.delete("{folder}/devices/{desktop.id}").status() == 204
+    expect third.submit().status() == 201
+  })
+}
+
+test "an owner who's at the limit on paths can make room by deleting" with scenarios {
+  with_settings(["OWNER_PATHS=10"], () => {
+    ann = sign_up("ann")
+    folder = add_folder(ann)
+    var laptop = enroll(ann, folder, "laptop"), desktop = enroll(ann, folder, "desktop")
+    share(edit laptop, edit desktop, named("a b c d e"))
+    var probe = enroll(ann, add_folder(ann), "probe")
+    probe.set_files(named("x y"))
+
+    laptop.set_files(named("a b c d e f"))
+    expect_too_many_paths(laptop, total: 10)
+    laptop.set_files(named("a b c"))
+    _ = laptop.sync()
+    expect_too_many_paths(probe, total: 10)
+    laptop.set_files(named("a b c f"))
+    _ = laptop.sync()
+    expect_too_many_paths(probe, total: 9)
+  })
+}
+
+test "a conflict copy counts toward a share before it's made" with scenarios {
+  with_settings(["OWNER_PATHS=10"], () => {
+    ann = sign_up("ann")
+    folder = add_folder(ann)
+    var laptop = enroll(ann, folder, "laptop"), desktop = enroll(ann, folder, "desktop")
+    share(edit laptop, edit desktop, named("a b c d"))
+    var probe = enroll(ann, add_folder(ann), "probe")
+    probe.set_files(named("x y"))
+
+    laptop.write("a", "1")
+    desktop.write("a", "2")
+    _ = laptop.sync()
+    plan = desktop.plan()
+    expect_too_many_paths(probe, total: 9)
+    for step in plan.steps { expect desktop.carry_out(plan, step) }
+    expect desktop.sync() == ""
+    expect laptop.sync() == "download a (conflict from desktop), finish"
+    expect_too_many_paths(probe, total: 10)
+  })
+}
+
 // The devices are in the order of `Who`.
 type OverHttp {
   owner: TestClient,

@@ -21,30 +21,36 @@ const path_bytes = 160  // All of the paths together are then at the limit too.
 pub const big_file_bytes = 64 << 20
 
 // Starts the server, and waits until it says that it's ready.
-pub fn start() -> exec.Child {
+pub fn start(variables: List<exec.EnvVar> = []) -> exec.Child {
   program = settings.program("PROGRAM") else panic("PROGRAM isn't set")
-  options = exec.Start { output: :pipe, error: :inherit, overrides: exec.any_environment() }
+  options = exec.Start {
+    output: :pipe,
+    error: :inherit,
+    settings: variables,
+    overrides: exec.any_environment(),
+  }
+
   :started(server) = exec.start(program, options) else panic("the server didn't start")
   if Exec.stream(server, :output)?.next() is none { panic("the server didn't start") }
   server
 }
 
-// Signs up, and enrolls a laptop and a desktop in a new folder.
-pub fn two_devices() -> List<web.Client> {
+// Signs up, and enrolls this many devices in a new folder.
+pub fn enroll_devices(owner_name: Str, count: Size) -> List<web.Client> {
   url = settings.url("URL") else panic("URL isn't set")
   var owner = web.Client { site: web.site(url), timeout: 60s }
-  login = Login { name: "ann", password: "a long password" }
+  login = Login { name: owner_name, password: "a long password" }
   owner.auth =
     web.bearer_from_secret(owner.post_json<Joined>("/join", json.encode(login)).token, url)
   folder = owner.post_json<Created>("/folders", json.encode(Named { name: "Project" })).id
-  ["laptop", "desktop"].map(name => {
-    new = json.encode(Named { name, access: "read_write" })
+  List.filled_by(count, i => {
+    new = json.encode(Named { name: "device {i}", access: "read_write" })
     key = owner.post_json<Created>("/folders/{folder}/devices", new).key
     web.Client { ..owner, auth: web.bearer_from_secret(key, url) }
   })
 }
 
-fn checksum(bytes: [u8]) -> Text { codec.hex(sha256.sha256(bytes)) }
+pub fn checksum(bytes: [u8]) -> Text { codec.hex(sha256.sha256(bytes)) }
 
 // The first file has the first text, and the others share the rest.
 pub fn largest_listing(folder: Str, texts: [Text]) -> List<Entry> {
@@ -60,6 +66,15 @@ pub fn submit(device: web.Client, files: [Entry]) -> Plan {
   body = json.encode(Submission { files })
   request = web.Request { method: "POST", body: :json(body), max_body: 64 << 20 }
   json.decode<Plan>(device.request("/plans", request).body)
+}
+
+pub fn expect_refusal(device: web.Client, files: [Entry], status: Int, code: Str) {
+  body = json.encode(Submission { files })
+  request = web.Request { method: "POST", body: :json(body), max_body: 64 << 20 }
+  :response(reply) = device.send("/plans", request) else panic("a listing got no answer")
+  if reply.status != status or not reply.body.contains(json.quote(code)) {
+    panic("expected {code}, and got {reply.status}")
+  }
 }
 
 // Does the part of a sync that involves the server, and checks how many steps have this action.

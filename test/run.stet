@@ -1,15 +1,13 @@
 // Tries the built server on real sockets and files, with the largest listing that it allows.
 import exec
-import json
 import unix
-import web
 import ./built_server {
-  Entry, Submission, big_file_bytes, largest_listing, max_files, start, sync, two_devices,
+  Entry, expect_refusal, big_file_bytes, largest_listing, max_files, start, sync, enroll_devices,
 }
 
 fn main() {
   var server = start()
-  devices = two_devices()
+  devices = enroll_devices("ann", 2)
   texts = ["x".repeat(big_file_bytes)] + List.filled_by(100, i => "text {i}")
   (original, moved) = (largest_listing("old", texts), largest_listing("new", texts))
   sync(devices[0], original, texts, "upload", max_files)
@@ -23,12 +21,7 @@ fn main() {
   sync(devices[0], moved, texts, "finish", 0)
 
   one_more = moved + [Entry { ..moved[1], path: "more" }]
-  refused = devices[0].send("/plans", web.Request {
-    method: "POST",
-    body: :json(json.encode(Submission { files: one_more })),
-  })
-
-  if refused.status() != some(413) { panic("a listing over the limit wasn't refused") }
+  expect_refusal(devices[0], one_more, 413, "too_many_files")
 
   // On Windows, :term is a kill.
   stopped = exec.stop(server, :term, 10s)
