@@ -20,3 +20,7 @@ pub fn add_folder(owner: TestClient) -> Text {
 pub fn try_to_enroll(owner: TestClient, folder: Str, name: Str, access: Str) -> Reply {
   owner.post("{folder}/devices", json.object().put("name", name).put("access", access).finish())
 }
+
+pub fn is_forbidden(reply: Reply, code: Str) -> Bool {
+  reply.status() == 403 and reply.text_at("error") == code
+}

@@ -50,7 +50,7 @@ pub fn FakeDevice.plan(self) -> Plan {
   plan_in(reply)
 }
 
-fn plan_in(reply: Reply) -> Plan {
+pub fn plan_in(reply: Reply) -> Plan {
   json.try_decode<Plan>(reply.body) else panic("a malformed plan")
 }
 

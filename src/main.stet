@@ -16,6 +16,7 @@ import ./folders
 import ./joining
 import ./plans
 import ./privacy  // so that it's proved
+import ./quotas
 import ./state { database, State }
 import ./transfers
 import ./whole_sync  // so that it's proved
@@ -60,6 +61,7 @@ fn main() {
   host = settings.host("HOST") else "127.0.0.1"
   port = settings.port("PORT") else 8080
   policy = joining.policy_from_settings(host)
+  limits = quotas.from_settings()
 
   http_config = http.Config {
     max_body: 65_536,
@@ -68,7 +70,9 @@ fn main() {
 
   // Check the settings first, since opening the data may upgrade it, and that can't be undone.
   http_config.validate(host)
-  with settings.Given = settings.give(policy), saved_state.Store = database.open(store_options) {
+  with settings.Given = settings.give(policy),
+      settings.Given = settings.give(limits),
+      saved_state.Store = database.open(store_options) {
     // Up to four cores serve requests. They share what's provided above, and each has its own
     // copy of anything that's created inside this call.
     cores.each(config.core_count(port), _ => {

@@ -8,10 +8,11 @@ import server/scenarios {
   wait,
 }
 import server/two_worlds
-import ./clients { add_folder, log_in, sign_up, try_to_enroll }
+import ./clients { add_folder, is_forbidden, log_in, sign_up, try_to_enroll }
 import ./fake_devices { FakeDevice, Plan, enroll }
 import ./histories { Action, Server, Who }
 import ./listings { Content, Entry, Listing }
+import ./quota_model
 import ./samples
 import ./steps { Step }
 
@@ -27,10 +28,6 @@ fn try_to_join(name: Str, code: Str? = none) -> Reply {
   var body = json.object().put("name", name).put("password", "{name} password")
   if code is some(sent) { body = body.put("code", sent) }
   anonymous().post("/join", body.finish())
-}
-
-fn is_forbidden(reply: Reply, code: Str) -> Bool {
-  reply.status() == 403 and reply.text_at("error") == code
 }
 
 test "joining needs the code, whether or not the name is taken" with scenarios {
@@ -599,6 +596,22 @@ test "a conflict copy counts toward a share before it's made" with scenarios {
     expect laptop.sync() == "download a (conflict from desktop), finish"
     expect_too_many_paths(probe, total: 10)
   })
+}
+
+test "of two devices that list at once, only one gets the last of the room" with scenarios {
+  with_settings(["OWNER_PATHS=10"], () => {
+    ann = sign_up("ann")
+    var racers = [enroll(ann, add_folder(ann), "laptop"), enroll(ann, add_folder(ann), "desktop")]
+    for edit racer in racers { racer.set_files(named("a b c d e f")) }
+    statuses = simulate(only: [], () => tasks.map_index(2, i => racers[i].submit().status()))
+    expect statuses.sorted() == [201, 403]
+  })
+}
+
+test "a request is refused just if it would take its owner past a quota" (seed: Int)
+    with scenarios {
+  set_time_limit(5m)
+  with_server(() => quota_model.play(seed))
 }
 
 // The devices are in the order of `Who`.

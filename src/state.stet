@@ -1,4 +1,5 @@
 // The stored data, and the rules that every change to it has to pass.
+import settings
 import server/api_keys
 import server/attachments
 import server/saved_state { Tx }
@@ -6,6 +7,7 @@ import server/store
 import ./conflict_names { DeviceName }
 import ./listings { Change, Content, Listing }
 import ./planner { Access }
+import ./quotas { Quotas }
 
 const max_folders = 20
 const rows_per_sweep = 2000
@@ -64,6 +66,14 @@ pub data SavedPlan {
   agreed_at_finish: List<Change>,
 }
 
+// How much of its owner's quota of paths a device holds. That bounds the memory that it takes.
+pub data Share { owner: Text, paths: Size }
+pub data ShareIndexes { owner: store.Index<Text> }
+
+pub ShareIndexes is store.Indexes<Text, Share> {
+  fn add_keys(edit self, _id: Text, share: Share) { @owner.add_amount(share.owner, share.paths) }
+}
+
 // A folder or a device that has been removed, and may still have rows. There can be too many of
 // those for one change, so they're swept away afterward.
 pub data Leftovers { due: Moment }
@@ -88,6 +98,9 @@ pub type State {
   // Each device's latest plan.
   pub plans: store.Table<Text, SavedPlan> = store.Table(),
 
+  // By device id. A device has one once it has a plan.
+  pub shares: store.Table<Text, Share, store.InMemory, ShareIndexes> = store.Table(),
+
   // The uploads of each plan that isn't committed, by device id and checksum.
   pub uploads: store.Table<(Text, Text), Upload> = store.Table(),
 
@@ -105,6 +118,8 @@ pub fn device_id(user_id: Str) -> Str? { user_id.strip_prefix("key:") }
 pub fn State.folder(self, id: Str) -> Folder {
   @folders.get(id) else panic("a device outlived its folder")
 }
+
+pub fn State.total_shares(self, owner: Str) -> Size { @shares.sum_by(it => it.owner, owner) }
 
 pub spec fn State.bytes_at(self, folder: Str, path: Str) -> attachments.File? {
   @files.row((folder, path))?.bytes
@@ -220,7 +235,8 @@ pub State is saved_state.Stored {
 
   fn rules(before: State, after: State, edit tx: Tx) {
     // A new table won't compile until it's listed here.
-    State { folders, devices, files, agreed, plans, uploads, leftovers: _ } = after
+    State { folders, devices, files, agreed, plans, shares, uploads, leftovers: _ } = after
+    limits = settings.Given<Quotas>.get()
 
     own_folders = folders.all_changes(
       before.folders,
@@ -285,12 +301,38 @@ pub State is saved_state.Stored {
       and plans.all_changes(before.plans, (id, _, row) => {
         after.may_edit_record(tx.user_id, id, is_removal: row is none)
       })
+      and shares.all_changes(before.shares, (id, _, row) => {
+        after.may_edit_record(tx.user_id, id, is_removal: row is none)
+      })
       and uploads.all_changes(before.uploads, ((id, _), _, row) => {
         after.may_edit_record(tx.user_id, id, is_removal: row is none)
       })
 
     kept_own_records = tx.keeps_rule("only a device changes the records of its syncs", own_records)
     proved require kept_own_records
+
+    have_shares = plans.all_changes(before.plans, (id, old_plan, new_plan) => {
+      new_plan is none or new_plan?.id == old_plan?.id or shares.has(id)
+    })
+      and shares.all_changes(before.shares, (id, _, row) => {
+        share = row else return not devices.has(id)
+        devices.get(id) is some(device) and after.is_owner(share.owner, device.folder)
+      })
+      and devices.all_changes(before.devices, (id, _, row) => row is not none or not shares.has(id))
+
+    kept_shares = tx.keeps_rule(
+      "a device that gets a plan holds a share of its owner's paths until it's removed",
+      have_shares,
+    )
+    proved require kept_shares
+
+    few_paths = shares.all_changes(before.shares, (_, old_share, new_share) => {
+      share = new_share else return true
+      share.paths <= (old_share?.paths else 0) or after.total_shares(share.owner) <= limits.paths
+    })
+
+    kept_few_paths = tx.keeps_rule("an owner's shares never grow past the quota", few_paths)
+    proved require kept_few_paths
 
     true_bytes = uploads.all_changes(before.uploads, ((_, sha256), _, row) => {
       upload = row else return true

@@ -2,6 +2,8 @@
 // would notice if a rule were weakened or removed.
 import ./samples
 
+with settings.Given = settings.give(Quotas { paths: 10 })
+
 // Ann has a folder with one file, a laptop that can write to it and a read-only kiosk.
 fn sample_state() -> State {
   var state = State {}
@@ -9,7 +11,26 @@ fn sample_state() -> State {
   state.files.put(("work", "readme"), StoredFile { bytes: attachments.fake_file("hello") })
   state.devices.put("laptop", device_of(:read_write))
   state.devices.put("kiosk", device_of(:read_only))
+  set_share(edit state, "kiosk", 4)
   state
+}
+
+fn set_share(edit state: State, device: Str, paths: Size, owner: Str = "ann") {
+  state.shares.put(device, Share { owner, paths })
+}
+
+fn remove_kiosk(edit state: State) {
+  state.devices.remove("kiosk")
+  state.shares.remove("kiosk")
+}
+
+const empty_plan = SavedPlan {
+  id: "p",
+  stage: :planned,
+  folder_version: 0,
+  stored_changes: [],
+  agreed_at_commit: [],
+  agreed_at_finish: [],
 }
 
 fn add_folder(edit state: State, owner: Str, id: Str) {
@@ -41,10 +62,10 @@ test "an owner has at most 20 folders" {
 
 test "only a folder's owner enrolls or removes a device, and none is edited" {
   expect is_allowed("ann", state => state.devices.put("new", device_of(:read_write)))
-  expect is_allowed("ann", state => state.devices.remove("kiosk"))
+  expect is_allowed("ann", state => remove_kiosk(edit state))
   stranger = device_of(:read_only)
   expect not is_allowed("bo", state => state.devices.put("new", stranger))
-  expect not is_allowed("bo", state => state.devices.remove("kiosk"))
+  expect not is_allowed("bo", state => remove_kiosk(edit state))
   promoted = device_of(:read_write)
   expect not is_allowed(each("ann", "key:kiosk"), state => state.devices.put("kiosk", promoted))
 }
@@ -81,18 +102,28 @@ test "only a device changes the records of its syncs" {
   other = each("key:laptop", "ann", "kiosk", "")
   expect not is_allowed(other, state => state.agreed.put(("kiosk", "a"), content))
   expect not is_allowed("key:gone", state => state.agreed.put(("gone", "a"), content))
+  expect is_allowed("key:kiosk", state => state.plans.put("kiosk", empty_plan))
+  expect not is_allowed(other, state => state.plans.put("kiosk", empty_plan))
+  expect is_allowed("key:kiosk", state => set_share(edit state, "kiosk", 0))
+  expect not is_allowed(other, state => set_share(edit state, "kiosk", 0))
+}
 
-  plan = SavedPlan {
-    id: "p",
-    stage: :planned,
-    folder_version: 0,
-    stored_changes: [],
-    agreed_at_commit: [],
-    agreed_at_finish: [],
+test "a device that gets a plan holds a share of its owner's paths until it's removed" {
+  expect not is_allowed("key:laptop", state => state.plans.put("laptop", empty_plan))
+  expect not is_allowed("key:laptop", state => set_share(edit state, "laptop", 1, owner: "bo"))
+  expect not is_allowed("key:kiosk", state => state.shares.remove("kiosk"))
+  expect not is_allowed("ann", state => state.devices.remove("kiosk"))
+}
+
+test "an owner's shares never grow past the quota" {
+  expect is_allowed("key:laptop", state => set_share(edit state, "laptop", 6))
+  expect not is_allowed("key:laptop", state => set_share(edit state, "laptop", 7))
+
+  // The quota has been lowered since the kiosk got its share.
+  with settings.Given = settings.give(Quotas { paths: 1 }) {
+    expect is_allowed("key:kiosk", state => set_share(edit state, "kiosk", each(3, 4)))
+    expect not is_allowed("key:kiosk", state => set_share(edit state, "kiosk", 5))
   }
-
-  expect is_allowed("key:kiosk", state => state.plans.put("kiosk", plan))
-  expect not is_allowed(other, state => state.plans.put("kiosk", plan))
 }
 
 test "an upload's bytes are the ones that were listed" {
