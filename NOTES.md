@@ -13,12 +13,13 @@
 ## Rules that must always hold
 1. When two devices change a file differently, I keep both versions.
 2. My edit is never lost to a deletion, even a deletion of the folder around it.
-3. Once my device has carried out a plan, it has the stored files, and its next plan is empty unless something else changed.
+3. Once my device has carried out a plan, it has the stored files, and its next plan is empty unless something else changed. That listing is accepted even at a limit.
 4. A read-only device never changes the stored files.
 5. A sync that's cut off, repeated or overtaken by another device's loses none of my work.
 6. The bytes that I download are the bytes that the checksum names.
 7. Nobody but me and the devices that I've enrolled can see or change my folder.
 8. Where sign-up isn't open, nobody gets an account without the code. The code is never in a reply or the log.
+9. My devices' shares never grow past my limit.
 
 ## Other rules
 Conflicts

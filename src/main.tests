@@ -598,6 +598,29 @@ test "a conflict copy counts toward a share before it's made" with scenarios {
   })
 }
 
+test "the server doesn't start unless its limits are positive whole numbers" with scenarios {
+  expect_no_start("OWNER_PATHS", each("0", "-1", "1.5", "many"))
+}
+
+test "a listing that's refused leaves the device's plan and uploads as they were" with scenarios {
+  with_settings(["OWNER_PATHS=10"], () => {
+    ann = sign_up("ann")
+    var laptop = enroll(ann, add_folder(ann), "laptop")
+    laptop.set_files("a=1")
+    plan = laptop.plan()
+    expect laptop.upload("1", "1").status() == 204
+
+    // A path counts once for each 200 bytes, so these count six times and four times.
+    (longest, long) =
+      (List.filled(5, "é".repeat(100)).join("/"), List.filled(3, "x".repeat(200)).join("/"))
+    laptop.set_files(named("b {longest} {long}"))
+    expect_too_many_paths(laptop, total: 1)
+    expect laptop.commit(plan).status() == 204
+    laptop.set_files("a=1, {longest}=, {long[..600]}=")
+    _ = laptop.sync()
+  })
+}
+
 test "of two devices that list at once, only one gets the last of the room" with scenarios {
   with_settings(["OWNER_PATHS=10"], () => {
     ann = sign_up("ann")

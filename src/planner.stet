@@ -27,6 +27,7 @@ pub data Situation {
 
 pub data Plan {
   steps: List<Step>,
+  files: Listing,                // What the device has once it has taken the steps.
   stored_changes: List<Change>,  // What the commit does. If it's empty, there's no commit step.
 
   // After the commit, the stored files include all that the device listed. So that listing is what
@@ -141,6 +142,7 @@ fn plan_both_ways(situation: Situation) -> Plan {
   sending = steps.for_server(edits.between(stored, merged.files), local, on_server)
   Plan {
     steps: all_steps(sending, local, merged),
+    files: merged.files,
     stored_changes: listings.changes(stored, merged.files),
     agreed_at_commit: local,
     agreed_at_finish: merged.files,
@@ -168,6 +170,7 @@ fn plan_one_way(situation: Situation) -> Plan {
   received.retain((path, _) => not work.has(path))
   Plan {
     steps: all_steps([], local, merged),
+    files: merged.files,
     stored_changes: [],
     agreed_at_commit: received,
     agreed_at_finish: stored,

@@ -1,10 +1,12 @@
 // A device's routes for getting a plan and reporting on it.
 import error
 import json { Json }
+import settings
 import server/http { Created, Reply, Request, Response, SignedIn }
 import server/verbs { Verbs }
 import ./access
 import ./listings { Entry, Listing }
+import ./quotas { Quotas }
 import ./state { database }
 import ./steps { Step }
 import ./sync
@@ -39,7 +41,8 @@ fn submit(caller: SignedIn<Text>, request: Request, submission: Submission) -> C
     })
 
     saved = database.change(caller, (state, tx) => {
-      sync.save(edit state, access.device(state, tx.user_id), draft, tx.new_id())
+      limits = settings.Given<Quotas>.get()
+      sync.save(edit state, access.device(state, tx.user_id), draft, tx.new_id(), limits)
     })
 
     if saved is some(id) { return Created(PlanView { id, steps: draft.steps }) }

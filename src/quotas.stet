@@ -1,9 +1,21 @@
 // How much of the server one owner may take, over all of their folders.
 import settings
+import ./listings { Listing }
+
+const bytes_per_path = 200
 
 // `paths` limits the total of their devices' shares.
 pub data Quotas { paths: Int }
 
 pub fn from_settings() -> Quotas {
   Quotas { paths: settings.int("OWNER_PATHS", min: 1) else 500_000 }
+}
+
+// A device's share, once its listing `local` is accepted: the different paths in that, the stored
+// files and the plan's result.
+pub fn share_of(local: Listing, stored: Listing, merged: Listing) -> Size {
+  var paths = Set.of(merged.keys())
+  paths.extend(local.keys())
+  paths.extend(stored.keys())
+  paths.keys().sum(path => path.size.ceil_div(bytes_per_path))
 }

@@ -183,6 +183,7 @@ pub fn State.agreed_listing(self, device: Str) -> Listing {
 pub fn State.remove_device(edit self, tx: Tx, id: Str) {
   @devices.remove(id)
   @plans.remove(id)
+  @shares.remove(id)
   @leftovers.put(id, Leftovers { due: tx.now })
 }
 

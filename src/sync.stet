@@ -7,7 +7,10 @@ import ./access { Enrolled, Writer }
 import ./agreement
 import ./listings { Change, Content, Listing, are_changes, touches }
 import ./planner { Plan, Situation }
-import ./state { Folder, SavedPlan, Stage, State, StoredFile, Upload, content_of, is_content }
+import ./quotas { Quotas }
+import ./state {
+  Folder, SavedPlan, Share, Stage, State, StoredFile, Upload, content_of, is_content,
+}
 import ./steps { Step }
 
 // A plan that hasn't been saved. Planning takes too long to do inside a change.
@@ -15,6 +18,7 @@ pub data Draft {
   steps: List<Step>,
   plan: SavedPlan,
   agreed_now: List<Change>,
+  share: Size,
   follows: (Text, Stage)?,  // The device's previous plan, and how far it had got.
 }
 
@@ -52,6 +56,7 @@ pub fn draft(state: State, device: Enrolled, local: Listing) -> Draft {
       agreed_at_finish: listings.changes(plan.agreed_at_commit, plan.agreed_at_finish),
     },
     agreed_now: listings.changes(recorded, agreed_now),
+    share: quotas.share_of(local, situation.stored, plan.files),
     follows: progress(state, device),
   }
 }
@@ -103,17 +108,24 @@ fn unfinished_changes(state: State, device: Enrolled) -> List<Change> {
 
 // Makes this the device's plan, in place of any earlier one, and returns its id. Returns none if
 // the earlier one has moved on, since the draft's changes only fit the agreed listing that it read.
-pub fn save(edit state: State, device: Enrolled, drafted: Draft, id: Str) -> Text? {
-  claim (result is not none) == (progress(old state, device) == drafted.follows)
-  claim if result is none {
-    identical(state, old state)
-  } else {
+pub fn save(edit state: State, device: Enrolled, drafted: Draft, id: Str, limits: Quotas) -> Text? {
+  spec is_current = progress(old state, device) == drafted.follows
+  claim fails == (is_current and not has_room(old state, device, drafted.share, limits))
+  claim if succeeds { (result is not none) == is_current }
+  claim if succeeds and is_current {
     has_agreed(old state, state, device.id, drafted.agreed_now)
       and state.plans.row(device.id) == SavedPlan { ..drafted.plan, id }
+      and state.shares.row(device.id)?.paths == drafted.share
+  } else {
+    identical(state, old state)
   }
 
   // The rest is for the proofs of State.rules.
-  claim result is none or state.plans.differs_only_at((old state).plans, device.id)
+  claim if succeeds and is_current {
+    state.plans.differs_only_at((old state).plans, device.id)
+      and only_takes_share(old state, state, device, limits)
+  }
+
   claim every key: (Text, Text) {
     key.0 == device.id or identical(state.agreed.row(key), (old state).agreed.row(key))
   }
@@ -122,10 +134,26 @@ pub fn save(edit state: State, device: Enrolled, drafted: Draft, id: Str) -> Tex
 
   if progress(state, device) != drafted.follows { return none }
 
+  take_share(edit state, device, drafted.share, limits)
   agree(edit state, device, drafted.agreed_now)
   state.plans.put(device.id, SavedPlan { ..drafted.plan, id })
   expect_uploads(edit state, device, drafted.steps)
   id
+}
+
+fn take_share(edit state: State, device: Enrolled, paths: Size, limits: Quotas) {
+  owner = state.folder(device.folder).owner
+  (held, total) = (state.shares.get(device.id)?.paths else 0, state.total_shares(owner))
+  wanted = total - held + paths
+  if paths > held and wanted > limits.paths {
+    fail error.new(
+      403,
+      "Your devices' shares total {total} paths. This listing would make that {wanted}, and the limit is {limits.paths}.",
+      code: "too_many_paths",
+    )
+  }
+
+  state.shares.put(device.id, Share { owner, paths })
 }
 
 // Bytes that arrived for the previous plan are kept if this one needs them too.

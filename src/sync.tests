@@ -5,6 +5,8 @@ import ./histories { Action, Server, Who }
 import ./samples { Spot }
 import ./state { Device }
 
+const ample = Quotas { paths: 500_000 }
+
 type InMemory { state: State, texts: Map<Text, Text> = Map(), plans_made: Int = 0 }
 
 fn InMemory.new() -> InMemory {
@@ -44,8 +46,18 @@ InMemory is Server {
 fn submit(edit state: State, who: Who, disk: Listing, id: Str) -> List<Step> {
   device = access.device(state, "key:{who.name}")
   drafted = draft(state, device, disk)
-  expect save(edit state, device, drafted, id) == id
+  expect save(edit state, device, drafted, id, ample) == id
+
+  // All that's kept for a device is within its share.
+  expect state.uploads.count_under(device.id) <= drafted.share
+  expect paths_on_record(state, device.id).size <= drafted.share
   drafted.steps
+}
+
+fn paths_on_record(state: State, device: Str) -> Set<Text> {
+  plan = state.plans.get(device) else panic("a device without a plan")
+  changes = plan.stored_changes + plan.agreed_at_commit + plan.agreed_at_finish
+  Set.of(state.agreed_listing(device).keys() + changes.map(change => change.path))
 }
 
 fn send(edit state: State, who: Who, step: Step, texts: Map<Text, Text>) -> Bool {
@@ -72,7 +84,7 @@ test "a draft isn't saved if the device's earlier plan was committed meanwhile" 
   laptop = access.device(server.state, "key:laptop")
   drafted = draft(server.state, laptop, Listing())
   for step in steps { expect server.accepts(:laptop, step) }
-  expect save(edit server.state, laptop, drafted, "late") is none
+  expect save(edit server.state, laptop, drafted, "late", ample) is none
 }
 
 fn play(history: [(Who, Action)]) {

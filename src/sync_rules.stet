@@ -44,6 +44,27 @@ pub spec fn has_stored(before: State, after: State, folder: Str, changes: [Chang
   }
 }
 
+// Whether this share is no more than the device holds, or leaves its owner within the quota.
+pub spec fn has_room(state: State, device: Enrolled, paths: Size, limits: Quotas) -> Bool {
+  folder = state.folders.row(device.folder) else return false
+  held = state.shares.row(device.id)?.paths else 0
+  paths <= held or state.total_shares(folder.owner) - held + paths <= limits.paths
+}
+
+// Whether only this device's share changed, and either didn't grow or is within its owner's quota.
+pub spec fn only_takes_share(
+  before: State,
+  after: State,
+  device: Enrolled,
+  limits: Quotas,
+) -> Bool {
+  share = after.shares.row(device.id) else return false
+  held = before.shares.row(device.id)?.paths else 0
+  after.shares.differs_only_at(before.shares, device.id)
+    and before.folders.row(device.folder)?.owner == share.owner
+    and (share.paths <= held or after.total_shares(share.owner) <= limits.paths)
+}
+
 // Whether only this device's uploads changed, and none of them gained bytes.
 pub spec fn only_expects(before: State, after: State, device: Str) -> Bool {
   every key: (Text, Text) {

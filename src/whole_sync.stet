@@ -6,6 +6,7 @@ import ./access
 import ./listings { Change, Content, Listing, are_changes }
 import ./merge_rules { is_merge, is_one_way_merge }
 import ./planner { Plan, Situation }
+import ./quotas { Quotas }
 import ./state { State, Upload }
 import ./step_rules { lead_to }
 import ./sync
@@ -19,6 +20,7 @@ pub fn keeps_its_promises(
   id: Str,
   take uploads: store.Table<(Text, Text), Upload>,
   disk: Listing,
+  limits: Quotas,
 ) -> ProofOnly<Bool> fails nothing {
   claim result
 
@@ -29,7 +31,8 @@ pub fn keeps_its_promises(
   plan = planner.plan(first) catch _ { return proof_only(false) }
 
   spec at_start = state
-  if sync.save(edit state, device, drafted, id) is none { return proof_only(false) }
+  saved_id = sync.save(edit state, device, drafted, id, limits) catch _ { return proof_only(true) }
+  if saved_id is none { return proof_only(false) }
   spec once_saved = if plan.steps.has(:commit) { first.agreed } else { plan.agreed_at_commit }
   proof records_follow(at_start, state, device.id, drafted.agreed_now, recorded, once_saved)
   if drafted.steps.has(:commit) {
