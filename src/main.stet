@@ -16,16 +16,21 @@ import ./folders
 import ./joining
 import ./plans
 import ./privacy  // so that it's proved
-import ./quotas
+import ./quotas { Quotas }
 import ./state { database, State }
 import ./transfers
 import ./whole_sync  // so that it's proved
 
-const store_options = saved_state.Options {
-  files: attachments.Options { max_bytes_per_owner: 50 << 30, max_files_per_owner: 2_000_000 },
+fn store_options(limits: Quotas) -> saved_state.Options {
+  saved_state.Options {
+    files: attachments.Options {
+      max_bytes_per_owner: min(limits.bytes, system.no_limit),
+      max_files_per_owner: 2_000_000,
+    },
 
-  // The limits on a listing bound every change, and the largest plans need more than the default.
-  max_change_bytes: system.no_limit,
+    // The limits on a listing bound every change, and the largest plans need more than the default.
+    max_change_bytes: system.no_limit,
+  }
 }
 
 // An account is only made for a request that the policy has admitted. package.stet rules out the
@@ -72,7 +77,7 @@ fn main() {
   http_config.validate(host)
   with settings.Given = settings.give(policy),
       settings.Given = settings.give(limits),
-      saved_state.Store = database.open(store_options) {
+      saved_state.Store = database.open(store_options(limits)) {
     // Up to four cores serve requests. They share what's provided above, and each has its own
     // copy of anything that's created inside this call.
     cores.each(config.core_count(port), _ => {

@@ -599,7 +599,7 @@ test "a conflict copy counts toward a share before it's made" with scenarios {
 }
 
 test "the server doesn't start unless its limits are positive whole numbers" with scenarios {
-  expect_no_start("OWNER_PATHS", each("0", "-1", "1.5", "many"))
+  expect_no_start(each("OWNER_PATHS", "OWNER_BYTES"), each("0", "-1", "1.5", "many"))
 }
 
 test "a listing that's refused leaves the device's plan and uploads as they were" with scenarios {
@@ -628,6 +628,50 @@ test "of two devices that list at once, only one gets the last of the room" with
     for edit racer in racers { racer.set_files(named("a b c d e f")) }
     statuses = simulate(only: [], () => tasks.map_index(2, i => racers[i].submit().status()))
     expect statuses.sorted() == [201, 403]
+  })
+}
+
+// Runs a scene at a quota of 1,000 bytes, in which the laptop has synced `big`, of 900.
+fn with_big_file(scenario: fn(edit FakeDevice, TestClient, Str)) {
+  with_settings(["OWNER_BYTES=1000"], () => {
+    ann = sign_up("ann")
+    folder = add_folder(ann)
+    var laptop = enroll(ann, folder, "laptop")
+    laptop.set_files("big={big}")
+    _ = laptop.sync()
+    scenario(edit laptop, ann, folder)
+  })
+}
+
+const big = "b".repeat(900)
+const small = "s".repeat(200)
+
+fn stored_paths(owner: TestClient, folder: Str) -> List<Text> {
+  page = owner.get("{folder}/files")
+  List.filled_by(page.int_at("files.size"), i => page.text_at("files.{i}.path"))
+}
+
+test "a nearly full owner can add a small file by deleting a large one" with scenarios {
+  with_big_file((laptop, ann, folder) => {
+    laptop.write("small", small)
+    _ = laptop.plan()
+    expect is_forbidden(laptop.upload(small, small), "over_quota")
+
+    laptop.set_files("small={small}")
+    expect laptop.sync() == "delete_stored big, upload small, commit"
+    expect stored_paths(ann, folder) == ["small"]
+  })
+}
+
+test "bytes that were uploaded for a deletion can't be committed without it" with scenarios {
+  with_big_file((laptop, ann, folder) => {
+    laptop.set_files("small={small}")
+    _ = laptop.plan()
+    expect laptop.upload(small, small).status() == 204
+
+    laptop.write("big", big)
+    expect is_forbidden(laptop.commit(laptop.plan()), "over_quota")
+    expect stored_paths(ann, folder) == ["big"]
   })
 }
 

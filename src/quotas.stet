@@ -4,11 +4,16 @@ import ./listings { Listing }
 
 const bytes_per_path = 200
 
-// `paths` limits the total of their devices' shares.
-pub data Quotas { paths: Int }
+pub type Quota = Int where it > 0
+
+// `paths` limits the total of their devices' shares, and `bytes` what their files take.
+pub data Quotas { paths: Quota, bytes: Quota }
 
 pub fn from_settings() -> Quotas {
-  Quotas { paths: settings.int("OWNER_PATHS", min: 1) else 500_000 }
+  Quotas {
+    paths: settings.int("OWNER_PATHS", min: 1) else 500_000,
+    bytes: settings.int("OWNER_BYTES", min: 1) else (50 << 30),
+  }
 }
 
 // A device's share, once its listing `local` is accepted: the different paths in that, the stored

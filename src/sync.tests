@@ -5,7 +5,7 @@ import ./histories { Action, Server, Who }
 import ./samples { Spot }
 import ./state { Device }
 
-const ample = Quotas { paths: 500_000 }
+const ample = Quotas { paths: 500_000, bytes: 1 << 30 }
 
 type InMemory { state: State, texts: Map<Text, Text> = Map(), plans_made: Int = 0 }
 
