@@ -4,7 +4,7 @@ import random
 import server/scenarios { TestClient, start, wait }
 import ./clients { add_folder, is_forbidden, sign_up }
 import ./fake_devices { FakeDevice, Plan, enroll, plan_in }
-import ./listings { Listing }
+import ./listings { Content, Listing }
 import ./samples
 
 // A path of 200 bytes counts once, and one of 201 counts twice. So does the conflict copy of
@@ -12,7 +12,7 @@ import ./samples
 const paths: List<Text> = ["a", "b", "c", "d".repeat(200), "e".repeat(201)]
 const texts: List<Text> = ["", "1", "22", "333", "4444", "55555"]
 
-data Folder { address: Text, stored: Listing = Map() }
+data Folder { address: Text, stored: Listing = Map(), commits: Int = 0 }
 
 data Device {
   folder: Int,
@@ -21,6 +21,8 @@ data Device {
   share: Int = 0,
   plan: Plan = Plan { id: "", steps: [] },
   steps_taken: Int = 0,
+  commits_seen: Int = 0,
+  uploaded: Set<Content> = Set(),
 }
 
 type Model {
@@ -29,6 +31,7 @@ type Model {
   folders: List<Folder> = [],
   devices: List<Device> = [],
   max_paths: Int = 0,
+  max_bytes: Int = 0,
 }
 
 fn weight(names: [Text]) -> Int { Set.of(names).keys().sum(path => (path.size + 199) / 200) }
@@ -39,14 +42,42 @@ fn Model.has_room(self, device: Device, share: Int) -> Bool {
   share <= device.share or @total() - device.share + share <= @max_paths
 }
 
+fn contents(files: Listing) -> Set<Content> { Set.of(files.values()) }
+fn bytes_in(all: Set<Content>) -> Int { all.keys().sum(content => content.size) }
+
+fn Model.stored_bytes(self) -> Int { @folders.sum(folder => bytes_in(contents(folder.stored))) }
+
+fn Model.is_stale(self, device: Device) -> Bool {
+  device.commits_seen != @folders[device.folder].commits
+}
+
+fn Model.after_commit(self, device: Device) -> Listing {
+  var files = copy @folders[device.folder].stored
+  for step in device.plan.steps { samples.carry_out_stored(edit files, step) }
+  files
+}
+
+fn Model.may_upload(self, device: Device, content: Content) -> Bool {
+  if content.size == 0 or device.uploaded.has(content) { return true }
+  var freed = 0
+  if not @is_stale(device) {
+    freed =
+      bytes_in(contents(@folders[device.folder].stored).difference(contents(@after_commit(device))))
+  }
+
+  total = @stored_bytes() + @devices.sum(other => bytes_in(other.uploaded)) + content.size
+  total <= @max_bytes + freed and total <= 2 * @max_bytes
+}
+
 fn Model.new_device(self, folder: Int, access: Str) -> Device {
   Device { folder, access, fake: enroll(@owner, @folders[folder].address, "pc", access) }
 }
 
 // The limits may be lowered to less than the owner has.
 fn Model.restart(edit self) {
-  @max_paths = 4 + @rng.below(14)
-  start(["OWNER_PATHS={@max_paths}"])
+  @max_paths = 4 + @rng.below(20)
+  @max_bytes = 3 + @rng.below(12)
+  start(["OWNER_PATHS={@max_paths}", "OWNER_BYTES={@max_bytes}"])
 }
 
 fn Model.edit_files(edit self, at: Int) {
@@ -83,7 +114,50 @@ fn Model.submit(edit self, at: Int) -> Bool {
   for step in plan.steps { samples.carry_out(edit merged, step) }
   share = weight(local.keys() + stored.keys() + merged.keys())
   expect @has_room(device, share)
-  @devices[at] = Device { ..device, share, plan, steps_taken: 0 }
+
+  var uploaded = copy device.uploaded
+  uploaded.retain(content => {
+    plan.steps.any(step => step is :upload(upload) and upload.sha256 == content.sha256)
+      and not contents(stored).has(content)
+  })
+
+  commits_seen = @folders[device.folder].commits
+  @devices[at] = Device { ..device, share, plan, steps_taken: 0, commits_seen, uploaded }
+  true
+}
+
+fn Model.upload(edit self, at: Int, content: Content) -> Bool {
+  text = @devices[at].fake.texts[content.sha256]
+  reply = @devices[at].fake.upload(text, text)
+  if not @may_upload(@devices[at], content) {
+    expect is_forbidden(reply, "over_quota")
+    return false
+  }
+
+  expect reply.status() == 204
+  @devices[at].uploaded.add(content)
+  true
+}
+
+fn Model.commit(edit self, at: Int) -> Bool {
+  device = copy @devices[at]
+  reply = device.fake.commit(device.plan)
+  if @is_stale(device) {
+    expect reply.text_at("error") == "stale"
+    return false
+  }
+
+  files = @after_commit(device)
+  growth = bytes_in(contents(files)) - bytes_in(contents(@folders[device.folder].stored))
+  if growth > 0 and @stored_bytes() + growth > @max_bytes {
+    expect is_forbidden(reply, "over_quota")
+    return false
+  }
+
+  expect reply.status() == 204
+  @folders[device.folder].stored = files
+  @folders[device.folder].commits += 1
+  @devices[at].uploaded.clear()
   true
 }
 
@@ -91,15 +165,18 @@ fn Model.submit(edit self, at: Int) -> Bool {
 fn Model.take_step(edit self, at: Int) -> Bool {
   plan = copy @devices[at].plan
   step = plan.steps.get(@devices[at].steps_taken) else return false
-  if not @devices[at].fake.carry_out(plan, step) { return false }
-  if step is :commit {
-    for stored_step in plan.steps {
-      samples.carry_out_stored(edit @folders[@devices[at].folder].stored, stored_step)
+  is_taken = match step {
+    // Some uploads are sent twice, as if the first had got no answer.
+    :upload(upload) if upload.needs_bytes => {
+      content = Content { size: upload.size, sha256: upload.sha256 }
+      @upload(at, content) and (@rng.below(4) > 0 or @upload(at, content))
     }
+    :commit => @commit(at)
+    else => @devices[at].fake.carry_out(plan, step)
   }
 
-  @devices[at].steps_taken += 1
-  true
+  if is_taken { @devices[at].steps_taken += 1 }
+  is_taken
 }
 
 fn Model.sync(edit self, at: Int) {
@@ -114,6 +191,7 @@ fn Model.replace_device(edit self, at: Int) {
   device = copy @devices[at]
   expect @owner.delete("{@folders[device.folder].address}/devices/{device.fake.id}").status() == 204
   @devices[at] = @new_device(device.folder, device.access)
+  wait(1s)  // Its bytes count until they're swept away.
 }
 
 fn Model.replace_folder(edit self, folder: Int) {
@@ -122,6 +200,8 @@ fn Model.replace_folder(edit self, folder: Int) {
   for at, device in copy @devices {
     if device.folder == folder { @devices[at] = @new_device(folder, device.access) }
   }
+
+  wait(1s)
 }
 
 pub fn play(seed: Int) {
