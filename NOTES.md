@@ -19,7 +19,7 @@
 6. The bytes that I download are the bytes that the checksum names.
 7. Nobody but me and the devices that I've enrolled can see or change my folder.
 8. Where sign-up isn't open, nobody gets an account without the code. The code is never in a reply or the log.
-9. My devices' shares never grow past my limit.
+9. My devices' shares never grow past my limit, and no commit raises my stored bytes past my quota.
 
 ## Other rules
 Conflicts
@@ -51,4 +51,7 @@ Limits
 - A path is up to 1,024 bytes of UTF-8, with `/` between names of up to 255 bytes. A name isn't `.` or `..`, and has no backslash and no character below a space.
 - A device's name is such a name, of up to 64 bytes, without any of `:*?"<>|`. A folder's name has up to 100 characters.
 - A listing has up to 50,000 files and 8 MB of paths, in a body of up to 32 MiB. A file has up to 4 GiB.
-- An owner has up to 20 folders and 50 GiB, which counts uploads that aren't committed yet. A folder has up to 20 devices.
+- An owner has up to 20 folders. A folder has up to 20 devices.
+- A stale plan would free nothing, so its uploads get no room above the quota. An empty upload, or one that's sent again, needs no room.
+- A device's next listing drops an upload whose content has been stored since. A removed folder's or device's bytes count against uploads until they're cleared away, a moment later.
+- A commit that's stale or lacks an upload is told so, even if it's over the quota too.

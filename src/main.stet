@@ -24,7 +24,8 @@ import ./whole_sync  // so that it's proved
 fn store_options(limits: Quotas) -> saved_state.Options {
   saved_state.Options {
     files: attachments.Options {
-      max_bytes_per_owner: min(limits.bytes, system.no_limit),
+      // `sync.keep_upload` applies the quota. This bounds the uploads that are still arriving too.
+      max_bytes_per_owner: 2 * min(limits.bytes, system.no_limit / 2),
       max_files_per_owner: 2_000_000,
     },
 

@@ -675,6 +675,58 @@ test "bytes that were uploaded for a deletion can't be committed without it" wit
   })
 }
 
+test "of two folders that commit at once, only one gets the last of the room" with scenarios {
+  with_big_file((laptop, ann, _) => {
+    var racers = [enroll(ann, add_folder(ann), "pc"), enroll(ann, add_folder(ann), "pc")]
+    for edit racer in racers { racer.write("a", small) }
+    start(["OWNER_BYTES=1300"])
+    plans = racers.map(racer => racer.plan())
+    for racer in racers { expect racer.upload(small, small).status() == 204 }
+
+    start(["OWNER_BYTES=1299"])
+    statuses =
+      simulate(only: [], () => tasks.map_index(2, i => racers[i].commit(plans[i]).status()))
+    expect statuses.sorted() == [204, 403] and laptop.sync() == ""
+  })
+}
+
+test "of two uploads that arrive at once, only one gets the last of the room" with scenarios {
+  with_big_file((laptop, _, _) => {
+    texts = ["1".repeat(100), "2".repeat(100)]
+    for i, text in texts { laptop.write("{i}", text) }
+    _ = laptop.plan()
+    twin = copy laptop
+    statuses =
+      simulate(only: [], () => tasks.map_index(2, i => twin.upload(texts[i], texts[i]).status()))
+    expect statuses.sorted() == [204, 403]
+  })
+}
+
+test "no upload takes an owner past twice a quota that has been lowered" with scenarios {
+  with_big_file((laptop, ann, folder) => {
+    laptop.set_files("small={small}")
+    start(["OWNER_BYTES=549"])
+    _ = laptop.plan()
+    expect is_forbidden(laptop.upload(small, small), "over_quota")
+    start(["OWNER_BYTES={each(550, Int.max_value())}"])
+    _ = laptop.sync()
+    expect stored_paths(ann, folder) == ["small"]
+  })
+}
+
+test "an upload that another device has since stored doesn't count twice" with scenarios {
+  with_settings(["OWNER_BYTES=400"], () => {
+    ann = sign_up("ann")
+    folder = add_folder(ann)
+    var laptop = enroll(ann, folder, "laptop"), desktop = enroll(ann, folder, "desktop")
+    laptop.set_files("a={small}, c=1")
+    _ = laptop.plan()
+    expect laptop.upload(small, small).status() == 204
+    desktop.set_files("b={small}")
+    expect_after_syncs(edit desktop, edit laptop, "a={small}, b={small}, c=1")
+  })
+}
+
 test "a request is refused just if it would take its owner past a quota" (seed: Int)
     with scenarios {
   set_time_limit(5m)

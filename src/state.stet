@@ -14,12 +14,14 @@ const rows_per_sweep = 2000
 
 pub type FolderName = Text where 1 <= it.char_count() <= 100
 
-// `version` counts the commits.
-pub data Folder { owner: Text, name: FolderName, version: Int = 0 }
+// `version` counts the commits. In `bytes`, files that have the same content count once.
+pub data Folder { owner: Text, name: FolderName, version: Int = 0, bytes: Size = 0 }
 pub data FolderIndexes { owner: store.Index<Text> }
 
 pub FolderIndexes is store.Indexes<Text, Folder> {
-  fn add_keys(edit self, _id: Text, folder: Folder) { @owner.add(folder.owner) }
+  fn add_keys(edit self, _id: Text, folder: Folder) {
+    @owner.add_amount(folder.owner, folder.bytes)
+  }
 }
 
 pub data Device { folder: Text, name: DeviceName, access: Access }
@@ -64,6 +66,7 @@ pub data SavedPlan {
   stored_changes: List<Change>,
   agreed_at_commit: List<Change>,
   agreed_at_finish: List<Change>,
+  freed_bytes: Size = 0,  // By the commit, if the folder is still at that version.
 }
 
 // How much of its owner's quota of paths a device holds. That bounds the memory that it takes.
@@ -120,6 +123,9 @@ pub fn State.folder(self, id: Str) -> Folder {
 }
 
 pub fn State.total_shares(self, owner: Str) -> Size { @shares.sum_by(it => it.owner, owner) }
+
+// This leaves out uploads that aren't committed.
+pub fn State.total_bytes(self, owner: Str) -> Size { @folders.sum_by(it => it.owner, owner) }
 
 pub spec fn State.bytes_at(self, folder: Str, path: Str) -> attachments.File? {
   @files.row((folder, path))?.bytes
@@ -334,6 +340,14 @@ pub State is saved_state.Stored {
 
     kept_few_paths = tx.keeps_rule("an owner's shares never grow past the quota", few_paths)
     proved require kept_few_paths
+
+    few_bytes = folders.all_changes(before.folders, (_, old_folder, new_folder) => {
+      folder = new_folder else return true
+      folder.bytes <= (old_folder?.bytes else 0) or after.total_bytes(folder.owner) <= limits.bytes
+    })
+
+    kept_few_bytes = tx.keeps_rule("an owner's stored bytes never grow past the quota", few_bytes)
+    proved require kept_few_bytes
 
     true_bytes = uploads.all_changes(before.uploads, ((_, sha256), _, row) => {
       upload = row else return true

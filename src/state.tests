@@ -9,6 +9,7 @@ fn sample_state() -> State {
   var state = State {}
   add_folder(edit state, "ann", "work")
   state.files.put(("work", "readme"), StoredFile { bytes: attachments.fake_file("hello") })
+  set_bytes(edit state, "work", 5)
   state.devices.put("laptop", device_of(:read_write))
   state.devices.put("kiosk", device_of(:read_only))
   set_share(edit state, "kiosk", 4)
@@ -123,6 +124,23 @@ test "an owner's shares never grow past the quota" {
   with settings.Given = settings.give(Quotas { paths: 1, bytes: 100 }) {
     expect is_allowed("key:kiosk", state => set_share(edit state, "kiosk", each(3, 4)))
     expect not is_allowed("key:kiosk", state => set_share(edit state, "kiosk", 5))
+  }
+}
+
+fn set_bytes(edit state: State, id: Str, bytes: Size) {
+  _ = state.folders.update(id, folder => { folder.bytes = bytes })
+}
+
+test "an owner's stored bytes never grow past the quota" {
+  expect is_allowed("key:laptop", state => set_bytes(edit state, "work", 100))
+  expect not is_allowed("key:laptop", state => set_bytes(edit state, "work", 101))
+  expect not is_allowed("ann", state => {
+    add_folder(edit state, "ann", "home")
+    set_bytes(edit state, "home", 96)
+  })
+
+  with settings.Given = settings.give(Quotas { paths: 10, bytes: 1 }) {
+    expect is_allowed("key:laptop", state => set_bytes(edit state, "work", each(4, 5)))
   }
 }
 

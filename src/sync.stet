@@ -1,5 +1,5 @@
 // The stages of a sync, as reads and edits of the stored data.
-part sync_rules
+part sync_quotas, sync_rules
 
 import error
 import server/attachments
@@ -54,6 +54,7 @@ pub fn draft(state: State, device: Enrolled, local: Listing) -> Draft {
       stored_changes: plan.stored_changes,
       agreed_at_commit: listings.changes(agreed_now, plan.agreed_at_commit),
       agreed_at_finish: listings.changes(plan.agreed_at_commit, plan.agreed_at_finish),
+      freed_bytes: turnover(state, device.folder, plan.stored_changes).freed,
     },
     agreed_now: listings.changes(recorded, agreed_now),
     share: quotas.share_of(local, situation.stored, plan.files),
@@ -141,22 +142,8 @@ pub fn save(edit state: State, device: Enrolled, drafted: Draft, id: Str, limits
   id
 }
 
-fn take_share(edit state: State, device: Enrolled, paths: Size, limits: Quotas) {
-  owner = state.folder(device.folder).owner
-  (held, total) = (state.shares.get(device.id)?.paths else 0, state.total_shares(owner))
-  wanted = total - held + paths
-  if paths > held and wanted > limits.paths {
-    fail error.new(
-      403,
-      "Your devices' shares total {total} paths. This listing would make that {wanted}, and the limit is {limits.paths}.",
-      code: "too_many_paths",
-    )
-  }
-
-  state.shares.put(device.id, Share { owner, paths })
-}
-
-// Bytes that arrived for the previous plan are kept if this one needs them too.
+// Bytes that arrived for the previous plan are kept if this one needs them too. It doesn't if
+// they've been stored since, and they'd then count twice against the quota.
 fn expect_uploads(edit state: State, device: Enrolled, steps: [Step]) {
   claim only_expects(old state, state, device.id)
 
@@ -168,7 +155,8 @@ fn expect_uploads(edit state: State, device: Enrolled, steps: [Step]) {
   }
 
   for (key, upload) in state.uploads.all().under(device.id).to_list() {
-    if wanted.get(key.1) != upload.content { state.uploads.remove(key) }
+    is_spare = upload.bytes is not none and state.stored_bytes(device.folder, key.1) is not none
+    if is_spare or wanted.get(key.1) != upload.content { state.uploads.remove(key) }
   }
 
   for sha256, content in wanted {
@@ -185,12 +173,26 @@ pub fn wanted_size(state: State, writer: Writer, sha256: Str) -> Int {
   upload.content.size
 }
 
-pub fn keep_upload(edit state: State, writer: Writer, sha256: Str, bytes: attachments.File) {
+// `used` is the owner's stored bytes and all of their earlier uploads.
+pub fn keep_upload(
+  edit state: State,
+  writer: Writer,
+  sha256: Str,
+  bytes: attachments.File,
+  used: Size,
+  limits: Quotas,
+) {
   if bytes.blob.size != wanted_size(state, writer, sha256) or bytes.sha256 != sha256 {
     fail error.new(422, "These aren't the bytes that were listed.", code: "wrong_content")
   }
 
-  state.uploads.put((writer.device.id, sha256), Upload { content: content_of(bytes), bytes })
+  // Bytes that are sent again take the place of the first ones.
+  key = (writer.device.id, sha256)
+  if state.uploads.get(key)?.bytes is none {
+    check_upload(state, writer.device, bytes.blob.size, used, limits)
+  }
+
+  state.uploads.put(key, Upload { content: content_of(bytes), bytes })
 }
 
 // Content is gone once no stored file has it, so a 404 means that the device's plan is out of date.
@@ -201,9 +203,10 @@ pub fn bytes_to_send(state: State, device: Enrolled, sha256: Str) -> attachments
   error.found(state.stored_bytes(device.folder, sha256))
 }
 
-// Makes all of the plan's changes to the stored files. Committing again does nothing.
-pub fn commit(edit state: State, writer: Writer, id: Str) {
-  claim succeeds == can_commit(old state, writer.device, id)
+// Makes all of the plan's changes to the stored files. Committing again does nothing. If this
+// fails, the change that it's in has to be dropped.
+pub fn commit(edit state: State, writer: Writer, id: Str, limits: Quotas) {
+  claim succeeds == can_commit(old state, writer.device, id, limits)
   claim if succeeds and (old state).plans.row(writer.device.id) is some(saved) {
     if saved.stage is :planned {
       has_stored(old state, state, writer.device.folder, saved.stored_changes)
@@ -217,7 +220,7 @@ pub fn commit(edit state: State, writer: Writer, id: Str) {
 
   // The rest is for the proofs of State.rules.
   claim if succeeds {
-    identical(state, old state) or only_commits(old state, state, writer.device)
+    identical(state, old state) or only_commits(old state, state, writer.device, limits)
   }
 
   device = writer.device
@@ -228,8 +231,11 @@ pub fn commit(edit state: State, writer: Writer, id: Str) {
     fail error.conflict("The folder has changed. Submit the listing again.", code: "stale")
   }
 
+  Turnover { added, freed } = turnover(state, device.folder, plan.stored_changes)
   store_changes(edit state, device, plan.stored_changes)
-  state.folders.put(device.folder, Folder { ..folder, version: folder.version + 1 })
+  check_commit(state, folder.owner, added - freed, limits)
+  bytes = folder.bytes + added - freed
+  state.folders.put(device.folder, Folder { ..folder, version: folder.version + 1, bytes })
   _ = state.uploads.remove_range(:under(device.id))
   agree(edit state, device, plan.agreed_at_commit)
   committed = SavedPlan { ..plan, stage: :committed, stored_changes: [], agreed_at_commit: [] }

@@ -60,15 +60,23 @@ fn paths_on_record(state: State, device: Str) -> Set<Text> {
   Set.of(state.agreed_listing(device).keys() + changes.map(change => change.path))
 }
 
+fn contents_of(state: State) -> Set<Content> { Set.of(state.stored_listing("work").values()) }
+fn bytes_in(contents: Set<Content>) -> Int { contents.keys().sum(content => content.size) }
+
 fn send(edit state: State, who: Who, step: Step, texts: Map<Text, Text>) -> Bool {
   caller = "key:{who.name}"
   plan = state.plans.get(who.name) else panic("a step without a plan")
   match step {
     :upload(upload) if upload.needs_bytes => {
       bytes = attachments.fake_file(texts[upload.sha256])
-      keep_upload(edit state, access.writer(state, caller), upload.sha256, bytes)
+      keep_upload(edit state, access.writer(state, caller), upload.sha256, bytes, 0, ample)
     }
-    :commit => commit(edit state, access.writer(state, caller), plan.id)
+    :commit => {
+      earlier = contents_of(state)
+      commit(edit state, access.writer(state, caller), plan.id, ample)
+      expect state.total_bytes("ann") == bytes_in(contents_of(state))
+      expect plan.freed_bytes == bytes_in(earlier.difference(contents_of(state)))
+    }
     :download(download) => return state.stored_bytes("work", download.sha256) is not none
     :finish => finish(edit state, access.device(state, caller), plan.id)
     else => {}

@@ -74,13 +74,16 @@ pub spec fn only_expects(before: State, after: State, device: Str) -> Bool {
 }
 
 // Whether this is the device's latest plan and, unless it's committed already, no other commit has
-// overtaken it and all of its bytes are here.
-pub spec fn can_commit(state: State, device: Enrolled, id: Str) -> Bool {
+// overtaken it, all of its bytes are here, and the owner has room for them.
+pub spec fn can_commit(state: State, device: Enrolled, id: Str, limits: Quotas) -> Bool {
   saved = state.plans.row(device.id) else return false
-  is_fresh = state.folders.row(device.folder)?.version == saved.folder_version
-  saved.id == id
-    and (saved.stage is not :planned
-      or (is_fresh and has_all_bytes(state, device, saved.stored_changes)))
+  if saved.id != id { return false }
+  if saved.stage is not :planned { return true }
+  folder = state.folders.row(device.folder) else return false
+  Turnover { added, freed } = turnover(state, device.folder, saved.stored_changes)
+  folder.version == saved.folder_version
+    and has_all_bytes(state, device, saved.stored_changes)
+    and (added <= freed or state.total_bytes(folder.owner) + added - freed <= limits.bytes)
 }
 
 pub spec fn has_all_bytes(state: State, device: Enrolled, changes: [Change]) -> Bool {
@@ -91,13 +94,14 @@ pub spec fn has_all_bytes(state: State, device: Enrolled, changes: [Change]) -> 
   }
 }
 
-// Whether the folder's version went up, the device's uploads are gone, and nobody else's rows
-// changed.
-pub spec fn only_commits(before: State, after: State, device: Enrolled) -> Bool {
+// Whether the folder's version went up, it didn't grow past the quota, the device's uploads are
+// gone, and nobody else's rows changed.
+pub spec fn only_commits(before: State, after: State, device: Enrolled, limits: Quotas) -> Bool {
   before.folders.row(device.folder) is some(earlier)
     and after.folders.row(device.folder) is some(folder)
     and folder.owner == earlier.owner
     and folder.version > earlier.version
+    and (folder.bytes <= earlier.bytes or after.total_bytes(folder.owner) <= limits.bytes)
     and after.folders.differs_only_at(before.folders, device.folder)
     and after.plans.differs_only_at(before.plans, device.id)
     and every key: (Text, Text) {

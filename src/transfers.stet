@@ -1,10 +1,12 @@
 // A device's routes for the bytes of files, which are named by their checksums.
+import settings
 import server/attachments
 import server/http { Request, SignedIn }
 import server/rules
 import server/verbs { Verbs }
 import ./access
 import ./listings { Checksum, max_file_bytes }
+import ./quotas { Quotas }
 import ./state { database }
 import ./sync
 
@@ -30,7 +32,9 @@ fn upload(caller: SignedIn<Text>, edit out: http.Stream, request: Request, sha25
     database,
     (state, _) => state.folder(access.writer(state, caller.id).device.folder).owner,
     (state, tx, bytes) => {
-      sync.keep_upload(edit state, access.writer(state, tx.user_id), sha256, bytes)
+      writer = access.writer(state, tx.user_id)
+      used = tx.files.bytes_used_by(state.folder(writer.device.folder).owner)
+      sync.keep_upload(edit state, writer, sha256, bytes, used, settings.Given<Quotas>.get())
       http.empty(204)
     },
   )

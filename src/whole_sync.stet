@@ -40,7 +40,7 @@ pub fn keeps_its_promises(
     spec before_commit = state
     prove device.access is :read_write
     writer = access.writer(state, user_id) catch _ { return proof_only(false) }
-    sync.commit(edit state, writer, id) catch _ { return proof_only(true) }
+    sync.commit(edit state, writer, id, limits) catch _ { return proof_only(true) }
     proof records_follow(
       before_commit, state, device.id, drafted.plan.agreed_at_commit, once_saved,
       plan.agreed_at_commit,
