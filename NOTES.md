@@ -43,6 +43,11 @@ Devices
 - A device's key works until the device, its folder or its owner is removed. A download that has begun may go on for up to 30 seconds more.
 - Replaced and deleted versions aren't kept.
 
+Data from before there were shares
+- At its first start, each device gets a share of the paths in its agreed listing and its plan, even if that puts its owner over the limit.
+- A read-only device's own files weren't recorded. So until its share is next set, a listing of its that changes nothing is accepted without room, and leaves the share as it was. That keeps rule 3.
+- A plan from then gives its uploads no room above the quota. The next listing's does.
+
 Signing up
 - `HOST=localhost` counts as a loopback address.
 - Where sign-up is open, a `code` is ignored. Where it isn't, a body that can't be read gets `join_code` too.

@@ -9,6 +9,7 @@ import server/config
 import server/http
 import server/jobs
 import server/members
+import server/rules
 import server/saved_state
 import ./accounts
 import ./devices
@@ -79,6 +80,13 @@ fn main() {
   with settings.Given = settings.give(policy),
       settings.Given = settings.give(limits),
       saved_state.Store = database.open(store_options(limits)) {
+    if not database.state().is_usage_counted {
+      database.change(rules.no_caller(), (state, tx) => {
+        tx.allow_when_full()
+        state.count_usage()
+      })
+    }
+
     // Up to four cores serve requests. They share what's provided above, and each has its own
     // copy of anything that's created inside this call.
     cores.each(config.core_count(port), _ => {

@@ -22,5 +22,9 @@ pub fn share_of(local: Listing, stored: Listing, merged: Listing) -> Size {
   var paths = Set.of(merged.keys())
   paths.extend(local.keys())
   paths.extend(stored.keys())
+  weight(paths)
+}
+
+pub fn weight(paths: Set<Text>) -> Size {
   paths.keys().sum(path => path.size.ceil_div(bytes_per_path))
 }

@@ -70,7 +70,8 @@ pub data SavedPlan {
 }
 
 // How much of its owner's quota of paths a device holds. That bounds the memory that it takes.
-pub data Share { owner: Text, paths: Size }
+// `lacks_own_work` is for a read-only device whose share came from `State.count_usage`.
+pub data Share { owner: Text, paths: Size, lacks_own_work: Bool = false }
 pub data ShareIndexes { owner: store.Index<Text> }
 
 pub ShareIndexes is store.Indexes<Text, Share> {
@@ -109,9 +110,14 @@ pub type State {
 
   // By the id of the folder or the device.
   pub leftovers: store.Table<Text, Leftovers, store.InMemory, LeftoverIndexes> = store.Table(),
+
+  // This is false of data that was saved before there were shares, or counts of folders' bytes.
+  pub readonly is_usage_counted: Bool = false,
 }
 
 pub State is store.Tables
+
+pub fn State.new() -> State { State {} }
 
 pub const database = saved_state.Database<State>.new()
 
@@ -186,6 +192,31 @@ pub fn State.agreed_listing(self, device: Str) -> Listing {
   listing
 }
 
+// Works out each folder's bytes and each device's share from their rows. It's done once, at
+// startup.
+pub fn State.count_usage(edit self) {
+  for (id, folder) in @folders.all().to_list() {
+    bytes = Set.of(@stored_listing(id).values()).keys().sum(content => content.size)
+    @folders.put(id, Folder { ..folder, bytes })
+  }
+
+  for (id, device) in @devices.all().to_list() {
+    paths = @paths_on_record(id) else continue
+    owner = @folder(device.folder).owner
+    lacks_own_work = device.access is :read_only
+    @shares.put(id, Share { owner, paths: quotas.weight(paths), lacks_own_work })
+  }
+
+  @is_usage_counted = true
+}
+
+// Every path that's kept for a device, or none if it has submitted nothing.
+pub fn State.paths_on_record(self, device: Str) -> Set<Text>? {
+  plan = try @plans.get(device)
+  changes = plan.stored_changes + plan.agreed_at_commit + plan.agreed_at_finish
+  Set.of(@agreed_listing(device).keys() + changes.map(change => change.path))
+}
+
 pub fn State.remove_device(edit self, tx: Tx, id: Str) {
   @devices.remove(id)
   @plans.remove(id)
@@ -241,8 +272,22 @@ pub State is saved_state.Stored {
   keeps_files = true
 
   fn rules(before: State, after: State, edit tx: Tx) {
+    // `count_usage` records what's there already, even if that's over a quota.
+    if after.is_usage_counted and not before.is_usage_counted { return }
+
     // A new table won't compile until it's listed here.
-    State { folders, devices, files, agreed, plans, shares, uploads, leftovers: _ } = after
+    State {
+      folders,
+      devices,
+      files,
+      agreed,
+      plans,
+      shares,
+      uploads,
+      leftovers: _,
+      is_usage_counted: _,
+    } = after
+
     limits = settings.Given<Quotas>.get()
 
     own_folders = folders.all_changes(

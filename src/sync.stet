@@ -22,6 +22,8 @@ pub data Draft {
   follows: (Text, Stage)?,  // The device's previous plan, and how far it had got.
 }
 
+fn Draft.changes_nothing(self) -> Bool { @steps.is_empty() and @agreed_now.is_empty() }
+
 pub fn draft(state: State, device: Enrolled, local: Listing) -> Draft {
   spec on_record = state.agreed_listing(device.id)
   spec now = situation_of(state, device, on_record, local)
@@ -111,12 +113,19 @@ fn unfinished_changes(state: State, device: Enrolled) -> List<Change> {
 // the earlier one has moved on, since the draft's changes only fit the agreed listing that it read.
 pub fn save(edit state: State, device: Enrolled, drafted: Draft, id: Str, limits: Quotas) -> Text? {
   spec is_current = progress(old state, device) == drafted.follows
-  claim fails == (is_current and not has_room(old state, device, drafted.share, limits))
+  spec fits = has_room(old state, device, drafted.share, limits)
+  spec is_let_off =
+    (old state).shares.row(device.id)?.lacks_own_work == true and drafted.changes_nothing()
+  claim fails == (is_current and not fits and not is_let_off)
   claim if succeeds { (result is not none) == is_current }
   claim if succeeds and is_current {
     has_agreed(old state, state, device.id, drafted.agreed_now)
       and state.plans.row(device.id) == SavedPlan { ..drafted.plan, id }
-      and state.shares.row(device.id)?.paths == drafted.share
+      and if fits {
+        state.shares.row(device.id)?.paths == drafted.share
+      } else {
+        identical(state.shares, (old state).shares)
+      }
   } else {
     identical(state, old state)
   }
@@ -124,7 +133,7 @@ pub fn save(edit state: State, device: Enrolled, drafted: Draft, id: Str, limits
   // The rest is for the proofs of State.rules.
   claim if succeeds and is_current {
     state.plans.differs_only_at((old state).plans, device.id)
-      and only_takes_share(old state, state, device, limits)
+      and if fits { only_takes_share(old state, state, device, limits) }
   }
 
   claim every key: (Text, Text) {
@@ -135,7 +144,7 @@ pub fn save(edit state: State, device: Enrolled, drafted: Draft, id: Str, limits
 
   if progress(state, device) != drafted.follows { return none }
 
-  take_share(edit state, device, drafted.share, limits)
+  take_share(edit state, device, drafted, limits)
   agree(edit state, device, drafted.agreed_now)
   state.plans.put(device.id, SavedPlan { ..drafted.plan, id })
   expect_uploads(edit state, device, drafted.steps)

@@ -10,7 +10,7 @@ const ample = Quotas { paths: 500_000, bytes: 1 << 30 }
 type InMemory { state: State, texts: Map<Text, Text> = Map(), plans_made: Int = 0 }
 
 fn InMemory.new() -> InMemory {
-  var state = State {}
+  var state = State()
   state.folders.put("work", Folder { owner: "ann", name: "Project" })
   for who in Who.all {
     device = Device {
@@ -50,14 +50,8 @@ fn submit(edit state: State, who: Who, disk: Listing, id: Str) -> List<Step> {
 
   // All that's kept for a device is within its share.
   expect state.uploads.count_under(device.id) <= drafted.share
-  expect paths_on_record(state, device.id).size <= drafted.share
+  expect state.paths_on_record(device.id) is some(kept) and kept.size <= drafted.share
   drafted.steps
-}
-
-fn paths_on_record(state: State, device: Str) -> Set<Text> {
-  plan = state.plans.get(device) else panic("a device without a plan")
-  changes = plan.stored_changes + plan.agreed_at_commit + plan.agreed_at_finish
-  Set.of(state.agreed_listing(device).keys() + changes.map(change => change.path))
 }
 
 fn contents_of(state: State) -> Set<Content> { Set.of(state.stored_listing("work").values()) }
@@ -93,6 +87,63 @@ test "a draft isn't saved if the device's earlier plan was committed meanwhile" 
   drafted = draft(server.state, laptop, Listing())
   for step in steps { expect server.accepts(:laptop, step) }
   expect save(edit server.state, laptop, drafted, "late", ample) is none
+}
+
+// Both devices and the kiosk have synced `a` and `b`, and the kiosk has a file of its own. It's as
+// that was saved before there were shares.
+fn old_data() -> InMemory {
+  var server = InMemory()
+  server.add_text("123")
+  for (who, files) in [(Who.laptop, "a=123, b=123"), (:desktop, ""), (:kiosk, "own=1")] {
+    for step in server.plan(who, samples.listing_of(files)) { expect server.accepts(who, step) }
+  }
+
+  server.state.shares.clear()
+  _ = server.state.folders.update("work", folder => { folder.bytes = 0 })
+  server
+}
+
+// Returns the number of steps, at a quota that the old data is already over.
+fn submit_when_full(edit state: State, who: Who, files: Str) -> Int {
+  device = access.device(state, "key:{who.name}")
+  drafted = draft(state, device, samples.listing_of(files))
+  id = save(edit state, device, drafted, "next", Quotas { paths: 1, bytes: 1 })
+  expect id == "next"
+  drafted.steps.size
+}
+
+test "old data's bytes and shares are counted, including an open plan's" {
+  var state = old_data().state
+  state.devices.put("new", Device { folder: "work", name: "new", access: :read_write })
+  _ = submit(edit state, :laptop, samples.listing_of("a=123, c=1, d=1"), "open")
+  state.shares.clear()
+  state.count_usage()
+  expect state.total_bytes("ann") == 3 and state.total_shares("ann") == 4 + 2 + 2
+  expect not state.shares.has("new")
+}
+
+test "in old data that's over the quota, a device can list what it has, but no more" {
+  var state = old_data().state
+  state.count_usage()
+  for _ in 0..2 {
+    expect submit_when_full(edit state, :desktop, "a=123, b=123") == 0
+    expect submit_when_full(edit state, :kiosk, "a=123, b=123, own=1") == 0
+    expect state.total_shares("ann") == 6
+  }
+
+  expect submit_when_full(edit state, :desktop, "a=123, b=123, c=1") fails error.Error {
+    status: 403,
+    ..,
+  }
+
+  expect submit_when_full(edit state, :kiosk, "a=123, own=1") fails error.Error { status: 403, .. }
+
+  // Once its share is known, the kiosk is like any other device.
+  _ = submit(edit state, :kiosk, samples.listing_of("a=123, b=123, own=1"), "roomy")
+  expect submit_when_full(edit state, :kiosk, "a=123, b=123, own=1, more=1") fails error.Error {
+    status: 403,
+    ..,
+  }
 }
 
 fn play(history: [(Who, Action)]) {
