@@ -99,6 +99,10 @@ pub fn plan(situation: Situation) -> Plan {
 
   claim if fails and situation.can_exist() { situation.merges_over_limits() }
   claim if situation.is_up_to_date() { succeeds and result.steps.is_empty() }
+  claim if succeeds and situation.is_up_to_date() { result.files == situation.local }
+  claim if succeeds and situation.can_exist() {
+    lead_to(situation.local, result.steps, result.files)
+  }
 
   // What's agreed at the commit is what the device listed, less any work that stays with it. At the
   // finish, it's the stored files.
@@ -133,6 +137,10 @@ fn plan_both_ways(situation: Situation) -> Plan {
 
   claim if fails and situation.can_exist() { situation.merges_over_limits() }
   claim if situation.is_up_to_date() { succeeds and result.steps.is_empty() }
+  claim if succeeds and situation.is_up_to_date() { result.files == situation.local }
+  claim if succeeds and situation.can_exist() {
+    lead_to(situation.local, result.steps, result.files)
+  }
 
   Situation { device, agreed, local, stored, uploaded, .. } = situation
   merged = merge.both_ways(agreed, local, stored, device)
@@ -160,6 +168,10 @@ fn plan_one_way(situation: Situation) -> Plan {
 
   claim if fails and situation.can_exist() { situation.merges_over_limits() }
   claim if situation.is_up_to_date() { succeeds and result.steps.is_empty() }
+  claim if succeeds and situation.is_up_to_date() { result.files == situation.local }
+  claim if succeeds and situation.can_exist() {
+    lead_to(situation.local, result.steps, result.files)
+  }
 
   Situation { device, agreed, local, stored, .. } = situation
   merged = merge.one_way(agreed, local, stored, device)

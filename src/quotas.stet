@@ -19,12 +19,28 @@ pub fn from_settings() -> Quotas {
 // A device's share, once its listing `local` is accepted: the different paths in that, the stored
 // files and the plan's result.
 pub fn share_of(local: Listing, stored: Listing, merged: Listing) -> Size {
-  var paths = Set.of(merged.keys())
-  paths.extend(local.keys())
-  paths.extend(stored.keys())
-  weight(paths)
+  claim result >= weight_of(merged)
+  claim if has_paths(merged, local) and has_paths(merged, stored) { result == weight_of(merged) }
+
+  leaving = local.keys().filter(path => not merged.has(path))
+    + stored.keys().filter(path => not merged.has(path) and not local.has(path))
+  weight(merged.keys()) + weight(leaving)
 }
 
-pub fn weight(paths: Set<Text>) -> Size {
-  paths.keys().sum(path => path.size.ceil_div(bytes_per_path))
+pub fn weight(paths: [Text]) -> Size { paths.sum(path => path.size.ceil_div(bytes_per_path)) }
+
+pub spec fn weight_of(listing: Listing) -> Int {
+  opaque
+  listing.entry_list().sum(entry => entry.key.size.ceil_div(200))
+}
+
+pub spec fn has_paths(listing: Listing, other: Listing) -> Bool {
+  every path, _ in other { listing.has(path) }
+}
+
+pub proof fn weight_ignores_order(a: Listing, b: Listing) {
+  about weight_of(a), weight_of(b)
+  claim if a == b { weight_of(a) == weight_of(b) }
+
+  if a == b { permutation_of_equal_maps(a, b) }
 }

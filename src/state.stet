@@ -195,6 +195,8 @@ pub fn State.agreed_listing(self, device: Str) -> Listing {
 // Works out each folder's bytes and each device's share from their rows. It's done once, at
 // startup.
 pub fn State.count_usage(edit self) {
+  if @is_usage_counted { return }
+
   for (id, folder) in @folders.all().to_list() {
     bytes = Set.of(@stored_listing(id).values()).keys().sum(content => content.size)
     @folders.put(id, Folder { ..folder, bytes })
@@ -204,7 +206,7 @@ pub fn State.count_usage(edit self) {
     paths = @paths_on_record(id) else continue
     owner = @folder(device.folder).owner
     lacks_own_work = device.access is :read_only
-    @shares.put(id, Share { owner, paths: quotas.weight(paths), lacks_own_work })
+    @shares.put(id, Share { owner, paths: quotas.weight(paths.keys()), lacks_own_work })
   }
 
   @is_usage_counted = true
@@ -248,7 +250,13 @@ pub fn State.sweep(edit self, edit tx: Tx, id: Str) {
 
 // Deletes a removed member's data. The change has to be made as that member.
 pub fn State.remove_member(edit self, edit tx: Tx, _member_id: Str) {
-  for id in @folders.all_with_key(it => it.owner, tx.user_id).keys() { @remove_folder(edit tx, id) }
+  for id in @folders.all_with_key(it => it.owner, tx.user_id).keys() {
+    invariant every device: Text {
+      @shares.row(device) is none or identical(@shares.row(device), (old self).shares.row(device))
+    }
+
+    @remove_folder(edit tx, id)
+  }
 }
 
 pub fn State.is_owner(self, user_id: Str, folder: Str) -> Bool {
@@ -383,16 +391,14 @@ pub State is saved_state.Stored {
       share.paths <= (old_share?.paths else 0) or after.total_shares(share.owner) <= limits.paths
     })
 
-    kept_few_paths = tx.keeps_rule("an owner's shares never grow past the quota", few_paths)
-    proved require kept_few_paths
+    tx.guard_rule("an owner's shares never grow past the quota", few_paths)
 
     few_bytes = folders.all_changes(before.folders, (_, old_folder, new_folder) => {
       folder = new_folder else return true
       folder.bytes <= (old_folder?.bytes else 0) or after.total_bytes(folder.owner) <= limits.bytes
     })
 
-    kept_few_bytes = tx.keeps_rule("an owner's stored bytes never grow past the quota", few_bytes)
-    proved require kept_few_bytes
+    tx.guard_rule("an owner's stored bytes never grow past the quota", few_bytes)
 
     true_bytes = uploads.all_changes(before.uploads, ((_, sha256), _, row) => {
       upload = row else return true

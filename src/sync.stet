@@ -38,11 +38,17 @@ pub fn draft(state: State, device: Enrolled, local: Listing) -> Draft {
       and result.follows == progress(state, device)
   }
 
+  // So the listing that follows a plan doesn't raise the device's share.
+  claim if succeeds { result.share >= quotas.weight_of(planner.plan(now).files) }
+  claim if succeeds and now.is_up_to_date() { result.share == quotas.weight_of(local) }
+
   recorded = state.agreed_listing(device.id)
   situation = situation_of(state, device, recorded, local)
   plan = planner.plan(situation) catch planner.TooManyFiles(_) {
     fail error.conflict("The merged folder would have too many files.", code: "too_many_files")
   }
+
+  proof quotas.weight_ignores_order(plan.files, local)
 
   // A plan with nothing to commit is committed as it's saved.
   needs_commit = not plan.stored_changes.is_empty()
@@ -122,7 +128,7 @@ pub fn save(edit state: State, device: Enrolled, drafted: Draft, id: Str, limits
     has_agreed(old state, state, device.id, drafted.agreed_now)
       and state.plans.row(device.id) == SavedPlan { ..drafted.plan, id }
       and if fits {
-        state.shares.row(device.id)?.paths == drafted.share
+        has_taken_share(old state, state, device, drafted.share)
       } else {
         identical(state.shares, (old state).shares)
       }
@@ -131,11 +137,7 @@ pub fn save(edit state: State, device: Enrolled, drafted: Draft, id: Str, limits
   }
 
   // The rest is for the proofs of State.rules.
-  claim if succeeds and is_current {
-    state.plans.differs_only_at((old state).plans, device.id)
-      and if fits { only_takes_share(old state, state, device, limits) }
-  }
-
+  claim if succeeds and is_current { state.plans.differs_only_at((old state).plans, device.id) }
   claim every key: (Text, Text) {
     key.0 == device.id or identical(state.agreed.row(key), (old state).agreed.row(key))
   }
@@ -229,7 +231,7 @@ pub fn commit(edit state: State, writer: Writer, id: Str, limits: Quotas) {
 
   // The rest is for the proofs of State.rules.
   claim if succeeds {
-    identical(state, old state) or only_commits(old state, state, writer.device, limits)
+    identical(state, old state) or only_commits(old state, state, writer.device)
   }
 
   device = writer.device

@@ -51,18 +51,12 @@ pub spec fn has_room(state: State, device: Enrolled, paths: Size, limits: Quotas
   paths <= held or state.total_shares(folder.owner) - held + paths <= limits.paths
 }
 
-// Whether only this device's share changed, and either didn't grow or is within its owner's quota.
-pub spec fn only_takes_share(
-  before: State,
-  after: State,
-  device: Enrolled,
-  limits: Quotas,
-) -> Bool {
+// Whether the device now holds this share of its owner's paths, and no other share changed.
+pub spec fn has_taken_share(before: State, after: State, device: Enrolled, paths: Size) -> Bool {
   share = after.shares.row(device.id) else return false
-  held = before.shares.row(device.id)?.paths else 0
-  after.shares.differs_only_at(before.shares, device.id)
+  share.paths == paths
     and before.folders.row(device.folder)?.owner == share.owner
-    and (share.paths <= held or after.total_shares(share.owner) <= limits.paths)
+    and after.shares.differs_only_at(before.shares, device.id)
 }
 
 // Whether only this device's uploads changed, and none of them gained bytes.
@@ -94,14 +88,13 @@ pub spec fn has_all_bytes(state: State, device: Enrolled, changes: [Change]) -> 
   }
 }
 
-// Whether the folder's version went up, it didn't grow past the quota, the device's uploads are
-// gone, and nobody else's rows changed.
-pub spec fn only_commits(before: State, after: State, device: Enrolled, limits: Quotas) -> Bool {
+// Whether the folder's version went up, the device's uploads are gone, and nobody else's rows
+// changed.
+pub spec fn only_commits(before: State, after: State, device: Enrolled) -> Bool {
   before.folders.row(device.folder) is some(earlier)
     and after.folders.row(device.folder) is some(folder)
     and folder.owner == earlier.owner
     and folder.version > earlier.version
-    and (folder.bytes <= earlier.bytes or after.total_bytes(folder.owner) <= limits.bytes)
     and after.folders.differs_only_at(before.folders, device.folder)
     and after.plans.differs_only_at(before.plans, device.id)
     and every key: (Text, Text) {

@@ -9,10 +9,12 @@ import ./planner { Plan, Situation }
 import ./quotas { Quotas }
 import ./state { State, Upload }
 import ./step_rules { lead_to }
+import ./steps { Step }
 import ./sync
 
 // A device lists `local`, uploads whatever it likes, takes its steps and is left with `disk`.
-// Unless it's refused, that's a right merge, it's what is stored, and the next plan is empty.
+// Unless it's refused, that's a right merge, it's what is stored, and the next listing is accepted
+// with no steps, even if the quotas have been lowered meanwhile.
 pub fn keeps_its_promises(
   edit state: State,
   user_id: Str,
@@ -21,6 +23,7 @@ pub fn keeps_its_promises(
   take uploads: store.Table<(Text, Text), Upload>,
   disk: Listing,
   limits: Quotas,
+  later_limits: Quotas,
 ) -> ProofOnly<Bool> fails nothing {
   claim result
 
@@ -69,6 +72,7 @@ pub fn keeps_its_promises(
   prove if is_carried_out { is_right and next.is_up_to_date() } by {
     disk_is_the_merge(first, plan, disk)
     if not plan.steps.has(:finish) { planner.idle_steps_change_nothing(local, plan.steps, disk) }
+    stored_is_the_merge(state, device.folder, first, plan, disk, next.stored)
     prove is_right
     prove if first.access is :read_only {
       every path: Text {
@@ -87,6 +91,21 @@ pub fn keeps_its_promises(
     ends_up_to_date(first, plan, next)
   }
 
-  is_empty = (sync.draft(state, device, disk).steps.is_empty()) catch _ { false }
-  proof_only(if is_carried_out { is_right and is_empty })
+  prove if is_carried_out { drafted.share >= quotas.weight_of(disk) } by {
+    steps_have_one_end(local, plan.steps, plan.files, disk)
+    quotas.weight_ignores_order(plan.files, disk)
+  }
+
+  again = sync.draft(state, device, disk) catch _ { return proof_only(not is_carried_out) }
+  is_accepted = (sync.save(edit state, device, again, id, later_limits) is not none) catch _ {
+    false
+  }
+
+  // A share that was worked out from old data is only tested.
+  spec is_from_old_data = at_start.shares.row(device.id)?.lacks_own_work == true
+  proof_only(
+    if is_carried_out {
+      is_right and again.steps.is_empty() and (is_accepted or is_from_old_data)
+    }
+  )
 }

@@ -27,6 +27,11 @@ proof fn files_follow(
   claim after.stores(folder, to)
 }
 
+proof fn steps_have_one_end(disk: Listing, steps: [Step], a: Listing, b: Listing) {
+  require lead_to(disk, steps, a), lead_to(disk, steps, b)
+  claim a == b
+}
+
 // Steps have only one outcome, so it's the one that the plan promised.
 proof fn disk_is_the_merge(first: Situation, plan: Plan, disk: Listing) {
   require first.can_exist(), first.is_solved_by(plan.steps, plan.stored_changes)
@@ -41,6 +46,20 @@ proof fn disk_is_the_merge(first: Situation, plan: Plan, disk: Listing) {
     listings.limits_ignore_order(files, disk)
     merges_ignore_order(files, disk, first.agreed, first.local, first.stored)
   }
+}
+
+proof fn stored_is_the_merge(
+  state: State,
+  folder: Str,
+  first: Situation,
+  plan: Plan,
+  disk: Listing,
+  stored: Listing,
+) {
+  require first.ends_with(plan.steps, plan.stored_changes, disk)
+  require are_changes(plan.stored_changes, first.stored, plan.agreed_at_finish)
+  require state.stores(folder, plan.agreed_at_finish), state.stores(folder, stored)
+  claim stored == if first.access is :read_write { disk } else { first.stored }
 }
 
 proof fn merges_ignore_order(
