@@ -1,27 +1,25 @@
 # Notes
 
 ## Open questions about the spec
-- **Who may sign up, and how much of the server's memory may they use?** Here anyone may, and every device's listing is kept in memory. One account, within its limits and having uploaded a few bytes, can fill 2 GB in about a minute. Once memory is full, everyone's syncs get 507, though removals still work. The alternatives are sign-up by invitation, together with a cap on files times devices for each owner, or keeping listings on disk.
-- **Should a device report each step as it takes it?** Here it only reports `finish`. If it's cut off before that, and its user puts back the very bytes that a step replaced, deleted or moved, that can't be told from a missed step, and the step is planned again. Likewise, a file that's just what the plan was to leave there counts as received, even if the user wrote it. These are the exceptions to rule 5.
-- **What becomes of an edit made on a read-only device?** The spec says that such a device can't make changes, and also that both versions survive. Here its work stays on that device and goes nowhere else. If it's in the way of a stored file, it's moved to a conflict copy.
-- **Do `Readme` and `README` name one file?** Here they're two, since paths are compared byte for byte. A device whose disk can't hold both can't carry out a plan that has both, until one is renamed elsewhere. It also has to allow for a step that renames one to the other, whose new path won't look free.
-- **Should the server refuse names that are unsafe on Windows?** Here it accepts `C:/a`, which would lead a careless Windows device out of its folder, so README.md has devices check. Refusing would also stop the whole sync of any other device that has a file such as `Q: ideas.txt`.
-- **May a sync go over a limit on its way to a result that's within it?** Here it may not. An owner who's near 50 GiB can't delete a large file and add a small one in the same sync, and that device receives nothing until it syncs the deletion alone. A device that's cut off amid renames can be left with over 8 MB of paths, and then its listing is refused until it takes the rest of those steps. The alternative is some slack above each limit.
-- **How long may one owner's commit hold up the others?** Here it's one change, so that it's all or nothing. At 50,000 files, everyone's writes wait for up to about 6 seconds, and nothing limits how often. The alternatives are a rate limit, or a smaller largest folder.
-- **Are empty folders synced?** A listing has sizes and checksums, so here it has only files. A folder exists as long as a file is in it.
+- **Should anything bound what an owner takes in memory besides shares?** Here only shares are. Stored files keep their memory once their folder's devices are removed, so an owner can have 1,000,000 of them on top of their shares. A listing also takes about 150 MB while it's being planned, even one that's then refused, and an owner may send several at once. The server library keeps up to 100,000 idempotency keys for each device. README.md has what was measured. The alternatives are to count each folder's files as a share too, and to plan one listing at a time for each owner.
 
 ## Rules that must always hold
 1. When two devices change a file differently, I keep both versions.
 2. My edit is never lost to a deletion, even a deletion of the folder around it.
 3. Once my device has carried out a plan, it has the stored files, and its next plan is empty unless something else changed. That listing is accepted even at a limit.
 4. A read-only device never changes the stored files.
-5. A sync that's cut off, repeated or overtaken by another device's loses none of my work.
+5. A sync that's cut off, repeated or overtaken by another device's loses none of my work, apart from the two cases under Devices that the server can't tell.
 6. The bytes that I download are the bytes that the checksum names.
 7. Nobody but me and the devices that I've enrolled can see or change my folder.
 8. Where sign-up isn't open, nobody gets an account without the code. The code is never in a reply or the log.
 9. My devices' shares never grow past my limit, and no commit raises my stored bytes past my quota.
 
 ## Other rules
+Paths
+- Paths are compared byte for byte, so `Readme` and `README` are two files. A device whose disk can't hold both can't carry out a plan that has both, until one is renamed elsewhere. It also has to allow for a step that renames one to the other, whose new path won't look free.
+- Names that are unsafe on Windows, such as `C:/a`, are accepted. It's for a device to check them.
+- Empty folders aren't synced. A folder exists as long as a file is in it.
+
 Conflicts
 - The stored version keeps its path, so the device that syncs second gets the copy, as in `report (conflict from laptop).txt`. If that's taken, it's `report (conflict from laptop 2).txt`.
 - Where one side has a file and the other a folder, it's again the device's that moves. A folder's files stay together, in `docs (conflict from laptop)/`.
@@ -37,6 +35,8 @@ Renames
 - Files that swap names are downloaded again, but never uploaded again.
 
 Devices
+- A device reports only `finish`, and not each step. If it's cut off before that, and its user puts back the very bytes that a step replaced, deleted or moved, the step is planned again. A file that's just what the plan was to leave there counts as received, even if the user wrote it.
+- A read-only device's edits stay on it, and go nowhere else. One that's in the way of a stored file is moved to a conflict copy.
 - A read-only device gets back any stored file that it deletes, edits or renames.
 - A device belongs to one folder, and has one plan, which its next listing replaces.
 - Any other device's commit makes a plan stale, even if they touch different files. A plan that has been committed, or has no commit, can still be finished.
@@ -53,10 +53,8 @@ Signing up
 - Where sign-up is open, a `code` is ignored. Where it isn't, a body that can't be read gets `join_code` too.
 
 Limits
-- A path is up to 1,024 bytes of UTF-8, with `/` between names of up to 255 bytes. A name isn't `.` or `..`, and has no backslash and no character below a space.
-- A device's name is such a name, of up to 64 bytes, without any of `:*?"<>|`. A folder's name has up to 100 characters.
-- A listing has up to 50,000 files and 8 MB of paths, in a body of up to 32 MiB. A file has up to 4 GiB.
-- An owner has up to 20 folders. A folder has up to 20 devices.
+- A listing gets no slack above its own limits, even after a sync that was cut off.
+- A commit is all or nothing, though everyone's writes wait for it, and nothing limits how often.
 - A stale plan would free nothing, so its uploads get no room above the quota. An empty upload, or one that's sent again, needs no room.
 - A device's next listing drops an upload whose content has been stored since. A removed folder's or device's bytes count against uploads until they're cleared away, a moment later.
 - A commit that's stale or lacks an upload is told so, even if it's over the quota too.
