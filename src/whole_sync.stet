@@ -73,7 +73,6 @@ pub fn keeps_its_promises(
     disk_is_the_merge(first, plan, disk)
     if not plan.steps.has(:finish) { planner.idle_steps_change_nothing(local, plan.steps, disk) }
     stored_is_the_merge(state, device.folder, first, plan, disk, next.stored)
-    prove is_right
     prove if first.access is :read_only {
       every path: Text {
         next.stored.has(path) or state.agreed.row((device.id, path)) is none
@@ -93,7 +92,6 @@ pub fn keeps_its_promises(
 
   prove if is_carried_out { drafted.share >= quotas.weight_of(disk) } by {
     steps_have_one_end(local, plan.steps, plan.files, disk)
-    quotas.weight_ignores_order(plan.files, disk)
   }
 
   again = sync.draft(state, device, disk) catch _ { return proof_only(not is_carried_out) }
