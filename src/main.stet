@@ -36,7 +36,7 @@ fn store_options(limits: Quotas) -> saved_state.Options {
 }
 
 // An account is only made for a request that the policy has admitted. package.stet rules out the
-// library's other ways to make one.
+// other ways that server/members has to make one.
 claim before members.sign_up_by_name(_, _) inside accounts.join {
   joining.Policy.admits returned true
 }
