@@ -1,7 +1,8 @@
 # Notes
 
 ## Open questions about the spec
-- **Should anything bound what an owner takes in memory besides shares?** Here only shares are. Stored files keep their memory once their folder's devices are removed, so an owner can have 1,000,000 of them on top of their shares. A listing also takes about 150 MB while it's being planned, even one that's then refused, and an owner may send several at once. The server library keeps up to 100,000 idempotency keys for each device. README.md has what was measured. The alternatives are to count each folder's files as a share too, and to plan one listing at a time for each owner.
+- **Should a lowered `HISTORY_BYTES` or `HISTORY_PATHS` take effect at startup?** Here an owner's history is cut down at their next commit, and is over the new limit until then. Forgetting can't be undone, so a mistyped setting shouldn't cost every owner their history at once.
+- **May undoing a restore go over `OWNER_BYTES`?** Here it may not, since rule 9 outranks rule 11. If a restore freed bytes, and that room has been used since or the quota was already exceeded, the undo gets `over_quota` until there's room.
 
 ## Rules that must always hold
 1. When two devices change a file differently, I keep both versions.
@@ -13,6 +14,10 @@
 7. Nobody but me and the devices that I've enrolled can see or change my folder.
 8. Where sign-up isn't open, nobody gets an account without the code. The code is never in a reply or the log.
 9. My devices' shares never grow past my limit, and no commit raises my stored bytes past my quota.
+10. Every version that's offered has just the paths and bytes that it had, and only I can see or restore it.
+11. A restore loses none of a device's unsynced work. While the version before it is offered, I can undo it.
+12. My history stays within its limits, and never gets a sync refused for a quota.
+13. The count of older data at the first start changes no file, device, owner or record of a sync. It only records shares and bytes.
 
 ## Other rules
 Paths
@@ -39,9 +44,22 @@ Devices
 - A read-only device's edits stay on it, and go nowhere else. One that's in the way of a stored file is moved to a conflict copy.
 - A read-only device gets back any stored file that it deletes, edits or renames.
 - A device belongs to one folder, and has one plan, which its next listing replaces.
-- Any other device's commit makes a plan stale, even if they touch different files. A plan that has been committed, or has no commit, can still be finished.
+- A restore or any other device's commit makes a plan stale, even if they touch different files. A plan that has been committed, or has no commit, can still be finished.
 - A device's key works until the device, its folder or its owner is removed. A download that has begun may go on for up to 30 seconds more.
-- Replaced and deleted versions aren't kept.
+- A device sees nothing of history, so it has to upload content that only an earlier version has.
+
+History
+- A commit keeps its device's name after that device is removed.
+- An owner's oldest commit is the one that was made first, in any of their folders, whatever the clock said. It's forgotten even if that frees no bytes.
+- A commit that's over a limit by itself is forgotten at once, along with all of its owner's earlier ones. So that one can't be undone.
+- With `path=`, a commit's counts are still those of the whole commit. A folder's path matches no commit.
+- Forgotten history stops being offered and counted at once. Its bytes leave the disk a moment later.
+- Deleting the history makes no commit, so open plans stay good.
+
+Restoring
+- Without `path`, an empty version can be restored, which with `exact` deletes every file. That's how the restore of a wiped folder is undone.
+- `in_the_way` names the path that would be both a file and a folder. If there are several, it names one.
+- A restore needs no share. Each device needs room for the restored paths at its next listing.
 
 Data from before there were shares
 - At its first start, each device gets a share of the paths in its agreed listing and its plan, even if that puts its owner over the limit.
@@ -53,6 +71,7 @@ Signing up
 - Where sign-up is open, a `code` is ignored. Where it isn't, a body that can't be read gets `join_code` too.
 
 Limits
+- Shares and the limits on history are the only bounds on what an owner takes in memory, and no other is to be added. Stored files without a device, listings that are being planned and idempotency keys aren't counted.
 - A listing gets no slack above its own limits, even after a sync that was cut off.
 - A commit is all or nothing, though everyone's writes wait for it, and nothing limits how often.
 - A stale plan would free nothing, so its uploads get no room above the quota. An empty upload, or one that's sent again, needs no room.
