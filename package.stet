@@ -11,5 +11,5 @@ limits src/main.stet
   nobody may use members.sign_up, members.sign_up_and_log_in, members.sign_up_with_identity
   nobody may use members.sign_up_as_guest, members.add_account
   nobody may use members.add_admin_from_env, members.add_admin_from_env_with
-  // The change that calls this isn't held to State.rules.
+  // The change that calls this may record shares and bytes that are over a quota.
   only src/main may use src/state.State.count_usage

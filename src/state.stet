@@ -203,6 +203,7 @@ pub fn State.count_usage(edit self) {
   }
 
   for (id, device) in @devices.all().to_list() {
+    if @shares.has(id) { continue }
     paths = @paths_on_record(id) else continue
     owner = @folder(device.folder).owner
     lacks_own_work = device.access is :read_only
@@ -275,14 +276,40 @@ fn State.may_edit_record(self, user_id: Str, device: Str, is_removal: Bool) -> B
   if @devices.has(device) { device_id(user_id) == device } else { is_removal }
 }
 
+// Whether all that changed is folders' counts of bytes, and shares for devices that had none.
+fn only_records_usage(before: State, after: State) -> Bool {
+  // A new table won't compile until it's listed here.
+  State {
+    folders,
+    devices,
+    files,
+    agreed,
+    plans,
+    shares,
+    uploads,
+    leftovers,
+    is_usage_counted: _,
+  } = after
+
+  folders.all_changes(before.folders, (_, old_folder, new_folder) => {
+    old_folder is some(earlier)
+      and new_folder is some(folder)
+      and folder == Folder { ..earlier, bytes: folder.bytes }
+  })
+    and shares.all_old_rows(before.shares, _ => false)
+    and devices.all_changes(before.devices, (_, _, _) => false)
+    and files.all_changes(before.files, (_, _, _) => false)
+    and agreed.all_changes(before.agreed, (_, _, _) => false)
+    and plans.all_changes(before.plans, (_, _, _) => false)
+    and uploads.all_changes(before.uploads, (_, _, _) => false)
+    and leftovers.all_changes(before.leftovers, (_, _, _) => false)
+}
+
 pub State is saved_state.Stored {
   keeps_members = true
   keeps_files = true
 
   fn rules(before: State, after: State, edit tx: Tx) {
-    // `count_usage` records what's there already, even if that's over a quota.
-    if after.is_usage_counted and not before.is_usage_counted { return }
-
     // A new table won't compile until it's listed here.
     State {
       folders,
@@ -293,10 +320,18 @@ pub State is saved_state.Stored {
       shares,
       uploads,
       leftovers: _,
-      is_usage_counted: _,
+      is_usage_counted,
     } = after
 
     limits = settings.Given<Quotas>.get()
+
+    // `count_usage` has no caller, and records what's there already, even if that's over a quota.
+    is_first_count = is_usage_counted != before.is_usage_counted
+    kept_first_count = tx.keeps_rule(
+      "older data is counted once, and that only records shares and bytes",
+      not is_first_count or (is_usage_counted and only_records_usage(before, after)),
+    )
+    proved require kept_first_count
 
     own_folders = folders.all_changes(
       before.folders,
@@ -362,7 +397,7 @@ pub State is saved_state.Stored {
         after.may_edit_record(tx.user_id, id, is_removal: row is none)
       })
       and shares.all_changes(before.shares, (id, _, row) => {
-        after.may_edit_record(tx.user_id, id, is_removal: row is none)
+        is_first_count or after.may_edit_record(tx.user_id, id, is_removal: row is none)
       })
       and uploads.all_changes(before.uploads, ((id, _), _, row) => {
         after.may_edit_record(tx.user_id, id, is_removal: row is none)
@@ -391,14 +426,14 @@ pub State is saved_state.Stored {
       share.paths <= (old_share?.paths else 0) or after.total_shares(share.owner) <= limits.paths
     })
 
-    tx.guard_rule("an owner's shares never grow past the quota", few_paths)
+    tx.guard_rule("an owner's shares never grow past the quota", is_first_count or few_paths)
 
     few_bytes = folders.all_changes(before.folders, (_, old_folder, new_folder) => {
       folder = new_folder else return true
       folder.bytes <= (old_folder?.bytes else 0) or after.total_bytes(folder.owner) <= limits.bytes
     })
 
-    tx.guard_rule("an owner's stored bytes never grow past the quota", few_bytes)
+    tx.guard_rule("an owner's stored bytes never grow past the quota", is_first_count or few_bytes)
 
     true_bytes = uploads.all_changes(before.uploads, ((_, sha256), _, row) => {
       upload = row else return true

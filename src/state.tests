@@ -155,6 +155,44 @@ test "an upload's bytes are the ones that were listed" {
   expect not is_allowed("key:kiosk", state => state.uploads.put(key, right))
 }
 
+test "the first count records shares and bytes, even over a quota" {
+  expect is_allowed("", state => {
+    state.count_usage()
+    set_share(edit state, "laptop", 11)
+    set_bytes(edit state, "work", 101)
+  })
+}
+
+test "the first count changes nothing else, even what its caller otherwise could" {
+  (content, which) = (samples.content_of("1"), each(0..12))
+  expect not is_allowed(each("", "ann", "key:laptop", "key:kiosk"), state => {
+    state.count_usage()
+    match which {
+      0 => store_file(edit state, "work")
+      1 => state.files.remove(("work", "readme"))
+      2 => state.devices.put("new", device_of(:read_write))
+      3 => remove_kiosk(edit state)
+      4 => add_folder(edit state, "bo", "work")
+      5 => add_folder(edit state, "ann", "more")
+      6 => set_version(edit state, "work", 2)
+      7 => state.agreed.put(("kiosk", "a"), content)
+      8 => state.plans.put("kiosk", empty_plan)
+      9 => state.uploads.put(("laptop", Text(content.sha256)), Upload { content, bytes: none })
+      10 => set_share(edit state, "kiosk", 0)
+      else => set_share(edit state, "laptop", 1, owner: "bo")
+    }
+  })
+}
+
+test "older data can't be made to be counted again" {
+  var before = sample_state(), tx = saved_state.fake_tx("", Moment.epoch())
+  before.count_usage()
+  var after = copy before
+  after.is_usage_counted = false
+  saved_state.run_rules(before, after, edit tx)
+  expect tx.broken_rule is not none
+}
+
 test "a removed member's folders and devices are deleted, and nobody else's are" {
   var state = sample_state(), tx = saved_state.fake_tx("ann", Moment.epoch())
   add_folder(edit state, "bo", "home")
