@@ -11,6 +11,7 @@ import server/jobs
 import server/members
 import server/rules
 import server/saved_state
+import server/slots
 import ./accounts
 import ./devices
 import ./folders
@@ -22,11 +23,11 @@ import ./state { database, State }
 import ./transfers
 import ./whole_sync  // so that it's proved
 
-fn store_options(limits: Quotas) -> saved_state.Options {
+fn store_options() -> saved_state.Options {
   saved_state.Options {
     files: attachments.Options {
-      // `sync.keep_upload` applies the quota. This bounds the uploads that are still arriving too.
-      max_bytes_per_owner: 2 * min(limits.bytes, system.no_limit / 2),
+      // The library's quota would count history, so transfers.stet applies our own.
+      max_bytes_per_owner: system.no_limit,
       max_files_per_owner: 2_000_000,
     },
 
@@ -79,7 +80,8 @@ fn main() {
   http_config.validate(host)
   with settings.Given = settings.give(policy),
       settings.Given = settings.give(limits),
-      saved_state.Store = database.open(store_options(limits)) {
+      slots.Slots = slots.SlotTable.new(),
+      saved_state.Store = database.open(store_options()) {
     if not database.state().is_usage_counted {
       database.change(rules.no_caller(), (state, tx) => {
         tx.allow_when_full()

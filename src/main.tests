@@ -714,6 +714,28 @@ test "no upload takes an owner past twice a quota that has been lowered" with sc
   })
 }
 
+test "an owner's uploads that are still arriving are within twice the quota" with scenarios {
+  with_settings(["OWNER_BYTES=1000"], () => {
+    (ann, bo) = (sign_up("ann"), sign_up("bo"))
+    var senders = [ann, ann, ann, bo].map(owner => enroll(owner, add_folder(owner), "pc"))
+    for edit sender in senders {
+      sender.write("big", big)
+      _ = sender.plan()
+      sender.client = sender.client.with_slow_body(10s)
+    }
+
+    statuses = tasks.map_index(4, i => senders[i].upload(big, big).status())
+    expect statuses[..3].sorted() == [204, 403, 503] and statuses[3] == 204
+
+    // Their room is free again, and what could never fit is refused for good.
+    huge = "h".repeat(2001)
+    senders[0].set_files("huge={huge}, a=1")
+    _ = senders[0].plan()
+    expect is_forbidden(senders[0].upload(huge, huge), "over_quota")
+    expect senders[0].upload("1", "1").status() == 204
+  })
+}
+
 test "an upload that another device has since stored doesn't count twice" with scenarios {
   with_settings(["OWNER_BYTES=400"], () => {
     ann = sign_up("ann")

@@ -2,6 +2,7 @@
 part sync_quotas, sync_rules
 
 import error
+import system
 import server/attachments
 import ./access { Enrolled, Writer }
 import ./agreement

@@ -42,6 +42,13 @@ fn turnover(state: State, folder: Str, changes: [Change]) -> Turnover {
   bytes
 }
 
+// The most bytes that an owner may have arriving at once. Fails if this upload could never be kept.
+pub fn room_for_arrivals(size: Size, limits: Quotas) -> Size {
+  room = 2 * min(limits.bytes, system.no_limit / 2)
+  if size > room { fail over_quota(limits) }
+  room
+}
+
 // An upload may go over the quota by what its commit would free, up to the quota again.
 fn check_upload(state: State, device: Enrolled, size: Size, used: Size, limits: Quotas) {
   (version, freed) = state.plans.read(device.id, plan => (plan.folder_version, plan.freed_bytes))

@@ -1,8 +1,10 @@
 // A device's routes for the bytes of files, which are named by their checksums.
+import error
 import settings
 import server/attachments
 import server/http { Request, SignedIn }
 import server/rules
+import server/slots
 import server/verbs { Verbs }
 import ./access
 import ./listings { Checksum, max_file_bytes }
@@ -19,10 +21,25 @@ pub fn add_routes(edit router: http.Router<Text>) {
 }
 
 fn upload(caller: SignedIn<Text>, edit out: http.Stream, request: Request, sha256: Checksum) {
-  size = database.read(request, state => {
-    sync.wanted_size(state, access.writer(state, caller.id), sha256)
+  (owner, size) = database.read(request, state => {
+    writer = access.writer(state, caller.id)
+    (state.folder(writer.device.folder).owner, sync.wanted_size(state, writer, sha256))
   })
 
+  // The wait is for an upload that has just been answered, and is about to give its room back.
+  room = sync.room_for_arrivals(size, settings.Given<Quotas>.get())
+  slots.run_when_free_by_size("uploads of {owner}", size, room, 1s, () => {
+    receive(caller, edit out, request, sha256, size)
+  }) else fail error.unavailable("this owner has too many bytes arriving at once")
+}
+
+fn receive(
+  caller: SignedIn<Text>,
+  edit out: http.Stream,
+  request: Request,
+  sha256: Checksum,
+  size: Int,
+) {
   attachments.receive(
     request,
     rules.caller(caller).ignore_idempotency_key(),
