@@ -1,5 +1,5 @@
 // The people and devices that call the server in a scene.
-import json
+import json { Json }
 import server/scenarios { Reply, TestClient, anonymous, as_user }
 
 pub fn sign_up(name: Str) -> TestClient {
@@ -23,4 +23,21 @@ pub fn try_to_enroll(owner: TestClient, folder: Str, name: Str, access: Str) -> 
 
 pub fn is_forbidden(reply: Reply, code: Str) -> Bool {
   reply.status() == 403 and reply.text_at("error") == code
+}
+
+pub data Commit is Json { version: Int, by: Text?, added: Int, changed: Int, deleted: Int }
+pub data CommitList is Json { version: Int, oldest: Int, commits: List<Commit>, next: Text? }
+
+pub fn history_of(owner: TestClient, folder: Str, query: Str = "") -> CommitList {
+  json.try_decode<CommitList>(owner.get("{folder}/history{query}").body)
+    else panic("a malformed history")
+}
+
+// As in "0..2: 2 by laptop +0 ~1 -0, 1 by laptop +2 ~0 -0".
+pub fn CommitList.summary(self) -> Text {
+  lines = @commits.map(commit => {
+    "{commit.version} by {commit.by else "null"} +{commit.added} ~{commit.changed} -{commit.deleted}"
+  })
+
+  "{@oldest}..{@version}: {lines.join(", ")}"
 }

@@ -32,7 +32,7 @@ fn list(caller: SignedIn<Text>, request: Request) -> FolderList {
   })
 }
 
-type PageSize = Int where 1 <= it <= 1000
+pub type PageSize = Int where 1 <= it <= 1000
 data Page is http.Query { from: Text = "", limit: PageSize = 1000 }
 data FileList { files: List<Entry>, next: Text? }
 FileList is Json { writes_null = true }

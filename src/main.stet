@@ -15,6 +15,7 @@ import server/slots
 import ./accounts
 import ./devices
 import ./folders
+import ./history_routes
 import ./joining
 import ./plans
 import ./privacy  // so that it's proved
@@ -46,6 +47,7 @@ fn add_routes(edit router: http.Router<Text>) {
   accounts.add_routes(edit router)
   folders.add_routes(edit router)
   devices.add_routes(edit router)
+  history_routes.add_routes(edit router)
 
   // Only a device's key works on these routes, and it works on no others.
   router.with(http.Options { caller_kinds: ["team_key"] }, group => {

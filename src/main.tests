@@ -8,7 +8,7 @@ import server/scenarios {
   wait,
 }
 import server/two_worlds
-import ./clients { add_folder, is_forbidden, log_in, sign_up, try_to_enroll }
+import ./clients { add_folder, history_of, is_forbidden, log_in, sign_up, try_to_enroll }
 import ./fake_devices { FakeDevice, Plan, enroll }
 import ./histories { Action, Server, Who }
 import ./listings { Content, Entry, Listing }
@@ -851,6 +851,37 @@ test "a device can't download once its owner has been told that their account is
       expect ann.delete("/me").status() == 204
       expect laptop.client.get("/content/{samples.content_of("1").sha256}").status() == 401
     })
+  })
+}
+
+// Runs a scene with Ann, her folder and her laptop, which has committed each of these listings.
+fn with_commits(settings: [Str], commits: [Str], scenario: fn(TestClient, Str, edit FakeDevice)) {
+  with_settings(settings, () => {
+    ann = sign_up("ann")
+    folder = add_folder(ann)
+    var laptop = enroll(ann, folder, "laptop")
+    for files in commits { commit_files(edit laptop, files) }
+    scenario(ann, folder, edit laptop)
+  })
+}
+
+fn commit_files(edit device: FakeDevice, files: Str) {
+  device.set_files(files)
+  expect device.sync().contains("commit")
+}
+
+test "the history lists each commit, newest first, a page at a time" with scenarios {
+  with_commits([], [], (ann, folder, laptop) => {
+    expect ann.get("{folder}/history").body == `{"version":0,"oldest":0,"commits":[],"next":null}`
+    for files in ["a=1, b=2", "a=3, b=2", "a=3, c=2"] { commit_files(edit laptop, files) }
+    expect laptop.sync() == "" and ann.delete("{folder}/devices/{laptop.id}").status() == 204
+    expect ann.get("{folder}/history").is_time_near("commits.0.at", 0s)
+
+    first = history_of(ann, folder, "?limit=2")
+    expect first.summary() == "0..3: 3 by laptop +1 ~0 -1, 2 by laptop +0 ~1 -0"
+    rest = history_of(ann, folder, "?from={first.next else ""}")
+    expect rest.summary() == "0..3: 1 by laptop +2 ~0 -0" and rest.next is none
+    expect ann.get("{folder}/history?limit={each(0, 1001)}").status() == 400
   })
 }
 

@@ -68,7 +68,8 @@ fn listing_in(submission: Submission) -> Listing {
 
 fn commit(caller: SignedIn<Text>, request: Request, id: Str) -> Response {
   database.write(request, caller, (state, tx) => {
-    sync.commit(edit state, access.writer(state, tx.user_id), id, settings.Given<Quotas>.get())
+    limits = settings.Given<Quotas>.get()
+    sync.commit(edit state, access.writer(state, tx.user_id), id, tx.now, limits)
     http.empty(204)
   })
 }

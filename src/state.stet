@@ -5,6 +5,7 @@ import server/attachments
 import server/saved_state { Tx }
 import server/store
 import ./conflict_names { DeviceName }
+import ./history { History }
 import ./listings { Change, Content, Listing }
 import ./planner { Access }
 import ./quotas { Quotas }
@@ -96,6 +97,8 @@ pub type State {
   // By folder id and path.
   pub files: store.Table<(Text, Text), StoredFile, store.InMemory, FileIndexes> = store.Table(),
 
+  pub history: History = History(),
+
   // Each device's last agreed listing, by device id and path.
   pub agreed: store.Table<(Text, Text), Content> = store.Table(),
 
@@ -126,6 +129,11 @@ pub fn device_id(user_id: Str) -> Str? { user_id.strip_prefix("key:") }
 
 pub fn State.folder(self, id: Str) -> Folder {
   @folders.get(id) else panic("a device outlived its folder")
+}
+
+// The earliest version that the folder still offers.
+pub fn State.oldest(self, folder: Str) -> Int {
+  @history.spans.get(folder)?.oldest else @folder(folder).version
 }
 
 pub fn State.total_shares(self, owner: Str) -> Size { @shares.sum_by(it => it.owner, owner) }
@@ -229,6 +237,7 @@ pub fn State.remove_device(edit self, tx: Tx, id: Str) {
 
 pub fn State.remove_folder(edit self, edit tx: Tx, id: Str) {
   @folders.remove(id)
+  @history.forget_all(id)
   @leftovers.put(id, Leftovers { due: tx.now })
   api_keys.revoke_team_keys(edit tx, id)
   for device in @devices.all_with_key(it => it.folder, id).keys() { @remove_device(tx, device) }
@@ -240,6 +249,7 @@ pub fn State.sweep(edit self, edit tx: Tx, id: Str) {
   if @folders.has(id) or @devices.has(id) { panic("only what has been removed has leftovers") }
 
   removed = @files.remove_range(:under(id), rows_per_sweep).size
+    + @history.sweep(id, rows_per_sweep)
     + @agreed.remove_range(:under(id), rows_per_sweep).size
     + @uploads.remove_range(:under(id), rows_per_sweep).size
   if removed == 0 {
@@ -283,6 +293,7 @@ fn only_records_usage(before: State, after: State) -> Bool {
     folders,
     devices,
     files,
+    history,
     agreed,
     plans,
     shares,
@@ -299,6 +310,7 @@ fn only_records_usage(before: State, after: State) -> Bool {
     and shares.all_old_rows(before.shares, _ => false)
     and devices.all_changes(before.devices, (_, _, _) => false)
     and files.all_changes(before.files, (_, _, _) => false)
+    and history.is_unchanged_since(before.history)
     and agreed.all_changes(before.agreed, (_, _, _) => false)
     and plans.all_changes(before.plans, (_, _, _) => false)
     and uploads.all_changes(before.uploads, (_, _, _) => false)
@@ -315,6 +327,7 @@ pub State is saved_state.Stored {
       folders,
       devices,
       files,
+      history: _,
       agreed,
       plans,
       shares,

@@ -6,6 +6,7 @@ import system
 import server/attachments
 import ./access { Enrolled, Writer }
 import ./agreement
+import ./history { NewCommit }
 import ./listings { Change, Content, Listing, are_changes, touches }
 import ./planner { Plan, Situation }
 import ./quotas { Quotas }
@@ -217,7 +218,7 @@ pub fn bytes_to_send(state: State, device: Enrolled, sha256: Str) -> attachments
 
 // Makes all of the plan's changes to the stored files. Committing again does nothing. If this
 // fails, the change that it's in has to be dropped.
-pub fn commit(edit state: State, writer: Writer, id: Str, limits: Quotas) {
+pub fn commit(edit state: State, writer: Writer, id: Str, now: Moment, limits: Quotas) {
   claim succeeds == can_commit(old state, writer.device, id, limits)
   claim if succeeds and (old state).plans.row(writer.device.id) is some(saved) {
     if saved.stage is :planned {
@@ -247,7 +248,9 @@ pub fn commit(edit state: State, writer: Writer, id: Str, limits: Quotas) {
   store_changes(edit state, device, plan.stored_changes)
   check_commit(state, folder.owner, added - freed, limits)
   bytes = folder.bytes + added - freed
-  state.folders.put(device.folder, Folder { ..folder, version: folder.version + 1, bytes })
+  new = NewCommit { folder: device.folder, version: folder.version + 1, at: now, by: device.name }
+  state.folders.put(device.folder, Folder { ..folder, version: new.version, bytes })
+  state.history.record(new, plan.stored_changes)
   _ = state.uploads.remove_range(:under(device.id))
   agree(edit state, device, plan.agreed_at_commit)
   committed = SavedPlan { ..plan, stage: :committed, stored_changes: [], agreed_at_commit: [] }

@@ -67,7 +67,7 @@ fn send(edit state: State, who: Who, step: Step, texts: Map<Text, Text>) -> Bool
     }
     :commit => {
       earlier = contents_of(state)
-      commit(edit state, access.writer(state, caller), plan.id, ample)
+      commit(edit state, access.writer(state, caller), plan.id, Moment.epoch(), ample)
       expect state.total_bytes("ann") == bytes_in(contents_of(state))
       expect plan.freed_bytes == bytes_in(earlier.difference(contents_of(state)))
     }
@@ -90,7 +90,7 @@ test "a draft isn't saved if the device's earlier plan was committed meanwhile" 
 }
 
 // Both devices and the kiosk have synced `a` and `b`, and the kiosk has a file of its own. It's as
-// that was saved before there were shares.
+// that was saved before there were shares or history.
 fn old_data() -> InMemory {
   var server = InMemory()
   server.add_text("123")
@@ -99,6 +99,7 @@ fn old_data() -> InMemory {
   }
 
   server.state.shares.clear()
+  server.state.history = history.History()
   _ = server.state.folders.update("work", folder => { folder.bytes = 0 })
   server
 }
@@ -144,6 +145,14 @@ test "in old data that's over the quota, a device can list what it has, but no m
     status: 403,
     ..,
   }
+}
+
+test "the history of an older folder starts at its present version" {
+  var server = old_data()
+  server.state.count_usage()
+  expect server.state.oldest("work") == 1
+  for step in server.plan(:laptop, Listing()) { expect server.accepts(:laptop, step) }
+  expect server.state.oldest("work") == 1 and server.state.folder("work").version == 2
 }
 
 fn play(history: [(Who, Action)]) {

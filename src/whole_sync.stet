@@ -22,6 +22,7 @@ pub fn keeps_its_promises(
   id: Str,
   take uploads: store.Table<(Text, Text), Upload>,
   disk: Listing,
+  now: Moment,
   limits: Quotas,
   later_limits: Quotas,
 ) -> ProofOnly<Bool> fails nothing {
@@ -43,7 +44,7 @@ pub fn keeps_its_promises(
     spec before_commit = state
     prove device.access is :read_write
     writer = access.writer(state, user_id) catch _ { return proof_only(false) }
-    sync.commit(edit state, writer, id, limits) catch _ { return proof_only(true) }
+    sync.commit(edit state, writer, id, now, limits) catch _ { return proof_only(true) }
     proof records_follow(
       before_commit, state, device.id, drafted.plan.agreed_at_commit, once_saved,
       plan.agreed_at_commit,

@@ -1,0 +1,56 @@
+// What's remembered of each folder's commits. Commit N made the folder's version N.
+import server/store
+import ./listings { Change }
+
+// The paths that a commit touched.
+pub data Counts { added: Size, changed: Size, deleted: Size }
+
+pub fn counts_of(changes: [Change]) -> Counts {
+  Counts {
+    added: changes.count(change => change.before is none),
+    changed: changes.count(change => change.before is not none and change.after is not none),
+    deleted: changes.count(change => change.after is none),
+  }
+}
+
+// `by` is the device's name, or none for a restore.
+pub data Commit { at: Moment, by: Text?, counts: Counts }
+
+// A folder remembers its commits after `oldest`, so it offers every version from that one on.
+pub data Span { oldest: Int }
+
+pub type History {
+  // By folder id. A folder that remembers no commit has none.
+  pub readonly spans: store.Table<Text, Span> = store.Table(),
+
+  // By folder id and version.
+  pub readonly commits: store.Table<(Text, Int), Commit> = store.Table(),
+}
+
+pub History is store.Tables
+
+pub fn History.new() -> History { History {} }
+
+// A commit that's being made, and the version that it makes.
+pub data NewCommit { folder: Text, version: Int, at: Moment, by: Text? }
+
+pub fn History.record(edit self, new: NewCommit, changes: [Change]) {
+  NewCommit { folder, version, at, by } = new
+  @commits.put((folder, version), Commit { at, by, counts: counts_of(changes) })
+  if not @spans.has(folder) { @spans.put(folder, Span { oldest: version - 1 }) }
+}
+
+// Forgets all of the folder's commits. Their rows stay until they're swept away.
+pub fn History.forget_all(edit self, folder: Str) { @spans.remove(folder) }
+
+// Removes some of a removed folder's rows, and returns how many.
+pub fn History.sweep(edit self, folder: Str, limit: Int) -> Int {
+  @commits.remove_range(:under(folder), limit).size
+}
+
+pub fn History.is_unchanged_since(self, before: History) -> Bool {
+  // A new table won't compile until it's listed here.
+  History { spans, commits } = self
+  spans.all_changes(before.spans, (_, _, _) => false)
+    and commits.all_changes(before.commits, (_, _, _) => false)
+}
