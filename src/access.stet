@@ -13,6 +13,18 @@ pub fn own_folder(state: State, user_id: Str, id: Str) -> OwnFolder {
   OwnFolder { id }
 }
 
+// A version that one of the caller's folders still offers.
+pub check OwnVersion { pub folder: Text, pub number: Int }
+
+pub fn own_version(state: State, user_id: Str, id: Str, number: Int) -> OwnVersion {
+  folder = own_folder(state, user_id, id).id
+  if not (state.oldest(folder) <= number <= state.folder(folder).version) {
+    fail error.new(404, "The folder doesn't offer that version.", code: "no_such_version")
+  }
+
+  OwnVersion { folder, number }
+}
+
 // The device that's calling.
 pub check Enrolled { pub id: Text, pub folder: Text, pub name: DeviceName, pub access: Access }
 

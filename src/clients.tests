@@ -1,6 +1,7 @@
 // The people and devices that call the server in a scene.
 import json { Json }
 import server/scenarios { Reply, TestClient, anonymous, as_user }
+import ./listings { Content, Entry, Listing }
 
 pub fn sign_up(name: Str) -> TestClient {
   as_user(name).with_login(anonymous().post("/join", "name={name}&password={name}+password", :form))
@@ -25,7 +26,39 @@ pub fn is_forbidden(reply: Reply, code: Str) -> Bool {
   reply.status() == 403 and reply.text_at("error") == code
 }
 
-pub data Commit is Json { version: Int, by: Text?, added: Int, changed: Int, deleted: Int }
+pub fn is_missing(reply: Reply, code: Str) -> Bool {
+  reply.status() == 404 and reply.text_at("error") == code
+}
+
+data FileList is Json { files: List<Entry>, next: Text? }
+
+// Reads all of a version's files, two at a time, and expects them to be in order.
+pub fn files_at(owner: TestClient, folder: Str, version: Int) -> Listing {
+  var entries = List<Entry>(), cursor = ""
+  loop {
+    reply = owner.get("{folder}/files?version={version}&limit=2&from={cursor}")
+    page = json.try_decode<FileList>(reply.body) else panic("a malformed list of files")
+    entries += page.files
+    expect page.files.size <= 2 and (cursor == "" or not page.files.is_empty())
+    cursor = page.next else break
+  }
+
+  files =
+    Map.of(entries, file => (Text(file.path), Content { size: file.size, sha256: file.sha256 }))
+  expect files.size == entries.size and files.keys().is_sorted()
+  files
+}
+
+pub data Commit is Json {
+  version: Int,
+  by: Text?,
+  added: Int,
+  changed: Int,
+  deleted: Int,
+  size: Int?,
+  sha256: Text?,
+}
+
 pub data CommitList is Json { version: Int, oldest: Int, commits: List<Commit>, next: Text? }
 
 pub fn history_of(owner: TestClient, folder: Str, query: Str = "") -> CommitList {

@@ -1,10 +1,12 @@
 // An owner's routes for their folders.
+import codec
 import json { Json }
 import server/http { Created, Reply, Request, Response, SignedIn }
 import server/verbs { Verbs }
-import ./access
+import ./access { OwnVersion }
 import ./listings { Entry }
-import ./state { content_of, database, Folder, FolderName }
+import ./state { content_of, database, Folder, FolderName, State }
+import ./versions
 
 pub fn add_routes(edit router: http.Router<Text>) {
   router.write("POST /folders", create)
@@ -33,12 +35,16 @@ fn list(caller: SignedIn<Text>, request: Request) -> FolderList {
 }
 
 pub type PageSize = Int where 1 <= it <= 1000
-data Page is http.Query { from: Text = "", limit: PageSize = 1000 }
+data Page is http.Query { from: Text = "", limit: PageSize = 1000, version: Int? }
 data FileList { files: List<Entry>, next: Text? }
 FileList is Json { writes_null = true }
 
 fn list_files(caller: SignedIn<Text>, request: Request, id: Str, wanted: Page) -> FileList {
   database.read(request, state => {
+    if wanted.version is some(number) {
+      return page_of_version(state, access.own_version(state, caller.id, id, number), wanted)
+    }
+
     rows = state.files.all().under(access.own_folder(state, caller.id, id).id)
     page = rows.page(wanted.from, wanted.limit, ((_, path), file) => {
       content = content_of(file.bytes)
@@ -47,6 +53,16 @@ fn list_files(caller: SignedIn<Text>, request: Request, id: Str, wanted: Page) -
 
     FileList { files: page.items, next: page.next }
   })
+}
+
+// The cursor is the last path that was sent. As with the store's, any other gets the first page.
+fn page_of_version(state: State, version: OwnVersion, wanted: Page) -> FileList {
+  after = codec.from_hex(wanted.from)?.into_text() else ""
+  var files = versions.files_after(state, version.folder, version.number, after, wanted.limit + 1)
+  has_more = files.size > wanted.limit
+  files.truncate(wanted.limit)
+  next = if has_more { codec.hex(files[wanted.limit - 1].path) } else { none }
+  FileList { files, next }
 }
 
 fn remove(caller: SignedIn<Text>, request: Request, id: Str) -> Response {

@@ -1,6 +1,6 @@
 // What's remembered of each folder's commits. Commit N made the folder's version N.
 import server/store
-import ./listings { Change }
+import ./listings { Change, Content }
 
 // The paths that a commit touched.
 pub data Counts { added: Size, changed: Size, deleted: Size }
@@ -16,6 +16,9 @@ pub fn counts_of(changes: [Change]) -> Counts {
 // `by` is the device's name, or none for a restore.
 pub data Commit { at: Moment, by: Text?, counts: Counts }
 
+// What was at a path just before a commit touched it.
+pub data Replaced { content: Content? }
+
 // A folder remembers its commits after `oldest`, so it offers every version from that one on.
 pub data Span { oldest: Int }
 
@@ -25,6 +28,9 @@ pub type History {
 
   // By folder id and version.
   pub readonly commits: store.Table<(Text, Int), Commit> = store.Table(),
+
+  // By folder id, path and the commit's version.
+  pub readonly replaced: store.Table<(Text, Text, Int), Replaced> = store.Table(),
 }
 
 pub History is store.Tables
@@ -37,6 +43,10 @@ pub data NewCommit { folder: Text, version: Int, at: Moment, by: Text? }
 pub fn History.record(edit self, new: NewCommit, changes: [Change]) {
   NewCommit { folder, version, at, by } = new
   @commits.put((folder, version), Commit { at, by, counts: counts_of(changes) })
+  for change in changes {
+    @replaced.put((folder, change.path, version), Replaced { content: change.before })
+  }
+
   if not @spans.has(folder) { @spans.put(folder, Span { oldest: version - 1 }) }
 }
 
@@ -46,11 +56,13 @@ pub fn History.forget_all(edit self, folder: Str) { @spans.remove(folder) }
 // Removes some of a removed folder's rows, and returns how many.
 pub fn History.sweep(edit self, folder: Str, limit: Int) -> Int {
   @commits.remove_range(:under(folder), limit).size
+    + @replaced.remove_range(:under(folder), limit).size
 }
 
 pub fn History.is_unchanged_since(self, before: History) -> Bool {
   // A new table won't compile until it's listed here.
-  History { spans, commits } = self
+  History { spans, commits, replaced } = self
   spans.all_changes(before.spans, (_, _, _) => false)
     and commits.all_changes(before.commits, (_, _, _) => false)
+    and replaced.all_changes(before.replaced, (_, _, _) => false)
 }

@@ -5,15 +5,28 @@ import server/verbs { Verbs }
 import ./access
 import ./folders { PageSize }
 import ./history { Commit, Counts }
-import ./state { database }
+import ./paths { FilePath }
+import ./state { database, State }
+import ./versions
 
 pub fn add_routes(edit router: http.Router<Text>) {
   router.read("GET /folders/:id/history", list_commits)
 }
 
-data Page is http.Query { from: Text = "", limit: PageSize = 1000 }
+data Page is http.Query { from: Text = "", limit: PageSize = 1000, path: FilePath? }
 
-data CommitView { version: Int, at: Moment, by: Text?, added: Int, changed: Int, deleted: Int }
+// `size` and `sha256` are only there in one file's history.
+data CommitView {
+  version: Int,
+  at: Moment,
+  by: Text?,
+  added: Int,
+  changed: Int,
+  deleted: Int,
+  size: Int?? = none,
+  sha256: Text?? = none,
+}
+
 CommitView is Json { writes_null = true }
 
 data CommitList { version: Int, oldest: Int, commits: List<CommitView>, next: Text? }
@@ -24,12 +37,27 @@ fn view(version: Int, commit: Commit) -> CommitView {
   CommitView { version, at: commit.at, by: commit.by, added, changed, deleted }
 }
 
+fn view_with_file(state: State, folder: Str, version: Int, path: Str) -> CommitView {
+  commit = state.history.commits.get((folder, version)) else panic("an offered commit has no row")
+  left = versions.file_at(state, folder, version, path)
+  CommitView { ..view(version, commit), size: some(left?.size), sha256: some(left?.sha256) }
+}
+
 fn list_commits(caller: SignedIn<Text>, request: Request, id: Str, wanted: Page) -> CommitList {
   database.read(request, state => {
     folder = access.own_folder(state, caller.id, id).id
     oldest = state.oldest(folder)
-    rows = state.history.commits.all().under(folder).after((folder, oldest)).reversed()
-    page = rows.page(wanted.from, wanted.limit, ((_, version), commit) => view(version, commit))
+    page = if wanted.path is some(path) {
+      rows = state.history.replaced.all().under((folder, path)).after((folder, path, oldest))
+      rows.reversed().page(wanted.from, wanted.limit, ((_, _, version), _) => {
+        view_with_file(state, folder, version, path)
+      })
+    } else {
+      rows = state.history.commits.all().under(folder).after((folder, oldest))
+      rows.reversed()
+        .page(wanted.from, wanted.limit, ((_, version), commit) => view(version, commit))
+    }
+
     CommitList {
       version: state.folder(folder).version,
       oldest,

@@ -8,7 +8,9 @@ import server/scenarios {
   wait,
 }
 import server/two_worlds
-import ./clients { add_folder, history_of, is_forbidden, log_in, sign_up, try_to_enroll }
+import ./clients {
+  add_folder, files_at, history_of, is_forbidden, is_missing, log_in, sign_up, try_to_enroll,
+}
 import ./fake_devices { FakeDevice, Plan, enroll }
 import ./histories { Action, Server, Who }
 import ./listings { Content, Entry, Listing }
@@ -882,6 +884,42 @@ test "the history lists each commit, newest first, a page at a time" with scenar
     rest = history_of(ann, folder, "?from={first.next else ""}")
     expect rest.summary() == "0..3: 1 by laptop +2 ~0 -0" and rest.next is none
     expect ann.get("{folder}/history?limit={each(0, 1001)}").status() == 400
+  })
+}
+
+test "a file's history has just its commits, and what each left" with scenarios {
+  with_commits([], ["a=1, d/b=2", "a=3, d/b=2, d/bb=4", ""], (ann, folder, _) => {
+    expect history_of(ann, folder, "?path=d/b").summary()
+      == "0..3: 3 by laptop +0 ~0 -3, 1 by laptop +2 ~0 -0"
+    first = ann.get("{folder}/history?path=d/b&limit=1")
+    expect first.json_at("commits.0.size") == "null" and first.json_at("commits.0.sha256") == "null"
+    rest = ann.get("{folder}/history?path=d/b&from={first.text_at("next")}")
+    expect rest.int_at("commits.0.size") == 1 and rest.json_at("next") == "null"
+    expect rest.text_at("commits.0.sha256") == samples.content_of("2").sha256
+
+    expect history_of(ann, folder, "?path=d").summary() == "0..3: "
+    expect ann.get("{folder}/history?path=../a").status() == 400
+    expect not ann.get("{folder}/history").contains(`"sha256"`)
+  })
+}
+
+test "each version lists the files that it had" with scenarios {
+  commits: List<Str> = [
+    "a=1, d/b=2, d.x=1, é=1",
+    "a=3, d/b=2, d.x=1, da=",
+    "d=1, z=5",
+    "a=1, d/b=4, z=5",
+  ]
+  with_commits([], commits, (ann, folder, _) => {
+    for version, files in [""] + commits {
+      expect files_at(ann, folder, version) == samples.listing_of(files)
+    }
+
+    expect ann.get("{folder}/files?version=4").body == ann.get("{folder}/files").body
+    expect ann.get("{folder}/files?version=1&from=junk").int_at("files.size") == 4
+    for version in [-1, 5, Int.max_value()] {
+      expect is_missing(ann.get("{folder}/files?version={version}"), "no_such_version")
+    }
   })
 }
 

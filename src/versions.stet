@@ -1,0 +1,30 @@
+// A folder as it was. That's its stored files, apart from what later commits replaced.
+import ./listings { Content, Entry }
+import ./state { State, content_of }
+
+// The version has to be one that's offered.
+pub fn file_at(state: State, folder: Str, version: Int, path: Str) -> Content? {
+  later = state.history.replaced.all().under((folder, path)).after((folder, path, version))
+  if later.limit(1).values().first() is some(next) { return next.content }
+  state.files.get((folder, path)).map(file => content_of(file.bytes))
+}
+
+// The version's first `limit` files whose paths sort after `after`.
+pub fn files_after(state: State, folder: Str, version: Int, after: Str, limit: Int) -> List<Entry> {
+  var found = List<Entry>(), path = Text(after)
+  while found.size < limit {
+    path = next_path(state, folder, path) else break
+    if file_at(state, folder, version, path) is some(content) {
+      found.push(Entry { path, size: content.size, sha256: content.sha256 })
+    }
+  }
+
+  found
+}
+
+// The next path that any offered version may have.
+fn next_path(state: State, folder: Str, after: Str) -> Text? {
+  stored = state.files.all().under(folder).after((folder, after)).limit(1).keys()
+  replaced = state.history.replaced.all().under(folder).after((folder, after)).limit(1).keys()
+  (stored.map(key => copy key.1) + replaced.map(key => copy key.1)).min()
+}
