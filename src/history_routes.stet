@@ -1,16 +1,20 @@
 // An owner's routes for a folder's history.
+import error
 import json { Json }
+import server/attachments
 import server/http { Request, SignedIn }
 import server/verbs { Verbs }
 import ./access
 import ./folders { PageSize }
 import ./history { Commit, Counts }
+import ./listings { Checksum }
 import ./paths { FilePath }
 import ./state { database, State }
 import ./versions
 
 pub fn add_routes(edit router: http.Router<Text>) {
   router.read("GET /folders/:id/history", list_commits)
+  router.stream("GET /folders/:id/content/:sha256", download)
 }
 
 data Page is http.Query { from: Text = "", limit: PageSize = 1000, path: FilePath? }
@@ -65,4 +69,19 @@ fn list_commits(caller: SignedIn<Text>, request: Request, id: Str, wanted: Page)
       next: page.next,
     }
   })
+}
+
+fn download(
+  caller: SignedIn<Text>,
+  edit out: http.Stream,
+  request: Request,
+  id: Str,
+  sha256: Checksum,
+) {
+  bytes = database.read(request, state => {
+    error.found(versions.offered_bytes(state, access.own_folder(state, caller.id, id).id, sha256))
+  })
+
+  folder = database.upload_folder()
+  attachments.send(request, folder, bytes, "application/octet-stream", sha256, edit out)
 }

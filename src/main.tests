@@ -4,8 +4,8 @@ import tasks
 import server/access_test { Customer }
 import server/request_search
 import server/scenarios {
-  Checkpoint, Reply, TestClient, anonymous, count_files_containing, day, kill, run_command, start,
-  wait,
+  Checkpoint, Reply, TestClient, anonymous, becomes_true, count_files_containing, day, kill,
+  run_command, set_disk_fault, start, wait,
 }
 import server/two_worlds
 import ./clients {
@@ -508,12 +508,14 @@ test "whatever fails during a sync, the next one makes a single conflict copy" w
 }
 
 test "a listing gets its plan even if a failed finish is still being saved" with scenarios {
-  expect_recovery(
-    desktop => simulate(
-      replay: "task_panic(Disk.sync_yielding, 13), task_panic(Disk.sync_yielding, 14), task_panic(Disk.sync_yielding, 15)",
-      () => desktop.try_to_sync(),
-    )
-  )
+  expect_recovery(desktop => {
+    plan = desktop.plan()
+    for step in plan.steps[..plan.steps.size - 1] { expect desktop.carry_out(plan, step) }
+    set_disk_fault(:slow(2s))
+    impatient = FakeDevice { ..desktop, client: desktop.client.with_timeout(100ms) }
+    expect impatient.finish(plan).end is not :status(_)
+    set_disk_fault(:ok)
+  })
 }
 
 test "two listings from one device at once leave it with one working plan" with scenarios {
@@ -923,6 +925,50 @@ test "each version lists the files that it had" with scenarios {
   })
 }
 
+fn content_at(folder: Str, text: Str) -> Text {
+  "{folder}/content/{samples.content_of(text).sha256}"
+}
+
+test "the owner can download any version's content, and a device only what's stored"
+    with scenarios {
+  with_commits([], ["a=one, b=two", "a=three, b=two"], (ann, folder, laptop) => {
+    kill()
+    start([])
+    for text in ["one", "two", "three"] { expect ann.get(content_at(folder, text)).body == text }
+    expect laptop.client.get(content_at("", "one")).status() == 404
+    expect ann.get(content_at(add_folder(ann), "one")).status() == 404
+
+    // Knowing an old checksum doesn't get it stored, and an upload is in no version.
+    laptop.set_files("a=one, b=four")
+    plan = laptop.plan()
+    expect plan.summary() == "upload a, upload b, commit"
+    expect laptop.upload("four", "four").status() == 204
+    expect laptop.commit(plan).text_at("error") == "upload_missing"
+    expect ann.get(content_at(folder, "four")).status() == 404
+  })
+}
+
+test "history takes none of the quota, however much of it there is" with scenarios {
+  texts = List.filled_by(5, i => "{i}".repeat(900))
+  with_commits(["OWNER_BYTES=1000"], [], (ann, folder, laptop) => {
+    for text in texts + texts { commit_files(edit laptop, "a={text}") }
+    commit_files(edit laptop, "a={texts[4]}, b={"b".repeat(100)}")
+    laptop.write("c", "1")
+    _ = laptop.plan()
+    expect is_forbidden(laptop.upload("1", "1"), "over_quota")
+    expect ann.get(content_at(folder, texts[0])).body == texts[0]
+  })
+}
+
+test "a history's bytes leave the disk with its folder or its account" with scenarios {
+  with_commits([], ["a={big}", "a={small}"], (ann, folder, _) => {
+    wait(1m)
+    expect count_files_containing(big) == 1
+    expect ann.delete(each(folder, "/me")).status() == 204
+    expect becomes_true(1m, () => count_files_containing(big) + count_files_containing(small) == 0)
+  })
+}
+
 fn set_up_customer(name: Str) -> Customer {
   (owner, spare) = (sign_up(name), log_in(name))
   folder = add_folder(owner)
@@ -939,6 +985,12 @@ fn set_up_customer(name: Str) -> Customer {
   desktop.set_files("draft=draft by {name}")
   _ = desktop.plan()
   _ = desktop.upload("draft by {name}", "draft by {name}")
+
+  // This folder has content that's only in its history.
+  wiped = add_folder(owner)
+  var tablet = enroll(owner, wiped, "{name} tablet")
+  for files in ["{name}.old=once by {name}", ""] { commit_files(edit tablet, files) }
+  _ = owner.get(content_at(wiped, "once by {name}"))
   Customer {
     people: [owner, laptop.client, desktop.client, kiosk.client],
     refused: [(kiosk.client, "PUT /content/*")],

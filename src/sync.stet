@@ -1,5 +1,5 @@
 // The stages of a sync, as reads and edits of the stored data.
-part sync_quotas, sync_rules
+part sync_commits, sync_quotas, sync_rules
 
 import error
 import system
@@ -239,18 +239,13 @@ pub fn commit(edit state: State, writer: Writer, id: Str, now: Moment, limits: Q
   device = writer.device
   plan = latest_plan(state, device, id)
   if plan.stage is not :planned { return }
-  folder = state.folder(device.folder)
-  if folder.version != plan.folder_version {
+  if state.folder(device.folder).version != plan.folder_version {
     fail error.conflict("The folder has changed. Submit the listing again.", code: "stale")
   }
 
-  Turnover { added, freed } = turnover(state, device.folder, plan.stored_changes)
-  store_changes(edit state, device, plan.stored_changes)
-  check_commit(state, folder.owner, added - freed, limits)
-  bytes = folder.bytes + added - freed
-  new = NewCommit { folder: device.folder, version: folder.version + 1, at: now, by: device.name }
-  state.folders.put(device.folder, Folder { ..folder, version: new.version, bytes })
-  state.history.record(new, plan.stored_changes)
+  rows = bytes_for_all(state, device, plan.stored_changes)
+  new = NewCommit { folder: device.folder, at: now, by: device.name }
+  make_version(edit state, new, plan.stored_changes, rows, limits)
   _ = state.uploads.remove_range(:under(device.id))
   agree(edit state, device, plan.agreed_at_commit)
   committed = SavedPlan { ..plan, stage: :committed, stored_changes: [], agreed_at_commit: [] }
@@ -278,22 +273,12 @@ pub fn finish(edit state: State, device: Enrolled, id: Str) {
   state.plans.put(device.id, SavedPlan { ..plan, stage: :finished, agreed_at_finish: [] })
 }
 
-fn store_changes(edit state: State, device: Enrolled, changes: [Change]) {
-  claim succeeds == has_all_bytes(old state, device, changes)
-  claim if succeeds { has_stored(old state, state, device.folder, changes) }
-  claim every key: (Text, Text) {
-    key.0 == device.folder or identical(state.files.row(key), (old state).files.row(key))
-  }
+// These are all found before the commit, since some may only be in a file that it removes.
+fn bytes_for_all(state: State, device: Enrolled, changes: [Change]) -> List<attachments.File?> {
+  claim succeeds == has_all_bytes(state, device, changes)
+  claim if succeeds { are_bytes_for(result, changes) }
 
-  // Find all of the bytes first, since some may only be in a file that's about to be removed.
-  rows = changes.map(change => change.after.map(content => bytes_for(state, device, content)))
-  prove every index, change in changes { is_content(rows[index], change.after) }
-  for index, change in changes {
-    match rows[index] {
-      some(bytes) => state.files.put((device.folder, change.path), StoredFile { bytes })
-      none => state.files.remove((device.folder, change.path))
-    }
-  }
+  changes.map(change => change.after.map(content => bytes_for(state, device, content)))
 }
 
 fn bytes_for(state: State, device: Enrolled, content: Content) -> attachments.File {

@@ -80,6 +80,11 @@ pub spec fn can_commit(state: State, device: Enrolled, id: Str, limits: Quotas) 
     and (added <= freed or state.total_bytes(folder.owner) + added - freed <= limits.bytes)
 }
 
+spec fn are_bytes_for(rows: [attachments.File?], changes: [Change]) -> Bool {
+  rows.size == changes.size
+    and every index, change in changes { is_content(rows[index], change.after) }
+}
+
 pub spec fn has_all_bytes(state: State, device: Enrolled, changes: [Change]) -> Bool {
   every change in changes {
     if change.after is some(content) {

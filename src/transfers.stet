@@ -50,7 +50,8 @@ fn receive(
     (state, _) => state.folder(access.writer(state, caller.id).device.folder).owner,
     (state, tx, bytes) => {
       writer = access.writer(state, tx.user_id)
-      used = tx.files.bytes_used_by(state.folder(writer.device.folder).owner)
+      owner = state.folder(writer.device.folder).owner
+      used = tx.files.bytes_used_by(owner) - state.history.bytes_on_disk(owner)
       sync.keep_upload(edit state, writer, sha256, bytes, used, settings.Given<Quotas>.get())
       http.empty(204)
     },

@@ -1,4 +1,5 @@
 // A folder as it was. That's its stored files, apart from what later commits replaced.
+import server/attachments
 import ./listings { Content, Entry }
 import ./state { State, content_of }
 
@@ -27,4 +28,11 @@ fn next_path(state: State, folder: Str, after: Str) -> Text? {
   stored = state.files.all().under(folder).after((folder, after)).limit(1).keys()
   replaced = state.history.replaced.all().under(folder).after((folder, after)).limit(1).keys()
   (stored.map(key => copy key.1) + replaced.map(key => copy key.1)).min()
+}
+
+// The bytes that have this checksum, if any offered version has them.
+pub fn offered_bytes(state: State, folder: Str, sha256: Str) -> attachments.File? {
+  if state.stored_bytes(folder, sha256) is some(bytes) { return bytes }
+  kept = try state.history.kept.get((folder, sha256))
+  if kept.version > state.oldest(folder) { kept.bytes } else { none }
 }

@@ -1,0 +1,39 @@
+// The one way that a folder's files change.
+part of sync
+
+// Makes the folder's next version, and remembers what that replaces. `rows` has the bytes that each
+// change leaves at its path.
+fn make_version(
+  edit state: State,
+  new: NewCommit,
+  changes: [Change],
+  rows: [attachments.File?],
+  limits: Quotas,
+) {
+  folder = state.folder(new.folder)
+  Turnover { added, freed } = turnover(state, new.folder, changes)
+  check_commit(state, folder.owner, added - freed, limits)
+
+  var leaving = changes.filter_map(change => state.files.get((new.folder, change.path))?.bytes)
+  store_changes(edit state, new.folder, changes, rows)
+  leaving.retain(bytes => state.stored_bytes(new.folder, bytes.sha256) is none)
+
+  version = folder.version + 1
+  state.folders.put(new.folder, Folder { ..folder, version, bytes: folder.bytes + added - freed })
+  state.history.record(new, folder.owner, version, changes, leaving)
+}
+
+fn store_changes(edit state: State, folder: Str, changes: [Change], rows: [attachments.File?]) {
+  proved require are_bytes_for(rows, changes)
+  claim has_stored(old state, state, folder, changes)
+  claim every key: (Text, Text) {
+    key.0 == folder or identical(state.files.row(key), (old state).files.row(key))
+  }
+
+  for index, change in changes {
+    match rows[index] {
+      some(bytes) => state.files.put((folder, change.path), StoredFile { bytes })
+      none => state.files.remove((folder, change.path))
+    }
+  }
+}
