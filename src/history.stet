@@ -1,7 +1,11 @@
 // What's remembered of each folder's commits. Commit N made the folder's version N.
+//
+// A commit is forgotten by moving its folder's span past it. It can have too many rows for one
+// change, so they're swept away afterward, and readers have to go by the span.
 import server/attachments
 import server/store
 import ./listings { Change, Content }
+import ./quotas { Quotas }
 
 // The paths that a commit touched.
 pub data Counts { added: Size, changed: Size, deleted: Size }
@@ -14,47 +18,81 @@ pub fn counts_of(changes: [Change]) -> Counts {
   }
 }
 
-// `by` is the device's name, or none for a restore.
-pub data Commit { at: Moment, by: Text?, counts: Counts }
+// `by` is the device's name, or none for a restore. `order` is its place among all commits, since
+// the clock can tie or go back, and `paths` is what it counts toward the limit.
+pub data Commit { at: Moment, by: Text?, counts: Counts, order: Int, paths: Size }
 
 // What was at a path just before a commit touched it.
 pub data Replaced { content: Content? }
+pub data ReplacedIndexes { commit: store.Index<(Text, Int)> }
+
+pub ReplacedIndexes is store.Indexes<(Text, Text, Int), Replaced> {
+  fn add_keys(edit self, key: (Text, Text, Int), _row: Replaced) { @commit.add((key.0, key.2)) }
+}
 
 // Content that its folder no longer stores. Commit `version` took it out, and no later version has
 // it, so it's needed for just as long as that commit is remembered.
 pub data Kept { owner: Text, version: Int, bytes: attachments.File }
-pub data KeptIndexes { owner: store.Index<Text> }
+pub data KeptIndexes { owner: store.Index<Text>, commit: store.Index<(Text, Int)> }
 
 pub KeptIndexes is store.Indexes<(Text, Text), Kept> {
-  fn add_keys(edit self, _key: (Text, Text), kept: Kept) {
+  fn add_keys(edit self, key: (Text, Text), kept: Kept) {
     @owner.add_amount(kept.owner, kept.bytes.blob.size)
+    @commit.add_amount((key.0, kept.version), kept.bytes.blob.size)
   }
 }
 
 // A folder remembers its commits after `oldest`, so it offers every version from that one on.
-pub data Span { oldest: Int }
+// `order` is that of the first of them, and `paths` and `bytes` are their totals.
+pub data Span { owner: Text, oldest: Int, order: Int, paths: Size = 0, bytes: Size = 0 }
+
+pub data SpanIndexes {
+  age: store.Index<(Text, Int)>,
+  paths: store.Index<Text>,
+  bytes: store.Index<Text>,
+}
+
+pub SpanIndexes is store.Indexes<Text, Span> {
+  fn add_keys(edit self, _folder: Text, span: Span) {
+    @age.add((span.owner, span.order))
+    @paths.add_amount(span.owner, span.paths)
+    @bytes.add_amount(span.owner, span.bytes)
+  }
+}
 
 pub type History {
   // By folder id. A folder that remembers no commit has none.
-  pub readonly spans: store.Table<Text, Span> = store.Table(),
+  pub readonly spans: store.Table<Text, Span, store.InMemory, SpanIndexes> = store.Table(),
 
   // By folder id and version.
   pub readonly commits: store.Table<(Text, Int), Commit> = store.Table(),
 
   // By folder id, path and the commit's version.
-  pub readonly replaced: store.Table<(Text, Text, Int), Replaced> = store.Table(),
+  pub readonly replaced: store.Table<(Text, Text, Int), Replaced, store.InMemory, ReplacedIndexes> =
+    store.Table(),
 
   // By folder id and checksum.
   pub readonly kept: store.Table<(Text, Text), Kept, store.InMemory, KeptIndexes> = store.Table(),
+
+  commits_made: Int = 0,
 }
 
 pub History is store.Tables
 
 pub fn History.new() -> History { History {} }
 
+pub fn History.fits(self, owner: Str, limits: Quotas) -> Bool {
+  @spans.sum_by(it => it.paths, owner) <= limits.history_paths
+    and @spans.sum_by(it => it.bytes, owner) <= limits.history_bytes
+}
+
 // The bytes that are only on the disk for the owner's history, even if they're about to be swept
 // away.
 pub fn History.bytes_on_disk(self, owner: Str) -> Size { @kept.sum_by(it => it.owner, owner) }
+
+fn History.bytes_kept_for(self, folder: Str, version: Int) -> Size {
+  @kept.sum_by(it => it.commit, (folder, version))
+}
 
 pub data NewCommit { folder: Text, at: Moment, by: Text? }
 
@@ -68,34 +106,77 @@ pub fn History.record(
   leaving: [attachments.File],
 ) {
   NewCommit { folder, at, by } = new
-  @commits.put((folder, version), Commit { at, by, counts: counts_of(changes) })
+  @commits_made += 1
+  (order, paths) = (@commits_made, quotas.weight(changes.map(change => copy change.path)))
+  @commits.put((folder, version), Commit { at, by, counts: counts_of(changes), order, paths })
   for change in changes {
     @replaced.put((folder, change.path, version), Replaced { content: change.before })
-    if change.after is some(content) { @kept.remove((folder, content.sha256)) }
+  }
+
+  var span = @spans.get(folder) else Span { owner, oldest: version - 1, order }
+  for change in changes {
+    // Content that's stored again isn't history's to keep.
+    key = (folder, (change.after else continue).sha256)
+    returned = @kept.get(key) else continue
+    if returned.version > span.oldest { span.bytes -= returned.bytes.blob.size }
+    @kept.remove(key)
   }
 
   for bytes in leaving {
     @kept.put((folder, bytes.sha256), Kept { owner, version, bytes })
   }
 
-  if not @spans.has(folder) { @spans.put(folder, Span { oldest: version - 1 }) }
+  span.paths += paths
+  span.bytes += @bytes_kept_for(folder, version)
+  @spans.put(folder, span)
 }
 
-// Forgets all of the folder's commits. Their rows stay until they're swept away.
+// Forgets the owner's oldest commits until the rest fit, and returns the folders that had them.
+pub fn History.forget_to_fit(edit self, owner: Str, limits: Quotas) -> Set<Text> {
+  claim @fits(owner, limits)
+
+  var folders = Set<Text>()
+  while not @fits(owner, limits) {
+    [folder] = @spans.all_by(it => it.age).under(owner).limit(1).keys()
+      else panic("an empty history fits any limit")
+    @forget_first(folder)
+    folders.add(folder)
+  }
+
+  folders
+}
+
+fn History.forget_first(edit self, folder: Str) {
+  var span = @spans.get(folder) else panic("the folder remembers no commit")
+  first = @commits.get((folder, span.oldest + 1)) else panic("a remembered commit has no row")
+  second = @commits.get((folder, span.oldest + 2)) else return @forget_all(folder)
+  span.oldest += 1
+  span.order = second.order
+  span.paths -= first.paths
+  span.bytes -= @bytes_kept_for(folder, span.oldest)
+  @spans.put(folder, span)
+}
+
 pub fn History.forget_all(edit self, folder: Str) { @spans.remove(folder) }
 
-// Removes some of a removed folder's rows, and returns how many.
-pub fn History.sweep(edit self, folder: Str, limit: Int) -> Int {
-  @commits.remove_range(:under(folder), limit).size
-    + @replaced.remove_range(:under(folder), limit).size
-    + @kept.remove_range(:under(folder), limit).size
+// Removes some of the rows of the folder's commits up to and including `last`. Returns how many.
+pub fn History.sweep(edit self, folder: Str, last: Int, limit: Int) -> Int {
+  commits = @commits.all().under(folder).through((folder, last)).limit(limit).keys()
+  replaced =
+    @replaced.all_by(it => it.commit).under(folder).through((folder, last)).limit(limit).keys()
+  kept = @kept.all_by(it => it.commit).under(folder).through((folder, last)).limit(limit).keys()
+  for key in commits { @commits.remove(key) }
+  for key in replaced { @replaced.remove(key) }
+  for key in kept { @kept.remove(key) }
+  commits.size + replaced.size + kept.size
 }
 
 pub fn History.is_unchanged_since(self, before: History) -> Bool {
   // A new table won't compile until it's listed here.
-  History { spans, commits, replaced, kept } = self
+  History { spans, commits, replaced, kept, commits_made } = self
   spans.all_changes(before.spans, (_, _, _) => false)
     and commits.all_changes(before.commits, (_, _, _) => false)
     and replaced.all_changes(before.replaced, (_, _, _) => false)
     and kept.all_changes(before.kept, (_, _, _) => false)
+    and commits_made == before.commits_made
 }

@@ -2,7 +2,7 @@
 import error
 import json { Json }
 import server/attachments
-import server/http { Request, SignedIn }
+import server/http { Request, Response, SignedIn }
 import server/verbs { Verbs }
 import ./access
 import ./folders { PageSize }
@@ -14,6 +14,7 @@ import ./versions
 
 pub fn add_routes(edit router: http.Router<Text>) {
   router.read("GET /folders/:id/history", list_commits)
+  router.write("DELETE /folders/:id/history", forget)
   router.stream("GET /folders/:id/content/:sha256", download)
 }
 
@@ -68,6 +69,14 @@ fn list_commits(caller: SignedIn<Text>, request: Request, id: Str, wanted: Page)
       commits: page.items,
       next: page.next,
     }
+  })
+}
+
+fn forget(caller: SignedIn<Text>, request: Request, id: Str) -> Response {
+  database.write(request, caller, (state, tx) => {
+    tx.allow_when_full()  // It's the sweep that makes the room.
+    state.forget_history(tx, access.own_folder(state, tx.user_id, id).id)
+    http.empty(204)
   })
 }
 

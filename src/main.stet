@@ -24,12 +24,14 @@ import ./state { database, State }
 import ./transfers
 import ./whole_sync  // so that it's proved
 
-fn store_options() -> saved_state.Options {
+fn store_options(limits: Quotas) -> saved_state.Options {
   saved_state.Options {
     files: attachments.Options {
       // The library's quota would count history, so transfers.stet applies our own.
       max_bytes_per_owner: system.no_limit,
-      max_files_per_owner: 2_000_000,
+
+      // History keeps at most one file for each of its paths.
+      max_files_per_owner: 2_000_000 + min(limits.history_paths, system.no_limit),
     },
 
     // The limits on a listing bound every change, and the largest plans need more than the default.
@@ -83,7 +85,7 @@ fn main() {
   with settings.Given = settings.give(policy),
       settings.Given = settings.give(limits),
       slots.Slots = slots.SlotTable.new(),
-      saved_state.Store = database.open(store_options()) {
+      saved_state.Store = database.open(store_options(limits)) {
     if not database.state().is_usage_counted {
       database.change(rules.no_caller(), (state, tx) => {
         tx.allow_when_full()

@@ -5,7 +5,7 @@ import server/access_test { Customer }
 import server/request_search
 import server/scenarios {
   Checkpoint, Reply, TestClient, anonymous, becomes_true, count_files_containing, day, kill,
-  run_command, set_disk_fault, start, wait,
+  move_clock, run_command, set_disk_fault, start, wait,
 }
 import server/two_worlds
 import ./clients {
@@ -603,7 +603,10 @@ test "a conflict copy counts toward a share before it's made" with scenarios {
 }
 
 test "the server doesn't start unless its limits are positive whole numbers" with scenarios {
-  expect_no_start(each("OWNER_PATHS", "OWNER_BYTES"), each("0", "-1", "1.5", "many"))
+  expect_no_start(
+    each("OWNER_PATHS", "OWNER_BYTES", "HISTORY_PATHS", "HISTORY_BYTES"),
+    each("0", "-1", "1.5", "many"),
+  )
 }
 
 test "a listing that's refused leaves the device's plan and uploads as they were" with scenarios {
@@ -966,6 +969,50 @@ test "a history's bytes leave the disk with its folder or its account" with scen
     expect count_files_containing(big) == 1
     expect ann.delete(each(folder, "/me")).status() == 204
     expect becomes_true(1m, () => count_files_containing(big) + count_files_containing(small) == 0)
+  })
+}
+
+// Four different texts of 400 bytes.
+const drafts: List<Text> = List.filled_by(4, i => "draft {i}.".repeat(50))
+
+test "the oldest commits are forgotten until the bytes fit, and theirs leave the disk"
+    with scenarios {
+  with_commits(["HISTORY_BYTES=1000"], [], (ann, folder, laptop) => {
+    for text in drafts[..3] { commit_files(edit laptop, "a={text}") }
+    expect history_of(ann, folder).oldest == 0
+    commit_files(edit laptop, "a={drafts[3]}")
+    expect history_of(ann, folder).summary() == "2..4: 4 by laptop +0 ~1 -0, 3 by laptop +0 ~1 -0"
+    expect is_missing(ann.get("{folder}/files?version=1"), "no_such_version")
+    expect ann.get(content_at(folder, drafts[0])).status() == 404
+    expect becomes_true(1m, () => count_files_containing(drafts[0]) == 0)
+    expect ann.get(content_at(folder, drafts[1])).body == drafts[1]
+  })
+}
+
+test "an owner's folders share the limit on paths, and a history can be deleted" with scenarios {
+  with_commits(["HISTORY_PATHS=5"], ["a={big}, b=2, c=3"], (ann, p, laptop) => {
+    q = add_folder(ann)
+    var desktop = enroll(ann, q, "desktop")
+    move_clock(-1h)  // Commits are forgotten in the order that they were made.
+    commit_files(edit desktop, "a=1, b=2")
+    commit_files(edit laptop, "a=4, b=2, c=3")
+    expect history_of(ann, p).oldest == 1 and history_of(ann, q).oldest == 0
+
+    expect ann.delete("{p}/history").status() == 204
+    expect history_of(ann, p).summary() == "2..2: " and history_of(ann, q).oldest == 0
+    expect ann.get(content_at(p, big)).status() == 404 and laptop.sync() == ""
+    expect becomes_true(1m, () => count_files_containing(big) == 0)
+    expect files_at(ann, p, 2) == laptop.disk
+  })
+}
+
+test "a history that's over a lowered limit refuses no sync, and fits after it" with scenarios {
+  with_commits(["OWNER_BYTES=400"], [], (ann, folder, laptop) => {
+    for text in drafts { commit_files(edit laptop, "a={text}") }
+    start(["OWNER_BYTES=400", "HISTORY_BYTES=1", "HISTORY_PATHS={each(1, Int.max_value())}"])
+    commit_files(edit laptop, "a={drafts[0]}")
+    expect history_of(ann, folder).summary() == "5..5: "
+    commit_files(edit laptop, "a={drafts[1]}")
   })
 }
 

@@ -2,7 +2,13 @@
 import codec
 import sha256
 import ./listings { Content, Listing }
+import ./quotas { Quotas }
 import ./steps { Step }
+
+// Quotas that leave ample room for history.
+pub fn quotas_of(paths: Int, bytes: Int) -> Quotas {
+  Quotas { paths, bytes, history_paths: 250_000, history_bytes: 1 << 30 }
+}
 
 pub fn content_of(text: Str) -> Content {
   Content { size: text.size, sha256: codec.hex(sha256.sha256(text)) }

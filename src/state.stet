@@ -79,8 +79,8 @@ pub ShareIndexes is store.Indexes<Text, Share> {
   fn add_keys(edit self, _id: Text, share: Share) { @owner.add_amount(share.owner, share.paths) }
 }
 
-// A folder or a device that has been removed, and may still have rows. There can be too many of
-// those for one change, so they're swept away afterward.
+// A folder or a device that has been removed, or a folder that has forgotten commits. There can be
+// too many of their rows for one change, so they're swept away afterward.
 pub data Leftovers { due: Moment }
 pub data LeftoverIndexes { due: store.Due }
 
@@ -243,15 +243,25 @@ pub fn State.remove_folder(edit self, edit tx: Tx, id: Str) {
   for device in @devices.all_with_key(it => it.folder, id).keys() { @remove_device(tx, device) }
 }
 
-// Removes some of the rows that a folder or a device left behind. A file's bytes go with its last
-// row.
-pub fn State.sweep(edit self, edit tx: Tx, id: Str) {
-  if @folders.has(id) or @devices.has(id) { panic("only what has been removed has leftovers") }
+pub fn State.forget_history(edit self, tx: Tx, folder: Str) {
+  @history.forget_all(folder)
+  @leftovers.put(folder, Leftovers { due: tx.now })
+}
 
-  removed = @files.remove_range(:under(id), rows_per_sweep).size
-    + @history.sweep(id, rows_per_sweep)
-    + @agreed.remove_range(:under(id), rows_per_sweep).size
-    + @uploads.remove_range(:under(id), rows_per_sweep).size
+// Removes some of the rows that a folder, a device or forgotten commits left behind. A file's bytes
+// go with its last row.
+pub fn State.sweep(edit self, edit tx: Tx, id: Str) {
+  if @devices.has(id) { panic("a device that's enrolled has no leftovers") }
+
+  removed = if @folders.has(id) {
+    @history.sweep(id, @oldest(id), rows_per_sweep)
+  } else {
+    @files.remove_range(:under(id), rows_per_sweep).size
+      + @history.sweep(id, Int.max_value(), rows_per_sweep)
+      + @agreed.remove_range(:under(id), rows_per_sweep).size
+      + @uploads.remove_range(:under(id), rows_per_sweep).size
+  }
+
   if removed == 0 {
     @leftovers.remove(id)
   } else {

@@ -2,7 +2,7 @@
 // would notice if a rule were weakened or removed.
 import ./samples
 
-with settings.Given = settings.give(Quotas { paths: 10, bytes: 100 })
+with settings.Given = settings.give(samples.quotas_of(paths: 10, bytes: 100))
 
 // Ann has a folder with one file, a laptop that can write to it and a read-only kiosk.
 fn sample_state() -> State {
@@ -121,7 +121,7 @@ test "an owner's shares never grow past the quota" {
   expect not is_allowed("key:laptop", state => set_share(edit state, "laptop", 7))
 
   // The quota has been lowered since the kiosk got its share.
-  with settings.Given = settings.give(Quotas { paths: 1, bytes: 100 }) {
+  with settings.Given = settings.give(samples.quotas_of(paths: 1, bytes: 100)) {
     expect is_allowed("key:kiosk", state => set_share(edit state, "kiosk", each(3, 4)))
     expect not is_allowed("key:kiosk", state => set_share(edit state, "kiosk", 5))
   }
@@ -139,7 +139,7 @@ test "an owner's stored bytes never grow past the quota" {
     set_bytes(edit state, "home", 96)
   })
 
-  with settings.Given = settings.give(Quotas { paths: 10, bytes: 1 }) {
+  with settings.Given = settings.give(samples.quotas_of(paths: 10, bytes: 1)) {
     expect is_allowed("key:laptop", state => set_bytes(edit state, "work", each(4, 5)))
   }
 }

@@ -11,7 +11,7 @@ import ./listings { Change, Content, Listing, are_changes, touches }
 import ./planner { Plan, Situation }
 import ./quotas { Quotas }
 import ./state {
-  Folder, SavedPlan, Share, Stage, State, StoredFile, Upload, content_of, is_content,
+  Folder, Leftovers, SavedPlan, Share, Stage, State, StoredFile, Upload, content_of, is_content,
 }
 import ./steps { Step }
 

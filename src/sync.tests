@@ -5,7 +5,7 @@ import ./histories { Action, Server, Who }
 import ./samples { Spot }
 import ./state { Device }
 
-const ample = Quotas { paths: 500_000, bytes: 1 << 30 }
+const ample = samples.quotas_of(paths: 500_000, bytes: 1 << 30)
 
 type InMemory { state: State, texts: Map<Text, Text> = Map(), plans_made: Int = 0 }
 
@@ -108,7 +108,7 @@ fn old_data() -> InMemory {
 fn submit_when_full(edit state: State, who: Who, files: Str) -> Int {
   device = access.device(state, "key:{who.name}")
   drafted = draft(state, device, samples.listing_of(files))
-  id = save(edit state, device, drafted, "next", Quotas { paths: 1, bytes: 1 })
+  id = save(edit state, device, drafted, "next", samples.quotas_of(paths: 1, bytes: 1))
   expect id == "next"
   drafted.steps.size
 }

@@ -21,6 +21,9 @@ fn make_version(
   version = folder.version + 1
   state.folders.put(new.folder, Folder { ..folder, version, bytes: folder.bytes + added - freed })
   state.history.record(new, folder.owner, version, changes, leaving)
+  for id in state.history.forget_to_fit(folder.owner, limits) {
+    state.leftovers.put(id, Leftovers { due: new.at })
+  }
 }
 
 fn store_changes(edit state: State, folder: Str, changes: [Change], rows: [attachments.File?]) {
