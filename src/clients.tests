@@ -49,6 +49,19 @@ pub fn files_at(owner: TestClient, folder: Str, version: Int) -> Listing {
   files
 }
 
+pub fn restore(
+  owner: TestClient,
+  folder: Str,
+  version: Int,
+  path: Str? = none,
+  exact: Bool = false,
+) -> Reply {
+  var body = json.object().put("version", version)
+  if path is some(top) { body = body.put("path", top) }
+  if exact { body = body.put("exact", true) }
+  owner.post("{folder}/restore", body.finish())
+}
+
 pub data Commit is Json {
   version: Int,
   by: Text?,

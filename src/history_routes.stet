@@ -1,6 +1,7 @@
 // An owner's routes for a folder's history.
 import error
 import json { Json }
+import settings
 import server/attachments
 import server/http { Request, Response, SignedIn }
 import server/verbs { Verbs }
@@ -9,13 +10,20 @@ import ./folders { PageSize }
 import ./history { Commit, Counts }
 import ./listings { Checksum }
 import ./paths { FilePath }
+import ./quotas { Quotas }
+import ./restoring { Refusal, Selection }
 import ./state { database, State }
+import ./sync
 import ./versions
+
+// A restore may replace every file of the largest folder.
+const whole_folder = http.Options { cpu: 30s, memory: 1 << 30 }
 
 pub fn add_routes(edit router: http.Router<Text>) {
   router.read("GET /folders/:id/history", list_commits)
   router.write("DELETE /folders/:id/history", forget)
   router.stream("GET /folders/:id/content/:sha256", download)
+  router.with(whole_folder, group => group.write("POST /folders/:id/restore", restore))
 }
 
 data Page is http.Query { from: Text = "", limit: PageSize = 1000, path: FilePath? }
@@ -93,4 +101,40 @@ fn download(
 
   folder = database.upload_folder()
   attachments.send(request, folder, bytes, "application/octet-stream", sha256, edit out)
+}
+
+data Restore is Json { version: Int, path: FilePath?, exact: Bool = false }
+data Restored is Json { version: Int, added: Int, changed: Int, deleted: Int }
+data InTheWay is Json { error: Text = "in_the_way", message: Text, path: Text }
+
+fn restore(caller: SignedIn<Text>, request: Request, id: Str, body: Restore) -> Response {
+  database.write(request, caller, (state, tx) => {
+    from = access.own_version(state, tx.user_id, id, body.version)
+    wanted = Selection { path: body.path, exact: body.exact }
+    Counts { added, changed, deleted } = sync.restore(
+      edit state,
+      from,
+      wanted,
+      tx.now,
+      settings.Given<Quotas>.get(),
+    ) catch Refusal(refusal) {
+      return refuse(refusal)
+    }
+
+    http.json_of(200, Restored { version: state.folder(id).version, added, changed, deleted })
+  })
+}
+
+fn refuse(refusal: Refusal) -> Response {
+  match refusal {
+    :nothing_there => fail error.not_found("That version had nothing at that path.")
+    :too_many_files =>
+      fail error.conflict("The restored folder would have too many files.", code: "too_many_files")
+
+    // An error's message is logged, and a path shouldn't be.
+    :in_the_way(path) => {
+      message = "{json.quote(path)} would be both a file and a folder."
+      http.json(409, json.encode(InTheWay { message, path }))
+    }
+  }
 }

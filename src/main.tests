@@ -9,7 +9,8 @@ import server/scenarios {
 }
 import server/two_worlds
 import ./clients {
-  add_folder, files_at, history_of, is_forbidden, is_missing, log_in, sign_up, try_to_enroll,
+  add_folder, files_at, history_of, is_forbidden, is_missing, log_in, restore, sign_up,
+  try_to_enroll,
 }
 import ./fake_devices { FakeDevice, Plan, enroll }
 import ./histories { Action, Server, Who }
@@ -986,6 +987,9 @@ test "the oldest commits are forgotten until the bytes fit, and theirs leave the
     expect ann.get(content_at(folder, drafts[0])).status() == 404
     expect becomes_true(1m, () => count_files_containing(drafts[0]) == 0)
     expect ann.get(content_at(folder, drafts[1])).body == drafts[1]
+    expect is_missing(restore(ann, folder, 1), "no_such_version")
+    expect_restored(restore(ann, folder, 2), 5, changed: 1)
+    expect history_of(ann, folder).oldest == 2
   })
 }
 
@@ -1016,6 +1020,145 @@ test "a history that's over a lowered limit refuses no sync, and fits after it" 
   })
 }
 
+fn expect_restored(reply: Reply, version: Int, added: Int = 0, changed: Int = 0, deleted: Int = 0) {
+  counts = json.object().put("version", version).put("added", added).put("changed", changed)
+  expect reply.status() == 200 and reply.body == counts.put("deleted", deleted).finish()
+}
+
+test "a wipe is undone, and a restore loses no edit that was on its way" with scenarios {
+  with_commits([], [], (ann, folder, laptop) => {
+    var desktop = enroll(ann, folder, "desktop")
+    for files in ["a=1, d/b=2", "a=3, d/b=2", ""] { share(edit laptop, edit desktop, files) }
+    expect history_of(ann, folder).summary()
+      == "0..3: 3 by laptop +0 ~0 -2, 2 by laptop +0 ~1 -0, 1 by laptop +2 ~0 -0"
+    expect history_of(ann, folder, "?path=d/b").commits.map(it => (it.version, it.size))
+      == [(3, none), (1, some(1))]
+    expect files_at(ann, folder, 1) == samples.listing_of("a=1, d/b=2")
+    expect ann.get(content_at(folder, "1")).body == "1"
+    expect desktop.client.get(content_at("", "1")).status() == 404
+
+    kill()
+    start([])
+    expect_restored(restore(ann, folder, 2), 4, added: 2)
+    expect laptop.sync() == "download a, download d/b, finish"
+    expect desktop.sync() == "download a, download d/b, finish"
+    expect laptop.sync() == "" and desktop.sync() == "" and laptop.has_just("a=3, d/b=2")
+
+    desktop.write("a", "4")
+    plan = desktop.plan()
+    expect desktop.upload("4", "4").status() == 204
+    expect_restored(restore(ann, folder, 1, "a"), 5, changed: 1)
+    expect ann.get("{folder}/history").json_at("commits.0.by") == "null"
+    refused = desktop.commit(plan)
+    expect refused.status() == 409 and refused.text_at("error") == "stale"
+    expect_after_syncs(edit desktop, edit laptop, "a=1, a (conflict from desktop)=4, d/b=2")
+  })
+}
+
+test "restoring a path leaves other files, unless it's exact" with scenarios {
+  with_commits([], ["d/a=1, d/b=2, dd=3", "d/a.locked=1, d/b=2"], (ann, folder, _) => {
+    expect history_of(ann, folder, "?limit=1").summary() == "0..2: 2 by laptop +1 ~0 -2"
+    expect_restored(restore(ann, folder, 1, "d"), 3, added: 1)
+    expect stored_paths(ann, folder) == ["d/a", "d/a.locked", "d/b"]
+    expect_restored(restore(ann, folder, 1, "d"), 3)
+    expect_restored(restore(ann, folder, 1, "d", exact: true), 4, deleted: 1)
+    expect stored_paths(ann, folder) == ["d/a", "d/b"]
+    expect_restored(restore(ann, folder, 3, exact: true), 5, added: 1)
+    expect stored_paths(ann, folder) == ["d/a", "d/a.locked", "d/b"]
+  })
+}
+
+test "a restore is refused if nothing was there, or a file is in the way" with scenarios {
+  with_commits([], ["d/a=1", "d=2"], (ann, folder, _) => {
+    for refused in [restore(ann, folder, 1), restore(ann, folder, 1, "d/a", exact: true)] {
+      expect refused.status() == 409 and refused.text_at("error") == "in_the_way"
+      expect refused.text_at("path") == "d" and refused.text_at("message").starts_with(`"d" `)
+    }
+
+    expect is_missing(restore(ann, folder, 1, "z"), "not_found")
+    expect is_missing(restore(ann, folder, 9, "z"), "no_such_version")
+    for body in [`{}`, `{"version":1,"path":""}`, `{"version":1,"path":"d/"}`] {
+      expect ann.post("{folder}/restore", body).status() == 400
+    }
+
+    expect_restored(restore(ann, folder, 1, exact: true), 3, added: 1, deleted: 1)
+    expect stored_paths(ann, folder) == ["d/a"]
+    expect restore(ann, folder, 2, "d").text_at("path") == "d"
+    expect_restored(restore(ann, folder, 2, "d", exact: true), 4, added: 1, deleted: 1)
+  })
+}
+
+test "the restore of a wiped folder can be undone too" with scenarios {
+  with_commits([], ["a=1", ""], (ann, folder, _) => {
+    expect_restored(restore(ann, folder, 1), 3, added: 1)
+    expect_restored(restore(ann, folder, 2), 3)
+    expect_restored(restore(ann, folder, 2, exact: true), 4, deleted: 1)
+  })
+}
+
+test "history is hidden from another owner, and refused to a device" with scenarios {
+  with_commits([], ["a=1", ""], (ann, folder, laptop) => {
+    bo = sign_up("bo")
+    for (method, route, body) in [
+      ("GET", "/history", ""),
+      ("GET", "/history?path=a", ""),
+      ("GET", "/files?version=1", ""),
+      ("GET", "/files?version=9", ""),
+      ("GET", content_at("", "1")[..], ""),
+      ("POST", "/restore", `{"version":1}`),
+      ("DELETE", "/history", ""),
+    ] {
+      hidden = bo.call(method, "{folder}{route}", body)
+      expect is_missing(hidden, "not_found")
+      expect hidden.body == bo.call(method, "/folders/missing{route}", body).body
+      expect laptop.client.call(method, "{folder}{route}", body).status() == 401
+    }
+
+    expect history_of(ann, folder).commits.size == 2
+  })
+}
+
+test "a restore is held to the quota as a commit is" with scenarios {
+  more = "m".repeat(700)
+  commits: List<Text> = ["big={big}", "small={small}", "small={small}, more={more}"]
+  with_commits(["OWNER_BYTES=1000"], commits.map(files => files[..]), (ann, folder, _) => {
+    expect is_forbidden(restore(ann, folder, 1), "over_quota")
+    expect history_of(ann, folder).version == 3 and stored_paths(ann, folder) == ["more", "small"]
+    expect_restored(restore(ann, folder, 1, exact: true), 4, added: 1, deleted: 2)
+    expect stored_paths(ann, folder) == ["big"]
+  })
+}
+
+test "whatever fails during a restore, it's all or nothing, and both versions keep their bytes"
+    with scenarios {
+  set_time_limit(5m)
+  (earlier, later) = ("a=1, b=2", "a=3, c=4")
+  with_commits([], [earlier, later], (ann, folder, laptop) => {
+    simulate(() => { _ = restore(ann, folder, 1, exact: true) })
+    _ = laptop.sync()
+    expect laptop.has_just(earlier) or laptop.has_just(later)
+    for text in ["1", "2", "3", "4"] { expect ann.get(content_at(folder, text)).body == text }
+    expect files_at(ann, folder, 2) == samples.listing_of(later)
+    expect restore(ann, folder, 1, exact: true).int_at("version") == 3
+  })
+}
+
+test "a restore and a commit at once lose neither's files" with scenarios {
+  with_commits([], ["a=1, b=2", "a=1"], (ann, folder, laptop) => {
+    laptop.write("a", "3")
+    plan = laptop.plan()
+    expect laptop.upload("3", "3").status() == 204
+    twin = copy laptop
+    statuses = simulate(only: [], () => tasks.map_index(3, i => {
+      if i == 0 { twin.commit(plan).status() } else { restore(ann, folder, 1, "b").status() }
+    }))
+
+    expect statuses == [204, 200, 200] or statuses == [409, 200, 200]
+    _ = laptop.sync()
+    expect laptop.has_just("a=3, b=2") and history_of(ann, folder).version == 4
+  })
+}
+
 fn set_up_customer(name: Str) -> Customer {
   (owner, spare) = (sign_up(name), log_in(name))
   folder = add_folder(owner)
@@ -1024,6 +1167,9 @@ fn set_up_customer(name: Str) -> Customer {
   var stolen = enroll(owner, folder, "{name} phone")
   laptop.set_files("{name}.txt=by {name}")
   _ = laptop.sync()
+  _ = restore(owner, folder, 0, exact: true)
+  _ = owner.get(content_at(folder, "by {name}"))
+  _ = restore(owner, folder, 1, "{name}.txt")
   _ = kiosk.sync()
   _ = stolen.plan()
 
@@ -1032,12 +1178,6 @@ fn set_up_customer(name: Str) -> Customer {
   desktop.set_files("draft=draft by {name}")
   _ = desktop.plan()
   _ = desktop.upload("draft by {name}", "draft by {name}")
-
-  // This folder has content that's only in its history.
-  wiped = add_folder(owner)
-  var tablet = enroll(owner, wiped, "{name} tablet")
-  for files in ["{name}.old=once by {name}", ""] { commit_files(edit tablet, files) }
-  _ = owner.get(content_at(wiped, "once by {name}"))
   Customer {
     people: [owner, laptop.client, desktop.client, kiosk.client],
     refused: [(kiosk.client, "PUT /content/*")],

@@ -291,6 +291,13 @@ fn State.is_writer(self, user_id: Str, folder: Str) -> Bool {
     and device.access is :read_write
 }
 
+// Whether the folder's latest commit is a restore.
+fn State.was_restored(self, id: Str) -> Bool {
+  @folders.get(id) is some(folder)
+    and @history.commits.get((id, folder.version)) is some(commit)
+    and commit.by is none
+}
+
 // Anyone may clear away the records of a device that has been removed.
 fn State.may_edit_record(self, user_id: Str, device: Str, is_removal: Bool) -> Bool {
   if @devices.has(device) { device_id(user_id) == device } else { is_removal }
@@ -392,10 +399,18 @@ pub State is saved_state.Stored {
 
     // Once the owner has removed a folder, anyone may clear away its files.
     by_writer = files.all_changes(before.files, ((folder, _), _, file) => {
-      if folders.has(folder) { before.is_writer(tx.user_id, folder) } else { file is none }
+      if folders.has(folder) {
+        before.is_writer(tx.user_id, folder)
+          or (before.is_owner(tx.user_id, folder) and after.was_restored(folder))
+      } else {
+        file is none
+      }
     })
 
-    kept_by_writer = tx.keeps_rule("only a folder's read-write devices change its files", by_writer)
+    kept_by_writer = tx.keeps_rule(
+      "only a folder's read-write devices, and its owner's restores, change its files",
+      by_writer,
+    )
     proved require kept_by_writer
 
     // A plan relies on this to tell that the files are still the ones that it saw.

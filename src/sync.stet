@@ -4,16 +4,18 @@ part sync_commits, sync_quotas, sync_rules
 import error
 import system
 import server/attachments
-import ./access { Enrolled, Writer }
+import ./access { Enrolled, OwnVersion, Writer }
 import ./agreement
-import ./history { NewCommit }
+import ./history { Counts, NewCommit }
 import ./listings { Change, Content, Listing, are_changes, touches }
 import ./planner { Plan, Situation }
 import ./quotas { Quotas }
+import ./restoring { Selection }
 import ./state {
   Folder, Leftovers, SavedPlan, Share, Stage, State, StoredFile, Upload, content_of, is_content,
 }
 import ./steps { Step }
+import ./versions
 
 // A plan that hasn't been saved. Planning takes too long to do inside a change.
 pub data Draft {

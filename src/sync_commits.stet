@@ -1,5 +1,39 @@
-// The one way that a folder's files change.
+// The commits that devices and restores make.
 part of sync
+
+// Puts back an earlier version's files by a new commit, unless that would change nothing.
+pub fn restore(
+  edit state: State,
+  from: OwnVersion,
+  wanted: Selection,
+  now: Moment,
+  limits: Quotas,
+) -> Counts {
+  stored = state.stored_listing(from.folder)
+  earlier = versions.listing_at(state, from.folder, from.number)
+  changes = listings.changes(stored, restoring.restored(stored, earlier, wanted))
+  if not changes.is_empty() {
+    rows =
+      changes.map(change => change.after.map(content => kept_bytes(state, from.folder, content)))
+    make_version(
+      edit state,
+      NewCommit { folder: from.folder, at: now, by: none },
+      changes,
+      rows,
+      limits,
+    )
+  }
+
+  history.counts_of(changes)
+}
+
+fn kept_bytes(state: State, folder: Str, content: Content) -> attachments.File {
+  claim is_content(result, content)
+
+  found = versions.offered_bytes(state, folder, content.sha256)
+  if found is some(bytes) and content_of(bytes) == content { return bytes }
+  panic("an offered version has lost its bytes")
+}
 
 // Makes the folder's next version, and remembers what that replaces. `rows` has the bytes that each
 // change leaves at its path.

@@ -1,6 +1,6 @@
 // A folder as it was. That's its stored files, apart from what later commits replaced.
 import server/attachments
-import ./listings { Content, Entry }
+import ./listings { Content, Entry, Listing }
 import ./state { State, content_of }
 
 // The version has to be one that's offered.
@@ -8,6 +8,16 @@ pub fn file_at(state: State, folder: Str, version: Int, path: Str) -> Content? {
   later = state.history.replaced.all().under((folder, path)).after((folder, path, version))
   if later.limit(1).values().first() is some(next) { return next.content }
   state.files.get((folder, path)).map(file => content_of(file.bytes))
+}
+
+pub fn listing_at(state: State, folder: Str, version: Int) -> Listing {
+  var listing = state.stored_listing(folder)
+  touched = state.history.replaced.all_by(it => it.commit).under(folder).after((folder, version))
+  for path in Set.of(touched.map(row => copy row.key().1)) {
+    listings.set(edit listing, path, file_at(state, folder, version, path))
+  }
+
+  listing
 }
 
 // The version's first `limit` files whose paths sort after `after`.
