@@ -1,4 +1,6 @@
 // The stored data, and the rules that every change to it has to pass.
+part state_history
+
 import settings
 import server/api_keys
 import server/attachments
@@ -140,6 +142,10 @@ pub fn State.total_shares(self, owner: Str) -> Size { @shares.sum_by(it => it.ow
 
 // This leaves out uploads that aren't committed.
 pub fn State.total_bytes(self, owner: Str) -> Size { @folders.sum_by(it => it.owner, owner) }
+
+pub fn State.content_at(self, folder: Str, path: Str) -> Content? {
+  @files.get((folder, path)).map(file => content_of(file.bytes))
+}
 
 pub spec fn State.bytes_at(self, folder: Str, path: Str) -> attachments.File? {
   @files.row((folder, path))?.bytes
@@ -427,6 +433,25 @@ pub State is saved_state.Stored {
     kept_counted =
       tx.keeps_rule("a folder's version goes up when its files change, and never down", is_counted)
     proved require kept_counted
+
+    kept_versions = tx.keeps_rule(
+      "an offered version keeps its files",
+      records_changes(before, after) and leaves_the_past(before, after),
+    )
+    proved require kept_versions
+
+    tx.guard_rule("an offered version keeps its bytes", keeps_offered_bytes(before, after))
+
+    tx.guard_rule(
+      "only an owner and their read-write devices change their history",
+      changes_own_history(before, after, tx.user_id),
+    )
+
+    kept_small_history = tx.keeps_rule(
+      "an owner's history is within its limits after each commit",
+      fits_after_commits(before, after, limits),
+    )
+    proved require kept_small_history
 
     own_records = agreed.all_changes(before.agreed, ((id, _), _, row) => {
       after.may_edit_record(tx.user_id, id, is_removal: row is none)

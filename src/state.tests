@@ -1,5 +1,6 @@
 // These tests break each rule in `State.rules` on purpose. The routes never do, so nothing else
 // would notice if a rule were weakened or removed.
+import ./history { NewCommit }
 import ./samples
 
 with settings.Given = settings.give(samples.quotas_of(paths: 10, bytes: 100))
@@ -40,13 +41,17 @@ fn add_folder(edit state: State, owner: Str, id: Str) {
 
 fn device_of(access: Access) -> Device { Device { folder: "work", name: "pc", access } }
 
-// Returns whether the rules let `user_id` make this edit to the sample state.
-fn is_allowed(user_id: Str, make_edit: fn(edit State)) -> Bool {
-  before = sample_state()
+// The first rule that `user_id` would break by this edit, or "".
+fn rule_broken(before: State, user_id: Str, make_edit: fn(edit State)) -> Text {
   var after = copy before, tx = saved_state.fake_tx(user_id, Moment.epoch())
   make_edit(edit after)
   saved_state.run_rules(before, after, edit tx)
-  tx.broken_rule is none
+  if tx.broken_rule is some(rule) { "{rule.text()}" } else { "" }
+}
+
+// Returns whether the rules let `user_id` make this edit to the sample state.
+fn is_allowed(user_id: Str, make_edit: fn(edit State)) -> Bool {
+  rule_broken(sample_state(), user_id, make_edit) == ""
 }
 
 test "only its owner adds or removes a folder, and it never changes hands" {
@@ -75,26 +80,146 @@ fn set_version(edit state: State, id: Str, version: Int) {
   _ = state.folders.update(id, folder => { folder.version = version })
 }
 
-fn store_file(edit state: State, folder: Str) {
-  state.files.put((folder, "a"), StoredFile { bytes: attachments.fake_file("1") })
-  set_version(edit state, folder, 2)
+// Commits this text at a path, or with none deletes its file, and records that as it should be.
+fn commit_file(edit state: State, folder: Str, path: Str, text: Str?, by: Text? = "pc") {
+  leaving = state.files.get((folder, path))?.bytes
+  change = Change {
+    path,
+    before: state.content_at(folder, path),
+    after: text.map(samples.content_of),
+  }
+
+  match text {
+    some(present) =>
+      state.files.put((folder, path), StoredFile { bytes: attachments.fake_file(present) })
+    none => state.files.remove((folder, path))
+  }
+
+  version = (state.folders.get(folder)?.version else 0) + 1
+  set_version(edit state, folder, version)
+  new = NewCommit { folder, at: Moment.epoch(), by }
+  state.history.record(
+    new,
+    "ann",
+    version,
+    [change],
+    if leaving is some(bytes) { [bytes] } else { [] },
+  )
 }
 
-test "only a folder's read-write devices change its files" {
-  expect is_allowed("key:laptop", state => store_file(edit state, "work"))
-  expect not is_allowed("key:laptop", state => store_file(edit state, "elsewhere"))
+fn store_file(edit state: State, folder: Str) { commit_file(edit state, folder, "a", "1") }
 
-  other = each("key:kiosk", "key:gone", "laptop", "ann", "")
-  expect not is_allowed(other, state => store_file(edit state, "work"))
-  expect not is_allowed(other, state => {
-    state.files.remove(("work", "readme"))
-    set_version(edit state, "work", 2)
+test "only a folder's read-write devices, and its owner's restores, change its files" {
+  expect is_allowed("key:laptop", state => store_file(edit state, "work"))
+  expect is_allowed("ann", state => commit_file(edit state, "work", "readme", none, by: none))
+  expect not is_allowed("key:laptop", state => {
+    state.files.put(("elsewhere", "a"), StoredFile { bytes: attachments.fake_file("1") })
   })
+
+  other = each("key:kiosk", "key:gone", "laptop", "ann", "bo", "")
+  by: Text? = if other == "ann" { "pc" } else { each<Text?>("pc", none) }
+  text = each<Str?>("1", none)
+  expect rule_broken(
+    sample_state(),
+    other,
+    state => commit_file(edit state, "work", "readme", text, by),
+  ).contains("change its files")
 }
 
 test "a folder's version goes up when its files change, and never down" {
-  expect not is_allowed("key:laptop", state => state.files.remove(("work", "readme")))
+  expect rule_broken(sample_state(), "key:laptop", state => state.files.remove(("work", "readme")))
+    .contains("version goes up")
   expect not is_allowed("key:laptop", state => set_version(edit state, "work", 0))
+}
+
+// The readme has been replaced, so the folder offers versions 1 and 2.
+fn with_history() -> State {
+  var state = sample_state()
+  commit_file(edit state, "work", "readme", "again")
+  state
+}
+
+fn record_falsely(
+  edit state: State,
+  version: Int,
+  before: Content?,
+  leaving: [attachments.File] = [],
+) {
+  new = NewCommit { folder: "work", at: Moment.epoch(), by: "pc" }
+  state.history.record(
+    new,
+    "ann",
+    version,
+    [Change { path: "readme", before, after: none }],
+    leaving,
+  )
+}
+
+test "an offered version keeps its files" {
+  (which, again) = (each(0..5), samples.content_of("again"))
+  broken = rule_broken(with_history(), "key:laptop", state => {
+    set_version(edit state, "work", 3)
+    match which {
+      0 => state.files.remove(("work", "readme"))
+      1 => record_falsely(edit state, 3, none)
+      2 => record_falsely(edit state, 2, again)
+      3 => _ = state.history.sweep("work", 2, 10)
+      else => {
+        // This would offer version 0 again.
+        state.history.forget_all("work")
+        state.history.record(
+          NewCommit { folder: "work", at: Moment.epoch(), by: "pc" },
+          "ann",
+          1,
+          [],
+          [],
+        )
+      }
+    }
+  })
+
+  expect broken.contains("keeps its files")
+}
+
+test "an offered version keeps its bytes" {
+  again = samples.content_of("again")
+  not_kept = rule_broken(with_history(), "key:laptop", state => {
+    set_version(edit state, "work", 3)
+    state.files.remove(("work", "readme"))
+    record_falsely(edit state, 3, again)
+  })
+
+  dropped = rule_broken(with_history(), "key:laptop", state => {
+    set_version(edit state, "work", 3)
+    not_stored = Change { path: "a", before: none, after: samples.content_of("hello") }
+    new = NewCommit { folder: "work", at: Moment.epoch(), by: "pc" }
+    state.history.record(new, "ann", 3, [not_stored], [])
+  })
+
+  expect not_kept.contains("keeps its bytes") and dropped.contains("keeps its bytes")
+}
+
+test "only an owner and their read-write devices change their history" {
+  var before = with_history()
+  add_folder(edit before, "bo", "home")
+  before.devices.put("other", Device { folder: "home", name: "pc", access: :read_write })
+  for user_id in ["ann", "key:laptop", "bo", "key:other", "key:kiosk", ""] {
+    broken = rule_broken(before, user_id, state => state.history.forget_all("work"))
+    expect (broken == "") == (user_id is "ann" | "key:laptop")
+  }
+}
+
+test "an owner's history is within its limits after each commit" {
+  (history_paths, history_bytes) = (each(1, 2), each(9, 10))
+  with settings.Given =
+      settings.give(Quotas { paths: 10, bytes: 100, history_paths, history_bytes }) {
+    broken = rule_broken(
+      with_history(),
+      "key:laptop",
+      state => commit_file(edit state, "work", "readme", none),
+    )
+    expect (broken == "") == (history_paths == 2 and history_bytes == 10)
+  }
 }
 
 test "only a device changes the records of its syncs" {
@@ -164,7 +289,7 @@ test "the first count records shares and bytes, even over a quota" {
 }
 
 test "the first count changes nothing else, even what its caller otherwise could" {
-  (content, which) = (samples.content_of("1"), each(0..12))
+  (content, which) = (samples.content_of("1"), each(0..13))
   expect not is_allowed(each("", "ann", "key:laptop", "key:kiosk"), state => {
     state.count_usage()
     match which {
@@ -179,6 +304,7 @@ test "the first count changes nothing else, even what its caller otherwise could
       8 => state.plans.put("kiosk", empty_plan)
       9 => state.uploads.put(("laptop", Text(content.sha256)), Upload { content, bytes: none })
       10 => set_share(edit state, "kiosk", 0)
+      11 => record_falsely(edit state, 2, samples.content_of("hello"))
       else => set_share(edit state, "laptop", 1, owner: "bo")
     }
   })
@@ -207,6 +333,7 @@ test "a removed folder's rows are swept away in batches, and no others are" {
   store_file(edit state, "home")
   for i in 0..=rows_per_sweep {
     state.files.put(("work", "{i}"), StoredFile { bytes })
+    commit_file(edit state, "work", "readme", "{i}")
     state.agreed.put(("kiosk", "{i}"), content)
     state.uploads.put(("laptop", "{i}"), Upload { content, bytes: none })
   }
@@ -219,4 +346,6 @@ test "a removed folder's rows are swept away in batches, and no others are" {
 
   expect state.leftovers.size() == 0 and state.agreed.size() == 0 and state.uploads.size() == 0
   expect state.files.all().keys() == [("home", "a")]
+  expect state.history.commits.size() == 1 and state.history.replaced.size() == 1
+  expect state.history.spans.size() == 1 and state.history.kept.size() == 0
 }

@@ -44,6 +44,8 @@ fn make_version(
   rows: [attachments.File?],
   limits: Quotas,
 ) {
+  require every change in changes { change.before == state.content_at(new.folder, change.path) }
+
   folder = state.folder(new.folder)
   Turnover { added, freed } = turnover(state, new.folder, changes)
   check_commit(state, folder.owner, added - freed, limits)

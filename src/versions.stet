@@ -1,13 +1,13 @@
 // A folder as it was. That's its stored files, apart from what later commits replaced.
 import server/attachments
 import ./listings { Content, Entry, Listing }
-import ./state { State, content_of }
+import ./state { State }
 
 // The version has to be one that's offered.
 pub fn file_at(state: State, folder: Str, version: Int, path: Str) -> Content? {
   later = state.history.replaced.all().under((folder, path)).after((folder, path, version))
   if later.limit(1).values().first() is some(next) { return next.content }
-  state.files.get((folder, path)).map(file => content_of(file.bytes))
+  state.content_at(folder, path)
 }
 
 pub fn listing_at(state: State, folder: Str, version: Int) -> Listing {
