@@ -14,6 +14,7 @@ import ./clients {
 }
 import ./fake_devices { FakeDevice, Plan, enroll }
 import ./histories { Action, Server, Who }
+import ./history_model
 import ./listings { Content, Entry, Listing }
 import ./quota_model
 import ./samples
@@ -1157,6 +1158,11 @@ test "a restore and a commit at once lose neither's files" with scenarios {
     _ = laptop.sync()
     expect laptop.has_just("a=3, b=2") and history_of(ann, folder).version == 4
   })
+}
+
+test "history and restores are just as a model with whole copies says" (seed: Int) with scenarios {
+  set_time_limit(5m)
+  with_server(() => history_model.play(seed))
 }
 
 fn set_up_customer(name: Str) -> Customer {
