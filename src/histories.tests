@@ -1,6 +1,7 @@
 // Plays a generated history on three devices, whose users edit at any time and whose syncs overlap
 // or are abandoned. It knows nothing of how a merge works. Each new text has to be there at the end
-// unless a user removed it, and since content also repeats, a ledger judges every plan.
+// unless a user or a restore removed it, and since content also repeats, a ledger judges every
+// plan.
 import ./ledgers { Ledger }
 import ./listings { Checksum, Content, Listing }
 import ./samples { Spot, Version, clashes, path_at, text_of }
@@ -19,6 +20,7 @@ pub type Action =
   | sync
   | get_plan
   | take_steps(Few)
+  | roll_back(Few, Spot?, Bool)  // The owner restores from that many versions ago, maybe exactly.
 
 // The service as the three devices see it. Only the kiosk is read-only.
 pub trait Server {
@@ -30,6 +32,9 @@ pub trait Server {
 
   // Makes the request for a step of the device's latest plan.
   accepts(edit self, who: Who, step: Step) -> Bool
+
+  // Asks for a restore, which may be refused.
+  roll_back(edit self, versions: Int, path: Text?, exact: Bool)
 }
 
 type Player {
@@ -40,6 +45,7 @@ type Player {
   steps_left: List<Step> = [],
   written: List<Checksum> = [],
   removed: Set<Checksum> = Set(),
+  rolled_back: Set<Checksum> = Set(),  // What was stored, and so synced, until a restore.
 }
 
 fn Player.act(edit self, edit server: any Server, action: Action, new_text: Str) {
@@ -59,6 +65,13 @@ fn Player.act(edit self, edit server: any Server, action: Action, new_text: Str)
     }
     :get_plan => @get_plan(edit server)
     :take_steps(count) => for _ in 0..count { _ = @take_step(edit server) }
+    :roll_back(versions, spot, exact) => {
+      earlier = server.stored()
+      server.roll_back(versions, spot.map(it => path_at(it)), exact)
+      for change in listings.changes(earlier, server.stored()) {
+        if change.before is some(content) { @rolled_back.add(content.sha256) }
+      }
+    }
   }
 }
 
@@ -155,7 +168,8 @@ pub fn play(edit server: any Server, history: [(Who, Action)]) {
   expect laptop.disk == desktop.disk
   expect laptop.disk.all((path, content) => kiosk.disk.get(path) == content)
 
-  removed = laptop.removed.union(desktop.removed)
+  var removed = laptop.removed.union(desktop.removed)
+  for player in players { removed.add_all(player.rolled_back) }
   for sha256 in laptop.written + desktop.written {
     expect laptop.holds(sha256) or removed.has(sha256)
   }

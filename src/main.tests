@@ -790,6 +790,11 @@ OverHttp is Server {
   }
 
   fn accepts(edit self, who: Who, step: Step) -> Bool { @devices[Int(who)].send(@plans[who], step) }
+
+  fn roll_back(edit self, versions: Int, path: Text?, exact: Bool) {
+    version = max(history_of(@owner, @folder).version - versions, 0)
+    expect restore(@owner, @folder, version, path, exact).status() is 200 | 404 | 409
+  }
 }
 
 test "no history of edits and syncs loses anyone's work" (history: List<(Who, Action)>)
@@ -1141,6 +1146,18 @@ test "whatever fails during a restore, it's all or nothing, and both versions ke
     for text in ["1", "2", "3", "4"] { expect ann.get(content_at(folder, text)).body == text }
     expect files_at(ann, folder, 2) == samples.listing_of(later)
     expect restore(ann, folder, 1, exact: true).int_at("version") == 3
+  })
+}
+
+test "a restore that a cut-off sync had begun to receive loses no edit" with scenarios {
+  with_commits([], ["a=1", "a=2"], (ann, folder, laptop) => {
+    expect_restored(restore(ann, folder, 1), 3, changed: 1)
+    plan = laptop.plan()
+    for step in plan.steps[..each(0, 1)] { expect laptop.carry_out(plan, step) }
+    laptop.write("a", "3")
+    expect_restored(restore(ann, folder, 2), 4, changed: 1)
+    _ = laptop.sync()
+    expect laptop.has_just("a=2, a (conflict from laptop)=3")
   })
 }
 

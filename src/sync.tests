@@ -41,6 +41,14 @@ InMemory is Server {
       false
     }
   }
+
+  fn roll_back(edit self, versions: Int, path: Text?, exact: Bool) {
+    number = max(@state.folder("work").version - versions, 0)
+    from = access.own_version(@state, "ann", "work", number) catch refusal { panic("{refusal}") }
+    _ = restore(edit @state, from, Selection { path, exact }, Moment.epoch(), ample) catch refusal {
+      expect refusal is restoring.Refusal(_)
+    }
+  }
 }
 
 fn submit(edit state: State, who: Who, disk: Listing, id: Str) -> List<Step> {
@@ -155,6 +163,24 @@ test "the history of an older folder starts at its present version" {
   expect server.state.oldest("work") == 1 and server.state.folder("work").version == 2
 }
 
+test "forgotten commits that haven't been swept away yet aren't offered or counted" {
+  var server = InMemory()
+  for text in ["1", "22", "1", "333"] {
+    server.add_text(text)
+    for step in server.plan(:laptop, samples.listing_of("a={text}")) {
+      expect server.accepts(:laptop, step)
+    }
+
+    if text == "22" { server.state.history.forget_all("work") }
+  }
+
+  expect server.state.history.spans.get("work") is some(span)
+    and (span.oldest, span.paths, span.bytes) == (2, 2, 3)
+  server.state.history.forget_all("work")
+  expect versions.offered_bytes(server.state, "work", samples.content_of("22").sha256) is none
+  expect server.state.history.bytes_on_disk("ann") == 3
+}
+
 fn play(history: [(Who, Action)]) {
   var server = InMemory()
   histories.play(edit server, history)
@@ -178,7 +204,7 @@ fn random_edit(edit rng: random.Rng, spots: [Spot]) -> Action {
 
 // A generated history seldom has several edits of one file around a cut-off sync. These keep to
 // three paths, and cut off about half of their syncs.
-fn crowded_history(edit rng: random.Rng) -> List<(Who, Action)> {
+fn crowded_history(edit rng: random.Rng, has_restores: Bool = false) -> List<(Who, Action)> {
   var spots = List<Spot>(), history = List<(Who, Action)>()
   for _ in 0..3 { spots.push(rng.below(6)) }
   for _ in 0..12 {
@@ -190,6 +216,11 @@ fn crowded_history(edit rng: random.Rng) -> List<(Who, Action)> {
       history.push((who, :get_plan))
       for _ in 0..rng.below(6) { history.push((who, :take_steps(1))) }
     }
+
+    if has_restores and rng.below(2) == 0 {
+      history.push((who, :roll_back(1 + rng.below(4), spots.get(rng.below(6)), rng.below(2) == 0)))
+      history.push((who, :take_steps(4)))
+    }
   }
 
   history
@@ -199,6 +230,12 @@ test "no work is lost when repeated content and renamed folders meet cut-off syn
   set_time_limit(2m)
   var rng = random.new(seed)
   for _ in 0..20 { play(crowded_history(edit rng)) }
+}
+
+test "no unsynced work is lost to restores, even amid cut-off syncs" (seed: Int) {
+  set_time_limit(2m)
+  var rng = random.new(seed)
+  for _ in 0..10 { play(crowded_history(edit rng, has_restores: true)) }
 }
 
 // Each touches a/a, which all of the devices begin with, or the folder around it.
