@@ -46,15 +46,10 @@ pub KeptIndexes is store.Indexes<(Text, Text), Kept> {
 // `order` is that of the first of them, and `paths` and `bytes` are their totals.
 pub data Span { owner: Text, oldest: Int, order: Int, paths: Size = 0, bytes: Size = 0 }
 
-pub data SpanIndexes {
-  age: store.Index<(Text, Int)>,
-  paths: store.Index<Text>,
-  bytes: store.Index<Text>,
-}
+pub data SpanIndexes { paths: store.Index<Text>, bytes: store.Index<Text> }
 
 pub SpanIndexes is store.Indexes<Text, Span> {
   fn add_keys(edit self, _folder: Text, span: Span) {
-    @age.add((span.owner, span.order))
     @paths.add_amount(span.owner, span.paths)
     @bytes.add_amount(span.owner, span.bytes)
   }
@@ -133,28 +128,38 @@ pub fn History.record(
 
 // Forgets the owner's oldest commits until the rest fit, and returns the folders that had them.
 pub fn History.forget_to_fit(edit self, owner: Str, limits: Quotas) -> Set<Text> {
-  claim @fits(owner, limits)
-
-  var folders = Set<Text>()
-  while not @fits(owner, limits) {
-    [folder] = @spans.all_by(it => it.age).under(owner).limit(1).keys()
-      else panic("an empty history fits any limit")
-    @forget_first(folder)
-    folders.add(folder)
+  // There may be a great many to forget, so each span is only saved once.
+  var spans = @spans.all_with_key(it => it.paths, owner).to_list(), shortened = Set<Text>()
+  while spans.sum(((_, span)) => span.paths) > limits.history_paths
+      or spans.sum(((_, span)) => span.bytes) > limits.history_bytes {
+    oldest =
+      spans.find_min_by(((_, span)) => span.order) else panic("an empty history fits any limit")
+    (folder, span) = spans.swap_remove(oldest)
+    shortened.add(folder)
+    match @without_first(folder, span) {
+      some(rest) => spans.push((folder, rest))
+      none => @forget_all(folder)
+    }
   }
 
-  folders
+  for (folder, span) in spans {
+    if shortened.has(folder) { @spans.put(folder, span) }
+  }
+
+  shortened
 }
 
-fn History.forget_first(edit self, folder: Str) {
-  var span = @spans.get(folder) else panic("the folder remembers no commit")
+// What's left of a span once its first commit is forgotten.
+fn History.without_first(self, folder: Str, span: Span) -> Span? {
   first = @commits.get((folder, span.oldest + 1)) else panic("a remembered commit has no row")
-  second = @commits.get((folder, span.oldest + 2)) else return @forget_all(folder)
-  span.oldest += 1
-  span.order = second.order
-  span.paths -= first.paths
-  span.bytes -= @bytes_kept_for(folder, span.oldest)
-  @spans.put(folder, span)
+  second = try @commits.get((folder, span.oldest + 2))
+  Span {
+    owner: span.owner,
+    oldest: span.oldest + 1,
+    order: second.order,
+    paths: span.paths - first.paths,
+    bytes: span.bytes - @bytes_kept_for(folder, span.oldest + 1),
+  }
 }
 
 pub fn History.forget_all(edit self, folder: Str) { @spans.remove(folder) }

@@ -17,7 +17,7 @@ const max_drafts = 3
 const whole_listing = http.Options { max_body: 32 << 20, cpu: 30s, memory: 1 << 30 }
 
 // A commit that replaces every file of the largest folder takes about 6 s.
-const whole_plan = http.Options { cpu: 30s }
+const whole_plan = http.Options { cpu: 30s, memory: 1 << 30 }
 
 pub fn add_routes(edit router: http.Router<Text>) {
   router.with(whole_listing, group => group.write("POST /plans", submit))

@@ -447,11 +447,10 @@ pub State is saved_state.Stored {
       changes_own_history(before, after, tx.user_id),
     )
 
-    kept_small_history = tx.keeps_rule(
+    tx.guard_rule(
       "an owner's history is within its limits after each commit",
       fits_after_commits(before, after, limits),
     )
-    proved require kept_small_history
 
     own_records = agreed.all_changes(before.agreed, ((id, _), _, row) => {
       after.may_edit_record(tx.user_id, id, is_removal: row is none)

@@ -33,7 +33,7 @@ fn leaves_the_past(before: State, after: State) -> Bool {
 fn State.holds_for(self, folder: Str, commit: Int, sha256: Str) -> Bool {
   not @remembers(folder, commit)
     or (@history.kept.get((folder, sha256)) is some(kept) and kept.version >= commit)
-    or @stored_bytes(folder, sha256) is not none
+    or @files.count_by(it => it.checksum, (folder, sha256)) > 0
 }
 
 fn keeps_offered_bytes(before: State, after: State) -> Bool {

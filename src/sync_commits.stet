@@ -14,7 +14,7 @@ pub fn restore(
   changes = listings.changes(stored, restoring.restored(stored, earlier, wanted))
   if not changes.is_empty() {
     rows =
-      changes.map(change => change.after.map(content => kept_bytes(state, from.folder, content)))
+      changes.map(change => change.after.map(content => offered_bytes(state, from.folder, content)))
     make_version(
       edit state,
       NewCommit { folder: from.folder, at: now, by: none },
@@ -27,7 +27,7 @@ pub fn restore(
   history.counts_of(changes)
 }
 
-fn kept_bytes(state: State, folder: Str, content: Content) -> attachments.File {
+fn offered_bytes(state: State, folder: Str, content: Content) -> attachments.File {
   claim is_content(result, content)
 
   found = versions.offered_bytes(state, folder, content.sha256)
@@ -47,16 +47,14 @@ fn make_version(
   require every change in changes { change.before == state.content_at(new.folder, change.path) }
 
   folder = state.folder(new.folder)
-  Turnover { added, freed } = turnover(state, new.folder, changes)
+  Turnover { added, freed, leaving } = turnover(state, new.folder, changes)
   check_commit(state, folder.owner, added - freed, limits)
 
-  var leaving = changes.filter_map(change => state.files.get((new.folder, change.path))?.bytes)
+  to_keep = leaving.map(content => offered_bytes(state, new.folder, content))
   store_changes(edit state, new.folder, changes, rows)
-  leaving.retain(bytes => state.stored_bytes(new.folder, bytes.sha256) is none)
-
   version = folder.version + 1
   state.folders.put(new.folder, Folder { ..folder, version, bytes: folder.bytes + added - freed })
-  state.history.record(new, folder.owner, version, changes, leaving)
+  state.history.record(new, folder.owner, version, changes, to_keep)
   for id in state.history.forget_to_fit(folder.owner, limits) {
     state.leftovers.put(id, Leftovers { due: new.at })
   }

@@ -20,8 +20,8 @@ fn take_share(edit state: State, device: Enrolled, drafted: Draft, limits: Quota
 }
 
 // The bytes of the contents that a commit brings to its folder, and of those that no file has
-// afterward.
-data Turnover { added: Size = 0, freed: Size = 0 }
+// afterward, which are `leaving`.
+data Turnover { added: Size = 0, freed: Size = 0, leaving: List<Content> = [] }
 
 fn turnover(state: State, folder: Str, changes: [Change]) -> Turnover {
   var files_gained = Map<Content, Int>(), bytes = Turnover {}
@@ -36,6 +36,7 @@ fn turnover(state: State, folder: Str, changes: [Change]) -> Turnover {
       bytes.added += content.size
     } else if holders + gained == 0 {
       bytes.freed += content.size
+      bytes.leaving.push(content)
     }
   }
 

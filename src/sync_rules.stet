@@ -74,7 +74,7 @@ pub spec fn can_commit(state: State, device: Enrolled, id: Str, limits: Quotas) 
   if saved.id != id { return false }
   if saved.stage is not :planned { return true }
   folder = state.folders.row(device.folder) else return false
-  Turnover { added, freed } = turnover(state, device.folder, saved.stored_changes)
+  Turnover { added, freed, .. } = turnover(state, device.folder, saved.stored_changes)
   folder.version == saved.folder_version
     and has_all_bytes(state, device, saved.stored_changes)
     and (added <= freed or state.total_bytes(folder.owner) + added - freed <= limits.bytes)

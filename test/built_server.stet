@@ -35,19 +35,33 @@ pub fn start(variables: List<exec.EnvVar> = []) -> exec.Child {
   server
 }
 
-// Signs up, and enrolls this many devices in a new folder.
+// A folder, its owner and its devices.
+pub data Project { owner: web.Client, folder: Text, devices: List<web.Client> }
+
 pub fn enroll_devices(owner_name: Str, count: Size) -> List<web.Client> {
+  new_project(owner_name, count).devices
+}
+
+// Signs up, and enrolls this many devices in a new folder.
+pub fn new_project(owner_name: Str, count: Size) -> Project {
   url = settings.url("URL") else panic("URL isn't set")
   var owner = web.Client { site: web.site(url), timeout: 60s }
   login = Login { name: owner_name, password: "a long password" }
   owner.auth =
     web.bearer_from_secret(owner.post_json<Joined>("/join", json.encode(login)).token, url)
+  add_project(owner, count)
+}
+
+pub fn add_project(owner: web.Client, count: Size) -> Project {
+  url = settings.url("URL") else panic("URL isn't set")
   folder = owner.post_json<Created>("/folders", json.encode(Named { name: "Project" })).id
-  List.filled_by(count, i => {
+  devices = List.filled_by(count, i => {
     new = json.encode(Named { name: "device {i}", access: "read_write" })
     key = owner.post_json<Created>("/folders/{folder}/devices", new).key
     web.Client { ..owner, auth: web.bearer_from_secret(key, url) }
   })
+
+  Project { owner, folder, devices }
 }
 
 pub fn checksum(bytes: [u8]) -> Text { codec.hex(sha256.sha256(bytes)) }
@@ -72,6 +86,10 @@ pub fn expect_refusal(device: web.Client, files: [Entry], status: Int, code: Str
   body = json.encode(Submission { files })
   request = web.Request { method: "POST", body: :json(body), max_body: 64 << 20 }
   :response(reply) = device.send("/plans", request) else panic("a listing got no answer")
+  expect_error(reply, status, code)
+}
+
+fn expect_error(reply: web.Response, status: Int, code: Str) {
   if reply.status != status or not reply.body.contains(json.quote(code)) {
     panic("expected {code}, and got {reply.status}")
   }
@@ -98,4 +116,39 @@ pub fn sync(device: web.Client, files: [Entry], texts: [Text], action: Str, coun
       _ = device.post("/plans/{plan.id}/{step.action}", :empty)
     }
   }
+}
+
+data FileList is Json { files: List<Entry>, next: Text? }
+data CommitList is Json { oldest: Int }
+data Restore is Json { version: Int, exact: Bool = false }
+pub data Restored is Json { version: Int, added: Int = 0, changed: Int = 0, deleted: Int = 0 }
+
+pub fn Project.files_at(self, version: Int) -> List<Entry> {
+  var files = List<Entry>(), cursor = ""
+  loop {
+    page = @owner.get_json<FileList>("/folders/{@folder}/files?version={version}&from={cursor}")
+    files += page.files
+    cursor = page.next else return files
+  }
+}
+
+pub fn Project.oldest(self) -> Int {
+  @owner.get_json<CommitList>("/folders/{@folder}/history").oldest
+}
+
+pub fn Project.forget_history(self) {
+  _ = @owner.request("/folders/{@folder}/history", web.Request { method: "DELETE" })
+}
+
+pub fn Project.expect_restore(self, version: Int, expected: Restored, exact: Bool = false) {
+  body = json.encode(Restore { version, exact })
+  restored = @owner.post_json<Restored>("/folders/{@folder}/restore", body)
+  if restored != expected { panic("expected {expected}, and got {restored}") }
+}
+
+pub fn Project.expect_refused_restore(self, version: Int, status: Int, code: Str) {
+  request = web.Request { method: "POST", body: :json(json.encode(Restore { version })) }
+  :response(reply) =
+    @owner.send("/folders/{@folder}/restore", request) else panic("a restore got no answer")
+  expect_error(reply, status, code)
 }
