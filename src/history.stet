@@ -4,7 +4,7 @@
 // change, so they're swept away afterward, and readers have to go by the span.
 import server/attachments
 import server/store
-import ./listings { Change, Content }
+import ./listings { Change, Content, touches }
 import ./quotas { Quotas }
 
 // The paths that a commit touched.
@@ -100,6 +100,21 @@ pub fn History.record(
   changes: [Change],
   leaving: [attachments.File],
 ) {
+  // These are for the proofs of State.rules.
+  claim @commits.row((new.folder, version)) is some(commit) and commit.by == new.by
+  claim every key: (Text, Text, Int) {
+    if key.0 == new.folder and key.2 == version and touches(changes, key.1) {
+      @replaced.row(key) is some(row)
+        and any change in changes { change.path == key.1 and change.before == row.content }
+    } else {
+      identical(@replaced.row(key), (old self).replaced.row(key))
+    }
+  }
+
+  claim @spans.differs_only_at((old self).spans, new.folder)
+  claim @spans.row(new.folder)?.oldest
+    == ((old self).spans.row(new.folder)?.oldest else (version - 1))
+
   NewCommit { folder, at, by } = new
   @commits_made += 1
   (order, paths) = (@commits_made, quotas.weight(changes.map(change => copy change.path)))
@@ -126,12 +141,26 @@ pub fn History.record(
   @spans.put(folder, span)
 }
 
+// Whether the folder had a span, which began no later than this one.
+pub spec fn History.had(self, folder: Str, span: Span) -> Bool {
+  @spans.row(folder) is some(earlier) and earlier.oldest <= span.oldest
+}
+
 // Forgets the owner's oldest commits until the rest fit, and returns the folders that had them.
 pub fn History.forget_to_fit(edit self, owner: Str, limits: Quotas) -> Set<Text> {
+  claim every folder: Text {
+    if @spans.row(folder) is some(span) { (old self).had(folder, span) }
+  }
+
   // There may be a great many to forget, so each span is only saved once.
   var spans = @spans.all_with_key(it => it.paths, owner).to_list(), shortened = Set<Text>()
   while spans.sum(((_, span)) => span.paths) > limits.history_paths
       or spans.sum(((_, span)) => span.bytes) > limits.history_bytes {
+    invariant every entry in spans { (old self).had(entry.0, entry.1) }
+    invariant every id: Text {
+      if @spans.row(id) is some(saved) { (old self).had(id, saved) }
+    }
+
     oldest =
       spans.find_min_by(((_, span)) => span.order) else panic("an empty history fits any limit")
     (folder, span) = spans.swap_remove(oldest)
@@ -166,6 +195,11 @@ pub fn History.forget_all(edit self, folder: Str) { @spans.remove(folder) }
 
 // Removes some of the rows of the folder's commits up to and including `last`. Returns how many.
 pub fn History.sweep(edit self, folder: Str, last: Int, limit: Int) -> Int {
+  claim every key: (Text, Text, Int) {
+    identical(@replaced.row(key), (old self).replaced.row(key))
+      or (@replaced.row(key) is none and key.0 == folder and key.2 <= last)
+  }
+
   commits = @commits.all().under(folder).through((folder, last)).limit(limit).keys()
   replaced =
     @replaced.all_by(it => it.commit).under(folder).through((folder, last)).limit(limit).keys()

@@ -282,6 +282,13 @@ pub fn State.remove_member(edit self, edit tx: Tx, _member_id: Str) {
       @shares.row(device) is none or identical(@shares.row(device), (old self).shares.row(device))
     }
 
+    invariant every folder: Text {
+      @history.spans.row(folder) is none
+        or identical(@history.spans.row(folder), (old self).history.spans.row(folder))
+    }
+
+    invariant identical(@history.replaced, (old self).history.replaced)
+
     @remove_folder(edit tx, id)
   }
 }

@@ -9,6 +9,12 @@ pub fn restore(
   now: Moment,
   limits: Quotas,
 ) -> Counts {
+  // This is for the proofs of State.rules.
+  claim if succeeds {
+    identical(state, old state)
+      or (has_new_version(old state, state, from.folder) and is_latest_by(state, from.folder, none))
+  }
+
   stored = state.stored_listing(from.folder)
   earlier = versions.listing_at(state, from.folder, from.number)
   changes = listings.changes(stored, restoring.restored(stored, earlier, wanted))
@@ -44,8 +50,15 @@ fn make_version(
   rows: [attachments.File?],
   limits: Quotas,
 ) {
-  require every change in changes { change.before == state.content_at(new.folder, change.path) }
+  proved require are_bytes_for(rows, changes)
+  claim succeeds == has_room_for(old state, new.folder, changes, limits)
+  claim if succeeds {
+    has_stored(old state, state, new.folder, changes)
+      and has_new_version(old state, state, new.folder)
+      and is_latest_by(state, new.folder, new.by)
+  }
 
+  check_replaced(state, new.folder, changes)
   folder = state.folder(new.folder)
   Turnover { added, freed, leaving } = turnover(state, new.folder, changes)
   check_commit(state, folder.owner, added - freed, limits)
@@ -55,8 +68,22 @@ fn make_version(
   version = folder.version + 1
   state.folders.put(new.folder, Folder { ..folder, version, bytes: folder.bytes + added - freed })
   state.history.record(new, folder.owner, version, changes, to_keep)
+  prove records_replaced(old state, state, new.folder, version)
   for id in state.history.forget_to_fit(folder.owner, limits) {
     state.leftovers.put(id, Leftovers { due: new.at })
+  }
+}
+
+// History takes each change's word for what it replaces.
+fn check_replaced(state: State, folder: Str, changes: [Change]) {
+  claim every change in changes {
+    is_content(state.bytes_at(folder, change.path), change.before)
+  }
+
+  for change in changes {
+    if change.before != state.content_at(folder, change.path) {
+      panic("a commit was planned from other files")
+    }
   }
 }
 

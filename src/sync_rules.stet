@@ -73,11 +73,22 @@ pub spec fn can_commit(state: State, device: Enrolled, id: Str, limits: Quotas) 
   saved = state.plans.row(device.id) else return false
   if saved.id != id { return false }
   if saved.stage is not :planned { return true }
-  folder = state.folders.row(device.folder) else return false
-  Turnover { added, freed, .. } = turnover(state, device.folder, saved.stored_changes)
-  folder.version == saved.folder_version
+  state.folders.row(device.folder)?.version == saved.folder_version
     and has_all_bytes(state, device, saved.stored_changes)
-    and (added <= freed or state.total_bytes(folder.owner) + added - freed <= limits.bytes)
+    and has_room_for(state, device.folder, saved.stored_changes, limits)
+}
+
+// History plays no part in this.
+pub spec fn has_room_for(state: State, id: Str, changes: [Change], limits: Quotas) -> Bool {
+  folder = state.folders.row(id) else return false
+  Turnover { added, freed, .. } = turnover(state, id, changes)
+  added <= freed or state.total_bytes(folder.owner) + added - freed <= limits.bytes
+}
+
+pub spec fn is_latest_by(state: State, id: Str, by: Text?) -> Bool {
+  state.folders.row(id) is some(folder)
+    and state.history.commits.row((id, folder.version)) is some(latest)
+    and latest.by == by
 }
 
 spec fn are_bytes_for(rows: [attachments.File?], changes: [Change]) -> Bool {
@@ -93,18 +104,49 @@ pub spec fn has_all_bytes(state: State, device: Enrolled, changes: [Change]) -> 
   }
 }
 
-// Whether the folder's version went up, the device's uploads are gone, and nobody else's rows
-// changed.
-pub spec fn only_commits(before: State, after: State, device: Enrolled) -> Bool {
-  before.folders.row(device.folder) is some(earlier)
-    and after.folders.row(device.folder) is some(folder)
+// Whether the folder's version went up, its history has what that replaced, and no other folder or
+// its files changed.
+pub spec fn has_new_version(before: State, after: State, id: Str) -> Bool {
+  before.folders.row(id) is some(earlier)
+    and after.folders.row(id) is some(folder)
     and folder.owner == earlier.owner
     and folder.version > earlier.version
-    and after.folders.differs_only_at(before.folders, device.folder)
+    and after.folders.differs_only_at(before.folders, id)
+    and records_replaced(before, after, id, folder.version)
+    and every other: Text {
+      if after.history.spans.row(other) is some(span) {
+        before.history.had(other, span)
+          or (other == id
+            and before.history.spans.row(id) is none
+            and span.oldest >= earlier.version)
+      }
+    }
+}
+
+// Whether each file that changed is recorded under this version, and each new record is true.
+spec fn records_replaced(before: State, after: State, folder: Str, version: Int) -> Bool {
+  (every key: (Text, Text) {
+    identical(after.files.row(key), before.files.row(key))
+      or (key.0 == folder
+        and after.history.replaced.row((key.0, key.1, version)) is some(row)
+        and is_content(before.bytes_at(folder, key.1), row.content))
+  })
+    and every key: (Text, Text, Int) {
+      identical(after.history.replaced.row(key), before.history.replaced.row(key))
+        or (key.0 == folder
+          and key.2 == version
+          and after.history.replaced.row(key) is some(row)
+          and is_content(before.bytes_at(folder, key.1), row.content))
+    }
+}
+
+// Whether the folder has a new version, the device's uploads are gone, and no other device's rows
+// changed.
+pub spec fn only_commits(before: State, after: State, device: Enrolled) -> Bool {
+  has_new_version(before, after, device.folder)
     and after.plans.differs_only_at(before.plans, device.id)
     and every key: (Text, Text) {
-      (key.0 == device.folder or identical(after.files.row(key), before.files.row(key)))
-        and (key.0 == device.id or identical(after.agreed.row(key), before.agreed.row(key)))
+      (key.0 == device.id or identical(after.agreed.row(key), before.agreed.row(key)))
         and identical(
           after.uploads.row(key),
           if key.0 == device.id { none } else { before.uploads.row(key) },
