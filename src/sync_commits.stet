@@ -9,6 +9,14 @@ pub fn restore(
   now: Moment,
   limits: Quotas,
 ) -> Counts {
+  spec at_start = (old state).stored_listing(from.folder)
+  spec offered = versions.listing_at(old state, from.folder, from.number)
+  claim if succeeds {
+    every path: Text {
+      is_content(state.bytes_at(from.folder, path), wanted.leaves(path, at_start, offered))
+    }
+  }
+
   // This is for the proofs of State.rules.
   claim if succeeds {
     identical(state, old state)
