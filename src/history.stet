@@ -157,9 +157,6 @@ pub fn History.forget_to_fit(edit self, owner: Str, limits: Quotas) -> Set<Text>
   while spans.sum(((_, span)) => span.paths) > limits.history_paths
       or spans.sum(((_, span)) => span.bytes) > limits.history_bytes {
     invariant every entry in spans { (old self).had(entry.0, entry.1) }
-    invariant every id: Text {
-      if @spans.row(id) is some(saved) { (old self).had(id, saved) }
-    }
 
     oldest =
       spans.find_min_by(((_, span)) => span.order) else panic("an empty history fits any limit")

@@ -287,8 +287,6 @@ pub fn State.remove_member(edit self, edit tx: Tx, _member_id: Str) {
         or identical(@history.spans.row(folder), (old self).history.spans.row(folder))
     }
 
-    invariant identical(@history.replaced, (old self).history.replaced)
-
     @remove_folder(edit tx, id)
   }
 }

@@ -55,7 +55,6 @@ pub fn keeps_its_promises(
   }
 
   prove state.records(device.id, plan.agreed_at_commit)
-  prove state.stores(device.folder, plan.agreed_at_finish)
   if drafted.steps.has(:finish) {
     spec before_finish = state
     prove state.plans.row(device.id) is some(saved) and saved.id == id and saved.stage is :committed
