@@ -1,13 +1,13 @@
 # Notes
 
 ## Open questions about the spec
-- **Should a lowered `HISTORY_BYTES` or `HISTORY_PATHS` take effect at startup?** Here an owner's history is cut down at their next commit, and is over the new limit until then. Forgetting can't be undone, so a mistyped setting shouldn't cost every owner their history at once.
-- **May undoing a restore go over `OWNER_BYTES`?** Here it may not, since rule 9 outranks rule 11. If a restore freed bytes, and that room has been used since or the quota was already exceeded, the undo gets `over_quota` until there's room.
+- **What if a skipped file on the device is in the way of a stored file that isn't skipped?** Say the device lists a file named `d` and skips `d/x`, and `d/y` is stored. It can't get `d/y` unless `d` moves, so rules 3 and 14 clash. Here rule 14 wins: the plan has no download of `d/y`, which stays stored, and comes once `d` isn't skipped.
+- **Should a share count a skipped path that's no longer stored or listed?** Here it does, if the device had a file there or a cut-off plan was to give it one. The server has to remember that, or a deleted file would come back, and shares are what bound its memory.
 
 ## Rules that must always hold
 1. When two devices change a file differently, I keep both versions.
 2. My edit is never lost to a deletion, even a deletion of the folder around it.
-3. Once my device has carried out a plan, it has the stored files, and its next plan is empty unless something else changed. That listing is accepted even at a limit.
+3. Once my device has carried out a plan, it has the stored files apart from those it skipped. With the same `skip`, its next plan is empty unless something else changed. That listing is accepted even at a limit.
 4. A read-only device never changes the stored files.
 5. A sync that's cut off, repeated or overtaken by another device's loses none of my work, apart from the two cases under Devices that the server can't tell.
 6. The bytes that I download are the bytes that the checksum names.
@@ -15,9 +15,10 @@
 8. Where sign-up isn't open, nobody gets an account without the code. The code is never in a reply or the log.
 9. My devices' shares never grow past my limit, and no commit raises my stored bytes past my quota.
 10. Every version that's offered has just the paths and bytes that it had, and only I can see or restore it.
-11. A restore loses none of a device's unsynced work. While the version before it is offered, I can undo it.
-12. My history stays within its limits, and never gets a sync refused for a quota.
+11. A restore loses none of a device's unsynced work. While the version before it is offered, I can undo it, unless rule 9 refuses that.
+12. My history is within its limits after each commit, and never gets a sync refused for a quota.
 13. The count of older data at the first start changes no file, device, owner or record of a sync. It only records shares and bytes.
+14. A sync changes nothing at a path that it skips, on my device or in the stored files.
 
 ## Other rules
 Paths
@@ -48,7 +49,17 @@ Devices
 - A device's key works until the device, its folder or its owner is removed. A download that has begun may go on for up to 30 seconds more.
 - A device sees nothing of history, so it has to upload content that only an earlier version has.
 
+Skipping
+- What either side did at a skipped path is synced by the first listing that doesn't skip it, as if the syncs between hadn't happened. That includes what a cut-off plan was to do there.
+- A conflict copy never gets a skipped path. It takes the next number.
+- A skipped stored file `d` is still in the way of the device's `d/y`, which moves to `d (conflict from laptop)/y`.
+- An edit doesn't follow a rename to or from a skipped path, or one that a cut-off plan was to make at a path that's been skipped since. Both files stay.
+- A skipped path can put a rename in doubt, as any third path can. A skipped file that's left out of `files` may have been moved, so it counts as having lost its content.
+- Content that's stored at a skipped path needn't be uploaded again.
+- A plan is refused with `too_many_files` if the folder would be over a listing's limits, or the device's next listing would, with the skipped files that it listed.
+
 History
+- A lowered `HISTORY_BYTES` or `HISTORY_PATHS` takes effect at each owner's next commit, and not at startup. Their history is over the new limit until then.
 - A commit keeps its device's name after that device is removed.
 - An owner's oldest commit is the one that was made first, in any of their folders, whatever the clock said. It's forgotten even if that frees no bytes.
 - A commit that's over a limit by itself is forgotten at once, along with all of its owner's earlier ones. So that one can't be undone.
@@ -58,6 +69,7 @@ History
 
 Restoring
 - Without `path`, an empty version can be restored, which with `exact` deletes every file. That's how the restore of a wiped folder is undone.
+- Undoing a restore gets `over_quota` if it would raise the owner's stored bytes past `OWNER_BYTES`, until there's room.
 - `in_the_way` names the path that would be both a file and a folder. If there are several, it names one.
 - A restore needs no share. Each device needs room for the restored paths at its next listing.
 
