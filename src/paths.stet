@@ -75,6 +75,7 @@ pub fn Layout.obstacle(self, path: Str) -> Text? {
     every other: Text { not (@paths.has(other) and clash(path, other)) }
   }
 
+  if @keys.is_empty() { return none }
   key = "{path}/"
 
   // A key that sorts between two others starts with whatever they both start with.
