@@ -1,15 +1,17 @@
 // Merges a device's files with the stored ones. `agreed` is the listing that both last had, `local`
-// is the device's, and `stored` is the server's.
+// is the device's, and `stored` is the server's. At a skipped path, the merge has whatever is
+// stored.
 part proofs/merge
 
 import ./conflict_names { DeviceName, Namer }
 import ./listings { Content, Listing, can_exist }
 import ./merge_rules {
-  adds_nothing, has_all_and_own_work, has_followed, is_beyond_doubt, is_merge, is_one_way_merge,
-  is_own_work, is_set_aside, loses_nothing, must_stay,
+  adds_nothing, has_all_and_own_work, has_followed, has_just_stored, is_beyond_doubt, is_merge,
+  is_one_way_merge, is_own_work, is_set_aside, loses_nothing, must_stay,
 }
 import ./paths { Layout, clash }
 import ./renames { Rename }
+import ./skips { Skip }
 
 pub data Merged {
   files: Listing,
@@ -26,8 +28,10 @@ spec fn is_work(agreed: Listing, path: Str, content: Content) -> Bool {
   if agreed.has(path) { agreed.get(path) != content } else { not holds(agreed, content) }
 }
 
-spec fn has_work(agreed: Listing, side: Listing, content: Content) -> Bool {
-  any path, other in side { other == content and is_work(agreed, path, content) }
+spec fn has_work(agreed: Listing, side: Listing, skip: Skip, content: Content) -> Bool {
+  any path, other in side {
+    other == content and not skip.has(path) and is_work(agreed, path, content)
+  }
 }
 
 // Whether the device can make all of the conflict copies, in any order.
@@ -48,69 +52,84 @@ spec fn adds_only_copies(merged: Merged, local: Listing, stored: Listing) -> Boo
   }
 }
 
-pub fn both_ways(agreed: Listing, local: Listing, stored: Listing, device: DeviceName) -> Merged {
+pub fn both_ways(
+  agreed: Listing,
+  local: Listing,
+  stored: Listing,
+  skip: Skip,
+  device: DeviceName,
+) -> Merged {
   // Neither side's work is lost, whatever the other side edited, renamed or deleted.
   claim every content: Content {
-    if has_work(agreed, local, content) or has_work(agreed, stored, content) {
+    if has_work(agreed, local, skip, content) or has_work(agreed, stored, skip, content) {
       holds(result.files, content)
     }
   }
 
   claim if can_exist(local) and can_exist(stored) {
-    is_merge(result.files, agreed, local, stored)
+    is_merge(result.files, agreed, local, stored, skip)
       and can_exist(result.files)
       and copies_fit(result.copies, local)
   }
 
   claim adds_only_copies(result, local, stored)
-  claim if local == stored { result.files == local and result.copies.is_empty() }
+  claim if has_just_stored(agreed, local, stored, skip) {
+    result.files == stored and result.copies.is_empty()
+  }
 
   var base = copy agreed, ours = copy local, theirs = copy stored
-  follow_renames(edit base, ours, edit theirs)
+  follow_renames(edit base, ours, edit theirs, skip)
   spec midway = base
-  follow_renames(edit base, theirs, edit ours)
-  (kept, work) = (survivors(base, ours, theirs), own_work(base, ours, theirs))
+  follow_renames(edit base, theirs, edit ours, skip)
+  (kept, work) = (survivors(base, ours, theirs, skip), own_work(base, ours, theirs, skip))
   spec staying = kept
-  merged = combine(kept, work, local, stored, device)
+  merged = combine(kept, work, local, stored, skip, device)
   prove every content: Content {
-    if has_work(base, ours, content) or has_work(base, theirs, content) {
+    if has_work(base, ours, skip, content) or has_work(base, theirs, skip, content) {
       holds(merged.files, content)
     }
   } by {
-    work_is_combined(base, ours, theirs, staying, work, merged, content)
+    work_is_combined(base, ours, theirs, skip, staying, work, merged, content)
   }
 
   prove if can_exist(local) and can_exist(stored) {
-    is_merge(merged.files, agreed, local, stored)
+    is_merge(merged.files, agreed, local, stored, skip)
   } by {
-    stages_merge(agreed, local, stored, midway, base, ours, theirs, staying, work, merged)
+    stages_merge(agreed, local, stored, skip, midway, base, ours, theirs, staying, work, merged)
   }
 
   merged
 }
 
 // For a read-only device, which gets every stored file. Its own work stays with it.
-pub fn one_way(agreed: Listing, local: Listing, stored: Listing, device: DeviceName) -> Merged {
+pub fn one_way(
+  agreed: Listing,
+  local: Listing,
+  stored: Listing,
+  skip: Skip,
+  device: DeviceName,
+) -> Merged {
   claim adds_only_copies(result, local, stored)
   claim every path, content in stored { result.files.get(path) == content }
   claim every path, content in local {
-    if agreed.get(path) != content { holds(result.files, content) }
+    if agreed.get(path) != content and not skip.has(path) { holds(result.files, content) }
   }
 
   claim if can_exist(local) and can_exist(stored) {
-    is_one_way_merge(result.files, agreed, local, stored)
+    is_one_way_merge(result.files, agreed, local, stored, skip)
       and can_exist(result.files)
       and copies_fit(result.copies, local)
   }
 
-  claim if can_exist(local) and has_all_and_own_work(agreed, local, stored) {
-    result.files == local and result.copies.is_empty()
+  claim if can_exist(local) and has_all_and_own_work(agreed, local, stored, skip) {
+    result.copies.is_empty() and every path: Text {
+      result.files.get(path)
+        == if skip.has(path) or not local.has(path) { stored.get(path) } else { local.get(path) }
+    }
   }
 
-  merged = combine(stored, own_work(agreed, local, stored), local, stored, device)
-
-  // No stored file can be in the way of the device's own work if they're on one disk already.
-  prove if can_exist(local) and has_all_and_own_work(agreed, local, stored) {
+  merged = combine(stored, own_work(agreed, local, stored, skip), local, stored, skip, device)
+  prove if can_exist(local) and has_all_and_own_work(agreed, local, stored, skip) {
     every path: Text { not merged.copies.has(path) }
   }
 
@@ -118,34 +137,38 @@ pub fn one_way(agreed: Listing, local: Listing, stored: Listing, device: DeviceN
 }
 
 // Where one side renamed a file and the other edited it, moves the edit to the new name. The rest
-// of the merge then sees just an edit there.
-fn follow_renames(edit base: Listing, renamer: Listing, edit editor: Listing) {
+// of the merge then sees just an edit there. Skipped paths take no part, but can still put a rename
+// in doubt.
+fn follow_renames(edit base: Listing, renamer: Listing, edit editor: Listing, skip: Skip) {
   claim every content: Content {
-    if has_work(old base, renamer, content) { has_work(base, renamer, content) }
+    if has_work(old base, renamer, skip, content) { has_work(base, renamer, skip, content) }
   }
 
   claim every content: Content {
-    if has_work(old base, old editor, content) { has_work(base, editor, content) }
+    if has_work(old base, old editor, skip, content) { has_work(base, editor, skip, content) }
   }
 
-  claim only_follows(old base, renamer, old editor, base, editor)
+  claim only_follows(old base, renamer, old editor, skip, base, editor)
   claim if can_exist(renamer) and can_exist(old editor) { can_exist(editor) }
 
-  claim if renamer == old editor { editor == renamer }
+  spec is_idle = has_just_stored(old base, renamer, old editor, skip)
+    or has_just_stored(old base, old editor, renamer, skip)
+  claim if is_idle { identical(editor, old editor) and identical(base, old base) }
 
   layout = Layout(editor.keys())
   prove if can_exist(editor) { layout.can_exist() }
   certain = renames.certain(listings.changes(base, renamer))
   prove every rename in certain { is_beyond_doubt(base, renamer, rename.from, rename.to) }
   for rename in certain {
-    invariant if renamer == old editor { identical(editor, old editor) }
+    invariant if is_idle { identical(editor, old editor) and identical(base, old base) }
     invariant every path: Text {
       if editor.has(path) { layout.paths.has(path) or renamer.has(path) }
     }
 
-    invariant only_follows(old base, renamer, old editor, base, editor)
+    invariant only_follows(old base, renamer, old editor, skip, base, editor)
 
     edited = editor.get(rename.from) else continue
+    if skip.covers(rename.from) or skip.covers(rename.to) { continue }
     if edited != rename.content and layout.is_free(rename.to) {
       // The layout lacks the paths that earlier edits moved to, but the renamer has those too.
       prove if can_exist(renamer) and can_exist(old editor) {
@@ -154,7 +177,7 @@ fn follow_renames(edit base: Listing, renamer: Listing, edit editor: Listing) {
         }
       }
 
-      follow(edit base, renamer, edit editor, rename, edited)
+      follow(edit base, renamer, edit editor, skip, rename, edited)
     }
   }
 }
@@ -163,18 +186,20 @@ fn follow(
   edit base: Listing,
   renamer: Listing,
   edit editor: Listing,
+  skip: Skip,
   rename: Rename,
   edited: Content,
 ) {
   require base.get(rename.from) == rename.content and not base.has(rename.to)
   require renamer.get(rename.to) == rename.content and not renamer.has(rename.from)
   require editor.get(rename.from) == edited and not editor.has(rename.to)
+  proved require not skip.has(rename.from) and not skip.has(rename.to)
   claim every content: Content {
-    if has_work(old base, renamer, content) { has_work(base, renamer, content) }
+    if has_work(old base, renamer, skip, content) { has_work(base, renamer, skip, content) }
   }
 
   claim every content: Content {
-    if has_work(old base, old editor, content) { has_work(base, editor, content) }
+    if has_work(old base, old editor, skip, content) { has_work(base, editor, skip, content) }
   }
 
   claim has_moved(old base, base, rename, rename.content)
@@ -187,22 +212,29 @@ fn follow(
 }
 
 // The stored files that stay. One goes only if the device replaced or deleted that very version.
-fn survivors(agreed: Listing, local: Listing, stored: Listing) -> Listing {
-  claim are_survivors(result, agreed, local, stored)
-  claim if local == stored { result == stored }
+fn survivors(agreed: Listing, local: Listing, stored: Listing, skip: Skip) -> Listing {
+  claim are_survivors(result, agreed, local, stored, skip)
 
   var found = copy stored
-  found.retain((path, content) => agreed.get(path) != content or local.get(path) == content)
+  found.retain(
+    (path, content) => agreed.get(path) != content
+      or local.get(path) == content
+      or skip.covers(path)
+  )
   found
 }
 
-// The files that the device has added or edited, apart from those that are stored already.
-pub fn own_work(agreed: Listing, local: Listing, stored: Listing) -> Listing {
-  claim is_all_work(result, agreed, local, stored)
-  claim if local == stored { result.is_empty() }
+// The files that the device has added or edited, apart from those that are skipped or stored
+// already.
+pub fn own_work(agreed: Listing, local: Listing, stored: Listing, skip: Skip) -> Listing {
+  claim is_all_work(result, agreed, local, stored, skip)
 
   var found = copy local
-  found.retain((path, content) => agreed.get(path) != content and stored.get(path) != content)
+  found.retain(
+    (path, content) => agreed.get(path) != content
+      and stored.get(path) != content
+      and not skip.covers(path)
+  )
   found
 }
 
@@ -213,17 +245,18 @@ fn combine(
   work: Listing,
   local: Listing,
   stored: Listing,
+  skip: Skip,
   device: DeviceName,
 ) -> Merged {
   claim is_combined(result, old kept, work)
-  claim every from, _ in result.copies { work.has(from) }
+  claim every from, to in result.copies { work.has(from) and not skip.has(to) }
   claim if work.is_empty() { result.files == old kept and result.copies.is_empty() }
   claim if can_exist(old kept) { can_exist(result.files) }
   claim if can_exist(old kept) and can_exist(local) { copies_fit(result.copies, local) }
 
   (layout, on_device) = (Layout(kept.keys()), Layout(local.keys()))
   prove if can_exist(local) { on_device.can_exist() }
-  var names = Namer(device, [on_device, Layout(stored.keys())])
+  var names = Namer(device, [on_device, Layout(stored.keys()), skip.entries])
   var files = kept, in_use = copy layout, copies = Map<Text, Text>()
   for path, content in work {
     invariant every other: Text { in_use.paths.has(other) == files.has(other) }
@@ -250,6 +283,7 @@ fn combine(
     if layout.obstacle(path) is some(obstacle) {
       target = names.path_for(path, obstacle)
       if not on_device.is_free(target) { panic("a conflict copy's path is in use on the device") }
+      if skip.covers(target) { panic("a conflict copy's path is skipped") }
       copies[path] = target
     }
 

@@ -1,7 +1,7 @@
 import ./samples { Spot, Version, create, listing_of, small_listing }
 
-fn merged(agreed: Str, local: Str, stored: Str) -> Listing {
-  both_ways(listing_of(agreed), listing_of(local), listing_of(stored), "pc").files
+fn merged(agreed: Str, local: Str, stored: Str, skip: [Text] = []) -> Listing {
+  both_ways(listing_of(agreed), listing_of(local), listing_of(stored), Skip(skip), "pc").files
 }
 
 // For a case that has the same outcome whichever side the device is.
@@ -73,11 +73,43 @@ test "a rename wins over a deletion, and two renames keep both names" {
   expect_either_way("a=1", "b=1", "c=1", "b=1, c=1")
 }
 
+test "a skipped path keeps what's stored, whatever the device has there" {
+  (local, stored) = (each("", "a=1", "a=2"), each("", "a=1", "a=3"))
+  expect merged("a=1", local, stored, ["a"]) == listing_of(stored)
+}
+
+test "an edit doesn't follow a rename to or from a skipped path" {
+  expect merged("a=1", "a=2", "b=1", ["b"]) == listing_of("a=2, b=1")
+  expect merged("a=1", "a=2", "b=1", ["a"]) == listing_of("b=1")
+  expect merged("a=1", "b=1", "a=2", ["b"]) == listing_of("a=2")
+  expect merged("a=1", "b=1", "a=2", ["a"]) == listing_of("a=2, b=1")
+}
+
+test "an edit doesn't replace a file that may have been moved from a skipped path" {
+  expect merged("a=1, s=1", "a=2", "b=1", ["s"]) == listing_of("a=2, b=1")
+  expect merged("a=1, s=1", "b=1", "a=2, s=1", ["s"]) == listing_of("a=2, b=1, s=1")
+}
+
+test "an identical skipped file raises no doubt if it's known not to have changed" {
+  expect merged("a=1, s=1", "a=2", "b=1, s=1", ["s"]) == listing_of("b=2, s=1")
+  expect merged("a=1, s=1", "b=1, s=1", "a=2, s=1", ["s"]) == listing_of("b=2, s=1")
+}
+
+test "a conflict copy doesn't take a skipped name" {
+  expect merged("a=1", "a=2", "a=3", [each("a (conflict from pc)", "a (conflict from pc)/x")])
+    == listing_of("a=3, a (conflict from pc 2)=2")
+}
+
+test "a skipped stored file is still in the way of the device's folder" {
+  expect merged("d=1", "d/x=2, d/y=3", "d=1", ["d/x"])
+    == listing_of("d=1, d (conflict from pc)/y=3")
+}
+
 type Files = List<(Spot, Version)>
 
 test "a merge can exist on a disk, and has every edit" (base: Files, ours: Files, theirs: Files) {
   (agreed, local, stored) = (small_listing(base), small_listing(ours), small_listing(theirs))
-  files = both_ways(agreed, local, stored, "pc").files
+  files = both_ways(agreed, local, stored, Skip([]), "pc").files
   var disk = Listing()
   for path, content in files { create(edit disk, path, content) }
   for side in [local, stored] {
@@ -91,8 +123,8 @@ test "a merge can exist on a disk, and has every edit" (base: Files, ours: Files
 
 test "if only one side has changed, the merge is that side" (base: Files, changed: Files) {
   (agreed, newer) = (small_listing(base), small_listing(changed))
-  expect both_ways(agreed, newer, agreed, "pc") == Merged { files: newer, copies: Map() }
-  expect both_ways(agreed, agreed, newer, "pc") == Merged { files: newer, copies: Map() }
+  expect both_ways(agreed, newer, agreed, Skip([]), "pc") == Merged { files: newer, copies: Map() }
+  expect both_ways(agreed, agreed, newer, Skip([]), "pc") == Merged { files: newer, copies: Map() }
 }
 
 // These are, or are inside, the names that each other's copies would get. The last has no room
@@ -123,8 +155,20 @@ test "every conflict gets a free and valid path, however awkward the names are" 
   choices = List.filled_by(1 << awkward_paths.size, chosen => chosen)
   for local in choices.filter_map(chosen => awkward_listing(chosen, "ours")) {
     for stored in choices.filter_map(chosen => awkward_listing(chosen, "theirs")) {
-      files = both_ways(Listing(), local, stored, "pc").files
+      files = both_ways(Listing(), local, stored, Skip([]), "pc").files
       expect files.size == local.size + stored.size and files.all((path, _) => paths.is_path(path))
+    }
+  }
+}
+
+test "a merge leaves any skipped path alone, however awkward the names are" {
+  entry = awkward_paths[each(0..awkward_paths.size)]
+  choices = List.filled_by(1 << awkward_paths.size, chosen => chosen)
+  for local in choices.filter_map(chosen => awkward_listing(chosen, "ours")) {
+    for stored in choices.filter_map(chosen => awkward_listing(chosen, "theirs")) {
+      files = both_ways(Listing(), local, stored, Skip([entry]), "pc").files
+      expect files.size == local.count((path, _) => not samples.clashes(path, entry)) + stored.size
+      expect files.all((path, _) => stored.has(path) or not samples.clashes(path, entry))
     }
   }
 }

@@ -2,13 +2,24 @@
 // these, and they share no code with the merge.
 import ./listings { Listing }
 import ./paths { clash }
+import ./skips { Skip }
 
 // Whether `files` is a right outcome for a read-write device.
-pub spec fn is_merge(files: Listing, agreed: Listing, local: Listing, stored: Listing) -> Bool {
+pub spec fn is_merge(
+  files: Listing,
+  agreed: Listing,
+  local: Listing,
+  stored: Listing,
+  skip: Skip,
+) -> Bool {
   opaque
   every path: Text {
-    loses_nothing(files, agreed, local, stored, path)
-      and adds_nothing(files, agreed, local, stored, path)
+    if skip.has(path) {
+      files.get(path) == stored.get(path)
+    } else {
+      loses_nothing(files, agreed, local, stored, path)
+        and adds_nothing(files, agreed, local, stored, skip, path)
+    }
   }
 }
 
@@ -31,21 +42,23 @@ pub spec fn loses_nothing(
     }
 }
 
-// So a deleted or replaced version doesn't come back.
+// So a deleted or replaced version doesn't come back, and a skipped file doesn't turn up elsewhere.
 pub spec fn adds_nothing(
   files: Listing,
   agreed: Listing,
   local: Listing,
   stored: Listing,
+  skip: Skip,
   path: Str,
 ) -> Bool {
   not files.has(path)
     or (must_stay(agreed, stored, local, path) and files.get(path) == stored.get(path))
     or (must_stay(agreed, local, stored, path) and files.get(path) == local.get(path))
     or any from: Text {
-      has_followed(files, agreed, local, stored, from, path)
-        or has_followed(files, agreed, stored, local, from, path)
-        or is_set_aside(files, agreed, local, stored, from, path)
+      not skip.has(from)
+        and (has_followed(files, agreed, local, stored, from, path)
+          or has_followed(files, agreed, stored, local, from, path)
+          or is_set_aside(files, agreed, local, stored, from, path))
     }
 }
 
@@ -114,30 +127,57 @@ pub spec fn is_own_work(agreed: Listing, local: Listing, stored: Listing, path: 
   local.has(path) and local.get(path) != agreed.get(path) and local.get(path) != stored.get(path)
 }
 
-// For a read-only device: the stored files, its own work, and nothing else.
+// For a read-only device: the stored files, its own work that isn't skipped, and nothing else.
 pub spec fn is_one_way_merge(
   files: Listing,
   agreed: Listing,
   local: Listing,
   stored: Listing,
+  skip: Skip,
 ) -> Bool {
   opaque
   every path: Text {
     is_in_place = is_own_work(agreed, local, stored, path) and files.get(path) == local.get(path)
-    (if stored.has(path) { files.get(path) == stored.get(path) })
-      and (if is_own_work(agreed, local, stored, path) {
+    (if stored.has(path) or skip.has(path) { files.get(path) == stored.get(path) })
+      and (if is_own_work(agreed, local, stored, path) and not skip.has(path) {
         is_in_place or any to: Text { is_set_aside(files, agreed, local, stored, path, to) }
       })
       and if files.has(path) and not stored.has(path) {
-        is_in_place or any from: Text { is_set_aside(files, agreed, local, stored, from, path) }
+        is_in_place or any from: Text {
+          not skip.has(from) and is_set_aside(files, agreed, local, stored, from, path)
+        }
       }
   }
 }
 
-// Whether a device has every stored file, and none of its others is an agreed version.
-pub spec fn has_all_and_own_work(agreed: Listing, local: Listing, stored: Listing) -> Bool {
+// Whether a sync leaves this path alone on the device: it's skipped, or a skipped file is in its
+// way.
+pub spec fn is_out_of_reach(local: Listing, skip: Skip, path: Str) -> Bool {
+  skip.has(path) or any other: Text { local.has(other) and skip.has(other) and clash(path, other) }
+}
+
+// Whether a device has just the stored files, apart from those that it skips or is yet to receive.
+pub spec fn has_just_stored(agreed: Listing, local: Listing, stored: Listing, skip: Skip) -> Bool {
   every path: Text {
-    local.get(path) == stored.get(path)
-      or (not stored.has(path) and local.get(path) != agreed.get(path))
+    skip.has(path)
+      or local.get(path) == stored.get(path)
+      or (is_out_of_reach(local, skip, path) and not local.has(path) and not agreed.has(path))
+  }
+}
+
+// Whether a device has every stored file within its reach, and none of its others is an agreed
+// version or in a stored file's way.
+pub spec fn has_all_and_own_work(
+  agreed: Listing,
+  local: Listing,
+  stored: Listing,
+  skip: Skip,
+) -> Bool {
+  every path: Text {
+    is_out_of_reach(local, skip, path)
+      or local.get(path) == stored.get(path)
+      or (local.get(path) != agreed.get(path)
+        and local.has(path)
+        and every other: Text { not (stored.has(other) and clash(path, other)) })
   }
 }

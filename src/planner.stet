@@ -11,6 +11,7 @@ import ./merge { Merged }
 import ./merge_rules { has_all_and_own_work, is_merge, is_own_work, is_one_way_merge }
 import ./paths { clash }
 import ./renames { Rename }
+import ./skips { Skip }
 import ./step_rules { are_in_order, edits_disk, edits_server, file_after, fits, lead_to }
 import ./steps { Step }
 
@@ -22,6 +23,7 @@ pub data Situation {
   agreed: Listing,
   local: Listing,
   stored: Listing,
+  skip: Skip = Skip([]),
   uploaded: Set<Content> = Set(),  // What the device sent for a plan that it didn't commit.
 }
 
@@ -52,9 +54,10 @@ pub spec fn Situation.ends_with(
     and listings.fits_limits(files)
     and lead_to(@local, all, files)
     and match @access {
-      :read_write =>
-        is_merge(files, @agreed, @local, @stored) and are_changes(stored_changes, @stored, files)
-      :read_only => is_one_way_merge(files, @agreed, @local, @stored) and stored_changes.is_empty()
+      :read_write => is_merge(files, @agreed, @local, @stored, @skip)
+        and are_changes(stored_changes, @stored, files)
+      :read_only =>
+        is_one_way_merge(files, @agreed, @local, @stored, @skip) and stored_changes.is_empty()
     }
 }
 
@@ -67,8 +70,8 @@ pub spec fn Situation.is_solved_by(self, all: [Step], stored_changes: [Change]) 
 pub spec fn Situation.merges_over_limits(self) -> Bool {
   any files: Listing {
     not listings.fits_limits(files) and match @access {
-      :read_write => is_merge(files, @agreed, @local, @stored)
-      :read_only => is_one_way_merge(files, @agreed, @local, @stored)
+      :read_write => is_merge(files, @agreed, @local, @stored, @skip)
+      :read_only => is_one_way_merge(files, @agreed, @local, @stored, @skip)
     }
   }
 }
@@ -77,17 +80,19 @@ pub spec fn Situation.merges_over_limits(self) -> Bool {
 pub spec fn Situation.is_up_to_date(self) -> Bool {
   can_exist(@local) and listings.fits_limits(@local) and match @access {
     :read_write => @local == @stored
-    :read_only => has_all_and_own_work(@agreed, @local, @stored)
+    :read_only => has_all_and_own_work(@agreed, @local, @stored, @skip)
   }
 }
 
 pub fn plan(situation: Situation) -> Plan {
   // `merges_over_limits` isn't enough, since a conflict copy could be given a name of any length.
   claim succeeds == listings.fits_limits(match situation.access {
-    :read_write =>
-      merge.both_ways(situation.agreed, situation.local, situation.stored, situation.device).files
-    :read_only =>
-      merge.one_way(situation.agreed, situation.local, situation.stored, situation.device).files
+    :read_write => merge.both_ways(
+      situation.agreed, situation.local, situation.stored, situation.skip, situation.device,
+    ).files
+    :read_only => merge.one_way(
+      situation.agreed, situation.local, situation.stored, situation.skip, situation.device,
+    ).files
   })
 
   claim if succeeds and situation.access is :read_only { result.stored_changes.is_empty() }
@@ -142,8 +147,8 @@ fn plan_both_ways(situation: Situation) -> Plan {
     lead_to(situation.local, result.steps, result.files)
   }
 
-  Situation { device, agreed, local, stored, uploaded, .. } = situation
-  merged = merge.both_ways(agreed, local, stored, device)
+  Situation { device, agreed, local, stored, skip, uploaded, .. } = situation
+  merged = merge.both_ways(agreed, local, stored, skip, device)
   if not listings.is_within_limits(merged.files) { fail TooManyFiles {} }
 
   on_server = uploaded.union(Set.of(stored.values()))
@@ -173,11 +178,11 @@ fn plan_one_way(situation: Situation) -> Plan {
     lead_to(situation.local, result.steps, result.files)
   }
 
-  Situation { device, agreed, local, stored, .. } = situation
-  merged = merge.one_way(agreed, local, stored, device)
+  Situation { device, agreed, local, stored, skip, .. } = situation
+  merged = merge.one_way(agreed, local, stored, skip, device)
   if not listings.is_within_limits(merged.files) { fail TooManyFiles {} }
 
-  work = merge.own_work(agreed, local, stored)
+  work = merge.own_work(agreed, local, stored, skip)
   var received = copy local
   received.retain((path, _) => not work.has(path))
   Plan {

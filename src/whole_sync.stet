@@ -7,6 +7,7 @@ import ./listings { Change, Content, Listing, are_changes }
 import ./merge_rules { is_merge, is_one_way_merge }
 import ./planner { Plan, Situation }
 import ./quotas { Quotas }
+import ./skips { Skip }
 import ./state { State, Upload }
 import ./step_rules { lead_to }
 import ./steps { Step }

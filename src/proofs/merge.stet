@@ -12,12 +12,13 @@ spec fn only_follows(
   base: Listing,
   renamer: Listing,
   editor: Listing,
+  skip: Skip,
   new_base: Listing,
   new_editor: Listing,
 ) -> Bool {
   opaque
   every path: Text {
-    follows_at(base, renamer, editor, new_base, new_editor, path)
+    follows_at(base, renamer, editor, skip, new_base, new_editor, path)
   }
 }
 
@@ -25,6 +26,7 @@ spec fn follows_at(
   base: Listing,
   renamer: Listing,
   editor: Listing,
+  skip: Skip,
   new_base: Listing,
   new_editor: Listing,
   path: Str,
@@ -33,11 +35,14 @@ spec fn follows_at(
   has_left = not new_base.has(path) and not new_editor.has(path) and any to: Text {
     has_followed(new_editor, base, renamer, editor, path, to)
       and new_base.get(to) == renamer.get(to)
+      and not skip.has(to)
   }
 
-  has_arrived = new_base.get(path) == renamer.get(path)
-    and any from: Text { has_followed(new_editor, base, renamer, editor, from, path) }
-  is_unchanged or has_left or has_arrived
+  has_arrived = new_base.get(path) == renamer.get(path) and any from: Text {
+    has_followed(new_editor, base, renamer, editor, from, path) and not skip.has(from)
+  }
+
+  is_unchanged or (not skip.has(path) and (has_left or has_arrived))
 }
 
 // Whether the device's file is in place, or has been copied out of a kept file's way.
@@ -90,15 +95,37 @@ spec fn are_copies(copies: Map<Text, Text>, files: Listing, on_device: Layout) -
   }
 }
 
-spec fn are_survivors(kept: Listing, agreed: Listing, local: Listing, stored: Listing) -> Bool {
+spec fn are_survivors(
+  kept: Listing,
+  agreed: Listing,
+  local: Listing,
+  stored: Listing,
+  skip: Skip,
+) -> Bool {
   every path: Text {
-    kept.get(path) == if must_stay(agreed, stored, local, path) { stored.get(path) } else { none }
+    kept.get(path)
+      == if skip.has(path) or must_stay(agreed, stored, local, path) {
+        stored.get(path)
+      } else {
+        none
+      }
   }
 }
 
-spec fn is_all_work(work: Listing, agreed: Listing, local: Listing, stored: Listing) -> Bool {
+spec fn is_all_work(
+  work: Listing,
+  agreed: Listing,
+  local: Listing,
+  stored: Listing,
+  skip: Skip,
+) -> Bool {
   every path: Text {
-    work.get(path) == if is_own_work(agreed, local, stored, path) { local.get(path) } else { none }
+    work.get(path)
+      == if is_own_work(agreed, local, stored, path) and not skip.has(path) {
+        local.get(path)
+      } else {
+        none
+      }
   }
 }
 
@@ -107,6 +134,7 @@ proof fn stages_merge(
   agreed: Listing,
   local: Listing,
   stored: Listing,
+  skip: Skip,
   midway: Listing,
   base: Listing,
   ours: Listing,
@@ -115,14 +143,15 @@ proof fn stages_merge(
   work: Listing,
   merged: Merged,
 ) {
-  require only_follows(agreed, local, stored, midway, theirs)
-  require only_follows(midway, theirs, local, base, ours)
-  require are_survivors(kept, base, ours, theirs), is_all_work(work, base, ours, theirs)
+  require only_follows(agreed, local, stored, skip, midway, theirs)
+  require only_follows(midway, theirs, local, skip, base, ours)
+  require are_survivors(kept, base, ours, theirs, skip), is_all_work(work, base, ours, theirs, skip)
   require is_combined(merged, kept, work),
     can_exist(local),
     can_exist(theirs),
     copies_fit(merged.copies, local)
-  claim is_merge(merged.files, agreed, local, stored)
+  require every _, to in merged.copies { not skip.has(to) }
+  claim is_merge(merged.files, agreed, local, stored, skip)
 
   files = merged.files
   prove every path: Text {
@@ -172,14 +201,15 @@ proof fn work_is_combined(
   base: Listing,
   ours: Listing,
   theirs: Listing,
+  skip: Skip,
   kept: Listing,
   work: Listing,
   merged: Merged,
   content: Content,
 ) {
-  require are_survivors(kept, base, ours, theirs), is_all_work(work, base, ours, theirs)
+  require are_survivors(kept, base, ours, theirs, skip), is_all_work(work, base, ours, theirs, skip)
   require is_combined(merged, kept, work)
-  claim if has_work(base, ours, content) or has_work(base, theirs, content) {
+  claim if has_work(base, ours, skip, content) or has_work(base, theirs, skip, content) {
     holds(merged.files, content)
   }
 }

@@ -44,7 +44,7 @@ proof fn disk_is_the_merge(first: Situation, plan: Plan, disk: Listing) {
     }
   } by {
     listings.limits_ignore_order(files, disk)
-    merges_ignore_order(files, disk, first.agreed, first.local, first.stored)
+    merges_ignore_order(files, disk, first.agreed, first.local, first.stored, first.skip)
   }
 }
 
@@ -68,11 +68,15 @@ proof fn merges_ignore_order(
   agreed: Listing,
   local: Listing,
   stored: Listing,
+  skip: Skip,
 ) {
   require every path: Text { files.get(path) == same.get(path) }
-  claim if is_merge(files, agreed, local, stored) { is_merge(same, agreed, local, stored) }
-  claim if is_one_way_merge(files, agreed, local, stored) {
-    is_one_way_merge(same, agreed, local, stored)
+  claim if is_merge(files, agreed, local, stored, skip) {
+    is_merge(same, agreed, local, stored, skip)
+  }
+
+  claim if is_one_way_merge(files, agreed, local, stored, skip) {
+    is_one_way_merge(same, agreed, local, stored, skip)
   }
 }
 
