@@ -35,6 +35,13 @@ pub spec fn left_at(from: Listing, deletions: [Deletion], moves: [Rename], path:
   if deletes(deletions, path) or vacates(moves, path) { none } else { from.get(path) }
 }
 
+pub spec fn Edits.touches(self, path: Str) -> Bool {
+  deletes(@deletions, path)
+    or vacates(@renames, path)
+    or fills(@renames, path)
+    or writes_to(@writes, path)
+}
+
 pub spec fn deletions_fit(deletions: [Deletion], from: Listing) -> Bool {
   every at, deletion in deletions {
     from.get(deletion.path) == deletion.content and not deletes(deletions[..at], deletion.path)
@@ -82,6 +89,10 @@ pub fn between(from: Listing, to: Listing) -> Edits {
 
   claim writes_fit(result, from, to)
   claim leave_nothing_out(result, from, to)
+  claim every path: Text {
+    if result.touches(path) { from.get(path) != to.get(path) }
+  }
+
   claim (result.count() == 0) == (from == to)
 
   changes = listings.changes(from, to)

@@ -7,7 +7,7 @@ import ./conflict_names { DeviceName, Namer }
 import ./listings { Content, Listing, can_exist }
 import ./merge_rules {
   adds_nothing, has_all_and_own_work, has_followed, has_just_stored, is_beyond_doubt, is_merge,
-  is_one_way_merge, is_own_work, is_set_aside, loses_nothing, must_stay,
+  is_one_way_merge, is_out_of_reach, is_own_work, is_set_aside, loses_nothing, must_stay,
 }
 import ./paths { Layout, clash }
 import ./renames { Rename }
@@ -45,10 +45,29 @@ pub spec fn copies_fit(copies: Map<Text, Text>, local: Listing) -> Bool {
   }
 }
 
+pub spec fn copies_avoid(copies: Map<Text, Text>, skip: Skip) -> Bool {
+  every from, to in copies { not skip.has(from) and not skip.has(to) }
+}
+
 // Whether every file at a path that neither side had is a conflict copy. A file has one at most.
 spec fn adds_only_copies(merged: Merged, local: Listing, stored: Listing) -> Bool {
   every path, _ in merged.files {
     local.has(path) or stored.has(path) or any from: Text { merged.copies.get(from) == path }
+  }
+}
+
+// Whether the device can be given every merged file that isn't stored already.
+pub spec fn adds_within_reach(files: Listing, local: Listing, stored: Listing, skip: Skip) -> Bool {
+  every path, content in files {
+    stored.get(path) == content or not is_out_of_reach(local, skip, path)
+  }
+}
+
+// Whether these are the stored files, and any others that the device has and doesn't skip.
+pub spec fn is_unchanged(files: Listing, local: Listing, stored: Listing, skip: Skip) -> Bool {
+  every path: Text {
+    files.get(path)
+      == if skip.has(path) or stored.has(path) { stored.get(path) } else { local.get(path) }
   }
 }
 
@@ -70,9 +89,11 @@ pub fn both_ways(
     is_merge(result.files, agreed, local, stored, skip)
       and can_exist(result.files)
       and copies_fit(result.copies, local)
+      and adds_within_reach(result.files, local, stored, skip)
   }
 
   claim adds_only_copies(result, local, stored)
+  claim copies_avoid(result.copies, skip)
   claim if has_just_stored(agreed, local, stored, skip) {
     result.files == stored and result.copies.is_empty()
   }
@@ -110,6 +131,7 @@ pub fn one_way(
   device: DeviceName,
 ) -> Merged {
   claim adds_only_copies(result, local, stored)
+  claim copies_avoid(result.copies, skip)
   claim every path, content in stored { result.files.get(path) == content }
   claim every path, content in local {
     if agreed.get(path) != content and not skip.has(path) { holds(result.files, content) }
@@ -119,13 +141,11 @@ pub fn one_way(
     is_one_way_merge(result.files, agreed, local, stored, skip)
       and can_exist(result.files)
       and copies_fit(result.copies, local)
+      and adds_within_reach(result.files, local, stored, skip)
   }
 
   claim if can_exist(local) and has_all_and_own_work(agreed, local, stored, skip) {
-    result.copies.is_empty() and every path: Text {
-      result.files.get(path)
-        == if skip.has(path) or not local.has(path) { stored.get(path) } else { local.get(path) }
-    }
+    result.copies.is_empty() and is_unchanged(result.files, local, stored, skip)
   }
 
   merged = combine(stored, own_work(agreed, local, stored, skip), local, stored, skip, device)

@@ -156,6 +156,14 @@ pub spec fn is_out_of_reach(local: Listing, skip: Skip, path: Str) -> Bool {
   skip.has(path) or any other: Text { local.has(other) and skip.has(other) and clash(path, other) }
 }
 
+// Whether `disk` is the merged files, apart from those out of reach, where it's as it was listed.
+pub spec fn is_received(disk: Listing, files: Listing, local: Listing, skip: Skip) -> Bool {
+  every path: Text {
+    disk.get(path)
+      == if is_out_of_reach(local, skip, path) { local.get(path) } else { files.get(path) }
+  }
+}
+
 // Whether a device has just the stored files, apart from those that it skips or is yet to receive.
 pub spec fn has_just_stored(agreed: Listing, local: Listing, stored: Listing, skip: Skip) -> Bool {
   every path: Text {

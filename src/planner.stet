@@ -8,11 +8,13 @@ import ./conflict_names { DeviceName }
 import ./edits { Deletion, Edits, Write }
 import ./listings { Change, Content, Listing, are_changes, can_exist }
 import ./merge { Merged }
-import ./merge_rules { has_all_and_own_work, is_merge, is_own_work, is_one_way_merge }
-import ./paths { clash }
+import ./merge_rules {
+  has_all_and_own_work, has_just_stored, is_merge, is_one_way_merge, is_own_work, is_received,
+}
+import ./paths { Layout, clash }
 import ./renames { Rename }
 import ./skips { Skip }
-import ./step_rules { are_in_order, edits_disk, edits_server, file_after, fits, lead_to }
+import ./step_rules { are_in_order, avoids, edits_disk, edits_server, file_after, fits, lead_to }
 import ./steps { Step }
 
 pub type Access = read_write | read_only
@@ -29,74 +31,107 @@ pub data Situation {
 
 pub data Plan {
   steps: List<Step>,
+  merged: Listing,               // This has the stored files that the device skips.
   files: Listing,                // What the device has once it has taken the steps.
   stored_changes: List<Change>,  // What the commit does. If it's empty, there's no commit step.
 
   // After the commit, the stored files include all that the device listed. So that listing is what
-  // both sides have in common, however far the device gets with the other steps.
+  // both sides have in common, however far the device gets with the other steps. Neither of these
+  // changes what's agreed at a skipped path.
   agreed_at_commit: Listing,
   agreed_at_finish: Listing,
 }
 
-// The device would end up with more files than it can list.
+// The folder or the device would end up with more files than can be listed.
 pub data TooManyFiles {}
 
 pub spec fn Situation.can_exist(self) -> Bool { can_exist(@local) and can_exist(@stored) }
 
-// Whether `files` is a right merge, the device has it after the steps, and the commit stores it.
-pub spec fn Situation.ends_with(
-  self,
-  all: [Step],
-  stored_changes: [Change],
-  files: Listing,
-) -> Bool {
-  can_exist(files)
-    and listings.fits_limits(files)
-    and lead_to(@local, all, files)
-    and match @access {
-      :read_write => is_merge(files, @agreed, @local, @stored, @skip)
-        and are_changes(stored_changes, @stored, files)
-      :read_only =>
-        is_one_way_merge(files, @agreed, @local, @stored, @skip) and stored_changes.is_empty()
-    }
+pub spec fn Situation.merges_to(self, merged: Listing) -> Bool {
+  match @access {
+    :read_write => is_merge(merged, @agreed, @local, @stored, @skip)
+    :read_only => is_one_way_merge(merged, @agreed, @local, @stored, @skip)
+  }
 }
 
-pub spec fn Situation.is_solved_by(self, all: [Step], stored_changes: [Change]) -> Bool {
-  if @can_exist() {
-    any files: Listing { @ends_with(all, stored_changes, files) }
+// Whether the plan's merge is right, the device has it after the steps, and the commit stores it.
+// What's out of the device's reach stays as it is there, and the merge adds nothing there.
+pub spec fn Situation.is_solved_by(self, plan: Plan) -> Bool {
+  can_exist(plan.merged)
+    and can_exist(plan.files)
+    and listings.fits_limits(plan.merged)
+    and listings.fits_limits(plan.files)
+    and @merges_to(plan.merged)
+    and is_received(plan.files, plan.merged, @local, @skip)
+    and merge.adds_within_reach(plan.merged, @local, @stored, @skip)
+    and lead_to(@local, plan.steps, plan.files)
+    and are_changes(plan.stored_changes, @stored, @stored_after(plan))
+}
+
+pub spec fn Situation.stored_after(self, plan: Plan) -> Listing {
+  if @access is :read_write { plan.merged } else { @stored }
+}
+
+// What's agreed at the commit is what the device listed, less any work that stays with it. At the
+// finish, it's the stored files that the device has.
+pub spec fn Situation.is_recorded_by(self, plan: Plan) -> Bool {
+  every path: Text {
+    stays = @access is :read_only and is_own_work(@agreed, @local, @stored, path)
+    is_stored = @access is :read_write or @stored.has(path)
+    if @skip.has(path) {
+      plan.agreed_at_commit.get(path) == @agreed.get(path)
+        and plan.agreed_at_finish.get(path) == @agreed.get(path)
+    } else {
+      plan.agreed_at_commit.get(path) == (if stays { none } else { @local.get(path) })
+        and plan.agreed_at_finish.get(path) == if is_stored { plan.files.get(path) } else { none }
+    }
   }
 }
 
 pub spec fn Situation.merges_over_limits(self) -> Bool {
-  any files: Listing {
-    not listings.fits_limits(files) and match @access {
-      :read_write => is_merge(files, @agreed, @local, @stored, @skip)
-      :read_only => is_one_way_merge(files, @agreed, @local, @stored, @skip)
+  any merged: Listing {
+    @merges_to(merged) and any files: Listing {
+      is_received(files, merged, @local, @skip)
+        and not (listings.fits_limits(merged) and listings.fits_limits(files))
     }
   }
 }
 
-// Whether a listing that the server accepts has the stored files. A read-only device may have more.
+// Whether a listing that the server accepts has the stored files within its reach. A read-only
+// device may have more.
 pub spec fn Situation.is_up_to_date(self) -> Bool {
-  can_exist(@local) and listings.fits_limits(@local) and match @access {
-    :read_write => @local == @stored
-    :read_only => has_all_and_own_work(@agreed, @local, @stored, @skip)
-  }
+  can_exist(@local)
+    and listings.fits_limits(@local)
+    and match @access {
+      :read_write => has_just_stored(@agreed, @local, @stored, @skip)
+      :read_only => has_all_and_own_work(@agreed, @local, @stored, @skip)
+    }
+    and any merged: Listing {
+      listings.fits_limits(merged) and merge.is_unchanged(merged, @local, @stored, @skip)
+    }
 }
 
 pub fn plan(situation: Situation) -> Plan {
   // `merges_over_limits` isn't enough, since a conflict copy could be given a name of any length.
-  claim succeeds == listings.fits_limits(match situation.access {
+  spec merged = match situation.access {
     :read_write => merge.both_ways(
       situation.agreed, situation.local, situation.stored, situation.skip, situation.device,
     ).files
     :read_only => merge.one_way(
       situation.agreed, situation.local, situation.stored, situation.skip, situation.device,
     ).files
-  })
+  }
+
+  claim succeeds
+    == (listings.fits_limits(merged)
+      and listings.fits_limits(on_device(merged, situation.local, situation.skip)))
 
   claim if succeeds and situation.access is :read_only { result.stored_changes.is_empty() }
-  claim if succeeds { situation.is_solved_by(result.steps, result.stored_changes) }
+  claim if succeeds and situation.can_exist() {
+    situation.is_solved_by(result) and every step in result.steps { avoids(step, situation.skip) }
+  }
+
+  claim if succeeds { situation.is_recorded_by(result) }
   claim if succeeds { are_in_order(result.steps) }
   claim if succeeds {
     result.steps.has(:commit) == not result.stored_changes.is_empty()
@@ -104,23 +139,13 @@ pub fn plan(situation: Situation) -> Plan {
 
   claim if fails and situation.can_exist() { situation.merges_over_limits() }
   claim if situation.is_up_to_date() { succeeds and result.steps.is_empty() }
-  claim if succeeds and situation.is_up_to_date() { result.files == situation.local }
-  claim if succeeds and situation.can_exist() {
-    lead_to(situation.local, result.steps, result.files)
-  }
-
-  // What's agreed at the commit is what the device listed, less any work that stays with it. At the
-  // finish, it's the stored files.
-  claim if succeeds {
-    every path: Text {
-      stays = situation.access is :read_only
-        and is_own_work(situation.agreed, situation.local, situation.stored, path)
-      result.agreed_at_commit.get(path) == if stays { none } else { situation.local.get(path) }
-    }
+  claim if succeeds and situation.is_up_to_date() {
+    result.files == situation.local
+      and merge.is_unchanged(result.merged, situation.local, situation.stored, situation.skip)
   }
 
   claim if succeeds {
-    are_changes(result.stored_changes, situation.stored, result.agreed_at_finish)
+    are_changes(result.stored_changes, situation.stored, situation.stored_after(result))
   }
 
   match situation.access {
@@ -132,9 +157,10 @@ pub fn plan(situation: Situation) -> Plan {
 fn plan_both_ways(situation: Situation) -> Plan {
   proved require situation.access is :read_write
   claim if succeeds and situation.can_exist() {
-    situation.ends_with(result.steps, result.stored_changes, result.agreed_at_finish)
+    situation.is_solved_by(result) and every step in result.steps { avoids(step, situation.skip) }
   }
 
+  claim if succeeds { situation.is_recorded_by(result) }
   claim if succeeds { are_in_order(result.steps) }
   claim if succeeds {
     result.steps.has(:commit) == not result.stored_changes.is_empty()
@@ -142,30 +168,34 @@ fn plan_both_ways(situation: Situation) -> Plan {
 
   claim if fails and situation.can_exist() { situation.merges_over_limits() }
   claim if situation.is_up_to_date() { succeeds and result.steps.is_empty() }
-  claim if succeeds and situation.is_up_to_date() { result.files == situation.local }
-  claim if succeeds and situation.can_exist() {
-    lead_to(situation.local, result.steps, result.files)
+  claim if succeeds and situation.is_up_to_date() {
+    result.files == situation.local
+      and merge.is_unchanged(result.merged, situation.local, situation.stored, situation.skip)
   }
 
   Situation { device, agreed, local, stored, skip, uploaded, .. } = situation
   merged = merge.both_ways(agreed, local, stored, skip, device)
-  if not listings.is_within_limits(merged.files) { fail TooManyFiles {} }
-
+  received = receive(merged, local, skip)
   on_server = uploaded.union(Set.of(stored.values()))
-  sending = steps.for_server(edits.between(stored, merged.files), local, on_server)
+  sending = steps.for_server(edits.between(stored, merged.files), local, skip, on_server)
   Plan {
-    steps: all_steps(sending, local, merged),
-    files: merged.files,
+    steps: all_steps(sending, local, received),
+    merged: merged.files,
+    files: received.files,
     stored_changes: listings.changes(stored, merged.files),
-    agreed_at_commit: local,
-    agreed_at_finish: merged.files,
+    agreed_at_commit: skip.undo(agreed, local),
+    agreed_at_finish: skip.undo(agreed, received.files),
   }
 }
 
 // The device's own work is never agreed, or the next plan would take the server to have deleted it.
 fn plan_one_way(situation: Situation) -> Plan {
   proved require situation.access is :read_only
-  claim if succeeds { situation.is_solved_by(result.steps, result.stored_changes) }
+  claim if succeeds and situation.can_exist() {
+    situation.is_solved_by(result) and every step in result.steps { avoids(step, situation.skip) }
+  }
+
+  claim if succeeds { situation.is_recorded_by(result) }
   claim if succeeds { are_in_order(result.steps) }
   claim if succeeds {
     result.steps.has(:commit) == not result.stored_changes.is_empty()
@@ -173,25 +203,48 @@ fn plan_one_way(situation: Situation) -> Plan {
 
   claim if fails and situation.can_exist() { situation.merges_over_limits() }
   claim if situation.is_up_to_date() { succeeds and result.steps.is_empty() }
-  claim if succeeds and situation.is_up_to_date() { result.files == situation.local }
-  claim if succeeds and situation.can_exist() {
-    lead_to(situation.local, result.steps, result.files)
+  claim if succeeds and situation.is_up_to_date() {
+    result.files == situation.local
+      and merge.is_unchanged(result.merged, situation.local, situation.stored, situation.skip)
   }
 
   Situation { device, agreed, local, stored, skip, .. } = situation
   merged = merge.one_way(agreed, local, stored, skip, device)
-  if not listings.is_within_limits(merged.files) { fail TooManyFiles {} }
-
+  received = receive(merged, local, skip)
   work = merge.own_work(agreed, local, stored, skip)
-  var received = copy local
-  received.retain((path, _) => not work.has(path))
+  var at_commit = copy local, at_finish = copy received.files
+  at_commit.retain((path, _) => not work.has(path))
+  at_finish.retain((path, _) => stored.has(path))
   Plan {
-    steps: all_steps([], local, merged),
-    files: merged.files,
+    steps: all_steps([], local, received),
+    merged: merged.files,
+    files: received.files,
     stored_changes: [],
-    agreed_at_commit: received,
-    agreed_at_finish: stored,
+    agreed_at_commit: skip.undo(agreed, at_commit),
+    agreed_at_finish: skip.undo(agreed, at_finish),
   }
+}
+
+// The merge as it reaches the device. Fails unless both could be listed.
+fn receive(merged: Merged, local: Listing, skip: Skip) -> Merged {
+  files = on_device(merged.files, local, skip)
+  if not (listings.is_within_limits(merged.files) and listings.is_within_limits(files)) {
+    fail TooManyFiles {}
+  }
+
+  Merged { files, copies: merged.copies }
+}
+
+// The device keeps its skipped files, so it can't be given a file that one of them is in the way
+// of.
+fn on_device(merged: Listing, local: Listing, skip: Skip) -> Listing {
+  claim if can_exist(local) { is_received(result, merged, local, skip) }
+  claim if can_exist(local) and can_exist(merged) { can_exist(result) }
+
+  staying = Layout(skip.within(local).keys())
+  var files = copy merged
+  files.retain((path, _) => staying.is_free(path))
+  skip.undo(local, files)
 }
 
 fn all_steps(take sending: List<Step>, local: Listing, merged: Merged) -> List<Step> {

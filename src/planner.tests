@@ -72,6 +72,59 @@ test "an edit on a read-only device is moved aside, and outlives a deletion" {
   expect planned_read_only("d/a=1, d/b=3", "d/a=2, d/b=3", "") == "delete d/b, finish"
 }
 
+fn skipping(skip: [Text], agreed: Str, local: Str, stored: Str) -> Text {
+  describe(plan(Situation { ..situation(agreed, local, stored), skip: Skip(skip) }).steps)
+}
+
+test "a skipped path gets no step, whatever either side did there" {
+  (local, stored) = (each("", "a=1", "a=2", "a/b=2"), each("", "a=1", "a=3", "a/c=3"))
+  now = Situation { ..situation("a=1", local, stored), access: each(Access.all), skip: Skip(["a"]) }
+  expect plan(now).steps == [] and plan(now).agreed_at_finish == now.agreed
+}
+
+test "a file that's moved to a skipped path is deleted, and one from there is new" {
+  expect skipping(["s"], "a=1", "s=1", "a=1") == "delete_stored a, commit"
+  expect skipping(["s"], "a=1", "a=1", "s=1") == "delete a, finish"
+  expect skipping(["s"], "s=1", "a=1", "s=1") == "upload a without bytes, commit"
+  expect skipping(["s"], "s=1", "s=1", "a=1") == "download a, finish"
+}
+
+test "an upload isn't read from a skipped file" {
+  expect skipping(["s"], "a=1", "a=2, s=2", "b=1") == "upload a > b, commit, rename a > b, finish"
+}
+
+test "a file that replaces a folder is skipped along with any file of that folder" {
+  expect skipping(["d/x"], "d/x=1, d/y=2", "d=3", "d/x=1, d/y=2") == "delete_stored d/y, commit"
+  expect skipping(["d/x"], "d/x=1, d/y=2", "d/x=1, d/y=2", "d=3") == "delete d/y, finish"
+}
+
+test "a stored file isn't downloaded, or agreed, while a skipped file is in its way" {
+  now = Situation {
+    ..situation("d=1", "d=1", "d/y=2, e=3"),
+    access: each(Access.all),
+    skip: Skip(["d/x"]),
+  }
+
+  expect describe(plan(now).steps) == "download e, finish"
+  expect plan(now).agreed_at_finish == listing_of("d=1, e=3")
+}
+
+test "skipped files count toward the limits, in the folder and in the device's listing" {
+  content = content_of("1")
+  full = Map.of_pairs(List.filled_by(listings.max_files, i => ("d/{i}", copy content)))
+  expect plan(Situation {
+    ..situation("", "more=2", ""),
+    stored: full,
+    skip: Skip(["d"]),
+  }) fails TooManyFiles {}
+
+  expect plan(Situation {
+    ..situation("", "", "more=2"),
+    local: full,
+    skip: Skip(["d"]),
+  }) fails TooManyFiles {}
+}
+
 type Files = List<(Spot, Version)>
 
 test "after a plan, the device has the stored files, and nothing more to do" (
@@ -99,6 +152,45 @@ test "after a plan, the device has the stored files, and nothing more to do" (
     :read_only => {
       expect now.stored == small_listing(theirs)
       expect now.stored.all((path, content) => now.local.get(path) == content)
+    }
+  }
+}
+
+test "after a plan, the device has the stored files but for those it skips, which are untouched" (
+  access: Access,
+  base: Files,
+  ours: Files,
+  theirs: Files,
+  spots: (Spot, Spot),
+) {
+  entries = [spots.0, spots.1].map(spot => samples.path_at(spot))
+  start = Situation {
+    device: "pc",
+    access,
+    agreed: small_listing(base),
+    local: small_listing(ours),
+    stored: small_listing(theirs),
+    skip: Skip(entries),
+  }
+
+  first = plan(start)
+  var now = Situation { ..start, agreed: first.agreed_at_finish }
+  for step in first.steps {
+    carry_out(edit now.local, step)
+    samples.carry_out_stored(edit now.stored, step)
+  }
+
+  expect listings.changes(start.stored, now.stored).size == first.stored_changes.size
+  expect plan(now).steps == []
+  staying = start.local.keys().filter(path => samples.is_skipped(entries, path))
+  for path in start.local.keys() + start.stored.keys() + now.local.keys() + now.stored.keys() {
+    if samples.is_skipped(entries, path) {
+      expect now.local.get(path) == start.local.get(path)
+      expect now.stored.get(path) == start.stored.get(path)
+    } else if staying.any(other => samples.clashes(path, other)) {
+      expect not now.local.has(path) and not now.agreed.has(path)
+    } else if access is :read_write or now.stored.has(path) {
+      expect now.local.get(path) == now.stored.get(path)
     }
   }
 }

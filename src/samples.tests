@@ -41,6 +41,8 @@ pub fn text_of(version: Version) -> Text { versions[version] }
 
 pub fn clashes(a: Str, b: Str) -> Bool { a == b or a.starts_with("{b}/") or b.starts_with("{a}/") }
 
+pub fn is_skipped(skip: [Text], path: Str) -> Bool { skip.any(entry => clashes(path, entry)) }
+
 // A file that clashes with an earlier one is left out.
 pub fn small_listing(files: [(Spot, Version)]) -> Listing {
   var listing = Listing()

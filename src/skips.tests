@@ -14,7 +14,7 @@ test "entries may repeat and overlap, in any order" (picks: List<Pick>) {
   entries = picks.map(pick => copy tricky_paths[pick])
   skip = Skip(entries)
   for path in tricky_paths {
-    expect skip.covers(path) == entries.any(entry => samples.clashes(path, entry))
+    expect skip.covers(path) == samples.is_skipped(entries, path)
   }
 }
 

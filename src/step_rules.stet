@@ -1,6 +1,7 @@
 // What a device does with a plan's steps, as README.md describes it. Only claims use these.
 import ./listings { Content, Listing }
 import ./paths { clash }
+import ./skips { Skip }
 import ./steps { Step }
 
 // Whether a device that has `disk` can take every step in order, and then has just `files`.
@@ -56,6 +57,19 @@ pub spec fn edits_disk(step: Step) -> Bool {
 
 pub spec fn edits_server(step: Step) -> Bool {
   step is :delete_stored(_) | :rename_stored(_) | :upload(_)
+}
+
+// Whether the step names no skipped path, even as a file to read.
+pub spec fn avoids(step: Step, skip: Skip) -> Bool {
+  match step {
+    :delete_stored(deletion) | :delete(deletion) => not skip.has(deletion.path)
+    :rename_stored(move) | :conflict_copy(move) | :rename(move) =>
+      not skip.has(move.from) and not skip.has(move.to)
+    :upload(upload) =>
+      not skip.has(upload.to) and not (upload.from is some(from) and skip.has(from))
+    :download(download) => not skip.has(download.path)
+    :commit | :finish => true
+  }
 }
 
 // Whether the device's files are only touched after the commit, which follows all that it stores,

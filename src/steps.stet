@@ -3,7 +3,8 @@ import json { Json }
 import ./edits { Edits }
 import ./listings { Checksum, Content, FileSize, Listing }
 import ./renames
-import ./step_rules { edits_disk, edits_server }
+import ./skips { Skip }
+import ./step_rules { avoids, edits_disk, edits_server }
 
 pub type Step =
   | delete_stored(Delete)
@@ -29,12 +30,23 @@ pub data Download { path: Text, size: FileSize, sha256: Checksum, replaces: Chec
 pub data Upload { from: Text?, to: Text, size: FileSize, sha256: Checksum, needs_bytes: Bool }
 
 // The steps that edit the stored files. `on_server` is the content that needn't be sent.
-pub fn for_server(changes: Edits, local: Listing, take on_server: Set<Content>) -> List<Step> {
+pub fn for_server(
+  changes: Edits,
+  local: Listing,
+  skip: Skip,
+  take on_server: Set<Content>,
+) -> List<Step> {
   claim every step in result { edits_server(step) }
   claim result.size == changes.count()
+  claim if every path: Text { not (skip.has(path) and changes.touches(path)) } {
+    every step in result { avoids(step, skip) }
+  }
 
   var steps = List<Step>(), known = on_server, holders = Map<Content, Text>()
-  for path, content in local { holders[content] = path }
+  for path, content in local {
+    if not skip.covers(path) { holders[content] = path }
+  }
+
   for deletion in changes.deletions { steps.push(:delete_stored(deletion_of(deletion))) }
   for move in changes.renames { steps.push(:rename_stored(move_of(move))) }
   for edits.Write { path, content, .. } in changes.writes {

@@ -4,10 +4,8 @@ part proofs/whole_sync
 import server/store
 import ./access
 import ./listings { Change, Content, Listing, are_changes }
-import ./merge_rules { is_merge, is_one_way_merge }
 import ./planner { Plan, Situation }
 import ./quotas { Quotas }
-import ./skips { Skip }
 import ./state { State, Upload }
 import ./step_rules { lead_to }
 import ./steps { Step }
@@ -51,7 +49,7 @@ pub fn keeps_its_promises(
       plan.agreed_at_commit,
     )
     proof files_follow(
-      before_commit, state, device.folder, plan.stored_changes, first.stored, plan.agreed_at_finish,
+      before_commit, state, device.folder, plan.stored_changes, first.stored, plan.merged,
     )
   }
 
@@ -68,12 +66,11 @@ pub fn keeps_its_promises(
 
   next = sync.situation_of(state, device, state.agreed_listing(device.id), disk)
   spec is_carried_out = first.can_exist() and lead_to(local, drafted.steps, disk)
-  spec is_right = first.ends_with(drafted.steps, drafted.plan.stored_changes, disk)
-    and next.stored == if device.access is :read_write { disk } else { first.stored }
+  spec is_right =
+    first.is_solved_by(plan) and disk == plan.files and next.stored == first.stored_after(plan)
   prove if is_carried_out { is_right and next.is_up_to_date() } by {
-    disk_is_the_merge(first, plan, disk)
+    steps_have_one_end(local, plan.steps, plan.files, disk)
     if not plan.steps.has(:finish) { planner.idle_steps_change_nothing(local, plan.steps, disk) }
-    stored_is_the_merge(state, device.folder, first, plan, disk, next.stored)
     prove if first.access is :read_only {
       every path: Text {
         next.stored.has(path) or state.agreed.row((device.id, path)) is none

@@ -32,59 +32,12 @@ proof fn steps_have_one_end(disk: Listing, steps: [Step], a: Listing, b: Listing
   claim a == b
 }
 
-// Steps have only one outcome, so it's the one that the plan promised.
-proof fn disk_is_the_merge(first: Situation, plan: Plan, disk: Listing) {
-  require first.can_exist(), first.is_solved_by(plan.steps, plan.stored_changes)
-  require lead_to(first.local, plan.steps, disk)
-  claim first.ends_with(plan.steps, plan.stored_changes, disk)
-
-  prove every files: Listing {
-    if first.ends_with(plan.steps, plan.stored_changes, files) {
-      first.ends_with(plan.steps, plan.stored_changes, disk)
-    }
-  } by {
-    listings.limits_ignore_order(files, disk)
-    merges_ignore_order(files, disk, first.agreed, first.local, first.stored, first.skip)
-  }
-}
-
-proof fn stored_is_the_merge(
-  state: State,
-  folder: Str,
-  first: Situation,
-  plan: Plan,
-  disk: Listing,
-  stored: Listing,
-) {
-  require first.ends_with(plan.steps, plan.stored_changes, disk)
-  require are_changes(plan.stored_changes, first.stored, plan.agreed_at_finish)
-  require state.stores(folder, plan.agreed_at_finish), state.stores(folder, stored)
-  claim stored == if first.access is :read_write { disk } else { first.stored }
-}
-
-proof fn merges_ignore_order(
-  files: Listing,
-  same: Listing,
-  agreed: Listing,
-  local: Listing,
-  stored: Listing,
-  skip: Skip,
-) {
-  require every path: Text { files.get(path) == same.get(path) }
-  claim if is_merge(files, agreed, local, stored, skip) {
-    is_merge(same, agreed, local, stored, skip)
-  }
-
-  claim if is_one_way_merge(files, agreed, local, stored, skip) {
-    is_one_way_merge(same, agreed, local, stored, skip)
-  }
-}
-
 proof fn ends_up_to_date(first: Situation, plan: Plan, next: Situation) {
-  require first.ends_with(plan.steps, plan.stored_changes, next.local), next.access == first.access
-  require next.stored == if first.access is :read_write { next.local } else { first.stored }
-  require if first.access is :read_only {
-    every path: Text { next.stored.has(path) or not next.agreed.has(path) }
+  require first.can_exist(), first.is_solved_by(plan)
+  require next.access == first.access, identical(next.skip, first.skip)
+  require next.local == plan.files, next.stored == first.stored_after(plan)
+  require every path, content in next.agreed {
+    first.skip.has(path) or (next.local.get(path) == content and next.stored.has(path))
   }
 
   claim next.is_up_to_date()
