@@ -1,6 +1,7 @@
 // Works out a device's last agreed listing when its previous sync may have been cut off.
 import ./listings { Change, Content, Listing }
 import ./renames
+import ./skips { Skip }
 
 // Whether the plan found this version at the path, or was to leave it there.
 pub spec fn is_in_plan(unfinished: [Change], path: Str, content: Content) -> Bool {
@@ -19,19 +20,22 @@ pub spec fn is_yet_to_move(unfinished: [Change], local: Listing, path: Str) -> B
 }
 
 // `unfinished` is what the device was to receive after its last commit, if it didn't say that it
-// had. Without this, a file that it did download would look like an edit of its own.
+// had. Without this, a file that it did download would look like an edit of its own. `deferred` is
+// the same for earlier plans, at paths that the device has skipped ever since.
 pub fn catch_up(
   recorded: Listing,
+  deferred: [Change],
   unfinished: [Change],
   local: Listing,
   stored: Listing,
+  skip: Skip,
 ) -> Listing {
   // A merge may replace or delete any file that's agreed, so the first three limit what is.
   //
   // The device's edit is never taken for agreed, unless the server has or sent that very version.
   claim every path, content in local {
     if result.get(path) == content and recorded.get(path) != content {
-      stored.get(path) == content or is_in_plan(unfinished, path, content)
+      stored.get(path) == content or is_in_plan(deferred + unfinished, path, content)
     }
   }
 
@@ -42,41 +46,52 @@ pub fn catch_up(
 
   // Where a step may have been taken, what's recorded may be out of date. So it stays agreed only
   // if the device still has it, or has yet to rename it.
-  claim every change in unfinished {
-    if result.get(change.path) is some(content) and local.get(change.path) != content {
+  claim every change in deferred + unfinished {
+    if result.get(change.path) is some(content)
+        and local.get(change.path) != content
+        and not skip.has(change.path) {
       not stored.has(change.path) and is_yet_to_move(unfinished, local, change.path)
     }
   }
 
   // A step that was taken isn't an edit.
-  claim if listings.has_no_repeats(unfinished) {
-    every change in unfinished {
-      if local.get(change.path) == change.after { result.get(change.path) == change.after }
+  claim if listings.has_no_repeats(deferred + unfinished) {
+    every change in deferred + unfinished {
+      if local.get(change.path) == change.after and not skip.has(change.path) {
+        result.get(change.path) == change.after
+      }
     }
   }
 
-  // Whatever is the same on both sides is agreed, and otherwise only the plan's paths change.
+  // A listing says nothing of the paths that it skips. Elsewhere, whatever is the same on both
+  // sides is agreed, and otherwise only the plan's paths change.
   claim every path: Text {
-    if local.get(path) == stored.get(path) {
+    if skip.has(path) {
+      result.get(path) == recorded.get(path)
+    } else if local.get(path) == stored.get(path) {
       result.get(path) == local.get(path)
     } else {
-      listings.touches(unfinished, path) or result.get(path) == recorded.get(path)
+      listings.touches(deferred + unfinished, path) or result.get(path) == recorded.get(path)
     }
   }
 
-  var agreed = after_steps(recorded, unfinished, local, yet_to_move(unfinished, local, stored))
+  // The deferred changes are only parts of plans, so they can't show that a rename is certain.
+  unmoved = yet_to_move(unfinished, local, stored, skip)
+  var agreed = after_steps(recorded, deferred + unfinished, local, unmoved)
   agree_where_same(edit agreed, local, stored)
-  agreed
+  skip.undo(recorded, agreed)
 }
 
 // The files that the device was to rename, and hasn't. An edit to one still follows its rename.
-fn yet_to_move(unfinished: [Change], local: Listing, stored: Listing) -> Set<Text> {
+fn yet_to_move(unfinished: [Change], local: Listing, stored: Listing, skip: Skip) -> Set<Text> {
   claim every path in result {
     not stored.has(path) and is_yet_to_move(unfinished, local, path)
   }
 
   var moves = renames.certain(unfinished)
-  moves.retain(move => not local.has(move.to) and not stored.has(move.from))
+  moves.retain(
+    move => not local.has(move.to) and not skip.covers(move.to) and not stored.has(move.from)
+  )
   Set.of(moves.map(move => move.from))
 }
 

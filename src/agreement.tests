@@ -1,9 +1,9 @@
 import ./samples { listing_of }
 
 // The device had `recorded`, and was given a plan that would leave it with `target`.
-fn caught_up(recorded: Str, target: Str, local: Str, stored: Str) -> Listing {
+fn caught_up(recorded: Str, target: Str, local: Str, stored: Str, skip: [Text] = []) -> Listing {
   unfinished = listings.changes(listing_of(recorded), listing_of(target))
-  catch_up(listing_of(recorded), unfinished, listing_of(local), listing_of(stored))
+  catch_up(listing_of(recorded), [], unfinished, listing_of(local), listing_of(stored), Skip(skip))
 }
 
 test "steps that were carried out are agreed, and the others aren't" {
@@ -30,4 +30,19 @@ test "a file that was moved aside hasn't been deleted" {
 test "what's the same on both sides is agreed" {
   expect caught_up("a=1, b=1, c=1", "a=1, b=1, c=1", "a=2, d=1", "a=2, c=1, d=1")
     == listing_of("a=2, c=1, d=1")
+}
+
+test "what's agreed at a skipped path stays as it was recorded" {
+  expect caught_up("a=1", each("a=1", "a=2", ""), each("", "a=2"), each("", "a=2"), ["a"])
+    == listing_of("a=1")
+}
+
+test "a rename to a skipped path may have been carried out, though that path isn't listed" {
+  expect caught_up("a=1", "b=1", "a=4", "c=1", ["b"]) == listing_of("")
+}
+
+test "halves of different plans aren't taken for a rename that's yet to be made" {
+  (had, moved) = (listing_of("a=1"), listing_of("c=1"))
+  (deferred, unfinished) = (listings.changes(had, Listing()), listings.changes(Listing(), moved))
+  expect catch_up(had, deferred, unfinished, listing_of("a=4"), moved, Skip([])) == listing_of("")
 }

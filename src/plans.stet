@@ -7,6 +7,7 @@ import server/verbs { Verbs }
 import ./access
 import ./listings { Entry, Listing }
 import ./quotas { Quotas }
+import ./skips { Skip }
 import ./state { database }
 import ./steps { Step }
 import ./sync
@@ -37,7 +38,7 @@ fn submit(caller: SignedIn<Text>, request: Request, submission: Submission) -> C
   // An earlier request that the device gave up on may still be saved while this one is planning.
   for _ in 0..max_drafts {
     draft = database.read(request, state => {
-      sync.draft(state, access.device(state, caller.id), listing_in(submission))
+      sync.draft(state, access.device(state, caller.id), listing_in(submission), Skip([]))
     })
 
     saved = database.change(caller, (state, tx) => {

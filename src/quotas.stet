@@ -1,6 +1,5 @@
 // How much of the server one owner may take, over all of their folders.
 import settings
-import ./listings { Listing }
 
 const bytes_per_path = 200
 
@@ -19,31 +18,9 @@ pub fn from_settings() -> Quotas {
   }
 }
 
-// A device's share, once its listing `local` is accepted: the different paths in that, the stored
-// files and the plan's result.
-pub fn share_of(local: Listing, stored: Listing, merged: Listing) -> Size {
-  claim result >= weight_of(merged)
-  claim if has_paths(merged, local) and has_paths(merged, stored) { result == weight_of(merged) }
-
-  leaving = local.keys().filter(path => not merged.has(path))
-    + stored.keys().filter(path => not merged.has(path) and not local.has(path))
-  weight(merged.keys()) + weight(leaving)
-}
-
 pub fn weight(paths: [Text]) -> Size { paths.sum(path => path.size.ceil_div(bytes_per_path)) }
 
-pub spec fn weight_of(listing: Listing) -> Int {
-  opaque
-  listing.entry_list().sum(entry => entry.key.size.ceil_div(200))
-}
-
-pub spec fn has_paths(listing: Listing, other: Listing) -> Bool {
-  every path, _ in other { listing.has(path) }
-}
-
-pub proof fn weight_ignores_order(a: Listing, b: Listing) {
-  about weight_of(a), weight_of(b)
-  claim if a == b { weight_of(a) == weight_of(b) }
-
-  if a == b { permutation_of_equal_maps(a, b) }
+pub proof fn fewer_weigh_less(part: Set<Text>, all: Set<Text>) {
+  require every path in part { all.has(path) }
+  claim weight(part.keys()) <= weight(all.keys())
 }

@@ -70,6 +70,10 @@ pub data SavedPlan {
   agreed_at_commit: List<Change>,
   agreed_at_finish: List<Change>,
   freed_bytes: Size = 0,  // By the commit, if the folder is still at that version.
+
+  // What cut-off plans were to do at the paths that this one skips. Only a listing that doesn't
+  // skip them can show whether that was done.
+  deferred: List<Change> = [],
 }
 
 // How much of its owner's quota of paths a device holds. That bounds the memory that it takes.
@@ -230,7 +234,7 @@ pub fn State.count_usage(edit self) {
 // Every path that's kept for a device, or none if it has submitted nothing.
 pub fn State.paths_on_record(self, device: Str) -> Set<Text>? {
   plan = try @plans.get(device)
-  changes = plan.stored_changes + plan.agreed_at_commit + plan.agreed_at_finish
+  changes = plan.stored_changes + plan.agreed_at_commit + plan.agreed_at_finish + plan.deferred
   Set.of(@agreed_listing(device).keys() + changes.map(change => change.path))
 }
 

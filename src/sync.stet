@@ -11,6 +11,7 @@ import ./listings { Change, Content, Listing, are_changes, touches }
 import ./planner { Plan, Situation }
 import ./quotas { Quotas }
 import ./restoring { Selection }
+import ./skips { Skip }
 import ./state {
   Folder, Leftovers, SavedPlan, Share, Stage, State, StoredFile, Upload, content_of, is_content,
 }
@@ -28,9 +29,9 @@ pub data Draft {
 
 fn Draft.changes_nothing(self) -> Bool { @steps.is_empty() and @agreed_now.is_empty() }
 
-pub fn draft(state: State, device: Enrolled, local: Listing) -> Draft {
+pub fn draft(state: State, device: Enrolled, local: Listing, skip: Skip) -> Draft {
   spec on_record = state.agreed_listing(device.id)
-  spec now = situation_of(state, device, on_record, local)
+  spec now = situation_of(state, device, on_record, local, skip)
   claim if now.is_up_to_date() { succeeds and result.steps.is_empty() }
   claim succeeds == (planner.plan(now) succeeds)
   claim if succeeds {
@@ -42,17 +43,28 @@ pub fn draft(state: State, device: Enrolled, local: Listing) -> Draft {
       and result.follows == progress(state, device)
   }
 
-  // So the listing that follows a plan doesn't raise the device's share.
-  claim if succeeds { result.share >= quotas.weight_of(planner.plan(now).files) }
-  claim if succeeds and now.is_up_to_date() { result.share == quotas.weight_of(local) }
+  // Nothing that a cut-off plan was to do at a skipped path is forgotten.
+  claim if succeeds {
+    every change: Change {
+      result.plan.deferred.has(change)
+        == (skip.has(change.path) and is_in_doubt(state, device.id, change))
+    }
+  }
+
+  claim if succeeds {
+    result.share
+      == quotas.weight(paths_in_share(now, planner.plan(now), result.plan.deferred).keys())
+  }
 
   recorded = state.agreed_listing(device.id)
-  situation = situation_of(state, device, recorded, local)
+  situation = situation_of(state, device, recorded, local, skip)
   plan = planner.plan(situation) catch planner.TooManyFiles(_) {
     fail error.conflict("The merged folder would have too many files.", code: "too_many_files")
   }
 
-  proof quotas.weight_ignores_order(plan.files, local)
+  deferred = (deferred_changes(state, device) + unfinished_changes(state, device)).filter(
+    change => skip.covers(change.path)
+  )
 
   // A plan with nothing to commit is committed as it's saved.
   needs_commit = not plan.stored_changes.is_empty()
@@ -67,9 +79,10 @@ pub fn draft(state: State, device: Enrolled, local: Listing) -> Draft {
       agreed_at_commit: listings.changes(agreed_now, plan.agreed_at_commit),
       agreed_at_finish: listings.changes(plan.agreed_at_commit, plan.agreed_at_finish),
       freed_bytes: turnover(state, device.folder, plan.stored_changes).freed,
+      deferred,
     },
     agreed_now: listings.changes(recorded, agreed_now),
-    share: quotas.share_of(local, situation.stored, plan.files),
+    share: quotas.weight(paths_in_share(situation, plan, deferred).keys()),
     follows: progress(state, device),
   }
 }
@@ -79,12 +92,22 @@ pub fn situation_of(
   device: Enrolled,
   recorded: Listing,
   local: Listing,
+  skip: Skip,
 ) -> Situation {
-  claim result.access == device.access and identical(result.local, local)
+  claim result.access == device.access
+    and identical(result.local, local)
+    and identical(result.skip, skip)
   claim state.stores(device.folder, result.stored)
   claim identical(
     result.agreed,
-    agreement.catch_up(recorded, unfinished_changes(state, device), local, result.stored),
+    agreement.catch_up(
+      recorded,
+      deferred_changes(state, device),
+      unfinished_changes(state, device),
+      local,
+      result.stored,
+      skip,
+    ),
   )
 
   // Nothing counts as agreed unless it's on record, is stored, or is in a plan that was cut off.
@@ -99,9 +122,17 @@ pub fn situation_of(
   Situation {
     device: device.name,
     access: device.access,
-    agreed: agreement.catch_up(recorded, unfinished_changes(state, device), local, stored),
+    agreed: agreement.catch_up(
+      recorded,
+      deferred_changes(state, device),
+      unfinished_changes(state, device),
+      local,
+      stored,
+      skip,
+    ),
     local,
     stored,
+    skip,
     uploaded: Set.of(
       uploads.filter(upload => upload.bytes is not none).map(upload => upload.content)
     ),
@@ -117,6 +148,12 @@ fn unfinished_changes(state: State, device: Enrolled) -> List<Change> {
 
   plan = state.plans.get(device.id) else return []
   if plan.stage is :committed { plan.agreed_at_finish } else { [] }
+}
+
+fn deferred_changes(state: State, device: Enrolled) -> List<Change> {
+  claim result == (state.plans.row(device.id)?.deferred else [])
+
+  state.plans.read(device.id, plan => copy plan.deferred) else []
 }
 
 // Makes this the device's plan, in place of any earlier one, and returns its id. Returns none if

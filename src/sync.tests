@@ -51,9 +51,9 @@ InMemory is Server {
   }
 }
 
-fn submit(edit state: State, who: Who, disk: Listing, id: Str) -> List<Step> {
+fn submit(edit state: State, who: Who, disk: Listing, id: Str, skip: [Text] = []) -> List<Step> {
   device = access.device(state, "key:{who.name}")
-  drafted = draft(state, device, disk)
+  drafted = draft(state, device, disk, Skip(skip))
   expect save(edit state, device, drafted, id, ample) == id
 
   // All that's kept for a device is within its share.
@@ -92,9 +92,63 @@ test "a draft isn't saved if the device's earlier plan was committed meanwhile" 
   server.add_text("1")
   steps = server.plan(:laptop, samples.listing_of("a=1"))
   laptop = access.device(server.state, "key:laptop")
-  drafted = draft(server.state, laptop, Listing())
+  drafted = draft(server.state, laptop, Listing(), Skip([]))
   for step in steps { expect server.accepts(:laptop, step) }
   expect save(edit server.state, laptop, drafted, "late", ample) is none
+}
+
+// Takes all of a plan's steps, or all but `finish`, and returns its summary.
+fn InMemory.sync(
+  edit self,
+  who: Who,
+  files: Str,
+  skip: [Text] = [],
+  finishes: Bool = true,
+) -> Text {
+  for _, text in samples.texts_of(files) { @add_text(text) }
+  steps = submit(edit @state, who, samples.listing_of(files), "latest", skip)
+  for step in steps {
+    if finishes or step is not :finish { expect @accepts(who, step) }
+  }
+
+  samples.describe(steps)
+}
+
+test "a deletion reaches a device once it stops skipping the file, which is in its share until then" {
+  var server = InMemory()
+  who = each(Who.desktop, :kiosk)
+  _ = server.sync(:laptop, "a=1")
+  _ = server.sync(who, "")
+  _ = server.sync(:laptop, "")
+  for _ in 0..2 { expect server.sync(who, "", ["a"]) == "" }
+  expect server.state.shares.get(who.name)?.paths == 1
+  expect server.sync(who, "a=1") == "delete a, finish"
+  expect server.sync(who, "") == "" and server.state.shares.get(who.name)?.paths == 0
+}
+
+test "a cut-off download is settled by the first listing that doesn't skip it" {
+  var server = InMemory()
+  _ = server.sync(:laptop, "a=1")
+  _ = server.sync(:desktop, "")
+  _ = server.sync(:laptop, "a=2")
+  expect server.sync(:desktop, "a=1", finishes: false) == "download a, finish"
+  for files in ["", "b=5"] { _ = server.sync(:desktop, files, ["a"]) }
+
+  // Either version may be on the desktop, and neither is an edit.
+  _ = server.sync(:laptop, "a=3")
+  expect server.sync(:desktop, "a={each(1, 2)}, b=5") == "download a, finish"
+}
+
+test "skipping a file after a cut-off sync doesn't let an edit replace a return to earlier content" {
+  var server = InMemory()
+  _ = server.sync(:laptop, "a=1")
+  _ = server.sync(:desktop, "")
+  _ = server.sync(:laptop, "a=2")
+  _ = server.sync(:desktop, "a=1", finishes: false)
+  _ = server.sync(:desktop, "", ["a"])
+  _ = server.sync(:laptop, "a=1")
+  _ = server.sync(:desktop, "a=3")
+  expect server.stored() == samples.listing_of("a=1, a (conflict from desktop)=3")
 }
 
 // Both devices and the kiosk have synced `a` and `b`, and the kiosk has a file of its own. It's as
@@ -115,7 +169,7 @@ fn old_data() -> InMemory {
 // Returns the number of steps, at a quota that the old data is already over.
 fn submit_when_full(edit state: State, who: Who, files: Str) -> Int {
   device = access.device(state, "key:{who.name}")
-  drafted = draft(state, device, samples.listing_of(files))
+  drafted = draft(state, device, samples.listing_of(files), Skip([]))
   id = save(edit state, device, drafted, "next", samples.quotas_of(paths: 1, bytes: 1))
   expect id == "next"
   drafted.steps.size

@@ -1,6 +1,26 @@
 // Keeps each stage of a sync within its owner's quotas.
 part of sync
 
+// The paths that make up a device's share. The last two kinds are only kept because they're
+// skipped, but they take memory like the rest.
+pub fn paths_in_share(situation: Situation, plan: Plan, deferred: [Change]) -> Set<Text> {
+  claim every path: Text {
+    result.has(path)
+      == (situation.local.has(path)
+        or situation.stored.has(path)
+        or plan.merged.has(path)
+        or (situation.skip.has(path) and situation.agreed.has(path))
+        or touches(deferred, path))
+  }
+
+  var paths = Set.of(situation.local.keys())
+  paths.extend(situation.stored.keys())
+  paths.extend(plan.merged.keys())
+  paths.extend(situation.skip.within(situation.agreed).keys())
+  paths.extend(deferred.map(change => copy change.path))
+  paths
+}
+
 fn take_share(edit state: State, device: Enrolled, drafted: Draft, limits: Quotas) {
   owner = state.folder(device.folder).owner
   (earlier, paths) = (state.shares.get(device.id), drafted.share)

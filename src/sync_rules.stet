@@ -14,10 +14,18 @@ pub spec fn is_draft_of(drafted: Draft, plan: Plan, recorded: Listing, agreed: L
     and are_changes(drafted.plan.agreed_at_finish, plan.agreed_at_commit, plan.agreed_at_finish)
 }
 
+// Whether a cut-off plan was to make this change on the device, and no listing has shown if it did.
+pub spec fn is_in_doubt(state: State, device: Str, change: Change) -> Bool {
+  state.plans.row(device) is some(saved)
+    and (saved.deferred.has(change)
+      or (saved.stage is :committed and saved.agreed_at_finish.has(change)))
+}
+
 pub spec fn was_cut_off_with(state: State, device: Str, path: Str, content: Content) -> Bool {
   state.plans.row(device) is some(saved)
-    and saved.stage is :committed
-    and agreement.is_in_plan(saved.agreed_at_finish, path, content)
+    and (agreement.is_in_plan(saved.deferred, path, content)
+      or (saved.stage is :committed
+        and agreement.is_in_plan(saved.agreed_at_finish, path, content)))
 }
 
 // Whether these changes were made to the device's recorded listing, and no others.

@@ -6,18 +6,21 @@ import ./access
 import ./listings { Change, Content, Listing, are_changes }
 import ./planner { Plan, Situation }
 import ./quotas { Quotas }
+import ./skips { Skip }
 import ./state { State, Upload }
 import ./step_rules { lead_to }
 import ./steps { Step }
 import ./sync
 
 // A device lists `local`, uploads whatever it likes, takes its steps and is left with `disk`.
-// Unless it's refused, that's a right merge, it's what is stored, and the next listing is accepted
-// with no steps, even if the quotas have been lowered meanwhile.
+// Unless it's refused, that's a right merge, it's what is stored, no skipped path has changed, and
+// the next listing with that `skip` is accepted with no steps, even if the quotas have been lowered
+// meanwhile.
 pub fn keeps_its_promises(
   edit state: State,
   user_id: Str,
   local: Listing,
+  skip: Skip,
   id: Str,
   take uploads: store.Table<(Text, Text), Upload>,
   disk: Listing,
@@ -29,8 +32,8 @@ pub fn keeps_its_promises(
 
   device = access.device(state, user_id) catch _ { return proof_only(true) }
   recorded = state.agreed_listing(device.id)
-  first = sync.situation_of(state, device, recorded, local)
-  drafted = sync.draft(state, device, local) catch _ { return proof_only(true) }
+  first = sync.situation_of(state, device, recorded, local, skip)
+  drafted = sync.draft(state, device, local, skip) catch _ { return proof_only(true) }
   plan = planner.plan(first) catch _ { return proof_only(false) }
 
   spec at_start = state
@@ -64,35 +67,31 @@ pub fn keeps_its_promises(
     )
   }
 
-  next = sync.situation_of(state, device, state.agreed_listing(device.id), disk)
+  next = sync.situation_of(state, device, state.agreed_listing(device.id), disk, skip)
   spec is_carried_out = first.can_exist() and lead_to(local, drafted.steps, disk)
-  spec is_right =
-    first.is_solved_by(plan) and disk == plan.files and next.stored == first.stored_after(plan)
+  spec is_right = first.is_solved_by(plan)
+    and disk == plan.files
+    and next.stored == first.stored_after(plan)
+    and every path: Text {
+      if skip.has(path) {
+        disk.get(path) == local.get(path) and next.stored.get(path) == first.stored.get(path)
+      }
+    }
+
   prove if is_carried_out { is_right and next.is_up_to_date() } by {
     steps_have_one_end(local, plan.steps, plan.files, disk)
     if not plan.steps.has(:finish) { planner.idle_steps_change_nothing(local, plan.steps, disk) }
-    prove if first.access is :read_only {
-      every path: Text {
-        next.stored.has(path) or state.agreed.row((device.id, path)) is none
-      }
-    }
-
-    prove if first.access is :read_only {
-      every path: Text {
-        every content: Content {
-          next.stored.has(path) or not sync.was_cut_off_with(state, device.id, path, content)
-        }
-      }
-    }
-
     ends_up_to_date(first, plan, next)
   }
 
-  prove if is_carried_out { drafted.share >= quotas.weight_of(disk) } by {
-    steps_have_one_end(local, plan.steps, plan.files, disk)
+  again = sync.draft(state, device, disk, skip) catch _ { return proof_only(not is_carried_out) }
+  prove if is_carried_out { again.share <= drafted.share } by {
+    quotas.fewer_weigh_less(
+      sync.paths_in_share(next, planner.plan(next), again.plan.deferred),
+      sync.paths_in_share(first, plan, drafted.plan.deferred),
+    )
   }
 
-  again = sync.draft(state, device, disk) catch _ { return proof_only(not is_carried_out) }
   is_accepted = (sync.save(edit state, device, again, id, later_limits) is not none) catch _ {
     false
   }
