@@ -15,6 +15,7 @@ pub data FakeDevice {
   id: Text,
   disk: Listing = Map(),
   texts: Map<Text, Text> = Map(),  // Each file's text, by its checksum.
+  skip: List<Text> = [],
 }
 
 pub fn enroll(owner: TestClient, folder: Str, name: Str, access: Str = "read_write") -> FakeDevice {
@@ -41,7 +42,9 @@ pub fn FakeDevice.upload(self, text: Str, body: Str) -> Reply {
 
 pub fn FakeDevice.submit(self) -> Reply {
   entries = @disk.map((path, content) => Entry { path, size: content.size, sha256: content.sha256 })
-  @client.post("/plans", json.object().put("files", entries).finish())
+  var body = json.object().put("files", entries)
+  if not @skip.is_empty() { body = body.put("skip", @skip) }
+  @client.post("/plans", body.finish())
 }
 
 pub fn FakeDevice.plan(self) -> Plan {

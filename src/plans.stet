@@ -6,6 +6,7 @@ import server/http { Created, Reply, Request, Response, SignedIn }
 import server/verbs { Verbs }
 import ./access
 import ./listings { Entry, Listing }
+import ./paths { FilePath }
 import ./quotas { Quotas }
 import ./skips { Skip }
 import ./state { database }
@@ -13,8 +14,10 @@ import ./steps { Step }
 import ./sync
 
 const max_drafts = 3
+const max_skipped = 1000
 
-// This has room for the largest listing, even if all that isn't ASCII is written as \u escapes.
+// This has room for the largest listing and `skip`, even if all that isn't ASCII is written as \u
+// escapes.
 const whole_listing = http.Options { max_body: 32 << 20, cpu: 30s, memory: 1 << 30 }
 
 // A commit that replaces every file of the largest folder takes about 6 s.
@@ -28,8 +31,10 @@ pub fn add_routes(edit router: http.Router<Text>) {
   })
 }
 
+type SkipList = List<FilePath> where it.size <= max_skipped, "must have at most 1000 paths"
+
 // `files` has no default, since an empty listing says that everything was deleted.
-data Submission is Json { files: List<Entry> }
+data Submission is Json { files: List<Entry>, skip: SkipList = [] }
 data PlanView is Json { id: Text, steps: List<Step> }
 
 // An idempotency key is ignored here. Submitting again is always safe, and a stored response could
@@ -38,7 +43,8 @@ fn submit(caller: SignedIn<Text>, request: Request, submission: Submission) -> C
   // An earlier request that the device gave up on may still be saved while this one is planning.
   for _ in 0..max_drafts {
     draft = database.read(request, state => {
-      sync.draft(state, access.device(state, caller.id), listing_in(submission), Skip([]))
+      skip = Skip(submission.skip.map(path => Text(path)))
+      sync.draft(state, access.device(state, caller.id), listing_in(submission), skip)
     })
 
     saved = database.change(caller, (state, tx) => {
