@@ -17,6 +17,8 @@ pub type Action =
   | restore(Spot)       // what this device last had there, before an edit or a step took it away
   | delete(Spot)        // a file, or a folder with all that's in it
   | rename(Spot, Spot)  // likewise
+  | skip(Spot)          // adds an entry, and lists the files there or not by turns
+  | skip_nothing
   | sync
   | get_plan
   | take_steps(Few)
@@ -28,7 +30,7 @@ pub trait Server {
   add_text(edit self, text: Str)
 
   stored(self) -> Listing
-  plan(edit self, who: Who, disk: Listing) -> List<Step>
+  plan(edit self, who: Who, disk: Listing, skip: [Text]) -> List<Step>
 
   // Makes the request for a step of the device's latest plan.
   accepts(edit self, who: Who, step: Step) -> Bool
@@ -42,6 +44,8 @@ type Player {
   ledger: Ledger,
   disk: Listing = Map(),
   trash: Listing = Map(),
+  skip: List<Text> = [],
+  lists_skipped: Bool = true,
   steps_left: List<Step> = [],
   written: List<Checksum> = [],
   removed: Set<Checksum> = Set(),
@@ -59,9 +63,18 @@ fn Player.act(edit self, edit server: any Server, action: Action, new_text: Str)
     :restore(spot) => @put(path_at(spot), @trash.get(path_at(spot)) else return)
     :delete(spot) => @delete_around(path_at(spot))
     :rename(from, to) => @rename(path_at(from), path_at(to))
+    :skip(spot) => {
+      @skip.push(path_at(spot))
+      @lists_skipped = not @lists_skipped
+    }
+    :skip_nothing => @skip.clear()
     :sync => {
       @get_plan(edit server)
       while not @steps_left.is_empty() { expect @take_step(edit server) }
+      if not @skip.is_empty() {
+        @get_plan(edit server)
+        expect @steps_left == []
+      }
     }
     :get_plan => @get_plan(edit server)
     :take_steps(count) => for _ in 0..count { _ = @take_step(edit server) }
@@ -108,8 +121,13 @@ fn Player.delete_around(edit self, path: Str) {
 }
 
 fn Player.get_plan(edit self, edit server: any Server) {
-  @steps_left = server.plan(@who, @disk)
-  @ledger.judge_plan(@disk, server.stored(), @steps_left)
+  // As README.md says, only a file that's at or under an entry may be left out.
+  var listed = copy @disk
+  listed.retain(
+    (path, _) => @lists_skipped or not @skip.any(entry => "{path}/".starts_with("{entry}/"))
+  )
+  @steps_left = server.plan(@who, listed, @skip)
+  @ledger.judge_plan(@disk, server.stored(), @skip, @steps_left)
 }
 
 // Returns false, and gives up on the plan, if its next step can't be taken.
@@ -159,12 +177,13 @@ pub fn play(edit server: any Server, history: [(Who, Action)]) {
   for turn, (who, action) in history { players[Int(who)].act(edit server, action, "text {turn}") }
 
   // One round stores everything, and a second hands it out.
+  for edit player in players { player.skip.clear() }
   for _ in 0..2 {
     for edit player in players { player.act(edit server, :sync, "") }
   }
 
   [laptop, desktop, kiosk] = players else panic("there are three devices")
-  for player in players { expect server.plan(player.who, player.disk).is_empty() }
+  for player in players { expect server.plan(player.who, player.disk, []).is_empty() }
   expect laptop.disk == desktop.disk
   expect laptop.disk.all((path, content) => kiosk.disk.get(path) == content)
 

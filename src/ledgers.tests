@@ -1,7 +1,7 @@
 // Judges a device's plans by what really happened on it. The server has to infer which steps were
 // taken, but a ledger is told. It goes by path, so an identical file can't stand in for a lost one.
 import ./listings { Content, Listing }
-import ./samples
+import ./samples { is_skipped }
 import ./steps { Step }
 
 pub type Ledger {
@@ -9,34 +9,63 @@ pub type Ledger {
   common: Listing = Map(),   // What the device has handed over or received.
   listed: Listing = Map(),   // Its latest listing,
   outcome: Listing = Map(),  // and what all of that plan's steps would make of it.
+  edits_disk: Bool = false,
+  skip: List<Text> = [],
+  out_of_reach: List<Text> = [],  // The entries, and the device's files that they skip.
 
   // The two listings at either end of a plan that's committed but not finished.
   unfinished: List<Listing> = [],
   was_cut_off: Bool = false,
+
+  // The parts of such listings, and the paths of cut-off plans, that have been skipped ever since.
+  put_off: List<Listing> = [],
+  in_doubt: Set<Text> = Set(),
 }
 
 pub fn Ledger.new(is_read_only: Bool) -> Ledger { Ledger { is_read_only } }
 
-pub fn Ledger.judge_plan(edit self, disk: Listing, stored: Listing, steps: [Step]) {
+// `disk` has all of the device's files, even those that it skipped and didn't list.
+pub fn Ledger.judge_plan(edit self, disk: Listing, stored: Listing, skip: [Text], steps: [Step]) {
+  @skip = skip
+  @put_off += @unfinished
+
   // As NOTES.md says, a file that's just as a cut-off plan found it, or was to leave it, doesn't
   // count as an edit. That's all that the server is excused.
   for path, content in disk {
-    if stored.get(path) == content or @unfinished.any(end => end.get(path) == content) {
+    if is_skipped(skip, path) { continue }
+    if stored.get(path) == content or @put_off.any(end => end.get(path) == content) {
       @common[path] = content
     }
   }
 
-  @common.retain((path, _) => disk.has(path) or stored.has(path))
+  @common.retain((path, _) => disk.has(path) or stored.has(path) or is_skipped(skip, path))
+  if @was_cut_off {
+    for end in @unfinished { @in_doubt.extend(end.keys()) }
+  }
+
   @unfinished.clear()
+  for edit end in @put_off { end.retain((path, _) => is_skipped(skip, path)) }
   (@listed, @outcome) = (disk, disk)
   for step in steps { samples.carry_out(edit @outcome, step) }
-
-  // A device may show its user what the commit is going to do, so the steps have to say just that.
   var announced = copy stored
   for step in steps { samples.carry_out_stored(edit announced, step) }
+  for change in listings.changes(disk, @outcome) + listings.changes(stored, announced) {
+    expect not is_skipped(skip, change.path)
+  }
+
+  // From here on, the device is judged as if it had the stored files that it can't be given.
+  @out_of_reach = skip + disk.keys().filter(path => is_skipped(skip, path))
+  @listed.retain((path, _) => not is_skipped(skip, path))
+  @outcome.retain((path, _) => not is_skipped(skip, path))
+  @edits_disk = @listed != @outcome
+  for path, content in announced {
+    if is_skipped(@out_of_reach, path) and stored.get(path) == content { @outcome[path] = content }
+  }
+
+  // A device may show its user what the commit is going to do, so the steps have to say just that.
   expect announced == if @is_read_only { stored } else { @outcome }
 
-  expect @lost(disk, stored) == [] and @lost(stored, disk) == []
+  expect @lost(@listed, stored) == [] and @lost(stored, @listed) == []
   if not @was_cut_off { expect @revived(stored) == [] }
   if not steps.has(:commit) { @note_commit(stored) }
 }
@@ -70,20 +99,24 @@ fn Ledger.revived(self, stored: Listing) -> List<Text> {
   @common.keys().filter(path => {
     content = @common[path]
     is_wanted = stored.get(path) == content and (@is_read_only or @listed.get(path) == content)
-    @outcome.get(path) == content and not is_wanted
+    @outcome.get(path) == content
+      and not is_wanted
+      and not is_skipped(@skip, path)
+      and not @in_doubt.has(path)
   })
 }
 
 pub fn Ledger.note_commit(edit self, stored: Listing) {
-  @unfinished = [@listed, stored]
-  @was_cut_off = @listed != @outcome
-  if @is_read_only {
-    @common.retain((path, content) => @listed.get(path) == content)
-    @unfinished[0] = @common
-  } else {
+  @was_cut_off = @edits_disk
+  @in_doubt.retain(path => is_skipped(@skip, path))
+  @common.retain((path, content) => is_skipped(@skip, path) or @listed.get(path) == content)
+  if not @is_read_only {
     expect stored == @outcome
-    @common = @listed
+    for path, content in @listed { @common[path] = content }
   }
+
+  @unfinished = [@common, stored]
+  for edit end in @unfinished { end.retain((path, _) => not is_skipped(@out_of_reach, path)) }
 }
 
 // For any step but the commit.
@@ -92,6 +125,13 @@ pub fn Ledger.note_step(edit self, step: Step) {
     :finish => (@unfinished, @was_cut_off) = ([], false)
     :conflict_copy(_) if @is_read_only => {}
     :upload(_) => {}
-    else => samples.carry_out(edit @common, step)
+    else => {
+      // A skipped file may be long gone from the disk, so it's in no step's way here.
+      var skipped = copy @common
+      skipped.retain((path, _) => is_skipped(@skip, path))
+      @common.retain((path, _) => not skipped.has(path))
+      samples.carry_out(edit @common, step)
+      for path, content in skipped { @common[path] = content }
+    }
   }
 }

@@ -783,8 +783,9 @@ OverHttp is Server {
     Map.of(entries, file => (Text(file.path), Content { size: file.size, sha256: file.sha256 }))
   }
 
-  fn plan(edit self, who: Who, disk: Listing) -> List<Step> {
+  fn plan(edit self, who: Who, disk: Listing, skip: [Text]) -> List<Step> {
     @devices[Int(who)].disk = disk
+    @devices[Int(who)].skip = skip
     @plans[who] = @devices[Int(who)].plan()
     @plans[who].steps
   }

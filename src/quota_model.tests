@@ -23,6 +23,8 @@ data Device {
   steps_taken: Int = 0,
   commits_seen: Int = 0,
   uploaded: Set<Content> = Set(),
+  // The skipped paths at which it had a file when it last synced them.
+  skipped_files: List<Text> = [],
 }
 
 type Model {
@@ -101,9 +103,14 @@ fn Model.submit(edit self, at: Int) -> Bool {
   reply = device.fake.submit()
   if is_forbidden(reply, "too_many_paths") {
     // There's no plan to look at, so allow for a copy of each file that might be in conflict.
-    at_odds = local.keys().filter(path => stored.has(path) and stored[path] != local[path])
+    at_odds = local.keys().filter(
+      path => stored.has(path) and stored[path] != local[path] and not device.fake.skip.has(path)
+    )
     copies = at_odds.map(path => "{path} (conflict)")
-    expect not @has_room(device, weight(local.keys() + stored.keys() + copies))
+    expect not @has_room(
+      device,
+      weight(local.keys() + stored.keys() + device.skipped_files + copies),
+    )
     expect reply.text_at("message").contains("total {@total()} ")
     return false
   }
@@ -112,7 +119,7 @@ fn Model.submit(edit self, at: Int) -> Bool {
   plan = plan_in(reply)
   var merged = copy local
   for step in plan.steps { samples.carry_out(edit merged, step) }
-  share = weight(local.keys() + stored.keys() + merged.keys())
+  share = weight(local.keys() + stored.keys() + device.skipped_files + merged.keys())
   expect @has_room(device, share)
 
   var uploaded = copy device.uploaded
@@ -184,7 +191,16 @@ fn Model.sync(edit self, at: Int) {
   while @take_step(at) {}
   if @devices[at].steps_taken == @devices[at].plan.steps.size {
     expect @submit(at) and @devices[at].plan.steps.is_empty()
+    @choose_skip(at)
   }
+}
+
+// The device has just synced, so it has the stored files that it didn't skip.
+fn Model.choose_skip(edit self, at: Int) {
+  edit device = @devices[at]
+  synced = @folders[device.folder].stored.keys().filter(path => not device.fake.skip.has(path))
+  device.fake.skip = List.filled_by(@rng.below(3), _ => copy paths[@rng.below(paths.size)])
+  device.skipped_files = (synced + device.skipped_files).filter(path => device.fake.skip.has(path))
 }
 
 fn Model.replace_device(edit self, at: Int) {

@@ -30,9 +30,9 @@ InMemory is Server {
 
   fn stored(self) -> Listing { @state.stored_listing("work") }
 
-  fn plan(edit self, who: Who, disk: Listing) -> List<Step> {
+  fn plan(edit self, who: Who, disk: Listing, skip: [Text]) -> List<Step> {
     @plans_made += 1
-    submit(edit @state, who, disk, "{@plans_made}") catch refusal { panic("{refusal}") }
+    submit(edit @state, who, disk, "{@plans_made}", skip) catch refusal { panic("{refusal}") }
   }
 
   fn accepts(edit self, who: Who, step: Step) -> Bool {
@@ -90,7 +90,7 @@ fn send(edit state: State, who: Who, step: Step, texts: Map<Text, Text>) -> Bool
 test "a draft isn't saved if the device's earlier plan was committed meanwhile" {
   var server = InMemory()
   server.add_text("1")
-  steps = server.plan(:laptop, samples.listing_of("a=1"))
+  steps = server.plan(:laptop, samples.listing_of("a=1"), [])
   laptop = access.device(server.state, "key:laptop")
   drafted = draft(server.state, laptop, Listing(), Skip([]))
   for step in steps { expect server.accepts(:laptop, step) }
@@ -157,7 +157,7 @@ fn old_data() -> InMemory {
   var server = InMemory()
   server.add_text("123")
   for (who, files) in [(Who.laptop, "a=123, b=123"), (:desktop, ""), (:kiosk, "own=1")] {
-    for step in server.plan(who, samples.listing_of(files)) { expect server.accepts(who, step) }
+    for step in server.plan(who, samples.listing_of(files), []) { expect server.accepts(who, step) }
   }
 
   server.state.shares.clear()
@@ -213,7 +213,7 @@ test "the history of an older folder starts at its present version" {
   var server = old_data()
   server.state.count_usage()
   expect server.state.oldest("work") == 1
-  for step in server.plan(:laptop, Listing()) { expect server.accepts(:laptop, step) }
+  for step in server.plan(:laptop, Listing(), []) { expect server.accepts(:laptop, step) }
   expect server.state.oldest("work") == 1 and server.state.folder("work").version == 2
 }
 
@@ -221,7 +221,7 @@ test "forgotten commits that haven't been swept away yet aren't offered or count
   var server = InMemory()
   for text in ["1", "22", "1", "333"] {
     server.add_text(text)
-    for step in server.plan(:laptop, samples.listing_of("a={text}")) {
+    for step in server.plan(:laptop, samples.listing_of("a={text}"), []) {
       expect server.accepts(:laptop, step)
     }
 
@@ -258,12 +258,23 @@ fn random_edit(edit rng: random.Rng, spots: [Spot]) -> Action {
 
 // A generated history seldom has several edits of one file around a cut-off sync. These keep to
 // three paths, and cut off about half of their syncs.
-fn crowded_history(edit rng: random.Rng, has_restores: Bool = false) -> List<(Who, Action)> {
+fn crowded_history(
+  edit rng: random.Rng,
+  has_restores: Bool = false,
+  has_skips: Bool = false,
+) -> List<(Who, Action)> {
   var spots = List<Spot>(), history = List<(Who, Action)>()
   for _ in 0..3 { spots.push(rng.below(6)) }
   for _ in 0..12 {
     who = Who.all[rng.below(3)]
     for _ in 0..rng.below(3) { history.push((who, random_edit(edit rng, spots))) }
+    if has_skips {
+      if rng.below(3) > 0 { history.push((who, :skip_nothing)) }
+      for _ in 0..rng.below(3) {
+        history.push((who, :skip(spots.get(rng.below(4)) else rng.below(6))))
+      }
+    }
+
     if rng.below(2) == 0 {
       history.push((who, :sync))
     } else {
@@ -290,6 +301,14 @@ test "no unsynced work is lost to restores, even amid cut-off syncs" (seed: Int)
   set_time_limit(2m)
   var rng = random.new(seed)
   for _ in 0..10 { play(crowded_history(edit rng, has_restores: true)) }
+}
+
+test "no work is lost, and no skipped path changes, when skips meet cut-off syncs" (seed: Int) {
+  set_time_limit(2m)
+  var rng = random.new(seed)
+  for round in 0..20 {
+    play(crowded_history(edit rng, has_restores: round % 4 == 0, has_skips: true))
+  }
 }
 
 // Each touches a/a, which all of the devices begin with, or the folder around it.
