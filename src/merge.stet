@@ -148,7 +148,20 @@ pub fn one_way(
     result.copies.is_empty() and is_unchanged(result.files, local, stored, skip)
   }
 
-  merged = combine(stored, own_work(agreed, local, stored, skip), local, stored, skip, device)
+  work = own_work(agreed, local, stored, skip)
+  merged = combine(stored, work, local, stored, skip, device)
+  prove if can_exist(local) and can_exist(stored) {
+    every from: Text {
+      if merged.copies.get(from) is some(to) {
+        not skip.has(from) and is_set_aside(merged.files, agreed, local, stored, from, to)
+      }
+    }
+  }
+
+  prove if can_exist(local) {
+    every path, _ in work { not is_out_of_reach(local, skip, path) }
+  }
+
   prove if can_exist(local) and has_all_and_own_work(agreed, local, stored, skip) {
     every path: Text { not merged.copies.has(path) }
   }

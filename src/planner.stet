@@ -9,7 +9,8 @@ import ./edits { Deletion, Edits, Write }
 import ./listings { Change, Content, Listing, are_changes, can_exist }
 import ./merge { Merged }
 import ./merge_rules {
-  has_all_and_own_work, has_just_stored, is_merge, is_one_way_merge, is_own_work, is_received,
+  has_all_and_own_work, has_just_stored, is_merge, is_one_way_merge, is_out_of_reach, is_own_work,
+  is_received,
 }
 import ./paths { Layout, clash }
 import ./renames { Rename }
@@ -175,7 +176,16 @@ fn plan_both_ways(situation: Situation) -> Plan {
 
   Situation { device, agreed, local, stored, skip, uploaded, .. } = situation
   merged = merge.both_ways(agreed, local, stored, skip, device)
+  prove if situation.is_up_to_date() {
+    merged.copies.is_empty() and merge.is_unchanged(merged.files, local, stored, skip)
+  }
+
+  proof nothing_to_receive(situation, merged.files, on_device(merged.files, local, skip))
   received = receive(merged, local, skip)
+  prove if situation.can_exist() {
+    can_receive(local, received) and leaves_alone(received, local, skip)
+  }
+
   on_server = uploaded.union(Set.of(stored.values()))
   sending = steps.for_server(edits.between(stored, merged.files), local, skip, on_server)
   Plan {
@@ -210,7 +220,16 @@ fn plan_one_way(situation: Situation) -> Plan {
 
   Situation { device, agreed, local, stored, skip, .. } = situation
   merged = merge.one_way(agreed, local, stored, skip, device)
+  prove if situation.is_up_to_date() {
+    merged.copies.is_empty() and merge.is_unchanged(merged.files, local, stored, skip)
+  }
+
+  proof nothing_to_receive(situation, merged.files, on_device(merged.files, local, skip))
   received = receive(merged, local, skip)
+  prove if situation.can_exist() {
+    can_receive(local, received) and leaves_alone(received, local, skip)
+  }
+
   work = merge.own_work(agreed, local, stored, skip)
   var at_commit = copy local, at_finish = copy received.files
   at_commit.retain((path, _) => not work.has(path))
@@ -242,8 +261,21 @@ fn on_device(merged: Listing, local: Listing, skip: Skip) -> Listing {
   claim if can_exist(local) and can_exist(merged) { can_exist(result) }
 
   staying = Layout(skip.within(local).keys())
+  prove every path: Text {
+    staying.paths.has(path) == (local.has(path) and skip.has(path))
+  }
+
+  prove if can_exist(local) { staying.can_exist() }
   var files = copy merged
   files.retain((path, _) => staying.is_free(path))
+  prove if can_exist(local) {
+    every path: Text {
+      skip.has(path)
+        or files.get(path)
+          == if is_out_of_reach(local, skip, path) { none } else { merged.get(path) }
+    }
+  }
+
   skip.undo(local, files)
 }
 
@@ -251,6 +283,10 @@ fn all_steps(take sending: List<Step>, local: Listing, merged: Merged) -> List<S
   proved require every step in sending { edits_server(step) }
   claim if can_receive(local, merged) { lead_to(local, result, merged.files) }
   claim are_in_order(result)
+  claim every step in result {
+    (old sending).has(step) or step is :commit | :finish or receiving(local, merged).has(step)
+  }
+
   claim result.has(:commit) == not (old sending).is_empty()
   claim if (old sending).is_empty() and merged.copies.is_empty() and merged.files == local {
     result.is_empty()
@@ -268,9 +304,21 @@ spec fn can_receive(local: Listing, merged: Merged) -> Bool {
   can_exist(local) and can_exist(merged.files) and merge.copies_fit(merged.copies, local)
 }
 
+spec fn leaves_alone(merged: Merged, local: Listing, skip: Skip) -> Bool {
+  merge.copies_avoid(merged.copies, skip) and every path: Text {
+    if skip.has(path) { merged.files.get(path) == local.get(path) }
+  }
+}
+
 // Conflict copies come first, so that the device's own work is safe before anything is replaced.
 fn receiving(local: Listing, merged: Merged) -> List<Step> {
   claim every step in result { edits_disk(step) }
+  claim every skip: Skip {
+    if can_receive(local, merged) and leaves_alone(merged, local, skip) {
+      every step in result { avoids(step, skip) }
+    }
+  }
+
   claim if can_receive(local, merged) { lead_to(local, result, merged.files) }
   claim if merged.copies.is_empty() and merged.files == local { result.is_empty() }
 
@@ -281,6 +329,19 @@ fn receiving(local: Listing, merged: Merged) -> List<Step> {
   half = steps.for_device(copies, changes)
   prove if can_receive(local, merged) { lead_to(local, half, merged.files) } by {
     take_all(local, half, copies, moved, changes, merged.files)
+  }
+
+  prove every skip: Skip {
+    if can_receive(local, merged) and leaves_alone(merged, local, skip) {
+      every step in half { avoids(step, skip) }
+    }
+  } by {
+    prove every move in copies { not skip.has(move.from) and not skip.has(move.to) }
+    prove every path: Text {
+      if skip.has(path) { moved.get(path) == merged.files.get(path) }
+    }
+
+    device_steps_avoid(half, copies, changes, skip)
   }
 
   half

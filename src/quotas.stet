@@ -18,9 +18,27 @@ pub fn from_settings() -> Quotas {
   }
 }
 
-pub fn weight(paths: [Text]) -> Size { paths.sum(path => path.size.ceil_div(bytes_per_path)) }
+pub fn weight(paths: [Text]) -> Size {
+  claim result == weight_of(paths)
 
-pub proof fn fewer_weigh_less(part: Set<Text>, all: Set<Text>) {
-  require every path in part { all.has(path) }
-  claim weight(part.keys()) <= weight(all.keys())
+  paths.sum(path => path.size.ceil_div(bytes_per_path))
+}
+
+pub spec fn weight_of(paths: [Text]) -> Int {
+  opaque
+  paths.sum(path => path.size.ceil_div(200))
+}
+
+pub proof fn fewer_weigh_less(part: [Text], all: [Text]) {
+  require part.all_distinct(path => path), every path in part { all.has(path) }
+  claim weight_of(part) <= weight_of(all)
+  decreases part.size
+
+  if part.last() is some(last) and all.find(last) is some(at) {
+    sum_without(all, at, path => path.size.ceil_div(200))
+    prove weight_of(all) == weight_of(all.without(at)) + last.size.ceil_div(200)
+    prove weight_of(part) == weight_of(part[..part.size - 1]) + last.size.ceil_div(200)
+    prove every path in part[..part.size - 1] { path != last and all.without(at).has(path) }
+    fewer_weigh_less(part[..part.size - 1], all.without(at))
+  }
 }

@@ -38,18 +38,42 @@ pub fn for_server(
 ) -> List<Step> {
   claim every step in result { edits_server(step) }
   claim result.size == changes.count()
-  claim if every path: Text { not (skip.has(path) and changes.touches(path)) } {
+  spec is_clear = every path: Text { not (skip.has(path) and changes.touches(path)) }
+  claim if is_clear {
     every step in result { avoids(step, skip) }
   }
 
   var steps = List<Step>(), known = on_server, holders = Map<Content, Text>()
   for path, content in local {
+    invariant every _, holder in holders { not skip.has(holder) }
+
     if not skip.covers(path) { holders[content] = path }
   }
 
-  for deletion in changes.deletions { steps.push(:delete_stored(deletion_of(deletion))) }
-  for move in changes.renames { steps.push(:rename_stored(move_of(move))) }
+  for deletion in changes.deletions {
+    invariant if is_clear {
+      every step in steps { avoids(step, skip) }
+    }
+
+    prove changes.touches(deletion.path)
+    steps.push(:delete_stored(deletion_of(deletion)))
+  }
+
+  for move in changes.renames {
+    invariant if is_clear {
+      every step in steps { avoids(step, skip) }
+    }
+
+    prove changes.touches(move.from) and changes.touches(move.to)
+    steps.push(:rename_stored(move_of(move)))
+  }
+
   for edits.Write { path, content, .. } in changes.writes {
+    invariant if is_clear {
+      every step in steps { avoids(step, skip) }
+    }
+
+    prove changes.touches(path)
     from = if local.get(path) == content { some(path) } else { holders.get(content) }
     needs_bytes = known.add(content)
     steps.push(:upload(Upload {

@@ -44,16 +44,11 @@ pub fn draft(state: State, device: Enrolled, local: Listing, skip: Skip) -> Draf
   }
 
   // Nothing that a cut-off plan was to do at a skipped path is forgotten.
-  claim if succeeds {
-    every change: Change {
-      result.plan.deferred.has(change)
-        == (skip.has(change.path) and is_in_doubt(state, device.id, change))
-    }
-  }
+  claim if succeeds { are_deferred(result.plan.deferred, state, device.id, skip) }
 
   claim if succeeds {
     result.share
-      == quotas.weight(paths_in_share(now, planner.plan(now), result.plan.deferred).keys())
+      == quotas.weight_of(paths_in_share(now, planner.plan(now), result.plan.deferred).keys())
   }
 
   recorded = state.agreed_listing(device.id)
@@ -62,9 +57,7 @@ pub fn draft(state: State, device: Enrolled, local: Listing, skip: Skip) -> Draf
     fail error.conflict("The merged folder would have too many files.", code: "too_many_files")
   }
 
-  deferred = (deferred_changes(state, device) + unfinished_changes(state, device)).filter(
-    change => skip.covers(change.path)
-  )
+  deferred = still_in_doubt(state, device, skip)
 
   // A plan with nothing to commit is committed as it's saved.
   needs_commit = not plan.stored_changes.is_empty()
@@ -117,6 +110,14 @@ pub fn situation_of(
       or was_cut_off_with(state, device.id, path, content)
   }
 
+  claim every path: Text {
+    if skip.has(path) { result.agreed.get(path) == recorded.get(path) }
+  }
+
+  claim every path, content in result.agreed {
+    recorded.get(path) == content or local.get(path) == content
+  }
+
   stored = state.stored_listing(device.folder)
   uploads = state.uploads.all().under(device.id).values()
   Situation {
@@ -154,6 +155,17 @@ fn deferred_changes(state: State, device: Enrolled) -> List<Change> {
   claim result == (state.plans.row(device.id)?.deferred else [])
 
   state.plans.read(device.id, plan => copy plan.deferred) else []
+}
+
+// What cut-off plans were to do at skipped paths, where this listing can't show whether it was
+// done.
+fn still_in_doubt(state: State, device: Enrolled, skip: Skip) -> List<Change> {
+  claim are_deferred(result, state, device.id, skip)
+
+  var changes = deferred_changes(state, device) + unfinished_changes(state, device)
+  prove every change: Change { changes.has(change) == is_in_doubt(state, device.id, change) }
+  changes.retain(change => skip.covers(change.path))
+  changes
 }
 
 // Makes this the device's plan, in place of any earlier one, and returns its id. Returns none if

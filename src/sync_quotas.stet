@@ -5,12 +5,7 @@ part of sync
 // skipped, but they take memory like the rest.
 pub fn paths_in_share(situation: Situation, plan: Plan, deferred: [Change]) -> Set<Text> {
   claim every path: Text {
-    result.has(path)
-      == (situation.local.has(path)
-        or situation.stored.has(path)
-        or plan.merged.has(path)
-        or (situation.skip.has(path) and situation.agreed.has(path))
-        or touches(deferred, path))
+    result.has(path) == is_in_share(situation, plan, deferred, path)
   }
 
   var paths = Set.of(situation.local.keys())

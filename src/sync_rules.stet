@@ -21,6 +21,15 @@ pub spec fn is_in_doubt(state: State, device: Str, change: Change) -> Bool {
       or (saved.stage is :committed and saved.agreed_at_finish.has(change)))
 }
 
+// Whether these are just the changes in doubt that a listing with this `skip` can't settle.
+pub spec fn are_deferred(changes: [Change], state: State, device: Str, skip: Skip) -> Bool {
+  opaque
+  (every change in changes { skip.has(change.path) and is_in_doubt(state, device, change) })
+    and every change: Change {
+      if skip.has(change.path) and is_in_doubt(state, device, change) { changes.has(change) }
+    }
+}
+
 pub spec fn was_cut_off_with(state: State, device: Str, path: Str, content: Content) -> Bool {
   state.plans.row(device) is some(saved)
     and (agreement.is_in_plan(saved.deferred, path, content)
@@ -50,6 +59,14 @@ pub spec fn has_stored(before: State, after: State, folder: Str, changes: [Chang
       identical(bytes, before.bytes_at(folder, path))
     }
   }
+}
+
+pub spec fn is_in_share(situation: Situation, plan: Plan, deferred: [Change], path: Str) -> Bool {
+  situation.local.has(path)
+    or situation.stored.has(path)
+    or plan.merged.has(path)
+    or (situation.skip.has(path) and situation.agreed.has(path))
+    or touches(deferred, path)
 }
 
 // Whether this share is no more than the device holds, or leaves its owner within the quota.

@@ -2,8 +2,10 @@
 part proofs/whole_sync
 
 import server/store
-import ./access
+import ./access { Enrolled }
 import ./listings { Change, Content, Listing, are_changes }
+import ./merge
+import ./merge_rules { is_out_of_reach }
 import ./planner { Plan, Situation }
 import ./quotas { Quotas }
 import ./skips { Skip }
@@ -11,6 +13,16 @@ import ./state { State, Upload }
 import ./step_rules { lead_to }
 import ./steps { Step }
 import ./sync
+
+// Whether both sides have just what they had at every skipped path.
+spec fn is_left_alone(first: Situation, next: Situation) -> Bool {
+  every path: Text {
+    if first.skip.has(path) {
+      next.local.get(path) == first.local.get(path)
+        and next.stored.get(path) == first.stored.get(path)
+    }
+  }
+}
 
 // A device lists `local`, uploads whatever it likes, takes its steps and is left with `disk`.
 // Unless it's refused, that's a right merge, it's what is stored, no skipped path has changed, and
@@ -67,28 +79,50 @@ pub fn keeps_its_promises(
     )
   }
 
-  next = sync.situation_of(state, device, state.agreed_listing(device.id), disk, skip)
   spec is_carried_out = first.can_exist() and lead_to(local, drafted.steps, disk)
+  prove if is_carried_out {
+    disk == plan.files and has_ended(state, device, first, plan, drafted.plan.deferred)
+  } by {
+    steps_have_one_end(local, plan.steps, plan.files, disk)
+    if not plan.steps.has(:finish) {
+      planner.idle_steps_change_nothing(local, plan.steps, plan.files)
+      idle_plan_agrees(first, plan)
+      prove drafted.plan.agreed_at_finish.is_empty()
+    }
+
+    prove state.stores(device.folder, first.stored_after(plan))
+    prove state.records(device.id, plan.agreed_at_finish)
+    prove every change: Change {
+      sync.is_in_doubt(state, device.id, change) == drafted.plan.deferred.has(change)
+    }
+  }
+
+  next = sync.situation_of(state, device, state.agreed_listing(device.id), disk, skip)
   spec is_right = first.is_solved_by(plan)
     and disk == plan.files
     and next.stored == first.stored_after(plan)
-    and every path: Text {
-      if skip.has(path) {
-        disk.get(path) == local.get(path) and next.stored.get(path) == first.stored.get(path)
-      }
-    }
-
-  prove if is_carried_out { is_right and next.is_up_to_date() } by {
-    steps_have_one_end(local, plan.steps, plan.files, disk)
-    if not plan.steps.has(:finish) { planner.idle_steps_change_nothing(local, plan.steps, disk) }
-    ends_up_to_date(first, plan, next)
+    and is_left_alone(first, next)
+  prove if is_carried_out { is_right and is_settled(first, plan, next) } by {
+    ends_settled(
+      at_start,
+      state,
+      device,
+      first,
+      plan,
+      drafted.plan.deferred,
+      state.agreed_listing(device.id),
+      next,
+    )
   }
 
   again = sync.draft(state, device, disk, skip) catch _ { return proof_only(not is_carried_out) }
+  next_plan = planner.plan(next) catch _ { return proof_only(false) }
+  earlier = sync.paths_in_share(first, plan, drafted.plan.deferred)
+  later = sync.paths_in_share(next, next_plan, again.plan.deferred)
   prove if is_carried_out { again.share <= drafted.share } by {
-    quotas.fewer_weigh_less(
-      sync.paths_in_share(next, planner.plan(next), again.plan.deferred),
-      sync.paths_in_share(first, plan, drafted.plan.deferred),
+    defers_no_more(state, device, first, plan, drafted.plan.deferred, again.plan.deferred, skip)
+    share_cannot_rise(
+      first, plan, drafted.plan.deferred, earlier, next, next_plan, again.plan.deferred, later,
     )
   }
 
