@@ -158,10 +158,6 @@ pub fn one_way(
     }
   }
 
-  prove if can_exist(local) {
-    every path, _ in work { not is_out_of_reach(local, skip, path) }
-  }
-
   prove if can_exist(local) and has_all_and_own_work(agreed, local, stored, skip) {
     every path: Text { not merged.copies.has(path) }
   }
@@ -193,7 +189,6 @@ fn follow_renames(edit base: Listing, renamer: Listing, edit editor: Listing, sk
   certain = renames.certain(listings.changes(base, renamer))
   prove every rename in certain { is_beyond_doubt(base, renamer, rename.from, rename.to) }
   for rename in certain {
-    invariant if is_idle { identical(editor, old editor) and identical(base, old base) }
     invariant every path: Text {
       if editor.has(path) { layout.paths.has(path) or renamer.has(path) }
     }

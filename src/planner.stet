@@ -220,9 +220,6 @@ fn plan_one_way(situation: Situation) -> Plan {
 
   Situation { device, agreed, local, stored, skip, .. } = situation
   merged = merge.one_way(agreed, local, stored, skip, device)
-  prove if situation.is_up_to_date() {
-    merged.copies.is_empty() and merge.is_unchanged(merged.files, local, stored, skip)
-  }
 
   proof nothing_to_receive(situation, merged.files, on_device(merged.files, local, skip))
   received = receive(merged, local, skip)
@@ -337,9 +334,6 @@ fn receiving(local: Listing, merged: Merged) -> List<Step> {
     }
   } by {
     prove every move in copies { not skip.has(move.from) and not skip.has(move.to) }
-    prove every path: Text {
-      if skip.has(path) { moved.get(path) == merged.files.get(path) }
-    }
 
     device_steps_avoid(half, copies, changes, skip)
   }

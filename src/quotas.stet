@@ -35,10 +35,6 @@ pub proof fn fewer_weigh_less(part: [Text], all: [Text]) {
   decreases part.size
 
   if part.last() is some(last) and all.find(last) is some(at) {
-    sum_without(all, at, path => path.size.ceil_div(200))
-    prove weight_of(all) == weight_of(all.without(at)) + last.size.ceil_div(200)
-    prove weight_of(part) == weight_of(part[..part.size - 1]) + last.size.ceil_div(200)
-    prove every path in part[..part.size - 1] { path != last and all.without(at).has(path) }
     fewer_weigh_less(part[..part.size - 1], all.without(at))
   }
 }

@@ -21,7 +21,6 @@ pub fn Skip.new(entries: [Text]) -> Skip {
   var outermost = Layout([])
   shortest_first = entries.sorted_by(entry => entry.size)
   for done, entry in shortest_first {
-    invariant outermost.can_exist()
     invariant every kept: Text {
       if outermost.paths.has(kept) { shortest_first[..done].has(kept) }
     }

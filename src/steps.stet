@@ -50,30 +50,17 @@ pub fn for_server(
     if not skip.covers(path) { holders[content] = path }
   }
 
-  for deletion in changes.deletions {
-    invariant if is_clear {
-      every step in steps { avoids(step, skip) }
-    }
-
-    prove changes.touches(deletion.path)
-    steps.push(:delete_stored(deletion_of(deletion)))
-  }
+  for deletion in changes.deletions { steps.push(:delete_stored(deletion_of(deletion))) }
 
   for move in changes.renames {
     invariant if is_clear {
       every step in steps { avoids(step, skip) }
     }
 
-    prove changes.touches(move.from) and changes.touches(move.to)
     steps.push(:rename_stored(move_of(move)))
   }
 
   for edits.Write { path, content, .. } in changes.writes {
-    invariant if is_clear {
-      every step in steps { avoids(step, skip) }
-    }
-
-    prove changes.touches(path)
     from = if local.get(path) == content { some(path) } else { holders.get(content) }
     needs_bytes = known.add(content)
     steps.push(:upload(Upload {

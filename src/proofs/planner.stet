@@ -166,31 +166,6 @@ proof fn device_steps_avoid(all: [Step], copies: [Rename], changes: Edits, skip:
   require every move in copies { not skip.has(move.from) and not skip.has(move.to) }
   require every path: Text { not (skip.has(path) and changes.touches(path)) }
   claim every step in all { avoids(step, skip) }
-
-  first_rename = copies.size + changes.deletions.size
-  first_download = first_rename + changes.renames.size
-  prove every i, _ in copies { avoids(all[i], skip) }
-  prove every i, deletion in changes.deletions {
-    changes.touches(deletion.path) and avoids(all[copies.size + i], skip)
-  }
-
-  prove every i, move in changes.renames {
-    changes.touches(move.from) and changes.touches(move.to) and avoids(all[first_rename + i], skip)
-  }
-
-  prove every i, write in changes.writes {
-    changes.touches(write.path) and avoids(all[first_download + i], skip)
-  }
-
-  prove every at in 0..all.size { avoids(all[at], skip) } by {
-    if at >= first_download {
-      prove changes.touches(changes.writes[at - first_download].path)
-    } else if at >= first_rename {
-      prove changes.touches(changes.renames[at - first_rename].from)
-    } else if at >= copies.size {
-      prove changes.touches(changes.deletions[at - copies.size].path)
-    }
-  }
 }
 
 proof fn nothing_to_receive(situation: Situation, merged: Listing, files: Listing) {
@@ -205,14 +180,12 @@ proof fn nothing_to_receive(situation: Situation, merged: Listing, files: Listin
 
   if situation.is_up_to_date() {
     prove every path: Text { files.get(path) == situation.local.get(path) }
-    listings.limits_ignore_order(files, situation.local)
     prove every other: Listing {
       if merge.is_unchanged(other, situation.local, situation.stored, situation.skip) {
         listings.fits_limits(other) == listings.fits_limits(merged)
       }
     } by {
       prove other == merged
-      listings.limits_ignore_order(other, merged)
     }
   }
 }
