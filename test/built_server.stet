@@ -12,7 +12,7 @@ data Joined is Json { token: Text }
 data Named is Json { name: Text, access: Text? = none }
 data Created is Json { id: Text, key: Text = "" }
 pub data Entry is Json { path: Text, size: Int, sha256: Text }
-pub data Submission is Json { files: List<Entry> }
+pub data Submission is Json { files: List<Entry>, skip: List<Text> = [] }
 pub data Step is Json { action: Text, sha256: Text = "", needs_bytes: Bool = false }
 pub data Plan is Json { id: Text, steps: List<Step> }
 
@@ -76,8 +76,8 @@ pub fn largest_listing(folder: Str, texts: [Text]) -> List<Entry> {
   })
 }
 
-pub fn submit(device: web.Client, files: [Entry]) -> Plan {
-  body = json.encode(Submission { files })
+pub fn submit(device: web.Client, files: [Entry], skip: [Text] = []) -> Plan {
+  body = json.encode(Submission { files, skip })
   request = web.Request { method: "POST", body: :json(body), max_body: 64 << 20 }
   json.decode<Plan>(device.request("/plans", request).body)
 }

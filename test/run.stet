@@ -2,7 +2,8 @@
 import exec
 import unix
 import ./built_server {
-  Entry, expect_refusal, big_file_bytes, largest_listing, max_files, start, sync, enroll_devices,
+  Entry, expect_refusal, big_file_bytes, largest_listing, max_files, start, submit, sync,
+  enroll_devices,
 }
 
 fn main() {
@@ -17,6 +18,16 @@ fn main() {
   server = start()
   sync(devices[1], [], texts, "download", max_files)
   sync(devices[1], moved, texts, "rename_stored", max_files)
+
+  // The other device is cut off before it has renamed anything, and then skips all of it.
+  _ = submit(devices[0], original)
+  longest = List.filled_by(998, i => "{"d/".repeat(510)}{i.zero_pad(4)}")
+  for listed in [copy original, []] {
+    if not submit(devices[0], listed, longest + ["old", "new"]).steps.is_empty() {
+      panic("a skipped path has a step")
+    }
+  }
+
   sync(devices[0], original, texts, "rename", max_files)
   sync(devices[0], moved, texts, "finish", 0)
 
