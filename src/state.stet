@@ -70,11 +70,10 @@ pub data SavedPlan {
   agreed_at_commit: List<Change>,
   agreed_at_finish: List<Change>,
   freed_bytes: Size = 0,  // By the commit, if the folder is still at that version.
-
-  // What cut-off plans were to do at the paths that this one skips. Only a listing that doesn't
-  // skip them can show whether that was done.
-  deferred: List<Change> = [],
 }
+
+// What a cut-off plan found at a path, and was to leave there.
+pub data Deferred { before: Content?, after: Content? }
 
 // How much of its owner's quota of paths a device holds. That bounds the memory that it takes.
 // `lacks_own_work` is for a read-only device whose share came from `State.count_usage`.
@@ -107,6 +106,10 @@ pub type State {
 
   // Each device's last agreed listing, by device id and path.
   pub agreed: store.Table<(Text, Text), Content> = store.Table(),
+
+  // By device id and path, for paths that the device has skipped since a plan was cut off. Only a
+  // listing that doesn't skip one can show whether its step was taken.
+  pub deferred: store.Table<(Text, Text), Deferred> = store.Table(),
 
   // Each device's latest plan.
   pub plans: store.Table<Text, SavedPlan> = store.Table(),
@@ -210,6 +213,29 @@ pub fn State.agreed_listing(self, device: Str) -> Listing {
   listing
 }
 
+pub spec fn State.defers(self, device: Str, change: Change) -> Bool {
+  @deferred.row((device, change.path)) == Deferred { before: change.before, after: change.after }
+}
+
+pub fn State.deferred_changes(self, device: Str) -> List<Change> {
+  claim every change: Change { result.has(change) == @defers(device, change) }
+
+  var changes = List<Change>()
+  for row in @deferred.all().under(device) {
+    invariant every change in changes { @defers(device, change) }
+    invariant every change: Change {
+      if @defers(device, change) {
+        _rest.rows_left().has((device, change.path)) or changes.has(change)
+      }
+    }
+
+    Deferred { before, after } = row.value()
+    changes.push(Change { path: row.key().1, before, after })
+  }
+
+  changes
+}
+
 // Works out each folder's bytes and each device's share from their rows. It's done once, at
 // startup.
 pub fn State.count_usage(edit self) {
@@ -234,7 +260,8 @@ pub fn State.count_usage(edit self) {
 // Every path that's kept for a device, or none if it has submitted nothing.
 pub fn State.paths_on_record(self, device: Str) -> Set<Text>? {
   plan = try @plans.get(device)
-  changes = plan.stored_changes + plan.agreed_at_commit + plan.agreed_at_finish + plan.deferred
+  changes =
+    plan.stored_changes + plan.agreed_at_commit + plan.agreed_at_finish + @deferred_changes(device)
   Set.of(@agreed_listing(device).keys() + changes.map(change => change.path))
 }
 
@@ -269,6 +296,7 @@ pub fn State.sweep(edit self, edit tx: Tx, id: Str) {
     @files.remove_range(:under(id), rows_per_sweep).size
       + @history.sweep(id, Int.max_value(), rows_per_sweep)
       + @agreed.remove_range(:under(id), rows_per_sweep).size
+      + @deferred.remove_range(:under(id), rows_per_sweep).size
       + @uploads.remove_range(:under(id), rows_per_sweep).size
   }
 
@@ -327,6 +355,7 @@ fn only_records_usage(before: State, after: State) -> Bool {
     files,
     history,
     agreed,
+    deferred,
     plans,
     shares,
     uploads,
@@ -344,6 +373,7 @@ fn only_records_usage(before: State, after: State) -> Bool {
     and files.all_changes(before.files, (_, _, _) => false)
     and history.is_unchanged_since(before.history)
     and agreed.all_changes(before.agreed, (_, _, _) => false)
+    and deferred.all_changes(before.deferred, (_, _, _) => false)
     and plans.all_changes(before.plans, (_, _, _) => false)
     and uploads.all_changes(before.uploads, (_, _, _) => false)
     and leftovers.all_changes(before.leftovers, (_, _, _) => false)
@@ -361,6 +391,7 @@ pub State is saved_state.Stored {
       files,
       history: _,
       agreed,
+      deferred,
       plans,
       shares,
       uploads,
@@ -464,6 +495,9 @@ pub State is saved_state.Stored {
     own_records = agreed.all_changes(before.agreed, ((id, _), _, row) => {
       after.may_edit_record(tx.user_id, id, is_removal: row is none)
     })
+      and deferred.all_changes(before.deferred, ((id, _), _, row) => {
+        after.may_edit_record(tx.user_id, id, is_removal: row is none)
+      })
       and plans.all_changes(before.plans, (id, _, row) => {
         after.may_edit_record(tx.user_id, id, is_removal: row is none)
       })

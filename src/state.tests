@@ -228,6 +228,9 @@ test "only a device changes the records of its syncs" {
   other = each("key:laptop", "ann", "kiosk", "")
   expect not is_allowed(other, state => state.agreed.put(("kiosk", "a"), content))
   expect not is_allowed("key:gone", state => state.agreed.put(("gone", "a"), content))
+  deferred = Deferred { before: none, after: content }
+  expect is_allowed("key:kiosk", state => state.deferred.put(("kiosk", "a"), deferred))
+  expect not is_allowed(other, state => state.deferred.put(("kiosk", "a"), deferred))
   expect is_allowed("key:kiosk", state => state.plans.put("kiosk", empty_plan))
   expect not is_allowed(other, state => state.plans.put("kiosk", empty_plan))
   expect is_allowed("key:kiosk", state => set_share(edit state, "kiosk", 0))
@@ -289,7 +292,7 @@ test "the first count records shares and bytes, even over a quota" {
 }
 
 test "the first count changes nothing else, even what its caller otherwise could" {
-  (content, which) = (samples.content_of("1"), each(0..13))
+  (content, which) = (samples.content_of("1"), each(0..14))
   expect not is_allowed(each("", "ann", "key:laptop", "key:kiosk"), state => {
     state.count_usage()
     match which {
@@ -305,6 +308,7 @@ test "the first count changes nothing else, even what its caller otherwise could
       9 => state.uploads.put(("laptop", Text(content.sha256)), Upload { content, bytes: none })
       10 => set_share(edit state, "kiosk", 0)
       11 => record_falsely(edit state, 2, samples.content_of("hello"))
+      12 => state.deferred.put(("kiosk", "a"), Deferred { before: none, after: content })
       else => set_share(edit state, "laptop", 1, owner: "bo")
     }
   })
@@ -335,6 +339,7 @@ test "a removed folder's rows are swept away in batches, and no others are" {
     state.files.put(("work", "{i}"), StoredFile { bytes })
     commit_file(edit state, "work", "readme", "{i}")
     state.agreed.put(("kiosk", "{i}"), content)
+    state.deferred.put(("kiosk", "{i}"), Deferred { before: content, after: none })
     state.uploads.put(("laptop", "{i}"), Upload { content, bytes: none })
   }
 
@@ -345,6 +350,7 @@ test "a removed folder's rows are swept away in batches, and no others are" {
   }
 
   expect state.leftovers.size() == 0 and state.agreed.size() == 0 and state.uploads.size() == 0
+  expect state.deferred.size() == 0
   expect state.files.all().keys() == [("home", "a")]
   expect state.history.commits.size() == 1 and state.history.replaced.size() == 1
   expect state.history.spans.size() == 1 and state.history.kept.size() == 0

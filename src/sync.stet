@@ -13,7 +13,8 @@ import ./quotas { Quotas }
 import ./restoring { Selection }
 import ./skips { Skip }
 import ./state {
-  Folder, Leftovers, SavedPlan, Share, Stage, State, StoredFile, Upload, content_of, is_content,
+  Deferred, Folder, Leftovers, SavedPlan, Share, Stage, State, StoredFile, Upload, content_of,
+  is_content,
 }
 import ./steps { Step }
 import ./versions
@@ -23,6 +24,7 @@ pub data Draft {
   steps: List<Step>,
   plan: SavedPlan,
   agreed_now: List<Change>,
+  deferred: List<Change>,
   share: Size,
   follows: (Text, Stage)?,  // The device's previous plan, and how far it had got.
 }
@@ -44,11 +46,10 @@ pub fn draft(state: State, device: Enrolled, local: Listing, skip: Skip) -> Draf
   }
 
   // Nothing that a cut-off plan was to do at a skipped path is forgotten.
-  claim if succeeds { are_deferred(result.plan.deferred, state, device.id, skip) }
+  claim if succeeds { are_deferred(result.deferred, state, device.id, skip) }
 
   claim if succeeds {
-    result.share
-      == quotas.weight_of(paths_in_share(now, planner.plan(now), result.plan.deferred).keys())
+    result.share == quotas.weight_of(paths_in_share(now, planner.plan(now), result.deferred).keys())
   }
 
   recorded = state.agreed_listing(device.id)
@@ -72,9 +73,9 @@ pub fn draft(state: State, device: Enrolled, local: Listing, skip: Skip) -> Draf
       agreed_at_commit: listings.changes(agreed_now, plan.agreed_at_commit),
       agreed_at_finish: listings.changes(plan.agreed_at_commit, plan.agreed_at_finish),
       freed_bytes: turnover(state, device.folder, plan.stored_changes).freed,
-      deferred,
     },
     agreed_now: listings.changes(recorded, agreed_now),
+    deferred,
     share: quotas.weight(paths_in_share(situation, plan, deferred).keys()),
     follows: progress(state, device),
   }
@@ -95,7 +96,7 @@ pub fn situation_of(
     result.agreed,
     agreement.catch_up(
       recorded,
-      deferred_changes(state, device),
+      state.deferred_changes(device.id),
       unfinished_changes(state, device),
       local,
       result.stored,
@@ -125,7 +126,7 @@ pub fn situation_of(
     access: device.access,
     agreed: agreement.catch_up(
       recorded,
-      deferred_changes(state, device),
+      state.deferred_changes(device.id),
       unfinished_changes(state, device),
       local,
       stored,
@@ -151,18 +152,12 @@ fn unfinished_changes(state: State, device: Enrolled) -> List<Change> {
   if plan.stage is :committed { plan.agreed_at_finish } else { [] }
 }
 
-fn deferred_changes(state: State, device: Enrolled) -> List<Change> {
-  claim result == (state.plans.row(device.id)?.deferred else [])
-
-  state.plans.read(device.id, plan => copy plan.deferred) else []
-}
-
 // What cut-off plans were to do at skipped paths, where this listing can't show whether it was
 // done.
 fn still_in_doubt(state: State, device: Enrolled, skip: Skip) -> List<Change> {
   claim are_deferred(result, state, device.id, skip)
 
-  var changes = deferred_changes(state, device) + unfinished_changes(state, device)
+  var changes = state.deferred_changes(device.id) + unfinished_changes(state, device)
   prove every change: Change { changes.has(change) == is_in_doubt(state, device.id, change) }
   changes.retain(change => skip.covers(change.path))
   changes
@@ -179,6 +174,7 @@ pub fn save(edit state: State, device: Enrolled, drafted: Draft, id: Str, limits
   claim if succeeds { (result is not none) == is_current }
   claim if succeeds and is_current {
     has_agreed(old state, state, device.id, drafted.agreed_now)
+      and has_deferred(state, device.id, drafted.deferred)
       and state.plans.row(device.id) == SavedPlan { ..drafted.plan, id }
       and if fits {
         has_taken_share(old state, state, device, drafted.share)
@@ -195,12 +191,17 @@ pub fn save(edit state: State, device: Enrolled, drafted: Draft, id: Str, limits
     key.0 == device.id or identical(state.agreed.row(key), (old state).agreed.row(key))
   }
 
+  claim every key: (Text, Text) {
+    key.0 == device.id or identical(state.deferred.row(key), (old state).deferred.row(key))
+  }
+
   claim only_expects(old state, state, device.id)
 
   if progress(state, device) != drafted.follows { return none }
 
   take_share(edit state, device, drafted, limits)
   agree(edit state, device, drafted.agreed_now)
+  defer(edit state, device, drafted.deferred)
   state.plans.put(device.id, SavedPlan { ..drafted.plan, id })
   expect_uploads(edit state, device, drafted.steps)
   id
@@ -380,5 +381,41 @@ fn agree(edit state: State, device: Enrolled, changes: [Change]) {
       some(content) => state.agreed.put((device.id, change.path), content)
       none => state.agreed.remove((device.id, change.path))
     }
+  }
+}
+
+// Makes these the device's deferred changes. Most may be saved already.
+fn defer(edit state: State, device: Enrolled, changes: [Change]) {
+  claim has_deferred(state, device.id, changes)
+  claim every key: (Text, Text) {
+    key.0 == device.id or identical(state.deferred.row(key), (old state).deferred.row(key))
+  }
+
+  skipped = Set.of(changes.map(change => copy change.path))
+  prove every path: Text { skipped.has(path) == touches(changes, path) }
+  keys = state.deferred.all().under(device.id).keys()
+  for done, key in keys {
+    invariant every path: Text {
+      state.deferred.row((device.id, path)) is none
+        or skipped.has(path)
+        or keys[done..].has((device.id, path))
+    }
+
+    if not skipped.has(key.1) { state.deferred.remove(key) }
+  }
+
+  for done, Change { path, before, after } in changes {
+    invariant every other: Text {
+      row = state.deferred.row((device.id, other))
+      if touches(changes[..done], other) {
+        row is some(saved)
+          and changes.has(Change { path: other, before: saved.before, after: saved.after })
+      } else {
+        row is none or skipped.has(other)
+      }
+    }
+
+    row = Deferred { before, after }
+    if state.deferred.get((device.id, path)) != row { state.deferred.put((device.id, path), row) }
   }
 }

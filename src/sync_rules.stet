@@ -16,9 +16,10 @@ pub spec fn is_draft_of(drafted: Draft, plan: Plan, recorded: Listing, agreed: L
 
 // Whether a cut-off plan was to make this change on the device, and no listing has shown if it did.
 pub spec fn is_in_doubt(state: State, device: Str, change: Change) -> Bool {
-  state.plans.row(device) is some(saved)
-    and (saved.deferred.has(change)
-      or (saved.stage is :committed and saved.agreed_at_finish.has(change)))
+  state.defers(device, change)
+    or (state.plans.row(device) is some(saved)
+      and saved.stage is :committed
+      and saved.agreed_at_finish.has(change))
 }
 
 // Whether these are just the changes in doubt that a listing with this `skip` can't settle.
@@ -31,10 +32,11 @@ pub spec fn are_deferred(changes: [Change], state: State, device: Str, skip: Ski
 }
 
 pub spec fn was_cut_off_with(state: State, device: Str, path: Str, content: Content) -> Bool {
-  state.plans.row(device) is some(saved)
-    and (agreement.is_in_plan(saved.deferred, path, content)
-      or (saved.stage is :committed
-        and agreement.is_in_plan(saved.agreed_at_finish, path, content)))
+  (state.deferred.row((device, path)) is some(row)
+      and (row.before == content or row.after == content))
+    or (state.plans.row(device) is some(saved)
+      and saved.stage is :committed
+      and agreement.is_in_plan(saved.agreed_at_finish, path, content))
 }
 
 // Whether these changes were made to the device's recorded listing, and no others.
@@ -57,6 +59,16 @@ pub spec fn has_stored(before: State, after: State, folder: Str, changes: [Chang
       any change in changes { change.path == path and is_content(bytes, change.after) }
     } else {
       identical(bytes, before.bytes_at(folder, path))
+    }
+  }
+}
+
+// Whether the device has a deferred change just where this list has one, and it's from the list.
+pub spec fn has_deferred(state: State, device: Str, changes: [Change]) -> Bool {
+  every path: Text {
+    match state.deferred.row((device, path)) {
+      some(row) => changes.has(Change { path, before: row.before, after: row.after })
+      none => not touches(changes, path)
     }
   }
 }

@@ -81,7 +81,7 @@ pub fn keeps_its_promises(
 
   spec is_carried_out = first.can_exist() and lead_to(local, drafted.steps, disk)
   prove if is_carried_out {
-    disk == plan.files and has_ended(state, device, first, plan, drafted.plan.deferred)
+    disk == plan.files and has_ended(state, device, first, plan, drafted.deferred)
   } by {
     steps_have_one_end(local, plan.steps, plan.files, disk)
     if not plan.steps.has(:finish) {
@@ -90,11 +90,21 @@ pub fn keeps_its_promises(
       prove drafted.plan.agreed_at_finish.is_empty()
     }
 
+    if not plan.steps.has(:commit) {
+      // With no commit, the stored files are the merge already.
+      files_follow(
+        at_start,
+        state,
+        device.folder,
+        plan.stored_changes,
+        first.stored,
+        first.stored_after(plan),
+      )
+    }
+
     prove state.stores(device.folder, first.stored_after(plan))
     prove state.records(device.id, plan.agreed_at_finish)
-    prove every change: Change {
-      sync.is_in_doubt(state, device.id, change) == drafted.plan.deferred.has(change)
-    }
+    prove sync.has_deferred(state, device.id, drafted.deferred)
   }
 
   next = sync.situation_of(state, device, state.agreed_listing(device.id), disk, skip)
@@ -109,7 +119,7 @@ pub fn keeps_its_promises(
       device,
       first,
       plan,
-      drafted.plan.deferred,
+      drafted.deferred,
       state.agreed_listing(device.id),
       next,
     )
@@ -117,12 +127,12 @@ pub fn keeps_its_promises(
 
   again = sync.draft(state, device, disk, skip) catch _ { return proof_only(not is_carried_out) }
   next_plan = planner.plan(next) catch _ { return proof_only(false) }
-  earlier = sync.paths_in_share(first, plan, drafted.plan.deferred)
-  later = sync.paths_in_share(next, next_plan, again.plan.deferred)
+  earlier = sync.paths_in_share(first, plan, drafted.deferred)
+  later = sync.paths_in_share(next, next_plan, again.deferred)
   prove if is_carried_out { again.share <= drafted.share } by {
-    defers_no_more(state, device, first, plan, drafted.plan.deferred, again.plan.deferred, skip)
+    defers_no_more(state, device, first, plan, drafted.deferred, again.deferred, skip)
     share_cannot_rise(
-      first, plan, drafted.plan.deferred, earlier, next, next_plan, again.plan.deferred, later,
+      first, plan, drafted.deferred, earlier, next, next_plan, again.deferred, later,
     )
   }
 

@@ -21,11 +21,9 @@ fn main() {
 
   // The other device is cut off before it has renamed anything, and then skips all of it.
   _ = submit(devices[0], original)
-  longest = List.filled_by(998, i => "{"d/".repeat(510)}{i.zero_pad(4)}")
+  skip = List.filled_by(998, i => "{"d/".repeat(510)}{i.zero_pad(4)}") + ["old", "new"]
   for listed in [copy original, []] {
-    if not submit(devices[0], listed, longest + ["old", "new"]).steps.is_empty() {
-      panic("a skipped path has a step")
-    }
+    if not submit(devices[0], listed, skip).steps.is_empty() { panic("a skipped path has a step") }
   }
 
   sync(devices[0], original, texts, "rename", max_files)

@@ -76,9 +76,9 @@ spec fn has_ended(
 ) -> Bool {
   state.stores(device.folder, first.stored_after(plan))
     and state.records(device.id, plan.agreed_at_finish)
-    and every change: Change {
-      sync.is_in_doubt(state, device.id, change) == deferred.has(change)
-    }
+    and sync.has_deferred(state, device.id, deferred)
+    and state.plans.row(device.id) is some(saved)
+    and saved.agreed_at_finish.is_empty()
 }
 
 // What the device's next listing then finds.
