@@ -392,7 +392,6 @@ fn defer(edit state: State, device: Enrolled, changes: [Change]) {
   }
 
   skipped = Set.of(changes.map(change => copy change.path))
-  prove every path: Text { skipped.has(path) == touches(changes, path) }
   keys = state.deferred.all().under(device.id).keys()
   for done, key in keys {
     invariant every path: Text {

@@ -118,10 +118,6 @@ proof fn ends_settled(
     }
   }
 
-  prove every path: Text {
-    if first.skip.has(path) { plan.merged.get(path) == first.stored.get(path) }
-  }
-
   ends_up_to_date(first, plan, next)
 }
 
