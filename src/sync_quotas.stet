@@ -8,12 +8,24 @@ pub fn paths_in_share(situation: Situation, plan: Plan, deferred: [Change]) -> S
     result.has(path) == is_in_share(situation, plan, deferred, path)
   }
 
-  var paths = Set.of(situation.local.keys())
-  paths.extend(situation.stored.keys())
-  paths.extend(plan.merged.keys())
-  paths.extend(situation.skip.within(situation.agreed).keys())
+  var paths = Set<Text>()
+  add_paths(edit paths, situation.local)
+  add_paths(edit paths, situation.stored)
+  add_paths(edit paths, plan.merged)
+  add_paths(edit paths, situation.skip.within(situation.agreed))
   paths.extend(deferred.map(change => copy change.path))
   paths
+}
+
+// This only copies the paths that are new, and most aren't.
+fn add_paths(edit paths: Set<Text>, listing: Listing) {
+  claim every path: Text {
+    paths.has(path) == ((old paths).has(path) or listing.has(path))
+  }
+
+  for path, _ in listing {
+    if not paths.has(path) { paths.add(path) }
+  }
 }
 
 fn take_share(edit state: State, device: Enrolled, drafted: Draft, limits: Quotas) {
