@@ -88,6 +88,12 @@ pub fn keeps_its_promises(
       planner.idle_steps_change_nothing(local, plan.steps, plan.files)
       idle_plan_agrees(first, plan)
       prove drafted.plan.agreed_at_finish.is_empty()
+
+      // With no finish, what was agreed at the commit is final.
+      records_follow(
+        state, state, device.id, drafted.plan.agreed_at_finish, plan.agreed_at_commit,
+        plan.agreed_at_finish,
+      )
     }
 
     if not plan.steps.has(:commit) {
