@@ -27,3 +27,29 @@ Each of these was seen, and may well be deliberate. Those that could hurt most a
 10. **Is it fine for uploads to wait while history is cleared away?** After a history of 50,000 contents was deleted, the next sync took 10 s. The library's documentation says that an upload gets 503 after 20 s of that, which wasn't tried.
 
 NOTES.md's first open question behaves as it says there.
+
+## 2027-01-07, of feaac9f
+
+**No bug was found.** The code is the same as above, and this review looked where that one didn't.
+
+### What was tried
+All of it was on the built server.
+- About 5,300 random histories in which one device edits and two only receive, with skips and cut-off syncs. No conflict copy was made, no deleted file came back, and all ended with the editor's files.
+- Uploads that were chunked, cut short or took 100 s, a listing that took 100 s, and resumed downloads. Removing the device or the folder, listing again, and deleting the content, each during a transfer.
+- A stored file and the journal, each cut short, altered and missing. No wrong bytes were served, and a damaged journal stopped the server from starting. Going back to an older copy of the data, through a link, lost no device's work.
+- Full memory, and writes that the disk refused, by a limit on a file's size. 48 of the largest listings at once, six of the largest restores at once, and 100,000 idempotency keys.
+- 50,000 identical files, 25,000 files that became folders and back, paths 500 folders deep, 7,000 conflict copies whose names are cut to the same text, paging at the longest paths, and 400 devices.
+- The smallest and largest settings, odd join codes, misspelled and repeated JSON fields, and signing up from another site's page.
+
+### For the owner to decide
+Each of these was seen, and may well be deliberate. Those that could hurt most are first, and the numbers go on from above.
+
+11. **Should a query that a route doesn't know be refused?** Reading history takes `?path=`, but writes ignore it. `DELETE /folders/:id/history?path=z` got 204, and forgot the whole folder's history for good. `POST /folders/:id/restore?path=z` with `exact` restored all of the folder, and deleted a newer file elsewhere. An unknown field in a body gets 400.
+12. **Should removing things work when memory is full?** With `STET_MEMORY=1G`, which is less than README.md advises, devices of five owners listed up to 50,000 new files each until they were refused. Removing a device with such a plan, its folder or its account then got 507 `memory`, even after a restart. It worked once the smaller devices had been removed, and at `2G` it worked at once. README.md says in one place that requests which add data get 507, and in another that all writes do. Near the limit, listings also got 503 and 500 `unsure`.
+13. **Should a device be able to replace bytes that the server has lost?** With stored file `a` cut short on the server's disk, its download gets 503 every time. A new device stops there, as README.md tells it to, and never gets `z`. The laptop has a good copy, but its plan is empty, and sending the bytes gets 404 `not_wanted`. Deleting `a`, syncing and putting it back mends it.
+14. **Should the server warn if `HISTORY_BYTES` is below `OWNER_BYTES`?** At 1,000 and 2,000, a wipe of 1,500 bytes was committed, and restoring it got 404 `no_such_version`. README.md gives that rule, and the defaults are safe. But someone who raises only `OWNER_BYTES` past 100 GiB may lose the undo that matters most.
+15. **Should an abandoned sync hold the quota for ever?** The laptop uploaded a whole quota's bytes and never committed. With nothing stored, the desktop's one byte got 403 `over_quota`, for which README.md says to delete more. The list of devices doesn't show which one holds the room. It's freed when the laptop lists without that file.
+16. **Should a device that's over the quota still receive changes?** Its downloads come after the refused upload, so it gets none until it skips the large file. README.md doesn't give `skip` as a way out.
+17. **Is it fine that one owner can slow all others?** While one device renamed 50,000 empty files over and over, another owner's one-file syncs took up to 6 s each, and up to 11 s during restores. 48 listings at once from one read-only device took the server to 2.5 GB.
+
+Question 10's untried case does happen. After four folders of 50,000 different files were removed, that owner's uploads got 503 for about 40 s. Another owner's went through at once.
