@@ -1331,6 +1331,39 @@ test "a sync that skips a file can't undo a commit of it that's made at the same
   })
 }
 
+fn refuses_parameter(reply: Reply, name: Str) -> Bool {
+  reply.status() == 400 and reply.text_at("field") == name
+}
+
+test "a query can't be mistaken for a narrower removal, restore or read" with scenarios {
+  with_commits([], ["z=1, k=2", "k=3, new=4"], (ann, folder, _) => {
+    expect refuses_parameter(ann.delete("{folder}?path=z"), "path")
+    expect refuses_parameter(ann.delete("{folder}/history?path=z"), "path")
+    restored = ann.post("{folder}/restore?path=z", `{"version":1,"exact":true}`)
+    expect refuses_parameter(restored, "path")
+    history = history_of(ann, folder)
+    expect stored_paths(ann, folder) == ["k", "new"] and (history.version, history.oldest) == (2, 0)
+
+    expect refuses_parameter(ann.get("{folder}/files?versoin=1"), "versoin")
+    expect refuses_parameter(ann.get("{folder}/history?pth=z"), "pth")
+    for known in ["{folder}/files?version=1&limit=1", "{folder}/history?path=z", "/healthz?x=1"] {
+      expect ann.get(known).status() == 200
+    }
+  })
+}
+
+test "a device's request with a query is refused, and leaves its plan good" with scenarios {
+  with_devices((laptop, _) => {
+    laptop.set_files("a=1")
+    plan = laptop.plan()
+    expect refuses_parameter(laptop.client.post("/plans?skip=a", `{"files":[]}`), "skip")
+    uploaded = laptop.client.call_with_bytes("PUT", "{content_at("", "1")}?x=1", "1")
+    expect refuses_parameter(uploaded, "x")
+    expect refuses_parameter(laptop.client.post("/plans/{plan.id}/commit?x=1", ""), "x")
+    for step in plan.steps { expect laptop.carry_out(plan, step) }
+  })
+}
+
 fn set_up_customer(name: Str) -> Customer {
   (owner, spare) = (sign_up(name), log_in(name))
   folder = add_folder(owner)
