@@ -5,7 +5,7 @@ import server/access_test { Customer }
 import server/request_search
 import server/scenarios {
   Checkpoint, Reply, TestClient, anonymous, becomes_true, count_files_containing, day, kill,
-  move_clock, run_command, set_disk_fault, start, wait,
+  move_clock, run_command, served_routes, set_disk_fault, start, stored_rows, wait,
 }
 import server/two_worlds
 import ./clients {
@@ -1361,6 +1361,67 @@ test "a device's request with a query is refused, and leaves its plan good" with
     expect refuses_parameter(uploaded, "x")
     expect refuses_parameter(laptop.client.post("/plans/{plan.id}/commit?x=1", ""), "x")
     for step in plan.steps { expect laptop.carry_out(plan, step) }
+  })
+}
+
+// README.md gives these, and no others.
+fn documented_parameters(route: Str) -> List<Text> {
+  match route {
+    "GET /folders/:id/files" => ["limit", "from", "version"]
+    "GET /folders/:id/history" => ["limit", "from", "path"]
+    else => []
+  }
+}
+
+// This finds a new route by itself.
+test "every route refuses any parameter that it doesn't take, and changes nothing" (
+  drawn: Text,
+  value: Text?,
+  is_first: Bool,
+) with scenarios {
+  set_time_limit(5m)
+  with_commits([], ["a=1", "a=2"], (ann, folder, laptop) => {
+    laptop.write("b", "1")
+    plan = laptop.plan()
+    rows = stored_rows()
+    for (method, pattern) in served_routes() {
+      if pattern == "/healthz" { continue }
+      path = pattern
+        .replace("/folders/:id", folder)
+        .replace(":id", plan.id)
+        .replace(":device", laptop.id)
+        .replace(":sha256", samples.content_of("1").sha256)
+      caller = if path.starts_with("/plans") or path.starts_with("/content") {
+        laptop.client
+      } else {
+        ann
+      }
+
+      known = documented_parameters("{method} {pattern}")
+      for name in [copy drawn, "limit", "from", "version", "path", "Path"] {
+        if known.has(name) { continue }
+        var query = known.map(other => "{other}=1")
+        stray = name.percent_encode()
+          + if value is none and name != "" { "" } else { "={(value else "").percent_encode()}" }
+        query.insert(if is_first { 0 } else { query.size }, stray)
+        expect refuses_parameter(caller.call(method, "{path}?{query.join("&")}", ""), name)
+      }
+    }
+
+    expect stored_rows() == rows
+  })
+}
+
+test "a route's own parameters may be empty or escaped, and so may a whole query" with scenarios {
+  with_commits([], ["a=1", "b=2"], (ann, folder, _) => {
+    for query in ["?", "?&", "?from=&version=", "?from=junk", "?%76ersion=2"] {
+      expect ann.get("{folder}/files{query}").body == ann.get("{folder}/files").body
+    }
+
+    expect ann.get("{folder}/history?from=&path=").body == ann.get("{folder}/history").body
+    expect ann.call("HEAD", "{folder}/files?limit=1", "").status() == 200
+    expect ann.get("/folders?").status() == 200 and ann.get("/nowhere?x=1").status() == 404
+    expect ann.put("/folders?x=1", "").status() == 405
   })
 }
 
