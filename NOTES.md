@@ -19,6 +19,7 @@
 12. My history is within its limits after each commit, and never gets a sync refused for a quota.
 13. The count of older data at the first start changes no file, device, owner or record of a sync. It only records shares and bytes.
 14. A sync changes nothing at a path that it skips, on my device or in the stored files.
+15. A request with a query parameter that its route doesn't take changes nothing.
 
 ## Other rules
 Paths
@@ -77,6 +78,9 @@ Data from before there were shares
 - At its first start, each device gets a share of the paths in its agreed listing and its plan, even if that puts its owner over the limit.
 - A read-only device's own files weren't recorded. So until its share is next set, a listing of its that changes nothing is accepted without room, and leaves the share as it was. That keeps rule 3.
 - A plan from then gives its uploads no room above the quota. The next listing's does.
+
+Queries
+- A parameter that a route doesn't take gets its 400 before the caller is checked, even if it has no value. If there are several, the first is named. A `?` with nothing after it is no query.
 
 Signing up
 - `HOST=localhost` counts as a loopback address.

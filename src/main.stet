@@ -19,6 +19,7 @@ import ./history_routes
 import ./joining
 import ./plans
 import ./privacy  // so that it's proved
+import ./queries
 import ./quotas { Quotas }
 import ./state { database, State }
 import ./transfers
@@ -104,6 +105,7 @@ fn main() {
         http.coded_errors,
         add_routes,
         store: database.upkeep(),
+        order: queries.QueryFirst {},
       )
     })
   }

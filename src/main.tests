@@ -1331,8 +1331,11 @@ test "a sync that skips a file can't undo a commit of it that's made at the same
   })
 }
 
+// A parameter may have no name to give, as in `?=1`.
 fn refuses_parameter(reply: Reply, name: Str) -> Bool {
-  reply.status() == 400 and reply.text_at("field") == name
+  reply.status() == 400
+    and reply.text_at("message").ends_with("isn't a query parameter of this route")
+    and (name == "" or reply.text_at("field") == name)
 }
 
 test "a query can't be mistaken for a narrower removal, restore or read" with scenarios {
