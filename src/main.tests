@@ -54,6 +54,23 @@ test "with no code, nobody can join a server that has HOSTS, but its members log
   })
 }
 
+test "with no code, nobody can join a server behind a proxy, but its members log in"
+    with scenarios {
+  with_server(() => {
+    _ = sign_up("ann")
+    start(["STET_BEHIND_PROXY=https"])
+    stranger = each(anonymous(), anonymous().with_header("x-forwarded-for", "203.0.113.7"))
+    expect is_forbidden(
+      stranger.post("/join", "name=bob&password=bob+password", :form),
+      "join_code",
+    )
+    expect log_in("ann").get("/folders").status() == 200
+
+    start(["STET_BEHIND_PROXY=https", "JOIN_CODE={join_code}"])
+    expect try_to_join("bob", join_code).status() == 200
+  })
+}
+
 test "without a code, sign-up is open just on a loopback address with no HOSTS" with scenarios {
   (host, is_loopback) =
     each(("127.0.0.1", true), ("localhost", true), ("0.0.0.0", false), ("::", false))
