@@ -71,15 +71,22 @@ test "with no code, nobody can join a server behind a proxy, but its members log
   })
 }
 
-test "without a code, sign-up is open just on a loopback address with no HOSTS" with scenarios {
+test "without a code, sign-up is open just on a loopback address with no HOSTS and no proxy"
+    with scenarios {
   (host, is_loopback) =
     each(("127.0.0.1", true), ("localhost", true), ("0.0.0.0", false), ("::", false))
   has_hosts = each(false, true)
+  proxy = each("", "none", "http", "https", "https,2", "https,1,public")
   with_settings(
-    ["HOST={host}", if has_hosts { "HOSTS=127.0.0.1" } else { "HOSTS=" }, "JOIN_CODE="],
+    [
+      "HOST={host}",
+      if has_hosts { "HOSTS=127.0.0.1" } else { "HOSTS=" },
+      "STET_BEHIND_PROXY={proxy}",
+      "JOIN_CODE=",
+    ],
     () => {
       reply = try_to_join("ann", each<Str?>(none, "", join_code))
-      if is_loopback and not has_hosts {
+      if is_loopback and not has_hosts and proxy is "" | "none" {
         expect reply.status() == 200
       } else {
         expect is_forbidden(reply, "join_code")
