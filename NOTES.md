@@ -84,6 +84,7 @@ Queries
 
 Signing up
 - `HOST=localhost` counts as a loopback address.
+- Every value of `STET_BEHIND_PROXY` closes sign-up, apart from `none`, which says that there's no proxy.
 - Where sign-up is open, a `code` is ignored. Where it isn't, a body that can't be read gets `join_code` too.
 
 Limits

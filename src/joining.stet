@@ -11,7 +11,7 @@ pub type Policy = open | closed | by_code(hash: [u8; 32])
 // `host` is the address that the server listens on.
 pub fn policy_from_settings(host: Str) -> Policy {
   code = settings.secret("JOIN_CODE") else {
-    return if is_loopback(host) and not settings.has("HOSTS") { :open } else { :closed }
+    return if is_only_for_this_machine(host) { :open } else { :closed }
   }
 
   if code.expose().char_count() < min_code_chars {
@@ -19,6 +19,12 @@ pub fn policy_from_settings(host: Str) -> Policy {
   }
 
   :by_code(sha256.sha256(code.expose()))
+}
+
+// The library reads HOSTS and STET_BEHIND_PROXY too, and `none` tells it that there's no proxy.
+fn is_only_for_this_machine(host: Str) -> Bool {
+  has_proxy = settings.text("STET_BEHIND_PROXY") is some(proxy) and proxy != "none"
+  is_loopback(host) and not settings.has("HOSTS") and not has_proxy
 }
 
 fn is_loopback(host: Str) -> Bool {
