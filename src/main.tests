@@ -1041,6 +1041,37 @@ test "an owner's folders share the limit on paths, and a history can be deleted"
   })
 }
 
+// Files named from `first` up to `end`, which all have this text.
+fn numbered(first: Int, end: Int, text: Str) -> Text {
+  List.filled_by(end - first, i => "{first + i}={text}").join(", ")
+}
+
+test "a busy folder doesn't end undo in one whose history has few paths" with scenarios {
+  with_commits(["HISTORY_PATHS=80"], ["thesis=1", ""], (ann, p, _) => {
+    q = add_folder(ann)
+    var desktop = enroll(ann, q, "desktop")
+    commit_files(edit desktop, numbered(0, 50, "1"))
+    edited = "{numbered(0, 30, "2")}, {numbered(30, 50, "1")}"
+    commit_files(edit desktop, edited)
+    expect history_of(ann, p).oldest == 0 and history_of(ann, q).oldest == 1
+    expect_restored(restore(ann, p, 1), 3, added: 1)
+
+    commit_files(edit desktop, "{edited}, {numbered(50, 131, "1")}")
+    expect history_of(ann, p).summary() == "1..3: 3 by null +1 ~0 -0, 2 by laptop +0 ~0 -1"
+    expect history_of(ann, q).summary() == "3..3: "
+  })
+}
+
+test "a busy folder doesn't end undo in one whose history has few bytes" with scenarios {
+  (size, oldest) = each((10, (0, 2)), (11, (2, 0)))
+  with_commits(["HISTORY_BYTES=400"], ["thesis={"t".repeat(size)}", ""], (ann, p, _) => {
+    q = add_folder(ann)
+    var desktop = enroll(ann, q, "desktop")
+    for i in 0..3 { commit_files(edit desktop, "a={"{i}".repeat(200)}") }
+    expect (history_of(ann, p).oldest, history_of(ann, q).oldest) == oldest
+  })
+}
+
 test "a history that's over a lowered limit refuses no sync, and fits after it" with scenarios {
   with_commits(["OWNER_BYTES=400"], [], (ann, folder, laptop) => {
     for text in drafts { commit_files(edit laptop, "a={text}") }
