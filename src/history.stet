@@ -85,7 +85,7 @@ pub fn History.fits(self, owner: Str, limits: Quotas) -> Bool {
 // away.
 pub fn History.bytes_on_disk(self, owner: Str) -> Size { @kept.sum_by(it => it.owner, owner) }
 
-fn History.bytes_kept_for(self, folder: Str, version: Int) -> Size {
+pub fn History.bytes_kept_for(self, folder: Str, version: Int) -> Size {
   @kept.sum_by(it => it.commit, (folder, version))
 }
 

@@ -77,6 +77,10 @@ fn Model.has_room(self, at: Int, files: Listing) -> Bool {
   bytes_in(contents(files)) + bytes_in(contents(@folders[1 - at].stored())) <= owner_bytes
 }
 
+fn Model.is_small(self, folder: Folder) -> Bool {
+  folder.history_paths() <= @max_paths / 40 and folder.history_bytes() <= @max_bytes / 40
+}
+
 fn Model.note_commit(edit self, at: Int, files: Listing, by: Text?) {
   if files == @folders[at].stored() { return }
   @folders[at].versions.push(files)
@@ -84,7 +88,8 @@ fn Model.note_commit(edit self, at: Int, files: Listing, by: Text?) {
   @remembered.push(at)
   while @folders.sum(it => it.history_paths()) > @max_paths
       or @folders.sum(it => it.history_bytes()) > @max_bytes {
-    @folders[@remembered.remove(0)].oldest += 1
+    first = @remembered.find_where(folder => not @is_small(@folders[folder]))
+    @folders[@remembered.remove(first else panic("small histories are over a limit"))].oldest += 1
   }
 }
 

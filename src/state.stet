@@ -492,6 +492,11 @@ pub State is saved_state.Stored {
       fits_after_commits(before, after, limits),
     )
 
+    tx.guard_rule(
+      "no commit makes a folder forget those of its latest commits that together are small",
+      spares_small_histories(before, after, limits),
+    )
+
     own_records = agreed.all_changes(before.agreed, ((id, _), _, row) => {
       after.may_edit_record(tx.user_id, id, is_removal: row is none)
     })

@@ -222,6 +222,29 @@ test "an owner's history is within its limits after each commit" {
   }
 }
 
+test "no commit makes a folder forget those of its latest commits that together are small" {
+  // The one commit that "work" remembers counts one path and five bytes.
+  (history_paths, history_bytes) = (each(39, 40), each(199, 200))
+  var before = with_history()
+  add_folder(edit before, "ann", "home")
+  before.devices.put("other", Device { folder: "home", name: "pc", access: :read_write })
+  with settings.Given =
+      settings.give(Quotas { paths: 10, bytes: 100, history_paths, history_bytes }) {
+    elsewhere = rule_broken(before, "key:other", state => {
+      store_file(edit state, "home")
+      state.history.forget_all("work")
+    })
+
+    at_once = rule_broken(before, "key:other", state => {
+      store_file(edit state, "home")
+      state.history.forget_all("home")
+    })
+
+    expect elsewhere.contains("are small") == (history_paths == 40 and history_bytes == 200)
+    expect at_once.contains("are small") == (history_paths == 40)
+  }
+}
+
 test "only a device changes the records of its syncs" {
   content = samples.content_of("1")
   expect is_allowed("key:kiosk", state => state.agreed.put(("kiosk", "a"), content))

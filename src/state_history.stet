@@ -68,3 +68,23 @@ fn fits_after_commits(before: State, after: State, limits: Quotas) -> Bool {
     folder.version == earlier.version or after.history.fits(folder.owner, limits)
   })
 }
+
+// Whether each folder that a commit made forget something couldn't have kept one more commit and
+// still been small.
+fn spares_small_histories(before: State, after: State, limits: Quotas) -> Bool {
+  after.folders.all_changes(before.folders, (_, old_folder, new_folder) => {
+    (some(earlier), some(folder)) = (old_folder, new_folder) else return true
+    folder.version == earlier.version
+      or before.folders.all_with_key(it => it.owner, folder.owner).keys().all(id => {
+        after.oldest(id) <= before.oldest(id) or after.had_to_forget(id, limits)
+      })
+  })
+}
+
+// Whether the folder's last forgotten commit and those after it are too much to be small.
+fn State.had_to_forget(self, folder: Str, limits: Quotas) -> Bool {
+  (last, span) = (@oldest(folder), @history.spans.get(folder))
+  commit = @history.commits.get((folder, last)) else return false
+  commit.paths + (span?.paths else 0) > limits.history_paths / 40
+    or @history.bytes_kept_for(folder, last) + (span?.bytes else 0) > limits.history_bytes / 40
+}
