@@ -20,6 +20,7 @@
 13. The count of older data at the first start changes no file, device, owner or record of a sync. It only records shares and bytes.
 14. A sync changes nothing at a path that it skips, on my device or in the stored files.
 15. A request with a query parameter that its route doesn't take changes nothing.
+16. No commit, in any folder, makes the server forget those of a folder's latest commits that together are small.
 
 ## Other rules
 Paths
@@ -62,8 +63,8 @@ Skipping
 History
 - A lowered `HISTORY_BYTES` or `HISTORY_PATHS` takes effect at each owner's next commit, and not at startup. Their history is over the new limit until then.
 - A commit keeps its device's name after that device is removed.
-- An owner's oldest commit is the one that was made first, in any of their folders, whatever the clock said. It's forgotten even if that frees no bytes.
-- A commit that's over a limit by itself is forgotten at once, along with all of its owner's earlier ones. So that one can't be undone.
+- An owner's oldest commit is the one that was made first, in any of their folders whose history isn't small, whatever the clock said. It's forgotten even if that frees no bytes.
+- A commit that's over a limit by itself is forgotten at once, along with its folder's earlier ones. Each of its owner's other folders is cut down until its history is small.
 - With `path=`, a commit's counts are still those of the whole commit. A folder's path matches no commit.
 - Forgotten history stops being offered and counted at once. Its bytes leave the disk a moment later.
 - Deleting the history makes no commit, so open plans stay good.

@@ -46,6 +46,11 @@ pub KeptIndexes is store.Indexes<(Text, Text), Kept> {
 // `order` is that of the first of them, and `paths` and `bytes` are their totals.
 pub data Span { owner: Text, oldest: Int, order: Int, paths: Size = 0, bytes: Size = 0 }
 
+// An owner has at most 20 folders, so their small histories together fit the limits.
+fn Span.is_small(self, limits: Quotas) -> Bool {
+  @paths <= limits.history_paths / 40 and @bytes <= limits.history_bytes / 40
+}
+
 pub data SpanIndexes { paths: store.Index<Text>, bytes: store.Index<Text> }
 
 pub SpanIndexes is store.Indexes<Text, Span> {
@@ -146,7 +151,8 @@ pub spec fn History.had(self, folder: Str, span: Span) -> Bool {
   @spans.row(folder) is some(earlier) and earlier.oldest <= span.oldest
 }
 
-// Forgets the owner's oldest commits until the rest fit, and returns the folders that had them.
+// Forgets the owner's oldest commits until the rest fit, passing over any history that's small.
+// Returns the folders that had them.
 pub fn History.forget_to_fit(edit self, owner: Str, limits: Quotas) -> Set<Text> {
   claim every folder: Text {
     if @spans.row(folder) is some(span) { (old self).had(folder, span) }
@@ -158,8 +164,8 @@ pub fn History.forget_to_fit(edit self, owner: Str, limits: Quotas) -> Set<Text>
       or spans.sum(((_, span)) => span.bytes) > limits.history_bytes {
     invariant every entry in spans { (old self).had(entry.0, entry.1) }
 
-    oldest =
-      spans.find_min_by(((_, span)) => span.order) else panic("an empty history fits any limit")
+    oldest = spans.find_min_by(((_, span)) => (span.is_small(limits), span.order))
+      else panic("an empty history fits any limit")
     (folder, span) = spans.swap_remove(oldest)
     shortened.add(folder)
     match @without_first(folder, span) {
