@@ -35,6 +35,10 @@ pub fn start(variables: List<exec.EnvVar> = []) -> exec.Child {
   server
 }
 
+pub fn start_with_memory(limit: Setting) -> exec.Child {
+  start([exec.EnvVar { name: "STET_MEMORY", value: limit }])
+}
+
 // A folder, its owner and its devices.
 pub data Project { owner: web.Client, folder: Text, devices: List<web.Client> }
 
@@ -53,15 +57,26 @@ pub fn new_project(owner_name: Str, count: Size) -> Project {
 }
 
 pub fn add_project(owner: web.Client, count: Size) -> Project {
-  url = settings.url("URL") else panic("URL isn't set")
   folder = owner.post_json<Created>("/folders", json.encode(Named { name: "Project" })).id
   devices = List.filled_by(count, i => {
-    new = json.encode(Named { name: "device {i}", access: "read_write" })
-    key = owner.post_json<Created>("/folders/{folder}/devices", new).key
-    web.Client { ..owner, auth: web.bearer_from_secret(key, url) }
+    enroll(owner, folder, "device {i}")?.client else panic("the server is full")
   })
 
   Project { owner, folder, devices }
+}
+
+pub data Device { id: Text, client: web.Client }
+
+// Returns none if the server is full.
+pub fn enroll(owner: web.Client, folder: Str, name: Str) -> Device? {
+  url = settings.url("URL") else panic("URL isn't set")
+  new = json.encode(Named { name, access: "read_write" })
+  request = web.Request { method: "POST", body: :json(new) }
+  :response(reply) =
+    owner.send("/folders/{folder}/devices", request) else panic("enrolling got no answer")
+  if reply.status == 507 { return none }
+  Created { id, key } = json.decode<Created>(reply.body)
+  Device { id, client: web.Client { ..owner, auth: web.bearer_from_secret(key, url) } }
 }
 
 pub fn checksum(bytes: [u8]) -> Text { codec.hex(sha256.sha256(bytes)) }
@@ -82,10 +97,13 @@ pub fn submit(device: web.Client, files: [Entry], skip: [Text] = []) -> Plan {
   json.decode<Plan>(device.request("/plans", request).body)
 }
 
-pub fn expect_refusal(device: web.Client, files: [Entry], status: Int, code: Str) {
+fn try_to_submit(device: web.Client, files: [Entry]) -> web.SendResult {
   body = json.encode(Submission { files })
-  request = web.Request { method: "POST", body: :json(body), max_body: 64 << 20 }
-  :response(reply) = device.send("/plans", request) else panic("a listing got no answer")
+  device.send("/plans", web.Request { method: "POST", body: :json(body), max_body: 64 << 20 })
+}
+
+pub fn expect_refusal(device: web.Client, files: [Entry], status: Int, code: Str) {
+  :response(reply) = try_to_submit(device, files) else panic("a listing got no answer")
   expect_error(reply, status, code)
 }
 
@@ -151,4 +169,44 @@ pub fn Project.expect_refused_restore(self, version: Int, status: Int, code: Str
   :response(reply) =
     @owner.send("/folders/{@folder}/restore", request) else panic("a restore got no answer")
   expect_error(reply, status, code)
+}
+
+// Has the owners take turns to enroll a device that lists new files, and half as many after each
+// refusal, until enrolling gets 507. Returns the devices' ids.
+pub fn fill_memory(projects: [Project]) -> List<Text> {
+  files = List.filled_by(max_files, i => {
+    path = i.zero_pad(150)
+    Entry { path, size: path.size, sha256: checksum(path) }
+  })
+
+  var ids = List<Text>(), count = max_files
+  loop {
+    project = projects[ids.size % projects.size]
+    device = enroll(project.owner, project.folder, "filler") else return ids
+    ids.push(device.id)
+    is_accepted =
+      try_to_submit(device.client, files[..count]) is :response(reply) and reply.status == 201
+    if not is_accepted { count = count.ceil_div(2) }
+  }
+}
+
+pub fn remove(owner: web.Client, address: Url) {
+  :response(reply) =
+    owner.send(address, web.Request { method: "DELETE" }) else panic("a removal got no answer")
+  if reply.status != 204 { panic("a removal got {reply.status}") }
+}
+
+// Within a minute, the owner has to be able to enroll a device, and sync a new file.
+pub fn expect_room(project: Project) {
+  for _ in 0..60 {
+    device = enroll(project.owner, project.folder, "new") else {
+      _ = Timer.sleep(1s)
+      continue
+    }
+
+    file = Entry { path: "a", size: 5, sha256: checksum("hello") }
+    return sync(device.client, [file], ["hello"], "upload", 1)
+  }
+
+  panic("the room wasn't given back")
 }

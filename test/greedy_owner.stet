@@ -1,7 +1,7 @@
 // Has one owner list all the files that the default limits allow, on a server with 2 GB of memory.
 import exec
 import ./built_server {
-  Entry, checksum, enroll_devices, expect_refusal, max_files, start, submit, sync,
+  Entry, checksum, enroll_devices, expect_refusal, max_files, start_with_memory, submit, sync,
 }
 
 fn new_files(device: Int) -> List<Entry> {
@@ -12,7 +12,7 @@ fn new_files(device: Int) -> List<Entry> {
 }
 
 fn main() {
-  var server = start([exec.EnvVar { name: "STET_MEMORY", value: "2G" }])
+  var server = start_with_memory("2G")
   devices = enroll_devices("ann", 11)
   for i in 0..10 { _ = submit(devices[i], new_files(i)) }
   expect_refusal(devices[10], new_files(10), 403, "too_many_paths")
