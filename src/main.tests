@@ -1,5 +1,6 @@
 // These tests run the real server on a simulated network, disk and clock.
 import json
+import runtime
 import tasks
 import server/access_test { Customer }
 import server/request_search
@@ -1001,6 +1002,30 @@ test "a history's bytes leave the disk with its folder or its account" with scen
     expect count_files_containing(big) == 1
     expect ann.delete(each(folder, "/me")).status() == 204
     expect becomes_true(1m, () => count_files_containing(big) + count_files_containing(small) == 0)
+  })
+}
+
+// This finds a new route by itself.
+test "every removal works while memory is short, and its rows are swept away" with scenarios {
+  set_time_limit(5m)
+  with_commits([], ["a={big}", "a={small}"], (ann, folder, laptop) => {
+    laptop.write("b", "1")
+    _ = laptop.plan()
+    (_, pattern) = each(served_routes().filter(((method, _)) => method == "DELETE"))
+
+    // The library holds a caller who has many idempotency keys to a lower limit.
+    has_keys = each(false, true)
+    for i in 0..if has_keys { 1000 } else { 0 } {
+      expect ann.with_header("idempotency-key", "{i}").delete("{folder}/history").status() == 204
+    }
+
+    owner = if has_keys { ann.with_header("idempotency-key", "last") } else { ann }
+    runtime.simulate_memory_shortage(true)
+    expect try_to_enroll(ann, folder, "pc", "read_write").status() == 507
+
+    address = pattern.replace("/folders/:id", folder).replace(":device", laptop.id)
+    expect owner.delete(address).status() == 204
+    expect becomes_true(1m, () => stored_rows("leftovers").is_empty())
   })
 }
 

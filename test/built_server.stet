@@ -67,16 +67,21 @@ pub fn add_project(owner: web.Client, count: Size) -> Project {
 
 pub data Device { id: Text, client: web.Client }
 
-// Returns none if the server is full.
+// Returns none if the server is full. Near that, any write may have to be sent again.
 pub fn enroll(owner: web.Client, folder: Str, name: Str) -> Device? {
   url = settings.url("URL") else panic("URL isn't set")
   new = json.encode(Named { name, access: "read_write" })
   request = web.Request { method: "POST", body: :json(new) }
-  :response(reply) =
-    owner.send("/folders/{folder}/devices", request) else panic("enrolling got no answer")
-  if reply.status == 507 { return none }
-  Created { id, key } = json.decode<Created>(reply.body)
-  Device { id, client: web.Client { ..owner, auth: web.bearer_from_secret(key, url) } }
+  for _ in 0..3 {
+    :response(reply) =
+      owner.send("/folders/{folder}/devices", request) else panic("enrolling got no answer")
+    if reply.status == 507 { return none }
+    if reply.body.contains("low on memory") { continue }
+    Created { id, key } = json.decode<Created>(reply.body)
+    return Device { id, client: web.Client { ..owner, auth: web.bearer_from_secret(key, url) } }
+  }
+
+  panic("enrolling was stopped three times")
 }
 
 pub fn checksum(bytes: [u8]) -> Text { codec.hex(sha256.sha256(bytes)) }
