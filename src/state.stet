@@ -72,6 +72,17 @@ pub data SavedPlan {
   freed_bytes: Size = 0,  // By the commit, if the folder is still at that version.
 }
 
+// A plan can take 40 MB, and `State.rules` reads each row that's removed. It's frozen so that this
+// makes no copy, for which there's no room once memory is full.
+pub data PlanRow { plan: Frozen<SavedPlan> }
+
+pub PlanRow is store.Row {
+  version = 2
+  fn upgrade(take old: SavedPlan) -> PlanRow { PlanRow(old) }
+}
+
+pub fn PlanRow.new(take plan: SavedPlan) -> PlanRow { PlanRow { plan: Frozen.of(plan) } }
+
 // What a cut-off plan found at a path, and was to leave there.
 pub data Deferred { before: Content?, after: Content? }
 
@@ -112,7 +123,7 @@ pub type State {
   pub deferred: store.Table<(Text, Text), Deferred> = store.Table(),
 
   // Each device's latest plan.
-  pub plans: store.Table<Text, SavedPlan> = store.Table(),
+  pub plans: store.Table<Text, PlanRow> = store.Table(),
 
   // By device id. A device has one once it has a plan.
   pub shares: store.Table<Text, Share, store.InMemory, ShareIndexes> = store.Table(),
@@ -153,6 +164,8 @@ pub fn State.total_bytes(self, owner: Str) -> Size { @folders.sum_by(it => it.ow
 pub fn State.content_at(self, folder: Str, path: Str) -> Content? {
   @files.get((folder, path)).map(file => content_of(file.bytes))
 }
+
+pub spec fn State.plan_of(self, device: Str) -> SavedPlan? { @plans.row(device)?.plan.value }
 
 pub spec fn State.bytes_at(self, folder: Str, path: Str) -> attachments.File? {
   @files.row((folder, path))?.bytes
@@ -259,7 +272,7 @@ pub fn State.count_usage(edit self) {
 
 // Every path that's kept for a device, or none if it has submitted nothing.
 pub fn State.paths_on_record(self, device: Str) -> Set<Text>? {
-  plan = try @plans.get(device)
+  plan = try @plans.get(device)?.plan
   changes =
     plan.stored_changes + plan.agreed_at_commit + plan.agreed_at_finish + @deferred_changes(device)
   Set.of(@agreed_listing(device).keys() + changes.map(change => change.path))
@@ -516,8 +529,8 @@ pub State is saved_state.Stored {
     kept_own_records = tx.keeps_rule("only a device changes the records of its syncs", own_records)
     proved require kept_own_records
 
-    have_shares = plans.all_changes(before.plans, (id, old_plan, new_plan) => {
-      new_plan is none or new_plan?.id == old_plan?.id or shares.has(id)
+    have_shares = plans.all_changes(before.plans, (id, old_row, new_row) => {
+      new_row is none or new_row?.plan.id == old_row?.plan.id or shares.has(id)
     })
       and shares.all_changes(before.shares, (id, _, row) => {
         share = row else return not devices.has(id)

@@ -254,14 +254,14 @@ test "only a device changes the records of its syncs" {
   deferred = Deferred { before: none, after: content }
   expect is_allowed("key:kiosk", state => state.deferred.put(("kiosk", "a"), deferred))
   expect not is_allowed(other, state => state.deferred.put(("kiosk", "a"), deferred))
-  expect is_allowed("key:kiosk", state => state.plans.put("kiosk", empty_plan))
-  expect not is_allowed(other, state => state.plans.put("kiosk", empty_plan))
+  expect is_allowed("key:kiosk", state => state.plans.put("kiosk", PlanRow(empty_plan)))
+  expect not is_allowed(other, state => state.plans.put("kiosk", PlanRow(empty_plan)))
   expect is_allowed("key:kiosk", state => set_share(edit state, "kiosk", 0))
   expect not is_allowed(other, state => set_share(edit state, "kiosk", 0))
 }
 
 test "a device that gets a plan holds a share of its owner's paths until it's removed" {
-  expect not is_allowed("key:laptop", state => state.plans.put("laptop", empty_plan))
+  expect not is_allowed("key:laptop", state => state.plans.put("laptop", PlanRow(empty_plan)))
   expect not is_allowed("key:laptop", state => set_share(edit state, "laptop", 1, owner: "bo"))
   expect not is_allowed("key:kiosk", state => state.shares.remove("kiosk"))
   expect not is_allowed("ann", state => state.devices.remove("kiosk"))
@@ -327,7 +327,7 @@ test "the first count changes nothing else, even what its caller otherwise could
       5 => add_folder(edit state, "ann", "more")
       6 => set_version(edit state, "work", 2)
       7 => state.agreed.put(("kiosk", "a"), content)
-      8 => state.plans.put("kiosk", empty_plan)
+      8 => state.plans.put("kiosk", PlanRow(empty_plan))
       9 => state.uploads.put(("laptop", Text(content.sha256)), Upload { content, bytes: none })
       10 => set_share(edit state, "kiosk", 0)
       11 => record_falsely(edit state, 2, samples.content_of("hello"))

@@ -13,8 +13,8 @@ import ./quotas { Quotas }
 import ./restoring { Selection }
 import ./skips { Skip }
 import ./state {
-  Deferred, Folder, Leftovers, SavedPlan, Share, Stage, State, StoredFile, Upload, content_of,
-  is_content,
+  Deferred, Folder, Leftovers, PlanRow, SavedPlan, Share, Stage, State, StoredFile, Upload,
+  content_of, is_content,
 }
 import ./steps { Step }
 import ./versions
@@ -143,12 +143,12 @@ pub fn situation_of(
 
 fn unfinished_changes(state: State, device: Enrolled) -> List<Change> {
   // A device only edits its files between the commit and the finish.
-  claim match state.plans.row(device.id) {
+  claim match state.plan_of(device.id) {
     some(saved) if saved.stage is :committed => result == saved.agreed_at_finish
     else => result.is_empty()
   }
 
-  plan = state.plans.get(device.id) else return []
+  plan = state.plans.get(device.id)?.plan else return []
   if plan.stage is :committed { plan.agreed_at_finish } else { [] }
 }
 
@@ -175,7 +175,7 @@ pub fn save(edit state: State, device: Enrolled, drafted: Draft, id: Str, limits
   claim if succeeds and is_current {
     has_agreed(old state, state, device.id, drafted.agreed_now)
       and has_deferred(state, device.id, drafted.deferred)
-      and state.plans.row(device.id) == SavedPlan { ..drafted.plan, id }
+      and state.plan_of(device.id) == SavedPlan { ..drafted.plan, id }
       and if fits {
         has_taken_share(old state, state, device, drafted.share)
       } else {
@@ -202,7 +202,7 @@ pub fn save(edit state: State, device: Enrolled, drafted: Draft, id: Str, limits
   take_share(edit state, device, drafted, limits)
   agree(edit state, device, drafted.agreed_now)
   defer(edit state, device, drafted.deferred)
-  state.plans.put(device.id, SavedPlan { ..drafted.plan, id })
+  state.plans.put(device.id, PlanRow(SavedPlan { ..drafted.plan, id }))
   expect_uploads(edit state, device, drafted.steps)
   id
 }
@@ -272,11 +272,11 @@ pub fn bytes_to_send(state: State, device: Enrolled, sha256: Str) -> attachments
 // fails, the change that it's in has to be dropped.
 pub fn commit(edit state: State, writer: Writer, id: Str, now: Moment, limits: Quotas) {
   claim succeeds == can_commit(old state, writer.device, id, limits)
-  claim if succeeds and (old state).plans.row(writer.device.id) is some(saved) {
+  claim if succeeds and (old state).plan_of(writer.device.id) is some(saved) {
     if saved.stage is :planned {
       has_stored(old state, state, writer.device.folder, saved.stored_changes)
         and has_agreed(old state, state, writer.device.id, saved.agreed_at_commit)
-        and state.plans.row(writer.device.id)
+        and state.plan_of(writer.device.id)
           == SavedPlan { ..saved, stage: :committed, stored_changes: [], agreed_at_commit: [] }
     } else {
       identical(state, old state)
@@ -301,19 +301,18 @@ pub fn commit(edit state: State, writer: Writer, id: Str, now: Moment, limits: Q
   _ = state.uploads.remove_range(:under(device.id))
   agree(edit state, device, plan.agreed_at_commit)
   committed = SavedPlan { ..plan, stage: :committed, stored_changes: [], agreed_at_commit: [] }
-  state.plans.put(device.id, committed)
+  state.plans.put(device.id, PlanRow(committed))
 }
 
 // Records that the device has carried out every step. Finishing again does nothing.
 pub fn finish(edit state: State, device: Enrolled, id: Str) {
   claim succeeds
-    == ((old state).plans.row(device.id) is some(saved)
+    == ((old state).plan_of(device.id) is some(saved)
       and saved.id == id
       and saved.stage is not :planned)
-  claim if succeeds and (old state).plans.row(device.id) is some(saved) {
+  claim if succeeds and (old state).plan_of(device.id) is some(saved) {
     has_agreed(old state, state, device.id, saved.agreed_at_finish)
-      and state.plans.row(device.id)
-        == SavedPlan { ..saved, stage: :finished, agreed_at_finish: [] }
+      and state.plan_of(device.id) == SavedPlan { ..saved, stage: :finished, agreed_at_finish: [] }
   }
 
   plan = latest_plan(state, device, id)
@@ -322,7 +321,7 @@ pub fn finish(edit state: State, device: Enrolled, id: Str) {
   }
 
   agree(edit state, device, plan.agreed_at_finish)
-  state.plans.put(device.id, SavedPlan { ..plan, stage: :finished, agreed_at_finish: [] })
+  state.plans.put(device.id, PlanRow(SavedPlan { ..plan, stage: :finished, agreed_at_finish: [] }))
 }
 
 // These are all found before the commit, since some may only be in a file that it removes.
@@ -357,17 +356,17 @@ fn find_bytes(state: State, device: Enrolled, sha256: Str) -> attachments.File? 
 }
 
 fn latest_plan(state: State, device: Enrolled, id: Str) -> SavedPlan {
-  if state.plans.get(device.id) is some(plan) and plan.id == id { return plan }
+  if state.plans.get(device.id)?.plan is some(plan) and plan.id == id { return plan }
   fail error.new(404, "That isn't this device's latest plan.", code: "not_found")
 }
 
 fn progress(state: State, device: Enrolled) -> (Text, Stage)? {
-  claim match state.plans.row(device.id) {
+  claim match state.plan_of(device.id) {
     some(saved) => result is some((id, stage)) and id == saved.id and stage == saved.stage
     none => result is none
   }
 
-  state.plans.read(device.id, plan => (copy plan.id, plan.stage))
+  state.plans.read(device.id, row => (copy row.plan.id, row.plan.stage))
 }
 
 fn agree(edit state: State, device: Enrolled, changes: [Change]) {

@@ -67,7 +67,7 @@ fn bytes_in(contents: Set<Content>) -> Int { contents.keys().sum(content => cont
 
 fn send(edit state: State, who: Who, step: Step, texts: Map<Text, Text>) -> Bool {
   caller = "key:{who.name}"
-  plan = state.plans.get(who.name) else panic("a step without a plan")
+  plan = state.plans.get(who.name)?.plan else panic("a step without a plan")
   match step {
     :upload(upload) if upload.needs_bytes => {
       bytes = attachments.fake_file(texts[upload.sha256])

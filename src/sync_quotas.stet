@@ -79,8 +79,10 @@ pub fn room_for_arrivals(size: Size, limits: Quotas) -> Size {
 
 // An upload may go over the quota by what its commit would free, up to the quota again.
 fn check_upload(state: State, device: Enrolled, size: Size, used: Size, limits: Quotas) {
-  (version, freed) = state.plans.read(device.id, plan => (plan.folder_version, plan.freed_bytes))
-    else panic("an upload outlived its plan")
+  (version, freed) = state.plans.read(
+    device.id,
+    row => (row.plan.folder_version, row.plan.freed_bytes),
+  ) else panic("an upload outlived its plan")
 
   // A stale plan can't be committed, so it frees nothing.
   slack = if version == state.folder(device.folder).version { min(freed, limits.bytes) } else { 0 }

@@ -17,7 +17,7 @@ pub spec fn is_draft_of(drafted: Draft, plan: Plan, recorded: Listing, agreed: L
 // Whether a cut-off plan was to make this change on the device, and no listing has shown if it did.
 pub spec fn is_in_doubt(state: State, device: Str, change: Change) -> Bool {
   state.defers(device, change)
-    or (state.plans.row(device) is some(saved)
+    or (state.plan_of(device) is some(saved)
       and saved.stage is :committed
       and saved.agreed_at_finish.has(change))
 }
@@ -34,7 +34,7 @@ pub spec fn are_deferred(changes: [Change], state: State, device: Str, skip: Ski
 pub spec fn was_cut_off_with(state: State, device: Str, path: Str, content: Content) -> Bool {
   (state.deferred.row((device, path)) is some(row)
       and (row.before == content or row.after == content))
-    or (state.plans.row(device) is some(saved)
+    or (state.plan_of(device) is some(saved)
       and saved.stage is :committed
       and agreement.is_in_plan(saved.agreed_at_finish, path, content))
 }
@@ -107,7 +107,7 @@ pub spec fn only_expects(before: State, after: State, device: Str) -> Bool {
 // Whether this is the device's latest plan and, unless it's committed already, no other commit has
 // overtaken it, all of its bytes are here, and the owner has room for them.
 pub spec fn can_commit(state: State, device: Enrolled, id: Str, limits: Quotas) -> Bool {
-  saved = state.plans.row(device.id) else return false
+  saved = state.plan_of(device.id) else return false
   if saved.id != id { return false }
   if saved.stage is not :planned { return true }
   state.folders.row(device.folder)?.version == saved.folder_version

@@ -71,7 +71,7 @@ pub fn keeps_its_promises(
   prove state.records(device.id, plan.agreed_at_commit)
   if drafted.steps.has(:finish) {
     spec before_finish = state
-    prove state.plans.row(device.id) is some(saved) and saved.id == id and saved.stage is :committed
+    prove state.plan_of(device.id) is some(saved) and saved.id == id and saved.stage is :committed
     sync.finish(edit state, device, id) catch _ { return proof_only(false) }
     proof records_follow(
       before_finish, state, device.id, drafted.plan.agreed_at_finish, plan.agreed_at_commit,

@@ -77,7 +77,7 @@ spec fn has_ended(
   state.stores(device.folder, first.stored_after(plan))
     and state.records(device.id, plan.agreed_at_finish)
     and sync.has_deferred(state, device.id, deferred)
-    and state.plans.row(device.id) is some(saved)
+    and state.plan_of(device.id) is some(saved)
     and saved.agreed_at_finish.is_empty()
 }
 
