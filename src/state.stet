@@ -13,7 +13,10 @@ import ./planner { Access }
 import ./quotas { Quotas }
 
 const max_folders = 20
-const rows_per_sweep = 2000
+
+// For each table. A sweep of the longest paths has to fit in the few megabytes that a task gets
+// once memory is full.
+const rows_per_sweep = 250
 
 pub type FolderName = Text where 1 <= it.char_count() <= 100
 
@@ -302,6 +305,7 @@ pub fn State.forget_history(edit self, tx: Tx, folder: Str) {
 // go with its last row.
 pub fn State.sweep(edit self, edit tx: Tx, id: Str) {
   if @devices.has(id) { panic("a device that's enrolled has no leftovers") }
+  tx.allow_when_full()
 
   removed = if @folders.has(id) {
     @history.sweep(id, @oldest(id), rows_per_sweep)
