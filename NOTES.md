@@ -21,6 +21,7 @@
 14. A sync changes nothing at a path that it skips, on my device or in the stored files.
 15. A request with a query parameter that its route doesn't take changes nothing.
 16. No commit, in any folder, makes the server forget those of a folder's latest commits that together are small.
+17. Full memory never stops me from removing a device, a folder or my account.
 
 ## Other rules
 Paths
@@ -92,6 +93,7 @@ Limits
 - Shares and the limits on history are the only bounds on what an owner takes in memory, and no other is to be added. Stored files without a device, listings that are being planned and idempotency keys aren't counted.
 - A listing gets no slack above its own limits, even after a sync that was cut off.
 - A commit is all or nothing, though everyone's writes wait for it, and nothing limits how often.
+- When memory is full, a removal's idempotency key may not be kept. A repeat of it then gets 404.
 - A stale plan would free nothing, so its uploads get no room above the quota. An empty upload, or one that's sent again, needs no room.
 - A device's next listing drops an upload whose content has been stored since. A removed folder's or device's bytes count against uploads until they're cleared away, a moment later.
 - A commit that's stale or lacks an upload is told so, even if it's over the quota too.

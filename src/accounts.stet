@@ -6,6 +6,7 @@ import server/http { Anyone, NoLimit, Request, Response, SignedIn }
 import server/members
 import server/verbs { Verbs }
 import ./joining
+import ./removals
 import ./state { database, State }
 
 pub fn add_routes(edit router: http.Router<Text>) {
@@ -48,10 +49,8 @@ fn leave(caller: SignedIn<Text>, request: Request) -> Response {
   members.confirm_caller(request, caller, password, database, grace: 600s)
 
   // A device's key outlives its owner's account, so the folders have to go in the same change.
-  database.change(caller, (state, tx) => {
+  removals.change(caller, (state, tx) => {
     state.remove_member(edit tx, caller.id)
     members.remove_account(edit tx, caller.id, members.as_self(), database)
   })
-
-  http.empty(204)
 }

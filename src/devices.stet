@@ -9,6 +9,7 @@ import server/verbs { Verbs }
 import ./access
 import ./conflict_names { DeviceName }
 import ./planner { Access }
+import ./removals
 import ./state { database, Device }
 
 const max_devices_per_folder = 20
@@ -59,11 +60,10 @@ fn list(caller: SignedIn<Text>, request: Request, id: Str) -> DeviceList {
 }
 
 fn remove(caller: SignedIn<Text>, request: Request, id: Str, device: Str) -> Response {
-  database.write(request, caller, (state, tx) => {
+  removals.write(request, caller, (state, tx) => {
     folder = access.own_folder(state, tx.user_id, id)
     if state.devices.get(device)?.folder != folder.id { fail error.new(404) }
     api_keys.revoke(edit tx, :team(folder.id), device)
     state.remove_device(tx, device)
-    http.empty(204)
   })
 }

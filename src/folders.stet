@@ -5,6 +5,7 @@ import server/http { Created, Reply, Request, Response, SignedIn }
 import server/verbs { Verbs }
 import ./access { OwnVersion }
 import ./listings { Entry }
+import ./removals
 import ./state { content_of, database, Folder, FolderName, State }
 import ./versions
 
@@ -66,8 +67,7 @@ fn page_of_version(state: State, version: OwnVersion, wanted: Page) -> FileList 
 }
 
 fn remove(caller: SignedIn<Text>, request: Request, id: Str) -> Response {
-  database.write(request, caller, (state, tx) => {
+  removals.write(request, caller, (state, tx) => {
     state.remove_folder(edit tx, access.own_folder(state, tx.user_id, id).id)
-    http.empty(204)
   })
 }

@@ -11,6 +11,7 @@ import ./history { Commit, Counts }
 import ./listings { Checksum }
 import ./paths { FilePath }
 import ./quotas { Quotas }
+import ./removals
 import ./restoring { Refusal, Selection }
 import ./state { database, State }
 import ./sync
@@ -81,10 +82,8 @@ fn list_commits(caller: SignedIn<Text>, request: Request, id: Str, wanted: Page)
 }
 
 fn forget(caller: SignedIn<Text>, request: Request, id: Str) -> Response {
-  database.write(request, caller, (state, tx) => {
-    tx.allow_when_full()  // It's the sweep that makes the room.
+  removals.write(request, caller, (state, tx) => {
     state.forget_history(tx, access.own_folder(state, tx.user_id, id).id)
-    http.empty(204)
   })
 }
 

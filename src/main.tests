@@ -1008,15 +1008,20 @@ test "a history's bytes leave the disk with its folder or its account" with scen
 // This finds a new route by itself.
 test "every removal works while memory is short, and its rows are swept away" with scenarios {
   set_time_limit(5m)
-  with_commits([], ["a={big}", "a={small}"], (ann, folder, laptop) => {
-    laptop.write("b", "1")
-    _ = laptop.plan()
+  with_commits([], [], (ann, folder, laptop) => {
+    is_in_use = each(false, true)
+    if is_in_use {
+      for text in [big, small] { commit_files(edit laptop, "a={text}") }
+      laptop.write("b", "1")
+      _ = laptop.plan()
+    }
+
     (_, pattern) = each(served_routes().filter(((method, _)) => method == "DELETE"))
 
     // The library holds a caller who has many idempotency keys to a lower limit.
-    has_keys = each(false, true)
+    (has_keys, other) = (each(false, true), add_folder(ann))
     for i in 0..if has_keys { 1000 } else { 0 } {
-      expect ann.with_header("idempotency-key", "{i}").delete("{folder}/history").status() == 204
+      expect ann.with_header("idempotency-key", "{i}").delete("{other}/history").status() == 204
     }
 
     owner = if has_keys { ann.with_header("idempotency-key", "last") } else { ann }

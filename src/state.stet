@@ -297,6 +297,9 @@ pub fn State.remove_folder(edit self, edit tx: Tx, id: Str) {
 }
 
 pub fn State.forget_history(edit self, tx: Tx, folder: Str) {
+  // A full server may refuse a change that only adds a row.
+  if not @history.spans.has(folder) { return }
+
   @history.forget_all(folder)
   @leftovers.put(folder, Leftovers { due: tx.now })
 }
