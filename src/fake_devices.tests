@@ -40,6 +40,20 @@ pub fn FakeDevice.upload(self, text: Str, body: Str) -> Reply {
   @client.call_with_bytes("PUT", "/content/{samples.content_of(text).sha256}", body)
 }
 
+// The same, with no Content-Length.
+pub fn FakeDevice.upload_in_chunks(self, text: Str, body: Str, chunk_size: Size) -> Reply {
+  var head = "PUT /content/{samples.content_of(text).sha256} HTTP/1.1\r\nhost: 127.0.0.1\r\n"
+  for (name, value) in @client.headers { head.add("{name}: {value}\r\n") }
+  var request = concat([head, "transfer-encoding: chunked\r\n\r\n"])
+  for chunk in body.bytes.chunks(chunk_size) {
+    request += concat(["{chunk.size.hex(1)}\r\n", chunk, "\r\n"])
+  }
+
+  request.extend("0\r\n\r\n")
+  var buffer = List<u8>()
+  scenarios.exchange(scenarios.port, request, 65_000, 0, edit buffer)
+}
+
 pub fn FakeDevice.submit(self) -> Reply {
   entries = @disk.map((path, content) => Entry { path, size: content.size, sha256: content.sha256 })
   var body = json.object().put("files", entries)

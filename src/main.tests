@@ -278,9 +278,27 @@ test "an upload has to be in the plan, and be what was listed" with scenarios {
     expect laptop.upload("one", "one").text_at("error") == "not_wanted"
     _ = laptop.plan()
     expect desktop.upload("one", "one").text_at("error") == "not_wanted"
-    for wrong in ["two", "on"] { expect laptop.upload("one", wrong).status() == 422 }
-    expect laptop.upload("one", "one more").status() == 413
+    for wrong in ["two", "on", "one more"] { expect laptop.upload("one", wrong).status() == 422 }
     for text in ["one", "one", ""] { expect laptop.upload(text, text).status() == 204 }
+  })
+}
+
+fn is_wrong_content(reply: Reply) -> Bool {
+  reply.status() == 422 and reply.text_at("error") == "wrong_content"
+}
+
+test "a file that grew during a sync is the wrong content, and its plan stays good" with scenarios {
+  with_devices((laptop, _) => {
+    laptop.set_files("a=abc")
+    plan = laptop.plan()
+    for grown in ["abcd", "abc".repeat(100_000)] {
+      expect is_wrong_content(laptop.upload("abc", grown))
+      expect is_wrong_content(laptop.upload_in_chunks("abc", grown, 65_536))
+    }
+
+    refused = laptop.commit(plan)
+    expect refused.status() == 409 and refused.text_at("error") == "upload_missing"
+    for step in plan.steps { expect laptop.carry_out(plan, step) }
   })
 }
 
