@@ -302,6 +302,55 @@ test "a file that grew during a sync is the wrong content, and its plan stays go
   })
 }
 
+test "any bytes but the listed ones are the wrong content, and nothing is kept of them" (
+  listed: Text,
+  kept: u8,
+  added: Text,
+  chunk_size: u8?,
+  was_sent: Bool,
+) with scenarios {
+  set_time_limit(5m)
+  sent = "{listed.first_bytes(kept)}{added}"
+  with_devices((laptop, desktop) => {
+    laptop.write("a", listed)
+    plan = laptop.plan()
+    if was_sent { expect laptop.upload(listed, listed).status() == 204 }
+
+    before = (stored_rows("uploads"), stored_rows("kit_files"))
+    reply = match chunk_size {
+      some(size) => laptop.upload_in_chunks(listed, sent, 1 + Int(size))
+      none => laptop.upload(listed, sent)
+    }
+
+    if sent == listed {
+      expect reply.status() == 204
+    } else {
+      expect is_wrong_content(reply)
+        and (stored_rows("uploads"), stored_rows("kit_files")) == before
+    }
+
+    if not was_sent { expect laptop.upload(listed, listed).status() == 204 }
+    expect laptop.commit(plan).status() == 204
+    _ = desktop.sync()
+    expect desktop.disk == laptop.disk
+  })
+}
+
+test "an upload that's too long leaves nothing on the disk, and is told so even over the quota"
+    with scenarios {
+  with_big_file((laptop, _, _) => {
+    listed = "l".repeat(each(50, 500, 5000))
+    laptop.write("a", listed)
+    _ = laptop.plan()
+    expect is_wrong_content(laptop.upload(listed, "{listed}l"))
+    if listed.size <= 2000 {
+      expect is_wrong_content(laptop.upload_in_chunks(listed, "{listed}l", 10))
+    }
+
+    expect becomes_true(1m, () => count_files_containing("l".repeat(10)) == 0)
+  })
+}
+
 test "uploaded bytes are kept for the next plan, as long as it needs them" with scenarios {
   with_devices((laptop, _) => {
     laptop.set_files("a=one, b=two")
