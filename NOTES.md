@@ -95,5 +95,6 @@ Limits
 - A commit is all or nothing, though everyone's writes wait for it, and nothing limits how often.
 - When memory is full, a removal's idempotency key may not be kept. A repeat of it then gets 404.
 - A stale plan would free nothing, so its uploads get no room above the quota. An empty upload, or one that's sent again, needs no room.
+- An upload whose `Content-Length` is over the listed size gets `wrong_content` before any refusal for room. A chunked one has no length to go by, so if it's refused before it's read, it gets that refusal: `over_quota` for a listed size of over twice the quota, or 503.
 - A device's next listing drops an upload whose content has been stored since. A removed folder's or device's bytes count against uploads until they're cleared away, a moment later.
 - A commit that's stale or lacks an upload is told so, even if it's over the quota too.

@@ -238,6 +238,10 @@ pub fn wanted_size(state: State, writer: Writer, sha256: Str) -> Int {
   upload.content.size
 }
 
+pub fn wrong_content() -> error.Error {
+  error.new(422, "These aren't the bytes that were listed.", code: "wrong_content")
+}
+
 // `used` is the owner's stored bytes and all of their earlier uploads.
 pub fn keep_upload(
   edit state: State,
@@ -248,7 +252,7 @@ pub fn keep_upload(
   limits: Quotas,
 ) {
   if bytes.blob.size != wanted_size(state, writer, sha256) or bytes.sha256 != sha256 {
-    fail error.new(422, "These aren't the bytes that were listed.", code: "wrong_content")
+    fail wrong_content()
   }
 
   // Bytes that are sent again take the place of the first ones.

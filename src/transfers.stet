@@ -26,6 +26,11 @@ fn upload(caller: SignedIn<Text>, edit out: http.Stream, request: Request, sha25
     (state.folder(writer.device.folder).owner, sync.wanted_size(state, writer, sha256))
   })
 
+  // Where the length is known, this comes before any refusal for lack of room.
+  if request.header("content-length")?.to_int() is some(length) and length > size {
+    fail sync.wrong_content()
+  }
+
   // The wait is for an upload that has just been answered, and is about to give its room back.
   room = sync.room_for_arrivals(size, settings.Given<Quotas>.get())
   slots.run_when_free_by_size("uploads of {owner}", size, room, 1s, () => {
@@ -55,7 +60,10 @@ fn receive(
       sync.keep_upload(edit state, writer, sha256, bytes, used, settings.Given<Quotas>.get())
       http.empty(204)
     },
-  )
+  ) catch error.Error { status: 413, .. } {
+    // The library stops reading once the body is past the listed size.
+    fail sync.wrong_content()
+  }
 }
 
 fn download(caller: SignedIn<Text>, edit out: http.Stream, request: Request, sha256: Checksum) {
