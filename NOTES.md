@@ -1,13 +1,12 @@
 # Notes
 
 ## Open questions about the spec
-- **What if a skipped file on the device is in the way of a stored file that isn't skipped?** Say the device lists a file named `d` and skips `d/x`, and `d/y` is stored. It can't get `d/y` unless `d` moves, so rules 3 and 14 clash. Here rule 14 wins: the plan has no download of `d/y`, which stays stored, and comes once `d` isn't skipped.
-- **Should a share count a skipped path that's no longer stored or listed?** Here it does, if the device had a file there or a cut-off plan was to give it one. The server has to remember that, or a deleted file would come back, and shares are what bound its memory.
+- **Does rule 17 cover an owner who isn't logged in?** The library refuses to log anyone in once 77% of `STET_MEMORY` is in use, and has no setting for that. Adding data stops at 75%, so this was only seen after the limit had been lowered. A session from before then still removes things, and lasts 30 days. Without one, the limit has to be raised first.
 
 ## Rules that must always hold
 1. When two devices change a file differently, I keep both versions.
 2. My edit is never lost to a deletion, even a deletion of the folder around it.
-3. Once my device has carried out a plan, it has the stored files apart from those it skipped. With the same `skip`, its next plan is empty unless something else changed. That listing is accepted even at a limit.
+3. Once my device has carried out a plan, it has the stored files apart from those it skipped. A stored file waits while a skipped file on the device is in its way. With the same `skip`, its next plan is empty unless something else changed. That listing is accepted even at a limit.
 4. A read-only device never changes the stored files.
 5. A sync that's cut off, repeated or overtaken by another device's loses none of my work, apart from the two cases under Devices that the server can't tell.
 6. The bytes that I download are the bytes that the checksum names.
@@ -55,6 +54,8 @@ Devices
 Skipping
 - What either side did at a skipped path is synced by the first listing that doesn't skip it, as if the syncs between hadn't happened. That includes what a cut-off plan was to do there.
 - A conflict copy never gets a skipped path. It takes the next number.
+- If the device lists a file named `d` and skips `d/x`, its plan has no download of a stored `d/y`. That stays stored, and comes once `d` isn't skipped.
+- A share counts a skipped path that's no longer stored or listed, if the device had a file there or a cut-off plan was to give it one.
 - A skipped stored file `d` is still in the way of the device's `d/y`, which moves to `d (conflict from laptop)/y`.
 - An edit doesn't follow a rename to or from a skipped path, or one that a cut-off plan was to make at a path that's been skipped since. Both files stay.
 - A skipped path can put a rename in doubt, as any third path can. A skipped file that's left out of `files` may have been moved, so it counts as having lost its content.

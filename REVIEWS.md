@@ -1,5 +1,7 @@
 # Reviews
 
+The owner has answered questions 1 to 17. Numbers 1, 2, 9, 11 and 12 were faults, and are fixed. The rest stay as they work, and README.md now covers 6, 13, 15 and 16.
+
 ## 2027-01-07, of 3c4670c
 
 **No bug was found.**
