@@ -10,8 +10,8 @@ import ./state { database, State }
 // The store gives up the rewrite once it has stopped two changes.
 const max_tries = 3
 
-// Like `database.write`, but it does without the idempotency key if memory is too full for that.
-// The library also lets a request try only one write.
+// Like `database.write`. If that's stopped, or has no room for an idempotency key, the removal is
+// made as a plain change, since a request can't try a second write.
 pub fn write(
   request: Request,
   caller: SignedIn<Text>,
