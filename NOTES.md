@@ -1,8 +1,5 @@
 # Notes
 
-## Open questions about the spec
-- **Does rule 17 cover an owner who isn't logged in?** The library refuses to log anyone in once 77% of `STET_MEMORY` is in use, and has no setting for that. Adding data stops at 75%, so this was only seen after the limit had been lowered. A session from before then still removes things, and lasts 30 days. Without one, the limit has to be raised first.
-
 ## Rules that must always hold
 1. When two devices change a file differently, I keep both versions.
 2. My edit is never lost to a deletion, even a deletion of the folder around it.
@@ -20,7 +17,7 @@
 14. A sync changes nothing at a path that it skips, on my device or in the stored files.
 15. A request with a query parameter that its route doesn't take changes nothing.
 16. No commit, in any folder, makes the server forget those of a folder's latest commits that together are small.
-17. Full memory never stops me from removing a device, a folder or my account.
+17. While I'm logged in, full memory never stops me from removing a device, a folder or my account.
 
 ## Other rules
 Paths
