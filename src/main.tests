@@ -21,10 +21,36 @@ import ./quota_model
 import ./samples
 import ./steps { Step }
 
-fn with_server(scenario: fn()) { scenarios.run(main, scenario) }
+fn with_server(scenario: fn()) { with_settings([], scenario) }
 
 fn with_settings(settings: [Str], scenario: fn()) {
   scenarios.run(main, settings: settings, scenario)
+}
+
+// Runs a scene with Ann, her folder's address, and a laptop and a desktop that can write to it. The
+// laptop has committed each of `commits` in turn, and the desktop has received them.
+fn with_folder(
+  settings: [Str] = [],
+  commits: [Str] = [],
+  scenario: fn(TestClient, Str, edit FakeDevice, edit FakeDevice),
+) {
+  with_settings(settings, () => {
+    ann = sign_up("ann")
+    folder = add_folder(ann)
+    var laptop = enroll(ann, folder, "laptop"), desktop = enroll(ann, folder, "desktop")
+    for files in commits {
+      commit_files(edit laptop, files)
+      _ = desktop.sync()
+      expect desktop.has_just(files)
+    }
+
+    scenario(ann, folder, edit laptop, edit desktop)
+  })
+}
+
+fn commit_files(edit device: FakeDevice, files: Str) {
+  device.set_files(files)
+  expect device.sync().contains("commit")
 }
 
 const join_code = "correct-horse-battery"
@@ -187,9 +213,7 @@ test "a device needs a usable name, a stated access and room in its folder" with
 }
 
 test "a device's key can't act as the owner" with scenarios {
-  with_server(() => {
-    ann = sign_up("ann")
-    folder = add_folder(ann)
+  with_folder((ann, folder, _, _) => {
     key = try_to_enroll(ann, folder, "kiosk", "read_only").text_at("key")
     kiosk = anonymous().with_header("authorization", "Bearer {key}")
     expect try_to_enroll(kiosk, folder, "pc", "read_write").status() == 401
@@ -197,9 +221,7 @@ test "a device's key can't act as the owner" with scenarios {
 }
 
 test "an old session needs the password to enroll a device" with scenarios {
-  with_server(() => {
-    ann = sign_up("ann")
-    folder = add_folder(ann)
+  with_folder((ann, folder, _, _) => {
     wait(day)
     expect try_to_enroll(ann, folder, "pc", "read_write").status() == 403
     body = `{"name":"pc","access":"read_write","password":"ann password"}`
@@ -216,18 +238,8 @@ test "an old session needs the password to delete the account" with scenarios {
   })
 }
 
-// Runs a scene with two devices that can write to Ann's folder.
-fn with_devices(scenario: fn(edit FakeDevice, edit FakeDevice)) {
-  with_server(() => {
-    ann = sign_up("ann")
-    folder = add_folder(ann)
-    var laptop = enroll(ann, folder, "laptop"), desktop = enroll(ann, folder, "desktop")
-    scenario(edit laptop, edit desktop)
-  })
-}
-
 test "a device submits its listing, and gets steps" with scenarios {
-  with_devices((laptop, desktop) => {
+  with_folder((_, _, laptop, desktop) => {
     laptop.set_files("a.txt=one")
     upload = json.object()
       .put("action", "upload")
@@ -250,7 +262,7 @@ fn submit_entries(device: FakeDevice, entries: [Text]) -> Reply {
 }
 
 test "a listing that no folder could have is refused" with scenarios {
-  with_devices((laptop, _) => {
+  with_folder((_, _, laptop, _) => {
     for bad in [entry("../a"), entry("a", -1), entry("a", (4 << 30) + 1), entry("a", 1, "abc")] {
       expect submit_entries(laptop, [bad]).status() == 400
     }
@@ -261,10 +273,7 @@ test "a listing that no folder could have is refused" with scenarios {
 }
 
 test "only an enrolled device gets a plan" with scenarios {
-  with_server(() => {
-    ann = sign_up("ann")
-    folder = add_folder(ann)
-    laptop = enroll(ann, folder, "laptop")
+  with_folder((ann, folder, laptop, _) => {
     expect ann.post("/plans", `{"files":[]}`).status() == 401
     expect laptop.submit().status() == 201
     expect ann.delete("{folder}/devices/{laptop.id}").status() == 204
@@ -273,7 +282,7 @@ test "only an enrolled device gets a plan" with scenarios {
 }
 
 test "an upload has to be in the plan, and be what was listed" with scenarios {
-  with_devices((laptop, desktop) => {
+  with_folder((_, _, laptop, desktop) => {
     laptop.set_files("a=one, empty=")
     expect laptop.upload("one", "one").text_at("error") == "not_wanted"
     _ = laptop.plan()
@@ -288,7 +297,7 @@ fn is_wrong_content(reply: Reply) -> Bool {
 }
 
 test "a file that grew during a sync is the wrong content, and its plan stays good" with scenarios {
-  with_devices((laptop, _) => {
+  with_folder((_, _, laptop, _) => {
     laptop.set_files("a=abc")
     plan = laptop.plan()
     for grown in ["abcd", "abc".repeat(100_000)] {
@@ -311,7 +320,7 @@ test "any bytes but the listed ones are the wrong content, and nothing is kept o
 ) with scenarios {
   set_time_limit(5m)
   sent = "{listed.first_bytes(kept)}{added}"
-  with_devices((laptop, desktop) => {
+  with_folder((_, _, laptop, desktop) => {
     laptop.write("a", listed)
     plan = laptop.plan()
     if was_sent { expect laptop.upload(listed, listed).status() == 204 }
@@ -338,7 +347,7 @@ test "any bytes but the listed ones are the wrong content, and nothing is kept o
 
 test "an upload that's too long leaves nothing on the disk, and is told so even over the quota"
     with scenarios {
-  with_big_file((laptop, _, _) => {
+  with_folder(["OWNER_BYTES=1000"], ["big={big}"], (_, _, laptop, _) => {
     listed = "l".repeat(each(50, 500, 5000))
     laptop.write("a", listed)
     _ = laptop.plan()
@@ -352,7 +361,7 @@ test "an upload that's too long leaves nothing on the disk, and is told so even 
 }
 
 test "uploaded bytes are kept for the next plan, as long as it needs them" with scenarios {
-  with_devices((laptop, _) => {
+  with_folder((_, _, laptop, _) => {
     laptop.set_files("a=one, b=two")
     _ = laptop.plan()
     expect laptop.upload("one", "one").status() == 204
@@ -366,7 +375,7 @@ test "uploaded bytes are kept for the next plan, as long as it needs them" with 
 }
 
 test "nothing is stored until the commit, which needs all of the bytes" with scenarios {
-  with_devices((laptop, desktop) => {
+  with_folder((_, _, laptop, desktop) => {
     laptop.set_files("a=one, b=two")
     plan = laptop.plan()
     expect laptop.upload("one", "one").status() == 204
@@ -382,9 +391,7 @@ test "nothing is stored until the commit, which needs all of the bytes" with sce
 }
 
 test "stored bytes needn't be sent again for a rename, a swap or a copy" with scenarios {
-  with_devices((laptop, _) => {
-    laptop.set_files("a=1, b=2, c=3")
-    _ = laptop.sync()
+  with_folder(commits: ["a=1, b=2, c=3"], (_, _, laptop, _) => {
     laptop.set_files("a=2, b=1, d=3, e=3")
     expect laptop.sync()
       == "rename_stored c > d, upload a without bytes, upload b without bytes, "
@@ -394,7 +401,7 @@ test "stored bytes needn't be sent again for a rename, a swap or a copy" with sc
 }
 
 test "a stored checksum with another size isn't taken for the stored file" with scenarios {
-  with_devices((laptop, desktop) => {
+  with_folder((_, _, laptop, desktop) => {
     laptop.set_files("a=1")
     _ = laptop.sync()
     id = submit_entries(desktop, [entry("b", size: 2)]).text_at("id")
@@ -403,9 +410,7 @@ test "a stored checksum with another size isn't taken for the stored file" with 
 }
 
 test "a plan that has been replaced can't be committed" with scenarios {
-  with_devices((laptop, _) => {
-    laptop.set_files("a=1")
-    _ = laptop.sync()
+  with_folder(commits: ["a=1"], (_, _, laptop, _) => {
     laptop.set_files("")
     deleting = laptop.plan()
     laptop.set_files("a=1")
@@ -415,7 +420,7 @@ test "a plan that has been replaced can't be committed" with scenarios {
 }
 
 test "of two devices that commit at once, one is told to plan again" with scenarios {
-  with_devices((laptop, desktop) => {
+  with_folder((_, _, laptop, desktop) => {
     laptop.set_files("a=1")
     desktop.set_files("a=2")
     racers = [(copy laptop, laptop.plan()), (copy desktop, desktop.plan())]
@@ -431,14 +436,6 @@ test "of two devices that commit at once, one is told to plan again" with scenar
   })
 }
 
-// Gives both devices these files.
-fn share(edit first: FakeDevice, edit second: FakeDevice, files: Str) {
-  first.set_files(files)
-  _ = first.sync()
-  _ = second.sync()
-  expect second.has_just(files)
-}
-
 // Syncs the devices in this order, and then expects them both to have just these files.
 fn expect_after_syncs(edit first: FakeDevice, edit second: FakeDevice, files: Str) {
   _ = first.sync()
@@ -449,8 +446,7 @@ fn expect_after_syncs(edit first: FakeDevice, edit second: FakeDevice, files: St
 }
 
 test "files reach the other device, and an edit comes back" with scenarios {
-  with_devices((laptop, desktop) => {
-    share(edit laptop, edit desktop, "a=one, docs/b=two, empty=")
+  with_folder(commits: ["a=one, docs/b=two, empty="], (_, _, laptop, desktop) => {
     kill()
     start([])
     desktop.set_files("a=three, papers/b=two")
@@ -461,8 +457,7 @@ test "files reach the other device, and an edit comes back" with scenarios {
 }
 
 test "two offline edits of one file both reach both devices" with scenarios {
-  with_devices((laptop, desktop) => {
-    share(edit laptop, edit desktop, "a.txt=1")
+  with_folder(commits: ["a.txt=1"], (_, _, laptop, desktop) => {
     laptop.set_files("a.txt=2")
     desktop.set_files("a.txt=3")
     expect_after_syncs(edit laptop, edit desktop, "a.txt=2, a (conflict from desktop).txt=3")
@@ -470,8 +465,7 @@ test "two offline edits of one file both reach both devices" with scenarios {
 }
 
 test "an edit outlives the deletion of its folder, whichever syncs first" with scenarios {
-  with_devices((laptop, desktop) => {
-    share(edit laptop, edit desktop, "d/a=1, d/b=2")
+  with_folder(commits: ["d/a=1, d/b=2"], (_, _, laptop, desktop) => {
     (edited, deleted) = each(("d/a=3, d/b=2", ""), ("", "d/a=3, d/b=2"))
     laptop.set_files(edited)
     desktop.set_files(deleted)
@@ -480,8 +474,7 @@ test "an edit outlives the deletion of its folder, whichever syncs first" with s
 }
 
 test "a plan is finished only after its commit" with scenarios {
-  with_devices((laptop, desktop) => {
-    share(edit laptop, edit desktop, "a=1")
+  with_folder(commits: ["a=1"], (_, _, laptop, desktop) => {
     laptop.set_files("a=1, b=2")
     _ = laptop.sync()
     desktop.set_files("")
@@ -494,11 +487,11 @@ test "a plan is finished only after its commit" with scenarios {
 }
 
 test "a read-only device receives changes, and makes none" with scenarios {
-  with_server(() => {
-    ann = sign_up("ann")
-    folder = add_folder(ann)
-    var laptop = enroll(ann, folder, "laptop"), kiosk = enroll(ann, folder, "kiosk", "read_only")
-    share(edit laptop, edit kiosk, "a=1, b=2")
+  with_folder(commits: ["a=1, b=2"], (ann, folder, laptop, _) => {
+    var kiosk = enroll(ann, folder, "kiosk", "read_only")
+    _ = kiosk.sync()
+    expect kiosk.has_just("a=1, b=2")
+
     kiosk.set_files("a=3, c=4")
     plan = kiosk.plan()
     expect kiosk.upload("3", "3").status() == 403 and kiosk.commit(plan).status() == 403
@@ -513,13 +506,9 @@ test "a read-only device receives changes, and makes none" with scenarios {
 }
 
 test "content can only be had from a folder that has it now" with scenarios {
-  with_server(() => {
-    ann = sign_up("ann")
-    var laptop = enroll(ann, add_folder(ann), "laptop")
-    var elsewhere = enroll(ann, add_folder(ann), "desktop")
-    address = "/content/{samples.content_of("secret").sha256}"
-    laptop.set_files("a=secret")
-    _ = laptop.sync()
+  with_folder(commits: ["a=secret"], (ann, _, laptop, _) => {
+    var elsewhere = enroll(ann, add_folder(ann), "pc")
+    address = content_at("", "secret")
     expect laptop.client.get(address).body == "secret"
     expect elsewhere.client.get(address).status() == 404
     elsewhere.set_files("a=secret")
@@ -532,8 +521,7 @@ test "content can only be had from a folder that has it now" with scenarios {
 }
 
 test "a sync that's cut off after any step goes on from there" with scenarios {
-  with_devices((laptop, desktop) => {
-    share(edit laptop, edit desktop, "a=1, b=2, c=3")
+  with_folder(commits: ["a=1, b=2, c=3"], (_, _, laptop, desktop) => {
     laptop.set_files("a=4, d=2")
     _ = laptop.sync()
     desktop.set_files("a=5, b=2, c=3")
@@ -545,8 +533,7 @@ test "a sync that's cut off after any step goes on from there" with scenarios {
 }
 
 test "a download isn't taken for an edit, even if its plan was never finished" with scenarios {
-  with_devices((laptop, desktop) => {
-    share(edit laptop, edit desktop, "a=1")
+  with_folder(commits: ["a=1"], (_, _, laptop, desktop) => {
     laptop.set_files("a=2")
     _ = laptop.sync()
     plan = desktop.plan()
@@ -557,8 +544,7 @@ test "a download isn't taken for an edit, even if its plan was never finished" w
 }
 
 test "a return to earlier content isn't lost to an edit made after a cut-off sync" with scenarios {
-  with_devices((laptop, desktop) => {
-    share(edit laptop, edit desktop, "a=1")
+  with_folder(commits: ["a=1"], (_, _, laptop, desktop) => {
     laptop.set_files(each("a=2", "", "b=1"))
     _ = laptop.sync()
     plan = desktop.plan()
@@ -571,8 +557,7 @@ test "a return to earlier content isn't lost to an edit made after a cut-off syn
 
 test "after a cut-off sync, an old version under a new name isn't taken for a rename"
     with scenarios {
-  with_devices((laptop, desktop) => {
-    share(edit laptop, edit desktop, "a=1")
+  with_folder(commits: ["a=1"], (_, _, laptop, desktop) => {
     laptop.set_files("a=2")
     _ = laptop.sync()
     plan = desktop.plan()
@@ -585,8 +570,7 @@ test "after a cut-off sync, an old version under a new name isn't taken for a re
 
 // The desktop is about to sync a conflict, a deletion and a new file, in the way that's passed in.
 fn expect_recovery(troubled_sync: fn(edit FakeDevice)) {
-  with_devices((laptop, desktop) => {
-    share(edit laptop, edit desktop, "a=1, b=2")
+  with_folder(commits: ["a=1, b=2"], (_, _, laptop, desktop) => {
     laptop.set_files("a=3, b=2")
     _ = laptop.sync()
     desktop.set_files("a=4, c=5")
@@ -613,8 +597,7 @@ test "a listing gets its plan even if a failed finish is still being saved" with
 }
 
 test "two listings from one device at once leave it with one working plan" with scenarios {
-  with_devices((laptop, desktop) => {
-    share(edit laptop, edit desktop, "a=1")
+  with_folder(commits: ["a=1"], (_, _, laptop, desktop) => {
     laptop.set_files("a=2")
     twin = copy laptop
     statuses = simulate(only: [], () => tasks.map_index(2, _ => twin.submit().status()))
@@ -635,17 +618,14 @@ fn expect_too_many_paths(device: FakeDevice, total: Int) {
 }
 
 test "a device is refused if its owner's shares are used up, until one is freed" with scenarios {
-  with_settings(["OWNER_PATHS=10"], () => {
-    (ann, bo) = (sign_up("ann"), sign_up("bo"))
-    folder = add_folder(ann)
-    var laptop = enroll(ann, folder, "laptop"), desktop = enroll(ann, folder, "desktop")
-    share(edit laptop, edit desktop, named("a b c d"))
+  with_folder(["OWNER_PATHS=10"], [named("a b c d")], (ann, folder, _, desktop) => {
     third = enroll(ann, folder, "tablet", each("read_write", "read_only"))
     expect_too_many_paths(third, total: 8)
     kill()
     start([])
     expect_too_many_paths(third, total: 8)
 
+    bo = sign_up("bo")
     var other = enroll(bo, add_folder(bo), "pc")
     other.set_files(named("a b c d e f g h i j"))
     _ = other.sync()
@@ -656,11 +636,7 @@ test "a device is refused if its owner's shares are used up, until one is freed"
 }
 
 test "an owner who's at the limit on paths can make room by deleting" with scenarios {
-  with_settings(["OWNER_PATHS=10"], () => {
-    ann = sign_up("ann")
-    folder = add_folder(ann)
-    var laptop = enroll(ann, folder, "laptop"), desktop = enroll(ann, folder, "desktop")
-    share(edit laptop, edit desktop, named("a b c d e"))
+  with_folder(["OWNER_PATHS=10"], [named("a b c d e")], (ann, _, laptop, _) => {
     var probe = enroll(ann, add_folder(ann), "probe")
     probe.set_files(named("x y"))
 
@@ -676,11 +652,7 @@ test "an owner who's at the limit on paths can make room by deleting" with scena
 }
 
 test "a conflict copy counts toward a share before it's made" with scenarios {
-  with_settings(["OWNER_PATHS=10"], () => {
-    ann = sign_up("ann")
-    folder = add_folder(ann)
-    var laptop = enroll(ann, folder, "laptop"), desktop = enroll(ann, folder, "desktop")
-    share(edit laptop, edit desktop, named("a b c d"))
+  with_folder(["OWNER_PATHS=10"], [named("a b c d")], (ann, _, laptop, desktop) => {
     var probe = enroll(ann, add_folder(ann), "probe")
     probe.set_files(named("x y"))
 
@@ -704,9 +676,7 @@ test "the server doesn't start unless its limits are positive whole numbers" wit
 }
 
 test "a listing that's refused leaves the device's plan and uploads as they were" with scenarios {
-  with_settings(["OWNER_PATHS=10"], () => {
-    ann = sign_up("ann")
-    var laptop = enroll(ann, add_folder(ann), "laptop")
+  with_folder(["OWNER_PATHS=10"], (_, _, laptop, _) => {
     laptop.set_files("a=1")
     plan = laptop.plan()
     expect laptop.upload("1", "1").status() == 204
@@ -723,24 +693,11 @@ test "a listing that's refused leaves the device's plan and uploads as they were
 }
 
 test "of two devices that list at once, only one gets the last of the room" with scenarios {
-  with_settings(["OWNER_PATHS=10"], () => {
-    ann = sign_up("ann")
-    var racers = [enroll(ann, add_folder(ann), "laptop"), enroll(ann, add_folder(ann), "desktop")]
+  with_folder(["OWNER_PATHS=10"], (ann, _, laptop, _) => {
+    var racers = [copy laptop, enroll(ann, add_folder(ann), "pc")]
     for edit racer in racers { racer.set_files(named("a b c d e f")) }
     statuses = simulate(only: [], () => tasks.map_index(2, i => racers[i].submit().status()))
     expect statuses.sorted() == [201, 403]
-  })
-}
-
-// Runs a scene at a quota of 1,000 bytes, in which the laptop has synced `big`, of 900.
-fn with_big_file(scenario: fn(edit FakeDevice, TestClient, Str)) {
-  with_settings(["OWNER_BYTES=1000"], () => {
-    ann = sign_up("ann")
-    folder = add_folder(ann)
-    var laptop = enroll(ann, folder, "laptop")
-    laptop.set_files("big={big}")
-    _ = laptop.sync()
-    scenario(edit laptop, ann, folder)
   })
 }
 
@@ -753,7 +710,7 @@ fn stored_paths(owner: TestClient, folder: Str) -> List<Text> {
 }
 
 test "a nearly full owner can add a small file by deleting a large one" with scenarios {
-  with_big_file((laptop, ann, folder) => {
+  with_folder(["OWNER_BYTES=1000"], ["big={big}"], (ann, folder, laptop, _) => {
     laptop.write("small", small)
     _ = laptop.plan()
     expect is_forbidden(laptop.upload(small, small), "over_quota")
@@ -765,7 +722,7 @@ test "a nearly full owner can add a small file by deleting a large one" with sce
 }
 
 test "bytes that were uploaded for a deletion can't be committed without it" with scenarios {
-  with_big_file((laptop, ann, folder) => {
+  with_folder(["OWNER_BYTES=1000"], ["big={big}"], (ann, folder, laptop, _) => {
     laptop.set_files("small={small}")
     _ = laptop.plan()
     expect laptop.upload(small, small).status() == 204
@@ -777,7 +734,7 @@ test "bytes that were uploaded for a deletion can't be committed without it" wit
 }
 
 test "of two folders that commit at once, only one gets the last of the room" with scenarios {
-  with_big_file((laptop, ann, _) => {
+  with_folder(["OWNER_BYTES=1000"], ["big={big}"], (ann, _, laptop, _) => {
     var racers = [enroll(ann, add_folder(ann), "pc"), enroll(ann, add_folder(ann), "pc")]
     for edit racer in racers { racer.write("a", small) }
     start(["OWNER_BYTES=1300"])
@@ -792,7 +749,7 @@ test "of two folders that commit at once, only one gets the last of the room" wi
 }
 
 test "of two uploads that arrive at once, only one gets the last of the room" with scenarios {
-  with_big_file((laptop, _, _) => {
+  with_folder(["OWNER_BYTES=1000"], ["big={big}"], (_, _, laptop, _) => {
     texts = ["1".repeat(100), "2".repeat(100)]
     for i, text in texts { laptop.write("{i}", text) }
     _ = laptop.plan()
@@ -804,7 +761,7 @@ test "of two uploads that arrive at once, only one gets the last of the room" wi
 }
 
 test "no upload takes an owner past twice a quota that has been lowered" with scenarios {
-  with_big_file((laptop, ann, folder) => {
+  with_folder(["OWNER_BYTES=1000"], ["big={big}"], (ann, folder, laptop, _) => {
     laptop.set_files("small={small}")
     start(["OWNER_BYTES=549"])
     _ = laptop.plan()
@@ -838,10 +795,7 @@ test "an owner's uploads that are still arriving are within twice the quota" wit
 }
 
 test "an upload that another device has since stored doesn't count twice" with scenarios {
-  with_settings(["OWNER_BYTES=400"], () => {
-    ann = sign_up("ann")
-    folder = add_folder(ann)
-    var laptop = enroll(ann, folder, "laptop"), desktop = enroll(ann, folder, "desktop")
+  with_folder(["OWNER_BYTES=400"], (_, _, laptop, desktop) => {
     laptop.set_files("a={small}, c=1")
     _ = laptop.plan()
     expect laptop.upload(small, small).status() == 204
@@ -892,25 +846,15 @@ OverHttp is Server {
 
 test "no history of edits and syncs loses anyone's work" (history: List<(Who, Action)>)
     with scenarios {
-  with_server(() => {
-    ann = sign_up("ann")
-    folder = add_folder(ann)
-    devices = Who.all.map(who => {
-      enroll(ann, folder, who.name, if who is :kiosk { "read_only" } else { "read_write" })
-    })
-
+  with_folder((ann, folder, laptop, desktop) => {
+    devices = [copy laptop, copy desktop, enroll(ann, folder, "kiosk", "read_only")]
     var server = OverHttp { owner: ann, folder, devices }
     histories.play(edit server, history)
   })
 }
 
 test "an owner lists their folders, and a folder's files a page at a time" with scenarios {
-  with_server(() => {
-    ann = sign_up("ann")
-    folder = add_folder(ann)
-    var laptop = enroll(ann, folder, "laptop")
-    laptop.set_files("c=1, a=1, b/d=1")
-    _ = laptop.sync()
+  with_folder(commits: ["c=1, a=1, b/d=1"], (ann, folder, _, _) => {
     expect folder == "/folders/{ann.get("/folders").text_at("folders.0.id")}"
     first = ann.get("{folder}/files?limit=2")
     expect first.json_at("files") == "[{entry("a")},{entry("b/d")}]"
@@ -921,12 +865,7 @@ test "an owner lists their folders, and a folder's files a page at a time" with 
 
 test "removing a device, its folder or its owner shuts it out of every route at once"
     with scenarios {
-  with_server(() => {
-    ann = sign_up("ann")
-    folder = add_folder(ann)
-    var laptop = enroll(ann, folder, "laptop")
-    laptop.set_files("a=1")
-    _ = laptop.sync()
+  with_folder(commits: ["a=1"], (ann, folder, laptop, _) => {
     laptop.set_files("a=1, b=2")
     plan = laptop.plan()
     expect laptop.upload("2", "2").status() == 204
@@ -938,7 +877,7 @@ test "removing a device, its folder or its owner shuts it out of every route at 
         0 => laptop.submit()
         1 => laptop.upload("2", "2")
         2 => laptop.commit(plan)
-        3 => laptop.client.get("/content/{samples.content_of("1").sha256}")
+        3 => laptop.client.get(content_at("", "1"))
         else => laptop.finish(plan)
       }
 
@@ -947,38 +886,8 @@ test "removing a device, its folder or its owner shuts it out of every route at 
   })
 }
 
-test "a device can't download once its owner has been told that their account is gone"
-    with scenarios {
-  with_server(() => {
-    ann = sign_up("ann")
-    var laptop = enroll(ann, add_folder(ann), "laptop")
-    laptop.set_files("a=1")
-    _ = laptop.sync()
-    simulate(only: [], () => {
-      expect ann.delete("/me").status() == 204
-      expect laptop.client.get("/content/{samples.content_of("1").sha256}").status() == 401
-    })
-  })
-}
-
-// Runs a scene with Ann, her folder and her laptop, which has committed each of these listings.
-fn with_commits(settings: [Str], commits: [Str], scenario: fn(TestClient, Str, edit FakeDevice)) {
-  with_settings(settings, () => {
-    ann = sign_up("ann")
-    folder = add_folder(ann)
-    var laptop = enroll(ann, folder, "laptop")
-    for files in commits { commit_files(edit laptop, files) }
-    scenario(ann, folder, edit laptop)
-  })
-}
-
-fn commit_files(edit device: FakeDevice, files: Str) {
-  device.set_files(files)
-  expect device.sync().contains("commit")
-}
-
 test "the history lists each commit, newest first, a page at a time" with scenarios {
-  with_commits([], [], (ann, folder, laptop) => {
+  with_folder((ann, folder, laptop, _) => {
     expect ann.get("{folder}/history").body == `{"version":0,"oldest":0,"commits":[],"next":null}`
     for files in ["a=1, b=2", "a=3, b=2", "a=3, c=2"] { commit_files(edit laptop, files) }
     expect laptop.sync() == "" and ann.delete("{folder}/devices/{laptop.id}").status() == 204
@@ -993,7 +902,7 @@ test "the history lists each commit, newest first, a page at a time" with scenar
 }
 
 test "a file's history has just its commits, and what each left" with scenarios {
-  with_commits([], ["a=1, d/b=2", "a=3, d/b=2, d/bb=4", ""], (ann, folder, _) => {
+  with_folder(commits: ["a=1, d/b=2", "a=3, d/b=2, d/bb=4", ""], (ann, folder, _, _) => {
     expect history_of(ann, folder, "?path=d/b").summary()
       == "0..3: 3 by laptop +0 ~0 -3, 1 by laptop +2 ~0 -0"
     first = ann.get("{folder}/history?path=d/b&limit=1")
@@ -1015,7 +924,7 @@ test "each version lists the files that it had" with scenarios {
     "d=1, z=5",
     "a=1, d/b=4, z=5",
   ]
-  with_commits([], commits, (ann, folder, _) => {
+  with_folder(commits: commits, (ann, folder, _, _) => {
     for version, files in [""] + commits {
       expect files_at(ann, folder, version) == samples.listing_of(files)
     }
@@ -1034,7 +943,7 @@ fn content_at(folder: Str, text: Str) -> Text {
 
 test "the owner can download any version's content, and a device only what's stored"
     with scenarios {
-  with_commits([], ["a=one, b=two", "a=three, b=two"], (ann, folder, laptop) => {
+  with_folder(commits: ["a=one, b=two", "a=three, b=two"], (ann, folder, laptop, _) => {
     kill()
     start([])
     for text in ["one", "two", "three"] { expect ann.get(content_at(folder, text)).body == text }
@@ -1053,7 +962,7 @@ test "the owner can download any version's content, and a device only what's sto
 
 test "history takes none of the quota, however much of it there is" with scenarios {
   texts = List.filled_by(5, i => "{i}".repeat(900))
-  with_commits(["OWNER_BYTES=1000"], [], (ann, folder, laptop) => {
+  with_folder(["OWNER_BYTES=1000"], (ann, folder, laptop, _) => {
     for text in texts + texts { commit_files(edit laptop, "a={text}") }
     commit_files(edit laptop, "a={texts[4]}, b={"b".repeat(100)}")
     laptop.write("c", "1")
@@ -1064,7 +973,7 @@ test "history takes none of the quota, however much of it there is" with scenari
 }
 
 test "a history's bytes leave the disk with its folder or its account" with scenarios {
-  with_commits([], ["a={big}", "a={small}"], (ann, folder, _) => {
+  with_folder(commits: ["a={big}", "a={small}"], (ann, folder, _, _) => {
     wait(1m)
     expect count_files_containing(big) == 1
     expect ann.delete(each(folder, "/me")).status() == 204
@@ -1075,7 +984,7 @@ test "a history's bytes leave the disk with its folder or its account" with scen
 // This finds a new route by itself.
 test "every removal works while memory is short, and its rows are swept away" with scenarios {
   set_time_limit(5m)
-  with_commits([], [], (ann, folder, laptop) => {
+  with_folder((ann, folder, laptop, _) => {
     is_in_use = each(false, true)
     if is_in_use {
       for text in [big, small] { commit_files(edit laptop, "a={text}") }
@@ -1106,7 +1015,7 @@ const drafts: List<Text> = List.filled_by(4, i => "draft {i}.".repeat(50))
 
 test "the oldest commits are forgotten until the bytes fit, and theirs leave the disk"
     with scenarios {
-  with_commits(["HISTORY_BYTES=1000"], [], (ann, folder, laptop) => {
+  with_folder(["HISTORY_BYTES=1000"], (ann, folder, laptop, _) => {
     for text in drafts[..3] { commit_files(edit laptop, "a={text}") }
     expect history_of(ann, folder).oldest == 0
     commit_files(edit laptop, "a={drafts[3]}")
@@ -1122,11 +1031,11 @@ test "the oldest commits are forgotten until the bytes fit, and theirs leave the
 }
 
 test "an owner's folders share the limit on paths, and a history can be deleted" with scenarios {
-  with_commits(["HISTORY_PATHS=5"], ["a={big}, b=2, c=3"], (ann, p, laptop) => {
+  with_folder(["HISTORY_PATHS=5"], ["a={big}, b=2, c=3"], (ann, p, laptop, _) => {
     q = add_folder(ann)
-    var desktop = enroll(ann, q, "desktop")
+    var pc = enroll(ann, q, "pc")
     move_clock(-1h)  // Commits are forgotten in the order that they were made.
-    commit_files(edit desktop, "a=1, b=2")
+    commit_files(edit pc, "a=1, b=2")
     commit_files(edit laptop, "a=4, b=2, c=3")
     expect history_of(ann, p).oldest == 1 and history_of(ann, q).oldest == 0
 
@@ -1144,16 +1053,16 @@ fn numbered(first: Int, end: Int, text: Str) -> Text {
 }
 
 test "a busy folder doesn't end undo in one whose history has few paths" with scenarios {
-  with_commits(["HISTORY_PATHS=80"], ["thesis=1", ""], (ann, p, _) => {
+  with_folder(["HISTORY_PATHS=80"], ["thesis=1", ""], (ann, p, _, _) => {
     q = add_folder(ann)
-    var desktop = enroll(ann, q, "desktop")
-    commit_files(edit desktop, numbered(0, 50, "1"))
+    var pc = enroll(ann, q, "pc")
+    commit_files(edit pc, numbered(0, 50, "1"))
     edited = "{numbered(0, 30, "2")}, {numbered(30, 50, "1")}"
-    commit_files(edit desktop, edited)
+    commit_files(edit pc, edited)
     expect history_of(ann, p).oldest == 0 and history_of(ann, q).oldest == 1
     expect_restored(restore(ann, p, 1), 3, added: 1)
 
-    commit_files(edit desktop, "{edited}, {numbered(50, 131, "1")}")
+    commit_files(edit pc, "{edited}, {numbered(50, 131, "1")}")
     expect history_of(ann, p).summary() == "1..3: 3 by null +1 ~0 -0, 2 by laptop +0 ~0 -1"
     expect history_of(ann, q).summary() == "3..3: "
   })
@@ -1161,16 +1070,16 @@ test "a busy folder doesn't end undo in one whose history has few paths" with sc
 
 test "a busy folder doesn't end undo in one whose history has few bytes" with scenarios {
   (size, oldest) = each((10, (0, 2)), (11, (2, 0)))
-  with_commits(["HISTORY_BYTES=400"], ["thesis={"t".repeat(size)}", ""], (ann, p, _) => {
+  with_folder(["HISTORY_BYTES=400"], ["thesis={"t".repeat(size)}", ""], (ann, p, _, _) => {
     q = add_folder(ann)
-    var desktop = enroll(ann, q, "desktop")
-    for i in 0..3 { commit_files(edit desktop, "a={"{i}".repeat(200)}") }
+    var pc = enroll(ann, q, "pc")
+    for i in 0..3 { commit_files(edit pc, "a={"{i}".repeat(200)}") }
     expect (history_of(ann, p).oldest, history_of(ann, q).oldest) == oldest
   })
 }
 
 test "a history that's over a lowered limit refuses no sync, and fits after it" with scenarios {
-  with_commits(["OWNER_BYTES=400"], [], (ann, folder, laptop) => {
+  with_folder(["OWNER_BYTES=400"], (ann, folder, laptop, _) => {
     for text in drafts { commit_files(edit laptop, "a={text}") }
     start(["OWNER_BYTES=400", "HISTORY_BYTES=1", "HISTORY_PATHS={each(1, Int.max_value())}"])
     commit_files(edit laptop, "a={drafts[0]}")
@@ -1185,9 +1094,7 @@ fn expect_restored(reply: Reply, version: Int, added: Int = 0, changed: Int = 0,
 }
 
 test "a wipe is undone, and a restore loses no edit that was on its way" with scenarios {
-  with_commits([], [], (ann, folder, laptop) => {
-    var desktop = enroll(ann, folder, "desktop")
-    for files in ["a=1, d/b=2", "a=3, d/b=2", ""] { share(edit laptop, edit desktop, files) }
+  with_folder(commits: ["a=1, d/b=2", "a=3, d/b=2", ""], (ann, folder, laptop, desktop) => {
     expect history_of(ann, folder).summary()
       == "0..3: 3 by laptop +0 ~0 -2, 2 by laptop +0 ~1 -0, 1 by laptop +2 ~0 -0"
     expect history_of(ann, folder, "?path=d/b").commits.map(it => (it.version, it.size))
@@ -1215,7 +1122,7 @@ test "a wipe is undone, and a restore loses no edit that was on its way" with sc
 }
 
 test "restoring a path leaves other files, unless it's exact" with scenarios {
-  with_commits([], ["d/a=1, d/b=2, dd=3", "d/a.locked=1, d/b=2"], (ann, folder, _) => {
+  with_folder(commits: ["d/a=1, d/b=2, dd=3", "d/a.locked=1, d/b=2"], (ann, folder, _, _) => {
     expect history_of(ann, folder, "?limit=1").summary() == "0..2: 2 by laptop +1 ~0 -2"
     expect_restored(restore(ann, folder, 1, "d"), 3, added: 1)
     expect stored_paths(ann, folder) == ["d/a", "d/a.locked", "d/b"]
@@ -1228,7 +1135,7 @@ test "restoring a path leaves other files, unless it's exact" with scenarios {
 }
 
 test "a restore is refused if nothing was there, or a file is in the way" with scenarios {
-  with_commits([], ["d/a=1", "d=2"], (ann, folder, _) => {
+  with_folder(commits: ["d/a=1", "d=2"], (ann, folder, _, _) => {
     for refused in [restore(ann, folder, 1), restore(ann, folder, 1, "d/a", exact: true)] {
       expect refused.status() == 409 and refused.text_at("error") == "in_the_way"
       expect refused.text_at("path") == "d" and refused.text_at("message").starts_with(`"d" `)
@@ -1248,7 +1155,7 @@ test "a restore is refused if nothing was there, or a file is in the way" with s
 }
 
 test "the restore of a wiped folder can be undone too" with scenarios {
-  with_commits([], ["a=1", ""], (ann, folder, _) => {
+  with_folder(commits: ["a=1", ""], (ann, folder, _, _) => {
     expect_restored(restore(ann, folder, 1), 3, added: 1)
     expect_restored(restore(ann, folder, 2), 3)
     expect_restored(restore(ann, folder, 2, exact: true), 4, deleted: 1)
@@ -1256,7 +1163,7 @@ test "the restore of a wiped folder can be undone too" with scenarios {
 }
 
 test "history is hidden from another owner, and refused to a device" with scenarios {
-  with_commits([], ["a=1", ""], (ann, folder, laptop) => {
+  with_folder(commits: ["a=1", ""], (ann, folder, laptop, _) => {
     bo = sign_up("bo")
     for (method, route, body) in [
       ("GET", "/history", ""),
@@ -1280,7 +1187,7 @@ test "history is hidden from another owner, and refused to a device" with scenar
 test "a restore is held to the quota as a commit is" with scenarios {
   more = "m".repeat(700)
   commits: List<Text> = ["big={big}", "small={small}", "small={small}, more={more}"]
-  with_commits(["OWNER_BYTES=1000"], commits.map(files => files[..]), (ann, folder, _) => {
+  with_folder(["OWNER_BYTES=1000"], commits.map(files => files[..]), (ann, folder, _, _) => {
     expect is_forbidden(restore(ann, folder, 1), "over_quota")
     expect history_of(ann, folder).version == 3 and stored_paths(ann, folder) == ["more", "small"]
     expect_restored(restore(ann, folder, 1, exact: true), 4, added: 1, deleted: 2)
@@ -1292,7 +1199,7 @@ test "whatever fails during a restore, it's all or nothing, and both versions ke
     with scenarios {
   set_time_limit(5m)
   (earlier, later) = ("a=1, b=2", "a=3, c=4")
-  with_commits([], [earlier, later], (ann, folder, laptop) => {
+  with_folder(commits: [earlier, later], (ann, folder, laptop, _) => {
     simulate(() => { _ = restore(ann, folder, 1, exact: true) })
     _ = laptop.sync()
     expect laptop.has_just(earlier) or laptop.has_just(later)
@@ -1303,7 +1210,7 @@ test "whatever fails during a restore, it's all or nothing, and both versions ke
 }
 
 test "a restore that a cut-off sync had begun to receive loses no edit" with scenarios {
-  with_commits([], ["a=1", "a=2"], (ann, folder, laptop) => {
+  with_folder(commits: ["a=1", "a=2"], (ann, folder, laptop, _) => {
     expect_restored(restore(ann, folder, 1), 3, changed: 1)
     plan = laptop.plan()
     for step in plan.steps[..each(0, 1)] { expect laptop.carry_out(plan, step) }
@@ -1315,7 +1222,7 @@ test "a restore that a cut-off sync had begun to receive loses no edit" with sce
 }
 
 test "a restore and a commit at once lose neither's files" with scenarios {
-  with_commits([], ["a=1, b=2", "a=1"], (ann, folder, laptop) => {
+  with_folder(commits: ["a=1, b=2", "a=1"], (ann, folder, laptop, _) => {
     laptop.write("a", "3")
     plan = laptop.plan()
     expect laptop.upload("3", "3").status() == 204
@@ -1337,20 +1244,8 @@ test "history and restores are just as a model with whole copies says" (seed: In
 
 const four_files = "mail.pst=1, d/x=2, d/y=3, dd=4"
 
-// Runs a scene with Ann, her folder, and a laptop and a desktop that have synced `four_files`.
-fn with_four_files(
-  settings: [Str],
-  scenario: fn(TestClient, Str, edit FakeDevice, edit FakeDevice),
-) {
-  with_commits(settings, [four_files], (ann, folder, laptop) => {
-    var desktop = enroll(ann, folder, "desktop")
-    _ = desktop.sync()
-    scenario(ann, folder, edit laptop, edit desktop)
-  })
-}
-
 test "a locked file that's skipped isn't deleted" with scenarios {
-  with_four_files([], (ann, folder, laptop, desktop) => {
+  with_folder(commits: [four_files], (ann, folder, laptop, desktop) => {
     laptop.set_files("d/x=2, d/y=3, dd=5")
     laptop.skip = ["mail.pst"]
     expect laptop.sync() == "upload dd, commit"
@@ -1364,7 +1259,7 @@ test "a locked file that's skipped isn't deleted" with scenarios {
 }
 
 test "a new device doesn't download a folder until it stops skipping it" with scenarios {
-  with_four_files([], (ann, folder, _, _) => {
+  with_folder(commits: [four_files], (ann, folder, _, _) => {
     var tablet = enroll(ann, folder, "tablet", each("read_write", "read_only"))
     tablet.skip = ["d"]
     expect tablet.sync() == "download dd, download mail.pst, finish"
@@ -1378,7 +1273,7 @@ test "a new device doesn't download a folder until it stops skipping it" with sc
 }
 
 test "a skipped edit isn't uploaded until the next sync, and makes no conflict" with scenarios {
-  with_four_files([], (_, _, laptop, _) => {
+  with_folder(commits: [four_files], (_, _, laptop, _) => {
     laptop.set_files("mail.pst=1, d/x=6, d/y=7, dd=4")
     laptop.skip = ["d/x"]
     plan = laptop.plan()
@@ -1394,7 +1289,7 @@ test "a skipped edit isn't uploaded until the next sync, and makes no conflict" 
 }
 
 test "a file that's moved into a skipped folder counts as deleted" with scenarios {
-  with_four_files([], (ann, folder, laptop, _) => {
+  with_folder(commits: [four_files], (ann, folder, laptop, _) => {
     laptop.set_files("mail.pst=1, d/x=2, d/y=3, d/z=4")
     laptop.skip = ["d"]
     expect laptop.sync() == "delete_stored dd, commit"
@@ -1403,7 +1298,7 @@ test "a file that's moved into a skipped folder counts as deleted" with scenario
 }
 
 test "the entries of skip may repeat, overlap or match nothing" with scenarios {
-  with_four_files([], (ann, folder, laptop, _) => {
+  with_folder(commits: [four_files], (ann, folder, laptop, _) => {
     laptop.set_files("")
     laptop.skip = ["d", "d/x", "d", "dd", "mail.pst", "nothing"]
     expect laptop.sync() == "" and history_of(ann, folder).version == 1
@@ -1411,7 +1306,7 @@ test "the entries of skip may repeat, overlap or match nothing" with scenarios {
 }
 
 test "an invalid skip is refused, and leaves the open plan good" with scenarios {
-  with_four_files([], (_, _, laptop, _) => {
+  with_folder(commits: [four_files], (_, _, laptop, _) => {
     laptop.write("dd", "5")
     plan = laptop.plan()
     many = List.filled_by(1001, i => "{i}")
@@ -1428,7 +1323,7 @@ test "an invalid skip is refused, and leaves the open plan good" with scenarios 
 }
 
 test "an empty skip skips nothing, and skipped files are checked like any others" with scenarios {
-  with_four_files([], (_, _, laptop, _) => {
+  with_folder(commits: [four_files], (_, _, laptop, _) => {
     expect laptop.client.post("/plans", `{"files":[],"skip":[]}`).int_at("steps.size") == 5
     laptop.write("d", "5")
     laptop.skip = ["d"]
@@ -1437,7 +1332,7 @@ test "an empty skip skips nothing, and skipped files are checked like any others
 }
 
 test "skipped stored files count toward a share" with scenarios {
-  with_four_files(["OWNER_PATHS=11"], (ann, folder, _, _) => {
+  with_folder(["OWNER_PATHS=11"], [four_files], (ann, folder, _, _) => {
     refused = FakeDevice { ..enroll(ann, folder, "tablet"), skip: ["d"] }.submit()
     expect is_forbidden(refused, "too_many_paths")
     expect refused.text_at("message").contains("make that 12,")
@@ -1445,7 +1340,7 @@ test "skipped stored files count toward a share" with scenarios {
 }
 
 test "a download that a lock cut off is skipped, and made later without a conflict" with scenarios {
-  with_four_files([], (_, _, laptop, desktop) => {
+  with_folder(commits: [four_files], (_, _, laptop, desktop) => {
     desktop.write("mail.pst", "5")
     _ = desktop.sync()
     expect laptop.plan().summary() == "download mail.pst, finish"
@@ -1465,7 +1360,7 @@ test "a download that a lock cut off is skipped, and made later without a confli
 
 test "a sync that skips a file can't undo a commit of it that's made at the same time"
     with scenarios {
-  with_four_files([], (_, _, laptop, desktop) => {
+  with_folder(commits: [four_files], (_, _, laptop, desktop) => {
     laptop.set_files("d/x=2, d/y=3, dd=5")
     laptop.skip = ["mail.pst"]
     desktop.write("mail.pst", "6")
@@ -1491,7 +1386,7 @@ fn refuses_parameter(reply: Reply, name: Str) -> Bool {
 }
 
 test "a query can't be mistaken for a narrower removal, restore or read" with scenarios {
-  with_commits([], ["z=1, k=2", "k=3, new=4"], (ann, folder, _) => {
+  with_folder(commits: ["z=1, k=2", "k=3, new=4"], (ann, folder, _, _) => {
     expect refuses_parameter(ann.delete("{folder}?path=z"), "path")
     expect refuses_parameter(ann.delete("{folder}/history?path=z"), "path")
     restored = ann.post("{folder}/restore?path=z", `{"version":1,"exact":true}`)
@@ -1508,7 +1403,7 @@ test "a query can't be mistaken for a narrower removal, restore or read" with sc
 }
 
 test "a device's request with a query is refused, and leaves its plan good" with scenarios {
-  with_devices((laptop, _) => {
+  with_folder((_, _, laptop, _) => {
     laptop.set_files("a=1")
     plan = laptop.plan()
     expect refuses_parameter(laptop.client.post("/plans?skip=a", `{"files":[]}`), "skip")
@@ -1535,7 +1430,7 @@ test "every route refuses any parameter that it doesn't take, and changes nothin
   is_first: Bool,
 ) with scenarios {
   set_time_limit(5m)
-  with_commits([], ["a=1", "a=2"], (ann, folder, laptop) => {
+  with_folder(commits: ["a=1", "a=2"], (ann, folder, laptop, _) => {
     laptop.write("b", "1")
     plan = laptop.plan()
     rows = stored_rows()
@@ -1568,7 +1463,7 @@ test "every route refuses any parameter that it doesn't take, and changes nothin
 }
 
 test "a route's own parameters may be empty or escaped, and so may a whole query" with scenarios {
-  with_commits([], ["a=1", "b=2"], (ann, folder, _) => {
+  with_folder(commits: ["a=1", "b=2"], (ann, folder, _, _) => {
     for query in ["?", "?&", "?from=&version=", "?from=junk", "?%76ersion=2"] {
       expect ann.get("{folder}/files{query}").body == ann.get("{folder}/files").body
     }
@@ -1654,7 +1549,7 @@ test "guessing a checksum doesn't show whether Ann has uploaded or stored it" wi
 
     _ = laptop.submit()
     prober.set_files("guess=secret")
-    _ = prober.client.get("/content/{samples.content_of("secret").sha256}")
+    _ = prober.client.get(content_at("", "secret"))
     _ = prober.commit(prober.plan())
     _ = prober.upload("secret", "secret")
   })
