@@ -4,8 +4,8 @@ import random
 import server/scenarios { TestClient, start, wait }
 import ./clients { add_folder, is_forbidden, sign_up }
 import ./fake_devices { FakeDevice, Plan, enroll, plan_in }
-import ./listings { Content, Listing }
-import ./samples
+import ../listings { Content, Listing }
+import ../samples
 
 // A path of 200 bytes counts once, and one of 201 counts twice. So does the conflict copy of
 // either.

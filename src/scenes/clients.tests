@@ -1,7 +1,8 @@
 // The people and devices that call the server in a scene.
 import json { Json }
 import server/scenarios { Reply, TestClient, anonymous, as_user }
-import ./listings { Content, Entry, Listing }
+import ../listings { Content, Entry, Listing }
+import ../samples
 
 pub fn sign_up(name: Str) -> TestClient {
   as_user(name).with_login(anonymous().post("/join", "name={name}&password={name}+password", :form))
@@ -86,4 +87,29 @@ pub fn CommitList.summary(self) -> Text {
   })
 
   "{@oldest}..{@version}: {lines.join(", ")}"
+}
+
+pub fn stored_paths(owner: TestClient, folder: Str) -> List<Text> {
+  page = owner.get("{folder}/files")
+  List.filled_by(page.int_at("files.size"), i => page.text_at("files.{i}.path"))
+}
+
+pub fn content_at(folder: Str, text: Str) -> Text {
+  "{folder}/content/{samples.content_of(text).sha256}"
+}
+
+pub fn expect_restored(
+  reply: Reply,
+  version: Int,
+  added: Int = 0,
+  changed: Int = 0,
+  deleted: Int = 0,
+) {
+  counts = json.object().put("version", version).put("added", added).put("changed", changed)
+  expect reply.status() == 200 and reply.body == counts.put("deleted", deleted).finish()
+}
+
+// One file of a listing, as JSON. It has the text "1" unless it's told otherwise.
+pub fn entry(path: Str, size: Int = 1, sha256: Str = samples.content_of("1").sha256) -> Text {
+  json.object().put("path", path).put("size", size).put("sha256", sha256).finish()
 }

@@ -4,8 +4,8 @@ import random
 import server/scenarios { TestClient, becomes_true, count_files_containing, start }
 import ./clients { add_folder, files_at, history_of, is_missing, restore, sign_up }
 import ./fake_devices { FakeDevice, enroll }
-import ./listings { Content, Listing }
-import ./samples
+import ../listings { Content, Listing }
+import ../samples
 
 // The last counts twice.
 const paths: List<Text> = ["a", "a/a", "a/b", "ab", "b", "c".repeat(201)]

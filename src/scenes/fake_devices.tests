@@ -2,9 +2,9 @@
 import json { Json }
 import server/scenarios { Reply, TestClient, as_user }
 import ./clients
-import ./listings { Entry, Listing }
-import ./samples
-import ./steps { Step }
+import ../listings { Entry, Listing }
+import ../samples
+import ../steps { Step }
 
 pub data Plan is Json { id: Text, steps: List<Step> }
 
@@ -52,6 +52,10 @@ pub fn FakeDevice.upload_in_chunks(self, text: Str, body: Str, chunk_size: Size)
   request.extend("0\r\n\r\n")
   var buffer = List<u8>()
   scenarios.exchange(scenarios.port, request, 65_000, 0, edit buffer)
+}
+
+pub fn FakeDevice.download(self, text: Str) -> Reply {
+  @client.get("/content/{samples.content_of(text).sha256}")
 }
 
 pub fn FakeDevice.submit(self) -> Reply {
