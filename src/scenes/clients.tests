@@ -13,9 +13,13 @@ pub fn log_in(name: Str) -> TestClient {
     .with_login(anonymous().post("/login", "name={name}&password={name}+password", :form))
 }
 
+pub fn try_to_add_folder(owner: TestClient, name: Str) -> Reply {
+  owner.post("/folders", json.object().put("name", name).finish())
+}
+
 // Returns the new folder's address.
 pub fn add_folder(owner: TestClient) -> Text {
-  reply = owner.post("/folders", json.object().put("name", "{owner.name}'s project").finish())
+  reply = try_to_add_folder(owner, "{owner.name}'s project")
   "/folders/{reply.text_at("id")}"
 }
 

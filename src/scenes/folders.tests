@@ -1,6 +1,6 @@
 // An owner's folders and devices.
 import server/scenarios { anonymous, day, kill, start, wait }
-import ./clients { add_folder, entry, sign_up, try_to_enroll }
+import ./clients { add_folder, entry, sign_up, try_to_add_folder, try_to_enroll }
 import ./setup { with_folder, with_server }
 
 test "a folder is made once for each idempotency key, even across a crash" with scenarios {
@@ -17,6 +17,17 @@ test "a folder needs an owner and a name" with scenarios {
   with_server(() => {
     expect anonymous().post("/folders", `{"name":"Project"}`).status() == 401
     expect sign_up("ann").post("/folders", `{"name":""}`).status() == 400
+  })
+}
+
+test "a folder's name has up to 100 characters, and an owner up to 20 folders" with scenarios {
+  with_server(() => {
+    ann = sign_up("ann")
+    expect try_to_add_folder(ann, "é".repeat(100)).status() == 201
+    expect try_to_add_folder(ann, "é".repeat(101)).status() == 400
+    expect ann.post("/folders", `{"name":"Project"}`.pad_end(70_000)).status() == 413
+    for _ in 2..=20 { expect try_to_add_folder(ann, "Project").status() == 201 }
+    expect try_to_add_folder(ann, "Project").status() == 409
   })
 }
 
@@ -49,6 +60,13 @@ test "a device needs a usable name, a stated access and room in its folder" with
 
     expect try_to_enroll(ann, folder, "pc", "read_write").status() == 409
     expect try_to_enroll(sign_up("bo"), folder, "pc", "read_write").status() == 404
+  })
+}
+
+test "a device's name has up to 64 bytes" with scenarios {
+  with_folder((ann, folder, _, _) => {
+    expect try_to_enroll(ann, folder, "é".repeat(32), "read_write").status() == 201
+    expect try_to_enroll(ann, folder, "é".repeat(33), "read_write").status() == 400
   })
 }
 

@@ -133,6 +133,17 @@ test "an owner's folders share the limit on paths, and a history can be deleted"
   })
 }
 
+test "deleting the history leaves an open plan good" with scenarios {
+  with_folder(commits: ["a=1"], (ann, folder, laptop, _) => {
+    laptop.write("b", "2")
+    plan = laptop.plan()
+    expect laptop.upload("2", "2").status() == 204
+    expect ann.delete("{folder}/history").status() == 204
+    expect laptop.commit(plan).status() == 204
+    expect history_of(ann, folder).summary() == "1..2: 2 by laptop +1 ~0 -0"
+  })
+}
+
 test "a busy folder doesn't end undo in one whose history has few paths" with scenarios {
   with_folder(["HISTORY_PATHS=80"], ["thesis=1", ""], (ann, p, _, _) => {
     q = add_folder(ann)

@@ -4,7 +4,7 @@ import tasks
 import server/scenarios { Reply }
 import ./clients { entry }
 import ./fake_devices { FakeDevice }
-import ./setup { expect_after_syncs, with_folder }
+import ./setup { commit_files, expect_after_syncs, with_folder }
 
 fn submit_entries(device: FakeDevice, entries: [Text]) -> Reply {
   device.client.post("/plans", `{"files":[` + entries.join(",") + "]}")
@@ -117,6 +117,17 @@ test "a plan is finished only after its commit" with scenarios {
     for step in plan.steps { expect desktop.carry_out(plan, step) }
     expect desktop.finish(plan).status() == 204
     expect_after_syncs(edit laptop, edit desktop, "b=2")
+  })
+}
+
+test "a plan with no commit can be finished after another device's commit" with scenarios {
+  with_folder((_, _, laptop, desktop) => {
+    commit_files(edit laptop, "a=1")
+    plan = desktop.plan()
+    expect plan.summary() == "download a, finish" and desktop.carry_out(plan, plan.steps[0])
+    commit_files(edit laptop, "a=1, b=2")
+    expect desktop.finish(plan).status() == 204
+    expect desktop.plan().summary() == "download b, finish"
   })
 }
 

@@ -1,8 +1,8 @@
 // Query parameters that a route does and doesn't take.
-import server/scenarios { Reply, served_routes, stored_rows }
+import server/scenarios { Reply, anonymous, served_routes, stored_rows }
 import ../samples
 import ./clients { content_at, history_of, stored_paths }
-import ./setup { with_folder }
+import ./setup { with_folder, with_server }
 
 // A parameter may have no name to give, as in `?=1`.
 fn refuses_parameter(reply: Reply, name: Str) -> Bool {
@@ -98,5 +98,12 @@ test "a route's own parameters may be empty or escaped, and so may a whole query
     expect ann.call("HEAD", "{folder}/files?limit=1", "").status() == 200
     expect ann.get("/folders?").status() == 200 and ann.get("/nowhere?x=1").status() == 404
     expect ann.put("/folders?x=1", "").status() == 405
+  })
+}
+
+test "the first stray parameter is refused before the caller is checked" with scenarios {
+  with_server(() => {
+    expect refuses_parameter(anonymous().get("/folders?b&a=1"), "b")
+    expect anonymous().get("/folders").status() == 401
   })
 }

@@ -5,7 +5,8 @@ import ./clients { add_folder, is_forbidden, sign_up, stored_paths }
 import ./fake_devices { enroll }
 import ./quota_model
 import ./setup {
-  big, expect_after_syncs, expect_no_start, small, with_folder, with_server, with_settings,
+  big, commit_files, expect_after_syncs, expect_no_start, small, with_folder, with_server,
+  with_settings,
 }
 
 test "the server doesn't start unless its limits are positive whole numbers" with scenarios {
@@ -107,6 +108,36 @@ test "an upload that another device has since stored doesn't count twice" with s
     expect laptop.upload(small, small).status() == 204
     desktop.set_files("b={small}")
     expect_after_syncs(edit desktop, edit laptop, "a={small}, b={small}, c=1")
+  })
+}
+
+test "a device that's over the quota receives changes once it skips what doesn't fit"
+    with scenarios {
+  with_folder(["OWNER_BYTES=10"], (_, _, laptop, desktop) => {
+    commit_files(edit desktop, "a=1")
+    text = "b".repeat(11)
+    laptop.write("big", text)
+    expect laptop.plan().summary() == "upload big, commit, download a, finish"
+    expect is_forbidden(laptop.upload(text, text), "over_quota")
+
+    laptop.skip = ["big"]
+    expect laptop.sync() == "download a, finish"
+  })
+}
+
+test "an upload that isn't committed holds its room until its device skips it" with scenarios {
+  with_folder(["OWNER_BYTES=10"], (_, _, laptop, desktop) => {
+    text = "b".repeat(10)
+    laptop.write("big", text)
+    _ = laptop.plan()
+    expect laptop.upload(text, text).status() == 204
+    desktop.write("a", "1")
+    _ = desktop.plan()
+    expect is_forbidden(desktop.upload("1", "1"), "over_quota")
+
+    laptop.skip = ["big"]
+    expect laptop.plan().steps == []
+    expect desktop.sync() == "upload a, commit"
   })
 }
 

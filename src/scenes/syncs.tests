@@ -1,7 +1,7 @@
 // Whole syncs, which take changes from one device to another.
 import server/scenarios { kill, start }
 import ./fake_devices { enroll }
-import ./setup { expect_after_syncs, with_folder }
+import ./setup { commit_files, expect_after_syncs, with_folder }
 
 test "files reach the other device, and an edit comes back" with scenarios {
   with_folder(commits: ["a=one, docs/b=two, empty="], (_, _, laptop, desktop) => {
@@ -47,5 +47,15 @@ test "a read-only device receives changes, and makes none" with scenarios {
     _ = laptop.sync()
     _ = kiosk.sync()
     expect kiosk.has_just("a=5, a (conflict from kiosk)=3, c=4")
+  })
+}
+
+test "paths that differ only in case, or are unsafe on Windows, are synced like any others"
+    with scenarios {
+  with_folder((_, _, laptop, desktop) => {
+    files = "Readme=1, README=2, C:/a=3, NUL=4"
+    commit_files(edit laptop, files)
+    expect desktop.sync() == "download C:/a, download NUL, download README, download Readme, finish"
+    expect desktop.has_just(files)
   })
 }

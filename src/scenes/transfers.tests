@@ -1,8 +1,10 @@
 // Uploads and downloads.
-import server/scenarios { Reply, becomes_true, count_files_containing, stored_rows }
+import server/scenarios {
+  Reply, becomes_true, count_files_containing, kill, main_host, start, stored_rows,
+}
 import ./clients { add_folder, content_at }
 import ./fake_devices { enroll }
-import ./setup { big, with_folder }
+import ./setup { big, commit_files, with_folder }
 
 fn is_wrong_content(reply: Reply) -> Bool {
   reply.status() == 422 and reply.text_at("error") == "wrong_content"
@@ -108,5 +110,29 @@ test "content can only be had from a folder that has it now" with scenarios {
     laptop.set_files("")
     _ = laptop.sync()
     expect laptop.download("secret").status() == 404
+  })
+}
+
+test "a stored file that's damaged can be skipped, and mended by a device that has it"
+    with scenarios {
+  with_folder((ann, folder, laptop, desktop) => {
+    text = "a".repeat(100_000)
+    commit_files(edit laptop, "a={text}, z=1")
+    kill()
+    main_host().edit_disk(disk => {
+      blobs = disk.files.keys().filter(path => path.starts_with("data/blobs/"))
+      largest = blobs.max_by(path => disk.files[path].size) else panic("nothing is stored")
+      disk.files[largest].truncate(50_000)
+    })
+
+    start([])
+    expect desktop.download(text).status() == 503
+    desktop.skip = ["a"]
+    expect desktop.sync() == "download z, finish"
+
+    for files in ["z=1", "a={text}, z=1"] { commit_files(edit laptop, files) }
+    desktop.skip = []
+    expect desktop.sync() == "download a, finish" and desktop.disk == laptop.disk
+    expect ann.get(content_at(folder, text)).body == text
   })
 }
