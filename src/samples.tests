@@ -29,6 +29,9 @@ pub fn listing_of(files: Str) -> Listing {
   Map.of_pairs(texts_of(files).map((path, text) => (copy path, content_of(text))))
 }
 
+pub fn contents(files: Listing) -> Set<Content> { Set.of(files.values()) }
+pub fn bytes_in(all: Set<Content>) -> Int { all.keys().sum(content => content.size) }
+
 // A small world, in which paths and contents often meet. It has files that can also be folders, and
 // an empty file.
 pub type Spot = Int where 0 <= it < 6

@@ -1,8 +1,8 @@
-// Plays histories straight on the data. With no server to start, it can play thousands.
+// Plays syncs straight on the data. With no server to start, it can play thousands.
 import random
 import ./access
-import ./histories { Action, Server, Who }
-import ./samples { Spot }
+import ./generated_syncs { Action, Server, Who }
+import ./samples { Spot, bytes_in, contents }
 import ./state { Device }
 
 const ample = samples.quotas_of(paths: 500_000, bytes: 1 << 30)
@@ -62,9 +62,6 @@ fn submit(edit state: State, who: Who, disk: Listing, id: Str, skip: [Text] = []
   drafted.steps
 }
 
-fn contents_of(state: State) -> Set<Content> { Set.of(state.stored_listing("work").values()) }
-fn bytes_in(contents: Set<Content>) -> Int { contents.keys().sum(content => content.size) }
-
 fn send(edit state: State, who: Who, step: Step, texts: Map<Text, Text>) -> Bool {
   caller = "key:{who.name}"
   plan = state.plans.get(who.name)?.plan else panic("a step without a plan")
@@ -74,10 +71,11 @@ fn send(edit state: State, who: Who, step: Step, texts: Map<Text, Text>) -> Bool
       keep_upload(edit state, access.writer(state, caller), upload.sha256, bytes, 0, ample)
     }
     :commit => {
-      earlier = contents_of(state)
+      earlier = contents(state.stored_listing("work"))
       commit(edit state, access.writer(state, caller), plan.id, Moment.epoch(), ample)
-      expect state.total_bytes("ann") == bytes_in(contents_of(state))
-      expect plan.freed_bytes == bytes_in(earlier.difference(contents_of(state)))
+      later = contents(state.stored_listing("work"))
+      expect state.total_bytes("ann") == bytes_in(later)
+      expect plan.freed_bytes == bytes_in(earlier.difference(later))
     }
     :download(download) => return state.stored_bytes("work", download.sha256) is not none
     :finish => finish(edit state, access.device(state, caller), plan.id)
@@ -235,12 +233,12 @@ test "forgotten commits that haven't been swept away yet aren't offered or count
   expect server.state.history.bytes_on_disk("ann") == 3
 }
 
-fn play(history: [(Who, Action)]) {
+fn play(turns: [(Who, Action)]) {
   var server = InMemory()
-  histories.play(edit server, history)
+  generated_syncs.play(edit server, turns)
 }
 
-test "no generated history loses anyone's work" (history: List<(Who, Action)>) { play(history) }
+test "no generated edits and syncs lose anyone's work" (turns: List<(Who, Action)>) { play(turns) }
 
 fn random_edit(edit rng: random.Rng, spots: [Spot]) -> Action {
   (spot, other) = (spots[rng.below(spots.size)], spots[rng.below(spots.size)])
@@ -256,58 +254,58 @@ fn random_edit(edit rng: random.Rng, spots: [Spot]) -> Action {
   edits[rng.below(edits.size)]
 }
 
-// A generated history seldom has several edits of one file around a cut-off sync. These keep to
+// Generated turns seldom have several edits of one file around a cut-off sync. These keep to
 // three paths, and cut off about half of their syncs.
-fn crowded_history(
+fn crowded_turns(
   edit rng: random.Rng,
   has_restores: Bool = false,
   has_skips: Bool = false,
 ) -> List<(Who, Action)> {
-  var spots = List<Spot>(), history = List<(Who, Action)>()
+  var spots = List<Spot>(), turns = List<(Who, Action)>()
   for _ in 0..3 { spots.push(rng.below(6)) }
   for _ in 0..12 {
     who = Who.all[rng.below(3)]
-    for _ in 0..rng.below(3) { history.push((who, random_edit(edit rng, spots))) }
+    for _ in 0..rng.below(3) { turns.push((who, random_edit(edit rng, spots))) }
     if has_skips {
-      if rng.below(3) > 0 { history.push((who, :skip_nothing)) }
+      if rng.below(3) > 0 { turns.push((who, :skip_nothing)) }
       for _ in 0..rng.below(3) {
-        history.push((who, :skip(spots.get(rng.below(4)) else rng.below(6))))
+        turns.push((who, :skip(spots.get(rng.below(4)) else rng.below(6))))
       }
     }
 
     if rng.below(2) == 0 {
-      history.push((who, :sync))
+      turns.push((who, :sync))
     } else {
-      history.push((who, :get_plan))
-      for _ in 0..rng.below(6) { history.push((who, :take_steps(1))) }
+      turns.push((who, :get_plan))
+      for _ in 0..rng.below(6) { turns.push((who, :take_steps(1))) }
     }
 
     if has_restores and rng.below(2) == 0 {
-      history.push((who, :roll_back(1 + rng.below(4), spots.get(rng.below(6)), rng.below(2) == 0)))
-      history.push((who, :take_steps(4)))
+      turns.push((who, :roll_back(1 + rng.below(4), spots.get(rng.below(6)), rng.below(2) == 0)))
+      turns.push((who, :take_steps(4)))
     }
   }
 
-  history
+  turns
 }
 
 test "no work is lost when repeated content and renamed folders meet cut-off syncs" (seed: Int) {
   set_time_limit(2m)
   var rng = random.new(seed)
-  for _ in 0..20 { play(crowded_history(edit rng)) }
+  for _ in 0..20 { play(crowded_turns(edit rng)) }
 }
 
 test "no unsynced work is lost to restores, even amid cut-off syncs" (seed: Int) {
   set_time_limit(2m)
   var rng = random.new(seed)
-  for _ in 0..10 { play(crowded_history(edit rng, has_restores: true)) }
+  for _ in 0..10 { play(crowded_turns(edit rng, has_restores: true)) }
 }
 
 test "no work is lost, and no skipped path changes, when skips meet cut-off syncs" (seed: Int) {
   set_time_limit(2m)
   var rng = random.new(seed)
   for round in 0..20 {
-    play(crowded_history(edit rng, has_restores: round % 4 == 0, has_skips: true))
+    play(crowded_turns(edit rng, has_restores: round % 4 == 0, has_skips: true))
   }
 }
 

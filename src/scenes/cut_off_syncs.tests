@@ -1,7 +1,7 @@
 // Syncs that are cut off, meet a fault or overlap.
 import json
 import server/scenarios { TestClient, set_disk_fault }
-import ../histories { Action, Server, Who }
+import ../generated_syncs { Action, Server, Who }
 import ../listings { Content, Entry, Listing }
 import ../samples
 import ../steps { Step }
@@ -119,11 +119,11 @@ test "a listing gets its plan even if a failed finish is still being saved" with
   })
 }
 
-test "no history of edits and syncs loses anyone's work" (history: List<(Who, Action)>)
+test "no generated edits and syncs lose anyone's work over HTTP" (turns: List<(Who, Action)>)
     with scenarios {
   with_folder((ann, folder, laptop, desktop) => {
     devices = [copy laptop, copy desktop, enroll(ann, folder, "kiosk", "read_only")]
     var server = OverHttp { owner: ann, folder, devices }
-    histories.play(edit server, history)
+    generated_syncs.play(edit server, turns)
   })
 }

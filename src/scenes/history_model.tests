@@ -5,7 +5,7 @@ import server/scenarios { TestClient, becomes_true, count_files_containing, star
 import ./clients { add_folder, files_at, history_of, is_missing, restore, sign_up }
 import ./fake_devices { FakeDevice, enroll }
 import ../listings { Content, Listing }
-import ../samples
+import ../samples { bytes_in, contents }
 
 // The last counts twice.
 const paths: List<Text> = ["a", "a/a", "a/b", "ab", "b", "c".repeat(201)]
@@ -22,9 +22,6 @@ data Folder {
 
 fn Folder.latest(self) -> Int { @versions.size - 1 }
 fn Folder.stored(self) -> Listing { @versions[@latest()] }
-
-fn contents(files: Listing) -> Set<Content> { Set.of(files.values()) }
-fn bytes_in(all: Set<Content>) -> Int { all.keys().sum(content => content.size) }
 
 fn Folder.offered(self) -> Set<Content> {
   Set.of(@versions[@oldest..].flat_map(files => files.values()))

@@ -1,11 +1,11 @@
-// Plays a random history of one owner's devices at small limits, and works out from NOTES.md and
+// Plays random syncs of one owner's devices at small limits, and works out from NOTES.md and
 // README.md alone which of their requests have to be refused.
 import random
 import server/scenarios { TestClient, start, wait }
 import ./clients { add_folder, is_forbidden, sign_up }
 import ./fake_devices { FakeDevice, Plan, enroll, plan_in }
 import ../listings { Content, Listing }
-import ../samples
+import ../samples { bytes_in, contents }
 
 // A path of 200 bytes counts once, and one of 201 counts twice. So does the conflict copy of
 // either.
@@ -43,9 +43,6 @@ fn Model.total(self) -> Int { @devices.sum(device => device.share) }
 fn Model.has_room(self, device: Device, share: Int) -> Bool {
   share <= device.share or @total() - device.share + share <= @max_paths
 }
-
-fn contents(files: Listing) -> Set<Content> { Set.of(files.values()) }
-fn bytes_in(all: Set<Content>) -> Int { all.keys().sum(content => content.size) }
 
 fn Model.stored_bytes(self) -> Int { @folders.sum(folder => bytes_in(contents(folder.stored))) }
 

@@ -1,5 +1,5 @@
-// Plays a generated history on three devices, whose users edit at any time and whose syncs overlap
-// or are abandoned. It knows nothing of how a merge works. Each new text has to be there at the end
+// Plays generated turns on three devices, whose users edit at any time and whose syncs overlap or
+// are abandoned. It knows nothing of how a merge works. Each new text has to be there at the end
 // unless a user or a restore removed it, and since content also repeats, a ledger judges every
 // plan.
 import ./ledgers { Ledger }
@@ -170,11 +170,11 @@ fn Player.holds(self, sha256: Checksum) -> Bool {
   @disk.any((_, content) => content.sha256 == sha256)
 }
 
-pub fn play(edit server: any Server, history: [(Who, Action)]) {
+pub fn play(edit server: any Server, turns: [(Who, Action)]) {
   var players = Who.all.map(who => Player { who, ledger: Ledger(is_read_only: who is :kiosk) })
   for spot in [1, 3, 4] { players[0].act(edit server, :write(spot), "first {spot}") }
   for edit player in players { player.act(edit server, :sync, "") }
-  for turn, (who, action) in history { players[Int(who)].act(edit server, action, "text {turn}") }
+  for turn, (who, action) in turns { players[Int(who)].act(edit server, action, "text {turn}") }
 
   // One round stores everything, and a second hands it out.
   for edit player in players { player.skip.clear() }
