@@ -1,0 +1,64 @@
+// The count of data that was saved before there were quotas.
+part of state
+
+// Works out each folder's bytes and each device's share from their rows. It's done once, at
+// startup.
+pub fn State.count_usage(edit self) {
+  if @is_usage_counted { return }
+
+  for (id, folder) in @folders.all().to_list() {
+    bytes = Set.of(@stored_listing(id).values()).keys().sum(content => content.size)
+    @folders.put(id, Folder { ..folder, bytes })
+  }
+
+  for (id, device) in @devices.all().to_list() {
+    if @shares.has(id) { continue }
+    paths = @paths_on_record(id) else continue
+    owner = @folder(device.folder).owner
+    lacks_own_work = device.access is :read_only
+    @shares.put(id, Share { owner, paths: quotas.weight(paths.keys()), lacks_own_work })
+  }
+
+  @is_usage_counted = true
+}
+
+// Every path that's kept for a device, or none if it has submitted nothing.
+pub fn State.paths_on_record(self, device: Str) -> Set<Text>? {
+  plan = try @plans.get(device)?.plan
+  changes =
+    plan.stored_changes + plan.agreed_at_commit + plan.agreed_at_finish + @deferred_changes(device)
+  Set.of(@agreed_listing(device).keys() + changes.map(change => change.path))
+}
+
+// Whether all that changed is folders' counts of bytes, and shares for devices that had none.
+fn only_records_usage(before: State, after: State) -> Bool {
+  // A new table won't compile until it's listed here.
+  State {
+    folders,
+    devices,
+    files,
+    history,
+    agreed,
+    deferred,
+    plans,
+    shares,
+    uploads,
+    leftovers,
+    is_usage_counted: _,
+  } = after
+
+  folders.all_changes(before.folders, (_, old_folder, new_folder) => {
+    old_folder is some(earlier)
+      and new_folder is some(folder)
+      and folder == Folder { ..earlier, bytes: folder.bytes }
+  })
+    and shares.all_old_rows(before.shares, _ => false)
+    and devices.all_changes(before.devices, (_, _, _) => false)
+    and files.all_changes(before.files, (_, _, _) => false)
+    and history.is_unchanged_since(before.history)
+    and agreed.all_changes(before.agreed, (_, _, _) => false)
+    and deferred.all_changes(before.deferred, (_, _, _) => false)
+    and plans.all_changes(before.plans, (_, _, _) => false)
+    and uploads.all_changes(before.uploads, (_, _, _) => false)
+    and leftovers.all_changes(before.leftovers, (_, _, _) => false)
+}
