@@ -30,6 +30,16 @@ pub fn State.paths_on_record(self, device: Str) -> Set<Text>? {
   Set.of(@agreed_listing(device).keys() + changes.map(change => change.path))
 }
 
+// Whether this change is the one that calls `count_usage`.
+fn is_first_count(before: State, after: State) -> Bool {
+  after.is_usage_counted != before.is_usage_counted
+}
+
+fn counts_once(before: State, after: State) -> Bool {
+  not is_first_count(before, after)
+    or (after.is_usage_counted and only_records_usage(before, after))
+}
+
 // Whether all that changed is folders' counts of bytes, and shares for devices that had none.
 fn only_records_usage(before: State, after: State) -> Bool {
   // A new table won't compile until it's listed here.
