@@ -87,6 +87,7 @@ pub fn main() {
       settings.Given = settings.give(limits),
       slots.Slots = slots.SlotTable.new(),
       saved_state.Store = database.open(store_options(limits)) {
+    // See state/older_data.stet.
     if not database.state().is_usage_counted {
       database.change(rules.no_caller(), (state, tx) => {
         tx.allow_when_full()

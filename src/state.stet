@@ -84,7 +84,7 @@ pub fn PlanRow.new(take plan: SavedPlan) -> PlanRow { PlanRow { plan: Frozen.of(
 pub data Deferred { before: Content?, after: Content? }
 
 // How much of its owner's quota of paths a device holds. That bounds the memory that it takes.
-// `lacks_own_work` is for a read-only device whose share came from `State.count_usage`.
+// state/older_data.stet explains `lacks_own_work`.
 pub data Share { owner: Text, paths: Size, lacks_own_work: Bool = false }
 pub data ShareIndexes { owner: store.Index<Text> }
 
@@ -131,7 +131,7 @@ pub type State {
   // By the id of the folder or the device.
   pub leftovers: store.Table<Text, Leftovers, store.InMemory, LeftoverIndexes> = store.Table(),
 
-  // This is false of data that was saved before there were shares, or counts of folders' bytes.
+  // See state/older_data.stet.
   pub readonly is_usage_counted: Bool = false,
 }
 

@@ -168,8 +168,7 @@ fn still_in_doubt(state: State, device: Enrolled, skip: Skip) -> List<Change> {
 pub fn save(edit state: State, device: Enrolled, drafted: Draft, id: Str, limits: Quotas) -> Text? {
   spec is_current = progress(old state, device) == drafted.follows
   spec fits = has_room(old state, device, drafted.share, limits)
-  spec is_let_off =
-    (old state).shares.row(device.id)?.lacks_own_work == true and drafted.changes_nothing()
+  spec is_let_off = (old state).lacks_own_work(device.id) and drafted.changes_nothing()
   claim fails == (is_current and not fits and not is_let_off)
   claim if succeeds { (result is not none) == is_current }
   claim if succeeds and is_current {

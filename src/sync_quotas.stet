@@ -30,12 +30,12 @@ fn add_paths(edit paths: Set<Text>, listing: Listing) {
 
 fn take_share(edit state: State, device: Enrolled, drafted: Draft, limits: Quotas) {
   owner = state.folder(device.folder).owner
-  (earlier, paths) = (state.shares.get(device.id), drafted.share)
-  (held, total) = (earlier?.paths else 0, state.total_shares(owner))
+  (held, paths) = (state.shares.get(device.id)?.paths else 0, drafted.share)
+  total = state.total_shares(owner)
   wanted = total - held + paths
   if paths > held and wanted > limits.paths {
-    // This may be the very listing that its last plan left it with, and that can't be refused.
-    if earlier?.lacks_own_work == true and drafted.changes_nothing() { return }
+    // See state/older_data.stet.
+    if state.has_partial_share(device.id) and drafted.changes_nothing() { return }
     fail error.new(
       403,
       "Your devices' shares total {total} paths. This listing would make that {wanted}, and the limit is {limits.paths}.",

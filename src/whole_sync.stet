@@ -146,8 +146,8 @@ pub fn keeps_its_promises(
     false
   }
 
-  // A share that was worked out from old data is only tested.
-  spec is_from_old_data = at_start.shares.row(device.id)?.lacks_own_work == true
+  // The exception that state/older_data.stet describes is only tested.
+  spec is_from_old_data = at_start.lacks_own_work(device.id)
   proof_only(
     if is_carried_out {
       is_right and again.steps.is_empty() and (is_accepted or is_from_old_data)

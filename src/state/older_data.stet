@@ -1,8 +1,20 @@
-// The count of data that was saved before there were quotas.
+// All that's special about data from before there were quotas. It has no shares and no counts of
+// folders' bytes, and `is_usage_counted` is false of it.
+//
+// 1. At the first start, main calls `count_usage`, which works those out from the rows.
+// 2. That change has no caller, and records what's there even if it's over a quota. So
+//    `State.rules` excuses the `is_first_count` from the quotas, and from being made by the devices
+//    that get the shares. In return, `counts_once` lets it change nothing else, and never recur.
+// 3. A read-only device's own files are in no row, so the count misses them, and marks its share as
+//    `lacks_own_work`. Its next listing may then raise its share though nothing has changed, and
+//    that listing mustn't be refused. So while it `has_partial_share`, `sync.take_share` lets in a
+//    listing that changes nothing, even without room, and leaves the share as it is. The first
+//    listing that has room gives it an ordinary share.
+//
+// Other changes to the data needed no more than a field's default or `PlanRow.upgrade`. A folder
+// from before there was history is like one that has forgotten all of its commits.
 part of state
 
-// Works out each folder's bytes and each device's share from their rows. It's done once, at
-// startup.
 pub fn State.count_usage(edit self) {
   if @is_usage_counted { return }
 
@@ -30,7 +42,17 @@ pub fn State.paths_on_record(self, device: Str) -> Set<Text>? {
   Set.of(@agreed_listing(device).keys() + changes.map(change => change.path))
 }
 
-// Whether this change is the one that calls `count_usage`.
+pub fn State.has_partial_share(self, device: Str) -> Bool {
+  claim result == @lacks_own_work(device)
+
+  @shares.get(device)?.lacks_own_work == true
+}
+
+// The same, for the claims that have to leave such a device out.
+pub spec fn State.lacks_own_work(self, device: Str) -> Bool {
+  @shares.row(device)?.lacks_own_work == true
+}
+
 fn is_first_count(before: State, after: State) -> Bool {
   after.is_usage_counted != before.is_usage_counted
 }
