@@ -24,7 +24,7 @@ import ./versions
 // the earlier one has moved on, since the draft's changes only fit the agreed listing that it read.
 pub fn save(edit state: State, device: Enrolled, drafted: Draft, id: Str, limits: Quotas) -> Text? {
   spec is_current = progress(old state, device) == drafted.follows
-  spec fits = has_room(old state, device, drafted.share, limits)
+  spec fits = has_room_for_share(old state, device, drafted.share, limits)
   spec is_let_off = (old state).lacks_own_work(device.id) and drafted.changes_nothing()
   claim fails == (is_current and not fits and not is_let_off)
   claim if succeeds { (result is not none) == is_current }

@@ -82,7 +82,12 @@ pub spec fn is_in_share(situation: Situation, plan: Plan, deferred: [Change], pa
 }
 
 // Whether this share is no more than the device holds, or leaves its owner within the quota.
-pub spec fn has_room(state: State, device: Enrolled, paths: Size, limits: Quotas) -> Bool {
+pub spec fn has_room_for_share(
+  state: State,
+  device: Enrolled,
+  paths: Size,
+  limits: Quotas,
+) -> Bool {
   folder = state.folders.row(device.folder) else return false
   held = state.shares.row(device.id)?.paths else 0
   paths <= held or state.total_shares(folder.owner) - held + paths <= limits.paths
@@ -112,11 +117,11 @@ pub spec fn can_commit(state: State, device: Enrolled, id: Str, limits: Quotas) 
   if saved.stage is not :planned { return true }
   state.folders.row(device.folder)?.version == saved.folder_version
     and has_all_bytes(state, device, saved.stored_changes)
-    and has_room_for(state, device.folder, saved.stored_changes, limits)
+    and has_room_for_bytes(state, device.folder, saved.stored_changes, limits)
 }
 
-// History plays no part in this.
-pub spec fn has_room_for(state: State, id: Str, changes: [Change], limits: Quotas) -> Bool {
+// Whether these changes add no bytes, or leave the owner within the quota. History plays no part.
+pub spec fn has_room_for_bytes(state: State, id: Str, changes: [Change], limits: Quotas) -> Bool {
   folder = state.folders.row(id) else return false
   Turnover { added, freed, .. } = turnover(state, id, changes)
   added <= freed or state.total_bytes(folder.owner) + added - freed <= limits.bytes

@@ -94,8 +94,9 @@ pub fn restore(
   earlier = versions.listing_at(state, from.folder, from.number)
   changes = listings.changes(stored, restoring.restored(stored, earlier, wanted))
   if not changes.is_empty() {
-    rows =
-      changes.map(change => change.after.map(content => offered_bytes(state, from.folder, content)))
+    rows = changes.map(
+      change => change.after.map(content => bytes_held_for(state, from.folder, content))
+    )
     make_version(
       edit state,
       NewCommit { folder: from.folder, at: now, by: none },
@@ -108,7 +109,8 @@ pub fn restore(
   history.counts_of(changes)
 }
 
-fn offered_bytes(state: State, folder: Str, content: Content) -> attachments.File {
+// The content has to be one that an offered version has.
+fn bytes_held_for(state: State, folder: Str, content: Content) -> attachments.File {
   claim is_content(result, content)
 
   found = versions.offered_bytes(state, folder, content.sha256)
@@ -126,7 +128,7 @@ fn make_version(
   limits: Quotas,
 ) {
   proved require are_bytes_for(rows, changes)
-  claim succeeds == has_room_for(old state, new.folder, changes, limits)
+  claim succeeds == has_room_for_bytes(old state, new.folder, changes, limits)
   claim if succeeds {
     has_stored(old state, state, new.folder, changes)
       and has_new_version(old state, state, new.folder)
@@ -138,7 +140,7 @@ fn make_version(
   Turnover { added, freed, leaving } = turnover(state, new.folder, changes)
   check_commit(state, folder.owner, added - freed, limits)
 
-  to_keep = leaving.map(content => offered_bytes(state, new.folder, content))
+  to_keep = leaving.map(content => bytes_held_for(state, new.folder, content))
   store_changes(edit state, new.folder, changes, rows)
   version = folder.version + 1
   state.folders.put(new.folder, Folder { ..folder, version, bytes: folder.bytes + added - freed })
