@@ -2,8 +2,8 @@ import ./samples { listing_of }
 
 // The device had `recorded`, and was given a plan that would leave it with `target`.
 fn caught_up(recorded: Str, target: Str, local: Str, stored: Str, skip: [Text] = []) -> Listing {
-  unfinished = listings.changes(listing_of(recorded), listing_of(target))
-  catch_up(listing_of(recorded), [], unfinished, listing_of(local), listing_of(stored), Skip(skip))
+  deferred = DeferredChanges([], listings.changes(listing_of(recorded), listing_of(target)))
+  catch_up(listing_of(recorded), deferred, listing_of(local), listing_of(stored), Skip(skip))
 }
 
 test "steps that were carried out are agreed, and the others aren't" {
@@ -43,6 +43,6 @@ test "a rename to a skipped path may have been carried out, though that path isn
 
 test "halves of different plans aren't taken for a rename that's yet to be made" {
   (had, moved) = (listing_of("a=1"), listing_of("c=1"))
-  (deferred, unfinished) = (listings.changes(had, Listing()), listings.changes(Listing(), moved))
-  expect catch_up(had, deferred, unfinished, listing_of("a=4"), moved, Skip([])) == listing_of("")
+  deferred = DeferredChanges(listings.changes(had, Listing()), listings.changes(Listing(), moved))
+  expect catch_up(had, deferred, listing_of("a=4"), moved, Skip([])) == listing_of("")
 }

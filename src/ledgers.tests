@@ -14,12 +14,12 @@ pub type Ledger {
   out_of_reach: List<Text> = [],  // The entries, and the device's files that they skip.
 
   // The two listings at either end of a plan that's committed but not finished.
-  unfinished: List<Listing> = [],
+  plan_ends: List<Listing> = [],
   was_cut_off: Bool = false,
 
   // The parts of such listings, and the paths of cut-off plans, that have been skipped ever since.
-  put_off: List<Listing> = [],
-  in_doubt: Set<Text> = Set(),
+  deferred_ends: List<Listing> = [],
+  deferred_paths: Set<Text> = Set(),
 }
 
 pub fn Ledger.new(is_read_only: Bool) -> Ledger { Ledger { is_read_only } }
@@ -27,24 +27,24 @@ pub fn Ledger.new(is_read_only: Bool) -> Ledger { Ledger { is_read_only } }
 // `disk` has all of the device's files, even those that it skipped and didn't list.
 pub fn Ledger.judge_plan(edit self, disk: Listing, stored: Listing, skip: [Text], steps: [Step]) {
   @skip = skip
-  @put_off += @unfinished
+  @deferred_ends += @plan_ends
 
   // As NOTES.md says, a file that's just as a cut-off plan found it, or was to leave it, doesn't
   // count as an edit. That's all that the server is excused.
   for path, content in disk {
     if is_skipped(skip, path) { continue }
-    if stored.get(path) == content or @put_off.any(end => end.get(path) == content) {
+    if stored.get(path) == content or @deferred_ends.any(end => end.get(path) == content) {
       @common[path] = content
     }
   }
 
   @common.retain((path, _) => disk.has(path) or stored.has(path) or is_skipped(skip, path))
   if @was_cut_off {
-    for end in @unfinished { @in_doubt.extend(end.keys()) }
+    for end in @plan_ends { @deferred_paths.extend(end.keys()) }
   }
 
-  @unfinished.clear()
-  for edit end in @put_off { end.retain((path, _) => is_skipped(skip, path)) }
+  @plan_ends.clear()
+  for edit end in @deferred_ends { end.retain((path, _) => is_skipped(skip, path)) }
   (@listed, @outcome) = (disk, disk)
   for step in steps { samples.carry_out(edit @outcome, step) }
   var announced = copy stored
@@ -102,27 +102,27 @@ fn Ledger.revived(self, stored: Listing) -> List<Text> {
     @outcome.get(path) == content
       and not is_wanted
       and not is_skipped(@skip, path)
-      and not @in_doubt.has(path)
+      and not @deferred_paths.has(path)
   })
 }
 
 pub fn Ledger.note_commit(edit self, stored: Listing) {
   @was_cut_off = @edits_disk
-  @in_doubt.retain(path => is_skipped(@skip, path))
+  @deferred_paths.retain(path => is_skipped(@skip, path))
   @common.retain((path, content) => is_skipped(@skip, path) or @listed.get(path) == content)
   if not @is_read_only {
     expect stored == @outcome
     for path, content in @listed { @common[path] = content }
   }
 
-  @unfinished = [@common, stored]
-  for edit end in @unfinished { end.retain((path, _) => not is_skipped(@out_of_reach, path)) }
+  @plan_ends = [@common, stored]
+  for edit end in @plan_ends { end.retain((path, _) => not is_skipped(@out_of_reach, path)) }
 }
 
 // For any step but the commit.
 pub fn Ledger.note_step(edit self, step: Step) {
   match step {
-    :finish => (@unfinished, @was_cut_off) = ([], false)
+    :finish => (@plan_ends, @was_cut_off) = ([], false)
     :conflict_copy(_) if @is_read_only => {}
     :upload(_) => {}
     else => {

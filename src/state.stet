@@ -80,7 +80,7 @@ pub PlanRow is store.Row {
 
 pub fn PlanRow.new(take plan: SavedPlan) -> PlanRow { PlanRow { plan: Frozen.of(plan) } }
 
-// What a cut-off plan found at a path, and was to leave there.
+// A deferred change (agreement.stet): what its plan found at a path, and was to leave there.
 pub data Deferred { before: Content?, after: Content? }
 
 // How much of its owner's quota of paths a device holds. That bounds the memory that it takes.
@@ -115,8 +115,8 @@ pub type State {
   // Each device's last agreed listing, by device id and path.
   pub agreed: store.Table<(Text, Text), Content> = store.Table(),
 
-  // By device id and path, for paths that the device has skipped since a plan was cut off. Only a
-  // listing that doesn't skip one can show whether its step was taken.
+  // By device id and path. These are the deferred changes of plans that have been replaced. The
+  // latest plan's are still in its `agreed_at_finish`.
   pub deferred: store.Table<(Text, Text), Deferred> = store.Table(),
 
   // Each device's latest plan.

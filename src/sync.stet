@@ -6,7 +6,7 @@ import error
 import system
 import server/attachments
 import ./access { Enrolled, OwnVersion, Writer }
-import ./agreement
+import ./agreement { DeferredChanges }
 import ./history { Counts, NewCommit }
 import ./listings { Change, Content, Listing, are_changes, touches }
 import ./planner { Plan, Situation }
@@ -111,7 +111,7 @@ fn agree(edit state: State, device: Enrolled, changes: [Change]) {
   }
 }
 
-// Makes these the device's deferred changes. Most may be saved already.
+// Makes these the device's rows of deferred changes. Most may be saved already.
 fn defer(edit state: State, device: Enrolled, changes: [Change]) {
   claim has_deferred(state, device.id, changes)
   claim every key: (Text, Text) {

@@ -14,29 +14,30 @@ pub spec fn is_draft_of(drafted: Draft, plan: Plan, recorded: Listing, agreed: L
     and are_changes(drafted.plan.agreed_at_finish, plan.agreed_at_commit, plan.agreed_at_finish)
 }
 
-// Whether a cut-off plan was to make this change on the device, and no listing has shown if it did.
-pub spec fn is_in_doubt(state: State, device: Str, change: Change) -> Bool {
-  state.defers(device, change)
+// agreement.stet says what a deferred change is. It has a row, or is still in the latest plan.
+pub spec fn is_deferred(state: State, device: Str, change: Change) -> Bool {
+  state.has_deferred_row(device, change)
     or (state.plan_of(device) is some(saved)
       and saved.stage is :committed
       and saved.agreed_at_finish.has(change))
 }
 
-// Whether these are just the changes in doubt that a listing with this `skip` can't settle.
-pub spec fn are_deferred(changes: [Change], state: State, device: Str, skip: Skip) -> Bool {
+// Whether these are just the deferred changes that a listing with this `skip` can't settle.
+pub spec fn stay_deferred(changes: [Change], state: State, device: Str, skip: Skip) -> Bool {
   opaque
-  (every change in changes { skip.has(change.path) and is_in_doubt(state, device, change) })
+  (every change in changes { skip.has(change.path) and is_deferred(state, device, change) })
     and every change: Change {
-      if skip.has(change.path) and is_in_doubt(state, device, change) { changes.has(change) }
+      if skip.has(change.path) and is_deferred(state, device, change) { changes.has(change) }
     }
 }
 
-pub spec fn was_cut_off_with(state: State, device: Str, path: Str, content: Content) -> Bool {
+// Whether a deferred change found this version at the path, or was to leave it there.
+pub spec fn defers_version(state: State, device: Str, path: Str, content: Content) -> Bool {
   (state.deferred.row((device, path)) is some(row)
       and (row.before == content or row.after == content))
     or (state.plan_of(device) is some(saved)
       and saved.stage is :committed
-      and agreement.is_in_plan(saved.agreed_at_finish, path, content))
+      and agreement.has_version(saved.agreed_at_finish, path, content))
 }
 
 // Whether these changes were made to the device's recorded listing, and no others.
@@ -63,7 +64,7 @@ pub spec fn has_stored(before: State, after: State, folder: Str, changes: [Chang
   }
 }
 
-// Whether the device has a deferred change just where this list has one, and it's from the list.
+// Whether the device has a deferred row just where this list has a change, and it's from the list.
 pub spec fn has_deferred(state: State, device: Str, changes: [Change]) -> Bool {
   every path: Text {
     match state.deferred.row((device, path)) {

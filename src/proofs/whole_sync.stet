@@ -102,7 +102,7 @@ proof fn ends_settled(
 ) {
   require first.can_exist(), first.is_solved_by(plan), first.is_recorded_by(plan)
   require has_ended(state, device, first, plan, deferred)
-  require sync.are_deferred(deferred, at_start, device.id, first.skip)
+  require sync.stay_deferred(deferred, at_start, device.id, first.skip)
   require state.records(device.id, recorded),
     first.access == device.access,
     next.local == plan.files
@@ -114,7 +114,7 @@ proof fn ends_settled(
   prove every path: Text { recorded.get(path) == plan.agreed_at_finish.get(path) }
   prove every path: Text {
     every content: Content {
-      first.skip.has(path) or not sync.was_cut_off_with(state, device.id, path, content)
+      first.skip.has(path) or not sync.defers_version(state, device.id, path, content)
     }
   }
 
@@ -131,7 +131,7 @@ proof fn defers_no_more(
   skip: Skip,
 ) {
   require has_ended(state, device, first, plan, deferred)
-  require sync.are_deferred(still_deferred, state, device.id, skip)
+  require sync.stay_deferred(still_deferred, state, device.id, skip)
   claim every change in still_deferred { deferred.has(change) }
 }
 

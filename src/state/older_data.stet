@@ -38,7 +38,7 @@ pub fn State.count_usage(edit self) {
 pub fn State.paths_on_record(self, device: Str) -> Set<Text>? {
   plan = try @plans.get(device)?.plan
   changes =
-    plan.stored_changes + plan.agreed_at_commit + plan.agreed_at_finish + @deferred_changes(device)
+    plan.stored_changes + plan.agreed_at_commit + plan.agreed_at_finish + @deferred_rows(device)
   Set.of(@agreed_listing(device).keys() + changes.map(change => change.path))
 }
 

@@ -84,18 +84,18 @@ pub fn State.agreed_listing(self, device: Str) -> Listing {
   listing
 }
 
-pub spec fn State.defers(self, device: Str, change: Change) -> Bool {
+pub spec fn State.has_deferred_row(self, device: Str, change: Change) -> Bool {
   @deferred.row((device, change.path)) == Deferred { before: change.before, after: change.after }
 }
 
-pub fn State.deferred_changes(self, device: Str) -> List<Change> {
-  claim every change: Change { result.has(change) == @defers(device, change) }
+pub fn State.deferred_rows(self, device: Str) -> List<Change> {
+  claim every change: Change { result.has(change) == @has_deferred_row(device, change) }
 
   var changes = List<Change>()
   for row in @deferred.all().under(device) {
-    invariant every change in changes { @defers(device, change) }
+    invariant every change in changes { @has_deferred_row(device, change) }
     invariant every change: Change {
-      if @defers(device, change) {
+      if @has_deferred_row(device, change) {
         _rest.rows_left().has((device, change.path)) or changes.has(change)
       }
     }

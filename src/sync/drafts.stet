@@ -6,7 +6,7 @@ pub data Draft {
   steps: List<Step>,
   plan: SavedPlan,
   agreed_now: List<Change>,
-  deferred: List<Change>,
+  deferred: List<Change>,  // Those that stay deferred, since this listing skips their paths.
   share: Size,
   follows: (Text, Stage)?,  // The device's previous plan, and how far it had got.
 }
@@ -27,8 +27,8 @@ pub fn draft(state: State, device: Enrolled, local: Listing, skip: Skip) -> Draf
       and result.follows == progress(state, device)
   }
 
-  // Nothing that a cut-off plan was to do at a skipped path is forgotten.
-  claim if succeeds { are_deferred(result.deferred, state, device.id, skip) }
+  // No deferred change at a skipped path is forgotten.
+  claim if succeeds { stay_deferred(result.deferred, state, device.id, skip) }
 
   claim if succeeds {
     result.share == quotas.weight_of(paths_in_share(now, planner.plan(now), result.deferred).keys())
@@ -40,7 +40,7 @@ pub fn draft(state: State, device: Enrolled, local: Listing, skip: Skip) -> Draf
     fail error.conflict("The merged folder would have too many files.", code: "too_many_files")
   }
 
-  deferred = still_in_doubt(state, device, skip)
+  deferred = deferred_again(state, device, skip)
 
   // A plan with nothing to commit is committed as it's saved.
   needs_commit = not plan.stored_changes.is_empty()
@@ -76,21 +76,14 @@ pub fn situation_of(
   claim state.stores(device.folder, result.stored)
   claim identical(
     result.agreed,
-    agreement.catch_up(
-      recorded,
-      state.deferred_changes(device.id),
-      unfinished_changes(state, device),
-      local,
-      result.stored,
-      skip,
-    ),
+    agreement.catch_up(recorded, deferred_changes(state, device), local, result.stored, skip),
   )
 
-  // Nothing counts as agreed unless it's on record, is stored, or is in a plan that was cut off.
+  // Nothing counts as agreed unless it's on record, is stored, or is in a deferred change.
   claim every path, content in result.agreed {
     recorded.get(path) == content
       or result.stored.get(path) == content
-      or was_cut_off_with(state, device.id, path, content)
+      or defers_version(state, device.id, path, content)
   }
 
   claim every path: Text {
@@ -106,14 +99,7 @@ pub fn situation_of(
   Situation {
     device: device.name,
     access: device.access,
-    agreed: agreement.catch_up(
-      recorded,
-      state.deferred_changes(device.id),
-      unfinished_changes(state, device),
-      local,
-      stored,
-      skip,
-    ),
+    agreed: agreement.catch_up(recorded, deferred_changes(state, device), local, stored, skip),
     local,
     stored,
     skip,
@@ -123,24 +109,31 @@ pub fn situation_of(
   }
 }
 
-fn unfinished_changes(state: State, device: Enrolled) -> List<Change> {
-  // A device only edits its files between the commit and the finish.
-  claim match state.plan_of(device.id) {
-    some(saved) if saved.stage is :committed => result == saved.agreed_at_finish
-    else => result.is_empty()
+fn deferred_changes(state: State, device: Enrolled) -> DeferredChanges {
+  claim every change: Change {
+    result.all.has(change) == is_deferred(state, device.id, change)
   }
 
-  plan = state.plans.get(device.id)?.plan else return []
-  if plan.stage is :committed { plan.agreed_at_finish } else { [] }
+  claim result.all == state.deferred_rows(device.id) + result.of_latest_plan()
+
+  // A device only edits its files between the commit and the finish.
+  claim match state.plan_of(device.id) {
+    some(saved) if saved.stage is :committed => result.of_latest_plan() == saved.agreed_at_finish
+    else => result.of_latest_plan().is_empty()
+  }
+
+  earlier = state.deferred_rows(device.id)
+  if state.plans.get(device.id)?.plan is some(plan) and plan.stage is :committed {
+    return DeferredChanges(earlier, plan.agreed_at_finish)
+  }
+
+  DeferredChanges(earlier, [])
 }
 
-// What cut-off plans were to do at skipped paths, where this listing can't show whether it was
-// done.
-fn still_in_doubt(state: State, device: Enrolled, skip: Skip) -> List<Change> {
-  claim are_deferred(result, state, device.id, skip)
+fn deferred_again(state: State, device: Enrolled, skip: Skip) -> List<Change> {
+  claim stay_deferred(result, state, device.id, skip)
 
-  var changes = state.deferred_changes(device.id) + unfinished_changes(state, device)
-  prove every change: Change { changes.has(change) == is_in_doubt(state, device.id, change) }
+  var changes = deferred_changes(state, device).all
   changes.retain(change => skip.covers(change.path))
   changes
 }
