@@ -32,8 +32,8 @@ pub data Situation {
 
 pub data Plan {
   steps: List<Step>,
-  merged: Listing,               // This has the stored files that the device skips.
-  files: Listing,                // What the device has once it has taken the steps.
+  merged: Listing,  // The files that it aims for, with the stored ones that the device skips.
+  disk: Listing,  // What the device has once it has taken the steps.
   stored_changes: List<Change>,  // What the commit does. If it's empty, there's no commit step.
 
   // After the commit, the stored files include all that the device listed. So that listing is what
@@ -59,13 +59,13 @@ pub spec fn Situation.merges_to(self, merged: Listing) -> Bool {
 // What's out of the device's reach stays as it is there, and the merge adds nothing there.
 pub spec fn Situation.is_solved_by(self, plan: Plan) -> Bool {
   can_exist(plan.merged)
-    and can_exist(plan.files)
+    and can_exist(plan.disk)
     and listings.fits_limits(plan.merged)
-    and listings.fits_limits(plan.files)
+    and listings.fits_limits(plan.disk)
     and @merges_to(plan.merged)
-    and is_received(plan.files, plan.merged, @local, @skip)
+    and is_received(plan.disk, plan.merged, @local, @skip)
     and merge.adds_within_reach(plan.merged, @local, @stored, @skip)
-    and lead_to(@local, plan.steps, plan.files)
+    and lead_to(@local, plan.steps, plan.disk)
     and are_changes(plan.stored_changes, @stored, @stored_after(plan))
 }
 
@@ -84,16 +84,16 @@ pub spec fn Situation.is_recorded_by(self, plan: Plan) -> Bool {
         and plan.agreed_at_finish.get(path) == @agreed.get(path)
     } else {
       plan.agreed_at_commit.get(path) == (if stays { none } else { @local.get(path) })
-        and plan.agreed_at_finish.get(path) == if is_stored { plan.files.get(path) } else { none }
+        and plan.agreed_at_finish.get(path) == if is_stored { plan.disk.get(path) } else { none }
     }
   }
 }
 
 pub spec fn Situation.merges_over_limits(self) -> Bool {
   any merged: Listing {
-    @merges_to(merged) and any files: Listing {
-      is_received(files, merged, @local, @skip)
-        and not (listings.fits_limits(merged) and listings.fits_limits(files))
+    @merges_to(merged) and any disk: Listing {
+      is_received(disk, merged, @local, @skip)
+        and not (listings.fits_limits(merged) and listings.fits_limits(disk))
     }
   }
 }
@@ -141,7 +141,7 @@ pub fn plan(situation: Situation) -> Plan {
   claim if fails and situation.can_exist() { situation.merges_over_limits() }
   claim if situation.is_up_to_date() { succeeds and result.steps.is_empty() }
   claim if succeeds and situation.is_up_to_date() {
-    result.files == situation.local
+    result.disk == situation.local
       and merge.is_unchanged(result.merged, situation.local, situation.stored, situation.skip)
   }
 
@@ -170,7 +170,7 @@ fn plan_both_ways(situation: Situation) -> Plan {
   claim if fails and situation.can_exist() { situation.merges_over_limits() }
   claim if situation.is_up_to_date() { succeeds and result.steps.is_empty() }
   claim if succeeds and situation.is_up_to_date() {
-    result.files == situation.local
+    result.disk == situation.local
       and merge.is_unchanged(result.merged, situation.local, situation.stored, situation.skip)
   }
 
@@ -181,20 +181,20 @@ fn plan_both_ways(situation: Situation) -> Plan {
   }
 
   proof nothing_to_receive(situation, merged.files, on_device(merged.files, local, skip))
-  received = receive(merged, local, skip)
+  delivery = deliver(merged, local, skip)
   prove if situation.can_exist() {
-    can_receive(local, received) and leaves_alone(received, local, skip)
+    can_receive(local, delivery) and leaves_alone(delivery, local, skip)
   }
 
   on_server = uploaded.union(Set.of(stored.values()))
   sending = steps.for_server(edits.between(stored, merged.files), local, skip, on_server)
   Plan {
-    steps: all_steps(sending, local, received),
+    steps: all_steps(sending, local, delivery),
     merged: merged.files,
-    files: received.files,
+    disk: delivery.disk,
     stored_changes: listings.changes(stored, merged.files),
     agreed_at_commit: skip.undo(agreed, local),
-    agreed_at_finish: skip.undo(agreed, received.files),
+    agreed_at_finish: skip.undo(agreed, delivery.disk),
   }
 }
 
@@ -214,7 +214,7 @@ fn plan_one_way(situation: Situation) -> Plan {
   claim if fails and situation.can_exist() { situation.merges_over_limits() }
   claim if situation.is_up_to_date() { succeeds and result.steps.is_empty() }
   claim if succeeds and situation.is_up_to_date() {
-    result.files == situation.local
+    result.disk == situation.local
       and merge.is_unchanged(result.merged, situation.local, situation.stored, situation.skip)
   }
 
@@ -222,33 +222,37 @@ fn plan_one_way(situation: Situation) -> Plan {
   merged = merge.one_way(agreed, local, stored, skip, device)
 
   proof nothing_to_receive(situation, merged.files, on_device(merged.files, local, skip))
-  received = receive(merged, local, skip)
+  delivery = deliver(merged, local, skip)
   prove if situation.can_exist() {
-    can_receive(local, received) and leaves_alone(received, local, skip)
+    can_receive(local, delivery) and leaves_alone(delivery, local, skip)
   }
 
   work = merge.own_work(agreed, local, stored, skip)
-  var at_commit = copy local, at_finish = copy received.files
+  var at_commit = copy local, at_finish = copy delivery.disk
   at_commit.retain((path, _) => not work.has(path))
   at_finish.retain((path, _) => stored.has(path))
   Plan {
-    steps: all_steps([], local, received),
+    steps: all_steps([], local, delivery),
     merged: merged.files,
-    files: received.files,
+    disk: delivery.disk,
     stored_changes: [],
     agreed_at_commit: skip.undo(agreed, at_commit),
     agreed_at_finish: skip.undo(agreed, at_finish),
   }
 }
 
-// The merge as it reaches the device. Fails unless both could be listed.
-fn receive(merged: Merged, local: Listing, skip: Skip) -> Merged {
-  files = on_device(merged.files, local, skip)
-  if not (listings.is_within_limits(merged.files) and listings.is_within_limits(files)) {
+// What a merge comes to on the device: the conflict copies to make, and the files to end up with.
+// Those differ from the merged files only where skipping keeps them out of the device's reach.
+data Delivery { copies: Map<Text, Text>, disk: Listing }
+
+// Fails unless both the merged files and the device's could be listed.
+fn deliver(merged: Merged, local: Listing, skip: Skip) -> Delivery {
+  disk = on_device(merged.files, local, skip)
+  if not (listings.is_within_limits(merged.files) and listings.is_within_limits(disk)) {
     fail TooManyFiles {}
   }
 
-  Merged { files, copies: merged.copies }
+  Delivery { copies: merged.copies, disk }
 }
 
 // The device keeps its skipped files, so it can't be given a file that one of them is in the way
@@ -276,60 +280,60 @@ fn on_device(merged: Listing, local: Listing, skip: Skip) -> Listing {
   skip.undo(local, files)
 }
 
-fn all_steps(take sending: List<Step>, local: Listing, merged: Merged) -> List<Step> {
+fn all_steps(take sending: List<Step>, local: Listing, delivery: Delivery) -> List<Step> {
   proved require every step in sending { edits_server(step) }
-  claim if can_receive(local, merged) { lead_to(local, result, merged.files) }
+  claim if can_receive(local, delivery) { lead_to(local, result, delivery.disk) }
   claim are_in_order(result)
   claim every step in result {
-    (old sending).has(step) or step is :commit | :finish or receiving(local, merged).has(step)
+    (old sending).has(step) or step is :commit | :finish or receiving(local, delivery).has(step)
   }
 
   claim result.has(:commit) == not (old sending).is_empty()
-  claim if (old sending).is_empty() and merged.copies.is_empty() and merged.files == local {
+  claim if (old sending).is_empty() and delivery.copies.is_empty() and delivery.disk == local {
     result.is_empty()
   }
 
-  (first, second) = (ended_by(:commit, sending), receiving(local, merged))
+  (first, second) = (ended_by(:commit, sending), receiving(local, delivery))
   spec at = first.size
   spec half = second
   all = first + ended_by(:finish, second)
-  proof padded_leads(local, all, at, half, merged.files)
+  proof padded_leads(local, all, at, half, delivery.disk)
   all
 }
 
-spec fn can_receive(local: Listing, merged: Merged) -> Bool {
-  can_exist(local) and can_exist(merged.files) and merge.copies_fit(merged.copies, local)
+spec fn can_receive(local: Listing, delivery: Delivery) -> Bool {
+  can_exist(local) and can_exist(delivery.disk) and merge.copies_fit(delivery.copies, local)
 }
 
-spec fn leaves_alone(merged: Merged, local: Listing, skip: Skip) -> Bool {
-  merge.copies_avoid(merged.copies, skip) and every path: Text {
-    if skip.has(path) { merged.files.get(path) == local.get(path) }
+spec fn leaves_alone(delivery: Delivery, local: Listing, skip: Skip) -> Bool {
+  merge.copies_avoid(delivery.copies, skip) and every path: Text {
+    if skip.has(path) { delivery.disk.get(path) == local.get(path) }
   }
 }
 
 // Conflict copies come first, so that the device's own work is safe before anything is replaced.
-fn receiving(local: Listing, merged: Merged) -> List<Step> {
+fn receiving(local: Listing, delivery: Delivery) -> List<Step> {
   claim every step in result { edits_disk(step) }
   claim every skip: Skip {
-    if can_receive(local, merged) and leaves_alone(merged, local, skip) {
+    if can_receive(local, delivery) and leaves_alone(delivery, local, skip) {
       every step in result { avoids(step, skip) }
     }
   }
 
-  claim if can_receive(local, merged) { lead_to(local, result, merged.files) }
-  claim if merged.copies.is_empty() and merged.files == local { result.is_empty() }
+  claim if can_receive(local, delivery) { lead_to(local, result, delivery.disk) }
+  claim if delivery.copies.is_empty() and delivery.disk == local { result.is_empty() }
 
-  copies = merged.copies.map((from, to) => Rename { from, to, content: local[from] })
-  prove if can_receive(local, merged) { can_copy(local, copies) }
+  copies = delivery.copies.map((from, to) => Rename { from, to, content: local[from] })
+  prove if can_receive(local, delivery) { can_copy(local, copies) }
   moved = after_copies(local, copies)
-  changes = edits.between(moved, merged.files)
+  changes = edits.between(moved, delivery.disk)
   half = steps.for_device(copies, changes)
-  prove if can_receive(local, merged) { lead_to(local, half, merged.files) } by {
-    take_all(local, half, copies, moved, changes, merged.files)
+  prove if can_receive(local, delivery) { lead_to(local, half, delivery.disk) } by {
+    take_all(local, half, copies, moved, changes, delivery.disk)
   }
 
   prove every skip: Skip {
-    if can_receive(local, merged) and leaves_alone(merged, local, skip) {
+    if can_receive(local, delivery) and leaves_alone(delivery, local, skip) {
       every step in half { avoids(step, skip) }
     }
   } by {

@@ -81,11 +81,11 @@ pub fn keeps_its_promises(
 
   spec is_carried_out = first.can_exist() and lead_to(local, drafted.steps, disk)
   prove if is_carried_out {
-    disk == plan.files and has_ended(state, device, first, plan, drafted.deferred)
+    disk == plan.disk and has_ended(state, device, first, plan, drafted.deferred)
   } by {
-    steps_have_one_end(local, plan.steps, plan.files, disk)
+    steps_have_one_end(local, plan.steps, plan.disk, disk)
     if not plan.steps.has(:finish) {
-      planner.idle_steps_change_nothing(local, plan.steps, plan.files)
+      planner.idle_steps_change_nothing(local, plan.steps, plan.disk)
       idle_plan_agrees(first, plan)
       prove drafted.plan.agreed_at_finish.is_empty()
 
@@ -115,7 +115,7 @@ pub fn keeps_its_promises(
 
   next = sync.situation_of(state, device, state.agreed_listing(device.id), disk, skip)
   spec is_right = first.is_solved_by(plan)
-    and disk == plan.files
+    and disk == plan.disk
     and next.stored == first.stored_after(plan)
     and is_left_alone(first, next)
   prove if is_carried_out { is_right and is_settled(first, plan, next) } by {

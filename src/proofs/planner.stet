@@ -168,18 +168,18 @@ proof fn device_steps_avoid(all: [Step], copies: [Rename], changes: Edits, skip:
   claim every step in all { avoids(step, skip) }
 }
 
-proof fn nothing_to_receive(situation: Situation, merged: Listing, files: Listing) {
+proof fn nothing_to_receive(situation: Situation, merged: Listing, disk: Listing) {
   require if situation.is_up_to_date() {
     merge.is_unchanged(merged, situation.local, situation.stored, situation.skip)
-      and is_received(files, merged, situation.local, situation.skip)
+      and is_received(disk, merged, situation.local, situation.skip)
   }
 
   claim if situation.is_up_to_date() {
-    files == situation.local and listings.fits_limits(merged) and listings.fits_limits(files)
+    disk == situation.local and listings.fits_limits(merged) and listings.fits_limits(disk)
   }
 
   if situation.is_up_to_date() {
-    prove every path: Text { files.get(path) == situation.local.get(path) }
+    prove every path: Text { disk.get(path) == situation.local.get(path) }
     prove every other: Listing {
       if merge.is_unchanged(other, situation.local, situation.stored, situation.skip) {
         listings.fits_limits(other) == listings.fits_limits(merged)

@@ -35,7 +35,7 @@ proof fn steps_have_one_end(disk: Listing, steps: [Step], a: Listing, b: Listing
 // A plan that leaves the disk as it is needs no `finish`.
 proof fn idle_plan_agrees(first: Situation, plan: Plan) {
   require first.can_exist(), first.is_solved_by(plan), first.is_recorded_by(plan)
-  require plan.files == first.local
+  require plan.disk == first.local
   claim plan.agreed_at_commit == plan.agreed_at_finish
 
   prove every path: Text {
@@ -46,7 +46,7 @@ proof fn idle_plan_agrees(first: Situation, plan: Plan) {
 proof fn ends_up_to_date(first: Situation, plan: Plan, next: Situation) {
   require first.can_exist(), first.is_solved_by(plan)
   require next.access == first.access, identical(next.skip, first.skip)
-  require next.local == plan.files, next.stored == first.stored_after(plan)
+  require next.local == plan.disk, next.stored == first.stored_after(plan)
   require every path, content in next.agreed {
     first.skip.has(path) or (next.local.get(path) == content and next.stored.has(path))
   }
@@ -54,7 +54,7 @@ proof fn ends_up_to_date(first: Situation, plan: Plan, next: Situation) {
   claim next.is_up_to_date()
 
   (local, skip) = (first.local, first.skip)
-  listings.limits_ignore_order(next.local, plan.files)
+  listings.limits_ignore_order(next.local, plan.disk)
   prove every path: Text {
     is_out_of_reach(next.local, next.skip, path) == is_out_of_reach(local, skip, path)
   }
@@ -103,9 +103,7 @@ proof fn ends_settled(
   require first.can_exist(), first.is_solved_by(plan), first.is_recorded_by(plan)
   require has_ended(state, device, first, plan, deferred)
   require sync.stay_deferred(deferred, at_start, device.id, first.skip)
-  require state.records(device.id, recorded),
-    first.access == device.access,
-    next.local == plan.files
+  require state.records(device.id, recorded), first.access == device.access, next.local == plan.disk
   require identical(next, sync.situation_of(state, device, recorded, next.local, first.skip))
   claim next.stored == first.stored_after(plan) and is_left_alone(first, next)
   claim is_settled(first, plan, next)
