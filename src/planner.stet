@@ -114,18 +114,10 @@ pub spec fn Situation.is_up_to_date(self) -> Bool {
 
 pub fn plan(situation: Situation) -> Plan {
   // `merges_over_limits` isn't enough, since a conflict copy could be given a name of any length.
-  spec merged = match situation.access {
-    :read_write => merge.both_ways(
-      situation.agreed, situation.local, situation.stored, situation.skip, situation.device,
-    ).files
-    :read_only => merge.one_way(
-      situation.agreed, situation.local, situation.stored, situation.skip, situation.device,
-    ).files
-  }
-
+  spec aim = merge_for(situation).files
   claim succeeds
-    == (listings.fits_limits(merged)
-      and listings.fits_limits(on_device(merged, situation.local, situation.skip)))
+    == (listings.fits_limits(aim)
+      and listings.fits_limits(on_device(aim, situation.local, situation.skip)))
 
   claim if succeeds and situation.access is :read_only { result.stored_changes.is_empty() }
   claim if succeeds and situation.can_exist() {
@@ -149,96 +141,61 @@ pub fn plan(situation: Situation) -> Plan {
     are_changes(result.stored_changes, situation.stored, situation.stored_after(result))
   }
 
-  match situation.access {
-    :read_write => plan_both_ways(situation)
-    :read_only => plan_one_way(situation)
-  }
-}
-
-fn plan_both_ways(situation: Situation) -> Plan {
-  proved require situation.access is :read_write
-  claim if succeeds and situation.can_exist() {
-    situation.is_solved_by(result) and every step in result.steps { avoids(step, situation.skip) }
-  }
-
-  claim if succeeds { situation.is_recorded_by(result) }
-  claim if succeeds { are_in_order(result.steps) }
-  claim if succeeds {
-    result.steps.has(:commit) == not result.stored_changes.is_empty()
-  }
-
-  claim if fails and situation.can_exist() { situation.merges_over_limits() }
-  claim if situation.is_up_to_date() { succeeds and result.steps.is_empty() }
-  claim if succeeds and situation.is_up_to_date() {
-    result.disk == situation.local
-      and merge.is_unchanged(result.merged, situation.local, situation.stored, situation.skip)
-  }
-
-  Situation { device, agreed, local, stored, skip, uploaded, .. } = situation
-  merged = merge.both_ways(agreed, local, stored, skip, device)
-  prove if situation.is_up_to_date() {
-    merged.copies.is_empty() and merge.is_unchanged(merged.files, local, stored, skip)
-  }
-
+  Situation { local, skip, .. } = situation
+  merged = merge_for(situation)
   proof nothing_to_receive(situation, merged.files, on_device(merged.files, local, skip))
   delivery = deliver(merged, local, skip)
   prove if situation.can_exist() {
     can_receive(local, delivery) and leaves_alone(delivery, local, skip)
   }
 
+  Plan {
+    steps: all_steps(steps_to_store(situation, merged.files), local, delivery),
+    merged: merged.files,
+    disk: delivery.disk,
+    stored_changes: changes_to_store(situation, merged.files),
+    agreed_at_commit: agreed_at_commit(situation),
+    agreed_at_finish: agreed_at_finish(situation, delivery.disk),
+  }
+}
+
+fn merge_for(situation: Situation) -> Merged {
+  Situation { device, access, agreed, local, stored, skip, .. } = situation
+  match access {
+    :read_write => merge.both_ways(agreed, local, stored, skip, device)
+    :read_only => merge.one_way(agreed, local, stored, skip, device)
+  }
+}
+
+fn steps_to_store(situation: Situation, merged: Listing) -> List<Step> {
+  Situation { access, local, stored, skip, uploaded, .. } = situation
+  if access is :read_only { return [] }
   on_server = uploaded.union(Set.of(stored.values()))
-  sending = steps.for_server(edits.between(stored, merged.files), local, skip, on_server)
-  Plan {
-    steps: all_steps(sending, local, delivery),
-    merged: merged.files,
-    disk: delivery.disk,
-    stored_changes: listings.changes(stored, merged.files),
-    agreed_at_commit: skip.undo(agreed, local),
-    agreed_at_finish: skip.undo(agreed, delivery.disk),
-  }
+  steps.for_server(edits.between(stored, merged), local, skip, on_server)
 }
 
-// The device's own work is never agreed, or the next plan would take the server to have deleted it.
-fn plan_one_way(situation: Situation) -> Plan {
-  proved require situation.access is :read_only
-  claim if succeeds and situation.can_exist() {
-    situation.is_solved_by(result) and every step in result.steps { avoids(step, situation.skip) }
+fn changes_to_store(situation: Situation, merged: Listing) -> List<Change> {
+  if situation.access is :read_only { [] } else { listings.changes(situation.stored, merged) }
+}
+
+// A read-only device's own work is never agreed, here or at the finish, or the next plan would take
+// the server to have deleted it.
+fn agreed_at_commit(situation: Situation) -> Listing {
+  Situation { access, agreed, local, stored, skip, .. } = situation
+  var common = copy local
+  if access is :read_only {
+    work = merge.own_work(agreed, local, stored, skip)
+    common.retain((path, _) => not work.has(path))
   }
 
-  claim if succeeds { situation.is_recorded_by(result) }
-  claim if succeeds { are_in_order(result.steps) }
-  claim if succeeds {
-    result.steps.has(:commit) == not result.stored_changes.is_empty()
-  }
+  skip.undo(agreed, common)
+}
 
-  claim if fails and situation.can_exist() { situation.merges_over_limits() }
-  claim if situation.is_up_to_date() { succeeds and result.steps.is_empty() }
-  claim if succeeds and situation.is_up_to_date() {
-    result.disk == situation.local
-      and merge.is_unchanged(result.merged, situation.local, situation.stored, situation.skip)
-  }
-
-  Situation { device, agreed, local, stored, skip, .. } = situation
-  merged = merge.one_way(agreed, local, stored, skip, device)
-
-  proof nothing_to_receive(situation, merged.files, on_device(merged.files, local, skip))
-  delivery = deliver(merged, local, skip)
-  prove if situation.can_exist() {
-    can_receive(local, delivery) and leaves_alone(delivery, local, skip)
-  }
-
-  work = merge.own_work(agreed, local, stored, skip)
-  var at_commit = copy local, at_finish = copy delivery.disk
-  at_commit.retain((path, _) => not work.has(path))
-  at_finish.retain((path, _) => stored.has(path))
-  Plan {
-    steps: all_steps([], local, delivery),
-    merged: merged.files,
-    disk: delivery.disk,
-    stored_changes: [],
-    agreed_at_commit: skip.undo(agreed, at_commit),
-    agreed_at_finish: skip.undo(agreed, at_finish),
-  }
+fn agreed_at_finish(situation: Situation, disk: Listing) -> Listing {
+  Situation { access, agreed, stored, skip, .. } = situation
+  var common = copy disk
+  if access is :read_only { common.retain((path, _) => stored.has(path)) }
+  skip.undo(agreed, common)
 }
 
 // What a merge comes to on the device: the conflict copies to make, and the files to end up with.
