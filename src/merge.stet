@@ -1,13 +1,16 @@
 // Merges a device's files with the stored ones. `agreed` is the listing that both last had, `local`
 // is the device's, and `stored` is the server's. At a skipped path, the merge has whatever is
 // stored.
+//
+// `is_merge` and `is_one_way_merge`, in merge_rules.stet, say where each file goes.
 part proofs/merge
 
 import ./conflict_names { DeviceName, Namer }
 import ./listings { Content, Listing, can_exist }
 import ./merge_rules {
-  adds_nothing, has_all_and_own_work, has_followed, has_just_stored, is_beyond_doubt, is_merge,
-  is_one_way_merge, is_out_of_reach, is_own_work, is_set_aside, loses_nothing, must_stay,
+  adds_nothing, has_all_and_own_work, has_content, has_followed, has_just_stored, is_beyond_doubt,
+  is_merge, is_one_way_merge, is_out_of_reach, is_own_work, is_set_aside, keeps_new_content,
+  loses_nothing, must_stay,
 }
 import ./paths { Layout, clash }
 import ./renames { Rename }
@@ -16,22 +19,6 @@ import ./skips { Skip }
 pub data Merged {
   files: Listing,
   copies: Map<Text, Text>,  // The new path of each of the device's files that has to move aside.
-}
-
-spec fn holds(listing: Listing, content: Content) -> Bool {
-  any _, other in listing { other == content }
-}
-
-// Whether a file has been edited since `agreed`, or is new. Old content at a new path doesn't
-// count, since that may be a rename, which the other side's edit then replaces.
-spec fn is_work(agreed: Listing, path: Str, content: Content) -> Bool {
-  if agreed.has(path) { agreed.get(path) != content } else { not holds(agreed, content) }
-}
-
-spec fn has_work(agreed: Listing, side: Listing, skip: Skip, content: Content) -> Bool {
-  any path, other in side {
-    other == content and not skip.has(path) and is_work(agreed, path, content)
-  }
 }
 
 // Whether the device can make all of the conflict copies, in any order.
@@ -78,19 +65,17 @@ pub fn both_ways(
   skip: Skip,
   device: DeviceName,
 ) -> Merged {
-  // Neither side's work is lost, whatever the other side edited, renamed or deleted.
-  claim every content: Content {
-    if has_work(agreed, local, skip, content) or has_work(agreed, stored, skip, content) {
-      holds(result.files, content)
-    }
-  }
-
   claim if can_exist(local) and can_exist(stored) {
     is_merge(result.files, agreed, local, stored, skip)
       and can_exist(result.files)
       and copies_fit(result.copies, local)
       and adds_within_reach(result.files, local, stored, skip)
   }
+
+  // This guards against a slip in `is_merge`, since it has none of the exceptions for renames and
+  // conflicts. Unlike that, it also holds of listings that no disk could have.
+  claim keeps_new_content(result.files, agreed, local, skip)
+    and keeps_new_content(result.files, agreed, stored, skip)
 
   claim adds_only_copies(result, local, stored)
   claim copies_avoid(result.copies, skip)
@@ -105,13 +90,9 @@ pub fn both_ways(
   (kept, work) = (survivors(base, ours, theirs, skip), own_work(base, ours, theirs, skip))
   spec staying = kept
   merged = combine(kept, work, local, stored, skip, device)
-  prove every content: Content {
-    if has_work(base, ours, skip, content) or has_work(base, theirs, skip, content) {
-      holds(merged.files, content)
-    }
-  } by {
-    work_is_combined(base, ours, theirs, skip, staying, work, merged, content)
-  }
+  proof stages_keep_content(
+    agreed, local, stored, skip, midway, base, ours, theirs, staying, work, merged,
+  )
 
   prove if can_exist(local) and can_exist(stored) {
     is_merge(merged.files, agreed, local, stored, skip)
@@ -130,13 +111,6 @@ pub fn one_way(
   skip: Skip,
   device: DeviceName,
 ) -> Merged {
-  claim adds_only_copies(result, local, stored)
-  claim copies_avoid(result.copies, skip)
-  claim every path, content in stored { result.files.get(path) == content }
-  claim every path, content in local {
-    if agreed.get(path) != content and not skip.has(path) { holds(result.files, content) }
-  }
-
   claim if can_exist(local) and can_exist(stored) {
     is_one_way_merge(result.files, agreed, local, stored, skip)
       and can_exist(result.files)
@@ -144,6 +118,14 @@ pub fn one_way(
       and adds_within_reach(result.files, local, stored, skip)
   }
 
+  // Like `keeps_new_content` above, these two hold whatever the listings, and have no exceptions.
+  claim every path, content in stored { result.files.get(path) == content }
+  claim every path, content in local {
+    if agreed.get(path) != content and not skip.has(path) { has_content(result.files, content) }
+  }
+
+  claim adds_only_copies(result, local, stored)
+  claim copies_avoid(result.copies, skip)
   claim if can_exist(local) and has_all_and_own_work(agreed, local, stored, skip) {
     result.copies.is_empty() and is_unchanged(result.files, local, stored, skip)
   }
@@ -169,14 +151,6 @@ pub fn one_way(
 // of the merge then sees just an edit there. Skipped paths take no part, but can still put a rename
 // in doubt.
 fn follow_renames(edit base: Listing, renamer: Listing, edit editor: Listing, skip: Skip) {
-  claim every content: Content {
-    if has_work(old base, renamer, skip, content) { has_work(base, renamer, skip, content) }
-  }
-
-  claim every content: Content {
-    if has_work(old base, old editor, skip, content) { has_work(base, editor, skip, content) }
-  }
-
   claim only_follows(old base, renamer, old editor, skip, base, editor)
   claim if can_exist(renamer) and can_exist(old editor) { can_exist(editor) }
 
@@ -205,7 +179,7 @@ fn follow_renames(edit base: Listing, renamer: Listing, edit editor: Listing, sk
         }
       }
 
-      follow(edit base, renamer, edit editor, skip, rename, edited)
+      follow(edit base, renamer, edit editor, rename, edited)
     }
   }
 }
@@ -214,22 +188,12 @@ fn follow(
   edit base: Listing,
   renamer: Listing,
   edit editor: Listing,
-  skip: Skip,
   rename: Rename,
   edited: Content,
 ) {
   require base.get(rename.from) == rename.content and not base.has(rename.to)
   require renamer.get(rename.to) == rename.content and not renamer.has(rename.from)
   require editor.get(rename.from) == edited and not editor.has(rename.to)
-  proved require not skip.has(rename.from) and not skip.has(rename.to)
-  claim every content: Content {
-    if has_work(old base, renamer, skip, content) { has_work(base, renamer, skip, content) }
-  }
-
-  claim every content: Content {
-    if has_work(old base, old editor, skip, content) { has_work(base, editor, skip, content) }
-  }
-
   claim has_moved(old base, base, rename, rename.content)
   claim has_moved(old editor, editor, rename, edited)
 

@@ -1,6 +1,6 @@
 // What a merge has to do with each file, in the words of SPEC.md and NOTES.md. Only claims use
 // these, and they share no code with the merge.
-import ./listings { Listing }
+import ./listings { Content, Listing }
 import ./paths { clash }
 import ./skips { Skip }
 
@@ -123,8 +123,28 @@ pub spec fn is_set_aside(
     and files.get(to) == local.get(from)
 }
 
+// Whether the device has added or edited this file, and it isn't what's stored there.
 pub spec fn is_own_work(agreed: Listing, local: Listing, stored: Listing, path: Str) -> Bool {
   local.has(path) and local.get(path) != agreed.get(path) and local.get(path) != stored.get(path)
+}
+
+// Whether all that this side has written is somewhere in `files`, unless it's skipped. Old content
+// at a new path doesn't count, since that may be a rename, which the other side's edit replaces.
+pub spec fn keeps_new_content(files: Listing, agreed: Listing, side: Listing, skip: Skip) -> Bool {
+  opaque
+  every path, content in side {
+    is_old = if agreed.has(path) {
+      agreed.get(path) == content
+    } else {
+      has_content(agreed, content)
+    }
+
+    is_old or skip.has(path) or has_content(files, content)
+  }
+}
+
+pub spec fn has_content(listing: Listing, content: Content) -> Bool {
+  any _, other in listing { other == content }
 }
 
 // For a read-only device: the stored files, its own work that isn't skipped, and nothing else.

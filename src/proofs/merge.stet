@@ -197,19 +197,46 @@ proof fn stages_merge(
   }
 }
 
-proof fn work_is_combined(
+proof fn stages_keep_content(
+  agreed: Listing,
+  local: Listing,
+  stored: Listing,
+  skip: Skip,
+  midway: Listing,
   base: Listing,
   ours: Listing,
   theirs: Listing,
-  skip: Skip,
   kept: Listing,
   work: Listing,
   merged: Merged,
-  content: Content,
 ) {
+  require only_follows(agreed, local, stored, skip, midway, theirs)
+  require only_follows(midway, theirs, local, skip, base, ours)
   require are_survivors(kept, base, ours, theirs, skip), is_all_work(work, base, ours, theirs, skip)
   require is_combined(merged, kept, work)
-  claim if has_work(base, ours, skip, content) or has_work(base, theirs, skip, content) {
-    holds(merged.files, content)
-  }
+  claim keeps_new_content(merged.files, agreed, local, skip)
+  claim keeps_new_content(merged.files, agreed, stored, skip)
+
+  prove keeps_new_content(merged.files, base, ours, skip)
+  prove keeps_new_content(merged.files, base, theirs, skip)
+
+  following_keeps_content(merged.files, midway, theirs, local, skip, base, ours)
+  following_keeps_content(merged.files, agreed, local, stored, skip, midway, theirs)
+}
+
+// What was new on either side before a pass over renames is still new after it.
+proof fn following_keeps_content(
+  files: Listing,
+  base: Listing,
+  renamer: Listing,
+  editor: Listing,
+  skip: Skip,
+  new_base: Listing,
+  new_editor: Listing,
+) {
+  require only_follows(base, renamer, editor, skip, new_base, new_editor)
+  require keeps_new_content(files, new_base, renamer, skip)
+  require keeps_new_content(files, new_base, new_editor, skip)
+  claim keeps_new_content(files, base, renamer, skip)
+  claim keeps_new_content(files, base, editor, skip)
 }
