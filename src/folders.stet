@@ -36,11 +36,14 @@ fn list(caller: SignedIn<Text>, request: Request) -> FolderList {
 }
 
 pub type PageSize = Int where 1 <= it <= 1000
-data Page is http.Query { from: Text = "", limit: PageSize = 1000, version: Int? }
+
+// queries.stet refuses any parameter that isn't a field of this.
+pub data FilesQuery is http.Query { from: Text = "", limit: PageSize = 1000, version: Int? }
+
 data FileList { files: List<Entry>, next: Text? }
 FileList is Json { writes_null = true }
 
-fn list_files(caller: SignedIn<Text>, request: Request, id: Str, wanted: Page) -> FileList {
+fn list_files(caller: SignedIn<Text>, request: Request, id: Str, wanted: FilesQuery) -> FileList {
   database.read(request, state => {
     if wanted.version is some(number) {
       return page_of_version(state, access.own_version(state, caller.id, id, number), wanted)
@@ -57,7 +60,7 @@ fn list_files(caller: SignedIn<Text>, request: Request, id: Str, wanted: Page) -
 }
 
 // The cursor is the last path that was sent. As with the store's, any other gets the first page.
-fn page_of_version(state: State, version: OwnVersion, wanted: Page) -> FileList {
+fn page_of_version(state: State, version: OwnVersion, wanted: FilesQuery) -> FileList {
   after = codec.from_hex(wanted.from)?.into_text() else ""
   var files = versions.files_after(state, version.folder, version.number, after, wanted.limit + 1)
   has_more = files.size > wanted.limit

@@ -27,7 +27,8 @@ pub fn add_routes(edit router: http.Router<Text>) {
   router.with(whole_folder, group => group.write("POST /folders/:id/restore", restore))
 }
 
-data Page is http.Query { from: Text = "", limit: PageSize = 1000, path: FilePath? }
+// queries.stet refuses any parameter that isn't a field of this.
+pub data HistoryQuery is http.Query { from: Text = "", limit: PageSize = 1000, path: FilePath? }
 
 // `size` and `sha256` are only there in one file's history.
 data CommitView {
@@ -57,7 +58,12 @@ fn view_with_file(state: State, folder: Str, version: Int, path: Str) -> CommitV
   CommitView { ..view(version, commit), size: some(left?.size), sha256: some(left?.sha256) }
 }
 
-fn list_commits(caller: SignedIn<Text>, request: Request, id: Str, wanted: Page) -> CommitList {
+fn list_commits(
+  caller: SignedIn<Text>,
+  request: Request,
+  id: Str,
+  wanted: HistoryQuery,
+) -> CommitList {
   database.read(request, state => {
     folder = access.own_folder(state, caller.id, id).id
     oldest = state.oldest(folder)

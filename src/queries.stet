@@ -1,14 +1,20 @@
 // Refuses a query parameter that its route doesn't take. The library would ignore it, and the
 // request could then remove more than its caller meant.
 import error
+import format
 import url
 import server/http
+import ./folders { FilesQuery }
+import ./history_routes { HistoryQuery }
 
-// These are the fields of the `http.Query` record that the route's handler takes.
-fn parameters_of(route: http.Match, pattern: Str) -> List<Text> {
+const files_parameters = format.names_of<FilesQuery, http.InQuery>()
+const history_parameters = format.names_of<HistoryQuery, http.InQuery>()
+
+// The fields of the `http.Query` record that the route's handler takes.
+fn parameters_of(route: http.Match, pattern: Str) -> [Str] {
   match pattern {
-    "/folders/:id/files" if not route.writes => ["from", "limit", "version"]
-    "/folders/:id/history" if not route.writes => ["from", "limit", "path"]
+    "/folders/:id/files" if not route.writes => files_parameters
+    "/folders/:id/history" if not route.writes => history_parameters
     else => []
   }
 }
@@ -25,7 +31,7 @@ pub QueryFirst is http.Order<Text> {
   }
 }
 
-fn check_query(target: Str, known: [Text]) {
+fn check_query(target: Str, known: [Str]) {
   for parameter in url.parse_query(target.cut('?').1 else "") {
     if not known.has(parameter.name) {
       fail error.with_field(
