@@ -3,7 +3,7 @@
 import exec
 import tasks
 import ../test/built_server {
-  Entry, Project, Restored, checksum, largest_listing, max_files, new_project, start, sync,
+  Entry, Project, Restored, largest_listing, max_files, new_project, start, sync,
 }
 
 const history_paths = 250_000
@@ -18,7 +18,7 @@ fn commit_all(project: Project, round: Int) -> List<Entry> {
 
 fn commit_one(project: Project, round: Int) {
   text = "{round}"
-  file = Entry { path: "p".repeat(200), size: text.size, sha256: checksum(text) }
+  file = Entry("p".repeat(200), text)
   sync(project.devices[0], [file], [text], "upload", 1)
 }
 

@@ -7,8 +7,7 @@ import settings
 import tasks
 import web
 import ../test/built_server {
-  Entry, Project, add_project, checksum, enroll, fill_memory, new_project, remove,
-  start_with_memory, sync,
+  Entry, Project, add_project, enroll, fill_memory, new_project, remove, start_with_memory, sync,
 }
 
 const longest_paths = 7800  // A listing has room for little more.
@@ -22,7 +21,7 @@ fn project_of_longest_paths(owner_name: Str) -> Project {
     texts = List.filled_by(longest_paths, i => "{round}.{i}")
     files = texts.map(text => {
       path = List.filled(5, text.pad_start(204, 'x')).join("/")
-      Entry { path, size: text.size, sha256: checksum(text) }
+      Entry(path, text)
     })
 
     sync(device.client, files, texts, "upload", longest_paths)

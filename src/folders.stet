@@ -50,10 +50,8 @@ fn list_files(caller: SignedIn<Text>, request: Request, id: Str, wanted: FilesQu
     }
 
     rows = state.files.all().under(access.own_folder(state, caller.id, id).id)
-    page = rows.page(wanted.from, wanted.limit, ((_, path), file) => {
-      content = content_of(file.bytes)
-      Entry { path, size: content.size, sha256: content.sha256 }
-    })
+    page =
+      rows.page(wanted.from, wanted.limit, ((_, path), file) => Entry(path, content_of(file.bytes)))
 
     FileList { files: page.items, next: page.next }
   })

@@ -28,6 +28,12 @@ pub spec fn can_exist(listing: Listing) -> Bool {
 // One file, as it's sent and received.
 pub data Entry is Json { path: FilePath, size: FileSize, sha256: Checksum }
 
+pub fn Entry.new(path: Str, content: Content) -> Entry {
+  Entry { path, size: content.size, sha256: content.sha256 }
+}
+
+pub fn Entry.content(self) -> Content { Content { size: @size, sha256: @sha256 } }
+
 // The entry at this position has an earlier one's path, or one of the two is a folder of the other.
 pub data Clash { index: Int }
 
@@ -67,7 +73,7 @@ pub fn from_entries(entries: [Entry]) -> Listing {
   }
 
   in_order = entries.sorted_by(entry => entry.path[..])
-  Map.of(in_order, entry => (Text(entry.path), Content { size: entry.size, sha256: entry.sha256 }))
+  Map.of(in_order, entry => (Text(entry.path), entry.content()))
 }
 
 pub spec fn fits_limits(listing: Listing) -> Bool {

@@ -1,8 +1,6 @@
 import ./samples { content_of, listing_of }
 
-fn entries_at(names: [Str]) -> List<Entry> {
-  names.map(path => Entry { path, size: 1, sha256: content_of("1").sha256 })
-}
+fn entries_at(names: [Str]) -> List<Entry> { names.map(path => Entry(path, content_of("1"))) }
 
 test "entries are put in the order of their paths" {
   expect from_entries(entries_at(["b", "a/z", "a/b"])).keys() == ["a/b", "a/z", "b"]

@@ -1,7 +1,7 @@
 // Short ways to write listings in tests.
 import codec
 import sha256
-import ./listings { Content, Listing }
+import ./listings { Content, Entry, Listing }
 import ./quotas { Quotas }
 import ./steps { Step }
 
@@ -27,6 +27,11 @@ pub fn texts_of(files: Str) -> Map<Text, Text> {
 
 pub fn listing_of(files: Str) -> Listing {
   Map.of_pairs(texts_of(files).map((path, text) => (copy path, content_of(text))))
+}
+
+// It keeps their order, and checks nothing.
+pub fn listing_from(entries: [Entry]) -> Listing {
+  Map.of(entries, entry => (Text(entry.path), entry.content()))
 }
 
 pub fn contents(files: Listing) -> Set<Content> { Set.of(files.values()) }

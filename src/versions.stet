@@ -25,9 +25,7 @@ pub fn files_after(state: State, folder: Str, version: Int, after: Str, limit: I
   var found = List<Entry>(), path = Text(after)
   while found.size < limit {
     path = next_path(state, folder, path) else break
-    if file_at(state, folder, version, path) is some(content) {
-      found.push(Entry { path, size: content.size, sha256: content.sha256 })
-    }
+    if file_at(state, folder, version, path) is some(content) { found.push(Entry(path, content)) }
   }
 
   found

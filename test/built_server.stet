@@ -84,15 +84,19 @@ pub fn enroll(owner: web.Client, folder: Str, name: Str) -> Device? {
   panic("enrolling was stopped three times")
 }
 
-pub fn checksum(bytes: [u8]) -> Text { codec.hex(sha256.sha256(bytes)) }
+fn checksum(bytes: [u8]) -> Text { codec.hex(sha256.sha256(bytes)) }
+
+pub fn Entry.new(path: Str, text: Str) -> Entry {
+  Entry { path, size: text.size, sha256: checksum(text) }
+}
 
 // The first file has the first text, and the others share the rest.
 pub fn largest_listing(folder: Str, texts: [Text]) -> List<Entry> {
-  checksums = texts.map(text => checksum(text))
+  entries = texts.map(text => Entry("", text))
   List.filled_by(max_files, i => {
     which = if i == 0 { 0 } else { 1 + i % (texts.size - 1) }
     path = "{folder}/{i.zero_pad(path_bytes - folder.size - 1)}"
-    Entry { path, size: texts[which].size, sha256: checksums[which] }
+    Entry { ..entries[which], path }
   })
 }
 
@@ -181,7 +185,7 @@ pub fn Project.expect_refused_restore(self, version: Int, status: Int, code: Str
 pub fn fill_memory(projects: [Project]) -> List<Text> {
   files = List.filled_by(max_files, i => {
     path = i.zero_pad(150)
-    Entry { path, size: path.size, sha256: checksum(path) }
+    Entry(path, text: path)
   })
 
   var ids = List<Text>(), count = max_files
@@ -209,7 +213,7 @@ pub fn expect_room(project: Project) {
       continue
     }
 
-    file = Entry { path: "a", size: 5, sha256: checksum("hello") }
+    file = Entry("a", "hello")
     return sync(device.client, [file], ["hello"], "upload", 1)
   }
 

@@ -1,7 +1,7 @@
 // The people and devices that call the server in a scene.
 import json { Json }
 import server/scenarios { Reply, TestClient, anonymous, as_user }
-import ../listings { Content, Entry, Listing }
+import ../listings { Entry, Listing }
 import ../samples
 
 pub fn sign_up(name: Str) -> TestClient {
@@ -48,8 +48,7 @@ pub fn files_at(owner: TestClient, folder: Str, version: Int) -> Listing {
     cursor = page.next else break
   }
 
-  files =
-    Map.of(entries, file => (Text(file.path), Content { size: file.size, sha256: file.sha256 }))
+  files = samples.listing_from(entries)
   expect files.size == entries.size and files.keys().is_sorted()
   files
 }

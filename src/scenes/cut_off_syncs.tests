@@ -2,7 +2,7 @@
 import json
 import server/scenarios { TestClient, set_disk_fault }
 import ../generated_syncs { Action, Server, Who }
-import ../listings { Content, Entry, Listing }
+import ../listings { Entry, Listing }
 import ../samples
 import ../steps { Step }
 import ./clients { history_of, restore }
@@ -36,7 +36,7 @@ OverHttp is Server {
   fn stored(self) -> Listing {
     files = @owner.get("{@folder}/files").json_at("files")
     entries = json.try_decode<List<Entry>>(files) else panic("a malformed list of files")
-    Map.of(entries, file => (Text(file.path), Content { size: file.size, sha256: file.sha256 }))
+    samples.listing_from(entries)
   }
 
   fn plan(edit self, who: Who, disk: Listing, skip: [Text]) -> List<Step> {

@@ -59,7 +59,7 @@ pub fn FakeDevice.download(self, text: Str) -> Reply {
 }
 
 pub fn FakeDevice.submit(self) -> Reply {
-  entries = @disk.map((path, content) => Entry { path, size: content.size, sha256: content.sha256 })
+  entries = @disk.map((path, content) => Entry(path, content))
   var body = json.object().put("files", entries)
   if not @skip.is_empty() { body = body.put("skip", @skip) }
   @client.post("/plans", body.finish())
