@@ -3,7 +3,7 @@ import codec
 import json { Json }
 import server/http { Created, Reply, Request, Response, SignedIn }
 import server/verbs { Verbs }
-import ./access { OwnVersion }
+import ./access { OwnFolder, OwnVersion }
 import ./listings { Entry }
 import ./removals
 import ./state { content_of, database, Folder, FolderName, State }
@@ -44,20 +44,23 @@ data FileList { files: List<Entry>, next: Text? }
 FileList is Json { writes_null = true }
 
 fn list_files(caller: SignedIn<Text>, request: Request, id: Str, wanted: FilesQuery) -> FileList {
-  database.read(request, state => {
-    if wanted.version is some(number) {
-      return page_of_version(state, access.own_version(state, caller.id, id, number), wanted)
-    }
-
-    rows = state.files.all().under(access.own_folder(state, caller.id, id).id)
-    page =
-      rows.page(wanted.from, wanted.limit, ((_, path), file) => Entry(path, content_of(file.bytes)))
-
-    FileList { files: page.items, next: page.next }
+  database.read(request, state => match wanted.version {
+    none => page_of_stored(state, access.own_folder(state, caller.id, id), wanted)
+    some(number) => page_of_version(state, access.own_version(state, caller.id, id, number), wanted)
   })
 }
 
-// The cursor is the last path that was sent. As with the store's, any other gets the first page.
+// The stored files are a range of one table, so the store pages them, with a cursor of its own.
+fn page_of_stored(state: State, folder: OwnFolder, wanted: FilesQuery) -> FileList {
+  rows = state.files.all().under(folder.id)
+  page =
+    rows.page(wanted.from, wanted.limit, ((_, path), file) => Entry(path, content_of(file.bytes)))
+  FileList { files: page.items, next: page.next }
+}
+
+// A version is worked out from two tables, so the store can't page it. This would do for the stored
+// files too, but it's slower, since it looks up every path that history has. The cursor is the last
+// path that was sent, and as with the store's, any other gets the first page.
 fn page_of_version(state: State, version: OwnVersion, wanted: FilesQuery) -> FileList {
   after = codec.from_hex(wanted.from)?.into_text() else ""
   var files = versions.files_after(state, version.folder, version.number, after, wanted.limit + 1)

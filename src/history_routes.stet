@@ -2,7 +2,6 @@
 import error
 import json { Json }
 import settings
-import server/attachments
 import server/http { Request, Response, SignedIn }
 import server/verbs { Verbs }
 import ./access
@@ -15,6 +14,7 @@ import ./removals
 import ./restoring { Refusal, Selection }
 import ./state { database, State }
 import ./sync
+import ./transfers
 import ./versions
 
 // A restore may replace every file of the largest folder.
@@ -104,8 +104,7 @@ fn download(
     error.found(versions.offered_bytes(state, access.own_folder(state, caller.id, id).id, sha256))
   })
 
-  folder = database.upload_folder()
-  attachments.send(request, folder, bytes, "application/octet-stream", sha256, edit out)
+  transfers.send(request, bytes, edit out)
 }
 
 data Restore is Json { version: Int, path: FilePath?, exact: Bool = false }

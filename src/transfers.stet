@@ -71,6 +71,11 @@ fn download(caller: SignedIn<Text>, edit out: http.Stream, request: Request, sha
     sync.bytes_to_send(state, access.device(state, caller.id), sha256)
   })
 
+  send(request, bytes, edit out)
+}
+
+// Replies with a file's bytes, to a device or to an owner.
+pub fn send(request: Request, bytes: attachments.File, edit out: http.Stream) {
   folder = database.upload_folder()
-  attachments.send(request, folder, bytes, "application/octet-stream", sha256, edit out)
+  attachments.send(request, folder, bytes, "application/octet-stream", bytes.sha256, edit out)
 }
