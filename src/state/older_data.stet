@@ -53,11 +53,11 @@ pub spec fn State.lacks_own_work(self, device: Str) -> Bool {
   @shares.row(device)?.lacks_own_work == true
 }
 
-fn is_first_count(before: State, after: State) -> Bool {
+inline fn is_first_count(before: State, after: State) -> Bool {
   after.is_usage_counted != before.is_usage_counted
 }
 
-fn counts_once(before: State, after: State) -> Bool {
+inline fn counts_once(before: State, after: State) -> Bool {
   not is_first_count(before, after)
     or (after.is_usage_counted and only_records_usage(before, after))
 }

@@ -1,6 +1,8 @@
 // The rules that every change to the tables has to pass. Each is checked as the change is made, and
 // one with a `proved require` is also proved of every route and job. The conditions on history are
 // in history_rules.stet, and those on the first count are in older_data.stet.
+//
+// A proved condition may have to be `inline`, for the prover to follow it through a change's loops.
 part of state
 
 const max_folders = 20
@@ -116,7 +118,7 @@ pub State is saved_state.Stored {
   }
 }
 
-fn changes_own_folders(before: State, after: State, user_id: Str) -> Bool {
+inline fn changes_own_folders(before: State, after: State, user_id: Str) -> Bool {
   after.folders.all_changes(
     before.folders,
     (_, old_folder, new_folder) => match (old_folder, new_folder) {
@@ -130,7 +132,7 @@ fn State.has_few_folders(self, owner: Str) -> Bool {
   @folders.count_by(it => it.owner, owner) <= max_folders
 }
 
-fn changes_own_devices(before: State, after: State, user_id: Str) -> Bool {
+inline fn changes_own_devices(before: State, after: State, user_id: Str) -> Bool {
   after.devices.all_changes(
     before.devices,
     (_, old_device, new_device) => match (old_device, new_device) {
@@ -141,7 +143,7 @@ fn changes_own_devices(before: State, after: State, user_id: Str) -> Bool {
 }
 
 // Once the owner has removed a folder, anyone may clear away its files.
-fn changes_own_files(before: State, after: State, user_id: Str) -> Bool {
+inline fn changes_own_files(before: State, after: State, user_id: Str) -> Bool {
   after.files.all_changes(before.files, ((folder, _), _, file) => {
     if after.folders.has(folder) {
       before.is_writer(user_id, folder)
@@ -167,7 +169,7 @@ fn State.was_restored(self, id: Str) -> Bool {
 }
 
 // A plan relies on this to tell that the files are still the ones that it saw.
-fn raises_versions(before: State, after: State) -> Bool {
+inline fn raises_versions(before: State, after: State) -> Bool {
   after.files.all_changes(before.files, ((id, _), _, _) => {
     folder = after.folders.get(id) else return true
     before.folders.get(id) is some(earlier) and folder.version > earlier.version
@@ -179,7 +181,7 @@ fn raises_versions(before: State, after: State) -> Bool {
     })
 }
 
-fn changes_own_records(before: State, after: State, user_id: Str) -> Bool {
+inline fn changes_own_records(before: State, after: State, user_id: Str) -> Bool {
   after.agreed.all_changes(before.agreed, ((id, _), _, row) => {
     after.may_edit_record(user_id, id, is_removal: row is none)
   })
@@ -203,7 +205,7 @@ fn State.may_edit_record(self, user_id: Str, device: Str, is_removal: Bool) -> B
 }
 
 // Whether each new plan's device has a share, which is its folder's owner's and goes only with it.
-fn gives_plans_shares(before: State, after: State) -> Bool {
+inline fn gives_plans_shares(before: State, after: State) -> Bool {
   after.plans.all_changes(before.plans, (id, old_row, new_row) => {
     new_row is none or new_row?.plan.id == old_row?.plan.id or after.shares.has(id)
   })
@@ -230,7 +232,7 @@ fn bytes_grow_within(before: State, after: State, limits: Quotas) -> Bool {
   })
 }
 
-fn keeps_listed_bytes(before: State, after: State) -> Bool {
+inline fn keeps_listed_bytes(before: State, after: State) -> Bool {
   after.uploads.all_changes(before.uploads, ((_, sha256), _, row) => {
     upload = row else return true
     bytes = upload.bytes else return true
