@@ -217,9 +217,6 @@ proof fn stages_keep_content(
   claim keeps_new_content(merged.files, agreed, local, skip)
   claim keeps_new_content(merged.files, agreed, stored, skip)
 
-  prove keeps_new_content(merged.files, base, ours, skip)
-  prove keeps_new_content(merged.files, base, theirs, skip)
-
   following_keeps_content(merged.files, midway, theirs, local, skip, base, ours)
   following_keeps_content(merged.files, agreed, local, stored, skip, midway, theirs)
 }
