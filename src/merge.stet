@@ -72,8 +72,8 @@ pub fn both_ways(
       and adds_within_reach(result.files, local, stored, skip)
   }
 
-  // This guards against a slip in `is_merge`, since it has none of the exceptions for renames and
-  // conflicts. Unlike that, it also holds of listings that no disk could have.
+  // `is_merge` says more. But this doesn't use its terms, so a slip in those can't hide lost work,
+  // and it also holds of listings that no disk could have.
   claim keeps_new_content(result.files, agreed, local, skip)
     and keeps_new_content(result.files, agreed, stored, skip)
 
